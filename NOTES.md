@@ -1,0 +1,41 @@
+# Notes
+
+## Open questions
+- **Is a one-course ruling "missed by just one course" when she hasn't taken that course?** Strictly
+  it is, but that would list most of the book. So the result leads with the rulings that she has
+  begun, and folds away the one-course rulings, keeping to the colleges that she has ticked from.
+- **Is a ruling a near miss if she already receives its home course?** We take it that it isn't.
+- **Should priority win even when another order would give her more credit?** We take it that it
+  does. The registrar is warned when a ruling is outranked for someone who has just its courses.
+- **May the registrar propose a ruling?** We take it that they may not, as they have no department.
+
+## Rules that must always hold
+Results
+- An outside course is spent on at most one ruling.
+- No home course is awarded twice.
+- A visitor's result uses approved rulings alone, in the registrar's order.
+- A ruling applies just when she has taken all of its courses, and no ruling that applied before it
+  has spent one of them or awarded its home course.
+
+Rulings
+- Only an adviser of the home course's department can propose, revise or withdraw a ruling.
+- Only a registrar can approve a ruling, send it back, retire it or change the order.
+- What's approved is exactly what was proposed, and what the registrar was looking at.
+- An approved ruling is never edited. It can only be retired.
+- No two rulings that are waiting or approved have the same courses.
+- No ruling is ever deleted, and its history only grows.
+
+Who may see and do what
+- **Anyone,** with no account, can check their courses, and read the catalog and the approved
+  rulings. They see nothing of any other ruling, or of the staff's names, reasons and remarks.
+- **A visitor with an account** can also save lists of her courses. Nobody else can read or change
+  them, not even a registrar.
+- **An adviser** belongs to one department, and can read every department's rulings. They can add
+  colleges, outside courses and their own department's courses, and can correct or remove such a
+  course until a ruling names it.
+- **A registrar** keeps the whole catalog, and gives people their roles and departments.
+- A course that a ruling names is never removed, and no course moves to another department or college.
+
+## Other rules
+- A ruling has one to four outside courses, which may be from different colleges, and one home course.
+- Credits are whole numbers from 0 to 30. A result's total counts the home courses' credits.
