@@ -3,11 +3,11 @@ import server/scenarios { anonymous }
 import server/two_worlds
 import ./account { joined, signed_in }
 import ./main { play }
-import ./people { invited }
+import ./people { Appointment, invited }
+import ./providers
 
-// This fails if a user can see or change what's another's, or use what's only for staff. It finds
-// each export by itself, so keep it when you replace the example. If the app is meant to share
-// something, list that here.
+// This fails if a user can see or change what's another's, or use what's above their role. It finds
+// each export by itself.
 test "each route keeps users apart" with scenarios {
   set_time_limit(5m)
   access_test.run(play, set_up_users, [
@@ -17,40 +17,40 @@ test "each route keeps users apart" with scenarios {
   ])
 }
 
-// The test above lets a `:shared` route send anything. This one plays a scene twice, changing only
-// a secret, and fails if any route then sends an outsider something different. Copy it for each
-// thing that your app hides, such as a private title or a bid.
-test "only staff can tell what a member's email address is" with scenarios {
+// The test above lets a `:shared` route send anything. Each of these plays a scene twice, changing
+// only a secret, and fails if any route then sends an outsider something different.
+test "only a registrar can tell what someone's email address is" with scenarios {
   set_time_limit(5m)
   two_worlds.run(play, worlds => {
-    (admin, (bo, _)) = (signed_in("admin"), invited("bo"))
+    (registrar, (bo, _)) = (signed_in("registrar"), invited("bo"))
     _ = worlds.secretly_either(
-      owner: admin,
+      owner: registrar,
       outsiders: [bo, anonymous()],
-      () => admin.post_call(Server.people.invite("Ann", "ann@example.com", :member)),
-      () => admin.post_call(Server.people.invite("Ann", "amy@example.com", :member)),
+      () => registrar.post_call(Server.people.invite("Ann", "ann@example.com", Appointment {
+        role: :visitor,
+      })),
+      () => registrar.post_call(Server.people.invite("Ann", "amy@example.com", Appointment {
+        role: :visitor,
+      })),
     )
   })
 }
 
-// List what a lower role may use after `except`, so that a route that's added later is refused too.
-const only_for_admins = """
-  /_calls/people/* except /_calls/people/list /_calls/people/invite /_calls/people/withdraw
-  /_calls/people/set_disabled
-  """
+// These list what a role may use after `except`, so that a route that's added later is refused too.
+const not_for_advisers = "/_calls/people/*"
 
-// This is called for each of two users, on one server. If the test can't make an export work, it
-// prints a line to add here, and a release waits for that.
+// This is called for each of two visitors, on one server.
 fn set_up_users(name: Str) -> Customer {
-  (user, signed_out, admin) = (joined(name), joined("old-{name}"), signed_in("admin"))
+  (visitor, signed_out, registrar) = (joined(name), joined("old-{name}"), signed_in("registrar"))
   expect signed_out.post("/_calls/sign_out", "").status() == 204
-  ((clerk, _), (leaver, leaver_id)) =
-    (invited("clerk-{name}", :staff), invited("left-{name}", :staff))
+  department_id = registrar.send(Server.providers.add(:department, "Studies {name.size}"))
+  (adviser, _) = invited("adviser-{name}", :adviser, department_id)
+  (leaver, leaver_id) = invited("left-{name}", :registrar)
   Customer {
-    people: [user],
-    staff: [copy admin, copy clerk],  // They may see every user's data.
+    people: [visitor],
+    staff: [copy registrar, copy adviser],
     staff_only: ["/_calls/people/*"],
-    refused: [(signed_out, "/_calls/account/profile"), (clerk, only_for_admins)],
-    leavers: [(leaver, admin.new_call(Server.people.set_disabled(leaver_id, true)))],
+    refused: [(signed_out, "/_calls/account/profile"), (adviser, not_for_advisers)],
+    leavers: [(leaver, registrar.new_call(Server.people.set_disabled(leaver_id, true)))],
   }
 }

@@ -7,7 +7,8 @@ import ./account_mail
 import ./roles { Role }
 import ./state { database, State }
 
-pub data Me { name: Text, role: Role }
+// Only an adviser has a department.
+pub data Me { name: Text, role: Role, department_id: Int?, department: Text }
 
 pub fn name_of(db: State, user_id: Str) -> Text { db.names.get(user_id) else "" }
 
@@ -17,7 +18,13 @@ export query profile(user: User, db: State) -> Me { describe(db, user) }
 export query me(user: User?, db: State) -> Me? by anyone { describe(db, try user) }
 
 fn describe(db: State, user: User) -> Me {
-  Me { name: name_of(db, user.id), role: roles.with_rank(user.role) }
+  department_id = db.advisers.get(user.id)
+  Me {
+    name: name_of(db, user.id),
+    role: roles.with_rank(user.role),
+    department_id,
+    department: db.provider_name(department_id),
+  }
 }
 
 // The page calls this twice: the first call mails a code, and the second brings it. Without that, a

@@ -1,60 +1,96 @@
-import test_tabs { open_tab }
+import test_tabs { css }
 import server/scenarios { TestClient, anonymous, checkpoint }
 import ./account { mailed_code, signed_in }
 import ./main { play }
-import ./people
 import ./reset
-import ./roles { Role }
+import ./providers
 
-// Returns someone whom the admin has invited, and their account's id.
-pub fn invited(name: Str, role: Role = :member) -> (TestClient, Text) {
-  (admin, since) = (signed_in("admin"), checkpoint())
-  admin.send(Server.people.invite(name, "{name}@example.com", role))
+// Returns someone whom the registrar has invited, and their account's id.
+pub fn invited(name: Str, role: Role = :visitor, department_id: Int? = none) -> (TestClient, Text) {
+  (registrar, since) = (signed_in("registrar"), checkpoint())
+  registrar.send(Server.people.invite(name, "{name}@example.com", Appointment {
+    role,
+    department_id,
+  }))
+
   anonymous().send(Server.reset.set_password(mailed_code(name, since), "a-password"))
-  (signed_in(name), id_of(admin, name))
+  (signed_in(name), id_of(registrar, name))
 }
 
-fn id_of(staff: TestClient, name: Str) -> Text {
-  everyone = staff.send(Server.people.list())
+pub fn id_of(registrar: TestClient, name: Str) -> Text {
+  everyone = registrar.send(Server.people.list())
   copy (everyone.first_where(it => it.email == "{name}@example.com") else panic("not listed")).id
 }
 
-test "an admin invites someone as staff, demotes them, and disables them"
+pub fn promotion(department_id: Int) -> Edit<Appointment> {
+  Edit.of(Appointment { role: :visitor }, Appointment { role: :adviser, department_id })
+}
+
+test "the registrar invites an adviser, moves them, demotes them and disables them"
     with scenarios, test_tabs {
   play(() => {
-    (office, since) = (signed_in("admin").open_tab("/account"), checkpoint())
-    office.click("Your menu")
-    office.click("People")
+    registrar = signed_in("registrar")
+    for name in ["Biology", "History"] {
+      _ = registrar.send(Server.providers.add(:department, name))
+    }
+
+    (office, since) = (registrar.open_tab("/people"), checkpoint())
+    office.click("Invite someone")
     office.type("Their name", "ann")
     office.type("Their email", "ann@example.com")
-    office.type("Their role", "staff")
+    office.click("Invite")
+    expect office.has_text(css("dialog"), "Choose the adviser's department.")
+    office.type("Their department", "History")
     office.click("Invite")
     anonymous().send(Server.reset.set_password(mailed_code("ann", since), "a-password"))
-
     ann = signed_in("ann")
-    expect ann.send(Server.people.list()).size == 2
-    office.click("Make ann@example.com member")
+    expect ann.send(Server.account.profile()).department == "History"
+
+    office.click("Change ann@example.com")
+    office.click("Change role")
+    office.type("Their department", "Biology")
+    office.click("Save")
+    expect office.texts(css("tbody tr:first-child td"))[..4]
+      == ["ann", "ann@example.com", "Adviser", "Biology"]
+
+    office.click("Change ann@example.com")
+    office.click("Change role")
+    office.type("Their role", "Visitor")
+    office.click("Save")
+    me = ann.send(Server.account.profile())
+    expect me.role is :visitor and me.department_id is none
+
+    office.click("Change ann@example.com")
+    office.click("Disable")
+    expect ann.send(Server.account.profile()) fails e and e.kind is :signed_out
+  })
+}
+
+test "an adviser can't see the accounts, or change their own department" with scenarios {
+  play(() => {
+    biology = signed_in("registrar").send(Server.providers.add(:department, "Biology"))
+    (ann, id) = invited("ann", :adviser, biology)
     expect ann.send(Server.people.list()) fails e and e.kind is :forbidden
-    office.click("Disable ann@example.com")
-    expect ann.send(Server.people.list()) fails e and e.kind is :signed_out
-  })
-}
-
-test "staff can't give a role, or change their equals or an admin" with scenarios {
-  play(() => {
-    ((ann, _), _) = (invited("ann", :staff), invited("bo", :staff))
-    inviting = Server.people.invite("cy", "cy@example.com", :staff)
+    expect ann.send(Server.people.set_role(id, promotion(biology))) fails e and e.kind is :forbidden
+    expect ann.send(Server.people.set_disabled(id, true)) fails e and e.kind is :forbidden
+    inviting = Server.people.invite("cy", "cy@example.com", Appointment { role: :visitor })
     expect ann.send(inviting) fails e and e.kind is :forbidden
-    for person in ann.send(Server.people.list()) {
-      expect ann.send(Server.people.set_disabled(person.id, true)) fails e and e.kind is :forbidden
-    }
   })
 }
 
-test "an admin can disable another, even the first, but not themselves" with scenarios {
+test "nobody advises for an outside college" with scenarios {
   play(() => {
-    ((ann, ann_id), first) = (invited("ann", :admin), signed_in("admin"))
-    ann.send(Server.people.set_disabled(id_of(ann, "admin"), true))
+    (registrar, (_, id)) = (signed_in("registrar"), invited("ann"))
+    college = registrar.send(Server.providers.add(:college, "Harbor College"))
+    expect registrar.send(Server.people.set_role(id, promotion(college))) fails e
+      and e.message.contains("Choose the adviser's department.")
+  })
+}
+
+test "a registrar can disable another, even the first, but not themselves" with scenarios {
+  play(() => {
+    ((ann, ann_id), first) = (invited("ann", :registrar), signed_in("registrar"))
+    ann.send(Server.people.set_disabled(id_of(ann, "registrar"), true))
     expect first.send(Server.people.list()) fails e and e.kind is :signed_out
     expect ann.send(Server.people.set_disabled(ann_id, true)) fails e and e.kind is :forbidden
   })

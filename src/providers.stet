@@ -16,7 +16,7 @@ export query list(db: State) -> List<Provider> by anyone {
 }
 
 export mutation add(user: User, edit db: State, kind: ProviderKind, name: Name) -> Int {
-  access.check_may_add_provider(user)
+  access.enforce(access.new_provider_refusal(access.post(db, user), kind))
   id = db.new_catalog_id()
   db.providers.insert(id, state.Provider { kind, name: unused_name(db, id, name) })
   id

@@ -1,11 +1,13 @@
-// What the server saves, and the rules that it follows. Rows are held in memory, and each change is
-// synced to a log on disk before the reply is sent.
+// What the server saves. Rows are held in memory, and each change is synced to a log on disk before
+// the reply is sent. rules.stet says how they may change.
+part rules
+
 import unicode
 import server/members
 import server/saved_state
 import server/store
 import ../share/entries { Name, ProviderKind }
-import ./roles { Role }
+import ./roles { Post, Role }
 
 pub data Provider { kind: ProviderKind, name: Name }
 
@@ -20,6 +22,7 @@ pub ProviderIndexes is store.Indexes<Int, Provider> {
 pub type State {
   // By user id. Show these to others, and not email addresses.
   pub names: store.Table<Text, Name> = store.Table(),
+  pub advisers: store.Table<Text, Int> = store.Table(),  // each one's department, by user id
   pub providers: store.Table<Int, Provider, store.InMemory, ProviderIndexes> = store.Table(),
   last_catalog_id: Int = 0,
 }
@@ -28,6 +31,24 @@ pub type State {
 pub fn State.new_catalog_id(edit self) -> Int {
   @last_catalog_id += 1
   @last_catalog_id
+}
+
+pub fn State.post_of(self, user_id: Str, rank: Int) -> Post {
+  // The rules and the mutations both call this, so only these claims would notice a mistake in it.
+  claim (result is :registrar) == (rank >= Role.registrar.rank())
+  claim if result is :adviser(department_id) {
+    rank >= Role.adviser.rank() and @advisers.get(user_id) == department_id
+  }
+
+  match (roles.with_rank(rank), @advisers.get(user_id)) {
+    (:registrar, _) => :registrar
+    (:adviser, some(department_id)) => :adviser(department_id)
+    else => :visitor
+  }
+}
+
+pub fn State.provider_name(self, id: Int?) -> Text {
+  @providers.get(id else return "")?.name else ""
 }
 
 pub State is store.Tables
@@ -39,30 +60,6 @@ pub const store_options: saved_state.Options = saved_state.Options {
   members: members.Options {
     token_transport: :cookie,
     names: :confirmed_emails,
-    // So that an admin who leaves can be removed by another. Any admin can then demote or disable
-    // the rest, so say that in your README.
-    top_role: Role.admin.rank(),
+    top_role: Role.registrar.rank(),  // so that a registrar who leaves can be removed by another
   },
-}
-
-pub State is saved_state.Stored {
-  keeps_members = true
-  keeps_jobs = true
-  staff_role = Role.staff.rank()  // The lowest rank for an export that takes `Staff`.
-
-  // This runs after every change, whichever mutation, job or sign-up made it. If a rule is broken,
-  // nothing is saved. To add a rule, copy one of these, and test it in state.tests.
-  fn rules(before: State, after: State, edit tx: saved_state.Tx) {
-    // A new table won't compile until it's listed here. Give it a rule, or write `name: _`.
-    State { names, providers, last_catalog_id: _ } = after
-
-    only_own_name = names.all_changes(before.names, (member_id, _, _) => member_id == tx.user_id)
-    tx.guard_rule(
-      "only staff can set someone else's name",
-      only_own_name or tx.role >= Role.staff.rank(),
-    )
-
-    same_providers = providers.all_changes(before.providers, (_, _, _) => false)
-    tx.guard_rule("only an admin changes providers", same_providers or tx.role >= Role.admin.rank())
-  }
 }

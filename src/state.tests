@@ -1,17 +1,54 @@
-// These tests break each rule in `State.rules` on purpose. The mutations never do, so nothing else
-// would notice if a rule were weakened or removed. The same works for a rule that you add.
+// These tests break each rule in rules.stet on purpose. The mutations never do, so nothing else
+// would notice if a rule were weakened or removed.
 
-// Returns whether the rules let `user_id` make this edit.
-fn is_allowed(user_id: Str, role: Int = 0, make_edit: fn(edit State)) -> Bool {
-  before = State {}
-  var after = copy before, tx = saved_state.fake_tx(user_id, Moment.epoch(), role)
-  make_edit(edit after)
-  saved_state.run_rules(before, after, edit tx)
-  tx.broken_rule is none  // It's an Error, whose text() is the rule's message, or else its name.
+const math = 1
+const biology = 2
+const harbor = 3
+
+// Mia advises for mathematics, and Ben for biology. Val was an adviser and has been demoted, but
+// her row was left behind.
+fn sample_state() -> State {
+  var sample = State {}
+  sample.providers.insert(math, Provider { kind: :department, name: "Mathematics" })
+  sample.providers.insert(biology, Provider { kind: :department, name: "Biology" })
+  sample.providers.insert(harbor, Provider { kind: :college, name: "Harbor" })
+  sample.advisers.insert("mia", math)
+  sample.advisers.insert("ben", biology)
+  sample.advisers.insert("val", math)
+  sample
 }
 
-test "only staff can set someone else's name" {
-  expect is_allowed("ann", current => current.names.put("ann", "Ann"))
-  expect not is_allowed("bo", current => current.names.put("ann", "Ann"))
-  expect is_allowed("bo", Role.staff.rank(), current => current.names.put("ann", "Ann"))
+const cast: List<(Text, Role)> = [
+  ("registrar", :registrar), ("mia", :adviser), ("ben", :adviser), ("val", :visitor),
+]
+
+// Returns the names of everyone whom the rules let make this edit.
+fn who_may(make_edit: fn(edit State)) -> Text {
+  before = sample_state()
+  var after = copy before, allowed = List<Text>()
+  make_edit(edit after)
+  for (name, role) in cast {
+    var tx = saved_state.fake_tx(name, Moment.epoch(), role.rank())
+    saved_state.run_rules(before, after, edit tx)
+    if tx.broken_rule is none { allowed.push(name) }
+  }
+
+  allowed.join(" ")
+}
+
+test "only a registrar names someone else, or gives an adviser their department" {
+  expect who_may(db => db.names.put("val", "Val")) == "registrar val"
+  expect who_may(db => db.advisers.put("ben", math)) == "registrar"
+  expect who_may(db => db.advisers.remove("ben")) == "registrar"
+}
+
+test "only a registrar changes a provider, though an adviser may add a college" {
+  expect who_may(db => db.providers.put(9, Provider { kind: :college, name: "New" }))
+    == "registrar mia ben"
+  expect who_may(db => db.providers.put(9, Provider { kind: :department, name: "New" }))
+    == "registrar"
+  expect who_may(db => db.providers.put(harbor, Provider { kind: :college, name: "New" }))
+    == "registrar"
+  expect who_may(db => db.providers.put(harbor, Provider { kind: :department, name: "Harbor" }))
+    == ""
 }

@@ -48,7 +48,7 @@ view AccountMenu(me: Me) {
       <Avatar name={me.name}/>
       <span class="wide-only">{me.name}</span>
     }
-    if me.role is not :member { <menus.MenuLink href="/people">"People"</menus.MenuLink> }
+    if me.role is :registrar { <menus.MenuLink href="/people">"People"</menus.MenuLink> }
     <menus.MenuLink href="/account">"Your account"</menus.MenuLink>
     <menus.MenuItem on.click={Server.sign_out("/")}>"Sign out"</menus.MenuItem>
   </menus.Menu>
@@ -57,3 +57,10 @@ view AccountMenu(me: Me) {
 // An input and its label. If what's typed is refused, Stet puts the reason after the label, inside
 // the div.
 pub view Field(label: Str, ...input) {<div><label>{label} <input .../></label></div>}
+
+pub view FormButtons(accept: Str, on.cancel) {
+  <footer>
+    <button type="button" on.click={on.cancel()}>"Cancel"</button>
+    <button class="primary">{accept}</button>
+  </footer>
+}

@@ -1,0 +1,38 @@
+// The rules that every change has to follow, whichever mutation made it. If one is broken, nothing
+// is saved. They're written apart from access.stet, so that a slip in one is caught by the other.
+part of state
+
+pub State is saved_state.Stored {
+  keeps_members = true
+  keeps_jobs = true
+  staff_role = Role.registrar.rank()  // The lowest rank for an export that takes `Staff`.
+
+  fn rules(before: State, after: State, edit tx: saved_state.Tx) {
+    // A new table won't compile until it's listed here.
+    State { names, advisers, providers: _, last_catalog_id: _ } = after
+    post = before.post_of(tx.user_id, tx.role)
+
+    only_own_name = names.all_changes(before.names, (id, _, _) => id == tx.user_id)
+    tx.guard_rule("only a registrar names someone else", only_own_name or post is :registrar)
+
+    kept_appointments = tx.keeps_rule(
+      "only a registrar gives an adviser their department",
+      advisers.all_changes(before.advisers, (_, _, _) => post is :registrar),
+    )
+    proved require kept_appointments
+
+    kept_providers = tx.keeps_rule(
+      "only a registrar changes a provider, though an adviser may add a college",
+      may_change_providers(before, after, post),
+    )
+    proved require kept_providers
+  }
+}
+
+fn may_change_providers(before: State, after: State, post: Post) -> Bool {
+  after.providers.all_changes(before.providers, (_, was, now) => match (was, now) {
+    (none, some(added)) => post is :registrar or (post is :adviser(_) and added.kind is :college)
+    (some(earlier), some(later)) => post is :registrar and later.kind == earlier.kind
+    else => post is :registrar
+  })
+}
