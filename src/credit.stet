@@ -1,0 +1,75 @@
+// How rulings are applied to the courses that someone has taken.
+//
+// A book is a list of rulings' terms with the highest priority first, and a ruling is known here by
+// its position in that list. Courses are known by their ids.
+
+// The outside courses, taken together, count as the home course.
+pub data Terms { outside: List<Int>, home: Int }
+
+pub fn Terms.is_met_by(self, taken: Set<Int>) -> Bool { @outside.all(id => taken.has(id)) }
+
+// Of two rulings that compete, at most one can apply.
+pub fn Terms.competes_with(self, other: Terms) -> Bool {
+  claim result == (@home == other.home or any id in @outside { other.outside.has(id) })
+
+  @home == other.home or @outside.any(id => other.outside.has(id))
+}
+
+// Returns the positions of the rulings that apply, in the book's order.
+pub fn apply(book: [Terms], taken: Set<Int>) -> List<Size> {
+  claim every at in result { at < book.size }
+  claim every later in 0..result.size {
+    every earlier in 0..later { result[earlier] < result[later] }
+  }
+
+  // A ruling applies just when she has its courses, and none that applies before it competes.
+  claim every at in 0..book.size {
+    result.has(at)
+      == (book[at].is_met_by(taken)
+        and every winner in result { winner >= at or not book[winner].competes_with(book[at]) })
+  }
+
+  // Nothing is awarded for a course that she hasn't taken.
+  claim every at in result {
+    every id in book[at].outside { taken.has(id) }
+  }
+
+  // No outside course is spent twice, and no home course is awarded twice.
+  claim every later in 0..result.size {
+    every earlier in 0..later {
+      book[result[earlier]].home != book[result[later]].home
+        and every id in book[result[earlier]].outside { not book[result[later]].outside.has(id) }
+    }
+  }
+
+  var applied = List<Size>()
+  for at, terms in book {
+    if terms.is_met_by(taken) and not applied.any(winner => book[winner].competes_with(terms)) {
+      applied.push(at)
+    }
+  }
+
+  applied
+}
+
+// Returns the courses that none of the applied rulings spends.
+pub fn unused(applied: [Terms], taken: [Int]) -> List<Int> {
+  claim every id: Int {
+    result.has(id) == (taken.has(id) and every terms in applied { not terms.outside.has(id) })
+  }
+
+  taken.filter(id => not applied.any(terms => terms.outside.has(id)))
+}
+
+// Returns the course that she lacks for this ruling, if she lacks exactly one.
+pub fn Terms.only_missing(self, taken: Set<Int>) -> Int? {
+  claim every missing: Int {
+    (result == missing)
+      == (@outside.has(missing)
+        and not taken.has(missing)
+        and every id in @outside { id == missing or taken.has(id) })
+  }
+
+  first = try @outside.first_where(id => not taken.has(id))
+  if @outside.all(id => id == first or taken.has(id)) { first } else { none }
+}
