@@ -1,8 +1,22 @@
 // What people enter in forms. A form shows the message that follows each `where`, and the server
 // tests it again.
+import fields
 
 pub type Name = Text
   where not it.is_blank() and it.char_count() <= 100, "Enter a name of up to 100 characters."
 
 // A provider teaches courses. It's either one of our departments or an outside college.
 pub type ProviderKind = department | college
+
+pub type CourseCode = Text
+  where not it.is_blank() and it.char_count() <= 16,
+    "Enter a code of up to 16 characters, such as MATH 101."
+
+pub type CourseTitle = Text
+  where not it.is_blank() and it.char_count() <= 120, "Enter a title of up to 120 characters."
+
+pub type Credits = Int where 0 <= it <= 30, "Enter a whole number of credits from 0 to 30."
+
+pub data CourseDetails { code: CourseCode, title: CourseTitle, credits: Credits }
+
+pub CourseDetails is fields.Fields

@@ -1,19 +1,16 @@
 // Our departments, and the outside colleges.
-import calls
+import calls { Edit, Seen }
 import unicode
 import extra/text_order
 import server/backend { User }
 import ../share/entries { Name, ProviderKind }
 import ./access
+import ./spelling
 import ./state { State }
 
 pub data Provider { key id: Int, kind: ProviderKind, name: Name }
 
-export query list(db: State) -> List<Provider> by anyone {
-  var found = db.providers.all().map(row => shown(row.key(), row.value()))
-  text_order.sort_by(edit found, provider => provider.name)
-  found
-}
+export query list(db: State) -> List<Provider> by anyone { sorted(db) }
 
 export mutation add(user: User, edit db: State, kind: ProviderKind, name: Name) -> Int {
   access.enforce(access.new_provider_refusal(access.post(db, user), kind))
@@ -22,20 +19,48 @@ export mutation add(user: User, edit db: State, kind: ProviderKind, name: Name) 
   id
 }
 
+export mutation rename(user: User, edit db: State, id: Int, change: Edit<Name>) -> Name {
+  access.check_is_registrar(db, user)
+  saved = find(db, id)
+  name = unused_name(db, id, change.over(saved.name))
+  db.providers.put(id, state.Provider { kind: saved.kind, name })
+  name
+}
+
+export mutation remove(user: User, edit db: State, seen: Seen<Provider>) {
+  access.check_is_registrar(db, user)
+  saved = find(db, seen.value.id)
+  seen.check_unchanged(saved)
+  if db.is_provider_in_use(saved.id) {
+    fail calls.invalid("{saved.name} can't be removed while it has courses or advisers.")
+  }
+
+  db.providers.remove(saved.id)
+}
+
+pub fn sorted(db: State) -> List<Provider> {
+  var found = db.providers.all().map(row => shown(row.key(), row.value()))
+  text_order.sort_by(edit found, provider => provider.name)
+  found
+}
+
+pub fn find(db: State, id: Int) -> Provider {
+  saved = db.providers.get(id)
+    else fail calls.not_found("That department or college isn't in the catalog.")
+  shown(id, saved)
+}
+
 fn shown(id: Int, saved: state.Provider) -> Provider {
   Provider { id, kind: saved.kind, name: saved.name }
 }
 
 // Returns the name as it should be saved, and refuses one that another provider has.
 fn unused_name(db: State, id: Int, typed: Name) -> Name {
-  name = Name.of(tidy(typed)) else fail calls.invalid("Enter a name.", field: "name")
-  if db.providers.find(it => it.name, unicode.name_key(name)) is some((other_id, other))
-      and other_id != id {
-    fail calls.invalid("{other.name} is already in the catalog.", field: "name")
+  name = Name.of(spelling.tidy(typed)) else fail calls.invalid("Enter a name.")
+  holder = db.providers.find(it => it.name, unicode.name_key(name))
+  if holder is some((other_id, other)) and other_id != id {
+    fail calls.invalid("{other.name} is already in the catalog.")
   }
 
   name
 }
-
-// Removes spare spaces, so that two texts that look the same are the same.
-pub fn tidy(text: Str) -> Text { unicode.trim(text).words().list().join(" ") }

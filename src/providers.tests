@@ -1,6 +1,7 @@
 import server/scenarios { anonymous }
 import ./account { signed_in }
 import ./main { play }
+import ./people { invited }
 
 test "providers are listed by name, and no name is used twice" with scenarios {
   play(() => {
@@ -12,5 +13,22 @@ test "providers are listed by name, and no name is used twice" with scenarios {
 
     names = anonymous().send(Server.providers.list()).map(provider => "{provider.name}")
     expect names == ["Harbor College", "Mathematics"]
+  })
+}
+
+test "only the registrar renames or removes a provider, and not one that's in use" with scenarios {
+  play(() => {
+    registrar = signed_in("registrar")
+    id = registrar.send(Server.providers.add(:department, "Maths"))
+    (mia, _) = invited("mia", :adviser, id)
+    renaming = Server.providers.rename(id, Edit.of("Maths", "Mathematics"))
+    expect mia.send(renaming) fails e and e.message == "Only the registrar can do that."
+    expect registrar.send(renaming) == "Mathematics"
+
+    removing =
+      Server.providers.remove(Seen.of(Provider { id, kind: :department, name: "Mathematics" }))
+    expect mia.send(removing) fails e and e.kind is :forbidden
+    expect registrar.send(removing) fails e
+      and e.message == "Mathematics can't be removed while it has courses or advisers."
   })
 }

@@ -9,7 +9,7 @@ pub State is saved_state.Stored {
 
   fn rules(before: State, after: State, edit tx: saved_state.Tx) {
     // A new table won't compile until it's listed here.
-    State { names, advisers, providers: _, last_catalog_id: _ } = after
+    State { names, advisers, providers: _, courses: _, last_catalog_id: _ } = after
     post = before.post_of(tx.user_id, tx.role)
 
     only_own_name = names.all_changes(before.names, (id, _, _) => id == tx.user_id)
@@ -26,6 +26,31 @@ pub State is saved_state.Stored {
       may_change_providers(before, after, post),
     )
     proved require kept_providers
+
+    kept_courses = tx.keeps_rule(
+      "an adviser changes no other department's course, and no course moves",
+      may_change_courses(before, after, post),
+    )
+    proved require kept_courses
+  }
+
+  fn invariants(before: State, after: State, edit checks: saved_state.Checks) {
+    State { advisers, providers, courses, .. } = after
+
+    kept_providers = checks.keeps_rule(
+      "each course and adviser has a provider that exists",
+      courses.all_new_values(before.courses, course => course.provider_id, id => providers.has(id))
+        and advisers.all_new_values(
+          before.advisers,
+          id => id,
+          id => providers.get(id)?.kind == :department,
+        )
+        and providers.all_changes(
+          before.providers,
+          (id, _, now) => now is not none or not after.is_provider_in_use(id),
+        ),
+    )
+    proved require kept_providers
   }
 }
 
@@ -34,5 +59,18 @@ fn may_change_providers(before: State, after: State, post: Post) -> Bool {
     (none, some(added)) => post is :registrar or (post is :adviser(_) and added.kind is :college)
     (some(earlier), some(later)) => post is :registrar and later.kind == earlier.kind
     else => post is :registrar
+  })
+}
+
+fn may_change_courses(before: State, after: State, post: Post) -> Bool {
+  after.courses.all_changes(before.courses, (_, was, now) => {
+    provider_id = was?.provider_id else now?.provider_id else return true
+    if now is some(later) and later.provider_id != provider_id { return false }
+    match post {
+      :registrar => true
+      :adviser(own_id) =>
+        provider_id == own_id or before.providers.get(provider_id)?.kind == :college
+      :visitor => false
+    }
   })
 }

@@ -6,8 +6,9 @@ import unicode
 import server/members
 import server/saved_state
 import server/store
-import ../share/entries { Name, ProviderKind }
+import ../share/entries { CourseDetails, Name, ProviderKind }
 import ./roles { Post, Role }
+import ./spelling
 
 pub data Provider { kind: ProviderKind, name: Name }
 
@@ -19,11 +20,23 @@ pub ProviderIndexes is store.Indexes<Int, Provider> {
   }
 }
 
+pub data Course { provider_id: Int, details: CourseDetails }
+
+pub data CourseIndexes { provider: store.Index<Int>, code: store.Index<(Int, Text)> }
+
+pub CourseIndexes is store.Indexes<Int, Course> {
+  fn add_keys(edit self, _id: Int, course: Course) {
+    @provider.add(course.provider_id)
+    @code.add_unique((course.provider_id, spelling.code_key(course.details.code)))
+  }
+}
+
 pub type State {
   // By user id. Show these to others, and not email addresses.
   pub names: store.Table<Text, Name> = store.Table(),
   pub advisers: store.Table<Text, Int> = store.Table(),  // each one's department, by user id
   pub providers: store.Table<Int, Provider, store.InMemory, ProviderIndexes> = store.Table(),
+  pub courses: store.Table<Int, Course, store.InMemory, CourseIndexes> = store.Table(),
   last_catalog_id: Int = 0,
 }
 
@@ -49,6 +62,10 @@ pub fn State.post_of(self, user_id: Str, rank: Int) -> Post {
 
 pub fn State.provider_name(self, id: Int?) -> Text {
   @providers.get(id else return "")?.name else ""
+}
+
+pub fn State.is_provider_in_use(self, id: Int) -> Bool {
+  @courses.count_by(it => it.provider, id) > 0 or @advisers.all().values().has(id)
 }
 
 pub State is store.Tables

@@ -4,6 +4,8 @@
 const math = 1
 const biology = 2
 const harbor = 3
+const calculus = 10
+const harbor_calculus = 20
 
 // Mia advises for mathematics, and Ben for biology. Val was an adviser and has been demoted, but
 // her row was left behind.
@@ -15,7 +17,13 @@ fn sample_state() -> State {
   sample.advisers.insert("mia", math)
   sample.advisers.insert("ben", biology)
   sample.advisers.insert("val", math)
+  sample.courses.insert(calculus, course(math, "MATH 1"))
+  sample.courses.insert(harbor_calculus, course(harbor, "MAT 1"))
   sample
+}
+
+fn course(provider_id: Int, code: entries.CourseCode) -> Course {
+  Course { provider_id, details: CourseDetails { code, title: "A course", credits: 3 } }
 }
 
 const cast: List<(Text, Role)> = [
@@ -51,4 +59,16 @@ test "only a registrar changes a provider, though an adviser may add a college" 
     == "registrar"
   expect who_may(db => db.providers.put(harbor, Provider { kind: :department, name: "Harbor" }))
     == ""
+}
+
+test "an adviser changes no other department's course, and no course moves" {
+  expect who_may(db => db.courses.put(99, course(math, "NEW 1"))) == "registrar mia"
+  expect who_may(db => db.courses.put(99, course(harbor, "NEW 1"))) == "registrar mia ben"
+  expect who_may(db => db.courses.put(calculus, course(biology, "MATH 1"))) == ""
+}
+
+test "each course and adviser has a provider that exists" {
+  expect who_may(db => db.courses.put(99, course(98, "NEW 1"))) == ""
+  expect who_may(db => db.advisers.put("mia", harbor)) == ""
+  expect who_may(db => db.providers.remove(each(harbor, biology))) == ""
 }

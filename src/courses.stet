@@ -1,0 +1,92 @@
+// The catalog's courses. A department's are home courses, and a college's are outside ones.
+import calls { Edit, Seen }
+import fields
+import extra/text_order
+import server/backend { User }
+import ../share/entries { CourseCode, CourseDetails, CourseTitle, ProviderKind }
+import ./access
+import ./providers
+import ./spelling
+import ./state { State }
+
+pub data Course { key id: Int, provider_id: Int, provider: Text, details: CourseDetails }
+
+pub Course is fields.Fields
+
+pub data ListedCourse { course: Course, may_change: Bool }
+
+pub ListedCourse is fields.Fields
+
+// One provider's page of the catalog.
+pub data Offering { provider: providers.Provider, courses: List<ListedCourse>, may_add: Bool }
+
+// Returns all the home courses, or all the outside ones, by provider and then by code.
+export query list(db: State, kind: ProviderKind) -> List<Course> by anyone {
+  providers.sorted(db).filter(it => it.kind == kind).flat_map(it => taught_by(db, it.id))
+}
+
+export query offering(user: User?, db: State, provider_id: Int) -> Offering by anyone {
+  post = access.post_or_visitor(db, user)
+  Offering {
+    provider: providers.find(db, provider_id),
+    courses: taught_by(db, provider_id).map(course => ListedCourse {
+      course,
+      may_change: access.course_refusal(db, post, provider_id) is none,
+    }),
+    may_add: access.course_refusal(db, post, provider_id) is none,
+  }
+}
+
+export mutation add(user: User, edit db: State, provider_id: Int, details: CourseDetails) -> Int {
+  access.enforce(access.course_refusal(db, access.post(db, user), provider_id))
+  _ = providers.find(db, provider_id)
+  id = db.new_catalog_id()
+  db.courses.insert(id, state.Course { provider_id, details: vetted(db, id, provider_id, details) })
+  id
+}
+
+export mutation correct(
+  user: User,
+  edit db: State,
+  id: Int,
+  change: Edit<CourseDetails>,
+) -> CourseDetails {
+  saved = access.course_to_change(db, user, id)
+  details = vetted(db, id, saved.provider_id, change.over(saved.details))
+  db.courses.put(id, state.Course { ..saved, details })
+  details
+}
+
+export mutation remove(user: User, edit db: State, seen: Seen<Course>) {
+  id = seen.value.id
+  _ = access.course_to_change(db, user, id)
+  seen.check_unchanged(shown(db, id))
+  db.courses.remove(id)
+}
+
+// This is for an id that's known to be in the catalog, such as one from a saved row.
+pub fn shown(db: State, id: Int) -> Course {
+  state.Course { provider_id, details } =
+    db.courses.get(id) else panic("the course is in the catalog")
+  Course { id, provider_id, provider: db.provider_name(provider_id), details }
+}
+
+fn taught_by(db: State, provider_id: Int) -> List<Course> {
+  var found =
+    db.courses.all_with_key(it => it.provider, provider_id).keys().map(id => shown(db, id))
+  text_order.sort_by(edit found, course => course.details.code)
+  found
+}
+
+// Returns the details as they should be saved, and refuses a code that the provider already uses.
+fn vetted(db: State, id: Int, provider_id: Int, typed: CourseDetails) -> CourseDetails {
+  code =
+    CourseCode.of(spelling.tidy(typed.code).upper_ascii()) else fail calls.invalid("Enter a code.")
+  title = CourseTitle.of(spelling.tidy(typed.title)) else fail calls.invalid("Enter a title.")
+  holder = db.courses.find(it => it.code, (provider_id, spelling.code_key(code)))
+  if holder is some((other_id, other)) and other_id != id {
+    fail calls.invalid("{other.details.code} is already listed, as {other.details.title}.")
+  }
+
+  CourseDetails { code, title, credits: typed.credits }
+}
