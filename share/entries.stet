@@ -20,3 +20,15 @@ pub type Credits = Int where 0 <= it <= 30, "Enter a whole number of credits fro
 pub data CourseDetails { code: CourseCode, title: CourseTitle, credits: Credits }
 
 pub CourseDetails is fields.Fields
+
+pub const max_outside_courses = 4
+
+pub type OutsideIds = List<Int>
+  where 1 <= it.size <= max_outside_courses, "Choose from one to four outside courses."
+
+pub type Remark = Text where it.char_count() <= 1_000, "Keep this to 1,000 characters."
+
+pub type Reason = Text
+  where not it.is_blank() and it.char_count() <= 1_000, "Give a reason, in up to 1,000 characters."
+
+pub data Proposal { outside_ids: OutsideIds, home_id: Int, rationale: Remark = "" }

@@ -4,9 +4,10 @@
 // may. Queries ask it too, so the page offers only what the server would allow.
 import calls
 import server/backend { User }
-import ../share/entries { ProviderKind }
+import ../share/entries { Proposal, ProviderKind }
+import ../share/lifecycle { Status, Step }
 import ./roles { Post }
-import ./state { Course, State }
+import ./state { Course, Ruling, State }
 
 pub fn post(db: State, user: User) -> Post { db.post_of(user.id, user.role) }
 
@@ -29,7 +30,7 @@ pub table new_provider_refusal(post: Post, kind: ProviderKind) -> Str? {
   :visitor    | :college    => "Only advisers and the registrar can add a college."
 }
 
-pub fn course_refusal(db: State, by: Post, provider_id: Int) -> Str? {
+pub fn new_course_refusal(db: State, by: Post, provider_id: Int) -> Str? {
   is_outside = db.providers.get(provider_id)?.kind == :college
   match by {
     :registrar => none
@@ -39,8 +40,68 @@ pub fn course_refusal(db: State, by: Post, provider_id: Int) -> Str? {
   }
 }
 
+// Correcting a course changes what its rulings say, so an adviser mustn't do that unreviewed.
+pub fn course_refusal(db: State, by: Post, provider_id: Int, course_id: Int) -> Str? {
+  if by is :adviser(_) and db.is_in_a_ruling(course_id) {
+    return "A ruling names this course, so only the registrar can change it."
+  }
+
+  new_course_refusal(db, by, provider_id)
+}
+
 pub fn course_to_change(db: State, user: User, id: Int) -> Course {
   saved = db.courses.get(id) else fail calls.not_found("That course is no longer in the catalog.")
-  enforce(course_refusal(db, post(db, user), saved.provider_id))
+  enforce(course_refusal(db, post(db, user), saved.provider_id, id))
   saved
+}
+
+// ## Rulings
+
+const not_their_department = "Only an adviser of the home course's department can do that."
+
+fn check_is_staff(db: State, user: User) {
+  if post(db, user) is :visitor {
+    fail calls.forbidden("This is only for advisers and the registrar.")
+  }
+}
+
+// Returns each ruling with its id, oldest first.
+pub fn all_rulings(db: State, user: User) -> List<(Text, Ruling)> {
+  check_is_staff(db, user)
+  db.rulings.all().to_list()
+}
+
+pub fn ruling(db: State, user: User, id: Str) -> Ruling {
+  check_is_staff(db, user)
+  db.rulings.get(id) else fail calls.not_found("There's no such ruling.")
+}
+
+pub fn ruling_for_step(db: State, user: User, id: Str, step: Step) -> Ruling {
+  saved = ruling(db, user, id)
+  enforce(step_refusal(db, post(db, user), saved, step))
+  saved
+}
+
+pub fn check_may_propose(db: State, user: User, proposal: Proposal) {
+  department_id = db.department_of(proposal)
+    else fail calls.invalid("That home course is no longer in the catalog.")
+  if post(db, user) != :adviser(department_id) { fail calls.forbidden(not_their_department) }
+}
+
+pub fn step_refusal(db: State, by: Post, saved: Ruling, step: Step) -> Str? {
+  if step is :approve | :send_back | :retire {
+    if by is not :registrar { return "Only the registrar can decide on a ruling." }
+  } else if not (by is :adviser(own_id) and db.department_of(saved.proposal) == own_id) {
+    return not_their_department
+  }
+
+  if step.can_follow(saved.status) { none } else { standing(saved.status) }
+}
+
+table standing(status: Status) -> Str {
+  :waiting   => "This ruling is still waiting for the registrar."
+  :sent_back => "This ruling has been sent back to its department."
+  :approved  => "This ruling has already been approved."
+  :withdrawn => "This ruling has been withdrawn."
+  :retired   => "This ruling has been retired."
 }

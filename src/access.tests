@@ -50,7 +50,7 @@ fn set_up_users(name: Str) -> Customer {
   Customer {
     people: [visitor],
     staff: [copy registrar, copy adviser],
-    staff_only: ["/_calls/people/*"],
+    staff_only: ["/_calls/people/*", "/_calls/rulings/*", "/_calls/proposals/*"],
     refused: [(signed_out, "/_calls/account/profile"), (adviser, not_for_advisers)],
     leavers: [(leaver, registrar.new_call(Server.people.set_disabled(leaver_id, true)))],
   }

@@ -13,7 +13,7 @@ pub data Course { key id: Int, provider_id: Int, provider: Text, details: Course
 
 pub Course is fields.Fields
 
-pub data ListedCourse { course: Course, may_change: Bool }
+pub data ListedCourse { course: Course, may_change: Bool, may_remove: Bool }
 
 pub ListedCourse is fields.Fields
 
@@ -29,16 +29,20 @@ export query offering(user: User?, db: State, provider_id: Int) -> Offering by a
   post = access.post_or_visitor(db, user)
   Offering {
     provider: providers.find(db, provider_id),
-    courses: taught_by(db, provider_id).map(course => ListedCourse {
-      course,
-      may_change: access.course_refusal(db, post, provider_id) is none,
+    courses: taught_by(db, provider_id).map(course => {
+      may_change = access.course_refusal(db, post, provider_id, course.id) is none
+      ListedCourse {
+        course,
+        may_change,
+        may_remove: may_change and not db.is_in_a_ruling(course.id),
+      }
     }),
-    may_add: access.course_refusal(db, post, provider_id) is none,
+    may_add: access.new_course_refusal(db, post, provider_id) is none,
   }
 }
 
 export mutation add(user: User, edit db: State, provider_id: Int, details: CourseDetails) -> Int {
-  access.enforce(access.course_refusal(db, access.post(db, user), provider_id))
+  access.enforce(access.new_course_refusal(db, access.post(db, user), provider_id))
   _ = providers.find(db, provider_id)
   id = db.new_catalog_id()
   db.courses.insert(id, state.Course { provider_id, details: vetted(db, id, provider_id, details) })
@@ -61,6 +65,10 @@ export mutation remove(user: User, edit db: State, seen: Seen<Course>) {
   id = seen.value.id
   _ = access.course_to_change(db, user, id)
   seen.check_unchanged(shown(db, id))
+  if db.is_in_a_ruling(id) {
+    fail calls.invalid("A ruling names this course, so it has to stay in the catalog.")
+  }
+
   db.courses.remove(id)
 }
 

@@ -50,8 +50,8 @@ test "the catalog offers each person just what the server allows them" with scen
 
 fn expect_rights(person: TestClient, provider_id: Int, may: Bool) {
   offered = person.send(Server.courses.offering(provider_id))
-  ListedCourse { course, may_change } = offered.courses[0]
-  expect offered.may_add == may and may_change == may
+  ListedCourse { course, may_change, may_remove } = offered.courses[0]
+  expect offered.may_add == may and may_change == may and may_remove == may
 
   status = if may { 200 } else { 403 }
   change = Edit.of(course.details, course.details)

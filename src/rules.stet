@@ -9,7 +9,7 @@ pub State is saved_state.Stored {
 
   fn rules(before: State, after: State, edit tx: saved_state.Tx) {
     // A new table won't compile until it's listed here.
-    State { names, advisers, providers: _, courses: _, last_catalog_id: _ } = after
+    State { names, advisers, providers: _, courses: _, rulings: _, last_catalog_id: _ } = after
     post = before.post_of(tx.user_id, tx.role)
 
     only_own_name = names.all_changes(before.names, (id, _, _) => id == tx.user_id)
@@ -32,10 +32,28 @@ pub State is saved_state.Stored {
       may_change_courses(before, after, post),
     )
     proved require kept_courses
+
+    kept_named_courses = tx.keeps_rule(
+      "a course that a ruling names stays, and only a registrar corrects it",
+      keeps_named_courses(before, after, post),
+    )
+    proved require kept_named_courses
+
+    kept_proposals = tx.keeps_rule(
+      "only the department's adviser writes a ruling, which then waits for approval",
+      may_write_proposals(before, after, post),
+    )
+    proved require kept_proposals
+
+    kept_record = tx.keeps_rule(
+      "a ruling is never deleted, and its history only grows",
+      keeps_the_record(before, after),
+    )
+    proved require kept_record
   }
 
   fn invariants(before: State, after: State, edit checks: saved_state.Checks) {
-    State { advisers, providers, courses, .. } = after
+    State { advisers, providers, courses, rulings, .. } = after
 
     kept_providers = checks.keeps_rule(
       "each course and adviser has a provider that exists",
@@ -51,6 +69,19 @@ pub State is saved_state.Stored {
         ),
     )
     proved require kept_providers
+
+    kept_courses = checks.keeps_rule(
+      "a ruling's courses exist, and its outside ones are a college's",
+      rulings.all_new_values(
+        before.rulings,
+        ruling => ruling.proposal,
+        proposal => {
+          courses.has(proposal.home_id)
+            and proposal.outside_ids.all(id => after.is_outside_course(id))
+        },
+      ),
+    )
+    proved require kept_courses
   }
 }
 
@@ -72,5 +103,36 @@ fn may_change_courses(before: State, after: State, post: Post) -> Bool {
         provider_id == own_id or before.providers.get(provider_id)?.kind == :college
       :visitor => false
     }
+  })
+}
+
+fn keeps_named_courses(before: State, after: State, post: Post) -> Bool {
+  after.courses.all_changes(before.courses, (id, was, now) => {
+    was is none or not after.is_in_a_ruling(id) or (now is not none and post is :registrar)
+  })
+}
+
+fn may_write_proposals(before: State, after: State, post: Post) -> Bool {
+  after.rulings.all_changes(before.rulings, (_, was, now) => {
+    later = now else return true
+    if was is some(earlier) {
+      if earlier.proposal == later.proposal { return true }
+      if not advises_on(after, post, earlier.proposal) { return false }
+    }
+
+    advises_on(after, post, later.proposal) and later.status is :waiting
+  })
+}
+
+fn advises_on(db: State, post: Post, proposal: Proposal) -> Bool {
+  post is :adviser(department_id) and db.courses.get(proposal.home_id)?.provider_id == department_id
+}
+
+fn keeps_the_record(before: State, after: State) -> Bool {
+  after.rulings.all_changes(before.rulings, (_, was, now) => {
+    earlier = was else return true
+    later = now else return false
+    count = earlier.history.size
+    later.history.size > count and later.history[..count] == earlier.history
   })
 }

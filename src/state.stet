@@ -1,12 +1,14 @@
 // What the server saves. Rows are held in memory, and each change is synced to a log on disk before
 // the reply is sent. rules.stet says how they may change.
 part rules
+part ruling_rows
 
 import unicode
 import server/members
 import server/saved_state
 import server/store
-import ../share/entries { CourseDetails, Name, ProviderKind }
+import ../share/entries { CourseDetails, Name, Proposal, ProviderKind }
+import ../share/lifecycle { Status, Step }
 import ./roles { Post, Role }
 import ./spelling
 
@@ -37,6 +39,7 @@ pub type State {
   pub advisers: store.Table<Text, Int> = store.Table(),  // each one's department, by user id
   pub providers: store.Table<Int, Provider, store.InMemory, ProviderIndexes> = store.Table(),
   pub courses: store.Table<Int, Course, store.InMemory, CourseIndexes> = store.Table(),
+  pub rulings: store.Table<Text, Ruling, store.InMemory, RulingIndexes> = store.Table(),
   last_catalog_id: Int = 0,
 }
 

@@ -5,7 +5,9 @@ const math = 1
 const biology = 2
 const harbor = 3
 const calculus = 10
+const genetics = 11
 const harbor_calculus = 20
+const harbor_algebra = 21
 
 // Mia advises for mathematics, and Ben for biology. Val was an adviser and has been demoted, but
 // her row was left behind.
@@ -19,7 +21,23 @@ fn sample_state() -> State {
   sample.advisers.insert("val", math)
   sample.courses.insert(calculus, course(math, "MATH 1"))
   sample.courses.insert(harbor_calculus, course(harbor, "MAT 1"))
+  sample.courses.insert(genetics, course(biology, "BIOL 1"))
+  sample.courses.insert(harbor_algebra, course(harbor, "MAT 2"))
+  sample.rulings.insert("waiting", proposed([harbor_calculus], calculus))
   sample
+}
+
+fn proposed(outside_ids: entries.OutsideIds, home_id: Int) -> Ruling {
+  first = Event { step: :propose, user_id: "mia", at: Moment.epoch() }
+  Ruling { proposal: Proposal { outside_ids, home_id }, status: :waiting, history: [first] }
+}
+
+// Takes a step without any of a mutation's checks.
+fn force(edit db: State, id: Str, step: Step, proposal: Proposal? = none) {
+  _ = db.rulings.update(id, ruling => {
+    if proposal is some(changed) { ruling.proposal = changed }
+    ruling.record(step, saved_state.fake_tx("someone", Moment.epoch()))
+  })
 }
 
 fn course(provider_id: Int, code: entries.CourseCode) -> Course {
@@ -71,4 +89,35 @@ test "each course and adviser has a provider that exists" {
   expect who_may(db => db.courses.put(99, course(98, "NEW 1"))) == ""
   expect who_may(db => db.advisers.put("mia", harbor)) == ""
   expect who_may(db => db.providers.remove(each(harbor, biology))) == ""
+}
+
+test "a course that a ruling names stays, and only a registrar corrects it" {
+  expect who_may(db => db.courses.put(calculus, course(math, "NEW 1"))) == "registrar"
+  expect who_may(db => db.courses.put(harbor_calculus, course(harbor, "NEW 1"))) == "registrar"
+  expect who_may(db => db.courses.remove(each(calculus, harbor_calculus))) == ""
+  expect who_may(db => db.courses.remove(genetics)) == "registrar ben"
+}
+
+test "only the department's adviser writes a ruling, which then waits for approval" {
+  expect who_may(db => db.rulings.put("new", proposed([harbor_calculus], genetics))) == "ben"
+  born_approved = Ruling { ..proposed([harbor_calculus], genetics), status: :approved }
+  expect who_may(db => db.rulings.put("new", born_approved)) == ""
+
+  pair = Proposal { outside_ids: [harbor_calculus, harbor_algebra], home_id: calculus }
+  expect who_may(db => force(edit db, "waiting", :revise, pair)) == "mia"
+  expect who_may(db => force(edit db, "waiting", :approve, pair)) == ""
+  expect who_may(db => force(edit db, "waiting", :revise, Proposal { ..pair, home_id: genetics }))
+    == ""
+}
+
+test "a ruling is never deleted, and its history only grows" {
+  expect who_may(db => db.rulings.remove("waiting")) == ""
+  expect who_may(db => {
+    force(edit db, "waiting", :revise)
+    _ = db.rulings.update("waiting", ruling => { ruling.history[0].user_id = "ben" })
+  }) == ""
+}
+
+test "a ruling's outside courses are a college's" {
+  expect who_may(db => db.rulings.put("new", proposed([each(99, calculus)], genetics))) == ""
 }

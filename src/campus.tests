@@ -1,0 +1,64 @@
+// A small university for scenes to start from.
+import server/scenarios { TestClient }
+import ../share/entries { CourseCode, CourseDetails, CourseTitle, Credits, OutsideIds, Proposal }
+import ./account { signed_in }
+import ./courses
+import ./people { invited }
+import ./proposals
+import ./providers
+import ./rulings { Ruling }
+
+// Mia advises for mathematics. The first three courses are her department's, and the rest are
+// Harbor College's. Their credits all differ, so that a wrong total shows.
+pub data Campus {
+  registrar: TestClient,
+  mia: TestClient,
+  math: Int,
+  harbor: Int,
+  math_1: Int,
+  math_2: Int,
+  math_3: Int,
+  a: Int,
+  b: Int,
+  c: Int,
+}
+
+pub fn Campus.new() -> Campus {
+  registrar = signed_in("registrar")
+  math = registrar.send(Server.providers.add(:department, "Mathematics"))
+  harbor = registrar.send(Server.providers.add(:college, "Harbor College"))
+  Campus {
+    registrar,
+    mia: invited("mia", :adviser, math).0,
+    math,
+    harbor,
+    math_1: add_course(registrar, math, "MATH 1", "Precalculus", 3),
+    math_2: add_course(registrar, math, "MATH 2", "Calculus", 5),
+    math_3: add_course(registrar, math, "MATH 3", "Statistics", 4),
+    a: add_course(registrar, harbor, "HC A", "Limits", 10),
+    b: add_course(registrar, harbor, "HC B", "Derivatives", 20),
+    c: add_course(registrar, harbor, "HC C", "Chance", 30),
+  }
+}
+
+pub fn add_course(
+  person: TestClient,
+  provider_id: Int,
+  code: CourseCode,
+  title: CourseTitle,
+  credits: Credits,
+) -> Int {
+  person.send(Server.courses.add(provider_id, CourseDetails { code, title, credits }))
+}
+
+// Returns Ben, who advises for another department.
+pub fn Campus.add_biologist(self) -> TestClient {
+  invited("ben", :adviser, @registrar.send(Server.providers.add(:department, "Biology"))).0
+}
+
+// Has Mia propose a ruling, and returns its id.
+pub fn Campus.propose(self, outside_ids: OutsideIds, home_id: Int) -> ignorable Text {
+  @mia.send(Server.proposals.propose(Proposal { outside_ids, home_id }))
+}
+
+pub fn Campus.ruling(self, id: Str) -> Ruling { @registrar.send(Server.rulings.detail(id)).ruling }

@@ -1,0 +1,61 @@
+// What an adviser does to their department's rulings.
+import calls { Edit, Seen }
+import server/backend { Tx, User }
+import ../share/entries { Proposal }
+import ./access
+import ./rulings
+import ./state { Ruling, State }
+
+export mutation propose(user: User, edit db: State, edit tx: Tx, proposal: Proposal) -> Text {
+  access.check_may_propose(db, user, proposal)
+  id = tx.new_id()
+  check_courses(db, id, proposal)
+  var ruling = Ruling { proposal, status: :waiting, history: [] }
+  ruling.record(:propose, tx)
+  db.rulings.insert(id, ruling)
+  id
+}
+
+// This also puts a ruling that was sent back before the registrar again.
+export mutation revise(
+  user: User,
+  edit db: State,
+  edit tx: Tx,
+  id: Text,
+  change: Edit<Proposal>,
+) -> Proposal {
+  var ruling = access.ruling_for_step(db, user, id, :revise)
+  proposal = change.over(ruling.proposal)
+  access.check_may_propose(db, user, proposal)
+  check_courses(db, id, proposal)
+  ruling.proposal = proposal
+  ruling.record(:revise, tx)
+  db.rulings.put(id, ruling)
+  proposal
+}
+
+export mutation withdraw(user: User, edit db: State, edit tx: Tx, seen: Seen<rulings.Ruling>) {
+  id = seen.value.id
+  var ruling = access.ruling_for_step(db, user, id, :withdraw)
+  seen.check_unchanged(rulings.shown(db, id, ruling))
+  ruling.record(:withdraw, tx)
+  db.rulings.put(id, ruling)
+}
+
+fn check_courses(db: State, ruling_id: Str, proposal: Proposal) {
+  if not proposal.outside_ids.all(id => db.is_outside_course(id)) {
+    fail calls.invalid(
+      "One of those isn't an outside course in the catalog. It may have been removed."
+    )
+  }
+
+  if Set.of(proposal.outside_ids).size < proposal.outside_ids.size {
+    fail calls.invalid("A ruling can name each outside course only once.")
+  }
+
+  if db.rulings.find(it => it.standing, state.courses_key(proposal)) is some((id, twin))
+      and id != ruling_id {
+    if twin.status is :approved { fail calls.invalid("That ruling is already in the book.") }
+    fail calls.invalid("That ruling is already waiting for the registrar.")
+  }
+}

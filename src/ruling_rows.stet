@@ -1,0 +1,40 @@
+// A ruling as it's saved.
+part of state
+
+pub data Event { step: Step, user_id: Text, at: Moment, remark: Text = "" }
+
+pub data Ruling { proposal: Proposal, status: Status, history: List<Event> }
+
+pub fn Ruling.record(edit self, step: Step, tx: saved_state.Tx, remark: Str = "") {
+  @status = step.leads_to()
+  @history.push(Event { step, user_id: tx.user_id, at: tx.now, remark })
+}
+
+// `standing` has only the rulings that are waiting or approved.
+pub data RulingIndexes { course: store.Index<Int>, standing: store.Index<Text> }
+
+pub RulingIndexes is store.Indexes<Text, Ruling> {
+  fn add_keys(edit self, _id: Text, ruling: Ruling) {
+    @course.add(ruling.proposal.home_id)
+    for id in ruling.proposal.outside_ids { @course.add(id) }
+    if ruling.status is :waiting | :approved { @standing.add_unique(courses_key(ruling.proposal)) }
+  }
+}
+
+// Two proposals have the same key if they name the same courses, in any order.
+pub fn courses_key(proposal: Proposal) -> Text {
+  "{proposal.outside_ids.sorted().map(id => "{id}").join("+")}={proposal.home_id}"
+}
+
+pub fn State.is_in_a_ruling(self, course_id: Int) -> Bool {
+  @rulings.count_by(it => it.course, course_id) > 0
+}
+
+// A ruling belongs to the department that teaches its home course.
+pub fn State.department_of(self, proposal: Proposal) -> Int? {
+  @courses.get(proposal.home_id)?.provider_id
+}
+
+pub fn State.is_outside_course(self, course_id: Int) -> Bool {
+  @courses.get(course_id) is some(course) and @providers.get(course.provider_id)?.kind == :college
+}

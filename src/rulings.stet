@@ -1,0 +1,69 @@
+// The record of rulings, as advisers and the registrar see it.
+import server/backend { User }
+import ../share/entries { Proposal }
+import ../share/lifecycle { Status, Step }
+import ./access
+import ./account
+import ./courses { Course }
+import ./state { State }
+
+// The outside courses, taken together, count as the home course.
+pub data Equivalence { outside: List<Course>, home: Course }
+
+// All that a decision depends on. The page passes this back, and the decision is refused if any of
+// it has changed. `revision` goes up with each step, so it notices a change that was changed back.
+pub data Ruling {
+  key id: Text,
+  revision: Int,
+  status: Status,
+  proposal: Proposal,
+  equivalence: Equivalence,
+}
+
+pub data Event { step: Step, name: Text, at: Moment, remark: Text }
+
+pub data Summary { ruling: Ruling, proposer: Text, updated: Moment }
+
+// `steps` are those that this user may take now.
+pub data Detail { ruling: Ruling, history: List<Event>, steps: List<Step> }
+
+export query list(user: User, db: State) -> List<Summary> {
+  access.all_rulings(db, user).map(((id, saved)) => Summary {
+    ruling: shown(db, id, saved),
+    proposer: account.name_of(db, saved.history[0].user_id),
+    updated: saved.history[saved.history.size - 1].at,
+  })
+}
+
+export query detail(user: User, db: State, id: Text) -> Detail {
+  saved = access.ruling(db, user, id)
+  Detail {
+    ruling: shown(db, id, saved),
+    history: saved.history.map(event => Event {
+      step: event.step,
+      name: account.name_of(db, event.user_id),
+      at: event.at,
+      remark: event.remark,
+    }),
+    steps: Step.all.filter(
+      step => access.step_refusal(db, access.post(db, user), saved, step) is none
+    ),
+  }
+}
+
+pub fn shown(db: State, id: Str, saved: state.Ruling) -> Ruling {
+  Ruling {
+    id,
+    revision: saved.history.size,
+    status: saved.status,
+    proposal: saved.proposal,
+    equivalence: equivalence(db, saved.proposal),
+  }
+}
+
+pub fn equivalence(db: State, proposal: Proposal) -> Equivalence {
+  Equivalence {
+    outside: proposal.outside_ids.map(id => courses.shown(db, id)),
+    home: courses.shown(db, proposal.home_id),
+  }
+}
