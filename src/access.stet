@@ -6,6 +6,7 @@ import calls
 import server/backend { User }
 import ../share/entries { Proposal, ProviderKind }
 import ../share/lifecycle { Status, Step }
+import ./credit { Terms }
 import ./roles { Post }
 import ./state { Course, Ruling, State }
 
@@ -104,4 +105,32 @@ table standing(status: Status) -> Str {
   :approved  => "This ruling has already been approved."
   :withdrawn => "This ruling has been withdrawn."
   :retired   => "This ruling has been retired."
+}
+
+// ## The book
+
+// All that the public may know of a ruling.
+pub data BookEntry { id: Text, rank: Int, terms: Terms }
+
+// Returns the approved rulings in the registrar's order. Every result is worked out from these.
+pub fn book(db: State) -> List<BookEntry> {
+  claim every entry in result {
+    db.rulings.row(entry.id) is some(saved)
+      and saved.status is :approved
+      and entry.terms.outside == saved.proposal.outside_ids
+      and entry.terms.home == saved.proposal.home_id
+      and db.ranks.row(entry.id) == entry.rank
+  }
+
+  claim every at in 1..result.size { result[at - 1].rank <= result[at].rank }
+
+  var entries = List<BookEntry>()
+  for (id, rank) in db.ranks.all().to_list() {
+    if db.rulings.get(id) is some(saved) and saved.status is :approved {
+      entries.push(BookEntry { id, rank, terms: saved.terms() })
+    }
+  }
+
+  entries.sort_by(entry => entry.rank)
+  entries
 }

@@ -15,6 +15,7 @@ test "each route keeps users apart" with scenarios {
     :shared("/_calls/reset/*"),
     :shared("/_calls/providers/*"),
     :shared("/_calls/courses/*"),
+    :shared("/_calls/book/*"),
   ])
 }
 
@@ -38,7 +39,7 @@ test "only a registrar can tell what someone's email address is" with scenarios 
 }
 
 // These list what a role may use after `except`, so that a route that's added later is refused too.
-const not_for_advisers = "/_calls/people/*"
+const not_for_advisers = "/_calls/people/* /_calls/decisions/* /_calls/priority/*"
 
 // This is called for each of two visitors, on one server.
 fn set_up_users(name: Str) -> Customer {
@@ -50,7 +51,10 @@ fn set_up_users(name: Str) -> Customer {
   Customer {
     people: [visitor],
     staff: [copy registrar, copy adviser],
-    staff_only: ["/_calls/people/*", "/_calls/rulings/*", "/_calls/proposals/*"],
+    staff_only: [
+      "/_calls/people/*", "/_calls/rulings/*", "/_calls/proposals/*", "/_calls/decisions/*",
+      "/_calls/priority/*",
+    ],
     refused: [(signed_out, "/_calls/account/profile"), (adviser, not_for_advisers)],
     leavers: [(leaver, registrar.new_call(Server.people.set_disabled(leaver_id, true)))],
   }

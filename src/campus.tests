@@ -1,8 +1,11 @@
 // A small university for scenes to start from.
-import server/scenarios { TestClient }
+import calls { Seen }
+import server/scenarios { TestClient, anonymous }
 import ../share/entries { CourseCode, CourseDetails, CourseTitle, Credits, OutsideIds, Proposal }
 import ./account { signed_in }
+import ./book
 import ./courses
+import ./decisions
 import ./people { invited }
 import ./proposals
 import ./providers
@@ -62,3 +65,12 @@ pub fn Campus.propose(self, outside_ids: OutsideIds, home_id: Int) -> ignorable 
 }
 
 pub fn Campus.ruling(self, id: Str) -> Ruling { @registrar.send(Server.rulings.detail(id)).ruling }
+
+// Puts a ruling last in the book, and returns its id.
+pub fn Campus.enact(self, outside_ids: OutsideIds, home_id: Int) -> ignorable Text {
+  id = @propose(outside_ids, home_id)
+  @registrar.send(Server.decisions.approve(Seen.of(@ruling(id)), none))
+  id
+}
+
+pub fn book_ids() -> List<Text> { anonymous().send(Server.book.list()).map(entry => entry.id) }

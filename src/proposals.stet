@@ -35,11 +35,7 @@ export mutation revise(
 }
 
 export mutation withdraw(user: User, edit db: State, edit tx: Tx, seen: Seen<rulings.Ruling>) {
-  id = seen.value.id
-  var ruling = access.ruling_for_step(db, user, id, :withdraw)
-  seen.check_unchanged(rulings.shown(db, id, ruling))
-  ruling.record(:withdraw, tx)
-  db.rulings.put(id, ruling)
+  rulings.take_step(user, edit db, tx, seen, :withdraw)
 }
 
 fn check_courses(db: State, ruling_id: Str, proposal: Proposal) {

@@ -3,8 +3,11 @@ import server/backend
 import server/http
 import ./account
 import ./account_mail
+import ./book
 import ./courses
+import ./decisions
 import ./people
+import ./priority
 import ./proposals
 import ./providers
 import ./reset
@@ -21,8 +24,11 @@ pub fn config() -> http.Config {
 // A file's add_routes serves its queries and mutations.
 pub fn add(edit router: backend.Router) {
   account.add_routes(edit router)
+  book.add_routes(edit router)
   courses.add_routes(edit router)
+  decisions.add_routes(edit router)
   people.add_routes(edit router)
+  priority.add_routes(edit router)
   proposals.add_routes(edit router)
   providers.add_routes(edit router)
   reset.add_routes(edit router)

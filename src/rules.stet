@@ -9,7 +9,8 @@ pub State is saved_state.Stored {
 
   fn rules(before: State, after: State, edit tx: saved_state.Tx) {
     // A new table won't compile until it's listed here.
-    State { names, advisers, providers: _, courses: _, rulings: _, last_catalog_id: _ } = after
+    State { names, advisers, providers: _, courses: _, rulings: _, ranks, last_catalog_id: _ } =
+      after
     post = before.post_of(tx.user_id, tx.role)
 
     only_own_name = names.all_changes(before.names, (id, _, _) => id == tx.user_id)
@@ -50,10 +51,22 @@ pub State is saved_state.Stored {
       keeps_the_record(before, after),
     )
     proved require kept_record
+
+    kept_statuses = tx.keeps_rule(
+      "only a registrar decides on a ruling, and an approved one can only be retired",
+      may_change_statuses(before, after, post),
+    )
+    proved require kept_statuses
+
+    kept_order = tx.keeps_rule(
+      "only a registrar changes the order",
+      ranks.all_changes(before.ranks, (_, _, _) => post is :registrar),
+    )
+    proved require kept_order
   }
 
   fn invariants(before: State, after: State, edit checks: saved_state.Checks) {
-    State { advisers, providers, courses, rulings, .. } = after
+    State { advisers, providers, courses, rulings, ranks, .. } = after
 
     kept_providers = checks.keeps_rule(
       "each course and adviser has a provider that exists",
@@ -82,6 +95,12 @@ pub State is saved_state.Stored {
       ),
     )
     proved require kept_courses
+
+    checks.guard_rule(
+      "the order has just the approved rulings",
+      rulings.all_changes(before.rulings, (id, _, _) => is_ranked_if_approved(after, id))
+        and ranks.all_changes(before.ranks, (id, _, _) => is_ranked_if_approved(after, id)),
+    )
   }
 }
 
@@ -135,4 +154,19 @@ fn keeps_the_record(before: State, after: State) -> Bool {
     count = earlier.history.size
     later.history.size > count and later.history[..count] == earlier.history
   })
+}
+
+fn may_change_statuses(before: State, after: State, post: Post) -> Bool {
+  after.rulings.all_changes(before.rulings, (_, was, now) => {
+    (some(earlier), some(later)) = (was, now) else return true
+    match (earlier.status, later.status) {
+      (:waiting, :approved | :sent_back) | (:approved, :retired) => post is :registrar
+      (:waiting | :sent_back, :waiting | :withdrawn) => advises_on(after, post, earlier.proposal)
+      else => false
+    }
+  })
+}
+
+fn is_ranked_if_approved(db: State, id: Text) -> Bool {
+  db.ranks.has(id) == (db.rulings.get(id)?.status == :approved)
 }

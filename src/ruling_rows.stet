@@ -5,6 +5,10 @@ pub data Event { step: Step, user_id: Text, at: Moment, remark: Text = "" }
 
 pub data Ruling { proposal: Proposal, status: Status, history: List<Event> }
 
+pub fn Ruling.terms(self) -> Terms {
+  Terms { outside: @proposal.outside_ids, home: @proposal.home_id }
+}
+
 pub fn Ruling.record(edit self, step: Step, tx: saved_state.Tx, remark: Str = "") {
   @status = step.leads_to()
   @history.push(Event { step, user_id: tx.user_id, at: tx.now, remark })
@@ -37,4 +41,8 @@ pub fn State.department_of(self, proposal: Proposal) -> Int? {
 
 pub fn State.is_outside_course(self, course_id: Int) -> Bool {
   @courses.get(course_id) is some(course) and @providers.get(course.provider_id)?.kind == :college
+}
+
+pub fn State.ranked_ids(self) -> List<Text> {
+  @ranks.all().to_list().sorted_by(((_, rank)) => rank).map(((id, _)) => id)
 }

@@ -1,10 +1,12 @@
 // The record of rulings, as advisers and the registrar see it.
-import server/backend { User }
+import calls { Seen }
+import server/backend { Tx, User }
 import ../share/entries { Proposal }
 import ../share/lifecycle { Status, Step }
 import ./access
 import ./account
 import ./courses { Course }
+import ./credit { Terms }
 import ./state { State }
 
 // The outside courses, taken together, count as the home course.
@@ -51,19 +53,35 @@ export query detail(user: User, db: State, id: Text) -> Detail {
   }
 }
 
+// Saves a step if the user may take it, and the ruling is still as they saw it.
+pub fn take_step(
+  user: User,
+  edit db: State,
+  tx: Tx,
+  seen: Seen<Ruling>,
+  step: Step,
+  remark: Str = "",
+) {
+  id = seen.value.id
+  var saved = access.ruling_for_step(db, user, id, step)
+  seen.check_unchanged(shown(db, id, saved))
+  saved.record(step, tx, remark)
+  db.rulings.put(id, saved)
+}
+
 pub fn shown(db: State, id: Str, saved: state.Ruling) -> Ruling {
   Ruling {
     id,
     revision: saved.history.size,
     status: saved.status,
     proposal: saved.proposal,
-    equivalence: equivalence(db, saved.proposal),
+    equivalence: equivalence(db, saved.terms()),
   }
 }
 
-pub fn equivalence(db: State, proposal: Proposal) -> Equivalence {
+pub fn equivalence(db: State, terms: Terms) -> Equivalence {
   Equivalence {
-    outside: proposal.outside_ids.map(id => courses.shown(db, id)),
-    home: courses.shown(db, proposal.home_id),
+    outside: terms.outside.map(id => courses.shown(db, id)),
+    home: courses.shown(db, terms.home),
   }
 }

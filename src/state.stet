@@ -9,6 +9,7 @@ import server/saved_state
 import server/store
 import ../share/entries { CourseDetails, Name, Proposal, ProviderKind }
 import ../share/lifecycle { Status, Step }
+import ./credit { Terms }
 import ./roles { Post, Role }
 import ./spelling
 
@@ -40,6 +41,7 @@ pub type State {
   pub providers: store.Table<Int, Provider, store.InMemory, ProviderIndexes> = store.Table(),
   pub courses: store.Table<Int, Course, store.InMemory, CourseIndexes> = store.Table(),
   pub rulings: store.Table<Text, Ruling, store.InMemory, RulingIndexes> = store.Table(),
+  pub ranks: store.Table<Text, Int> = store.Table(),  // of the approved rulings, lowest first
   last_catalog_id: Int = 0,
 }
 

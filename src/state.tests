@@ -24,6 +24,8 @@ fn sample_state() -> State {
   sample.courses.insert(genetics, course(biology, "BIOL 1"))
   sample.courses.insert(harbor_algebra, course(harbor, "MAT 2"))
   sample.rulings.insert("waiting", proposed([harbor_calculus], calculus))
+  sample.rulings.insert("approved", proposed([harbor_algebra], calculus))
+  force(edit sample, "approved", :approve)
   sample
 }
 
@@ -38,6 +40,8 @@ fn force(edit db: State, id: Str, step: Step, proposal: Proposal? = none) {
     if proposal is some(changed) { ruling.proposal = changed }
     ruling.record(step, saved_state.fake_tx("someone", Moment.epoch()))
   })
+
+  if step is :approve { db.ranks.put(id, 0) } else { db.ranks.remove(id) }
 }
 
 fn course(provider_id: Int, code: entries.CourseCode) -> Course {
@@ -120,4 +124,17 @@ test "a ruling is never deleted, and its history only grows" {
 
 test "a ruling's outside courses are a college's" {
   expect who_may(db => db.rulings.put("new", proposed([each(99, calculus)], genetics))) == ""
+}
+
+test "only a registrar decides on a ruling, and an approved one can only be retired" {
+  expect who_may(db => force(edit db, "waiting", each(:approve, :send_back))) == "registrar"
+  expect who_may(db => force(edit db, "waiting", :withdraw)) == "mia"
+  expect who_may(db => force(edit db, "approved", :retire)) == "registrar"
+  expect who_may(db => force(edit db, "approved", each(:revise, :withdraw, :send_back))) == ""
+}
+
+test "only a registrar changes the order, which has just the approved rulings" {
+  expect who_may(db => db.ranks.put("approved", 7)) == "registrar"
+  expect who_may(db => db.ranks.put("waiting", 7)) == ""
+  expect who_may(db => db.ranks.remove("approved")) == ""
 }

@@ -1,0 +1,22 @@
+// Moving a ruling in the order. The page does this too, so that a move shows before it's saved.
+
+// Returns the order with `id` just above `above`, or last if that's none. It's added if it wasn't
+// there. Returns none if `above` isn't one of the other ids.
+pub fn placed(order: [Text], id: Text, above: Text?) -> List<Text>? {
+  // The others keep their order, and none is lost.
+  claim if result is some(moved) {
+    moved.filter(other => other != id) == order.filter(other => other != id)
+  }
+
+  var others = order.filter(other => other != id)
+  at = if above is some(next) { try others.find(next) } else { others.size }
+  others.insert(at, id)
+  others
+}
+
+expect placed(["a", "b", "c"], "c", "a") == some(["c", "a", "b"])
+expect placed(["a", "b", "c"], "a", "c") == some(["b", "a", "c"])
+expect placed(["a", "b", "c"], "a", none) == some(["b", "c", "a"])
+expect placed(["a", "b"], "new", "b") == some(["a", "new", "b"])
+expect placed(["a", "b"], "a", "gone") is none
+expect placed(["a", "b"], "a", "a") is none

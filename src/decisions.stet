@@ -1,0 +1,35 @@
+// What the registrar decides about a ruling. Each decision is refused if the ruling has changed
+// since they saw it.
+import calls { Seen }
+import server/backend { Tx, User }
+import ../share/entries { Reason }
+import ./priority
+import ./rulings { Ruling }
+import ./state { State }
+
+// The ruling goes just above the one that `above` names, or else last.
+export mutation approve(user: User, edit db: State, edit tx: Tx, seen: Seen<Ruling>, above: Text?) {
+  rulings.take_step(user, edit db, tx, seen, :approve)
+  priority.place(edit db, seen.value.id, above)
+}
+
+export mutation send_back(
+  user: User,
+  edit db: State,
+  edit tx: Tx,
+  seen: Seen<Ruling>,
+  reason: Reason,
+) {
+  rulings.take_step(user, edit db, tx, seen, :send_back, reason)
+}
+
+export mutation retire(
+  user: User,
+  edit db: State,
+  edit tx: Tx,
+  seen: Seen<Ruling>,
+  reason: Reason,
+) {
+  rulings.take_step(user, edit db, tx, seen, :retire, reason)
+  db.ranks.remove(seen.value.id)
+}
