@@ -32,3 +32,8 @@ pub type Reason = Text
   where not it.is_blank() and it.char_count() <= 1_000, "Give a reason, in up to 1,000 characters."
 
 pub data Proposal { outside_ids: OutsideIds, home_id: Int, rationale: Remark = "" }
+
+// No transcript is this long, and it limits the work that a stranger's call can ask for.
+pub const max_taken = 100
+
+pub type TakenIds = List<Int> where it.size <= max_taken, "You can tick up to 100 courses."

@@ -15,7 +15,8 @@ test "each route keeps users apart" with scenarios {
     :shared("/_calls/reset/*"),
     :shared("/_calls/providers/*"),
     :shared("/_calls/courses/*"),
-    :shared("/_calls/book/*"),
+    :shared("/_calls/book/list"),
+    :shared("/_calls/evaluation/check"),
   ])
 }
 

@@ -6,6 +6,7 @@ import ./account_mail
 import ./book
 import ./courses
 import ./decisions
+import ./evaluation
 import ./people
 import ./priority
 import ./proposals
@@ -27,6 +28,7 @@ pub fn add(edit router: backend.Router) {
   book.add_routes(edit router)
   courses.add_routes(edit router)
   decisions.add_routes(edit router)
+  evaluation.add_routes(edit router)
   people.add_routes(edit router)
   priority.add_routes(edit router)
   proposals.add_routes(edit router)

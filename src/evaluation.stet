@@ -1,0 +1,97 @@
+// What a visitor would receive for the courses that she has ticked.
+import extra/text_order
+import ../share/entries { TakenIds }
+import ./access { BookEntry }
+import ./book { Numbered }
+import ./courses { Course }
+import ./credit { Terms }
+import ./near_misses { NearMisses }
+import ./state { State }
+
+pub type WhyUnused = no_ruling | needs_partner | passed_over
+
+pub data Unused { course: Course, why: WhyUnused }
+
+// She has all of this ruling's courses, but `winner` came first.
+pub data PassedOver { ruling: Numbered, winner: Numbered }
+
+pub data Evaluation {
+  taken_count: Int,
+  awards: List<Numbered>,
+  credits: Int,
+  unused: List<Unused>,
+  passed_over: List<PassedOver>,
+  near_misses: NearMisses,
+}
+
+export query check(db: State, taken_ids: TakenIds) -> Evaluation by anyone {
+  // An old link may have a course that has since been removed.
+  taken = Set.of(taken_ids.filter(id => db.is_outside_course(id)))
+  entries = access.book(db)
+  awarded = awards(db, entries, taken)
+  Evaluation {
+    taken_count: taken.size,
+    awards: awarded,
+    credits: total_credits(awarded),
+    unused: unused(db, entries, taken, awarded),
+    passed_over: passed_over(db, entries, taken, awarded),
+    near_misses: near_misses.find(db, entries, taken, awarded),
+  }
+}
+
+pub fn awards(db: State, entries: [BookEntry], taken: Set<Int>) -> List<Numbered> {
+  // As they're sent to the page, no two awards have a course in common.
+  claim every later in 0..result.size {
+    every earlier in 0..later { are_apart(result[earlier], result[later]) }
+  }
+
+  credit.apply(entries.map(entry => entry.terms), taken).map(at => book.numbered(db, entries, at))
+}
+
+spec fn are_apart(one: Numbered, other: Numbered) -> Bool {
+  one.equivalence.home.id != other.equivalence.home.id and every spent in one.equivalence.outside {
+    every course in other.equivalence.outside { course.id != spent.id }
+  }
+}
+
+pub fn total_credits(awarded: [Numbered]) -> Int {
+  awarded.sum(award => award.equivalence.home.details.credits)
+}
+
+fn unused(db: State, entries: [BookEntry], taken: Set<Int>, awarded: [Numbered]) -> List<Unused> {
+  ids = credit.unused(awarded.map(award => terms_of(award)), taken.keys())
+  var found =
+    ids.map(id => Unused { course: courses.shown(db, id), why: why_unused(entries, taken, id) })
+  text_order.sort_by(edit found, it => it.course.details.code)
+  found
+}
+
+fn why_unused(entries: [BookEntry], taken: Set<Int>, course_id: Int) -> WhyUnused {
+  naming = entries.filter(entry => entry.terms.outside.has(course_id))
+  if naming.is_empty() { return :no_ruling }
+  if naming.any(entry => entry.terms.is_met_by(taken)) { :passed_over } else { :needs_partner }
+}
+
+fn passed_over(
+  db: State,
+  entries: [BookEntry],
+  taken: Set<Int>,
+  awarded: [Numbered],
+) -> List<PassedOver> {
+  var found = List<PassedOver>()
+  for at, entry in entries {
+    if not entry.terms.is_met_by(taken) or awarded.any(award => award.id == entry.id) { continue }
+    winner = awarded.first_where(award => terms_of(award).competes_with(entry.terms))
+      else panic("only a competing ruling keeps one from applying")
+    found.push(PassedOver { ruling: book.numbered(db, entries, at), winner })
+  }
+
+  found
+}
+
+fn terms_of(award: Numbered) -> Terms {
+  Terms {
+    outside: award.equivalence.outside.map(course => course.id),
+    home: award.equivalence.home.id,
+  }
+}

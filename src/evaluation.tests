@@ -1,0 +1,79 @@
+import calls { Seen }
+import server/scenarios { anonymous }
+import ./campus { Campus, add_course }
+import ./main { play }
+import ./priority
+import ./decisions
+import ./proposals
+import ./providers
+
+with scenarios
+
+fn result_for(taken_ids: TakenIds) -> Evaluation {
+  anonymous().send(Server.evaluation.check(taken_ids))
+}
+
+test "the order decides which ruling gets a course" {
+  play(() => {
+    campus = Campus()
+    single = campus.enact([campus.a], campus.math_1)
+    pair = campus.enact([campus.a, campus.b], campus.math_2)
+    before = result_for([campus.a, campus.b])
+    expect before.awards.map(award => award.id) == [single] and before.credits == 3
+    expect before.unused.map(it => (it.course.id, it.why)) == [(campus.b, :passed_over)]
+    expect before.passed_over.map(it => (it.ruling.id, it.winner.id)) == [(pair, single)]
+
+    campus.registrar.send(Server.priority.move(pair, single))
+    after = result_for([campus.a, campus.b])
+    expect after.awards.map(award => award.id) == [pair] and after.credits == 5
+    expect after.unused.is_empty()
+  })
+}
+
+test "a ruling that isn't approved plays no part in a result" {
+  play(() => {
+    campus = Campus()
+    with_no_rulings = result_for([campus.a])
+    expect with_no_rulings.unused.map(it => it.why) == [:no_ruling]
+
+    sent_back = campus.ruling(campus.propose([campus.a], campus.math_1))
+    campus.registrar.send(Server.decisions.send_back(Seen.of(sent_back), "No"))
+    withdrawn = campus.ruling(campus.propose([campus.a], campus.math_1))
+    campus.mia.send(Server.proposals.withdraw(Seen.of(withdrawn)))
+    retired = campus.ruling(campus.enact([campus.a], campus.math_1))
+    campus.registrar.send(Server.decisions.retire(Seen.of(retired), "No"))
+    campus.propose([campus.a], campus.math_1)
+    campus.propose([campus.a, campus.b], campus.math_2)
+    expect result_for([campus.a]) == with_no_rulings
+  })
+}
+
+test "a course that's ticked twice counts once, and other ids not at all" {
+  play(() => {
+    campus = Campus()
+    campus.enact([campus.a], campus.math_1)
+    campus.enact([campus.a], campus.math_2)
+    expect result_for([campus.a, campus.a, campus.math_3, -1, 999]) == result_for([campus.a])
+    expect result_for([campus.a]).credits == 3
+  })
+}
+
+test "a near miss lacks just one course, for a home course that she doesn't receive" {
+  play(() => {
+    campus = Campus()
+    pine = campus.mia.send(Server.providers.add(:college, "Pine College"))
+    campus.enact([add_course(campus.mia, pine, "PC 1", "Elsewhere", 3)], campus.math_3)
+    campus.enact([campus.a, campus.b, campus.c], campus.math_3)
+    pair = campus.enact([campus.a, campus.b], campus.math_2)
+    campus.enact([campus.a], campus.math_1)
+    campus.enact([campus.a, campus.c], campus.math_1)
+    single = campus.enact([campus.c], campus.math_3)
+
+    misses = result_for([campus.a]).near_misses
+    expect misses.begun.map(miss => (miss.ruling.id, miss.missing.id)) == [(pair, campus.b)]
+    expect misses.single.map(ruling => ruling.id) == [single]
+    expect misses.begun[0].would_lose.map(course => course.id) == [campus.math_1]
+    expect misses.begun[0].would_earn_home and misses.begun[0].credit_change == 2
+    expect result_for([]).near_misses == NearMisses {}
+  })
+}
