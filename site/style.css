@@ -7,8 +7,14 @@
   --radius: 6px;
 }
 
+h2 { font-family: var(--font-heading); font-size: 1.25rem }
 .brand { font-family: var(--font-heading); font-size: 1.1rem }
 .short-form { max-width: 26rem }
+.code { font-weight: 600; font-variant-numeric: tabular-nums }
+
+@media print {
+  .screen-only { display: none }
+}
 
 .sign-in { width: 100%; max-width: 24rem; margin-inline: auto }
 .signed-out { visibility: hidden }

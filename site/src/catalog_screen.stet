@@ -2,7 +2,7 @@
 import ../../src/providers
 import ./layout { Shell }
 
-view CatalogScreen() at "/" in Shell {
+view CatalogScreen() at "/catalog" in Shell {
   live everyone = await Server.providers.list()
 
   <h1>"Catalog"</h1>

@@ -1,6 +1,7 @@
 // What the screens share.
 import avatar { Avatar }
 import icons { Icon }
+import router
 import widgets/dialog
 import widgets/menus
 import widgets/toasts
@@ -30,6 +31,10 @@ pub view Shell(children: view()) in Layout {
   <div class="shell">
     <header>
       <a class="brand" href="/"><Icon name={icons.book_marked}/>"Transfer Credit Book"</a>
+      <nav>
+        <NavLink to="" label="Check" icon={icons.list_checks}/>
+        <NavLink to="catalog" label="Catalog" icon={icons.library}/>
+      </nav>
       <div class="row">
         if @me is some(me) {
           <AccountMenu me={me}/>
@@ -40,6 +45,15 @@ pub view Shell(children: view()) in Layout {
     </header>
     <main class="flow">children()</main>
   </div>
+}
+
+// `to` is the first part of the screen's path.
+view NavLink(to: Str, label: Str, icon: icons.Drawing, children: view()) {
+  live is_current = (router.segments().first() else "") == to
+
+  <a href="/{to}" aria-current={if @is_current { "page" }}>
+    <Icon name={icon}/>{label} children()
+  </a>
 }
 
 view AccountMenu(me: Me) {

@@ -1,0 +1,77 @@
+// The first screen, where anyone ticks their courses and sees what they'd receive.
+import browser { window }
+import icons { Icon }
+import widgets/toasts
+import ../../share/entries { max_taken, TakenIds }
+import ../../src/courses
+import ../../src/evaluation
+import ./course_picker { CoursePicker }
+import ./layout { Shell }
+import ./result { Result }
+
+// The ticks are in the address, so they last through a reload and can be sent to an adviser.
+view CheckScreen(edit taken: List<Int> = []) at "/" in Shell {
+  live catalog = await Server.courses.list(:college)
+  live found = await Server.evaluation.check(within_limit(@taken))
+
+  <title>"Check your transfer credit"</title>
+  <header>
+    <hgroup>
+      <h1>"What will your courses count for?"</h1>
+      <p>
+        "Tick what you've taken elsewhere. We apply the registrar's approved rulings, in order."
+      </p>
+    </hgroup>
+    if @found.taken_count > 0 { <ResultButtons/> }
+  </header>
+  if @catalog.is_empty() {
+    <p class="empty">
+      "The book has no outside courses yet. Advisers and the registrar add them in the catalog."
+    </p>
+  } else {
+    <div class="checker">
+      <CoursePicker catalog={@catalog} taken={edit @taken}/>
+      if @found.taken_count == 0 { <HowItWorks/> } else { <Result found={@found}/> }
+    </div>
+  }
+}
+
+// The picker stops at the limit, but an address can be written by hand.
+fn within_limit(ids: [Int]) -> TakenIds { ids[..min(ids.size, max_taken)] }
+
+view ResultButtons() {
+  action copy_link() {
+    skip if running
+
+    if await Clipboard.write(window.location.href) {
+      toasts.show("The link has been copied.", kind: :success)
+    } else {
+      toasts.show("This browser wouldn't copy it. Use the address bar instead.", kind: :error)
+    }
+  }
+
+  <div class="row screen-only">
+    <button class="ghost" on.click={copy_link()}><Icon name={icons.link}/>"Copy link"</button>
+    <button class="ghost" on.click={Window.print()}><Icon name={icons.printer}/>"Print"</button>
+  </div>
+}
+
+view HowItWorks() {
+  <div class="how-it-works">
+    <h2>"Your result will appear here"</h2>
+    <ol>
+      <li>
+        <b>"Tick every course you've taken."</b>
+        " Some count only together, such as a lecture and its lab."
+      </li>
+      <li>
+        <b>"Each course is spent once."</b>
+        " If two rulings need it, the one that's higher in the book gets it."
+      </li>
+      <li>
+        <b>"See what's within reach."</b>
+        " We list what's left unused, and where one more course would help."
+      </li>
+    </ol>
+  </div>
+}

@@ -1,0 +1,102 @@
+// The outside courses, by college, each with a box to tick.
+import text_search
+import ../../share/entries { max_taken }
+import ../../src/courses { Course }
+
+// A catalog may have thousands of courses, so they're drawn this many at a time.
+const batch_size = 200
+
+pub view CoursePicker(catalog: List<Course>, edit taken: List<Int>) {
+  var search = ""
+  var is_showing_ticked = false
+  var drawn_count = batch_size
+  live ticked = catalog.filter(course => @taken.has(course.id))
+  live shown = matching(if @is_showing_ticked { @ticked } else { catalog }, @search)
+
+  fn set_ticked(id: Int, is_ticked: Bool) {
+    @taken = @ticked.map(course => course.id).filter(other => other != id)
+    if is_ticked { @taken.push(id) }
+  }
+
+  <div class="picker screen-only">
+    <div class="tools">
+      <input
+        type="search"
+        aria-label="Find a course"
+        placeholder="Find a college, code or title"
+        value={edit @search}
+      />
+      <div class="row">
+        <div class="segmented">
+          <button aria-pressed={not @is_showing_ticked} on.click={@is_showing_ticked = false}>
+            "All"
+          </button>
+          <button
+            aria-pressed={@is_showing_ticked}
+            on.click={
+              @is_showing_ticked = true
+              @search = ""
+            }
+          >
+            "Ticked ({@ticked.size})"
+          </button>
+        </div>
+        if not @ticked.is_empty() {
+          <button
+            class="ghost small end"
+            on.click={
+              @taken = []
+              @is_showing_ticked = false
+            }
+          >
+            "Untick all"
+          </button>
+        }
+      </div>
+      if @ticked.size >= max_taken { <small>"You can tick up to {max_taken} courses."</small> }
+    </div>
+    <div class="choices">
+      if @shown.is_empty() {
+        <p class="muted">
+          "No course matches. If yours isn't listed, ask its department's adviser here to look at it."
+        </p>
+      }
+      for college, courses in by_college(@shown[..min(@shown.size, @drawn_count)]) key college {
+        <div role="group" aria-label={college}>
+          <h2>{college}</h2>
+          for course in courses {
+            is_ticked = @taken.has(course.id)
+            <label>
+              <input
+                type="checkbox"
+                checked={is_ticked}
+                disabled={not is_ticked and @ticked.size >= max_taken}
+                on.change={set_ticked(course.id, checked)}
+              />
+              <b class="code">"{course.details.code} "</b>
+              <span>{course.details.title}</span>
+            </label>
+          }
+        </div>
+      }
+      if @shown.size > @drawn_count {
+        <p><button on.click={@drawn_count += batch_size}>"Show more"</button></p>
+      }
+    </div>
+  </div>
+}
+
+// Returns the courses that have every word of the search. "mat140" finds MAT 140 too.
+pub fn matching(catalog: [Course], search: Str) -> List<Course> {
+  wanted = search.words().list()
+  catalog.filter(course => wanted.all(word => {
+    code = course.details.code
+    text_search.contains("{code.replace(" ", "")} {course.details.title} {course.provider}", word)
+  }))
+}
+
+fn by_college(courses: [Course]) -> Map<Text, List<Course>> {
+  var groups = Map<Text, List<Course>>()
+  for course in courses { groups.get_or_insert(course.provider, []).push(course) }
+  groups
+}

@@ -1,0 +1,41 @@
+// How a ruling is drawn on every screen: its outside courses, an arrow, and its home course.
+import icons { Icon }
+import ../../src/courses { Course }
+import ../../src/rulings { Equivalence }
+import ./words
+
+// `missing_id` is a course that the visitor hasn't taken.
+pub view EquivalenceCards(equivalence: Equivalence, missing_id: Int? = none) {
+  <div class="equivalence">
+    <div class="outside">
+      for at, course in equivalence.outside {
+        if at > 0 {
+          <span class="plus" role="img" aria-label="together with"><Icon name={icons.plus}/></span>
+        }
+        <CourseCard course={course} note={course.provider} is_missing={course.id == missing_id}/>
+      }
+    </div>
+    <span class="arrow" role="img" aria-label="counts as"><Icon name={icons.arrow_right}/></span>
+    <CourseCard
+      course={equivalence.home}
+      note={words.credits(equivalence.home.details.credits)}
+      is_home={true}
+    />
+  </div>
+}
+
+view CourseCard(course: Course, note: Str, is_home: Bool = false, is_missing: Bool = false) {
+  <div class="course" class.home={is_home} class.missing={is_missing}>
+    <b class="code">{course.details.code}</b>
+    <small>{note}</small>
+    <span class="course-title">{course.details.title}</span>
+  </div>
+}
+
+// The same on two lines, for a list.
+pub view EquivalenceLine(equivalence: Equivalence) {
+  <div class="equivalence-line">
+    <b class="formula">{words.formula(equivalence)}</b>
+    <small>"{words.colleges(equivalence)} · {equivalence.home.details.title}"</small>
+  </div>
+}

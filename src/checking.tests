@@ -1,0 +1,113 @@
+// Scenes on the first screen. Each figure and list is compared with one worked out by hand.
+import calls { Seen }
+import test_tabs { BrowserTab, css, open_tab }
+import server/scenarios { becomes_true }
+import ./campus { Campus, add_course }
+import ./main { play }
+import ./decisions
+
+with scenarios, test_tabs
+
+// Returns the credits, the number of courses received, and how many of hers were used.
+fn totals(tab: BrowserTab) -> List<Text> { tab.texts(css(".totals dd")) }
+
+test "a new server says that its book is empty" {
+  play(() => {
+    expect open_tab("/").has_text(css("main"), "The book has no outside courses yet.")
+  })
+}
+
+test "a visitor ticks half of a pair, is told what's missing, and then completes it" {
+  play(() => {
+    campus = Campus()
+    campus.enact([campus.a, campus.b], campus.math_2)
+    campus.enact([campus.c], campus.math_3)
+    _ = add_course(campus.mia, campus.harbor, "HC D", "Pottery", 2)
+    tab = open_tab("/")
+    tab.click("HC D Pottery")
+    tab.click("HC A Limits")
+    expect totals(tab) == ["0", "0", "0 of 2"]
+    expect tab.texts(css("#unused .code")) == ["HC A", "HC D"]
+    expect tab.texts(css("#unused .why"))
+      == ["It counts only together with other courses.", "No approved ruling covers it."]
+    expect tab.texts(css(".outlook span")) == ["Take HC B to receive MATH 2.", "+5 credits"]
+    expect tab.texts(css(".missing .code")) == ["HC B"]
+    tab.click("Rulings for a single course that you haven't taken (1)")
+    expect tab.texts(css("details .formula")) == ["HC C → MATH 3"]
+
+    tab.click("HC C Chance")
+    tab.click("HC B Derivatives")
+    expect totals(tab) == ["9", "2", "3 of 4"]
+    expect tab.texts(css("#awards .code")) == ["HC A", "HC B", "MATH 2", "HC C", "MATH 3"]
+    expect tab.texts(css("#awards .home small")) == ["5 credits", "4 credits"]
+    expect tab.texts(css("#unused .code")) == ["HC D"] and not tab.is_visible("One course away")
+
+    tab.click("HC A Limits")
+    expect totals(tab) == ["4", "1", "1 of 3"]
+  })
+}
+
+test "the result says why each ruling was passed over" {
+  play(() => {
+    campus = Campus()
+    campus.enact([campus.c], campus.math_3)
+    campus.enact([campus.a], campus.math_1)
+    campus.enact([campus.a, campus.b], campus.math_2)
+    campus.enact([campus.b], campus.math_1)
+    tab = open_tab("/?taken={campus.a}&taken={campus.b}&taken={campus.c}")
+    expect totals(tab) == ["7", "2", "2 of 3"]
+    expect tab.texts(css("#passed-over .formula")) == ["HC A + HC B → MATH 2", "HC B → MATH 1"]
+    expect tab.texts(css("#passed-over .why"))
+      == ["Ruling 2 already spends HC A.", "Ruling 2 already gives you MATH 1."]
+    expect tab.texts(css("#unused .why")) == ["Its ruling was passed over for a higher one."]
+  })
+}
+
+test "a near miss promises only what taking the course would really bring" {
+  play(() => {
+    campus = Campus()
+    campus.enact([campus.a, campus.b], campus.math_1)
+    campus.enact([campus.a], campus.math_2)
+    campus.enact([campus.a, campus.c], campus.math_3)
+    expect open_tab("/?taken={campus.a}").texts(css(".outlook span")) == [
+      "Take HC B to receive MATH 1. You would no longer receive MATH 2.",
+      "−2 credits",
+      "Even with HC C, a higher ruling would spend one of these courses first.",
+      "Same total",
+    ]
+  })
+}
+
+test "ticks last through a search and a reload, and go with a copied link" {
+  play(() => {
+    campus = Campus()
+    campus.enact([campus.a], campus.math_1)
+    tab = open_tab("/")
+    tab.click("HC A Limits")
+    tab.type("Find a course", "harbor deriv")
+    expect tab.texts(css(".choices label")) == ["HC B Derivatives"]
+    tab.click("HC B Derivatives")
+    tab.reload()
+    tab.click("Ticked (2)")
+    expect tab.texts(css(".choices label")) == ["HC A Limits", "HC B Derivatives"]
+
+    tab.click("Copy link")
+    link = tab.copied() else ""
+    expect link.starts_with("http") and link.ends_with("/?taken={campus.a}&taken={campus.b}")
+    tab.click("Untick all")
+    expect tab.is_visible("Your result will appear here") and not tab.is_checked("HC A Limits")
+  })
+}
+
+test "an open result follows the registrar's decisions" {
+  play(() => {
+    campus = Campus()
+    id = campus.propose([campus.a], campus.math_1)
+    tab = open_tab("/?taken={campus.a}")
+    expect totals(tab) == ["0", "0", "0 of 1"]
+    campus.registrar.send(Server.decisions.approve(Seen.of(campus.ruling(id)), none))
+    expect becomes_true(5s, () => totals(tab) == ["3", "1", "1 of 1"])
+    campus.registrar.send(Server.decisions.retire(Seen.of(campus.ruling(id)), "Outdated"))
+    expect becomes_true(5s, () => totals(tab) == ["0", "0", "0 of 1"])
+  })
+}
