@@ -14,9 +14,11 @@ pub fn post(db: State, user: User) -> Post { db.post_of(user.id, user.role) }
 
 pub fn post_or_visitor(db: State, user: User?) -> Post { post(db, user else return :visitor) }
 
-pub fn check_is_registrar(db: State, user: User) {
-  if post(db, user) is not :registrar { fail calls.forbidden("Only the registrar can do that.") }
+pub fn registrar_refusal(by: Post) -> Str? {
+  if by is :registrar { none } else { "Only the registrar can do that." }
 }
+
+pub fn check_is_registrar(db: State, user: User) { enforce(registrar_refusal(post(db, user))) }
 
 pub fn enforce(refusal: Str?) {
   if refusal is some(reason) { fail calls.forbidden(reason) }

@@ -17,12 +17,17 @@ pub data ListedCourse { course: Course, may_change: Bool, may_remove: Bool }
 
 pub ListedCourse is fields.Fields
 
-// One provider's page of the catalog.
-pub data Offering { provider: providers.Provider, courses: List<ListedCourse>, may_add: Bool }
+// One provider's page of the catalog. To manage it is to rename or remove the provider itself.
+pub data Offering {
+  provider: providers.Provider,
+  courses: List<ListedCourse>,
+  may_add: Bool,
+  may_manage: Bool,
+}
 
 // Returns all the home courses, or all the outside ones, by provider and then by code.
 export query list(db: State, kind: ProviderKind) -> List<Course> by anyone {
-  providers.sorted(db).filter(it => it.kind == kind).flat_map(it => taught_by(db, it.id))
+  providers.of_kind(db, kind).flat_map(it => taught_by(db, it.id))
 }
 
 export query offering(user: User?, db: State, provider_id: Int) -> Offering by anyone {
@@ -38,6 +43,7 @@ export query offering(user: User?, db: State, provider_id: Int) -> Offering by a
       }
     }),
     may_add: access.new_course_refusal(db, post, provider_id) is none,
+    may_manage: access.registrar_refusal(post) is none,
   }
 }
 

@@ -10,7 +10,18 @@ import ./state { State }
 
 pub data Provider { key id: Int, kind: ProviderKind, name: Name }
 
-export query list(db: State) -> List<Provider> by anyone { sorted(db) }
+pub data Entry { provider: Provider, course_count: Int }
+pub data Directory { entries: List<Entry>, may_add: Bool }
+
+export query directory(user: User?, db: State, kind: ProviderKind) -> Directory by anyone {
+  Directory {
+    entries: of_kind(db, kind).map(provider => Entry {
+      provider,
+      course_count: db.courses.count_by(it => it.provider, provider.id),
+    }),
+    may_add: access.new_provider_refusal(access.post_or_visitor(db, user), kind) is none,
+  }
+}
 
 export mutation add(user: User, edit db: State, kind: ProviderKind, name: Name) -> Int {
   access.enforce(access.new_provider_refusal(access.post(db, user), kind))
@@ -38,8 +49,9 @@ export mutation remove(user: User, edit db: State, seen: Seen<Provider>) {
   db.providers.remove(saved.id)
 }
 
-pub fn sorted(db: State) -> List<Provider> {
+pub fn of_kind(db: State, kind: ProviderKind) -> List<Provider> {
   var found = db.providers.all().map(row => shown(row.key(), row.value()))
+  found.retain(provider => provider.kind == kind)
   text_order.sort_by(edit found, provider => provider.name)
   found
 }

@@ -7,6 +7,7 @@ import ./account_screen
 import ./catalog_screen
 import ./check_screen
 import ./people_screen
+import ./provider_screen
 import ./reset_screens
 import ./sign_in { SignInForm }
 

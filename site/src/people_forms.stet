@@ -50,7 +50,7 @@ pub view RoleDialog(person: Person, on.close) {
 }
 
 view RoleFields(edit draft: Draft<Appointment>) {
-  live listed = Server.providers.list()
+  live listed = Server.providers.directory(:department)
 
   <label>
     "Their role"
@@ -66,8 +66,8 @@ view RoleFields(edit draft: Draft<Appointment>) {
       "Their department"
       <select value={edit @draft.department_id}>
         <option value="">"Choose one"</option>
-        for provider in listed if provider.kind is :department {
-          <option value={provider.id}>{provider.name}</option>
+        for entry in listed.entries key entry.provider.id {
+          <option value={entry.provider.id}>{entry.provider.name}</option>
         }
       </select>
     </label>
