@@ -11,6 +11,8 @@ h2 { font-family: var(--font-heading); font-size: 1.25rem }
 .brand { font-family: var(--font-heading); font-size: 1.1rem }
 .short-form { max-width: 26rem }
 .code { font-weight: 600; font-variant-numeric: tabular-nums }
+.two-lines { display: grid; min-width: 0; overflow-wrap: anywhere }
+.two-lines small { color: var(--muted-foreground); font-weight: normal }
 
 @media print {
   .screen-only { display: none }

@@ -85,6 +85,12 @@ pub fn ruling_for_step(db: State, user: User, id: Str, step: Step) -> Ruling {
   saved
 }
 
+pub fn own_department(db: State, user: User) -> Int {
+  :adviser(department_id) =
+    post(db, user) else fail calls.forbidden("Only a department's adviser can propose a ruling.")
+  department_id
+}
+
 pub fn check_may_propose(db: State, user: User, proposal: Proposal) {
   department_id = db.department_of(proposal)
     else fail calls.invalid("That home course is no longer in the catalog.")

@@ -25,10 +25,7 @@ pub data Offering {
   may_manage: Bool,
 }
 
-// Returns all the home courses, or all the outside ones, by provider and then by code.
-export query list(db: State, kind: ProviderKind) -> List<Course> by anyone {
-  providers.of_kind(db, kind).flat_map(it => taught_by(db, it.id))
-}
+export query list(db: State, kind: ProviderKind) -> List<Course> by anyone { of_kind(db, kind) }
 
 export query offering(user: User?, db: State, provider_id: Int) -> Offering by anyone {
   post = access.post_or_visitor(db, user)
@@ -85,7 +82,12 @@ pub fn shown(db: State, id: Int) -> Course {
   Course { id, provider_id, provider: db.provider_name(provider_id), details }
 }
 
-fn taught_by(db: State, provider_id: Int) -> List<Course> {
+// Returns all the home courses, or all the outside ones, by provider and then by code.
+pub fn of_kind(db: State, kind: ProviderKind) -> List<Course> {
+  providers.of_kind(db, kind).flat_map(provider => taught_by(db, provider.id))
+}
+
+pub fn taught_by(db: State, provider_id: Int) -> List<Course> {
   var found =
     db.courses.all_with_key(it => it.provider, provider_id).keys().map(id => shown(db, id))
   text_order.sort_by(edit found, course => course.details.code)

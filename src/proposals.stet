@@ -3,8 +3,19 @@ import calls { Edit, Seen }
 import server/backend { Tx, User }
 import ../share/entries { Proposal }
 import ./access
+import ./courses { Course }
 import ./rulings
 import ./state { Ruling, State }
+
+// The courses that an adviser's proposal can name.
+pub data Choices { home: List<Course>, outside: List<Course> }
+
+export query choices(user: User, db: State) -> Choices {
+  Choices {
+    home: courses.taught_by(db, access.own_department(db, user)),
+    outside: courses.of_kind(db, :college),
+  }
+}
 
 export mutation propose(user: User, edit db: State, edit tx: Tx, proposal: Proposal) -> Text {
   access.check_may_propose(db, user, proposal)

@@ -7,8 +7,11 @@ import ./account_screen
 import ./catalog_screen
 import ./check_screen
 import ./people_screen
+import ./proposal_screens
 import ./provider_screen
 import ./reset_screens
+import ./ruling_screen
+import ./rulings_screen
 import ./sign_in { SignInForm }
 
 // The page's settings, which an ordinary app leaves as they are.

@@ -46,7 +46,6 @@ small { color: var(--muted-foreground) }
 
 .home .code { color: var(--primary-text) }
 .missing { border: 1px dashed var(--muted-foreground); background: none; color: var(--muted-foreground) }
-.equivalence-line { display: grid; min-width: 0; overflow-wrap: anywhere }
 .formula { font-weight: 600 }
 
 @media (max-width: 34rem) {

@@ -34,7 +34,7 @@ view CourseCard(course: Course, note: Str, is_home: Bool = false, is_missing: Bo
 
 // The same on two lines, for a list.
 pub view EquivalenceLine(equivalence: Equivalence) {
-  <div class="equivalence-line">
+  <div class="two-lines">
     <b class="formula">{words.formula(equivalence)}</b>
     <small>"{words.colleges(equivalence)} · {equivalence.home.details.title}"</small>
   </div>

@@ -33,6 +33,9 @@ pub view Shell(children: view()) in Layout {
       <a class="brand" href="/"><Icon name={icons.book_marked}/>"Transfer Credit Book"</a>
       <nav>
         <NavLink to="" label="Check" icon={icons.list_checks}/>
+        if @me is some(me) and me.role is not :visitor {
+          <NavLink to="rulings" label="Rulings" icon={icons.stamp}/>
+        }
         <NavLink to="catalog" label="Catalog" icon={icons.library}/>
       </nav>
       <div class="row">

@@ -1,0 +1,126 @@
+// The screens on which an adviser proposes a ruling, or revises one.
+import editing { Draft }
+import router
+import widgets/combobox { MultiSelect, Option }
+import ../../share/entries { max_outside_courses, Proposal }
+import ../../src/account
+import ../../src/courses { Course }
+import ../../src/proposals { Choices }
+import ../../src/rulings { Equivalence }
+import ./course_picker { matching }
+import ./equivalence { EquivalenceCards }
+import ./layout { FormButtons, Shell }
+
+const max_suggestions = 50
+
+view ProposeScreen() at "/propose" in Shell {
+  live me = await Server.account.profile()
+  live choices = await Server.proposals.choices()
+  var draft = Draft<Proposal>.blank()
+
+  <title>"Propose a ruling"</title>
+  <hgroup>
+    <h1>"Propose a ruling for {@me.department}"</h1>
+    <p>"It counts for visitors once the registrar has approved it."</p>
+  </hgroup>
+  <form
+    class="card proposal"
+    edits={edit @draft}
+    key={1}
+    on.submit={
+      id = await Server.proposals.propose(form)
+      router.push("/rulings/{id}")
+    }
+  >
+    <ProposalFields draft={edit @draft} choices={@choices}/>
+    <FormButtons accept="Send to the registrar" on.cancel={router.push("/rulings")}/>
+  </form>
+}
+
+view ReviseScreen(id: Text) at "/rulings/{id}/revise" in Shell {
+  live detail = await Server.rulings.detail(id)
+  live choices = await Server.proposals.choices()
+  var draft = Draft.of(@detail.ruling.proposal)
+
+  <title>"Revise a ruling"</title>
+  <h1>"Revise a ruling"</h1>
+  <form
+    class="card proposal"
+    edits={edit @draft}
+    key={id}
+    on.submit={
+      await Server.proposals.revise(id, form)
+      router.push("/rulings/{id}")
+    }
+  >
+    if @detail.history.last() is some(latest) and latest.step is :send_back {
+      <p class="alert warning">"{latest.name} sent this back: {latest.remark}"</p>
+    }
+    <ProposalFields draft={edit @draft} choices={@choices}/>
+    <FormButtons accept="Send to the registrar" on.cancel={router.push("/rulings/{id}")}/>
+  </form>
+}
+
+view ProposalFields(edit draft: Draft<Proposal>, choices: Choices) {
+  var search = ""
+  live outside = @draft.outside_ids.filter_map(part => with_id(choices.outside, part.value()))
+  live found = matching(choices.outside, @search)
+
+  fn choose(chosen: [Option]) {
+    @draft.outside_ids.clear()
+    for id in chosen.filter_map(it => it.value.to_int()) { @draft.outside_ids.push(Draft.of(id)) }
+  }
+
+  <div class="field" form-part={edit @draft.outside_ids}>
+    <label for="outside">"Outside courses"</label>
+    <MultiSelect
+      id="outside"
+      placeholder="Type a college, code or title"
+      chosen={@outside.map(option)}
+      options={@found[..min(@found.size, max_suggestions)].map(option)}
+      on.search={@search = value}
+      on.change={choose(value)}
+    />
+    <small class="muted">
+      "Choose one, or up to {max_outside_courses} that count only together. If a course is missing, add it to the "
+      <a href="/catalog" target="_blank">"catalog"</a>
+      "."
+    </small>
+  </div>
+  <div>
+    <label>
+      "Home course"
+      <select value={edit @draft.home_id} required>
+        <option value="">"Choose one"</option>
+        for course in choices.home {
+          <option value={course.id}>"{course.details.code} {course.details.title}"</option>
+        }
+      </select>
+    </label>
+  </div>
+  if with_id(choices.home, @draft.home_id.value()) is some(home) and not @outside.is_empty() {
+    <div class="preview">
+      <EquivalenceCards equivalence={Equivalence { outside: @outside, home }}/>
+    </div>
+  }
+  <div>
+    <label>
+      "Reasons"
+      <textarea
+        value={edit @draft.rationale}
+        placeholder="What did you compare? Only staff can read this."
+      ></textarea>
+    </label>
+  </div>
+}
+
+fn with_id(catalog: [Course], id: Int?) -> Course? {
+  catalog.first_where(course => course.id == id)
+}
+
+fn option(course: Course) -> Option {
+  Option {
+    value: "{course.id}",
+    label: "{course.details.code} {course.details.title} ({course.provider})",
+  }
+}
