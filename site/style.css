@@ -14,6 +14,11 @@ h2 { font-family: var(--font-heading); font-size: 1.25rem }
 .two-lines { display: grid; min-width: 0; overflow-wrap: anywhere }
 .two-lines small { color: var(--muted-foreground); font-weight: normal }
 
+/* A ruling's number in the book. */
+.rank { flex: none; min-width: 1.75rem; color: var(--primary-text); font: 600 1.25rem var(--font-heading); text-align: center }
+
+nav .count { padding: 0 0.4rem; border-radius: 1rem; background: var(--primary); color: var(--primary-foreground); font-size: 0.75rem }
+
 @media print {
   .screen-only { display: none }
 }

@@ -73,3 +73,10 @@ pub fn Terms.only_missing(self, taken: Set<Int>) -> Int? {
   first = try @outside.first_where(id => not taken.has(id))
   if @outside.all(id => id == first or taken.has(id)) { first } else { none }
 }
+
+// Returns the position of the higher ruling that keeps this one from someone who has taken exactly
+// its courses. That usually means that the order is wrong, as when a pair is below one of its
+// halves.
+pub fn Terms.outranked_by(self, higher: [Terms]) -> Size? {
+  higher.find_where(other => other.outside.all(id => @outside.has(id)))
+}

@@ -31,15 +31,20 @@ expect rule([1], 100).only_missing(Set.of([1])) is none
 // There are so few courses that most generated rulings compete.
 type FewCourses = Int where 0 <= it < 6
 
-test "it agrees with a clerk who crosses courses off a transcript" (
-  drawn: List<(FewCourses, FewCourses?, FewCourses)>,
-  ticked: List<FewCourses>,
-) {
-  book = drawn.map(((first, second, home)) => match second {
+type Drawn = (FewCourses, FewCourses?, FewCourses)
+
+fn book_of(drawn: [Drawn]) -> List<Terms> {
+  drawn.map(((first, second, home)) => match second {
     some(other) => rule([first, other], home)
     none => rule([first], home)
   })
+}
 
+test "it agrees with a clerk who crosses courses off a transcript" (
+  drawn: List<Drawn>,
+  ticked: List<FewCourses>,
+) {
+  book = book_of(drawn)
   taken = ticked.map(id => Int(id))
 
   var transcript = copy taken, awarded = List<Int>(), expected = List<Size>()
@@ -52,4 +57,15 @@ test "it agrees with a clerk who crosses courses off a transcript" (
 
   expect apply(book, Set.of(taken)) == expected
   expect unused(expected.map(at => book[at]), taken) == transcript
+}
+
+test "a ruling is outranked just when its own courses don't earn it" (drawn: List<Drawn>) {
+  book = book_of(drawn)
+  for at, terms in book {
+    applied = apply(book, Set.of(terms.outside))
+    match terms.outranked_by(book[..at]) {
+      some(winner) => { expect applied.has(winner) and not applied.has(at) }
+      none => { expect applied.has(at) }
+    }
+  }
 }

@@ -3,7 +3,31 @@ import calls
 import server/backend { User }
 import ../share/ordering
 import ./access
+import ./book { Numbered }
 import ./state { State }
+
+// How one ruling stands with the book. If it isn't in there it has no number, and is judged as
+// though it came last. Its rivals share an outside course or the home course with it.
+pub data Placement { number: Int?, rivals: List<Numbered>, outranked_by: Numbered? }
+
+export query placement(user: User, db: State, id: Text) -> Placement {
+  terms = access.ruling(db, user, id).terms()
+  entries = access.book(db)
+  position = entries.find_where(entry => entry.id == id)
+  higher = entries[..(position else entries.size)].map(entry => entry.terms)
+  var rivals = List<Numbered>()
+  for at, entry in entries {
+    if entry.id != id and entry.terms.competes_with(terms) {
+      rivals.push(book.numbered(db, entries, at))
+    }
+  }
+
+  Placement {
+    number: position.map(at => at + 1),
+    rivals,
+    outranked_by: terms.outranked_by(higher).map(at => book.numbered(db, entries, at)),
+  }
+}
 
 // A move names its neighbor and not a number, so it still means what the registrar meant if someone
 // has changed the order meanwhile.

@@ -37,6 +37,10 @@ export query list(user: User, db: State) -> List<Summary> {
   })
 }
 
+export query waiting_count(user: User, db: State) -> Int {
+  access.all_rulings(db, user).count(((_, saved)) => saved.status is :waiting)
+}
+
 export query detail(user: User, db: State, id: Text) -> Detail {
   saved = access.ruling(db, user, id)
   Detail {

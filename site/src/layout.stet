@@ -6,6 +6,7 @@ import widgets/dialog
 import widgets/menus
 import widgets/toasts
 import ../../src/account { Me }
+import ../../src/rulings
 import ./sign_in { SignInAgain }
 
 // Goes around every screen.
@@ -34,7 +35,9 @@ pub view Shell(children: view()) in Layout {
       <nav>
         <NavLink to="" label="Check" icon={icons.list_checks}/>
         if @me is some(me) and me.role is not :visitor {
-          <NavLink to="rulings" label="Rulings" icon={icons.stamp}/>
+          <NavLink to="rulings" label="Rulings" icon={icons.stamp}>
+            if me.role is :registrar { <WaitingCount/> }
+          </NavLink>
         }
         <NavLink to="catalog" label="Catalog" icon={icons.library}/>
       </nav>
@@ -57,6 +60,14 @@ view NavLink(to: Str, label: Str, icon: icons.Drawing, children: view()) {
   <a href="/{to}" aria-current={if @is_current { "page" }}>
     <Icon name={icon}/>{label} children()
   </a>
+}
+
+view WaitingCount() {
+  live waiting = Server.rulings.waiting_count()
+
+  if @waiting is some(waiting) and waiting > 0 {
+    <span class="count" title="Waiting for a decision">"{waiting}"</span>
+  }
 }
 
 view AccountMenu(me: Me) {

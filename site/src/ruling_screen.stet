@@ -3,14 +3,17 @@ import calls
 import locale
 import widgets/dialog
 import ../../share/lifecycle { Status }
+import ../../src/priority
 import ../../src/proposals
 import ../../src/rulings { Detail, Event }
+import ./decision_panel { DecisionButtons, Rivals }
 import ./equivalence { EquivalenceCards }
 import ./layout { Shell }
 import ./words
 
 view RulingScreen(id: Text) at "/rulings/{id}" in Shell {
   live detail = await Server.rulings.detail(id)
+  live placement = await Server.priority.placement(id)
   live ruling = @detail.ruling
   live home = @ruling.equivalence.home
   live outside_credits = @ruling.equivalence.outside.sum(course => course.details.credits)
@@ -19,9 +22,16 @@ view RulingScreen(id: Text) at "/rulings/{id}" in Shell {
   <header>
     <hgroup>
       <h1>{words.formula(@ruling.equivalence)}</h1>
-      <p class="row"><StatusBadge status={@ruling.status}/>{@home.provider}</p>
+      <p class="row">
+        <StatusBadge status={@ruling.status}/>
+        {@home.provider}
+        if @placement.number is some(number) { " · Ruling {number} in the book" }
+      </p>
     </hgroup>
-    <AdviserButtons detail={@detail}/>
+    <div class="row">
+      <AdviserButtons detail={@detail}/>
+      <DecisionButtons detail={@detail} placement={@placement}/>
+    </div>
   </header>
   <div class="columns">
     <div class="wide stack">
@@ -33,6 +43,7 @@ view RulingScreen(id: Text) at "/rulings/{id}" in Shell {
         <h2>"The department's reasons"</h2>
         <p class="remark">{@ruling.proposal.rationale}</p>
       }
+      if @ruling.status is not :withdrawn | :retired { <Rivals placement={@placement}/> }
     </div>
     <History events={@detail.history}/>
   </div>
@@ -64,14 +75,10 @@ view AdviserButtons(detail: Detail) {
     if is_sure { await Server.proposals.withdraw(@decision.seen) }
   }
 
-  <div class="row">
-    if detail.steps.has(:withdraw) {
-      <button class="ghost" on.click={withdraw()}>"Withdraw"</button>
-    }
-    if detail.steps.has(:revise) {
-      <a class="button primary" href="/rulings/{detail.ruling.id}/revise">"Revise"</a>
-    }
-  </div>
+  if detail.steps.has(:withdraw) { <button on.click={withdraw()}>"Withdraw"</button> }
+  if detail.steps.has(:revise) {
+    <a class="button primary" href="/rulings/{detail.ruling.id}/revise">"Revise"</a>
+  }
 }
 
 view History(events: List<Event>) {

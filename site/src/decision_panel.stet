@@ -1,0 +1,109 @@
+// What a registrar needs in order to decide on a ruling, and the buttons that do it.
+import calls
+import icons { Icon }
+import router
+import widgets/dialog { Dialog }
+import widgets/toasts
+import ../../share/entries { Reason }
+import ../../share/lifecycle { Step }
+import ../../src/decisions
+import ../../src/priority { Placement }
+import ../../src/rulings { Detail }
+import ./equivalence { EquivalenceLine }
+import ./layout { FormButtons }
+import ./words
+
+pub view DecisionButtons(detail: Detail, placement: Placement) {
+  live decision = calls.deciding_on(detail.ruling)
+  var asking_about: Step? = none
+
+  action approve(above: Text?) {
+    skip if running
+
+    await Server.decisions.approve(@decision.seen, above)
+    finish("The ruling is now in the book.")
+  }
+
+  if detail.steps.has(:send_back) {
+    <button on.click={@asking_about = :send_back}>"Send back"</button>
+  }
+  if detail.steps.has(:retire) {
+    <button on.click={@asking_about = :retire}>"Retire"</button>
+  }
+  if detail.steps.has(:approve) {
+    if placement.outranked_by is some(winner) {
+      <button on.click={approve(none)}>"Approve as last"</button>
+      <button class="primary" on.click={approve(winner.id)}>
+        <Icon name={icons.stamp}/>"Approve above ruling {winner.number}"
+      </button>
+    } else {
+      <button class="primary" on.click={approve(none)}><Icon name={icons.stamp}/>"Approve"</button>
+    }
+  }
+  if @asking_about == :send_back {
+    <ReasonDialog
+      heading="Send this back to its department"
+      accept="Send it back"
+      on.give={
+        await Server.decisions.send_back(@decision.seen, value)
+        finish("The ruling has been sent back.")
+      }
+      on.close={@asking_about = none}
+    />
+  }
+  if @asking_about == :retire {
+    <ReasonDialog
+      heading="Take this out of the book for good"
+      accept="Retire it"
+      on.give={
+        await Server.decisions.retire(@decision.seen, value)
+        finish("The ruling has been retired.")
+      }
+      on.close={@asking_about = none}
+    />
+  }
+}
+
+// Goes back to the rulings that are still waiting.
+fn finish(message: Str) {
+  toasts.show(message, kind: :success)
+  router.push("/rulings")
+}
+
+view ReasonDialog(heading: Str, accept: Str, on.give: Reason, on.close) {
+  action give(reason: Reason) {
+    skip if running
+
+    await on.give(reason)
+  }
+
+  <Dialog aria-label={heading} on.close={on.close()}>
+    <form on.submit={give(form)}>
+      <h2>{heading}</h2>
+      <div><label>"Your reason" <textarea name="reason" required></textarea></label></div>
+      <FormButtons accept={accept} on.cancel={on.close()}/>
+    </form>
+  </Dialog>
+}
+
+pub view Rivals(placement: Placement) {
+  <h2>"Competing rulings"</h2>
+  if placement.outranked_by is some(winner) {
+    <p class="alert warning">
+      "While this is below ruling {winner.number}, someone with just these courses gets {winner.equivalence.home.details.code} by that ruling instead."
+    </p>
+  }
+  if placement.rivals.is_empty() {
+    <p class="muted">"No other ruling in the book names any of these courses."</p>
+  }
+  <ul class="list" id="rivals">
+    for rival in placement.rivals {
+      <li>
+        <a class="rank" href="/rulings/{rival.id}" aria-label="Ruling {rival.number}">
+          "{rival.number}"
+        </a>
+        <EquivalenceLine equivalence={rival.equivalence}/>
+      </li>
+    }
+  </ul>
+}

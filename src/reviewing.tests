@@ -1,0 +1,86 @@
+// Scenes on the registrar's screens.
+import calls { Edit }
+import test_tabs { css }
+import server/scenarios { becomes_true, wait }
+import ../share/entries { Proposal }
+import ./campus { Campus, book_ids }
+import ./main { play }
+import ./proposals
+
+with scenarios, test_tabs
+
+test "the registrar sees proposals arrive, and approves one and sends another back" {
+  play(() => {
+    campus = Campus()
+    tab = campus.registrar.open_tab("/rulings")
+    (good, bad) =
+      (campus.propose([campus.a], campus.math_1), campus.propose([campus.b], campus.math_2))
+    expect becomes_true(5s, () => tab.texts(css("nav .count")) == ["2"])
+    wait(1s)
+    tab.click("HC A → MATH 1")
+    expect tab.is_visible("No other ruling in the book names any of these courses.")
+    tab.set_network(each(:ok, :lost_reply(1)))
+    tab.click("Approve")
+    wait(45s)
+    expect book_ids() == [good] and tab.texts(css("nav .count")) == ["1"]
+
+    tab.click("HC B → MATH 2")
+    tab.click("Send back")
+    tab.type("Your reason", " ")
+    tab.click("Send it back")
+    expect tab.is_visible("Give a reason, in up to 1,000 characters.")
+    tab.type("Your reason", "It has no integrals.")
+    tab.click("Send it back")
+    expect campus.ruling(bad).status is :sent_back and tab.count(css("nav .count")) == 0
+  })
+}
+
+test "the registrar retires a ruling, and the reason goes on record" {
+  play(() => {
+    campus = Campus()
+    tab = campus.registrar.open_tab("/rulings/{campus.enact([campus.a], campus.math_1)}")
+    tab.click("Retire")
+    tab.type("Your reason", "The syllabus has changed.")
+    tab.click("Retire it")
+    tab.click("Retired (1)")
+    tab.click("HC A → MATH 1")
+    expect book_ids().is_empty() and tab.is_visible("The syllabus has changed.")
+  })
+}
+
+test "a pair can be approved above the ruling that would take one of its halves" {
+  play(() => {
+    campus = Campus()
+    unrelated = campus.enact([campus.c], campus.math_3)
+    half = campus.enact([campus.a], campus.math_1)
+    same_home = campus.enact([campus.c], campus.math_2)
+    pair = campus.propose([campus.a, campus.b], campus.math_2)
+    tab = campus.registrar.open_tab("/rulings/{pair}")
+    expect tab.texts(css("#rivals .formula")) == ["HC A → MATH 1", "HC C → MATH 2"]
+    expect tab.has_text(
+      css(".alert"),
+      "below ruling 2, someone with just these courses gets MATH 1",
+    )
+    tab.click("Approve above ruling 2")
+    expect book_ids() == [unrelated, pair, half, same_home]
+
+    tab.visit("/rulings/{pair}")
+    expect tab.texts(css("#rivals .rank")) == ["3", "4"] and tab.count(css(".alert")) == 0
+    expect tab.has_text(css("hgroup"), "Ruling 2 in the book")
+  })
+}
+
+test "Approve is stopped once if the ruling changes under the registrar's eyes" {
+  play(() => {
+    campus = Campus()
+    ruling = campus.ruling(campus.propose([campus.a, campus.b], campus.math_2))
+    tab = campus.registrar.open_tab("/rulings/{ruling.id}")
+    easier = Proposal { outside_ids: [campus.a], home_id: campus.math_2 }
+    _ = campus.mia.send(Server.proposals.revise(ruling.id, Edit.of(ruling.proposal, easier)))
+    wait(3s)
+    tab.click("Approve")
+    expect tab.has_text(css("body"), "has changed since") and book_ids().is_empty()
+    tab.click("Approve")
+    expect book_ids() == [ruling.id]
+  })
+}
