@@ -6,6 +6,19 @@ import ./access
 import ./book { Numbered }
 import ./state { State }
 
+pub data Ranked { ruling: Numbered, outranked_by: Numbered? }
+
+export query list(user: User, db: State) -> List<Ranked> {
+  access.check_is_registrar(db, user)
+  entries = access.book(db)
+  terms = entries.map(entry => entry.terms)
+  List.filled_by(entries.size, at => Ranked {
+    ruling: book.numbered(db, entries, at),
+    outranked_by: terms[at].outranked_by(terms[..at])
+      .map(winner => book.numbered(db, entries, winner)),
+  })
+}
+
 // How one ruling stands with the book. If it isn't in there it has no number, and is judged as
 // though it came last. Its rivals share an outside course or the home course with it.
 pub data Placement { number: Int?, rivals: List<Numbered>, outranked_by: Numbered? }

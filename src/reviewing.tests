@@ -1,6 +1,6 @@
 // Scenes on the registrar's screens.
 import calls { Edit }
-import test_tabs { css }
+import test_tabs { css, open_tab }
 import server/scenarios { becomes_true, wait }
 import ../share/entries { Proposal }
 import ./campus { Campus, book_ids }
@@ -82,5 +82,60 @@ test "Approve is stopped once if the ruling changes under the registrar's eyes" 
     expect tab.has_text(css("body"), "has changed since") and book_ids().is_empty()
     tab.click("Approve")
     expect book_ids() == [ruling.id]
+  })
+}
+
+// ## The order
+
+test "the registrar mends an outranked pair, and a visitor's open result follows" {
+  play(() => {
+    campus = Campus()
+    campus.enact([campus.c], campus.math_3)
+    campus.enact([campus.a], campus.math_1)
+    campus.enact([campus.a, campus.b], campus.math_2)
+    visitor = open_tab("/?taken={campus.a}&taken={campus.b}")
+    expect visitor.texts(css("#awards .home .code")) == ["MATH 1"]
+
+    tab = campus.registrar.open_tab("/priority")
+    tab.click("Only the outranked (1)")
+    expect tab.texts(css(".formula")) == ["HC A + HC B → MATH 2"]
+    tab.click("Put 3 above 2")
+    tab.click("Only the outranked (0)")
+    expect tab.texts(css(".formula")) == ["HC C → MATH 3", "HC A + HC B → MATH 2", "HC A → MATH 1"]
+    expect tab.texts(css(".rank")) == ["1", "2", "3"]
+    expect becomes_true(5s, () => visitor.texts(css("#awards .home .code")) == ["MATH 2"])
+    expect campus.mia.open_tab("/priority").is_visible("Only the registrar can do that.")
+  })
+}
+
+test "a ruling that's moved down a narrowed list passes no more rulings than it has to" {
+  play(() => {
+    campus = Campus()
+    (first, second) =
+      (campus.enact([campus.a], campus.math_3), campus.enact([campus.b], campus.math_3))
+    hidden = campus.enact([campus.c], campus.math_1)
+    tab = campus.registrar.open_tab("/priority")
+    tab.type("Find a ruling", "statistics")
+    tab.press_in(css(".order > li:first-child > button"), "enter")
+    tab.press("arrowdown")
+    tab.press("enter")
+    expect book_ids() == [second, first, hidden]
+  })
+}
+
+test "a move shows at once, and goes back if it can't be saved" {
+  play(() => {
+    campus = Campus()
+    campus.enact([campus.a], campus.math_1)
+    campus.enact([campus.b], campus.math_2)
+    tab = campus.registrar.open_tab("/priority")
+    tab.set_network(:offline)
+    (row, command) = each(("HC B → MATH 2", "Put first"), ("HC A → MATH 1", "Put last"))
+    tab.click("More for {row}")
+    tab.click(command)
+    expect tab.texts(css(".formula")) == ["HC B → MATH 2", "HC A → MATH 1"]
+    wait(1m)
+    expect tab.texts(css(".formula")) == ["HC A → MATH 1", "HC B → MATH 2"]
+    expect tab.has_text(css("body"), "The server can't be reached")
   })
 }

@@ -7,6 +7,7 @@ import ./account_screen
 import ./catalog_screen
 import ./check_screen
 import ./people_screen
+import ./priority_screen
 import ./proposal_screens
 import ./provider_screen
 import ./reset_screens

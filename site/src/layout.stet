@@ -39,6 +39,9 @@ pub view Shell(children: view()) in Layout {
             if me.role is :registrar { <WaitingCount/> }
           </NavLink>
         }
+        if @me?.role == :registrar {
+          <NavLink to="priority" label="Priority" icon={icons.list_ordered}/>
+        }
         <NavLink to="catalog" label="Catalog" icon={icons.library}/>
       </nav>
       <div class="row">
