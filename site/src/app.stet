@@ -4,6 +4,7 @@ import calls { CallError }
 import site
 import ./layout { Shell }
 import ./account_screen
+import ./book_screen
 import ./catalog_screen
 import ./check_screen
 import ./people_screen

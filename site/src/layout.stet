@@ -34,6 +34,7 @@ pub view Shell(children: view()) in Layout {
       <a class="brand" href="/"><Icon name={icons.book_marked}/>"Transfer Credit Book"</a>
       <nav>
         <NavLink to="" label="Check" icon={icons.list_checks}/>
+        <NavLink to="book" label="The book" icon={icons.book_open}/>
         if @me is some(me) and me.role is not :visitor {
           <NavLink to="rulings" label="Rulings" icon={icons.stamp}>
             if me.role is :registrar { <WaitingCount/> }

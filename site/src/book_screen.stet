@@ -1,0 +1,85 @@
+// The approved rulings, for anyone to search or download.
+import browser
+import csv
+import fields
+import icons { Icon }
+import extra/data_table { DataTable }
+import ../../src/book { Numbered }
+import ./layout { Shell }
+import ./words
+
+data Row {
+  number: Int,
+  college: Text,
+  outside_codes: Text,
+  outside_titles: Text,
+  home_code: Text,
+  home_title: Text,
+  department: Text,
+  credits: Int,
+}
+
+Row is fields.Fields
+Row is csv.Csv
+
+fn Row.new(ruling: Numbered) -> Row {
+  (outside, home) = (ruling.equivalence.outside, ruling.equivalence.home)
+  Row {
+    number: ruling.number,
+    college: words.colleges(ruling.equivalence),
+    outside_codes: words.codes(outside, " + "),
+    outside_titles: outside.map(course => "{course.details.title}").join(" + "),
+    home_code: home.details.code,
+    home_title: home.details.title,
+    department: home.provider,
+    credits: home.details.credits,
+  }
+}
+
+view BookScreen() at "/book" in Shell {
+  live approved = await Server.book.list()
+  live rows = @approved.map(ruling => Row(ruling))
+  live columns = [
+    data_table.column("number", "No.", searchable: false),
+    data_table.column("outside_codes", "Taken", cell_class: "wrap", also_shows: ["outside_titles"]),
+    data_table.column("college", "College", filter: true, cell_class: "wrap"),
+    data_table.column("home_code", "Counts as", cell_class: "wrap", also_shows: ["home_title"]),
+    data_table.column("department", "Department", filter: true),
+    data_table.column("credits", "Credits", searchable: false),
+  ]
+  live table = data_table.table(@rows, row => "{row.number}", @columns, default_sort: "number")
+
+  <title>"The book"</title>
+  <header>
+    <hgroup>
+      <h1>"The book"</h1>
+      <p>"Every approved ruling. Where two need the same course, the lower number comes first."</p>
+    </hgroup>
+    <button class="ghost screen-only" on.click={download(@table.matching_rows())}>
+      <Icon name={icons.download}/>
+      "Download as CSV"
+    </button>
+  </header>
+  <DataTable table={@table} label="Approved rulings" empty="No ruling has been approved yet.">
+    view cell(row, field) {
+      match field {
+        "outside_codes" => <CodeAndTitle code={row.outside_codes} title={row.outside_titles}/>
+        "home_code" => <CodeAndTitle code={row.home_code} title={row.home_title}/>
+        else => "{@table.cell_text(row, field)}"
+      }
+    }
+  </DataTable>
+}
+
+view CodeAndTitle(code: Str, title: Str) {
+  <div class="two-lines"><b class="code">{code}</b><small>{title}</small></div>
+}
+
+fn download(rows: [Row]) {
+  var sheet = csv.Writer.for_people(',')
+  sheet.write_header<Row>()
+  for row in rows { sheet.write_record(row) }
+
+  // Excel needs the mark at the start in order to read letters that aren't ASCII.
+  Files.download(File(["\u{feff}{sheet.take_text()}"], "transfer-credit-book.csv"))
+}
