@@ -24,6 +24,7 @@ nav .count { padding: 0 0.4rem; border-radius: 1rem; background: var(--primary);
 }
 
 .sign-in { width: 100%; max-width: 24rem; margin-inline: auto }
+dialog > .sign-in { padding: 0; border: 0; background: none; box-shadow: none }
 .signed-out { visibility: hidden }
 .sign-in-again { width: 26rem; border: 0; background: none; box-shadow: none }
 .sign-in-again[open] { display: grid; gap: 1rem }

@@ -4,11 +4,12 @@
 // may. Queries ask it too, so the page offers only what the server would allow.
 import calls
 import server/backend { User }
+import server/private_rows { Private }
 import ../share/entries { Proposal, ProviderKind }
 import ../share/lifecycle { Status, Step }
 import ./credit { Terms }
 import ./roles { Post }
-import ./state { Course, Ruling, State }
+import ./state { Course, Ruling, SavedList, State }
 
 pub fn post(db: State, user: User) -> Post { db.post_of(user.id, user.role) }
 
@@ -141,4 +142,26 @@ pub fn book(db: State) -> List<BookEntry> {
 
   entries.sort_by(entry => entry.rank)
   entries
+}
+
+// ## Saved lists
+
+// Returns each of the user's lists with its id, newest first.
+pub fn own_lists(db: State, user: User) -> List<(Text, SavedList)> {
+  var lists = List<(Text, SavedList)>()
+  for row in db.saved_lists.all().under(user.id).reversed() {
+    stored = row.value()
+    if own(user, stored) is some(list) { lists.push((row.key().1, list)) }
+  }
+
+  lists
+}
+
+// Returns none if the row is someone else's.
+pub fn own<T>(user: User, stored: Private<T>) -> read T? {
+  from stored
+
+  claim if result is not none { stored.owner == user.id }
+
+  stored.read(private_rows.read_as(user.id))
 }

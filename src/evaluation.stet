@@ -25,8 +25,7 @@ pub data Evaluation {
 }
 
 export query check(db: State, taken_ids: TakenIds) -> Evaluation by anyone {
-  // An old link may have a course that has since been removed.
-  taken = Set.of(taken_ids.filter(id => db.is_outside_course(id)))
+  taken = outside_courses(db, taken_ids)
   entries = access.book(db)
   awarded = awards(db, entries, taken)
   Evaluation {
@@ -37,6 +36,11 @@ export query check(db: State, taken_ids: TakenIds) -> Evaluation by anyone {
     passed_over: passed_over(db, entries, taken, awarded),
     near_misses: near_misses.find(db, entries, taken, awarded),
   }
+}
+
+// An old link or a saved list may have a course that has since been removed.
+pub fn outside_courses(db: State, ids: [Int]) -> Set<Int> {
+  Set.of(ids.filter(id => db.is_outside_course(id)))
 }
 
 pub fn awards(db: State, entries: [BookEntry], taken: Set<Int>) -> List<Numbered> {

@@ -9,8 +9,17 @@ pub State is saved_state.Stored {
 
   fn rules(before: State, after: State, edit tx: saved_state.Tx) {
     // A new table won't compile until it's listed here.
-    State { names, advisers, providers: _, courses: _, rulings: _, ranks, last_catalog_id: _ } =
-      after
+    State {
+      names,
+      advisers,
+      providers: _,
+      courses: _,
+      rulings: _,
+      ranks,
+      saved_lists,
+      last_catalog_id: _,
+    } = after
+
     post = before.post_of(tx.user_id, tx.role)
 
     only_own_name = names.all_changes(before.names, (id, _, _) => id == tx.user_id)
@@ -63,6 +72,17 @@ pub State is saved_state.Stored {
       ranks.all_changes(before.ranks, (_, _, _) => post is :registrar),
     )
     proved require kept_order
+
+    kept_lists = tx.keeps_rule(
+      "only its owner saves or deletes a list",
+      saved_lists.all_old_rows(before.saved_lists, list => list.owner == tx.user_id)
+        and saved_lists.all_new_values(
+          before.saved_lists,
+          list => list.owner,
+          id => id == tx.user_id,
+        ),
+    )
+    proved require kept_lists
   }
 
   fn invariants(before: State, after: State, edit checks: saved_state.Checks) {

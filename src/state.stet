@@ -5,9 +5,10 @@ part ruling_rows
 
 import unicode
 import server/members
+import server/private_rows { Private }
 import server/saved_state
 import server/store
-import ../share/entries { CourseDetails, Name, Proposal, ProviderKind }
+import ../share/entries { CourseDetails, Name, Proposal, ProviderKind, TakenIds }
 import ../share/lifecycle { Status, Step }
 import ./credit { Terms }
 import ./roles { Post, Role }
@@ -34,6 +35,8 @@ pub CourseIndexes is store.Indexes<Int, Course> {
   }
 }
 
+pub data SavedList { name: Name, taken_ids: TakenIds }
+
 pub type State {
   // By user id. Show these to others, and not email addresses.
   pub names: store.Table<Text, Name> = store.Table(),
@@ -42,6 +45,7 @@ pub type State {
   pub courses: store.Table<Int, Course, store.InMemory, CourseIndexes> = store.Table(),
   pub rulings: store.Table<Text, Ruling, store.InMemory, RulingIndexes> = store.Table(),
   pub ranks: store.Table<Text, Int> = store.Table(),  // of the approved rulings, lowest first
+  pub saved_lists: store.Table<(Text, Text), Private<SavedList>> = store.Table(),  // by user and id
   last_catalog_id: Int = 0,
 }
 

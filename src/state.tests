@@ -26,7 +26,12 @@ fn sample_state() -> State {
   sample.rulings.insert("waiting", proposed([harbor_calculus], calculus))
   sample.rulings.insert("approved", proposed([harbor_algebra], calculus))
   force(edit sample, "approved", :approve)
+  sample.saved_lists.insert(("val", "1"), list_of("val"))
   sample
+}
+
+fn list_of(owner: Str) -> Private<SavedList> {
+  Private(owner, SavedList { name: "Mine", taken_ids: [] })
 }
 
 fn proposed(outside_ids: entries.OutsideIds, home_id: Int) -> Ruling {
@@ -137,4 +142,9 @@ test "only a registrar changes the order, which has just the approved rulings" {
   expect who_may(db => db.ranks.put("approved", 7)) == "registrar"
   expect who_may(db => db.ranks.put("waiting", 7)) == ""
   expect who_may(db => db.ranks.remove("approved")) == ""
+}
+
+test "only its owner saves or deletes a list" {
+  expect who_may(db => db.saved_lists.put(("val", "2"), list_of("val"))) == "val"
+  expect who_may(db => db.saved_lists.remove(("val", "1"))) == "val"
 }

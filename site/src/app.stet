@@ -14,6 +14,7 @@ import ./provider_screen
 import ./reset_screens
 import ./ruling_screen
 import ./rulings_screen
+import ./saved_screen
 import ./sign_in { SignInForm }
 
 // The page's settings, which an ordinary app leaves as they are.

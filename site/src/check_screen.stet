@@ -3,14 +3,17 @@ import browser { window }
 import icons { Icon }
 import widgets/toasts
 import ../../share/entries { max_taken, TakenIds }
+import ../../src/account
 import ../../src/courses
 import ../../src/evaluation
 import ./course_picker { CoursePicker }
 import ./layout { Shell }
 import ./result { Result }
+import ./saved_screen { SaveDialog }
 
 // The ticks are in the address, so they last through a reload and can be sent to an adviser.
 view CheckScreen(edit taken: List<Int> = []) at "/" in Shell {
+  live me = await Server.account.me()
   live catalog = await Server.courses.list(:college)
   live found = await Server.evaluation.check(within_limit(@taken))
 
@@ -22,7 +25,9 @@ view CheckScreen(edit taken: List<Int> = []) at "/" in Shell {
         "Tick what you've taken elsewhere. We apply the registrar's approved rulings, in order."
       </p>
     </hgroup>
-    if @found.taken_count > 0 { <ResultButtons/> }
+    if @found.taken_count > 0 {
+      <ResultButtons taken_ids={within_limit(@taken)} is_signed_in={@me is not none}/>
+    }
   </header>
   if @catalog.is_empty() {
     <p class="empty">
@@ -39,7 +44,9 @@ view CheckScreen(edit taken: List<Int> = []) at "/" in Shell {
 // The picker stops at the limit, but an address can be written by hand.
 fn within_limit(ids: [Int]) -> TakenIds { ids[..min(ids.size, max_taken)] }
 
-view ResultButtons() {
+view ResultButtons(taken_ids: TakenIds, is_signed_in: Bool) {
+  var is_saving = false
+
   action copy_link() {
     skip if running
 
@@ -53,7 +60,11 @@ view ResultButtons() {
   <div class="row screen-only">
     <button class="ghost" on.click={copy_link()}><Icon name={icons.link}/>"Copy link"</button>
     <button class="ghost" on.click={Window.print()}><Icon name={icons.printer}/>"Print"</button>
+    <button on.click={@is_saving = true}><Icon name={icons.bookmark}/>"Save"</button>
   </div>
+  if @is_saving {
+    <SaveDialog taken_ids={taken_ids} is_signed_in={is_signed_in} on.close={@is_saving = false}/>
+  }
 }
 
 view HowItWorks() {

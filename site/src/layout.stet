@@ -44,6 +44,7 @@ pub view Shell(children: view()) in Layout {
           <NavLink to="priority" label="Priority" icon={icons.list_ordered}/>
         }
         <NavLink to="catalog" label="Catalog" icon={icons.library}/>
+        if @me?.role == :visitor { <NavLink to="saved" label="Saved" icon={icons.bookmark}/> }
       </nav>
       <div class="row">
         if @me is some(me) {
@@ -81,6 +82,7 @@ view AccountMenu(me: Me) {
       <span class="wide-only">{me.name}</span>
     }
     if me.role is :registrar { <menus.MenuLink href="/people">"People"</menus.MenuLink> }
+    <menus.MenuLink href="/saved">"Your saved lists"</menus.MenuLink>
     <menus.MenuLink href="/account">"Your account"</menus.MenuLink>
     <menus.MenuItem on.click={Server.sign_out("/")}>"Sign out"</menus.MenuItem>
   </menus.Menu>

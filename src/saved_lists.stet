@@ -1,0 +1,55 @@
+// The lists of courses that a visitor keeps under her account. Only the ticks are saved, so a
+// list's result always goes by today's book.
+import calls
+import server/backend { Tx, User }
+import server/private_rows { Private }
+import ../share/entries { Name, TakenIds }
+import ./access
+import ./courses { Course }
+import ./evaluation
+import ./state { State }
+
+const max_lists = 20
+
+pub data SavedList {
+  key id: Text,
+  name: Text,
+  taken_ids: List<Int>,
+  received: List<Course>,
+  credits: Int,
+}
+
+export query mine(user: User, db: State) -> List<SavedList> {
+  entries = access.book(db)
+  access.own_lists(db, user).map(((id, saved)) => {
+    taken = evaluation.outside_courses(db, saved.taken_ids)
+    awarded = evaluation.awards(db, entries, taken)
+    SavedList {
+      id,
+      name: saved.name,
+      taken_ids: taken.keys(),
+      received: awarded.map(award => award.equivalence.home),
+      credits: evaluation.total_credits(awarded),
+    }
+  })
+}
+
+export mutation save(user: User, edit db: State, edit tx: Tx, taken_ids: TakenIds, name: Name) {
+  if db.saved_lists.count_under(user.id) >= max_lists {
+    fail calls.invalid("You can keep up to {max_lists} lists. Delete one to make room.")
+  }
+
+  db.saved_lists.insert((user.id, tx.new_id()), Private(user.id, state.SavedList {
+    name,
+    taken_ids,
+  }))
+}
+
+// A list is never edited, so its id is enough to say what she saw.
+export mutation delete(user: User, edit db: State, id: Text) {
+  if not db.saved_lists.has((user.id, id)) {
+    fail calls.not_found("That list has already been deleted.")
+  }
+
+  db.saved_lists.remove((user.id, id))
+}

@@ -1,0 +1,45 @@
+import test_tabs { css, open_tab }
+import server/scenarios
+import ./account { join_by_form, joined }
+import ./campus { Campus }
+import ./main { play }
+
+test "a visitor joins to save her ticks, and her list follows the book" with scenarios, test_tabs {
+  play(() => {
+    campus = Campus()
+    campus.enact([campus.a, campus.b], campus.math_2)
+    address = "/?taken={campus.a}&taken={campus.b}&taken={campus.c}"
+    tab = open_tab(address)
+    tab.click("Save")
+    join_by_form(tab, "val")
+    tab.click("Save")
+    tab.type("Name of the list", "So far")
+    tab.click("Save it")
+    campus.enact([campus.c], campus.math_3)
+
+    tab.click("Saved")
+    expect tab.is_visible("9 credits from 3 ticked courses")
+    expect tab.texts(css("article .badge")) == ["MATH 2", "MATH 3"]
+    tab.click("Open So far")
+    expect tab.address() == address and tab.is_checked("HC B Derivatives")
+
+    tab.click("Saved")
+    tab.click("Delete So far")
+    tab.click("Delete it")
+    expect tab.has_text(css("main"), "You haven't saved a list yet.")
+  })
+}
+
+test "a visitor keeps up to twenty lists, which even the registrar can't see or delete"
+    with scenarios {
+  play(() => {
+    (campus, val) = (Campus(), joined("val"))
+    for _ in 0..20 { val.send(Server.saved_lists.save([campus.a], "A list")) }
+    expect val.send(Server.saved_lists.save([], "One more")) fails e
+      and e.message == "You can keep up to 20 lists. Delete one to make room."
+
+    id = val.send(Server.saved_lists.mine())[0].id
+    expect campus.registrar.send(Server.saved_lists.mine()).is_empty()
+    expect campus.registrar.send(Server.saved_lists.delete(id)) fails e and e.kind is :not_found
+  })
+}
