@@ -4,6 +4,7 @@ import server/scenarios
 import ./account { signed_in }
 import ./campus { Campus }
 import ./main { play }
+import ./courses
 
 with scenarios, test_tabs
 
@@ -64,5 +65,23 @@ test "a visitor only reads the catalog, and an adviser can't add a department" {
     tab.click("Mathematics")
     expect tab.texts(css("tbody .code")) == ["MATH 1", "MATH 2", "MATH 3"]
     expect not tab.is_visible("Add a course") and not tab.is_visible("Change MATH 1")
+  })
+}
+
+test "an adviser pastes a college's courses, and either all are added or none" {
+  play(() => {
+    campus = Campus()
+    tab = campus.mia.open_tab("/catalog/{campus.harbor}")
+    tab.click("Paste several")
+    tab.type("Rows to add", "HC D\tPottery\t2\nhc-a\tAgain\t3")
+    tab.click("Add them")
+    expect tab.is_visible("HC A is already listed, as Limits.")
+    tab.type("Rows to add", "HC D\tPottery\t2\nHC E\tGlazing\t1")
+    tab.click("Add them")
+    expect tab.is_visible("Added 2 courses.")
+    expect cells(tab)[9..] == ["HC D", "Pottery", "2", "HC E", "Glazing", "1"]
+
+    pasting = Server.courses.add_pasted(campus.math, "MATH 9,Knots,3")
+    expect campus.add_biologist().send(pasting) fails e and e.kind is :forbidden
   })
 }

@@ -5,6 +5,7 @@ import extra/text_order
 import server/backend { User }
 import ../share/entries { CourseCode, CourseDetails, CourseTitle, ProviderKind }
 import ./access
+import ./course_sheet
 import ./providers
 import ./spelling
 import ./state { State }
@@ -45,6 +46,17 @@ export query offering(user: User?, db: State, provider_id: Int) -> Offering by a
 }
 
 export mutation add(user: User, edit db: State, provider_id: Int, details: CourseDetails) -> Int {
+  insert(user, edit db, provider_id, details)
+}
+
+// Adds every row or none, and returns how many there were.
+export mutation add_pasted(user: User, edit db: State, provider_id: Int, pasted: Text) -> Int {
+  rows = course_sheet.parse(pasted)
+  for details in rows { _ = insert(user, edit db, provider_id, details) }
+  rows.size
+}
+
+fn insert(user: User, edit db: State, provider_id: Int, details: CourseDetails) -> Int {
   access.enforce(access.new_course_refusal(db, access.post(db, user), provider_id))
   _ = providers.find(db, provider_id)
   id = db.new_catalog_id()

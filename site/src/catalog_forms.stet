@@ -27,6 +27,33 @@ pub view NewCourseDialog(provider: Provider, on.close) {
   </Dialog>
 }
 
+pub view PasteDialog(provider: Provider, on.close) {
+  <Dialog aria-label="Paste courses" on.close={on.close()}>
+    <form
+      on.submit={
+        count = await Server.courses.add_pasted(provider.id, form)
+        toasts.show("Added {count.with_noun("course", "courses")}.", kind: :success)
+        on.close()
+      }
+    >
+      <h2>"Add courses to {provider.name}"</h2>
+      <p class="muted">
+        "Copy three columns from a spreadsheet, without their headings: code, title and credits."
+      </p>
+      <div>
+        <textarea
+          name="pasted"
+          aria-label="Rows to add"
+          placeholder="MAT 140, Calculus I, 4"
+          rows="8"
+          required
+        ></textarea>
+      </div>
+      <FormButtons accept="Add them" on.cancel={on.close()}/>
+    </form>
+  </Dialog>
+}
+
 pub view CorrectCourseDialog(course: Course, on.close) {
   var draft = Draft.of(course.details)
 

@@ -7,10 +7,10 @@ import widgets/dialog
 import widgets/menus
 import ../../src/courses { ListedCourse }
 import ../../src/providers { Provider }
-import ./catalog_forms { CorrectCourseDialog, NewCourseDialog, RenameDialog }
+import ./catalog_forms { CorrectCourseDialog, NewCourseDialog, PasteDialog, RenameDialog }
 import ./layout { Shell }
 
-type OpenDialog = closed | adding | correcting(course_id: Int)
+type OpenDialog = closed | adding | pasting | correcting(course_id: Int)
 
 view ProviderScreen(id: Int) at "/catalog/{id}" in Shell {
   live offering = await Server.courses.offering(id)
@@ -35,6 +35,7 @@ view ProviderScreen(id: Int) at "/catalog/{id}" in Shell {
     <div class="row">
       if @offering.may_manage { <ProviderButtons provider={@provider}/> }
       if @offering.may_add {
+        <button on.click={@open = :pasting}>"Paste several"</button>
         <button class="primary" on.click={@open = :adding}>
           <Icon name={icons.plus}/>"Add a course"
         </button>
@@ -54,6 +55,9 @@ view ProviderScreen(id: Int) at "/catalog/{id}" in Shell {
   </DataTable>
   if @open is :adding {
     <NewCourseDialog provider={@provider} on.close={@open = :closed}/>
+  }
+  if @open is :pasting {
+    <PasteDialog provider={@provider} on.close={@open = :closed}/>
   }
   if @offering.courses.first_where(it => @open == :correcting(it.course.id)) is some(listed) {
     <CorrectCourseDialog course={listed.course} on.close={@open = :closed}/>

@@ -1,0 +1,19 @@
+test "rows are read with tabs or commas, and blank ones are skipped" {
+  pasted = each("A 1\tSets, Logic\t3\r\n\r\nA 2\tLab\t0\r\n", "A 1,\"Sets, Logic\",3\nA 2, Lab, 0")
+  expect parse(pasted) == [
+    CourseDetails { code: "A 1", title: "Sets, Logic", credits: 3 },
+    CourseDetails { code: "A 2", title: "Lab", credits: 0 },
+  ]
+}
+
+test "a mistake is reported with its row" {
+  expect parse("A 1,Sets,3\nA 2,Lab") fails e
+    and e.message == "Row 2 needs a code, a title and credits, and no more."
+  expect parse("A 1,Sets,1.5") fails e
+    and e.message == "Row 1 needs a whole number of credits from 0 to 30."
+  expect parse(" ,Sets,1") fails e and e.message == "Row 1 needs a code of up to 16 characters."
+  expect parse("A 1,\"Sets,3") fails e and e.message.contains("quotation mark")
+  expect parse(" \n") fails e and e.message == "Paste at least one row."
+  expect parse("A 1,Sets,3\n".repeat(501)) fails e
+    and e.message == "Paste up to 500 rows at a time."
+}
