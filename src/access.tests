@@ -1,10 +1,19 @@
+import calls { Seen }
 import server/access_test { Customer }
-import server/scenarios { anonymous }
+import server/scenarios { TestClient, anonymous }
 import server/two_worlds
+import ../share/entries { Proposal }
 import ./account { joined, signed_in }
+import ./campus { Campus, add_course }
 import ./main { play }
-import ./people { Appointment, invited }
+import ./people { Appointment, invited, promotion }
+import ./saved_lists
+import ./proposals
 import ./providers
+import ./courses
+import ./rulings
+import ./decisions
+import ./priority
 
 // This fails if a user can see or change what's another's, or use what's above their role. It finds
 // each export by itself.
@@ -13,50 +22,118 @@ test "each route keeps users apart" with scenarios {
   access_test.run(play, set_up_users, [
     :shared("/_calls/account/join"),
     :shared("/_calls/reset/*"),
-    :shared("/_calls/providers/*"),
-    :shared("/_calls/courses/*"),
+    :shared("/_calls/providers/directory"),
+    :shared("/_calls/courses/list"),
+    :shared("/_calls/courses/offering"),
     :shared("/_calls/book/list"),
     :shared("/_calls/evaluation/check"),
   ])
 }
 
+// ## Secrets
 // The test above lets a `:shared` route send anything. Each of these plays a scene twice, changing
 // only a secret, and fails if any route then sends an outsider something different.
+
 test "only a registrar can tell what someone's email address is" with scenarios {
   set_time_limit(5m)
   two_worlds.run(play, worlds => {
-    (registrar, (bo, _)) = (signed_in("registrar"), invited("bo"))
+    (campus, val) = (Campus(), joined("val"))
+    (registrar, visitor) = (campus.registrar, Appointment { role: :visitor })
+    campus.enact([campus.a], campus.math_1)
     _ = worlds.secretly_either(
       owner: registrar,
-      outsiders: [bo, anonymous()],
-      () => registrar.post_call(Server.people.invite("Ann", "ann@example.com", Appointment {
-        role: :visitor,
-      })),
-      () => registrar.post_call(Server.people.invite("Ann", "amy@example.com", Appointment {
-        role: :visitor,
-      })),
+      outsiders: [campus.mia, val, anonymous()],
+      () => registrar.post_call(Server.people.invite("Ann", "ann@example.com", visitor)),
+      () => registrar.post_call(Server.people.invite("Ann", "amy@example.com", visitor)),
     )
   })
 }
 
+test "a visitor can't tell that a ruling has been proposed" with scenarios {
+  set_time_limit(5m)
+  two_worlds.run(play, worlds => {
+    (campus, val) = (Campus(), joined("val"))
+    campus.enact([campus.a], campus.math_1)
+    val.send(Server.saved_lists.save([campus.a, campus.b], "Mine"))
+    proposing =
+      Server.proposals.propose(Proposal { outside_ids: [campus.b], home_id: campus.math_2 })
+    _ = worlds.secretly(
+      owner: campus.mia,
+      outsiders: [val, anonymous()],
+      () => campus.mia.post_call(proposing),
+    )
+  })
+}
+
+test "nobody else can tell that a visitor has saved a list" with scenarios {
+  set_time_limit(5m)
+  two_worlds.run(play, worlds => {
+    (campus, val) = (Campus(), joined("val"))
+    campus.enact([campus.a], campus.math_1)
+    saving = Server.saved_lists.save([campus.a], "Mine")
+    _ = worlds.secretly(
+      owner: val,
+      outsiders: [campus.registrar, anonymous()],
+      () => val.post_call(saving),
+    )
+  })
+}
+
+// ## The access test's people
+
 // These list what a role may use after `except`, so that a route that's added later is refused too.
-const not_for_advisers = "/_calls/people/* /_calls/decisions/* /_calls/priority/*"
+const not_for_visitors: List<Text> = [
+  "/_calls/courses/* except /_calls/courses/list /_calls/courses/offering",
+  "/_calls/providers/* except /_calls/providers/directory",
+  "/_calls/decisions/*",
+  "/_calls/people/*",
+  "/_calls/priority/*",
+  "/_calls/proposals/*",
+  "/_calls/rulings/*",
+]
+
+const not_for_advisers = """
+  /_calls/decisions/* /_calls/people/* /_calls/priority/* /_calls/providers/*
+  except /_calls/priority/placement /_calls/providers/directory /_calls/providers/add
+  """
 
 // This is called for each of two visitors, on one server.
 fn set_up_users(name: Str) -> Customer {
   (visitor, signed_out, registrar) = (joined(name), joined("old-{name}"), signed_in("registrar"))
   expect signed_out.post("/_calls/sign_out", "").status() == 204
-  department_id = registrar.send(Server.providers.add(:department, "Studies {name.size}"))
-  (adviser, _) = invited("adviser-{name}", :adviser, department_id)
+  visitor.send(Server.saved_lists.save([], "{name}'s courses"))
   (leaver, leaver_id) = invited("left-{name}", :registrar)
+
+  // The catalog is public, so its names leave out `name`, which the test would take for a leak.
+  department = registrar.send(Server.providers.add(:department, "Studies {name.size}"))
+  college = registrar.send(Server.providers.add(:college, "College {name.size}"))
+  ((adviser, _), (_, new_id)) =
+    (invited("adviser-{name}", :adviser, department), invited("new-{name}"))
+  take_each_step(registrar, adviser, department, college)
+  _ = registrar.send(Server.people.set_role(new_id, promotion(department)))
   Customer {
     people: [visitor],
     staff: [copy registrar, copy adviser],
-    staff_only: [
-      "/_calls/people/*", "/_calls/rulings/*", "/_calls/proposals/*", "/_calls/decisions/*",
-      "/_calls/priority/*",
-    ],
+    staff_only: not_for_visitors,
     refused: [(signed_out, "/_calls/account/profile"), (adviser, not_for_advisers)],
     leavers: [(leaver, registrar.new_call(Server.people.set_disabled(leaver_id, true)))],
   }
+}
+
+// Sends the calls that the test can't make up by itself, so that it can copy them.
+fn take_each_step(registrar: TestClient, adviser: TestClient, department: Int, college: Int) {
+  home_id = add_course(adviser, department, "H 1", "Home", 3)
+  _ = adviser.send(Server.courses.add_pasted(college, "A,a,3\nB,b,3\nC,c,3\nD,d,3\nE,e,3\nF,f,3"))
+  outside = adviser.send(Server.courses.offering(college)).courses.map(listed => listed.course)
+  adviser.send(Server.courses.remove(Seen.of(outside[0])))
+  seen = outside[1..].map(course => {
+    id = adviser.send(Server.proposals.propose(Proposal { outside_ids: [course.id], home_id }))
+    Seen.of(adviser.send(Server.rulings.detail(id)).ruling)
+  })
+
+  adviser.send(Server.proposals.withdraw(seen[1]))
+  registrar.send(Server.decisions.send_back(seen[2], "No"))
+  registrar.send(Server.decisions.approve(seen[3], none))
+  registrar.send(Server.decisions.approve(seen[4], seen[3].value.id))
+  registrar.send(Server.priority.move(seen[3].value.id, seen[4].value.id))
 }
