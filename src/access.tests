@@ -6,7 +6,7 @@ import ../share/entries { Proposal }
 import ./account { joined, signed_in }
 import ./campus { Campus, add_course }
 import ./main { play }
-import ./people { Appointment, invited, promotion }
+import ./people { Appointment, id_of, invited, promotion }
 import ./saved_lists
 import ./proposals
 import ./providers
@@ -111,6 +111,11 @@ fn set_up_users(name: Str) -> Customer {
     (invited("adviser-{name}", :adviser, department), invited("new-{name}"))
   take_each_step(registrar, adviser, department, college)
   _ = registrar.send(Server.people.set_role(new_id, promotion(department)))
+  registrar.send(Server.people.invite("Nobody", "no-{name}@example.com", Appointment {
+    role: :visitor,
+  }))
+
+  registrar.send(Server.people.withdraw(id_of(registrar, "no-{name}")))
   Customer {
     people: [visitor],
     staff: [copy registrar, copy adviser],
@@ -136,4 +141,6 @@ fn take_each_step(registrar: TestClient, adviser: TestClient, department: Int, c
   registrar.send(Server.decisions.approve(seen[3], none))
   registrar.send(Server.decisions.approve(seen[4], seen[3].value.id))
   registrar.send(Server.priority.move(seen[3].value.id, seen[4].value.id))
+  approved = registrar.send(Server.rulings.detail(seen[4].value.id)).ruling
+  registrar.send(Server.decisions.retire(Seen.of(approved), "Outdated"))
 }
