@@ -17,7 +17,22 @@ h2 { font-family: var(--font-heading); font-size: 1.25rem }
 /* A ruling's number in the book. */
 .rank { flex: none; min-width: 1.75rem; color: var(--primary-text); font: 600 1.25rem var(--font-heading); text-align: center }
 
-nav .count { padding: 0 0.4rem; border-radius: 1rem; background: var(--primary); color: var(--primary-foreground); font-size: 0.75rem }
+nav a:has(.count) { position: relative }
+
+nav .count {
+  position: absolute;
+  inset-block-start: -0.2rem;
+  inset-inline-end: -0.2rem;
+  padding: 0 0.35rem;
+  border-radius: 1rem;
+  background: var(--primary);
+  color: var(--primary-foreground);
+  font-size: 0.7rem;
+}
+
+@media (max-width: 40rem) {
+  nav .count { inset-block-start: 0.15rem; inset-inline-end: calc(50% - 1.6rem) }
+}
 
 @media print {
   .screen-only { display: none }

@@ -2,6 +2,7 @@
 import calls { Seen }
 import test_tabs { BrowserTab, css, open_tab }
 import server/scenarios { becomes_true }
+import ./account { signed_in }
 import ./campus { Campus, add_course }
 import ./main { play }
 import ./decisions
@@ -14,6 +15,7 @@ fn totals(tab: BrowserTab) -> List<Text> { tab.texts(css(".totals dd")) }
 test "a new server says that its book is empty" {
   play(() => {
     expect open_tab("/").has_text(css("main"), "The book has no outside courses yet.")
+    expect signed_in("registrar").open_tab("/").is_visible("Fill the catalog.")
   })
 }
 

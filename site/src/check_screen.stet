@@ -7,6 +7,7 @@ import ../../src/account
 import ../../src/courses
 import ../../src/evaluation
 import ./course_picker { CoursePicker }
+import ./guides { HowItWorks, OpeningTheBook }
 import ./layout { Shell }
 import ./result { Result }
 import ./saved_screen { SaveDialog }
@@ -25,11 +26,11 @@ view CheckScreen(edit taken: List<Int> = []) at "/" in Shell {
         "Tick what you've taken elsewhere. We apply the registrar's approved rulings, in order."
       </p>
     </hgroup>
-    if @found.taken_count > 0 {
-      <ResultButtons taken_ids={within_limit(@taken)} is_signed_in={@me is not none}/>
-    }
+    <ResultButtons taken_ids={within_limit(@taken)} is_signed_in={@me is not none}/>
   </header>
-  if @catalog.is_empty() {
+  if @catalog.is_empty() and @me?.role == :registrar {
+    <OpeningTheBook/>
+  } else if @catalog.is_empty() {
     <p class="empty">
       "The book has no outside courses yet. Advisers and the registrar add them in the catalog."
     </p>
@@ -44,6 +45,7 @@ view CheckScreen(edit taken: List<Int> = []) at "/" in Shell {
 // The picker stops at the limit, but an address can be written by hand.
 fn within_limit(ids: [Int]) -> TakenIds { ids[..min(ids.size, max_taken)] }
 
+// These are there from the start, or on a phone the first tick would push the list down.
 view ResultButtons(taken_ids: TakenIds, is_signed_in: Bool) {
   var is_saving = false
 
@@ -58,31 +60,17 @@ view ResultButtons(taken_ids: TakenIds, is_signed_in: Bool) {
   }
 
   <div class="row screen-only">
-    <button class="ghost" on.click={copy_link()}><Icon name={icons.link}/>"Copy link"</button>
-    <button class="ghost" on.click={Window.print()}><Icon name={icons.printer}/>"Print"</button>
-    <button on.click={@is_saving = true}><Icon name={icons.bookmark}/>"Save"</button>
+    <button disabled={taken_ids.is_empty()} class="ghost" on.click={copy_link()}>
+      <Icon name={icons.link}/>"Copy link"
+    </button>
+    <button disabled={taken_ids.is_empty()} class="ghost" on.click={Window.print()}>
+      <Icon name={icons.printer}/>"Print"
+    </button>
+    <button disabled={taken_ids.is_empty()} on.click={@is_saving = true}>
+      <Icon name={icons.bookmark}/>"Save"
+    </button>
   </div>
   if @is_saving {
     <SaveDialog taken_ids={taken_ids} is_signed_in={is_signed_in} on.close={@is_saving = false}/>
   }
-}
-
-view HowItWorks() {
-  <div class="how-it-works">
-    <h2>"Your result will appear here"</h2>
-    <ol>
-      <li>
-        <b>"Tick every course you've taken."</b>
-        " Some count only together, such as a lecture and its lab."
-      </li>
-      <li>
-        <b>"Each course is spent once."</b>
-        " If two rulings need it, the one that's higher in the book gets it."
-      </li>
-      <li>
-        <b>"See what's within reach."</b>
-        " We list what's left unused, and where one more course would help."
-      </li>
-    </ol>
-  </div>
 }

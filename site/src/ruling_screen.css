@@ -1,3 +1,4 @@
+.columns { column-gap: 3rem }
 .remark { margin: 0; white-space: pre-line; overflow-wrap: anywhere }
 .history { margin: 0; padding: 0 0.3rem; list-style: none }
 

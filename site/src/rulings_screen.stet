@@ -52,9 +52,7 @@ view RulingsScreen(edit status: Status = :waiting) at "/rulings" in Shell {
   <header>
     <hgroup>
       <h1>"Rulings"</h1>
-      <p>
-        "Every department's proposals, and what became of them. Visitors see only those that are approved."
-      </p>
+      <p>"Every department's proposals, and what became of them."</p>
     </hgroup>
     if @me.department_id is not none {
       <a class="button primary" href="/propose"><Icon name={icons.plus}/>"Propose a ruling"</a>
