@@ -131,6 +131,12 @@ pub fn book(db: State) -> List<BookEntry> {
       and db.ranks.row(entry.id) == entry.rank
   }
 
+  claim every id: Text {
+    if db.ranks.row(id) is not none and db.rulings.row(id)?.status == :approved {
+      any entry in result { entry.id == id }
+    }
+  }
+
   claim every at in 1..result.size { result[at - 1].rank <= result[at].rank }
 
   var entries = List<BookEntry>()
@@ -155,6 +161,12 @@ pub fn own_lists(db: State, user: User) -> List<(Text, SavedList)> {
   }
 
   lists
+}
+
+pub fn check_owns_list(db: State, user: User, id: Str) {
+  if db.saved_lists.get((user.id, id))?.owner != user.id {
+    fail calls.not_found("That list has already been deleted.")
+  }
 }
 
 // Returns none if the row is someone else's.

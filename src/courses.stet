@@ -46,22 +46,25 @@ export query offering(user: User?, db: State, provider_id: Int) -> Offering by a
 }
 
 export mutation add(user: User, edit db: State, provider_id: Int, details: CourseDetails) -> Int {
-  insert(user, edit db, provider_id, details)
+  check_may_add(db, user, provider_id)
+  insert(edit db, provider_id, details)
 }
 
 // Adds every row or none, and returns how many there were.
 export mutation add_pasted(user: User, edit db: State, provider_id: Int, pasted: Text) -> Int {
+  check_may_add(db, user, provider_id)
   rows = course_sheet.parse(pasted)
-  for details in rows { _ = insert(user, edit db, provider_id, details) }
-  rows.size
-}
+  for details in rows {
+    // The only courses that differ are new ones of this provider's.
+    invariant every id: Int {
+      identical(db.courses.row(id), (old db).courses.row(id))
+        or ((old db).courses.row(id) is none and db.courses.row(id)?.provider_id == provider_id)
+    }
 
-fn insert(user: User, edit db: State, provider_id: Int, details: CourseDetails) -> Int {
-  access.enforce(access.new_course_refusal(db, access.post(db, user), provider_id))
-  _ = providers.find(db, provider_id)
-  id = db.new_catalog_id()
-  db.courses.insert(id, state.Course { provider_id, details: vetted(db, id, provider_id, details) })
-  id
+    _ = insert(edit db, provider_id, details)
+  }
+
+  rows.size
 }
 
 export mutation correct(
@@ -104,6 +107,17 @@ pub fn taught_by(db: State, provider_id: Int) -> List<Course> {
     db.courses.all_with_key(it => it.provider, provider_id).keys().map(id => shown(db, id))
   text_order.sort_by(edit found, course => course.details.code)
   found
+}
+
+fn check_may_add(db: State, user: User, provider_id: Int) {
+  access.enforce(access.new_course_refusal(db, access.post(db, user), provider_id))
+  _ = providers.find(db, provider_id)
+}
+
+fn insert(edit db: State, provider_id: Int, details: CourseDetails) -> Int {
+  id = db.new_catalog_id()
+  db.courses.insert(id, state.Course { provider_id, details: vetted(db, id, provider_id, details) })
+  id
 }
 
 // Returns the details as they should be saved, and refuses a code that the provider already uses.

@@ -25,6 +25,10 @@ pub data Evaluation {
 }
 
 export query check(db: State, taken_ids: TakenIds) -> Evaluation by anyone {
+  // These are about the reply itself, so they cover the code on both sides of credit.apply.
+  claim succeeds and are_all_apart(result.awards)
+  claim succeeds and every award in result.awards { is_earned(db, award, taken_ids) }
+
   taken = outside_courses(db, taken_ids)
   entries = access.book(db)
   awarded = awards(db, entries, taken)
@@ -44,18 +48,29 @@ pub fn outside_courses(db: State, ids: [Int]) -> Set<Int> {
 }
 
 pub fn awards(db: State, entries: [BookEntry], taken: Set<Int>) -> List<Numbered> {
-  // As they're sent to the page, no two awards have a course in common.
-  claim every later in 0..result.size {
-    every earlier in 0..later { are_apart(result[earlier], result[later]) }
-  }
+  claim are_all_apart(result)
 
   credit.apply(entries.map(entry => entry.terms), taken).map(at => book.numbered(db, entries, at))
+}
+
+// No outside course is spent twice, and no home course is awarded twice.
+spec fn are_all_apart(awarded: [Numbered]) -> Bool {
+  every later in 0..awarded.size {
+    every earlier in 0..later { are_apart(awarded[earlier], awarded[later]) }
+  }
 }
 
 spec fn are_apart(one: Numbered, other: Numbered) -> Bool {
   one.equivalence.home.id != other.equivalence.home.id and every spent in one.equivalence.outside {
     every course in other.equivalence.outside { course.id != spent.id }
   }
+}
+
+spec fn is_earned(db: State, award: Numbered, taken_ids: [Int]) -> Bool {
+  db.rulings.row(award.id) is some(saved)
+    and saved.status is :approved
+    and saved.proposal.home_id == award.equivalence.home.id
+    and every id in saved.proposal.outside_ids { taken_ids.has(id) }
 }
 
 pub fn total_credits(awarded: [Numbered]) -> Int {

@@ -47,9 +47,6 @@ export mutation save(user: User, edit db: State, edit tx: Tx, taken_ids: TakenId
 
 // A list is never edited, so its id is enough to say what she saw.
 export mutation delete(user: User, edit db: State, id: Text) {
-  if not db.saved_lists.has((user.id, id)) {
-    fail calls.not_found("That list has already been deleted.")
-  }
-
+  access.check_owns_list(db, user, id)
   db.saved_lists.remove((user.id, id))
 }
