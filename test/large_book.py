@@ -1,0 +1,125 @@
+#!/usr/bin/env python3
+"""Fills the built server with a large book, and checks the longest transcript against it."""
+import http.client
+import json
+import os
+import random
+import re
+import subprocess
+import time
+import uuid
+
+RULINGS, COLLEGES, COURSES_EACH, TICKED = 1500, 6, 300, 100
+PASSWORD = "a-long-test-password"
+
+
+class Client:
+    cookie = ""
+
+    def call(self, route, **arguments):
+        connection = http.client.HTTPConnection("127.0.0.1", int(os.environ["PORT"]), timeout=30)
+        connection.request("POST", f"/_calls/{route}", json.dumps(arguments), {
+            "content-type": "application/json",
+            "cookie": self.cookie,
+            "idempotency-key": str(uuid.uuid4()),
+            "origin": os.environ["URL"],
+        })
+        reply = connection.getresponse()
+        body = reply.read()
+        connection.close()
+        assert reply.status == 200, (route, reply.status, body)
+        if cookies := reply.headers.get_all("set-cookie"):
+            self.cookie = "; ".join(cookie.split(";")[0] for cookie in cookies)
+        return json.loads(body)
+
+
+def eventually(attempt):
+    for _ in range(300):
+        try:
+            return attempt()
+        except (ConnectionError, IndexError):
+            time.sleep(0.1)
+    return attempt()
+
+
+def signed_in(email):
+    client = Client()
+    eventually(lambda: client.call("account/sign_in", email=email, password=PASSWORD))
+    return client
+
+
+def invite_adviser(registrar, department):
+    appointment = {"role": "adviser", "department_id": department}
+    registrar.call("people/invite", name="Mia", email="mia@example.com", appointment=appointment)
+    code = eventually(lambda: re.findall(r"/reset#([\w.-]+)", open("server.log").read())[0])
+    Client().call("reset/set_password", code=code, password=PASSWORD)
+    return signed_in("mia@example.com")
+
+
+def add_courses(registrar, provider):
+    pasted = "\n".join(f"C {number},A course,3" for number in range(COURSES_EACH))
+    registrar.call("courses/add_pasted", provider_id=provider, pasted=pasted)
+    offering = registrar.call("courses/offering", provider_id=provider)
+    return [listed["course"]["id"] for listed in offering["courses"]]
+
+
+def fill_book(registrar):
+    """Returns the rulings in order, and one college's courses."""
+    department = registrar.call("providers/add", kind="department", name="Everything")
+    adviser, homes = invite_adviser(registrar, department), add_courses(registrar, department)
+    colleges = [
+        add_courses(registrar, registrar.call("providers/add", kind="college", name=f"College {n}"))
+        for n in range(COLLEGES)
+    ]
+    book = dict.fromkeys(
+        (frozenset(random.sample(random.choice(colleges), random.randint(1, 3))), random.choice(homes))
+        for _ in range(RULINGS)
+    )
+    for outside, home in book:
+        proposal = {"outside_ids": list(outside), "home_id": home, "rationale": "x" * 500}
+        detail = registrar.call("rulings/detail", id=adviser.call("proposals/propose", proposal=proposal))
+        registrar.call("decisions/approve", seen=detail["ruling"], above=None)
+    return list(book), colleges[0]
+
+
+def expected_homes(book, taken):
+    left, homes = set(taken), []
+    for outside, home in book:
+        if outside <= left and home not in homes:
+            left -= outside
+            homes.append(home)
+    return homes
+
+
+def timed(client, route, **arguments):
+    start = time.monotonic()
+    result = client.call(route, **arguments)
+    print(f"{route}: {(time.monotonic() - start) * 1000:.0f} ms")
+    return result
+
+
+def check():
+    registrar = signed_in("registrar@example.com")
+    book, courses = fill_book(registrar)
+    assert len(timed(registrar, "rulings/list")) == len(book)
+
+    # Moving the last ruling to the top renumbers every one.
+    order = timed(registrar, "priority/list")
+    timed(registrar, "priority/move", id=order[-1]["ruling"]["id"], above=order[0]["ruling"]["id"])
+    book.insert(0, book.pop())
+
+    taken = random.sample(courses, TICKED)
+    awards = timed(Client(), "evaluation/check", taken_ids=taken)["awards"]
+    homes = [award["equivalence"]["home"]["id"] for award in awards]
+    assert homes and homes == expected_homes(book, taken)
+
+
+random.seed(1)
+settings = {"ADMIN_EMAIL": "registrar@example.com", "ADMIN_PASSWORD": PASSWORD, "SMTP": "log"}
+with open("server.log", "w") as log:
+    server = subprocess.Popen(os.environ["PROGRAM"], env=os.environ | settings, stdout=log, stderr=log)
+    try:
+        check()
+    finally:
+        server.terminate()
+        server.wait()
