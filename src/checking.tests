@@ -6,6 +6,7 @@ import ./account { signed_in }
 import ./campus { Campus, add_course }
 import ./main { play }
 import ./decisions
+import ./courses
 
 with scenarios, test_tabs
 
@@ -111,5 +112,20 @@ test "an open result follows the registrar's decisions" {
     expect becomes_true(5s, () => totals(tab) == ["3", "1", "1 of 1"])
     campus.registrar.send(Server.decisions.retire(Seen.of(campus.ruling(id)), "Outdated"))
     expect becomes_true(5s, () => totals(tab) == ["0", "0", "0 of 1"])
+  })
+}
+
+test "a long catalog is drawn in batches, and ticking stops at a hundred courses" {
+  play(() => {
+    campus = Campus()
+    pasted = List.filled_by(210, number => "Z {number},Extra,1").join("\n")
+    _ = campus.mia.send(Server.courses.add_pasted(campus.harbor, pasted))
+    ticked = campus.mia.send(Server.courses.list(:college))[3..102]
+    tab = open_tab("/?{ticked.map(course => "taken={course.id}").join("&")}")
+    expect tab.count(css(".choices label")) == 200
+    tab.click("Show more")
+    tab.click("Z 209 Extra")
+    expect totals(tab) == ["0", "0", "0 of 100"]
+    expect tab.is_disabled("HC A Limits") and tab.is_enabled("Z 209 Extra")
   })
 }
