@@ -63,6 +63,9 @@ test "an adviser revises a ruling that was sent back, and then withdraws it" {
     campus.registrar.send(Server.decisions.send_back(Seen.of(campus.ruling(id)), "It's only half."))
     tab = campus.mia.open_tab("/rulings")
     tab.click("Sent back (1)")
+
+    // who proposed it, and not who took the last step
+    expect tab.texts(css("tbody td"))[3] == "mia"
     tab.click("HC A → MATH 2")
     tab.click("Revise")
     expect tab.is_visible("Registrar sent this back: It's only half.")

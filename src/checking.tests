@@ -42,6 +42,8 @@ test "a visitor ticks half of a pair, is told what's missing, and then completes
     tab.click("HC B Derivatives")
     expect totals(tab) == ["9", "2", "3 of 4"]
     expect tab.texts(css("#awards .code")) == ["HC A", "HC B", "MATH 2", "HC C", "MATH 3"]
+    expect tab.texts(css("#awards li > small"))
+      == ["Ruling 1 · Mathematics", "Ruling 2 · Mathematics"]
     expect tab.texts(css("#awards .home small")) == ["5 credits", "4 credits"]
     expect tab.texts(css("#unused .code")) == ["HC D"] and not tab.is_visible("One course away")
 
@@ -78,6 +80,16 @@ test "a near miss promises only what taking the course would really bring" {
       "Even with HC C, a higher ruling would spend one of these courses first.",
       "Same total",
     ]
+  })
+}
+
+test "the near miss that would bring the most credit comes first" {
+  play(() => {
+    campus = Campus()
+    campus.enact([campus.a, campus.b], campus.math_1)
+    campus.enact([campus.a, campus.c], campus.math_2)
+    expect open_tab("/?taken={campus.a}").texts(css(".outlook .badge"))
+      == ["+5 credits", "+3 credits"]
   })
 }
 

@@ -61,9 +61,14 @@ test "a pair can be approved above the ruling that would take one of its halves"
       css(".alert"),
       "below ruling 2, someone with just these courses gets MATH 1",
     )
+    if each(true, false) {
+      tab.click("Approve as last")
+      expect book_ids() == [unrelated, half, same_home, pair]
+      return
+    }
+
     tab.click("Approve above ruling 2")
     expect book_ids() == [unrelated, pair, half, same_home]
-
     tab.visit("/rulings/{pair}")
     expect tab.texts(css("#rivals .rank")) == ["3", "4"] and tab.count(css(".alert")) == 0
     expect tab.has_text(css("hgroup"), "Ruling 2 in the book")
