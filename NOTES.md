@@ -39,3 +39,16 @@ Who may see and do what
 ## Other rules
 - A ruling has one to four outside courses, which may be from different colleges, and one home course.
 - Credits are whole numbers from 0 to 30. A result's total counts the home courses' credits.
+- A newly approved ruling goes last, unless the registrar puts it above one that would outrank it.
+- Sending back or retiring a ruling takes a reason. A withdrawn or retired ruling is closed for good,
+  but the same courses can be proposed again.
+- Any of a department's current advisers can revise or withdraw its proposals, whoever wrote them.
+- A registrar's correction to a course shows at once in every ruling that names it, approved or not.
+- A near miss says what taking the course would really bring, including any course that she'd lose.
+  Those that would earn their home course come first, with the largest gain at the top.
+- A visitor can tick up to 100 courses, and save up to 20 lists. Her ticks are in the page's address.
+  A list keeps only the ticks, so its result follows the book. A removed course drops out of both.
+- No two departments or colleges share a name, and each uses a course code once. A code is saved in
+  capitals, and its spaces and hyphens don't make it a different one.
+- Up to 500 courses can be pasted at a time, and if one row is wrong, none is added.
+- A department or college can't be removed while it has courses or advisers.
