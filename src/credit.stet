@@ -6,7 +6,12 @@
 // The outside courses, taken together, count as the home course.
 pub data Terms { outside: List<Int>, home: Int }
 
-pub fn Terms.is_met_by(self, taken: Set<Int>) -> Bool { @outside.all(id => taken.has(id)) }
+pub fn Terms.is_met_by(self, taken: Set<Int>) -> Bool {
+  // `apply` and its claims both call this, so only this claim would notice a mistake in it.
+  claim result == every id in @outside { taken.has(id) }
+
+  @outside.all(id => taken.has(id))
+}
 
 // Of two rulings that compete, at most one can apply.
 pub fn Terms.competes_with(self, other: Terms) -> Bool {
