@@ -109,13 +109,16 @@ fn set_up_users(name: Str) -> Customer {
   college = registrar.send(Server.providers.add(:college, "College {name.size}"))
   ((adviser, _), (_, new_id)) =
     (invited("adviser-{name}", :adviser, department), invited("new-{name}"))
-  take_each_step(registrar, adviser, department, college)
-  _ = registrar.send(Server.people.set_role(new_id, promotion(department)))
   registrar.send(Server.people.invite("Nobody", "no-{name}@example.com", Appointment {
     role: :visitor,
   }))
 
-  registrar.send(Server.people.withdraw(id_of(registrar, "no-{name}")))
+  unanswered_id = id_of(registrar, "no-{name}")
+
+  // The calls that work only once come last, or the test can't have the lower roles try them first.
+  take_each_step(registrar, adviser, department, college)
+  _ = registrar.send(Server.people.set_role(new_id, promotion(department)))
+  registrar.send(Server.people.withdraw(unanswered_id))
   Customer {
     people: [visitor],
     staff: [copy registrar, copy adviser],

@@ -1,6 +1,7 @@
+import tasks
 import test_tabs { css }
 import server/scenarios { TestClient, anonymous, checkpoint }
-import ./account { mailed_code, signed_in }
+import ./account { joined, mailed_code, signed_in }
 import ./main { play }
 import ./reset
 import ./providers
@@ -24,6 +25,10 @@ pub fn id_of(registrar: TestClient, name: Str) -> Text {
 
 pub fn promotion(department_id: Int) -> Edit<Appointment> {
   Edit.of(Appointment { role: :visitor }, Appointment { role: :adviser, department_id })
+}
+
+fn demotion() -> Edit<Appointment> {
+  Edit.of(Appointment { role: :registrar }, Appointment { role: :visitor })
 }
 
 test "the registrar invites an adviser, moves them, demotes them and disables them"
@@ -75,6 +80,59 @@ test "an adviser can't see the accounts, or change their own department" with sc
     expect ann.send(Server.people.set_disabled(id, true)) fails e and e.kind is :forbidden
     inviting = Server.people.invite("cy", "cy@example.com", Appointment { role: :visitor })
     expect ann.send(inviting) fails e and e.kind is :forbidden
+  })
+}
+
+test "only a registrar changes anyone's role, whichever role is asked for" with scenarios {
+  play(() => {
+    registrar = signed_in("registrar")
+    biology = registrar.send(Server.providers.add(:department, "Biology"))
+    history = registrar.send(Server.providers.add(:department, "History"))
+    (visitor, (adviser, _)) = (joined("val"), invited("ann", :adviser, biology))
+
+    // Dee is still signed in from when she was a registrar.
+    (demoted, demoted_id) = invited("dee", :registrar)
+    _ = registrar.send(Server.people.set_role(demoted_id, demotion()))
+
+    everyone = registrar.send(Server.people.list())
+    for person in everyone {
+      held = Appointment { role: person.role, department_id: person.department_id }
+      for role in Role.all {
+        wanted = Appointment { role, department_id: history }
+        appointing = Server.people.set_role(person.id, Edit.of(held, wanted))
+        expect anonymous().send(appointing) fails e and e.kind is :signed_out
+        for caller in [visitor, adviser, demoted] {
+          expect caller.send(appointing) fails e and e.kind is :forbidden
+        }
+      }
+    }
+
+    expect everyone.size == 4 and registrar.send(Server.people.list()) == everyone
+  })
+}
+
+test "a registrar can't demote themselves" with scenarios {
+  play(() => {
+    registrar = signed_in("registrar")
+    resigning = Server.people.set_role(id_of(registrar, "registrar"), demotion())
+    expect registrar.send(resigning) fails e and e.kind is :forbidden
+    expect registrar.send(Server.account.profile()).role is :registrar
+  })
+}
+
+test "if two registrars demote each other at once, one is left" with scenarios {
+  play(() => {
+    ((ann, ann_id), first) = (invited("ann", :registrar), signed_in("registrar"))
+    (registrars, other_ids) = ([ann, first], [id_of(first, "registrar"), ann_id])
+    simulate(only: [], () => {
+      replies = tasks.map_index(2, i => {
+        registrars[i].post_call(Server.people.set_role(other_ids[i], demotion()))
+      })
+
+      expect replies.map(reply => reply.status()).sorted() == [200, 403]
+    })
+
+    expect registrars.count(it => it.send(Server.account.profile()).role is :registrar) == 1
   })
 }
 
