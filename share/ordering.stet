@@ -8,6 +8,14 @@ pub fn placed(order: [Text], id: Text, above: Text?) -> List<Text>? {
     moved.filter(other => other != id) == order.filter(other => other != id)
   }
 
+  // It's there just once, and in the place that was asked for.
+  claim if result is some(moved) {
+    moved.count(other => other == id) == 1
+      and any at in 0..moved.size { moved[at] == id and moved.get(at + 1) == above }
+  }
+
+  claim (result is none) == (above is some(next) and (next == id or not order.has(next)))
+
   var others = order.filter(other => other != id)
   at = if above is some(next) { try others.find(next) } else { others.size }
   others.insert(at, id)

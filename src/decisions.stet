@@ -9,6 +9,15 @@ import ./state { State }
 
 // The ruling goes just above the one that `above` names, or else last.
 export mutation approve(user: User, edit db: State, edit tx: Tx, seen: Seen<Ruling>, above: Text?) {
+  // What's approved is the proposal that the registrar was looking at.
+  claim if succeeds {
+    db.rulings.row(seen.value.id) is some(saved)
+      and saved.status is :approved
+      and saved.proposal == seen.value.proposal
+  }
+
+  claim if succeeds { priority.is_placed(old db, db, seen.value.id, above) }
+
   rulings.take_step(user, edit db, tx, seen, :approve)
   priority.place(edit db, seen.value.id, above)
 }
@@ -30,6 +39,10 @@ export mutation retire(
   seen: Seen<Ruling>,
   reason: Reason,
 ) {
+  claim if succeeds {
+    not db.is_ranked(seen.value.id) and priority.keeps_the_others(old db, db, seen.value.id)
+  }
+
   rulings.take_step(user, edit db, tx, seen, :retire, reason)
   db.ranks.remove(seen.value.id)
 }

@@ -1,6 +1,7 @@
 // The order in which the approved rulings are applied.
 import calls
 import server/backend { User }
+import server/store
 import ../share/ordering
 import ./access
 import ./book { Numbered }
@@ -45,6 +46,12 @@ export query placement(user: User, db: State, id: Text) -> Placement {
 // A move names its neighbor and not a number, so it still means what the registrar meant if someone
 // has changed the order meanwhile.
 export mutation move(user: User, edit db: State, id: Text, above: Text?) {
+  claim if succeeds { is_placed(old db, db, id, above) }
+  claim succeeds
+    == (access.post(old db, user) is :registrar
+      and (old db).rulings.row(id)?.status == :approved
+      and has_place(old db, id, above))
+
   access.check_is_registrar(db, user)
   if db.rulings.get(id)?.status != :approved {
     fail calls.invalid("That ruling isn't in the book now.")
@@ -54,10 +61,57 @@ export mutation move(user: User, edit db: State, id: Text, above: Text?) {
 }
 
 pub fn place(edit db: State, id: Text, above: Text?) {
+  claim if succeeds { is_placed(old db, db, id, above) }
+  claim succeeds == has_place(old db, id, above)
+
   order = ordering.placed(db.ranked_ids(), id, above)
     else fail calls.invalid("The ruling that you put this above isn't in the book now.")
 
-  for rank, ranked_id in order {
-    if db.ranks.get(ranked_id) != rank { db.ranks.put(ranked_id, rank) }
+  renumber(edit db.ranks, order)
+}
+
+fn renumber(edit ranks: store.Table<Text, Int>, order: [Text]) {
+  proved require order.all_distinct(id => id)
+
+  claim every rank, id in order { ranks.row(id) == rank }
+  claim every id: Text { order.has(id) or ranks.row(id) == (old ranks).row(id) }
+
+  for rank, id in order {
+    invariant every done in 0..rank { ranks.row(order[done]) == done }
+    invariant every other: Text {
+      order.has(other) or ranks.row(other) == (old ranks).row(other)
+    }
+
+    if ranks.get(id) != rank { ranks.put(id, rank) }
+  }
+}
+
+// A ruling can go last, or above any other that's in the order.
+pub spec fn has_place(db: State, id: Text, above: Text?) -> Bool {
+  if above is some(next) { next != id and db.is_ranked(next) }
+}
+
+// The ruling is just above the one that was named, or else last. No other has come or gone, and
+// they keep their order.
+pub spec fn is_placed(before: State, after: State, id: Text, above: Text?) -> Bool {
+  is_in_place = match above {
+    some(next) => after.is_above(id, next) and every other: Text {
+      not (after.is_above(id, other) and after.is_above(other, next))
+    }
+    none => every other: Text {
+      if other != id and after.is_ranked(other) { after.is_above(other, id) }
+    }
+  }
+
+  after.is_ranked(id) and is_in_place and keeps_the_others(before, after, id)
+}
+
+pub spec fn keeps_the_others(before: State, after: State, id: Text) -> Bool {
+  every one: Text {
+    if one != id {
+      after.is_ranked(one) == before.is_ranked(one) and every other: Text {
+        if other != id and before.is_above(one, other) { after.is_above(one, other) }
+      }
+    }
   }
 }

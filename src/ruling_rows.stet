@@ -43,6 +43,21 @@ pub fn State.is_outside_course(self, course_id: Int) -> Bool {
   @courses.get(course_id) is some(course) and @providers.get(course.provider_id)?.kind == :college
 }
 
+// ## The order
+
+pub spec fn State.is_ranked(self, id: Text) -> Bool { @ranks.row(id) is not none }
+
+pub spec fn State.is_above(self, higher: Text, lower: Text) -> Bool {
+  @ranks.row(higher) is some(first) and @ranks.row(lower) is some(second) and first < second
+}
+
 pub fn State.ranked_ids(self) -> List<Text> {
+  claim every id: Text { result.has(id) == @is_ranked(id) }
+  claim every later in 0..result.size {
+    every earlier in 0..later {
+      result[earlier] != result[later] and not @is_above(result[later], result[earlier])
+    }
+  }
+
   @ranks.all().to_list().sorted_by(((_, rank)) => rank).map(((id, _)) => id)
 }
