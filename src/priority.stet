@@ -62,6 +62,7 @@ export mutation move(user: User, edit db: State, id: Text, above: Text?) {
 
 pub fn place(edit db: State, id: Text, above: Text?) {
   claim if succeeds { is_placed(old db, db, id, above) }
+  claim if succeeds { db.has_no_ties() }
   claim succeeds == has_place(old db, id, above)
 
   order = ordering.placed(db.ranked_ids(), id, above)

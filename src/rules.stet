@@ -83,6 +83,11 @@ pub State is saved_state.Stored {
         ),
     )
     proved require kept_lists
+
+    // No mutation can trip the two invariants about the order.
+    if not tx.skips_proof {
+      proved require if before.has_sound_order() { after.has_sound_order() }
+    }
   }
 
   fn invariants(before: State, after: State, edit checks: saved_state.Checks) {
@@ -121,6 +126,15 @@ pub State is saved_state.Stored {
       rulings.all_changes(before.rulings, (id, _, _) => is_ranked_if_approved(after, id))
         and ranks.all_changes(before.ranks, (id, _, _) => is_ranked_if_approved(after, id)),
     )
+
+    gives_no_rank = ranks.all_changes(before.ranks, (_, _, now) => now is none)
+    checks.guard_rule("no two rulings share a rank", gives_no_rank or are_ranks_distinct(after))
+
+    // These also cover a start, on rows that another release or a backup has left.
+    proved require if before.has_sound_order() and checks.have_passed() { after.has_no_ties() }
+    proved require if before.has_sound_order() and checks.have_passed() {
+      after.ranks_just_the_approved()
+    }
   }
 }
 
@@ -189,4 +203,24 @@ fn may_change_statuses(before: State, after: State, post: Post) -> Bool {
 
 fn is_ranked_if_approved(db: State, id: Text) -> Bool {
   db.ranks.has(id) == (db.rulings.get(id)?.status == :approved)
+}
+
+fn are_ranks_distinct(db: State) -> Bool {
+  claim result == db.has_no_ties()
+
+  var holders = Map<Int, Text>()
+  rows = db.ranks.all().to_list()
+  for at, (id, rank) in rows {
+    invariant every held, holder in holders { db.ranks.row(holder) == held }
+    invariant every done in 0..at { holders.get(rows[done].1) == rows[done].0 }
+
+    if holders.get(rank) is some(holder) and holder != id {
+      prove db.is_ranked(id) and db.ranks.row(id) == db.ranks.row(holder)
+      return false
+    }
+
+    holders[rank] = id
+  }
+
+  true
 }

@@ -51,6 +51,23 @@ pub spec fn State.is_above(self, higher: Text, lower: Text) -> Bool {
   @ranks.row(higher) is some(first) and @ranks.row(lower) is some(second) and first < second
 }
 
+// rules.stet proves that this is true of every state that the server saves or starts on.
+pub spec fn State.has_sound_order(self) -> Bool { @ranks_just_the_approved() and @has_no_ties() }
+
+spec fn State.ranks_just_the_approved(self) -> Bool {
+  every id: Text { @is_ranked(id) == (@rulings.row(id)?.status == :approved) }
+}
+
+pub spec fn State.has_no_ties(self) -> Bool {
+  every one: Text {
+    every other: Text {
+      if one != other and @is_ranked(one) { @ranks.row(one) != @ranks.row(other) }
+    }
+  }
+}
+
+pub proof fn empty_order_is_sound() { claim State {}.has_sound_order() }
+
 pub fn State.ranked_ids(self) -> List<Text> {
   claim every id: Text { result.has(id) == @is_ranked(id) }
   claim every later in 0..result.size {

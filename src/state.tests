@@ -46,7 +46,7 @@ fn force(edit db: State, id: Str, step: Step, proposal: Proposal? = none) {
     ruling.record(step, saved_state.fake_tx("someone", Moment.epoch()))
   })
 
-  if step is :approve { db.ranks.put(id, 0) } else { db.ranks.remove(id) }
+  if step is :approve { db.ranks.put(id, db.ranks.size()) } else { db.ranks.remove(id) }
 }
 
 fn course(provider_id: Int, code: entries.CourseCode) -> Course {
@@ -142,6 +142,19 @@ test "only a registrar changes the order, which has just the approved rulings" {
   expect who_may(db => db.ranks.put("approved", 7)) == "registrar"
   expect who_may(db => db.ranks.put("waiting", 7)) == ""
   expect who_may(db => db.ranks.remove("approved")) == ""
+}
+
+test "no two rulings share a rank, though two can swap theirs" {
+  expect who_may(db => {
+    force(edit db, "waiting", :approve)
+    db.ranks.put("waiting", 0)
+  }) == ""
+
+  expect who_may(db => {
+    force(edit db, "waiting", :approve)
+    db.ranks.put("waiting", 0)
+    db.ranks.put("approved", 1)
+  }) == "registrar"
 }
 
 test "only its owner saves or deletes a list" {
