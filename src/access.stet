@@ -123,31 +123,58 @@ pub data BookEntry { id: Text, rank: Int, terms: Terms }
 
 // Returns the approved rulings in the registrar's order. Every result is worked out from these.
 pub fn book(db: State) -> List<BookEntry> {
-  claim every entry in result {
+  claim is_book(db, result)
+
+  var entries = unsorted_book(db)
+  entries.sort_by(entry => entry.rank)
+  entries
+}
+
+fn unsorted_book(db: State) -> List<BookEntry> {
+  claim are_as_saved(db, result) and leave_none_out(db, result)
+  claim if db.has_no_ties() { result.all_distinct(entry => entry.rank) }
+
+  ranked = db.ranks.all().to_list()
+  entries = ranked.filter_map(((id, rank)) => book_entry(db, id, rank))
+  prove entries.all_distinct(entry => entry.id)
+  entries
+}
+
+fn book_entry(db: State, id: Text, rank: Int) -> BookEntry? {
+  saved = try db.rulings.get(id)
+  if saved.status is :approved { BookEntry { id, rank, terms: saved.terms() } } else { none }
+}
+
+// What the code that's handed the book may take for granted.
+pub spec fn is_book(db: State, entries: [BookEntry]) -> Bool {
+  are_as_saved(db, entries) and leave_none_out(db, entries) and are_by_rank(db, entries)
+}
+
+spec fn are_as_saved(db: State, entries: [BookEntry]) -> Bool {
+  every entry in entries {
     db.rulings.row(entry.id) is some(saved)
       and saved.status is :approved
       and entry.terms.outside == saved.proposal.outside_ids
       and entry.terms.home == saved.proposal.home_id
       and db.ranks.row(entry.id) == entry.rank
   }
+}
 
-  claim every id: Text {
+spec fn leave_none_out(db: State, entries: [BookEntry]) -> Bool {
+  every id: Text {
     if db.ranks.row(id) is not none and db.rulings.row(id)?.status == :approved {
-      any entry in result { entry.id == id }
+      any entry in entries { entry.id == id }
     }
   }
+}
 
-  claim every at in 1..result.size { result[at - 1].rank <= result[at].rank }
-
-  var entries = List<BookEntry>()
-  for (id, rank) in db.ranks.all().to_list() {
-    if db.rulings.get(id) is some(saved) and saved.status is :approved {
-      entries.push(BookEntry { id, rank, terms: saved.terms() })
+spec fn are_by_rank(db: State, entries: [BookEntry]) -> Bool {
+  every later in 0..entries.size {
+    every earlier in 0..later {
+      entries[earlier].rank <= entries[later].rank
+        and if db.has_no_ties() { entries[earlier].rank != entries[later].rank }
     }
   }
-
-  entries.sort_by(entry => entry.rank)
-  entries
 }
 
 // ## Saved lists

@@ -6,6 +6,7 @@ import ./book { Numbered }
 import ./courses { Course }
 import ./credit { Terms }
 import ./near_misses { NearMisses }
+import ./promises
 import ./state { State }
 
 pub type WhyUnused = no_ruling | needs_partner | passed_over
@@ -28,6 +29,12 @@ export query check(db: State, taken_ids: TakenIds) -> Evaluation by anyone {
   // These are about the reply itself, so they cover the code on both sides of credit.apply.
   claim succeeds and are_all_apart(result.awards)
   claim succeeds and every award in result.awards { is_earned(db, award, taken_ids) }
+  claim succeeds and every award in result.awards { promises.shows_ruling(db, award) }
+  claim succeeds and result.credits == promises.total(db, result.awards)
+  claim succeeds
+    and if db.has_sound_order() {
+      promises.are_awards(db, outside_courses(db, taken_ids), result.awards)
+    }
 
   taken = outside_courses(db, taken_ids)
   entries = access.book(db)
@@ -44,11 +51,23 @@ export query check(db: State, taken_ids: TakenIds) -> Evaluation by anyone {
 
 // An old link or a saved list may have a course that has since been removed.
 pub fn outside_courses(db: State, ids: [Int]) -> Set<Int> {
+  // The claims on `check` call this too, so only this claim would notice a mistake in it.
+  claim every id: Int {
+    result.has(id)
+      == (ids.has(id)
+        and db.courses.row(id) is some(course)
+        and db.providers.row(course.provider_id)?.kind == :college)
+  }
+
   Set.of(ids.filter(id => db.is_outside_course(id)))
 }
 
 pub fn awards(db: State, entries: [BookEntry], taken: Set<Int>) -> List<Numbered> {
+  proved require access.is_book(db, entries)
+
   claim are_all_apart(result)
+  claim every award in result { promises.shows_ruling(db, award) }
+  claim if db.has_sound_order() { promises.are_awards(db, taken, result) }
 
   credit.apply(entries.map(entry => entry.terms), taken).map(at => book.numbered(db, entries, at))
 }

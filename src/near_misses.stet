@@ -20,6 +20,8 @@ pub data NearMiss {
 pub data NearMisses { begun: List<NearMiss> = [], single: List<Numbered> = [] }
 
 pub fn find(db: State, entries: [BookEntry], taken: Set<Int>, awarded: [Numbered]) -> NearMisses {
+  proved require access.is_book(db, entries)
+
   colleges = Set.of(taken.keys().map(id => courses.shown(db, id).provider_id))
   var found = NearMisses {}
   for at, entry in entries {

@@ -1,0 +1,77 @@
+// What a visitor's reply has to say, in terms of the saved rows. The claims in book.stet,
+// evaluation.stet and near_misses.stet hold the code to it. None of this is ever run, and it calls
+// none of the code that it judges, so that one slip can't change both.
+import ../share/entries { Proposal }
+import ./book { Numbered }
+import ./courses { Course }
+import ./state { State }
+
+// ## What's shown is what's saved
+
+pub spec fn shows_course(db: State, shown: Course) -> Bool {
+  db.courses.row(shown.id) is some(saved)
+    and shown.provider_id == saved.provider_id
+    and shown.details == saved.details
+    and if db.providers.row(saved.provider_id) is some(provider) { shown.provider == provider.name }
+}
+
+pub spec fn approved(db: State, ruling_id: Text) -> Proposal? {
+  saved = try db.rulings.row(ruling_id)
+  if saved.status is :approved { saved.proposal } else { none }
+}
+
+// It's an approved ruling, with just the courses that were saved in it.
+pub spec fn shows_ruling(db: State, shown: Numbered) -> Bool {
+  approved(db, shown.id) is some(saved)
+    and shown.equivalence.outside.map(course => course.id) == saved.outside_ids
+    and shown.equivalence.home.id == saved.home_id
+    and shows_course(db, shown.equivalence.home)
+    and every course in shown.equivalence.outside { shows_course(db, course) }
+}
+
+// They're in the registrar's order, so none comes twice.
+pub spec fn are_in_order(db: State, shown: [Numbered]) -> Bool {
+  every later in 0..shown.size {
+    every earlier in 0..later { db.is_above(shown[earlier].id, shown[later].id) }
+  }
+}
+
+pub spec fn lists(shown: [Numbered], ruling_id: Text) -> Bool {
+  any ruling in shown { ruling.id == ruling_id }
+}
+
+// ## Awards
+
+pub spec fn is_complete(db: State, taken: Set<Int>, ruling_id: Text) -> Bool {
+  approved(db, ruling_id) is some(saved) and every id in saved.outside_ids { taken.has(id) }
+}
+
+pub spec fn share_a_course(db: State, one_id: Text, other_id: Text) -> Bool {
+  approved(db, one_id) is some(one)
+    and approved(db, other_id) is some(other)
+    and (one.home_id == other.home_id or any id in one.outside_ids { other.outside_ids.has(id) })
+}
+
+pub spec fn blocks(db: State, winner_id: Text, loser_id: Text) -> Bool {
+  db.is_above(winner_id, loser_id) and share_a_course(db, winner_id, loser_id)
+}
+
+// A ruling is awarded just when she has all of its courses, and no award above it has spent one of
+// them or given its home course.
+pub spec fn are_awards(db: State, taken: Set<Int>, awards: [Numbered]) -> Bool {
+  are_in_order(db, awards)
+    and every award in awards { shows_ruling(db, award) }
+    and every id: Text {
+      lists(awards, id)
+        == (is_complete(db, taken, id) and every award in awards { not blocks(db, award.id, id) })
+    }
+}
+
+pub spec fn home_credits(db: State, ruling_id: Text) -> Int {
+  saved = approved(db, ruling_id) else return 0
+  db.courses.row(saved.home_id)?.details.credits else 0
+}
+
+pub spec fn total(db: State, awards: [Numbered]) -> Int {
+  awards.sum(award => home_credits(db, award.id))
+}
