@@ -31,9 +31,18 @@ export query check(db: State, taken_ids: TakenIds) -> Evaluation by anyone {
   claim succeeds and every award in result.awards { is_earned(db, award, taken_ids) }
   claim succeeds and every award in result.awards { promises.shows_ruling(db, award) }
   claim succeeds and result.credits == promises.total(db, result.awards)
+
+  spec ticked = outside_courses(db, taken_ids)
+  claim succeeds and result.taken_count == ticked.size
+  claim succeeds and promises.are_unused(db, ticked, result.awards, result.unused)
+
+  // rules.stet proves that the order is always sound.
   claim succeeds
     and if db.has_sound_order() {
-      promises.are_awards(db, outside_courses(db, taken_ids), result.awards)
+      promises.are_awards(db, ticked, result.awards)
+        and promises.wastes_no_credit(db, result.awards, result.unused)
+        and every left in result.unused { promises.is_reason(db, ticked, left.course.id, left.why) }
+        and promises.are_passed_over(db, ticked, result.awards, result.passed_over)
     }
 
   taken = outside_courses(db, taken_ids)
@@ -97,14 +106,44 @@ pub fn total_credits(awarded: [Numbered]) -> Int {
 }
 
 fn unused(db: State, entries: [BookEntry], taken: Set<Int>, awarded: [Numbered]) -> List<Unused> {
+  proved require access.is_book(db, entries)
+  proved require every award in awarded { promises.shows_ruling(db, award) }
+
+  claim promises.are_unused(db, taken, awarded, result)
+  claim if db.has_sound_order() {
+    every left in result { promises.is_reason(db, taken, left.course.id, left.why) }
+  }
+
   ids = credit.unused(awarded.map(award => terms_of(award)), taken.keys())
-  var found =
+  prove ids.all_distinct(id => id)
+  prove every id: Int {
+    ids.has(id)
+      == (taken.has(id) and every award in awarded { not promises.names(db, award.id, id) })
+  }
+
+  found =
     ids.map(id => Unused { course: courses.shown(db, id), why: why_unused(entries, taken, id) })
+  prove promises.are_unused(db, taken, awarded, found)
+  prove if db.has_sound_order() {
+    every left in found { promises.is_reason(db, taken, left.course.id, left.why) }
+  }
+
+  sorted_by_code(found)
+}
+
+fn sorted_by_code(take found: List<Unused>) -> List<Unused> {
+  claim is_permutation(result, old found)
+
   text_order.sort_by(edit found, it => it.course.details.code)
   found
 }
 
 fn why_unused(entries: [BookEntry], taken: Set<Int>, course_id: Int) -> WhyUnused {
+  claim (result is :no_ruling) == every entry in entries { not entry.terms.outside.has(course_id) }
+  claim (result is :passed_over) == any entry in entries {
+    entry.terms.outside.has(course_id) and entry.terms.is_met_by(taken)
+  }
+
   naming = entries.filter(entry => entry.terms.outside.has(course_id))
   if naming.is_empty() { return :no_ruling }
   if naming.any(entry => entry.terms.is_met_by(taken)) { :passed_over } else { :needs_partner }
@@ -116,11 +155,36 @@ fn passed_over(
   taken: Set<Int>,
   awarded: [Numbered],
 ) -> List<PassedOver> {
+  proved require access.is_book(db, entries)
+  proved require every award in awarded { promises.shows_ruling(db, award) }
+  proved require if db.has_sound_order() { promises.are_awards(db, taken, awarded) }
+
+  claim if db.has_sound_order() { promises.are_passed_over(db, taken, awarded, result) }
+
   var found = List<PassedOver>()
   for at, entry in entries {
+    invariant if db.has_sound_order() {
+      every it in found {
+        promises.is_explained(db, awarded, it)
+          and promises.is_passed_over(db, taken, awarded, it.ruling.id)
+      }
+    }
+
+    invariant every done in 0..at {
+      if promises.is_passed_over(db, taken, awarded, entries[done].id) {
+        any it in found { it.ruling.id == entries[done].id }
+      }
+    }
+
     if not entry.terms.is_met_by(taken) or awarded.any(award => award.id == entry.id) { continue }
     winner = awarded.first_where(award => terms_of(award).competes_with(entry.terms))
       else panic("only a competing ruling keeps one from applying")
+    prove every award in awarded {
+      terms_of(award).competes_with(entry.terms) == promises.share_a_course(db, award.id, entry.id)
+    }
+
+    prove promises.is_passed_over(db, taken, awarded, entry.id)
+    prove if db.has_sound_order() { promises.blocks(db, winner.id, entry.id) }
     found.push(PassedOver { ruling: book.numbered(db, entries, at), winner })
   }
 

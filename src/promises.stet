@@ -4,6 +4,7 @@
 import ../share/entries { Proposal }
 import ./book { Numbered }
 import ./courses { Course }
+import ./evaluation { PassedOver, Unused, WhyUnused }
 import ./state { State }
 
 // ## What's shown is what's saved
@@ -74,4 +75,75 @@ pub spec fn home_credits(db: State, ruling_id: Text) -> Int {
 
 pub spec fn total(db: State, awards: [Numbered]) -> Int {
   awards.sum(award => home_credits(db, award.id))
+}
+
+// ## Unused courses
+
+pub spec fn names(db: State, ruling_id: Text, course_id: Int) -> Bool {
+  approved(db, ruling_id) is some(saved) and saved.outside_ids.has(course_id)
+}
+
+// They're just the courses that she has taken and no award spends, once each.
+pub spec fn are_unused(db: State, taken: Set<Int>, awards: [Numbered], unused: [Unused]) -> Bool {
+  unused.all_distinct(left => left.course.id)
+    and every left in unused { shows_course(db, left.course) }
+    and every id: Int {
+      (any left in unused { left.course.id == id })
+        == (taken.has(id) and every award in awards { not names(db, award.id, id) })
+    }
+}
+
+pub spec fn is_reason(db: State, taken: Set<Int>, course_id: Int, why: WhyUnused) -> Bool {
+  is_named = any id: Text { names(db, id, course_id) }
+  completes_one = any id: Text { names(db, id, course_id) and is_complete(db, taken, id) }
+  match why {
+    :no_ruling => not is_named
+    :needs_partner => is_named and not completes_one
+    :passed_over => completes_one
+  }
+}
+
+// Her unused courses wouldn't earn her any home course that she isn't given.
+pub spec fn wastes_no_credit(db: State, awards: [Numbered], unused: [Unused]) -> Bool {
+  every id: Text {
+    if approved(db, id) is some(saved) and every course_id in saved.outside_ids {
+      any left in unused { left.course.id == course_id }
+    } {
+      gives(awards, saved.home_id)
+    }
+  }
+}
+
+pub spec fn gives(awards: [Numbered], home_id: Int) -> Bool {
+  any award in awards { award.equivalence.home.id == home_id }
+}
+
+// ## Rulings that were passed over
+
+// They're just the rulings that she has completed and isn't awarded, each with an award that
+// blocked it.
+pub spec fn are_passed_over(
+  db: State,
+  taken: Set<Int>,
+  awards: [Numbered],
+  passed: [PassedOver],
+) -> Bool {
+  passed.all(it => is_explained(db, awards, it)) and every id: Text {
+    passed.any(it => it.ruling.id == id) == is_passed_over(db, taken, awards, id)
+  }
+}
+
+pub spec fn is_passed_over(
+  db: State,
+  taken: Set<Int>,
+  awards: [Numbered],
+  ruling_id: Text,
+) -> Bool {
+  is_complete(db, taken, ruling_id) and not lists(awards, ruling_id)
+}
+
+pub spec fn is_explained(db: State, awards: [Numbered], passed: PassedOver) -> Bool {
+  shows_ruling(db, passed.ruling)
+    and awards.has(passed.winner)
+    and blocks(db, passed.winner.id, passed.ruling.id)
 }
