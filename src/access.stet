@@ -151,13 +151,15 @@ pub spec fn is_book(db: State, entries: [BookEntry]) -> Bool {
 }
 
 spec fn are_as_saved(db: State, entries: [BookEntry]) -> Bool {
-  every entry in entries {
-    db.rulings.row(entry.id) is some(saved)
-      and saved.status is :approved
-      and entry.terms.outside == saved.proposal.outside_ids
-      and entry.terms.home == saved.proposal.home_id
-      and db.ranks.row(entry.id) == entry.rank
-  }
+  every entry in entries { is_as_saved(db, entry) }
+}
+
+pub spec fn is_as_saved(db: State, entry: BookEntry) -> Bool {
+  db.rulings.row(entry.id) is some(saved)
+    and saved.status is :approved
+    and entry.terms.outside == saved.proposal.outside_ids
+    and entry.terms.home == saved.proposal.home_id
+    and db.ranks.row(entry.id) == entry.rank
 }
 
 spec fn leave_none_out(db: State, entries: [BookEntry]) -> Bool {

@@ -35,6 +35,7 @@ export query check(db: State, taken_ids: TakenIds) -> Evaluation by anyone {
   spec ticked = outside_courses(db, taken_ids)
   claim succeeds and result.taken_count == ticked.size
   claim succeeds and promises.are_unused(db, ticked, result.awards, result.unused)
+  claim succeeds and promises.are_best_first(result.near_misses.begun)
 
   // rules.stet proves that the order is always sound.
   claim succeeds
@@ -43,6 +44,8 @@ export query check(db: State, taken_ids: TakenIds) -> Evaluation by anyone {
         and promises.wastes_no_credit(db, result.awards, result.unused)
         and every left in result.unused { promises.is_reason(db, ticked, left.course.id, left.why) }
         and promises.are_passed_over(db, ticked, result.awards, result.passed_over)
+        and promises.are_begun_misses(db, ticked, result.awards, result.near_misses.begun)
+        and promises.are_single_misses(db, ticked, result.awards, result.near_misses.single)
     }
 
   taken = outside_courses(db, taken_ids)
@@ -103,6 +106,12 @@ spec fn is_earned(db: State, award: Numbered, taken_ids: [Int]) -> Bool {
 
 pub fn total_credits(awarded: [Numbered]) -> Int {
   awarded.sum(award => award.equivalence.home.details.credits)
+}
+
+pub proof fn shown_credits_add_up(db: State, awarded: [Numbered]) {
+  require every award in awarded { promises.shows_ruling(db, award) }
+
+  claim awarded.sum(award => award.equivalence.home.details.credits) == promises.total(db, awarded)
 }
 
 fn unused(db: State, entries: [BookEntry], taken: Set<Int>, awarded: [Numbered]) -> List<Unused> {

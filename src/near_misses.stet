@@ -3,6 +3,7 @@ import ./access { BookEntry }
 import ./book { Numbered }
 import ./courses { Course }
 import ./evaluation
+import ./promises
 import ./state { State }
 
 // Completing a ruling isn't always a gain. A higher one may spend its courses first, or it may take
@@ -21,39 +22,151 @@ pub data NearMisses { begun: List<NearMiss> = [], single: List<Numbered> = [] }
 
 pub fn find(db: State, entries: [BookEntry], taken: Set<Int>, awarded: [Numbered]) -> NearMisses {
   proved require access.is_book(db, entries)
+  proved require every award in awarded { promises.shows_ruling(db, award) }
 
-  colleges = Set.of(taken.keys().map(id => courses.shown(db, id).provider_id))
-  var found = NearMisses {}
+  claim promises.are_best_first(result.begun)
+  claim if db.has_sound_order() { promises.are_begun_misses(db, taken, awarded, result.begun) }
+  claim if db.has_sound_order() {
+    promises.are_single_misses(db, taken, awarded, result.single)
+  }
+
+  var begun = begun_misses(db, entries, taken, awarded)
+  begun.sort_by(miss => (not miss.would_earn_home, -miss.credit_change))
+  NearMisses { begun, single: single_misses(db, entries, taken, awarded) }
+}
+
+fn begun_misses(
+  db: State,
+  entries: [BookEntry],
+  taken: Set<Int>,
+  awarded: [Numbered],
+) -> List<NearMiss> {
+  proved require access.is_book(db, entries)
+  proved require every award in awarded { promises.shows_ruling(db, award) }
+
+  claim if db.has_sound_order() { promises.are_begun_misses(db, taken, awarded, result) }
+
+  var found = List<NearMiss>()
   for at, entry in entries {
-    missing_id = entry.terms.only_missing(taken) else continue
-    if has_home(awarded, entry.terms.home) { continue }
-    missing = courses.shown(db, missing_id)
-    if entry.terms.outside.size > 1 {
-      with_it = evaluation.awards(db, entries, Set.of(taken.keys() + [missing_id]))
-      found.begun.push(compare(book.numbered(db, entries, at), missing, awarded, with_it))
-    } else if colleges.has(missing.provider_id) {
-      found.single.push(book.numbered(db, entries, at))
+    invariant every miss in found {
+      0 < miss.ruling.number <= at and miss.ruling.id == entries[miss.ruling.number - 1].id
+    }
+
+    invariant every miss in found { promises.is_begun_miss(db, taken, awarded, miss.ruling.id) }
+    invariant if db.has_sound_order() {
+      every miss in found { promises.shows_miss(db, taken, awarded, miss) }
+    }
+
+    invariant if db.has_sound_order() { found.all_distinct(miss => miss.ruling.id) }
+    invariant every done in 0..at {
+      if promises.is_begun_miss(db, taken, awarded, entries[done].id) {
+        any miss in found { miss.ruling.id == entries[done].id }
+      }
+    }
+
+    if entry.terms.outside.size > 1
+        and lacked_course(db, entry, taken, awarded) is some(missing_id) {
+      found.push(
+        try_taking(db, entries, taken, awarded, book.numbered(db, entries, at), missing_id)
+      )
     }
   }
 
-  found.begun.sort_by(miss => (not miss.would_earn_home, -miss.credit_change))
   found
 }
 
-fn compare(
-  ruling: Numbered,
-  missing: Course,
+fn single_misses(
+  db: State,
+  entries: [BookEntry],
+  taken: Set<Int>,
   awarded: [Numbered],
-  with_it: [Numbered],
+) -> List<Numbered> {
+  proved require access.is_book(db, entries)
+
+  claim if db.has_sound_order() { promises.are_single_misses(db, taken, awarded, result) }
+
+  colleges = colleges_of(db, taken)
+  var found = List<Numbered>()
+  for at, entry in entries {
+    invariant every ruling in found {
+      0 < ruling.number <= at and ruling.id == entries[ruling.number - 1].id
+    }
+
+    invariant every ruling in found {
+      promises.shows_ruling(db, ruling) and promises.is_single_miss(db, taken, awarded, ruling.id)
+    }
+
+    invariant if db.has_sound_order() { promises.are_in_order(db, found) }
+    invariant every done in 0..at {
+      if promises.is_single_miss(db, taken, awarded, entries[done].id) {
+        promises.lists(found, entries[done].id)
+      }
+    }
+
+    if entry.terms.outside.size > 1 { continue }
+    missing_id = lacked_course(db, entry, taken, awarded) else continue
+    if colleges.has(courses.shown(db, missing_id).provider_id) {
+      found.push(book.numbered(db, entries, at))
+    }
+  }
+
+  found
+}
+
+fn colleges_of(db: State, taken: Set<Int>) -> Set<Int> {
+  claim every college: Int {
+    result.has(college) == any id in taken { db.courses.row(id)?.provider_id == college }
+  }
+
+  Set.of(taken.keys().map(id => courses.shown(db, id).provider_id))
+}
+
+// Returns the course that she lacks, if this ruling is a near miss.
+fn lacked_course(db: State, entry: BookEntry, taken: Set<Int>, awarded: [Numbered]) -> Int? {
+  proved require access.is_as_saved(db, entry)
+
+  claim every id: Int {
+    (result == id) == promises.misses_by(db, taken, awarded, entry.id, id)
+  }
+
+  missing_id = try entry.terms.only_missing(taken)
+  if has_home(awarded, entry.terms.home) { none } else { missing_id }
+}
+
+// Works out her awards again, as though she had also taken the missing course.
+fn try_taking(
+  db: State,
+  entries: [BookEntry],
+  taken: Set<Int>,
+  awarded: [Numbered],
+  ruling: Numbered,
+  missing_id: Int,
 ) -> NearMiss {
+  proved require access.is_book(db, entries)
+  proved require every award in awarded { promises.shows_ruling(db, award) }
+  proved require promises.shows_ruling(db, ruling)
+  proved require promises.misses_by(db, taken, awarded, ruling.id, missing_id)
+
+  claim identical(result.ruling, ruling)
+  claim if db.has_sound_order() { promises.shows_miss(db, taken, awarded, result) }
+
+  more = Set.of(taken.keys() + [missing_id])
+  with_it = evaluation.awards(db, entries, more)
   homes = awarded.map(award => award.equivalence.home)
-  NearMiss {
+  miss = NearMiss {
     ruling,
-    missing,
+    missing: courses.shown(db, missing_id),
     would_earn_home: has_home(with_it, ruling.equivalence.home.id),
     would_lose: homes.filter(home => not has_home(with_it, home.id)),
     credit_change: evaluation.total_credits(with_it) - evaluation.total_credits(awarded),
   }
+
+  spec later = promises.Prospect { taken: more, awards: with_it }
+  prove if db.has_sound_order() { promises.follows(db, taken, missing_id, later) }
+  proof evaluation.shown_credits_add_up(db, awarded)
+  proof evaluation.shown_credits_add_up(db, with_it)
+  prove promises.foretells(db, awarded, miss, later.awards)
+  miss
 }
 
 fn has_home(awarded: [Numbered], home_id: Int) -> Bool {

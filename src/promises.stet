@@ -5,6 +5,7 @@ import ../share/entries { Proposal }
 import ./book { Numbered }
 import ./courses { Course }
 import ./evaluation { PassedOver, Unused, WhyUnused }
+import ./near_misses { NearMiss }
 import ./state { State }
 
 // ## What's shown is what's saved
@@ -146,4 +147,107 @@ pub spec fn is_explained(db: State, awards: [Numbered], passed: PassedOver) -> B
   shows_ruling(db, passed.ruling)
     and awards.has(passed.winner)
     and blocks(db, passed.winner.id, passed.ruling.id)
+}
+
+// ## Near misses
+
+// This course is all that she lacks for the ruling, and she isn't given its home course.
+pub spec fn misses_by(
+  db: State,
+  taken: Set<Int>,
+  awards: [Numbered],
+  ruling_id: Text,
+  course_id: Int,
+) -> Bool {
+  approved(db, ruling_id) is some(saved)
+    and not gives(awards, saved.home_id)
+    and saved.outside_ids.has(course_id)
+    and every id in saved.outside_ids { taken.has(id) == (id != course_id) }
+}
+
+pub spec fn needs_several(db: State, ruling_id: Text) -> Bool {
+  approved(db, ruling_id) is some(saved) and saved.outside_ids.size > 1
+}
+
+pub spec fn is_begun_miss(db: State, taken: Set<Int>, awards: [Numbered], ruling_id: Text) -> Bool {
+  needs_several(db, ruling_id) and any id: Int { misses_by(db, taken, awards, ruling_id, id) }
+}
+
+pub spec fn is_single_miss(
+  db: State,
+  taken: Set<Int>,
+  awards: [Numbered],
+  ruling_id: Text,
+) -> Bool {
+  not needs_several(db, ruling_id) and any id: Int {
+    misses_by(db, taken, awards, ruling_id, id) and is_at_her_college(db, taken, id)
+  }
+}
+
+pub spec fn is_at_her_college(db: State, taken: Set<Int>, course_id: Int) -> Bool {
+  any id in taken {
+    db.courses.row(id)?.provider_id == db.courses.row(course_id)?.provider_id
+  }
+}
+
+pub spec fn are_single_misses(
+  db: State,
+  taken: Set<Int>,
+  awards: [Numbered],
+  single: [Numbered],
+) -> Bool {
+  are_in_order(db, single)
+    and every ruling in single { shows_ruling(db, ruling) }
+    and every id: Text { lists(single, id) == is_single_miss(db, taken, awards, id) }
+}
+
+pub spec fn are_begun_misses(
+  db: State,
+  taken: Set<Int>,
+  awards: [Numbered],
+  begun: [NearMiss],
+) -> Bool {
+  begun.all_distinct(miss => miss.ruling.id)
+    and every miss in begun { shows_miss(db, taken, awards, miss) }
+    and every id: Text {
+      (any miss in begun { miss.ruling.id == id }) == is_begun_miss(db, taken, awards, id)
+    }
+}
+
+// It names the course that she lacks, and says what she'd really be awarded if she took that too.
+pub spec fn shows_miss(db: State, taken: Set<Int>, awards: [Numbered], miss: NearMiss) -> Bool {
+  opaque
+
+  shows_ruling(db, miss.ruling)
+    and shows_course(db, miss.missing)
+    and misses_by(db, taken, awards, miss.ruling.id, miss.missing.id)
+    and any later: Prospect {
+      follows(db, taken, miss.missing.id, later) and foretells(db, awards, miss, later.awards)
+    }
+}
+
+// What she'd have taken and been awarded, after one more course.
+pub data Prospect { taken: Set<Int>, awards: List<Numbered> }
+
+pub spec fn follows(db: State, taken: Set<Int>, added_id: Int, later: Prospect) -> Bool {
+  are_awards(db, later.taken, later.awards)
+    and every id: Int { later.taken.has(id) == (id == added_id or taken.has(id)) }
+}
+
+pub spec fn foretells(db: State, awards: [Numbered], miss: NearMiss, later: [Numbered]) -> Bool {
+  homes = awards.map(award => award.equivalence.home)
+  miss.would_earn_home == gives(later, miss.ruling.equivalence.home.id)
+    and miss.would_lose == homes.filter(home => not gives(later, home.id))
+    and miss.credit_change == total(db, later) - total(db, awards)
+}
+
+// Those that would earn their home course come first, with the largest gain at the top.
+pub spec fn are_best_first(begun: [NearMiss]) -> Bool {
+  every at in 1..begun.size {
+    if begun[at - 1].would_earn_home == begun[at].would_earn_home {
+      begun[at - 1].credit_change >= begun[at].credit_change
+    } else {
+      begun[at - 1].would_earn_home
+    }
+  }
 }
