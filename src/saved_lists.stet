@@ -4,7 +4,7 @@ import calls
 import server/backend { Tx, User }
 import server/private_rows { Private }
 import ../share/entries { Name, TakenIds }
-import ./access
+import ./access { BookEntry }
 import ./courses { Course }
 import ./evaluation
 import ./state { State }
@@ -20,8 +20,17 @@ pub data SavedList {
 }
 
 export query mine(user: User, db: State) -> List<SavedList> {
-  entries = access.book(db)
-  access.own_lists(db, user).map(((id, saved)) => {
+  with_results(db, access.book(db), access.own_lists(db, user))
+}
+
+fn with_results(
+  db: State,
+  entries: [BookEntry],
+  lists: [(Text, state.SavedList)],
+) -> List<SavedList> {
+  proved require access.is_book(db, entries)
+
+  lists.map(((id, saved)) => {
     taken = evaluation.outside_courses(db, saved.taken_ids)
     awarded = evaluation.awards(db, entries, taken)
     SavedList {
