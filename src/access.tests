@@ -1,8 +1,9 @@
-import calls { Seen }
+import calls { Edit, Seen }
+import json
 import server/access_test { Customer }
-import server/scenarios { TestClient, anonymous }
+import server/scenarios { Reply, TestClient, anonymous }
 import server/two_worlds
-import ../share/entries { Proposal }
+import ../share/entries { Proposal, Reason, Remark }
 import ./account { joined, signed_in }
 import ./campus { Campus, add_course }
 import ./main { play }
@@ -39,13 +40,14 @@ test "only a registrar can tell what someone's email address is" with scenarios 
   two_worlds.run(play, worlds => {
     (campus, val) = (Campus(), joined("val"))
     (registrar, visitor) = (campus.registrar, Appointment { role: :visitor })
-    campus.enact([campus.a], campus.math_1)
+    approved = campus.ruling(campus.enact([campus.a], campus.math_1))
     _ = worlds.secretly_either(
       owner: registrar,
       outsiders: [campus.mia, val, anonymous()],
       () => registrar.post_call(Server.people.invite("Ann", "ann@example.com", visitor)),
       () => registrar.post_call(Server.people.invite("Ann", "amy@example.com", visitor)),
     )
+    pry([campus.mia, val, anonymous()], approved)
   })
 }
 
@@ -53,16 +55,49 @@ test "a visitor can't tell that a ruling has been proposed" with scenarios {
   set_time_limit(5m)
   two_worlds.run(play, worlds => {
     (campus, val) = (Campus(), joined("val"))
-    campus.enact([campus.a], campus.math_1)
+    approved = campus.ruling(campus.enact([campus.a], campus.math_1))
     val.send(Server.saved_lists.save([campus.a, campus.b], "Mine"))
     proposing =
       Server.proposals.propose(Proposal { outside_ids: [campus.b], home_id: campus.math_2 })
-    _ = worlds.secretly(
+    proposed = worlds.secretly(
       owner: campus.mia,
       outsiders: [val, anonymous()],
       () => campus.mia.post_call(proposing),
     )
+    pry([val, anonymous()], rulings.Ruling { ..approved, id: json.decode<Text>(proposed.body) })
   })
+}
+
+test "a visitor can't tell who revised a ruling, why, or what was said of it" with scenarios {
+  set_time_limit(5m)
+  two_worlds.run(play, worlds => {
+    (campus, val) = (Campus(), joined("val"))
+    campus.enact([campus.a], campus.math_1)
+    val.send(Server.saved_lists.save([campus.a, campus.b], "Mine"))
+    (noor, _) = invited("noor", :adviser, campus.math)
+    waiting = campus.ruling(campus.propose([campus.b], campus.math_2))
+    _ = worlds.secretly_either(
+      owner: campus.mia,
+      outsiders: [val, anonymous()],
+      () => debate(campus, waiting, noor, "Too thin", "It has a lab"),
+      () => debate(campus, waiting, campus.mia, "Where is the syllabus?", "Same book"),
+    )
+    pry([val, anonymous()], waiting)
+  })
+}
+
+// The registrar sends a ruling back, an adviser revises it, and it's approved.
+fn debate(
+  campus: Campus,
+  waiting: rulings.Ruling,
+  adviser: TestClient,
+  reason: Reason,
+  rationale: Remark,
+) -> Reply {
+  campus.registrar.send(Server.decisions.send_back(Seen.of(waiting), reason))
+  revision = Edit.of(waiting.proposal, Proposal { ..waiting.proposal, rationale })
+  _ = adviser.send(Server.proposals.revise(waiting.id, revision))
+  campus.registrar.post_call(Server.decisions.approve(Seen.of(campus.ruling(waiting.id)), none))
 }
 
 test "nobody else can tell that a visitor has saved a list" with scenarios {
@@ -70,13 +105,32 @@ test "nobody else can tell that a visitor has saved a list" with scenarios {
   two_worlds.run(play, worlds => {
     (campus, val) = (Campus(), joined("val"))
     campus.enact([campus.a], campus.math_1)
-    saving = Server.saved_lists.save([campus.a], "Mine")
+    approved = campus.ruling(campus.enact([campus.b], campus.math_2))
+    saving = Server.saved_lists.save([campus.a, campus.b, campus.c], "Mine")
     _ = worlds.secretly(
       owner: val,
       outsiders: [campus.registrar, anonymous()],
       () => val.post_call(saving),
     )
+    pry([campus.registrar, anonymous()], approved)
   })
+}
+
+// Has each outsider send the writes that two_worlds can't make up, about this ruling and each
+// outside course.
+fn pry(outsiders: [TestClient], ruling: rulings.Ruling) {
+  outside = anonymous().send(Server.courses.list(:college))
+  for outsider in outsiders {
+    _ = outsider.post_call(Server.decisions.send_back(Seen.of(ruling), "No"))
+    _ = outsider.post_call(Server.decisions.retire(Seen.of(ruling), "No"))
+    _ = outsider.post_call(Server.proposals.withdraw(Seen.of(ruling)))
+    for course in outside {
+      _ = outsider.post_call(
+        Server.courses.correct(course.id, Edit.of(course.details, course.details))
+      )
+      _ = outsider.post_call(Server.courses.remove(Seen.of(course)))
+    }
+  }
 }
 
 // ## The access test's people
