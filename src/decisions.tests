@@ -75,6 +75,29 @@ test "if an approval and a withdrawal cross, just one of them is made" {
   })
 }
 
+test "if an approval, a move and a retirement cross, the order shows those that were made" {
+  play(() => {
+    campus = Campus()
+    top = campus.enact([campus.a], campus.math_1)
+    middle = campus.enact([campus.b], campus.math_2)
+    moved = campus.enact([campus.c], campus.math_3)
+    added = campus.propose([campus.a, campus.b], campus.math_3)
+    crossing = [
+      Server.decisions.approve(Seen.of(campus.ruling(added)), top),
+      Server.priority.move(moved, middle),
+      Server.decisions.retire(Seen.of(campus.ruling(top)), "Outdated"),
+    ]
+    simulate(only: [], () => {
+      statuses = tasks.map_index(3, i => campus.registrar.post_call(crossing[i]).status())
+      if statuses[0] == 200 {
+        expect statuses == [200, 200, 200] and book_ids() == [added, moved, middle]
+      } else {
+        expect statuses == [400, 200, 200] and book_ids() == [moved, middle]
+      }
+    })
+  })
+}
+
 test "an approval is made once, even if the server crashes or its disk fails" {
   play(() => {
     campus = Campus()

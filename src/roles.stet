@@ -9,6 +9,9 @@ pub table Role.rank(self) -> Int {
   :registrar => 5
 }
 
+// The claims about who may do what go by these ranks too, so they wouldn't notice a change here.
+expect Role.all.map(role => role.rank()) == [0, 1, 5]
+
 pub fn with_rank(rank: Int) -> Role {
   if rank >= Role.registrar.rank() { return :registrar }
   if rank >= Role.adviser.rank() { :adviser } else { :visitor }

@@ -161,3 +161,26 @@ test "only its owner saves or deletes a list" {
   expect who_may(db => db.saved_lists.put(("val", "2"), list_of("val"))) == "val"
   expect who_may(db => db.saved_lists.remove(("val", "1"))) == "val"
 }
+
+// These ids would be mistaken for each other if a key ran them together.
+const lookalikes: List<entries.OutsideIds> = [
+  [1],
+  [12],
+  [1, 2],
+  [2, 1],
+  [1, 12],
+  [11, 2],
+  [2, 1, 11],
+]
+
+test "two proposals have one key just when they name the same courses" {
+  proposals =
+    lookalikes.flat_map(outside_ids => [3, 23].map(home_id => Proposal { outside_ids, home_id }))
+  for one in proposals {
+    for other in proposals {
+      are_twins =
+        one.home_id == other.home_id and Set.of(one.outside_ids) == Set.of(other.outside_ids)
+      expect (courses_key(one) == courses_key(other)) == are_twins
+    }
+  }
+}

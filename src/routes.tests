@@ -1,0 +1,211 @@
+// Plays generated histories on the real server and on a clerk's plain lists, and compares the two.
+// The proofs would pass a server that refused every step. This wouldn't.
+import calls { Edit, Seen }
+import json
+import server/scenarios { Reply, TestClient, anonymous, kill, start }
+import ../share/entries { OutsideIds, Proposal, TakenIds }
+import ../share/lifecycle { Status, Step }
+import ./account { joined }
+import ./campus { Campus }
+import ./main { play }
+
+// ## The clerk
+// This is written from NOTES.md, and calls none of the server's code.
+
+type Person = mia | registrar | biologist | visitor
+
+data Card { id: Text, proposal: Proposal, status: Status }
+
+type Clerk { cards: List<Card> = [], order: List<Text> = [] }
+
+// Every ruling here is for Mia's department. Returns none if the step has to be refused.
+table status_after(person: Person, step: Step, status: Status) -> Status? {
+  :mia       | :revise    | :waiting or :sent_back => :waiting
+  :mia       | :withdraw  | :waiting or :sent_back => :withdrawn
+  :registrar | :approve   | :waiting               => :approved
+  :registrar | :send_back | :waiting               => :sent_back
+  :registrar | :retire    | :approved              => :retired
+  _          | _          | _                      => none
+}
+
+fn Clerk.has_twin(self, proposal: Proposal, own_id: Text?) -> Bool {
+  @cards.any(
+    card => card.id != own_id
+      and card.status is :waiting | :approved
+      and card.proposal.home_id == proposal.home_id
+      and card.proposal.outside_ids.sorted() == proposal.outside_ids.sorted()
+  )
+}
+
+fn Clerk.place(edit self, id: Text, above: Text?) {
+  @order.retain(other => other != id)
+  @order.insert(@order.find_where(other => other == above) else @order.size, id)
+}
+
+// Returns the number and the card of each ruling that's awarded, and the courses that are left.
+fn Clerk.cross_off(self, taken: [Int]) -> (List<(Int, Card)>, List<Int>) {
+  var awards = List<(Int, Card)>(), left: List<Int> = taken
+  for at, id in @order {
+    card = @cards.first_where(it => it.id == id) else panic("each id in the order has a card")
+    Proposal { outside_ids, home_id, .. } = card.proposal
+    if awards.any(((_, given)) => given.proposal.home_id == home_id) { continue }
+    if not outside_ids.all(course => left.has(course)) { continue }
+    left.retain(course => not outside_ids.has(course))
+    awards.push((at + 1, card))
+  }
+
+  (awards, left)
+}
+
+// ## Histories
+
+// It picks one of a few things, by its remainder.
+type Pick = Int where 0 <= it < 60
+
+data Drawn { outside: Pick, home: Pick }
+
+type Action =
+  | propose(Drawn)
+  | revise(ruling: Pick, drawn: Drawn)
+  | withdraw(ruling: Pick)
+  | approve(ruling: Pick, above: Pick)
+  | send_back(ruling: Pick)
+  | retire(ruling: Pick)
+  | move(ruling: Pick, above: Pick)
+  | restart
+
+type History = List<Action> where it.size <= 14
+
+type Scene { campus: Campus, clients: List<TestClient>, clerk: Clerk = Clerk {} }
+
+test "the server agrees with a clerk's plain lists" (first: (Drawn, Drawn, Drawn), history: History)
+    with scenarios {
+  set_time_limit(5m)
+  play(() => {
+    campus = Campus()
+    var scene = Scene {
+      campus,
+      clients: [campus.mia, campus.registrar, campus.add_biologist(), joined("val")],
+    }
+
+    for taken in scene.transcripts() {
+      scene.clients[Int(Person.visitor)].send(Server.saved_lists.save(taken, "Mine"))
+    }
+
+    opening: List<Action> = [
+      :propose(first.0),
+      :propose(first.1),
+      :propose(first.2),
+      :approve(0, 0),
+      :approve(1, 1),
+    ]
+    for action in opening + history {
+      scene.act(action)
+      scene.compare()
+    }
+  })
+}
+
+fn Scene.act(edit self, action: Action) {
+  if action is :restart {
+    kill()
+    return start([])
+  }
+
+  // Everyone tries it, ending with the two who may be allowed.
+  for person in Person.all.reversed() {
+    match action {
+      :propose(drawn) => @propose(person, @proposal(drawn))
+      :revise(ruling, drawn) => @take_step(person, :revise, ruling, revised: @proposal(drawn))
+      :withdraw(ruling) => @take_step(person, :withdraw, ruling)
+      :approve(ruling, above) => @take_step(person, :approve, ruling, above: @neighbor(above))
+      :send_back(ruling) => @take_step(person, :send_back, ruling)
+      :retire(ruling) => @take_step(person, :retire, ruling)
+      :move(ruling, above) => @move(person, ruling, @neighbor(above))
+      :restart => {}
+    }
+  }
+}
+
+fn Scene.proposal(self, drawn: Drawn) -> Proposal {
+  Campus { a, b, c, math_1, math_2, math_3, .. } = @campus
+  choices: List<OutsideIds> = [[a], [a, b], [b], [b, a], [c], [c, a], [b, c], [a, b, c]]
+  Proposal {
+    outside_ids: choices[drawn.outside % choices.size],
+    home_id: [math_1, math_2, math_3][drawn.home % 3],
+  }
+}
+
+fn Scene.neighbor(self, pick: Pick) -> Text? { @clerk.order.get(pick % (@clerk.order.size + 1)) }
+
+fn Scene.propose(edit self, person: Person, proposal: Proposal) {
+  reply = @clients[Int(person)].post_call(Server.proposals.propose(proposal))
+  if person is not :mia { return expect_status(reply, 403) }
+  if @clerk.has_twin(proposal, none) { return expect_status(reply, 400) }
+  expect_status(reply, 200)
+  @clerk.cards.push(Card { id: json.decode<Text>(reply.body), proposal, status: :waiting })
+}
+
+fn Scene.take_step(
+  edit self,
+  person: Person,
+  step: Step,
+  pick: Pick,
+  revised: Proposal? = none,
+  above: Text? = none,
+) {
+  at = pick % @clerk.cards.size
+  card = copy @clerk.cards[at]
+  (seen, proposal) = (Seen.of(@campus.ruling(card.id)), revised else card.proposal)
+  client = @clients[Int(person)]
+  reply = match step {
+    :revise => client.post_call(Server.proposals.revise(card.id, Edit.of(card.proposal, proposal)))
+    :withdraw => client.post_call(Server.proposals.withdraw(seen))
+    :approve => client.post_call(Server.decisions.approve(seen, above))
+    :send_back => client.post_call(Server.decisions.send_back(seen, "No"))
+    :retire => client.post_call(Server.decisions.retire(seen, "Outdated"))
+    :propose => panic("a proposal has no card yet")
+  }
+
+  status = status_after(person, step, card.status) else return expect_status(reply, 403)
+  if step is :revise and @clerk.has_twin(proposal, card.id) { return expect_status(reply, 400) }
+  expect_status(reply, 200)
+  @clerk.cards[at] = Card { id: card.id, proposal, status }
+  if step is :approve { @clerk.place(card.id, above) }
+  if step is :retire { @clerk.order.retain(id => id != card.id) }
+}
+
+fn Scene.move(edit self, person: Person, pick: Pick, above: Text?) {
+  card = copy @clerk.cards[pick % @clerk.cards.size]
+  reply = @clients[Int(person)].post_call(Server.priority.move(card.id, above))
+  if person is not :registrar { return expect_status(reply, 403) }
+  if card.status is not :approved or above == card.id { return expect_status(reply, 400) }
+  expect_status(reply, 200)
+  @clerk.place(card.id, above)
+}
+
+fn expect_status(reply: Reply, status: Int) { expect reply.status() == status }
+
+fn Scene.transcripts(self) -> List<TakenIds> {
+  Campus { a, b, c, .. } = @campus
+  [[a], [a, b], [b, c], [a, b, c]]
+}
+
+fn Scene.compare(self) {
+  record = @campus.mia.send(Server.rulings.list()).map(it => it.ruling)
+  expect record.map(it => Card { id: it.id, proposal: it.proposal, status: it.status })
+    == @clerk.cards
+  expect anonymous().send(Server.book.list()).map(it => it.id) == @clerk.order
+  expect @campus.registrar.send(Server.priority.list()).map(it => it.ruling.id) == @clerk.order
+
+  lists = @clients[Int(Person.visitor)].send(Server.saved_lists.mine()).reversed()
+  for at, taken in @transcripts() {
+    (awards, left) = @clerk.cross_off(taken)
+    found = anonymous().send(Server.evaluation.check(taken))
+    expect found.awards.map(it => (it.number, it.id))
+      == awards.map(((number, card)) => (number, card.id))
+    expect found.unused.map(it => it.course.id) == left
+    expect lists[at].received == found.awards.map(it => it.equivalence.home)
+    expect lists[at].credits == found.credits
+  }
+}
