@@ -23,7 +23,9 @@ pub State is saved_state.Stored {
     post = before.post_of(tx.user_id, tx.role)
 
     only_own_name = names.all_changes(before.names, (id, _, _) => id == tx.user_id)
-    tx.guard_rule("only a registrar names someone else", only_own_name or post is :registrar)
+    kept_names =
+      tx.keeps_rule("only a registrar names someone else", only_own_name or post is :registrar)
+    proved require kept_names
 
     kept_appointments = tx.keeps_rule(
       "only a registrar gives an adviser their department",
