@@ -51,11 +51,13 @@ export query check(db: State, taken_ids: TakenIds) -> Evaluation by anyone {
   taken = outside_courses(db, taken_ids)
   entries = access.book(db)
   awarded = awards(db, entries, taken)
+  left_over = unused(db, entries, taken, awarded)
+  proof promises.no_credit_is_wasted(db, taken, awarded, left_over)
   Evaluation {
     taken_count: taken.size,
     awards: awarded,
     credits: total_credits(awarded),
-    unused: unused(db, entries, taken, awarded),
+    unused: left_over,
     passed_over: passed_over(db, entries, taken, awarded),
     near_misses: near_misses.find(db, entries, taken, awarded),
   }

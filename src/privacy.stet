@@ -138,10 +138,9 @@ pub fn signed_in_queries_keep_secrets(
   }
 }
 
-// ## Mutations
+// ## Mutations of rulings
 
-// Every mutation of the catalog, the rulings or the saved lists, with its arguments.
-pub type Mutation =
+pub type RulingChange =
   | propose(Proposal)
   | revise(id: Text, change: Edit<Proposal>)
   | withdraw(Seen<rulings.Ruling>)
@@ -149,18 +148,8 @@ pub type Mutation =
   | send_back(seen: Seen<rulings.Ruling>, reason: Reason)
   | retire(seen: Seen<rulings.Ruling>, reason: Reason)
   | move(id: Text, above: Text?)
-  | add_course(provider_id: Int, details: CourseDetails)
-  | paste_courses(provider_id: Int, pasted: Text)
-  | correct_course(id: Int, change: Edit<CourseDetails>)
-  | remove_course(Seen<courses.Course>)
-  | add_provider(kind: ProviderKind, name: Name)
-  | rename_provider(id: Int, change: Edit<Name>)
-  | remove_provider(Seen<providers.Provider>)
-  | save_list(taken_ids: TakenIds, name: Name)
-  | delete_list(id: Text)
 
-// This drops the result, since the two that a visitor may send have none.
-fn send(user: User, edit db: State, edit tx: Tx, sent: Mutation) {
+fn change_ruling(user: User, edit db: State, edit tx: Tx, sent: RulingChange) {
   match sent {
     :propose(proposal) => _ = proposals.propose(user, edit db, edit tx, proposal)
     :revise(id, change) => _ = proposals.revise(user, edit db, edit tx, id, change)
@@ -169,34 +158,24 @@ fn send(user: User, edit db: State, edit tx: Tx, sent: Mutation) {
     :send_back(seen, reason) => decisions.send_back(user, edit db, edit tx, seen, reason)
     :retire(seen, reason) => decisions.retire(user, edit db, edit tx, seen, reason)
     :move(id, above) => priority.move(user, edit db, id, above)
-    :add_course(id, details) => _ = courses.add(user, edit db, id, details)
-    :paste_courses(id, pasted) => _ = courses.add_pasted(user, edit db, id, pasted)
-    :correct_course(id, change) => _ = courses.correct(user, edit db, id, change)
-    :remove_course(seen) => courses.remove(user, edit db, seen)
-    :add_provider(kind, name) => _ = providers.add(user, edit db, kind, name)
-    :rename_provider(id, change) => _ = providers.rename(user, edit db, id, change)
-    :remove_provider(seen) => providers.remove(user, edit db, seen)
-    :save_list(taken_ids, name) => saved_lists.save(user, edit db, edit tx, taken_ids, name)
-    :delete_list(id) => saved_lists.delete(user, edit db, id)
   }
 }
 
-// She's refused everything but her own lists, in words that give nothing away.
-pub fn refusals_keep_secrets(
+// She's always refused, in words that give nothing away.
+pub fn ruling_refusals_keep_secrets(
   edit one: State,
   edit other: State,
   edit tx: Tx,
   visitor: User,
-  sent: Mutation,
+  sent: RulingChange,
 ) -> ProofOnly<Bool> fails nothing {
   proved require look_the_same_to(visitor, one, other)
   claim result
 
-  first = outcome(() => send(visitor, edit one, edit tx, sent))
-  second = outcome(() => send(visitor, edit other, edit tx, sent))
+  first = outcome(() => change_ruling(visitor, edit one, edit tx, sent))
+  second = outcome(() => change_ruling(visitor, edit other, edit tx, sent))
   prove identical(first, second) by { cases sent }
-  is_for_her = sent is :save_list(_, _) | :delete_list(_)
-  proof_only(identical(first, second) and (is_for_her or first is :refused(_)))
+  proof_only(first is :refused(_) and identical(first, second))
 }
 
 // Until a ruling is approved, nothing that's done to it reaches a row that the public may know.
@@ -204,14 +183,78 @@ pub fn deliberation_leaves_no_trace(
   edit db: State,
   edit tx: Tx,
   user: User,
-  sent: Mutation,
+  sent: RulingChange,
 ) -> ProofOnly<Bool> fails nothing {
   proved require sent is :propose(_) | :revise(_, _) | :withdraw(_) | :send_back(_, _)
   claim result
 
   before = copy db
-  _ = outcome(() => send(user, edit db, edit tx, sent))
+  _ = outcome(() => change_ruling(user, edit db, edit tx, sent))
   proof_only(look_the_same(before, db))
+}
+
+// ## Mutations of the catalog
+
+pub type CatalogChange =
+  | add_course(provider_id: Int, details: CourseDetails)
+  | paste_courses(provider_id: Int, pasted: Text)
+  | correct_course(id: Int, change: Edit<CourseDetails>)
+  | remove_course(Seen<courses.Course>)
+  | add_provider(kind: ProviderKind, name: Name)
+  | rename_provider(id: Int, change: Edit<Name>)
+  | remove_provider(Seen<providers.Provider>)
+
+fn change_catalog(user: User, edit db: State, sent: CatalogChange) {
+  match sent {
+    :add_course(id, details) => _ = courses.add(user, edit db, id, details)
+    :paste_courses(id, pasted) => _ = courses.add_pasted(user, edit db, id, pasted)
+    :correct_course(id, change) => _ = courses.correct(user, edit db, id, change)
+    :remove_course(seen) => courses.remove(user, edit db, seen)
+    :add_provider(kind, name) => _ = providers.add(user, edit db, kind, name)
+    :rename_provider(id, change) => _ = providers.rename(user, edit db, id, change)
+    :remove_provider(seen) => providers.remove(user, edit db, seen)
+  }
+}
+
+pub fn catalog_refusals_keep_secrets(
+  edit one: State,
+  edit other: State,
+  visitor: User,
+  sent: CatalogChange,
+) -> ProofOnly<Bool> fails nothing {
+  proved require look_the_same_to(visitor, one, other)
+  claim result
+
+  first = outcome(() => change_catalog(visitor, edit one, sent))
+  second = outcome(() => change_catalog(visitor, edit other, sent))
+  prove identical(first, second) by { cases sent }
+  proof_only(first is :refused(_) and identical(first, second))
+}
+
+// ## Mutations of her lists
+
+pub type ListChange = save(taken_ids: TakenIds, name: Name) | delete(id: Text)
+
+fn change_list(user: User, edit db: State, edit tx: Tx, sent: ListChange) {
+  match sent {
+    :save(taken_ids, name) => saved_lists.save(user, edit db, edit tx, taken_ids, name)
+    :delete(id) => saved_lists.delete(user, edit db, id)
+  }
+}
+
+pub fn list_changes_keep_secrets(
+  edit one: State,
+  edit other: State,
+  edit tx: Tx,
+  visitor: User,
+  sent: ListChange,
+) -> ProofOnly<Bool> fails nothing {
+  proved require look_the_same_to(visitor, one, other)
+  claim result
+
+  first = outcome(() => change_list(visitor, edit one, edit tx, sent))
+  second = outcome(() => change_list(visitor, edit other, edit tx, sent))
+  proof_only(identical(first, second))
 }
 
 // ## Lemmas

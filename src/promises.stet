@@ -89,7 +89,7 @@ pub spec fn are_unused(db: State, taken: Set<Int>, awards: [Numbered], unused: [
   unused.all_distinct(left => left.course.id)
     and every left in unused { shows_course(db, left.course) }
     and every id: Int {
-      (any left in unused { left.course.id == id })
+      lists_unused(unused, id)
         == (taken.has(id) and every award in awards { not names(db, award.id, id) })
     }
 }
@@ -107,10 +107,36 @@ pub spec fn is_reason(db: State, taken: Set<Int>, course_id: Int, why: WhyUnused
 // Her unused courses wouldn't earn her any home course that she isn't given.
 pub spec fn wastes_no_credit(db: State, awards: [Numbered], unused: [Unused]) -> Bool {
   every id: Text {
-    if approved(db, id) is some(saved) and every course_id in saved.outside_ids {
-      any left in unused { left.course.id == course_id }
-    } {
+    if is_left_over(db, unused, id) and approved(db, id) is some(saved) {
       gives(awards, saved.home_id)
+    }
+  }
+}
+
+spec fn is_left_over(db: State, unused: [Unused], ruling_id: Text) -> Bool {
+  approved(db, ruling_id) is some(saved)
+    and every id in saved.outside_ids { lists_unused(unused, id) }
+}
+
+spec fn lists_unused(unused: [Unused], course_id: Int) -> Bool {
+  any left in unused { left.course.id == course_id }
+}
+
+pub proof fn no_credit_is_wasted(db: State, taken: Set<Int>, awards: [Numbered], unused: [Unused]) {
+  require are_unused(db, taken, awards, unused)
+
+  claim if are_awards(db, taken, awards) { wastes_no_credit(db, awards, unused) }
+
+  if not are_awards(db, taken, awards) { return }
+  prove every id: Text {
+    if is_left_over(db, unused, id) { is_complete(db, taken, id) }
+  }
+
+  prove every id: Text {
+    if is_left_over(db, unused, id) and approved(db, id) is some(saved) {
+      every award in awards {
+        if award.id == id or blocks(db, award.id, id) { award.equivalence.home.id == saved.home_id }
+      }
     }
   }
 }
