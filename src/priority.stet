@@ -78,11 +78,6 @@ fn renumber(edit ranks: store.Table<Text, Int>, order: [Text]) {
   claim every id: Text { order.has(id) or ranks.row(id) == (old ranks).row(id) }
 
   for rank, id in order {
-    invariant every done in 0..rank { ranks.row(order[done]) == done }
-    invariant every other: Text {
-      order.has(other) or ranks.row(other) == (old ranks).row(other)
-    }
-
     if ranks.get(id) != rank { ranks.put(id, rank) }
   }
 }

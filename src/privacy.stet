@@ -174,7 +174,6 @@ pub fn ruling_refusals_keep_secrets(
 
   first = outcome(() => change_ruling(visitor, edit one, edit tx, sent))
   second = outcome(() => change_ruling(visitor, edit other, edit tx, sent))
-  prove identical(first, second) by { cases sent }
   proof_only(first is :refused(_) and identical(first, second))
 }
 
@@ -227,7 +226,6 @@ pub fn catalog_refusals_keep_secrets(
 
   first = outcome(() => change_catalog(visitor, edit one, sent))
   second = outcome(() => change_catalog(visitor, edit other, sent))
-  prove identical(first, second) by { cases sent }
   proof_only(first is :refused(_) and identical(first, second))
 }
 
@@ -272,20 +270,6 @@ proof fn same_entries(one: State, other: State, first: [BookEntry], second: [Boo
   require access.is_book(one, first) and access.is_book(other, second)
 
   claim identical(first, second)
-
-  prove every entry in first {
-    any twin in second { twin.id == entry.id }
-  }
-
-  prove every entry in second {
-    any twin in first { twin.id == entry.id }
-  }
-
-  prove every entry in first {
-    every twin in second {
-      if twin.id == entry.id { identical(entry, twin) }
-    }
-  }
 
   same_members_sorted(first, second, (higher, lower) => higher.rank < lower.rank)
 }

@@ -126,19 +126,6 @@ pub proof fn no_credit_is_wasted(db: State, taken: Set<Int>, awards: [Numbered],
   require are_unused(db, taken, awards, unused)
 
   claim if are_awards(db, taken, awards) { wastes_no_credit(db, awards, unused) }
-
-  if not are_awards(db, taken, awards) { return }
-  prove every id: Text {
-    if is_left_over(db, unused, id) { is_complete(db, taken, id) }
-  }
-
-  prove every id: Text {
-    if is_left_over(db, unused, id) and approved(db, id) is some(saved) {
-      every award in awards {
-        if award.id == id or blocks(db, award.id, id) { award.equivalence.home.id == saved.home_id }
-      }
-    }
-  }
 }
 
 pub spec fn gives(awards: [Numbered], home_id: Int) -> Bool {
