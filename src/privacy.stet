@@ -1,7 +1,7 @@
 // Proves that a visitor's replies don't depend on anything that's kept from her. Nothing calls this
 // code. Each function asks the same thing of two states that differ only in what she may not know,
-// and claims that she gets the same reply or the same refusal. Add a line for each new export that
-// doesn't take `Staff`.
+// and claims that she gets the same reply or the same refusal. Add a case for each new export that
+// takes the State and not `Staff`.
 import calls { Edit, Seen }
 import server/backend { Tx, User }
 import ../share/entries { CourseDetails, Name, Proposal, ProviderKind, Reason, TakenIds }
@@ -190,6 +190,23 @@ pub fn deliberation_leaves_no_trace(
   before = copy db
   _ = outcome(() => change_ruling(user, edit db, edit tx, sent))
   proof_only(look_the_same(before, db))
+}
+
+// The public can tell that a ruling has been retired, but not why.
+pub fn reason_for_retiring_leaves_no_trace(
+  edit one: State,
+  edit other: State,
+  edit tx: Tx,
+  user: User,
+  seen: Seen<rulings.Ruling>,
+  reasons: (Reason, Reason),
+) -> ProofOnly<Bool> fails nothing {
+  proved require identical(one, other)
+  claim result
+
+  _ = outcome(() => decisions.retire(user, edit one, edit tx, seen, reasons.0))
+  _ = outcome(() => decisions.retire(user, edit other, edit tx, seen, reasons.1))
+  proof_only(look_the_same(one, other))
 }
 
 // ## Mutations of the catalog
