@@ -58,6 +58,16 @@ test "a course that's ticked twice counts once, and other ids not at all" {
   })
 }
 
+test "unused courses are listed by code, however they were ticked" {
+  play(() => {
+    campus = Campus()
+    ten = add_course(campus.mia, campus.harbor, "HC 10", "Series", 3)
+    nine = add_course(campus.mia, campus.harbor, "HC 9", "Sequences", 3)
+    found = result_for([campus.b, ten, campus.a, nine])
+    expect found.unused.map(it => it.course.details.code) == ["HC 9", "HC 10", "HC A", "HC B"]
+  })
+}
+
 test "a near miss lacks just one course, for a home course that she doesn't receive" {
   play(() => {
     campus = Campus()
