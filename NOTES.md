@@ -16,6 +16,7 @@ Results
 - A visitor's result uses approved rulings alone, in the registrar's order.
 - A ruling applies just when she has taken all of its courses, and no ruling that applied before it
   has spent one of them or awarded its home course.
+- Each outside course that she ticks is either spent or listed as unused.
 
 Rulings
 - Only an adviser of the home course's department can propose, revise or withdraw a ruling.
@@ -24,6 +25,8 @@ Rulings
 - An approved ruling is never edited. It can only be retired.
 - No two rulings that are waiting or approved have the same courses.
 - No ruling is ever deleted, and its history only grows.
+- The order has just the approved rulings, and no two share a rank.
+- Approving, moving or retiring a ruling leaves the others in the order that they had.
 
 Who may see and do what
 - **Anyone,** with no account, can check their courses, and read the catalog and the approved

@@ -23,33 +23,67 @@ Python 3.9 or later.
 
 ## What's proved
 
-Of the reply that a visitor gets (src/evaluation.stet):
+The proofs take the word of Stet's store and sign-in. They end at the server's reply, so they don't cover
+the page, and they say nothing of a call that panics.
+
+**A visitor's result,** as the server sends it. src/promises.stet says these in terms of the saved rows.
 - No outside course is spent twice, and no home course is awarded twice.
-- Each award comes from an approved ruling, all of whose courses she has ticked.
+- Each ruling in it is approved, and shows just the courses that were saved in it, as the catalog has them.
+- A ruling is awarded just when she has ticked all of its courses, and no award above it in the registrar's
+  order has spent one of them or given its home course. The total is those home courses' credits.
+- The unused courses are just the ticked outside ones that no award spends, each with the right reason. No
+  approved ruling would turn them into a home course that she isn't given.
+- Each ruling that she has completed and isn't awarded is listed, with a higher award that blocked it.
+- The near misses are just those that NOTES.md describes, with the best first. Each that she has begun
+  names the course that she lacks, and says what she'd really gain and lose by taking it.
+- The public book has every approved ruling once, in the registrar's order, numbered from 1.
 
-Of the parts that work it out (src/credit.stet and src/access.stet). Joining them up is only tested.
-- The book has every ruling that's approved and ranked, in order of rank.
-- A ruling applies just when she has its courses and no ruling that applied before it competes with it.
-- A course is unused just when no applied ruling spends it, and a ruling's missing course is found
-  just when she lacks exactly one.
+The rulings' numbers in a result, the order of the unused courses, and the summary beside a saved list are
+only tested.
 
-Of every change to the saved data (src/rules.stet). These would also hold if every change were refused,
-so that the right people can act is only tested.
+**The order** (src/priority.stet, src/decisions.stet and src/rules.stet).
+- It has just the approved rulings, and no two share a rank. No mutation can break that, and saved rows
+  that do, as from a bad backup, don't pass the checks at a start.
+- A moved or newly approved ruling lands just above the one that was named, or else last, and a retired one
+  leaves. No other comes or goes, and the others keep their order.
+- A move is accepted just when a registrar puts an approved ruling last, or above another that's in the order.
+- What's approved is the proposal that the registrar's screen sent back as seen.
+
+**Every change to the saved data** (src/rules.stet). These would also hold if every change were refused, so
+apart from a move, that the right people can act is only tested.
 - Only an adviser of the home course's department proposes, revises or withdraws a ruling.
-- Only a registrar approves, sends back or retires one, changes the order, or assigns departments.
+- Only a registrar approves, sends back or retires one, changes the order, assigns departments, or names
+  someone else.
 - An approved ruling can only be retired. No ruling is deleted, and its history only grows.
 - A course that a ruling names stays in the catalog, and only a registrar can correct it.
 - Only its owner saves or deletes a list, and only one function can read a list, for its owner.
 
-The proofs take the word of Stet's store and sign-in. That the ranked rulings are just the approved ones
-is checked at every change, and isn't proved.
+**What a visitor can learn,** with an account or without (src/privacy.stet).
+- Her replies and refusals are the same whatever the unapproved rulings are, and whatever any ruling's
+  reasons, remarks and history, or anyone else's name.
+- She's refused every change to the rulings and the catalog.
+- Proposing, revising, withdrawing or sending back a ruling changes nothing in the public book or catalog,
+  and nor does the reason that's given for retiring one.
+
+That covers the exports that the file lists, which today are all but joining, signing in and out, passwords,
+and the registrar's managing of accounts. Those, and any new export until it's listed, are only tested, by
+playing a scene with and without a secret. Nothing checks how long a reply takes. An approved ruling's id is
+public, and tells when it was proposed.
+
+## What's checked at run time
+
+The store refuses a change that would give two waiting or approved rulings the same courses, two departments
+or colleges one name, or two of a provider's courses one code. Stet's accounts refuse a change of role from
+anyone but a registrar. These are tested, and aren't proved.
 
 ## What's only tested
 
-All that the page shows, the credit totals, which near misses are listed and what they'd bring, the
-reasons and warnings, and where a moved ruling lands. So are the refusal of a decision from an outdated
-screen, that visitors can't see unapproved rulings, and what happens in races, lost replies and crashes.
-test/large_book.py checks 100 ticked courses against 1,500 rulings on the built server.
+All that the page shows, the registrar's warnings about outranked rulings, the other refusals of a decision
+from an outdated screen, and what happens in races, lost replies and crashes.
+- src/access.tests has the lower roles try every route that isn't for them.
+- src/routes.tests plays generated histories, in which four people try each step, on the server and on a
+  plain model.
+- test/large_book.py checks 100 ticked courses against 1,500 rulings on the built server.
 
 ## The code
 
