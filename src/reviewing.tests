@@ -90,6 +90,20 @@ test "Approve is stopped once if the ruling changes under the registrar's eyes" 
   })
 }
 
+test "Approve is also stopped if the revision makes the ruling outranked" {
+  play(() => {
+    campus = Campus()
+    first = campus.enact([campus.a], campus.math_1)
+    ruling = campus.ruling(campus.propose([campus.b, campus.c], campus.math_2))
+    tab = campus.registrar.open_tab("/rulings/{ruling.id}")
+    easier = Proposal { outside_ids: [campus.a], home_id: campus.math_2 }
+    _ = campus.mia.send(Server.proposals.revise(ruling.id, Edit.of(ruling.proposal, easier)))
+    wait(3s)
+    tab.click(css("main header button.primary"))
+    expect book_ids() == [first] and tab.has_text(css("body"), "has changed since")
+  })
+}
+
 // ## The order
 
 test "the registrar mends an outranked pair, and a visitor's open result follows" {
