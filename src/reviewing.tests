@@ -2,7 +2,7 @@
 import calls { Edit }
 import test_tabs { css, open_tab }
 import server/scenarios { becomes_true, wait }
-import ../share/entries { Proposal }
+import ../share/entries { OutsideIds, Proposal }
 import ./campus { Campus, book_ids }
 import ./main { play }
 import ./proposals
@@ -101,6 +101,34 @@ test "Approve is also stopped if the revision makes the ruling outranked" {
     wait(3s)
     tab.click(css("main header button.primary"))
     expect book_ids() == [first] and tab.has_text(css("body"), "has changed since")
+  })
+}
+
+// This finds the buttons by itself, so it covers one that's added or renamed later.
+test "whatever a ruling is revised to, no button decides on it at the first press" {
+  set_time_limit(5m)
+  play(() => {
+    campus = Campus()
+    campus.enact([campus.a], campus.math_1)
+    campus.enact([campus.b], campus.math_3)
+
+    // These are outranked by the first ruling, by the second, and by neither.
+    choices: List<OutsideIds> = [[campus.a, campus.c], [campus.b, campus.c], [campus.c]]
+    read = campus.ruling(campus.propose(choices[each(0..3)], campus.math_2))
+    tab = campus.registrar.open_tab("/rulings/{read.id}")
+    revised = Proposal { ..read.proposal, outside_ids: choices[each(0..3)] }
+    _ = campus.mia.send(Server.proposals.revise(read.id, Edit.of(read.proposal, revised)))
+    wait(3s)
+
+    labels = tab.texts(css("main header button"))
+    tab.click(labels[each(0..labels.size)])
+    if tab.is_visible("Your reason") {
+      tab.type("Your reason", "No")
+      tab.click(css("dialog button.primary"))
+    }
+
+    expect campus.ruling(read.id).status is :waiting
+    expect tab.has_text(css("body"), "has changed since")
   })
 }
 
