@@ -62,16 +62,33 @@ test "a pair can be approved above the ruling that would take one of its halves"
       "below ruling 2, someone with just these courses gets MATH 1",
     )
     if each(true, false) {
-      tab.click("Approve as last")
+      tab.click("Put it above ruling 2")
+      tab.click("Approve")
       expect book_ids() == [unrelated, half, same_home, pair]
       return
     }
 
-    tab.click("Approve above ruling 2")
+    expect tab.is_checked("Put it above ruling 2")
+    tab.click("Approve")
     expect book_ids() == [unrelated, pair, half, same_home]
     tab.visit("/rulings/{pair}")
     expect tab.texts(css("#rivals .rank")) == ["3", "4"] and tab.count(css(".alert")) == 0
     expect tab.has_text(css("hgroup"), "Ruling 2 in the book")
+  })
+}
+
+test "a ruling isn't put above one that came to outrank it while the screen was open" {
+  play(() => {
+    campus = Campus()
+    pair = campus.propose([campus.a, campus.b], campus.math_2)
+    tab = campus.registrar.open_tab("/rulings/{pair}")
+    half = campus.enact([campus.a], campus.math_1)
+    wait(3s)
+    expect not tab.is_checked("Put it above ruling 1")
+    is_ticked = each(true, false)
+    if is_ticked { tab.click("Put it above ruling 1") }
+    tab.click("Approve")
+    expect book_ids() == if is_ticked { [pair, half] } else { [half, pair] }
   })
 }
 

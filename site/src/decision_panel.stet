@@ -17,10 +17,14 @@ pub view DecisionButtons(detail: Detail, placement: Placement) {
   live decision = calls.deciding_on(detail.ruling)
   var asking_about: Step? = none
 
-  action approve(above: Text?) {
+  // If another ruling comes to outrank this one while the screen is open, its box starts unticked.
+  var ticked_id: Text? = placement.outranked_by?.id
+  live above = if @ticked_id == placement.outranked_by?.id { @ticked_id } else { none }
+
+  action approve() {
     skip if running
 
-    await Server.decisions.approve(@decision.seen, above)
+    await Server.decisions.approve(@decision.seen, @above)
     finish("The ruling is now in the book.")
   }
 
@@ -32,13 +36,17 @@ pub view DecisionButtons(detail: Detail, placement: Placement) {
   }
   if detail.steps.has(:approve) {
     if placement.outranked_by is some(winner) {
-      <button on.click={approve(none)}>"Approve as last"</button>
-      <button class="primary" on.click={approve(winner.id)}>
-        <Icon name={icons.stamp}/>"Approve above ruling {winner.number}"
-      </button>
-    } else {
-      <button class="primary" on.click={approve(none)}><Icon name={icons.stamp}/>"Approve"</button>
+      <label>
+        <input
+          type="checkbox"
+          checked={@above is not none}
+          on.change={@ticked_id = if checked { winner.id } else { none }}
+        />
+        "Put it above ruling {winner.number}"
+      </label>
     }
+    // Keep this label fixed. `deciding_on` doesn't stop a button whose label came with the change.
+    <button class="primary" on.click={approve()}><Icon name={icons.stamp}/>"Approve"</button>
   }
   if @asking_about == :send_back {
     <ReasonDialog
