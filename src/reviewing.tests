@@ -187,6 +187,22 @@ test "a ruling that's moved down a narrowed list passes no more rulings than it 
   })
 }
 
+test "a ruling that's dropped in the middle of a narrowed list stays above a hidden rival" {
+  play(() => {
+    campus = Campus()
+    (first, second) =
+      (campus.enact([campus.a], campus.math_3), campus.enact([campus.b], campus.math_3))
+    hidden_rival = campus.enact([campus.a], campus.math_1)
+    third = campus.enact([campus.c], campus.math_3)
+    tab = campus.registrar.open_tab("/priority")
+    tab.type("Find a ruling", "statistics")
+    tab.press_in(css(".order > li:first-child > button"), "enter")
+    tab.press("arrowdown")
+    tab.press("enter")
+    expect book_ids() == [second, first, hidden_rival, third]
+  })
+}
+
 test "a move shows at once, and goes back if it can't be saved" {
   play(() => {
     campus = Campus()
