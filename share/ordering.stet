@@ -29,13 +29,14 @@ expect placed(["a", "b"], "new", "b") == some(["a", "new", "b"])
 expect placed(["a", "b"], "a", "gone") is none
 expect placed(["a", "b"], "a", "a") is none
 
-// A row that's dropped at the end of a narrowed list belongs just after the others that are shown,
-// and not at the end of the book. This returns the id that it then goes above, if there is one.
-pub fn next_after(order: [Text], shown: [Text], id: Text) -> Text? {
+// A row has been dropped in a narrowed list, above the shown row `before` or else at the end. This
+// returns the id that it goes above in the whole order, or none if it goes last.
+pub fn next_after_drop(order: [Text], shown: [Text], id: Text, before: Text?) -> Text? {
+  if before is not none { return before }
   others = order.filter(other => other != id)
   last_shown = try others.find_last_where(other => shown.has(other))
   others.get(last_shown + 1)
 }
 
-expect next_after(["a", "b", "c", "d"], ["a", "c"], "a") == "d"
-expect next_after(["a", "b", "c"], ["a", "c"], "a") is none
+expect next_after_drop(["a", "b", "c", "d"], ["a", "c"], "a", none) == "d"
+expect next_after_drop(["a", "b", "c"], ["a", "c"], "a", none) is none

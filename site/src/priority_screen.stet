@@ -21,13 +21,7 @@ view PriorityScreen(edit search: Text = "", edit outranked: Bool = false) at "/p
   live shown: List<Ranked> = @matching[..min(@matching.size, max_rows)]
 
   fn drop(move: Move<Text>) {
-    above = if move.before is none {
-      ordering.next_after(ids(@order), ids(@shown), move.id)
-    } else {
-      move.before
-    }
-
-    Server.priority.move(move.id, above)
+    Server.priority.move(move.id, ordering.next_after_drop(ids(@order), ids(@shown), move.id, move.before))
   }
 
   <title>"Priority"</title>
