@@ -44,6 +44,7 @@ Who may see and do what
 - Credits are whole numbers from 0 to 30. A result's total counts the home courses' credits.
 - A newly approved ruling goes last, unless the registrar puts it above one that would outrank it.
   The box for that starts ticked, unless that ruling came to outrank it while their screen was open.
+- A ruling that's dragged in a narrowed list passes as few of the hidden rulings as it can.
 - Sending back or retiring a ruling takes a reason. A withdrawn or retired ruling is closed for good,
   but the same courses can be proposed again.
 - Any of a department's current advisers can revise or withdraw its proposals, whoever wrote them.

@@ -30,12 +30,14 @@ expect placed(["a", "b"], "a", "gone") is none
 expect placed(["a", "b"], "a", "a") is none
 
 // A row has been dropped in a narrowed list, above the shown row `before` or else at the end. This
-// returns the id that it goes above in the whole order, or none if it goes last.
+// returns the id that it goes above in the whole order, or none if it goes last. There may be
+// hidden rows in the gap, and it passes as few of those as it can.
 pub fn next_after_drop(order: [Text], shown: [Text], id: Text, before: Text?) -> Text? {
-  if before is not none { return before }
+  was_at = order.find(id) else panic("a row that's shown is in the order")
   others = order.filter(other => other != id)
-  last_shown = try others.find_last_where(other => shown.has(other))
-  others.get(last_shown + 1)
+  gap_end = others.find_where(other => other == before) else others.size
+  gap_start = others[..gap_end].find_last_where(other => shown.has(other)).map(at => at + 1) else 0
+  others.get(was_at.clamp(gap_start, gap_end))
 }
 
 expect next_after_drop(["a", "b", "c", "d"], ["a", "c"], "a", none) == "d"
