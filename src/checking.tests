@@ -114,6 +114,18 @@ test "ticks last through a search and a reload, and go with a copied link" {
   })
 }
 
+test "a course is found by its code, however the transcript spaces or hyphenates it" {
+  play(() => {
+    campus = Campus()
+    _ = add_course(campus.mia, campus.harbor, each("MAT 140", "MAT-140", "MAT140"), "Series", 3)
+    tab = open_tab("/")
+    for typed in ["mat 140", "mat-140", "mat140"] {
+      tab.type("Find a course", typed)
+      expect tab.texts(css(".choices label span")) == ["Series"]
+    }
+  })
+}
+
 test "an open result follows the registrar's decisions" {
   play(() => {
     campus = Campus()

@@ -32,6 +32,26 @@ test "courses are listed in order, and a college uses each code once" with scena
   })
 }
 
+test "a code that's copied from a web page or a PDF isn't taken for a new course" with scenarios {
+  play(() => {
+    registrar = signed_in("registrar")
+    math = registrar.send(Server.providers.add(:department, "Mathematics"))
+    _ = registrar.send(Server.courses.add(math, details("MATH-101")))
+    copied = details(each("MATH\u{2011}101", "MATH\u{202f}101", "MATH-101\u{200b}"))
+    expect registrar.send(Server.courses.add(math, copied)) fails e
+      and e.message == "MATH-101 is already listed, as A course."
+  })
+}
+
+test "a code is saved in capitals, in any alphabet" with scenarios {
+  play(() => {
+    registrar = signed_in("registrar")
+    laval = registrar.send(Server.providers.add(:college, "Laval"))
+    _ = registrar.send(Server.courses.add(laval, details("géo 101")))
+    expect codes(:college) == ["Laval GÉO 101"]
+  })
+}
+
 test "the catalog offers each person just what the server allows them" with scenarios {
   play(() => {
     registrar = signed_in("registrar")

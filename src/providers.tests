@@ -16,6 +16,16 @@ test "providers are listed by name, and no name is used twice" with scenarios {
   })
 }
 
+test "a name that's copied from a web page isn't taken for a new college" with scenarios {
+  play(() => {
+    registrar = signed_in("registrar")
+    _ = registrar.send(Server.providers.add(:college, "Harbor College"))
+    copied: Name = each("Harbor\u{2009}College", "Har\u{ad}bor College", "Harbor College \u{200e}")
+    expect registrar.send(Server.providers.add(:college, copied)) fails e
+      and e.message == "Harbor College is already in the catalog."
+  })
+}
+
 test "only the registrar renames or removes a provider, and not one that's in use" with scenarios {
   play(() => {
     registrar = signed_in("registrar")
