@@ -1,6 +1,5 @@
 // Our departments, and the outside colleges.
 import calls { Edit, Seen }
-import unicode
 import extra/text_order
 import server/backend { User }
 import ../share/entries { Name, ProviderKind }
@@ -69,7 +68,7 @@ fn shown(id: Int, saved: state.Provider) -> Provider {
 // Returns the name as it should be saved, and refuses one that another provider has.
 fn unused_name(db: State, id: Int, typed: Name) -> Name {
   name = Name.of(spelling.tidy(typed)) else fail calls.invalid("Enter a name.")
-  holder = db.providers.find(it => it.name, unicode.name_key(name))
+  holder = db.providers.find(it => it.name, spelling.name_key(name))
   if holder is some((other_id, other)) and other_id != id {
     fail calls.invalid("{other.name} is already in the catalog.")
   }

@@ -6,6 +6,8 @@ pub fn tidy(text: Str) -> Text {
   unicode.trim(text).replace("\u{a0}", " ").words().list().join(" ")
 }
 
+pub fn name_key(name: Str) -> Text { unicode.name_key(name) }
+
 // "MATH 101", "math101" and "Math-101" are all one code.
 pub fn code_key(code: Str) -> Text { unicode.name_key(code).replace(" ", "").replace("-", "") }
 

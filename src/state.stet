@@ -3,7 +3,6 @@
 part rules
 part ruling_rows
 
-import unicode
 import server/members
 import server/private_rows { Private }
 import server/saved_state
@@ -20,7 +19,7 @@ pub data ProviderIndexes { name: store.Index<Text> }
 
 pub ProviderIndexes is store.Indexes<Int, Provider> {
   fn add_keys(edit self, _id: Int, provider: Provider) {
-    @name.add_unique(unicode.name_key(provider.name))
+    @name.add_unique(spelling.name_key(provider.name))
   }
 }
 
