@@ -54,6 +54,7 @@ Who may see and do what
 - A visitor can tick up to 100 courses, and save up to 20 lists. Her ticks are in the page's address.
   A list keeps only the ticks, so its result follows the book. A removed course drops out of both.
 - No two departments or colleges share a name, and each uses a course code once. A code is saved in
-  capitals, and its spaces and hyphens don't make it a different one.
+  capitals, and its spaces and dashes don't make it a different one. Nor do invisible characters, in
+  a code or a name.
 - Up to 500 courses can be pasted at a time, and if one row is wrong, none is added.
 - A department or college can't be removed while it has courses or advisers.

@@ -122,8 +122,8 @@ fn insert(edit db: State, provider_id: Int, details: CourseDetails) -> Int {
 
 // Returns the details as they should be saved, and refuses a code that the provider already uses.
 fn vetted(db: State, id: Int, provider_id: Int, typed: CourseDetails) -> CourseDetails {
-  code =
-    CourseCode.of(spelling.tidy(typed.code).upper_ascii()) else fail calls.invalid("Enter a code.")
+  code = CourseCode.of(spelling.capitals(spelling.tidy(typed.code)))
+    else fail calls.invalid("Enter a code.")
   title = CourseTitle.of(spelling.tidy(typed.title)) else fail calls.invalid("Enter a title.")
   holder = db.courses.find(it => it.code, (provider_id, spelling.code_key(code)))
   if holder is some((other_id, other)) and other_id != id {

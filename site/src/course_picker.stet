@@ -86,12 +86,12 @@ pub view CoursePicker(catalog: List<Course>, edit taken: List<Int>) {
   </div>
 }
 
-// Returns the courses that have every word of the search. "mat140" finds MAT 140 too.
+// Returns the courses that have every word of the search. "mat140" and "mat-140" find MAT 140 too.
 pub fn matching(catalog: [Course], search: Str) -> List<Course> {
-  wanted = search.words().list()
+  wanted = search.replace("-", " ").words().list()
   catalog.filter(course => wanted.all(word => {
-    code = course.details.code
-    text_search.contains("{code.replace(" ", "")} {course.details.title} {course.provider}", word)
+    code = course.details.code.replace(" ", "").replace("-", "")
+    text_search.contains("{code} {course.details.title} {course.provider}", word)
   }))
 }
 
