@@ -17,3 +17,18 @@ test "a mistake is reported with its row" {
   expect parse("A 1,Sets,3\n".repeat(501)) fails e
     and e.message == "Paste up to 500 rows at a time."
 }
+
+test "a mistake's row is numbered as in the spreadsheet, counting the blank ones" {
+  expect parse("A 1,Sets,3\n\n\nA 2,Lab") fails e and e.message.starts_with("Row 4 needs")
+}
+
+test "a title may have quotation marks, which a spreadsheet copies as they are" {
+  title = each("The \"Great\" Books", "\"Hamlet\" and After")
+  expect parse("A 1\t{title}\t3").map(it => "{it.title}") == [title]
+}
+
+test "spaces round a cell and blank rows at the end don't spoil a paste" {
+  pasted = each("A 1, \"Sets, Logic\", 3", "A 1\tSets, Logic\t3\u{a0}")
+  expect parse(pasted) == [CourseDetails { code: "A 1", title: "Sets, Logic", credits: 3 }]
+  expect parse("A 1\tSets\t3\n".repeat(500) + "\t\t\n").size == 500
+}
