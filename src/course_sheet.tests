@@ -32,3 +32,56 @@ test "spaces round a cell and blank rows at the end don't spoil a paste" {
   expect parse(pasted) == [CourseDetails { code: "A 1", title: "Sets, Logic", credits: 3 }]
   expect parse("A 1\tSets\t3\n".repeat(500) + "\t\t\n").size == 500
 }
+
+// ## Generated sheets
+
+type Title = plain | with_comma | with_quotation | quotation_first | with_inches
+
+table Title.text(self) -> CourseTitle {
+  :plain           => "Sets"
+  :with_comma      => "Sets, Logic"
+  :with_quotation  => "The \"Great\" Books"
+  :quotation_first => "\"Hamlet\" and After"
+  :with_inches     => "Welding 2\" Pipe"
+}
+
+type Line = blank | empty_cells | course(Title, Credits) | lacks_credits(Title)
+
+// A spreadsheet copies cells with tabs and no quoting, and saves them with commas and quoting.
+type Source = copied | saved | typed
+
+fn written(cells: [Text], source: Source) -> Text {
+  if source is :copied { return cells.join("\t") }
+  quoted = cells.map(cell => {
+    if cell.has(',') or cell.has('"') { "\"{cell.replace("\"", "\"\"")}\"" } else { copy cell }
+  })
+
+  quoted.join(if source is :typed { ", " } else { "," })
+}
+
+test "a sheet gives just its courses, or else names its first wrong row" (
+  lines: List<Line>,
+  source: Source,
+) {
+  pasted = lines
+    .map(line => match line {
+      :blank => ""
+      :empty_cells => written(["", "", ""], source)
+      :course(title, credits) => written(["A 1", title.text(), "{credits}"], source)
+      :lacks_credits(title) => written(["A 1", title.text()], source)
+    })
+    .join("\r\n")
+
+  courses = lines.filter_map(line => {
+    :course(title, credits) = line else return none
+    some(CourseDetails { code: "A 1", title: title.text(), credits })
+  })
+
+  if lines.find_where(line => line is :lacks_credits(_)) is some(at) {
+    expect parse(pasted) fails e and e.message.starts_with("Row {at + 1} needs")
+  } else if courses.is_empty() {
+    expect parse(pasted) fails e and e.message == "Paste at least one row."
+  } else {
+    expect parse(pasted) == courses
+  }
+}
