@@ -2,6 +2,7 @@
 // a number of credits.
 import calls
 import csv
+import unicode
 import ../share/entries { CourseCode, CourseDetails, CourseTitle, Credits }
 
 const max_rows = 500
@@ -9,34 +10,45 @@ const max_rows = 500
 // Reading takes many times the text's size in memory. This is more than `max_rows` valid rows need.
 const max_bytes = 300_000
 
+// A spreadsheet copies a title's own quotation marks as they are, and people type a space after a
+// comma.
+const as_people_write = csv.Leniency { quotes: :allow_stray, trim_around_quotes: true }
+
 pub fn parse(pasted: Str) -> List<CourseDetails> {
   too_long = calls.invalid("Paste up to {max_rows} rows at a time.")
   if pasted.size > max_bytes { fail too_long }
-  rows = csv.rows(pasted, if pasted.has('\t') { '\t' } else { ',' }) catch _ {
-    fail calls.invalid("That couldn't be read. Look for a quotation mark that's out of place.")
-  }
-
-  if rows.size > max_rows { fail too_long }
-  var courses = List<CourseDetails>()
-  for at, cells in rows {
-    if cells.any(cell => not cell.is_blank()) { courses.push(parse_row(cells, at + 1)) }
+  separator: csv.Separator = if pasted.has('\t') { '\t' } else { ',' }
+  repaired = csv.repair(pasted, separator, as_people_write)
+  var reader = csv.reader(repaired, separator), courses = List<CourseDetails>()
+  while has_next_row(edit reader) {
+    if reader.row.all(cell => cell.is_blank()) { continue }
+    if courses.size == max_rows { fail too_long }
+    courses.push(parse_row(reader.row, reader.row_number))
   }
 
   if courses.is_empty() { fail calls.invalid("Paste at least one row.") }
   courses
 }
 
+fn has_next_row(edit reader: csv.Reader) -> Bool {
+  reader.next() catch _ {
+    fail calls.invalid("That couldn't be read. Look for a quotation mark that's out of place.")
+  }
+}
+
 fn parse_row(cells: [Text], number: Int) -> CourseDetails {
   [code, title, credits] = cells else fail needs(number, "a code, a title and credits, and no more")
   CourseDetails {
-    code: CourseCode.of(code.trim()) else fail needs(number, "a code of up to 16 characters"),
-    title: CourseTitle.of(title.trim()) else fail needs(number, "a title of up to 120 characters"),
+    code: CourseCode.of(unicode.trim(code))
+      else fail needs(number, "a code of up to 16 characters"),
+    title: CourseTitle.of(unicode.trim(title))
+      else fail needs(number, "a title of up to 120 characters"),
     credits: parse_credits(credits)
       else fail needs(number, "a whole number of credits from 0 to 30"),
   }
 }
 
-fn parse_credits(cell: Str) -> Credits? { Credits.of(try cell.trim().to_int()) }
+fn parse_credits(cell: Str) -> Credits? { Credits.of(try unicode.trim(cell).to_int()) }
 
 fn needs(row_number: Int, what: Str) -> calls.CallError {
   calls.invalid("Row {row_number} needs {what}.")
