@@ -153,3 +153,12 @@ test "a long catalog is drawn in batches, and ticking stops at a hundred courses
     expect tab.is_disabled("HC A Limits") and tab.is_enabled("Z 209 Extra")
   })
 }
+
+test "a course past an address's limit doesn't show as ticked, since it isn't counted" {
+  play(() => {
+    campus = Campus()
+    campus.enact([campus.a], campus.math_1)
+    tab = open_tab("/?{"taken={campus.b}&".repeat(100)}taken={campus.a}")
+    expect totals(tab) == ["0", "0", "0 of 1"] and not tab.is_checked("HC A Limits")
+  })
+}
