@@ -162,3 +162,23 @@ test "a course past an address's limit doesn't show as ticked, since it isn't co
     expect totals(tab) == ["0", "0", "0 of 1"] and not tab.is_checked("HC A Limits")
   })
 }
+
+test "whatever is in the address, the ticked courses are just those that are spent or unused" {
+  set_time_limit(5m)
+  play(() => {
+    campus = Campus()
+    campus.enact([campus.a], campus.math_1)
+    filler = [campus.b, campus.math_1, 999][each(0..3)]
+    ids = List.filled(each(0, 98, 99, 100), filler) + [campus.a, campus.c]
+    tab = open_tab("/?{ids.map(id => "taken={id}").join("&")}")
+    expect ticked_codes(tab) == counted_codes(tab)
+    tab.click("HC B Derivatives")
+    expect ticked_codes(tab) == counted_codes(tab)
+  })
+}
+
+fn ticked_codes(tab: BrowserTab) -> List<Text> { tab.texts(css(".choices input:checked + .code")) }
+
+fn counted_codes(tab: BrowserTab) -> List<Text> {
+  tab.texts(css("#awards .outside .code, #unused .code")).sorted()
+}
