@@ -51,8 +51,9 @@ Who may see and do what
 - A registrar's correction to a course shows at once in every ruling that names it, approved or not.
 - A near miss says what taking the course would really bring, including any course that she'd lose.
   Those that would earn their home course come first, with the largest gain at the top.
-- A visitor can tick up to 100 courses, and save up to 20 lists. Her ticks are in the page's address.
-  A list keeps only the ticks, so its result follows the book. A removed course drops out of both.
+- A visitor can tick up to 100 courses, and save up to 20 lists. Her ticks are in the page's address,
+  where only the first 100 count. A list keeps only the ticks, so its result follows the book. A
+  removed course drops out of both.
 - No two departments or colleges share a name, and each uses a course code once. A code is saved in
   capitals, and its spaces and dashes don't make it a different one. Nor do invisible characters, in
   a code or a name.

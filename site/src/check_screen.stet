@@ -2,11 +2,11 @@
 import browser { window }
 import icons { Icon }
 import widgets/toasts
-import ../../share/entries { max_taken, TakenIds }
+import ../../share/entries { TakenIds }
 import ../../src/account
 import ../../src/courses
 import ../../src/evaluation
-import ./course_picker { CoursePicker }
+import ./course_picker { CoursePicker, within_limit }
 import ./guides { HowItWorks, OpeningTheBook }
 import ./layout { Shell }
 import ./result { Result }
@@ -41,9 +41,6 @@ view CheckScreen(edit taken: List<Int> = []) at "/" in Shell {
     </div>
   }
 }
-
-// The picker stops at the limit, but an address can be written by hand.
-fn within_limit(ids: [Int]) -> TakenIds { ids[..min(ids.size, max_taken)] }
 
 // These are there from the start, or on a phone the first tick would push the list down.
 view ResultButtons(taken_ids: TakenIds, is_signed_in: Bool) {

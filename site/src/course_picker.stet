@@ -1,6 +1,6 @@
 // The outside courses, by college, each with a box to tick.
 import text_search
-import ../../share/entries { max_taken }
+import ../../share/entries { max_taken, TakenIds }
 import ../../src/courses { Course }
 
 // A catalog may have thousands of courses, so they're drawn this many at a time.
@@ -10,7 +10,8 @@ pub view CoursePicker(catalog: List<Course>, edit taken: List<Int>) {
   var search = ""
   var is_showing_ticked = false
   var drawn_count = batch_size
-  live ticked = catalog.filter(course => @taken.has(course.id))
+  live counted = within_limit(@taken)
+  live ticked = catalog.filter(course => @counted.has(course.id))
   live shown = matching(if @is_showing_ticked { @ticked } else { catalog }, @search)
 
   fn set_ticked(id: Int, is_ticked: Bool) {
@@ -65,7 +66,7 @@ pub view CoursePicker(catalog: List<Course>, edit taken: List<Int>) {
         <div role="group" aria-label={college}>
           <h2>{college}</h2>
           for course in courses {
-            is_ticked = @taken.has(course.id)
+            is_ticked = @counted.has(course.id)
             <label>
               <input
                 type="checkbox"
@@ -85,6 +86,9 @@ pub view CoursePicker(catalog: List<Course>, edit taken: List<Int>) {
     </div>
   </div>
 }
+
+// The picker stops at the limit, but an address can be written by hand.
+pub fn within_limit(ids: [Int]) -> TakenIds { ids[..min(ids.size, max_taken)] }
 
 // Returns the courses that have every word of the search. "mat140" and "mat-140" find MAT 140 too.
 pub fn matching(catalog: [Course], search: Str) -> List<Course> {
