@@ -8,6 +8,7 @@ import ./main { play }
 import ./rulings
 import ./providers
 import ./decisions
+import ./courses
 
 with scenarios, test_tabs
 
@@ -53,6 +54,26 @@ test "the form offers only the department's own courses, and explains a mistake"
     choose(tab, "HC A", "Limits")
     tab.click("Send to the registrar")
     expect tab.is_visible("That ruling is already in the book.")
+  })
+}
+
+test "a chosen course that leaves the catalog stays in the form until the adviser takes it out" {
+  play(() => {
+    campus = Campus()
+    tab = campus.mia.open_tab("/propose")
+    choose(tab, "HC A", "Limits")
+    choose(tab, "HC B", "Derivatives")
+    tab.type("Home course", "MATH 2 Calculus")
+    derivatives = campus.mia.send(Server.courses.list(:college))[1]
+    campus.registrar.send(Server.courses.remove(Seen.of(derivatives)))
+    wait(3s)
+    tab.click("Send to the registrar")
+    expect tab.has_text(css("form"), "It may have been removed.")
+    expect tab.count(css(".preview")) == 0
+
+    tab.click("Remove: A course that has left the catalog")
+    tab.click("Send to the registrar")
+    expect tab.texts(css("h1")) == ["HC A → MATH 2"]
   })
 }
 
