@@ -77,6 +77,24 @@ test "a chosen course that leaves the catalog stays in the form until the advise
   })
 }
 
+test "whichever course leaves the catalog, the form saves just the ruling that it previews" {
+  play(() => {
+    campus = Campus()
+    tab = campus.mia.open_tab("/propose")
+    choose(tab, "HC A", "Limits")
+    choose(tab, "HC B", "Derivatives")
+    tab.type("Home course", "MATH 2 Calculus")
+    listed = campus.mia.send(Server.courses.list(each(:college, :department)))
+    campus.registrar.send(Server.courses.remove(Seen.of(listed[each(0..listed.size)])))
+    wait(3s)
+
+    previewed = tab.texts(css(".preview .code"))
+    tab.click("Send to the registrar")
+    saved = campus.mia.send(Server.rulings.list()).map(it => it.ruling.equivalence)
+    expect saved.flat_map(it => it.outside + [it.home]).map(it => "{it.details.code}") == previewed
+  })
+}
+
 test "an adviser revises a ruling that was sent back, and then withdraws it" {
   play(() => {
     campus = Campus()
