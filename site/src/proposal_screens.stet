@@ -63,7 +63,9 @@ view ReviseScreen(id: Text) at "/rulings/{id}/revise" in Shell {
 
 view ProposalFields(edit draft: Draft<Proposal>, choices: Choices) {
   var search = ""
-  live outside = @draft.outside_ids.filter_map(part => with_id(choices.outside, part.value()))
+  live chosen_ids = @draft.outside_ids.filter_map(part => part.value())
+  live outside = @chosen_ids.filter_map(id => with_id(choices.outside, id))
+  live is_whole = 0 < @outside.size and @outside.size == @chosen_ids.size
   live found = matching(choices.outside, @search)
 
   fn choose(chosen: [Option]) {
@@ -76,7 +78,7 @@ view ProposalFields(edit draft: Draft<Proposal>, choices: Choices) {
     <MultiSelect
       id="outside"
       placeholder="Type a college, code or title"
-      chosen={@outside.map(option)}
+      chosen={@chosen_ids.map(id => chosen_option(choices.outside, id))}
       options={@found[..min(@found.size, max_suggestions)].map(option)}
       on.search={@search = value}
       on.change={choose(value)}
@@ -98,7 +100,7 @@ view ProposalFields(edit draft: Draft<Proposal>, choices: Choices) {
       </select>
     </label>
   </div>
-  if with_id(choices.home, @draft.home_id.value()) is some(home) and not @outside.is_empty() {
+  if with_id(choices.home, @draft.home_id.value()) is some(home) and @is_whole {
     <div class="preview">
       <EquivalenceCards equivalence={Equivalence { outside: @outside, home }}/>
     </div>
@@ -116,6 +118,13 @@ view ProposalFields(edit draft: Draft<Proposal>, choices: Choices) {
 
 fn with_id(catalog: [Course], id: Int?) -> Course? {
   catalog.first_where(course => course.id == id)
+}
+
+// A removed course isn't dropped unasked, since what's left would be an easier ruling.
+fn chosen_option(catalog: [Course], id: Int) -> Option {
+  course = with_id(catalog, id)
+    else return Option { value: "{id}", label: "A course that has left the catalog" }
+  option(course)
 }
 
 fn option(course: Course) -> Option {
