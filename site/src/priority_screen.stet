@@ -21,7 +21,10 @@ view PriorityScreen(edit search: Text = "", edit outranked: Bool = false) at "/p
   live shown: List<Ranked> = @matching[..min(@matching.size, max_rows)]
 
   fn drop(move: Move<Text>) {
-    Server.priority.move(move.id, ordering.next_after_drop(ids(@order), ids(@shown), move.id, move.before))
+    Server.priority.move(
+      move.id,
+      ordering.next_after_drop(ids(@order), ids(@shown), move.id, move.before),
+    )
   }
 
   <title>"Priority"</title>
