@@ -9,6 +9,10 @@ pub fn Ruling.terms(self) -> Terms {
   Terms { outside: @proposal.outside_ids, home: @proposal.home_id }
 }
 
+spec fn Ruling.names(self, course_id: Int) -> Bool {
+  @proposal.home_id == course_id or @proposal.outside_ids.has(course_id)
+}
+
 pub fn Ruling.record(edit self, step: Step, tx: saved_state.Tx, remark: Str = "") {
   @status = step.leads_to()
   @history.push(Event { step, user_id: tx.user_id, at: tx.now, remark })
@@ -19,6 +23,10 @@ pub data RulingIndexes { course: store.Index<Int>, standing: store.Index<Text> }
 
 pub RulingIndexes is store.Indexes<Text, Ruling> {
   fn add_keys(edit self, _id: Text, ruling: Ruling) {
+    claim every id: Int {
+      @course.has(id) == ((old @course).has(id) or ruling.names(id))
+    }
+
     @course.add(ruling.proposal.home_id)
     for id in ruling.proposal.outside_ids { @course.add(id) }
     if ruling.status is :waiting | :approved { @standing.add_unique(courses_key(ruling.proposal)) }
@@ -31,6 +39,9 @@ pub fn courses_key(proposal: Proposal) -> Text {
 }
 
 pub fn State.is_in_a_ruling(self, course_id: Int) -> Bool {
+  // The rules and the mutations both call this, so only this claim would notice a mistake in it.
+  claim result == any id: Text { @rulings.row(id) is some(ruling) and ruling.names(course_id) }
+
   @rulings.count_by(it => it.course, course_id) > 0
 }
 
