@@ -23,6 +23,7 @@ Rulings
 - Only a registrar can approve a ruling, send it back, retire it or change the order.
 - What's approved is exactly what was proposed, and what the registrar was looking at.
 - An approved ruling is never edited. It can only be retired.
+- No ruling names an outside course twice.
 - No two rulings that are waiting or approved have the same courses.
 - No ruling is ever deleted, and its history only grows.
 - The order has just the approved rulings, and no two share a rank.

@@ -33,13 +33,13 @@ the page, and they say nothing of a call that panics.
   order has spent one of them or given its home course. The total is those home courses' credits.
 - The unused courses are just the ticked outside ones that no award spends, each with the right reason. No
   approved ruling would turn them into a home course that she isn't given.
-- Each ruling that she has completed and isn't awarded is listed, with a higher award that blocked it.
+- Each ruling that she has completed and isn't awarded is listed once, with a higher award that blocked it.
 - The near misses are just those that NOTES.md describes, with the best first. Each that she has begun
   names the course that she lacks, and says what she'd really gain and lose by taking it.
 - The public book has every approved ruling once, in the registrar's order, numbered from 1.
 
-The rulings' numbers in a result, the order of the unused courses, and the summary beside a saved list are
-only tested.
+The rulings' numbers in a result, the order of the unused courses and of the rulings passed over, and the
+summary beside a saved list are only tested.
 
 **The order** (src/priority.stet, src/decisions.stet and src/rules.stet).
 - It has just the approved rulings, and no two share a rank. No mutation can break that, and saved rows
@@ -55,6 +55,7 @@ apart from a move, that the right people can act is only tested.
 - Only a registrar approves, sends back or retires one, changes the order, assigns departments, or names
   someone else.
 - An approved ruling can only be retired. No ruling is deleted, and its history only grows.
+- No ruling names an outside course twice.
 - A course that a ruling names stays in the catalog, and only a registrar can correct it.
 - Only its owner saves or deletes a list, and only one function can read a list, for its owner.
 

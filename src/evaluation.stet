@@ -174,6 +174,11 @@ fn passed_over(
 
   var found = List<PassedOver>()
   for at, entry in entries {
+    invariant every it in found {
+      0 < it.ruling.number <= at and it.ruling.id == entries[it.ruling.number - 1].id
+    }
+
+    invariant if db.has_sound_order() { found.all_distinct(it => it.ruling.id) }
     invariant if db.has_sound_order() {
       every it in found {
         promises.is_explained(db, awarded, it)

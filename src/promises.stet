@@ -134,17 +134,19 @@ pub spec fn gives(awards: [Numbered], home_id: Int) -> Bool {
 
 // ## Rulings that were passed over
 
-// They're just the rulings that she has completed and isn't awarded, each with an award that
-// blocked it.
+// They're just the rulings that she has completed and isn't awarded, once each, and each with an
+// award that blocked it.
 pub spec fn are_passed_over(
   db: State,
   taken: Set<Int>,
   awards: [Numbered],
   passed: [PassedOver],
 ) -> Bool {
-  passed.all(it => is_explained(db, awards, it)) and every id: Text {
-    passed.any(it => it.ruling.id == id) == is_passed_over(db, taken, awards, id)
-  }
+  passed.all_distinct(it => it.ruling.id)
+    and passed.all(it => is_explained(db, awards, it))
+    and every id: Text {
+      passed.any(it => it.ruling.id == id) == is_passed_over(db, taken, awards, id)
+    }
 }
 
 pub spec fn is_passed_over(

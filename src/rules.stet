@@ -123,6 +123,16 @@ pub State is saved_state.Stored {
     )
     proved require kept_courses
 
+    kept_apart = checks.keeps_rule(
+      "a ruling names each outside course once",
+      rulings.all_new_values(
+        before.rulings,
+        ruling => ruling.proposal,
+        proposal => has_no_repeats(proposal.outside_ids),
+      ),
+    )
+    proved require kept_apart
+
     checks.guard_rule(
       "the order has just the approved rulings",
       rulings.all_changes(before.rulings, (id, _, _) => is_ranked_if_approved(after, id))
@@ -201,6 +211,12 @@ fn may_change_statuses(before: State, after: State, post: Post) -> Bool {
       else => false
     }
   })
+}
+
+fn has_no_repeats(ids: [Int]) -> Bool {
+  claim result == ids.all_distinct(id => id)
+
+  Set.of(ids).size == ids.size
 }
 
 fn is_ranked_if_approved(db: State, id: Text) -> Bool {

@@ -131,6 +131,11 @@ test "a ruling's outside courses are a college's" {
   expect who_may(db => db.rulings.put("new", proposed([each(99, calculus)], genetics))) == ""
 }
 
+test "a ruling names each outside course once" {
+  twice = proposed([harbor_calculus, harbor_algebra, harbor_calculus], genetics)
+  expect who_may(db => db.rulings.put("new", twice)) == ""
+}
+
 test "only a registrar decides on a ruling, and an approved one can only be retired" {
   expect who_may(db => force(edit db, "waiting", each(:approve, :send_back))) == "registrar"
   expect who_may(db => force(edit db, "waiting", :withdraw)) == "mia"
