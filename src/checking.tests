@@ -83,6 +83,20 @@ test "a near miss promises only what taking the course would really bring" {
   })
 }
 
+test "a one-course near miss isn't promised, since a higher ruling may spend its course" {
+  play(() => {
+    campus = Campus()
+    campus.enact([campus.b], campus.math_1)
+    campus.enact([campus.b], campus.math_2)
+    tab = open_tab("/?taken={campus.a}")
+    tab.click("Rulings for a single course that you haven't taken (2)")
+    expect tab.texts(css("details .formula")) == ["HC B → MATH 1", "HC B → MATH 2"]
+    expect tab.has_text(css("details"), "A higher ruling may spend the course first.")
+    tab.click("HC B Derivatives")
+    expect tab.texts(css("#awards .home .code")) == ["MATH 1"]
+  })
+}
+
 test "the near miss that would bring the most credit comes first" {
   play(() => {
     campus = Campus()
