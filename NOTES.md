@@ -4,6 +4,9 @@
 - **Is a one-course ruling "missed by just one course" when she hasn't taken that course?** Strictly
   it is, but that would list most of the book. So the result leads with the rulings that she has
   begun, and folds away the one-course rulings, keeping to the colleges that she has ticked from.
+- **Should each of those one-course rulings say what it would really bring?** Today the list only
+  warns that a higher ruling may spend the course, and she ticks it to find out. Working out each one
+  would apply the whole book again for each, which can be thousands of times for one stranger's call.
 - **Is a ruling a near miss if she already receives its home course?** We take it that it isn't.
 - **Should priority win even when another order would give her more credit?** We take it that it
   does. The registrar is warned when a ruling is outranked for someone who has just its courses.
@@ -50,8 +53,8 @@ Who may see and do what
   but the same courses can be proposed again.
 - Any of a department's current advisers can revise or withdraw its proposals, whoever wrote them.
 - A registrar's correction to a course shows at once in every ruling that names it, approved or not.
-- A near miss says what taking the course would really bring, including any course that she'd lose.
-  Those that would earn their home course come first, with the largest gain at the top.
+- A near miss that she has begun says what taking the course would really bring, including any course
+  that she'd lose. Those that would earn their home course come first, with the largest gain at the top.
 - A visitor can tick up to 100 courses, and save up to 20 lists. Her ticks are in the page's address,
   where only the first 100 count. A list keeps only the ticks, so its result follows the book. A
   removed course drops out of both.

@@ -17,7 +17,8 @@ pub data NearMiss {
 }
 
 // `begun` are the rulings for which she has every other course. `single` are those that need only
-// one course, which she hasn't taken, at a college where she has taken another.
+// one course, which she hasn't taken, at a college where she has taken another. Nothing is
+// worked out for those, so a higher ruling may block one.
 pub data NearMisses { begun: List<NearMiss> = [], single: List<Numbered> = [] }
 
 pub fn find(db: State, entries: [BookEntry], taken: Set<Int>, awarded: [Numbered]) -> NearMisses {

@@ -94,6 +94,9 @@ view OneCourseAway(misses: NearMisses) {
         <summary>
           "Rulings for a single course that you haven't taken ({misses.single.size})"
         </summary>
+        <p class="muted">
+          "A higher ruling may spend the course first. Tick it to see what you would gain or lose."
+        </p>
         <ul class="list">
           for ruling in misses.single {
             <li><EquivalenceLine equivalence={ruling.equivalence}/></li>
