@@ -11,6 +11,13 @@
 - **Should priority win even when another order would give her more credit?** We take it that it
   does. The registrar is warned when a ruling is outranked for someone who has just its courses.
 - **May the registrar propose a ruling?** We take it that they may not, as they have no department.
+- **Should a correction to a course in an approved ruling leave a record?** Today a registrar can change
+  its code, title or credits, and so what visitors receive, and the ruling's history shows nothing. It
+  could be added to each ruling's history, or take a new proposal.
+- **Should a registrar's invitations end when they're demoted or disabled?** Today each link still works
+  for its week, even one that makes a registrar, until someone withdraws it under People.
+- **May the public know when an approved ruling was proposed?** Its id is public, and gives that to the
+  millisecond. The book could use other ids.
 
 ## Rules that must always hold
 Results
