@@ -84,8 +84,8 @@ from an outdated screen, and what happens in races, lost replies and crashes.
 - src/access.tests has the lower roles try every route that isn't for them.
 - src/routes.tests plays generated histories, in which four people try each step, on the server and on a
   plain model.
-- src/spelling.tests tries each character in a code and a name. The proofs know a course by its id, so
-  they wouldn't notice one that's in the catalog twice.
+- src/spelling.tests tries each character of Unicode's first plane in a code and a name. The proofs know
+  a course by its id, so they wouldn't notice one that's in the catalog twice.
 - test/large_book.py checks 100 ticked courses against 1,500 rulings on the built server.
 
 ## The code
