@@ -14,8 +14,6 @@
 - **Should a correction to a course in an approved ruling leave a record?** Today a registrar can change
   its code, title or credits, and so what visitors receive, and the ruling's history shows nothing. It
   could be added to each ruling's history, or take a new proposal.
-- **Should a registrar's invitations end when they're demoted or disabled?** Today each link still works
-  for its week, even one that makes a registrar, until someone withdraws it under People.
 - **May the public know when an approved ruling was proposed?** Its id is public, and gives that to the
   millisecond. The book could use other ids.
 
@@ -48,6 +46,7 @@ Who may see and do what
   colleges, outside courses and their own department's courses, and can correct or remove such a
   course until a ruling names it.
 - **A registrar** keeps the whole catalog, and gives people their roles and departments.
+- Nobody can accept an invitation whose sender has since been disabled or stopped being a registrar.
 - A course that a ruling names is never removed, and no course moves to another department or college.
 
 ## Other rules
@@ -70,3 +69,6 @@ Who may see and do what
   a code or a name.
 - Up to 500 courses can be pasted at a time, and if one row is wrong, none is added.
 - A department or college can't be removed while it has courses or advisers.
+- An invitation belongs to the registrar who last sent it. When they're disabled or given another role,
+  each that nobody has accepted is withdrawn for good, whatever role it offers. The invitee leaves People,
+  and the address is free. Those who have accepted stay as they are.

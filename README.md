@@ -16,7 +16,7 @@ only together.
 That needs Node 22.15 or later. Open http://127.0.0.1:8081 and sign in, as the registrar. The first
 screen then leads you to fill the catalog and invite the advisers, whose mail is printed in the
 terminal. With no settings the server still starts, but it has no registrar. Registrars can demote or
-disable each other.
+disable each other, which withdraws that person's open invitations.
 
 To check a change, run `stet prove --thorough` and `stet test --thorough --scripts`, which also needs
 Python 3.9 or later.
@@ -53,7 +53,7 @@ summary beside a saved list are only tested.
 apart from a move, that the right people can act is only tested.
 - Only an adviser of the home course's department proposes, revises or withdraws a ruling.
 - Only a registrar approves, sends back or retires one, changes the order, assigns departments, or names
-  someone else.
+  someone else. Only a registrar is saved as an invitation's sender, and only by their own change.
 - An approved ruling can only be retired. No ruling is deleted, and its history only grows.
 - No ruling names an outside course twice.
 - A course that a ruling names stays in the catalog, and only a registrar can correct it.
@@ -75,7 +75,8 @@ public, and tells when it was proposed.
 
 The store refuses a change that would give two waiting or approved rulings the same courses, two departments
 or colleges one name, or two of a provider's courses one code. Stet's accounts refuse a change of role from
-anyone but a registrar. These are tested, and aren't proved.
+anyone but a registrar. src/rules.stet refuses to let a registrar be disabled or demoted while an invitation
+of theirs is left open. These are tested, and aren't proved.
 
 ## What's only tested
 
@@ -84,6 +85,8 @@ from an outdated screen, and what happens in races, lost replies and crashes.
 - src/access.tests has the lower roles try every route that isn't for them.
 - src/routes.tests plays generated histories, in which four people try each step, on the server and on a
   plain model.
+- src/invitations.tests does the same for inviting, accepting, demoting and disabling, and tries every link
+  that was ever mailed.
 - src/spelling.tests tries each character of Unicode's first plane in a code and a name. The proofs know
   a course by its id, so they wouldn't notice one that's in the catalog twice.
 - test/large_book.py checks 100 ticked courses against 1,500 rulings on the built server.
@@ -109,3 +112,5 @@ For a hosting service, run `stet release --verify --target x86_64-linux-gnu` and
 - SMTP is the mail relay's HOST:PORT, and SMTP_LOGIN is user:password@HOST if it needs a login. MAIL_FROM is the sender's address, and SITE_URL is where a mail's links lead.
 
 If a new release won't start because two saved codes or names are the same but for a space, a dash or an invisible character, its log names the rows and nothing is changed. Correct or remove one of each pair in the earlier release.
+
+An invitation that was sent before the app began to save senders has no known sender, so it stays as it is, whoever is disabled or demoted. To end one, withdraw it under People. Inviting that address again gives it a sender.

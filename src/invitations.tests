@@ -1,12 +1,12 @@
 // What becomes of an invitation when its sender is disabled, or stops being a registrar.
-import calls { Edit }
+import calls { Edit, Seen }
 import tasks
 import test_tabs { css }
 import server/scenarios { TestClient, anonymous, checkpoint, kill, start, wait }
-import ./account { mailed_code, signed_in }
+import ./account { joined, mailed_code, signed_in }
 import ./main { play }
 import ./people { Appointment, id_of, invited }
-import ./providers
+import ./providers { Provider }
 import ./reset
 import ./roles { Role }
 
@@ -86,6 +86,30 @@ test "saving a registrar's role unchanged ends none of their invitations" {
     link = invite(ann, "ed", :visitor)
     _ = signed_in("registrar").send(Server.people.set_role(ann_id, reappointment(:registrar)))
     expect accept(link)
+  })
+}
+
+test "a former registrar's invitee is withdrawn even if disabled, and frees their department" {
+  play(() => {
+    (rae, (ann, ann_id)) = (signed_in("registrar"), invited("ann", :registrar))
+    art = rae.send(Server.providers.add(:department, "Art"))
+    _ = invite(ann, "bo", :adviser, art)
+    rae.send(Server.people.set_disabled(id_of(rae, "bo"), true))
+    rae.send(Server.people.set_disabled(ann_id, true))
+    rae.send(Server.providers.remove(Seen.of(Provider { id: art, kind: :department, name: "Art" })))
+    expect joined("bo").send(Server.account.profile()).role is :visitor
+  })
+}
+
+test "a link that the invitee asked for ends with the invitation, and never revives" {
+  play(() => {
+    (rae, (ann, ann_id)) = (signed_in("registrar"), invited("ann", :registrar))
+    _ = invite(ann, "spare", :registrar)
+    link = ask_for_link("spare") else panic("an invitee can ask for another link")
+    _ = rae.send(Server.people.set_role(ann_id, reappointment(:visitor)))
+    promotion = Edit.of(Appointment { role: :visitor }, Appointment { role: :registrar })
+    _ = rae.send(Server.people.set_role(ann_id, promotion))
+    expect not accept(link) and ask_for_link("spare") is none
   })
 }
 

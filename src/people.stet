@@ -61,7 +61,8 @@ export query list(staff: Staff) -> List<Person> {
   })
 }
 
-// Adds a member, and mails them a link. Until they've used it, inviting them again sends a new one.
+// Adds a member, and mails them a link. Until they've used it, inviting them again sends a new one,
+// which belongs to whoever sent that.
 // Checking the mail settings needs a port, which a transaction can't use. So this returns `After`,
 // and Invitation's `save` is the transaction.
 export mutation invite(
@@ -80,15 +81,33 @@ Invitation is backend.Change {
   fn save(self, staff: Staff, edit db: State, edit tx: Tx) {
     member = password_reset.invite(edit tx, @email, members.as_staff(staff), database)
     db.names.put(member.id, @name)
+    db.inviters.put(member.id, tx.user_id)
     appoint(staff, edit db, edit tx, member.id, @appointment)
   }
 }
 
-// Removes someone who hasn't accepted, which ends their link and frees their address.
 export mutation withdraw(staff: Staff, edit db: State, edit tx: Tx, id: Text) {
+  remove_invitee(staff, edit db, edit tx, id)
+}
+
+// Removes someone who hasn't accepted, which ends their link and frees their address.
+fn remove_invitee(staff: Staff, edit db: State, edit tx: Tx, id: Str) {
   members.withdraw_invitation(edit tx, id, members.as_staff(staff), database)
   db.names.remove(id)
   db.advisers.remove(id)
+  db.inviters.remove(id)
+}
+
+// Without this, a registrar who has been removed could come back by a link to a spare address.
+fn end_invitations_from(staff: Staff, edit db: State, edit tx: Tx, sender_id: Str) {
+  for (id, inviter_id) in db.inviters.all().to_list() {
+    if inviter_id != sender_id { continue }
+    if tx.members.get(id)?.invited == true {
+      remove_invitee(staff, edit db, edit tx, id)
+    } else {
+      db.inviters.remove(id)
+    }
+  }
 }
 
 export mutation set_role(
@@ -111,6 +130,7 @@ export mutation set_role(
 // An adviser has to have a department, and anyone else loses theirs.
 fn appoint(staff: Staff, edit db: State, edit tx: Tx, user_id: Str, appointment: Appointment) {
   members.set_role(edit tx, user_id, appointment.role.rank(), members.as_staff(staff), database)
+  if appointment.role is not :registrar { end_invitations_from(staff, edit db, edit tx, user_id) }
   if appointment.role is not :adviser {
     db.advisers.remove(user_id)
   } else if appointment.department_id is some(id) and db.providers.get(id)?.kind == :department {
@@ -123,13 +143,14 @@ fn appoint(staff: Staff, edit db: State, edit tx: Tx, user_id: Str, appointment:
 // For someone who has left. They're signed out and can't sign in, and their rows stay.
 export mutation set_disabled(
   staff: Staff,
-  edit _db: State,
+  edit db: State,
   edit tx: Tx,
   id: Text,
   is_disabled: Bool,
 ) {
   if is_disabled {
     members.disable(edit tx, id, members.as_staff(staff), database)
+    end_invitations_from(staff, edit db, edit tx, id)
   } else {
     members.enable(edit tx, id, members.as_staff(staff), database)
   }

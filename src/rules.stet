@@ -12,6 +12,7 @@ pub State is saved_state.Stored {
     State {
       names,
       advisers,
+      inviters,
       providers: _,
       courses: _,
       rulings: _,
@@ -32,6 +33,29 @@ pub State is saved_state.Stored {
       advisers.all_changes(before.advisers, (_, _, _) => post is :registrar),
     )
     proved require kept_appointments
+
+    kept_inviters = tx.keeps_rule(
+      "only a registrar sends or ends an invitation, and sends it as themselves",
+      inviters.all_changes(
+        before.inviters,
+        (_, _, now) => post is :registrar and (now is none or now == tx.user_id),
+      ),
+    )
+    proved require kept_inviters
+
+    tx.guard_rule(
+      "an invitation keeps its sender until it's accepted or withdrawn",
+      inviters.all_changes(
+        before.inviters,
+        (id, _, now) => now is not none or tx.members.get(id)?.invited != true,
+      ),
+    )
+
+    // This reads every row, so it's kept to those who can demote or disable someone.
+    tx.guard_rule(
+      "whoever sent an invitation is still a registrar, and isn't disabled",
+      post is not :registrar or inviters.all().values().all(id => is_active_registrar(tx, id)),
+    )
 
     kept_providers = tx.keeps_rule(
       "only a registrar changes a provider, though an adviser may add a college",
@@ -148,6 +172,12 @@ pub State is saved_state.Stored {
       after.ranks_just_the_approved()
     }
   }
+}
+
+fn is_active_registrar(tx: saved_state.Tx, user_id: Str) -> Bool {
+  tx.members.get(user_id) is some(member)
+    and member.role >= Role.registrar.rank()
+    and not member.disabled
 }
 
 fn may_change_providers(before: State, after: State, post: Post) -> Bool {

@@ -40,6 +40,8 @@ pub type State {
   // By user id. Show these to others, and not email addresses.
   pub names: store.Table<Text, Name> = store.Table(),
   pub advisers: store.Table<Text, Int> = store.Table(),  // each one's department, by user id
+  // Who last invited each person, by user id, for as long as that sender stays a registrar.
+  pub inviters: store.Table<Text, Text> = store.Table(),
   pub providers: store.Table<Int, Provider, store.InMemory, ProviderIndexes> = store.Table(),
   pub courses: store.Table<Int, Course, store.InMemory, CourseIndexes> = store.Table(),
   pub rulings: store.Table<Text, Ruling, store.InMemory, RulingIndexes> = store.Table(),

@@ -77,6 +77,57 @@ test "only a registrar names someone else, or gives an adviser their department"
   expect who_may(db => db.advisers.remove("ben")) == "registrar"
 }
 
+data Invitation { sender_id: Text, guest_id: Text }
+
+// Ann, a registrar, has invited a guest. Returns whether the rules let Rae, another, make this
+// edit.
+fn allows(make_edit: fn(edit State, edit saved_state.Tx, Invitation)) -> Bool {
+  var tx = saved_state.fake_tx("", Moment.epoch(), Role.registrar.rank()), before = State {}
+  saved_state.act_as(edit tx, add_member(edit tx, "rae", :registrar))
+  sent = Invitation {
+    sender_id: add_member(edit tx, "ann", :registrar),
+    guest_id: add_member(edit tx, "guest", :visitor),
+  }
+
+  before.inviters.put(sent.guest_id, sent.sender_id)
+  var after = copy before
+  make_edit(edit after, edit tx, sent)
+  saved_state.run_rules(before, after, edit tx)
+  tx.broken_rule is none
+}
+
+fn add_member(edit tx: saved_state.Tx, name: Str, role: Role) -> Text {
+  id = members.add_account(edit tx, "{name}@example.com", members.no_password(), database).id
+  members.set_role(edit tx, id, role.rank(), members.allowed_by_app(), database)
+  id
+}
+
+test "only a registrar sends or ends an invitation, and sends it as themselves" {
+  expect allows((db, tx, sent) => db.inviters.put(sent.guest_id, tx.user_id))
+  expect not allows((db, _, sent) => db.inviters.put("another", sent.sender_id))
+  expect who_may(db => db.inviters.put("guest", "mia")) == ""
+}
+
+test "a registrar isn't disabled or demoted unless their invitations are withdrawn" {
+  (is_demotion, is_forgotten, is_withdrawn) =
+    (each(true, false), each(true, false), each(true, false))
+  is_allowed = allows((db, tx, sent) => {
+    permission = members.allowed_by_app()
+    if is_demotion {
+      members.set_role(edit tx, sent.sender_id, Role.adviser.rank(), permission, database)
+    } else {
+      members.disable(edit tx, sent.sender_id, permission, database)
+    }
+
+    if is_forgotten { db.inviters.remove(sent.guest_id) }
+    if is_withdrawn {
+      members.withdraw_invitation(edit tx, sent.guest_id, permission, database)
+    }
+  })
+
+  expect is_allowed == (is_forgotten and is_withdrawn)
+}
+
 test "only a registrar changes a provider, though an adviser may add a college" {
   expect who_may(db => db.providers.put(9, Provider { kind: :college, name: "New" }))
     == "registrar mia ben"
