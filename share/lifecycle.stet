@@ -1,5 +1,6 @@
 // The life of a ruling. An adviser proposes it, and may revise or withdraw it until it's approved.
 // The registrar approves it or sends it back, and may later retire it.
+import ./entries { CourseDetails }
 
 pub type Status = waiting | sent_back | approved | withdrawn | retired
 
@@ -19,3 +20,10 @@ pub table Step.can_follow(self, status: Status) -> Bool {
   :retire                | :approved              => true
   _                      | _                      => false
 }
+
+// This has its own copy of what it shows, since the course and its provider can be removed once a
+// revision has dropped the course.
+pub data Correction { course_id: Int, provider: Text, was: CourseDetails, now: CourseDetails }
+
+// What a line of a ruling's history records. A correction changes a course, and isn't a step.
+pub type Act = step(Step) | correction(Correction)

@@ -1,7 +1,19 @@
 // A ruling as it's saved.
 part of state
 
-pub data Event { step: Step, user_id: Text, at: Moment, remark: Text = "" }
+pub data Event { act: Act, user_id: Text, at: Moment, remark: Text = "" }
+
+pub Event is store.Row {
+  version = 2
+  fn upgrade(take old: EventV1) -> Event {
+    Event { act: :step(old.step), user_id: old.user_id, at: old.at, remark: old.remark }
+  }
+}
+
+// An Event as it was saved when a history had only steps.
+data EventV1 { step: Step, user_id: Text, at: Moment, remark: Text = "" }
+
+pub EventV1 is store.Row
 
 pub data Ruling { proposal: Proposal, status: Status, history: List<Event> }
 
@@ -15,7 +27,7 @@ spec fn Ruling.names(self, course_id: Int) -> Bool {
 
 pub fn Ruling.record(edit self, step: Step, tx: saved_state.Tx, remark: Str = "") {
   @status = step.leads_to()
-  @history.push(Event { step, user_id: tx.user_id, at: tx.now, remark })
+  @history.push(Event { act: :step(step), user_id: tx.user_id, at: tx.now, remark })
 }
 
 // `standing` has only the rulings that are waiting or approved.

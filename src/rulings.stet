@@ -2,7 +2,7 @@
 import calls { Seen }
 import server/backend { Tx, User }
 import ../share/entries { Proposal }
-import ../share/lifecycle { Status, Step }
+import ../share/lifecycle { Act, Status, Step }
 import ./access
 import ./account
 import ./courses { Course }
@@ -13,7 +13,8 @@ import ./state { State }
 pub data Equivalence { outside: List<Course>, home: Course }
 
 // All that a decision depends on. The page passes this back, and the decision is refused if any of
-// it has changed. `revision` goes up with each step, so it notices a change that was changed back.
+// it has changed. `revision` goes up with each line of history, so it notices a change that was
+// changed back.
 pub data Ruling {
   key id: Text,
   revision: Int,
@@ -22,8 +23,9 @@ pub data Ruling {
   equivalence: Equivalence,
 }
 
-pub data Event { step: Step, name: Text, at: Moment, remark: Text }
+pub data Event { act: Act, name: Text, at: Moment, remark: Text }
 
+// `updated` is the time of the last step.
 pub data Summary { ruling: Ruling, proposer: Text, updated: Moment }
 
 // `steps` are those that this user may take now.
@@ -33,7 +35,8 @@ export query list(user: User, db: State) -> List<Summary> {
   access.all_rulings(db, user).map(((id, saved)) => Summary {
     ruling: shown(db, id, saved),
     proposer: account.name_of(db, saved.history[0].user_id),
-    updated: saved.history[saved.history.size - 1].at,
+    updated: saved.history.last_where(event => event.act is :step(_))?.at
+      else panic("a history begins with its proposal"),
   })
 }
 
@@ -46,7 +49,7 @@ export query detail(user: User, db: State, id: Text) -> Detail {
   Detail {
     ruling: shown(db, id, saved),
     history: saved.history.map(event => Event {
-      step: event.step,
+      act: event.act,
       name: account.name_of(db, event.user_id),
       at: event.at,
       remark: event.remark,

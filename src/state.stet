@@ -8,7 +8,7 @@ import server/private_rows { Private }
 import server/saved_state
 import server/store
 import ../share/entries { CourseDetails, Name, Proposal, ProviderKind, TakenIds }
-import ../share/lifecycle { Status, Step }
+import ../share/lifecycle { Act, Correction, Status, Step }
 import ./credit { Terms }
 import ./roles { Post, Role }
 import ./spelling

@@ -35,7 +35,7 @@ fn list_of(owner: Str) -> Private<SavedList> {
 }
 
 fn proposed(outside_ids: entries.OutsideIds, home_id: Int) -> Ruling {
-  first = Event { step: :propose, user_id: "mia", at: Moment.epoch() }
+  first = Event { act: :step(:propose), user_id: "mia", at: Moment.epoch() }
   Ruling { proposal: Proposal { outside_ids, home_id }, status: :waiting, history: [first] }
 }
 

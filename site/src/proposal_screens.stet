@@ -40,6 +40,7 @@ view ProposeScreen() at "/propose" in Shell {
 view ReviseScreen(id: Text) at "/rulings/{id}/revise" in Shell {
   live detail = await Server.rulings.detail(id)
   live choices = await Server.proposals.choices()
+  live last_step = @detail.history.last_where(entry => entry.act is :step(_))
   var draft = Draft.of(@detail.ruling.proposal)
 
   <title>"Revise a ruling"</title>
@@ -53,7 +54,7 @@ view ReviseScreen(id: Text) at "/rulings/{id}/revise" in Shell {
       router.push("/rulings/{id}")
     }
   >
-    if @detail.history.last() is some(latest) and latest.step is :send_back {
+    if @last_step is some(latest) and latest.act is :step(:send_back) {
       <p class="alert warning">"{latest.name} sent this back: {latest.remark}"</p>
     }
     <ProposalFields draft={edit @draft} choices={@choices}/>

@@ -22,3 +22,5 @@
   border-radius: 50%;
   background: var(--primary);
 }
+
+.history .correction::before { background: var(--muted-foreground) }

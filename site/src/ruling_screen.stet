@@ -86,10 +86,14 @@ view History(events: List<Event>) {
     <h2>"History"</h2>
     <ol class="history">
       for at, entry in events key at {
-        <li>
-          <b>"{words.step_taken(entry.step)} by {entry.name}"</b>
+        <li class.correction={entry.act is :correction(_)}>
+          <b>"{words.act(entry.act)} by {entry.name}"</b>
           <small class="muted">{locale.date_time(entry.at)}</small>
           if not entry.remark.is_empty() { <p class="remark">{entry.remark}</p> }
+          if entry.act is :correction(correction) {
+            <p class="remark code">"{correction.was.code} ({correction.provider})"</p>
+            for change in words.changes(correction) { <p class="remark">{change}</p> }
+          }
         </li>
       }
     </ol>

@@ -1,5 +1,5 @@
 // The words that the page shows for the server's values.
-import ../../share/lifecycle { Status, Step }
+import ../../share/lifecycle { Act, Correction, Status }
 import ../../src/courses { Course }
 import ../../src/roles { Role }
 import ../../src/rulings { Equivalence }
@@ -18,13 +18,24 @@ pub table status(of: Status) -> Str {
   :retired   => "Retired"
 }
 
-pub table step_taken(step: Step) -> Str {
-  :propose   => "Proposed"
-  :revise    => "Revised"
-  :withdraw  => "Withdrawn"
-  :approve   => "Approved"
-  :send_back => "Sent back"
-  :retire    => "Retired"
+pub table act(of: Act) -> Str {
+  :step(:propose)   => "Proposed"
+  :step(:revise)    => "Revised"
+  :step(:withdraw)  => "Withdrawn"
+  :step(:approve)   => "Approved"
+  :step(:send_back) => "Sent back"
+  :step(:retire)    => "Retired"
+  :correction(_)    => "Course corrected"
+}
+
+// Returns a line for each thing that the correction changed.
+pub fn changes(correction: Correction) -> List<Text> {
+  Correction { was, now, .. } = correction
+  var lines = List<Text>()
+  if was.code != now.code { lines.push("Code: from {was.code} to {now.code}") }
+  if was.title != now.title { lines.push("Title: from “{was.title}” to “{now.title}”") }
+  if was.credits != now.credits { lines.push("Credits: from {was.credits} to {now.credits}") }
+  lines
 }
 
 pub fn credits(count: Int) -> Text { count.with_noun("credit", "credits") }
