@@ -75,6 +75,18 @@ pub State is saved_state.Stored {
     )
     proved require kept_named_courses
 
+    kept_corrections = tx.keeps_rule(
+      "a course that a ruling names never changes without a line in that ruling's history",
+      records_corrections(before, after, tx),
+    )
+    proved require kept_corrections
+
+    kept_true_lines = tx.keeps_rule(
+      "a history gains only the corrections that were made to its ruling's courses",
+      invents_no_corrections(before, after, tx),
+    )
+    proved require kept_true_lines
+
     kept_proposals = tx.keeps_rule(
       "only the department's adviser writes a ruling, which then waits for approval",
       may_write_proposals(before, after, post),
@@ -205,6 +217,38 @@ fn keeps_named_courses(before: State, after: State, post: Post) -> Bool {
   after.courses.all_changes(before.courses, (id, was, now) => {
     was is none or not after.is_in_a_ruling(id) or (now is not none and post is :registrar)
   })
+}
+
+fn records_corrections(before: State, after: State, tx: saved_state.Tx) -> Bool {
+  after.courses.all_changes(before.courses, (course_id, _, _) => {
+    line = correction_line(before, after, tx, course_id) else return true
+    before.rulings.all_with_key(it => it.course, course_id).keys().all(id => {
+      after.rulings.get(id) is some(later) and new_lines(before.rulings.get(id), later).has(line)
+    })
+  })
+}
+
+fn invents_no_corrections(before: State, after: State, tx: saved_state.Tx) -> Bool {
+  after.rulings.all_changes(before.rulings, (_, was, now) => {
+    later = now else return true
+    new_lines(was, later).all(line => {
+      :correction(Correction { course_id, .. }) = line.act else return true
+      later.names(course_id) and correction_line(before, after, tx, course_id) == line
+    })
+  })
+}
+
+// Returns the line that says how this change corrected the course, or none if it didn't.
+fn correction_line(before: State, after: State, tx: saved_state.Tx, course_id: Int) -> Event? {
+  (earlier, later) = (try before.courses.get(course_id), try after.courses.get(course_id))
+  if earlier.details == later.details { return none }
+  provider = before.provider_name(earlier.provider_id)
+  correction = Correction { course_id, provider, was: earlier.details, now: later.details }
+  Event { act: :correction(correction), user_id: tx.user_id, at: tx.now }
+}
+
+fn new_lines(was: Ruling?, now: Ruling) -> List<Event> {
+  now.history[min(was?.history.size else 0, now.history.size)..]
 }
 
 fn may_write_proposals(before: State, after: State, post: Post) -> Bool {

@@ -21,7 +21,7 @@ pub fn Ruling.terms(self) -> Terms {
   Terms { outside: @proposal.outside_ids, home: @proposal.home_id }
 }
 
-spec fn Ruling.names(self, course_id: Int) -> Bool {
+fn Ruling.names(self, course_id: Int) -> Bool {
   @proposal.home_id == course_id or @proposal.outside_ids.has(course_id)
 }
 
