@@ -11,9 +11,6 @@
 - **Should priority win even when another order would give her more credit?** We take it that it
   does. The registrar is warned when a ruling is outranked for someone who has just its courses.
 - **May the registrar propose a ruling?** We take it that they may not, as they have no department.
-- **Should a correction to a course in an approved ruling leave a record?** Today a registrar can change
-  its code, title or credits, and so what visitors receive, and the ruling's history shows nothing. It
-  could be added to each ruling's history, or take a new proposal.
 - **May the public know when an approved ruling was proposed?** Its id is public, and gives that to the
   millisecond. The book could use other ids.
 
@@ -34,12 +31,14 @@ Rulings
 - No ruling names an outside course twice.
 - No two rulings that are waiting or approved have the same courses.
 - No ruling is ever deleted, and its history only grows.
+- A course that a ruling names never changes without a line in that ruling's history.
 - The order has just the approved rulings, and no two share a rank.
 - Approving, moving or retiring a ruling leaves the others in the order that they had.
 
 Who may see and do what
 - **Anyone,** with no account, can check their courses, and read the catalog and the approved
-  rulings. They see nothing of any other ruling, or of the staff's names, reasons and remarks.
+  rulings. They see nothing of any other ruling, of any history, or of the staff's names, reasons and
+  remarks.
 - **A visitor with an account** can also save lists of her courses. Nobody else can read or change
   them, not even a registrar.
 - **An adviser** belongs to one department, and can read every department's rulings. They can add
@@ -59,6 +58,10 @@ Who may see and do what
   but the same courses can be proposed again.
 - Any of a department's current advisers can revise or withdraw its proposals, whoever wrote them.
 - A registrar's correction to a course shows at once in every ruling that names it, approved or not.
+  If it changes the code, title or credits, each of those rulings gains one line, "Course corrected", with
+  who, when, the course and each old and new value. The line names the course and its college or department
+  as they were then. Renaming a college or department adds none.
+- A correction isn't a step, so a ruling keeps its status, its place and its time under "Last step".
 - A near miss that she has begun says what taking the course would really bring, including any course
   that she'd lose. Those that would earn their home course come first, with the largest gain at the top.
 - A visitor can tick up to 100 courses, and save up to 20 lists. Her ticks are in the page's address,

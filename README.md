@@ -57,6 +57,9 @@ apart from a move, that the right people can act is only tested.
 - An approved ruling can only be retired. No ruling is deleted, and its history only grows.
 - No ruling names an outside course twice.
 - A course that a ruling names stays in the catalog, and only a registrar can correct it.
+- Whenever such a course changes, each ruling that names it gains a line with the old and new values, the user
+  and the time. No history gains a correction that wasn't made. Correcting a course adds just one line to each,
+  or none if nothing changed, and leaves every ruling's courses, status and place alone.
 - Only its owner saves or deletes a list, and only one function can read a list, for its owner.
 
 **What a visitor can learn,** with an account or without (src/privacy.stet).
@@ -114,3 +117,5 @@ For a hosting service, run `stet release --verify --target x86_64-linux-gnu` and
 If a new release won't start because two saved codes or names are the same but for a space, a dash or an invisible character, its log names the rows and nothing is changed. Correct or remove one of each pair in the earlier release.
 
 An invitation that was sent before the app began to save senders has no known sender, so it stays as it is, whoever is disabled or demoted. To end one, withdraw it under People. Inviting that address again gives it a sender.
+
+Back up the data before the first start of the release that saves senders and corrections. It opens older data, but an earlier release won't open what it has written. Corrections that were made before it have no line in any history.

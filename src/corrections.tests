@@ -1,13 +1,18 @@
 // What a correction to a course leaves in the history of the rulings that name it.
 import calls { Edit, Seen }
+import tasks
 import test_tabs { css, open_tab }
-import server/scenarios { kill, start }
-import ../share/entries { CourseDetails }
+import server/scenarios { kill, start, wait }
+import ../share/entries { CourseDetails, Credits, Proposal }
+import ../share/lifecycle { Act, Correction }
 import ./campus { Campus, add_course }
 import ./courses
 import ./decisions
 import ./main { play }
 import ./people { invited }
+import ./proposals
+import ./providers
+import ./rulings
 
 with scenarios, test_tabs
 
@@ -70,5 +75,97 @@ test "a correction goes in the history of each ruling that names the course, and
     kill()
     start([])
     expect ids.map(id => campus.corrections(id)) == [of_home + of_outside, of_home, of_outside]
+  })
+}
+
+fn recredit(details: CourseDetails, credits: Credits) -> Edit<CourseDetails> {
+  Edit.of(details, CourseDetails { ..details, credits })
+}
+
+test "a correction isn't a step, so the list's order and the reason for sending back stay" {
+  play(() => {
+    campus = Campus()
+    older = campus.ruling(campus.propose([campus.a], campus.math_1))
+    campus.registrar.send(Server.decisions.send_back(Seen.of(older), "It's only half."))
+    wait(1m)
+    newer = campus.ruling(campus.propose([campus.b], campus.math_2))
+    campus.registrar.send(Server.decisions.send_back(Seen.of(newer), "No"))
+    wait(1m)
+    _ = campus.registrar.send(
+      Server.courses.correct(campus.a, recredit(older.equivalence.outside[0].details, 1))
+    )
+
+    tab = campus.mia.open_tab("/rulings?status=sent_back")
+    expect tab.texts(css("tbody a")) == ["HC B → MATH 2", "HC A → MATH 1"]
+    tab.click("HC A → MATH 1")
+    expect tab.texts(css(".history b"))
+      == ["Proposed by mia", "Sent back by Registrar", "Course corrected by Registrar"]
+    times = tab.texts(css(".history small"))
+    expect times[0] == times[1] and times[1] != times[2]
+    tab.click("Revise")
+    expect tab.is_visible("Registrar sent this back: It's only half.")
+  })
+}
+
+test "renaming a provider adds no line, and nor does retyping a course in another way" {
+  play(() => {
+    campus = Campus()
+    approved = campus.ruling(campus.enact([campus.a], campus.math_1))
+    history = campus.mia.send(Server.rulings.detail(approved.id)).history
+    _ = campus.registrar.send(Server.providers.rename(campus.math, Edit.of("Mathematics", "Maths")))
+    _ = campus.registrar.send(
+      Server.providers.rename(campus.harbor, Edit.of("Harbor College", "Port College"))
+    )
+
+    saved = approved.equivalence.home.details
+    retyped = CourseDetails { ..saved, code: " math  1", title: "Precalculus " }
+    _ = campus.registrar.send(Server.courses.correct(campus.math_1, Edit.of(saved, retyped)))
+    expect campus.mia.send(Server.rulings.detail(approved.id)).history == history
+  })
+}
+
+test "a line still reads the same once its course and college have left the catalog" {
+  play(() => {
+    campus = Campus()
+    pine = campus.registrar.send(Server.providers.add(:college, "Pine College"))
+    dropped = add_course(campus.mia, pine, "PC A", "Limits", 3)
+    waiting = campus.ruling(campus.propose([dropped], campus.math_1))
+    course = waiting.equivalence.outside[0]
+    _ = campus.registrar.send(Server.courses.correct(dropped, recredit(course.details, 4)))
+
+    revised = Proposal { ..waiting.proposal, outside_ids: [campus.a] }
+    _ = campus.mia.send(Server.proposals.revise(waiting.id, Edit.of(waiting.proposal, revised)))
+    offering = campus.mia.send(Server.courses.offering(pine))
+    campus.mia.send(Server.courses.remove(Seen.of(offering.courses[0].course)))
+    campus.registrar.send(Server.providers.remove(Seen.of(offering.provider)))
+    expect campus.corrections(waiting.id)
+      == ["Course corrected by Registrar", "PC A (Pine College)", "Credits: from 3 to 4"]
+  })
+}
+
+test "if two corrections and an approval cross, the history has just those that were made" {
+  play(() => {
+    campus = Campus()
+    read = campus.ruling(campus.propose([campus.a], campus.math_1))
+    simulate(only: [], () => {
+      are_made = tasks.map_index(3, i => {
+        change = recredit(read.equivalence.home.details, if i == 0 { 11 } else { 12 })
+        reply = if i == 2 {
+          campus.registrar.post_call(Server.decisions.approve(Seen.of(read), none))
+        } else {
+          campus.registrar.post_call(Server.courses.correct(campus.math_1, change))
+        }
+
+        reply.status() == 200
+      })
+
+      detail = campus.mia.send(Server.rulings.detail(read.id))
+      (was, now) = (read.equivalence.home.details, detail.ruling.equivalence.home.details)
+      made: Act =
+        :correction(Correction { course_id: campus.math_1, provider: "Mathematics", was, now })
+      expected: List<Act> = if are_made[2] { [:step(:approve), made] } else { [made] }
+      expect are_made[0] != are_made[1] and now.credits == if are_made[0] { 11 } else { 12 }
+      expect detail.history[1..].map(line => line.act) == expected
+    })
   })
 }

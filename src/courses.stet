@@ -2,8 +2,9 @@
 import calls { Edit, Seen }
 import fields
 import extra/text_order
-import server/backend { User }
+import server/backend { Tx, User }
 import ../share/entries { CourseCode, CourseDetails, CourseTitle, ProviderKind }
+import ../share/lifecycle { Correction }
 import ./access
 import ./course_sheet
 import ./providers
@@ -70,12 +71,32 @@ export mutation add_pasted(user: User, edit db: State, provider_id: Int, pasted:
 export mutation correct(
   user: User,
   edit db: State,
+  edit tx: Tx,
   id: Int,
   change: Edit<CourseDetails>,
 ) -> CourseDetails {
+  // Each ruling that names the course gains one line if it changed, and nothing else about them
+  // does.
+  claim identical(db.ranks, (old db).ranks)
+  claim if succeeds {
+    is_changed = (old db).courses.row(id)?.details != result
+    every ruling_id: Text {
+      match ((old db).rulings.row(ruling_id), db.rulings.row(ruling_id)) {
+        (some(earlier), some(later)) => later.proposal == earlier.proposal
+          and later.status == earlier.status
+          and later.history.size - earlier.history.size
+            == if is_changed and earlier.names(id) { 1 } else { 0 }
+        (earlier, later) => earlier is none and later is none
+      }
+    }
+  }
+
   saved = access.course_to_change(db, user, id)
   details = vetted(db, id, saved.provider_id, change.over(saved.details))
+  if details == saved.details { return details }
   db.courses.put(id, state.Course { ..saved, details })
+  provider = db.provider_name(saved.provider_id)
+  db.record_correction(Correction { course_id: id, provider, was: saved.details, now: details }, tx)
   details
 }
 

@@ -220,11 +220,11 @@ pub type CatalogChange =
   | rename_provider(id: Int, change: Edit<Name>)
   | remove_provider(Seen<providers.Provider>)
 
-fn change_catalog(user: User, edit db: State, sent: CatalogChange) {
+fn change_catalog(user: User, edit db: State, edit tx: Tx, sent: CatalogChange) {
   match sent {
     :add_course(id, details) => _ = courses.add(user, edit db, id, details)
     :paste_courses(id, pasted) => _ = courses.add_pasted(user, edit db, id, pasted)
-    :correct_course(id, change) => _ = courses.correct(user, edit db, id, change)
+    :correct_course(id, change) => _ = courses.correct(user, edit db, edit tx, id, change)
     :remove_course(seen) => courses.remove(user, edit db, seen)
     :add_provider(kind, name) => _ = providers.add(user, edit db, kind, name)
     :rename_provider(id, change) => _ = providers.rename(user, edit db, id, change)
@@ -235,14 +235,15 @@ fn change_catalog(user: User, edit db: State, sent: CatalogChange) {
 pub fn catalog_refusals_keep_secrets(
   edit one: State,
   edit other: State,
+  edit tx: Tx,
   visitor: User,
   sent: CatalogChange,
 ) -> ProofOnly<Bool> fails nothing {
   proved require look_the_same_to(visitor, one, other)
   claim result
 
-  first = outcome(() => change_catalog(visitor, edit one, sent))
-  second = outcome(() => change_catalog(visitor, edit other, sent))
+  first = outcome(() => change_catalog(visitor, edit one, edit tx, sent))
+  second = outcome(() => change_catalog(visitor, edit other, edit tx, sent))
   proof_only(first is :refused(_) and identical(first, second))
 }
 

@@ -279,12 +279,19 @@ fn keeps_the_record(before: State, after: State) -> Bool {
 fn may_change_statuses(before: State, after: State, post: Post) -> Bool {
   after.rulings.all_changes(before.rulings, (_, was, now) => {
     (some(earlier), some(later)) = (was, now) else return true
+    if is_only_corrected(earlier, later) { return true }
     match (earlier.status, later.status) {
       (:waiting, :approved | :sent_back) | (:approved, :retired) => post is :registrar
       (:waiting | :sent_back, :waiting | :withdrawn) => advises_on(after, post, earlier.proposal)
       else => false
     }
   })
+}
+
+fn is_only_corrected(earlier: Ruling, later: Ruling) -> Bool {
+  later.status == earlier.status
+    and later.proposal == earlier.proposal
+    and new_lines(earlier, later).all(line => line.act is :correction(_))
 }
 
 fn has_no_repeats(ids: [Int]) -> Bool {

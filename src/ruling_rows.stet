@@ -21,13 +21,38 @@ pub fn Ruling.terms(self) -> Terms {
   Terms { outside: @proposal.outside_ids, home: @proposal.home_id }
 }
 
-fn Ruling.names(self, course_id: Int) -> Bool {
+pub fn Ruling.names(self, course_id: Int) -> Bool {
   @proposal.home_id == course_id or @proposal.outside_ids.has(course_id)
 }
 
 pub fn Ruling.record(edit self, step: Step, tx: saved_state.Tx, remark: Str = "") {
   @status = step.leads_to()
   @history.push(Event { act: :step(step), user_id: tx.user_id, at: tx.now, remark })
+}
+
+// Adds a line to the history of each ruling that names the course, whatever its status.
+pub fn State.record_correction(edit self, correction: Correction, tx: saved_state.Tx) {
+  line = Event { act: :correction(correction), user_id: tx.user_id, at: tx.now }
+  ids = @rulings.all_with_key(it => it.course, correction.course_id).keys()
+  for done, id in ids {
+    invariant every other: Text {
+      if ids[..done].has(other) {
+        has_gained((old self).rulings.row(other), @rulings.row(other), line)
+      } else {
+        identical(@rulings.row(other), (old self).rulings.row(other))
+      }
+    }
+
+    _ = @rulings.update(id, ruling => ruling.history.push(line))
+  }
+}
+
+spec fn has_gained(was: Ruling?, now: Ruling?, line: Event) -> Bool {
+  was is some(earlier)
+    and now is some(later)
+    and later.proposal == earlier.proposal
+    and later.status == earlier.status
+    and later.history == earlier.history + [line]
 }
 
 // `standing` has only the rulings that are waiting or approved.

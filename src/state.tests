@@ -58,12 +58,15 @@ const cast: List<(Text, Role)> = [
 ]
 
 // Returns the names of everyone whom the rules let make this edit.
-fn who_may(make_edit: fn(edit State)) -> Text {
+fn who_may(make_edit: fn(edit State)) -> Text { who_may_sign((db, _) => make_edit(edit db)) }
+
+// The same, for an edit that says who made it.
+fn who_may_sign(make_edit: fn(edit State, saved_state.Tx)) -> Text {
   before = sample_state()
-  var after = copy before, allowed = List<Text>()
-  make_edit(edit after)
+  var allowed = List<Text>()
   for (name, role) in cast {
-    var tx = saved_state.fake_tx(name, Moment.epoch(), role.rank())
+    var tx = saved_state.fake_tx(name, Moment.epoch(), role.rank()), after = copy before
+    make_edit(edit after, tx)
     saved_state.run_rules(before, after, edit tx)
     if tx.broken_rule is none { allowed.push(name) }
   }
@@ -151,11 +154,75 @@ test "each course and adviser has a provider that exists" {
   expect who_may(db => db.providers.remove(each(harbor, biology))) == ""
 }
 
+// Changes a course's code without any of a mutation's checks, and returns what it did.
+fn recode(edit db: State, course_id: Int) -> Correction {
+  saved = db.courses.get(course_id) else panic("the sample has the course")
+  recoded = course(saved.provider_id, "NEW 1")
+  db.courses.put(course_id, recoded)
+  provider = db.provider_name(saved.provider_id)
+  Correction { course_id, provider, was: saved.details, now: recoded.details }
+}
+
+fn correct(edit db: State, tx: saved_state.Tx, course_id: Int) {
+  correction = recode(edit db, course_id)
+  db.record_correction(correction, tx)
+}
+
+fn add_line(edit db: State, tx: saved_state.Tx, ruling_id: Str, act: Act) {
+  line = Event { act, user_id: tx.user_id, at: tx.now }
+  _ = db.rulings.update(ruling_id, ruling => ruling.history.push(line))
+}
+
 test "a course that a ruling names stays, and only a registrar corrects it" {
-  expect who_may(db => db.courses.put(calculus, course(math, "NEW 1"))) == "registrar"
-  expect who_may(db => db.courses.put(harbor_calculus, course(harbor, "NEW 1"))) == "registrar"
+  expect who_may_sign((db, tx) => correct(edit db, tx, calculus)) == "registrar"
+  expect who_may_sign((db, tx) => correct(edit db, tx, harbor_calculus)) == "registrar"
   expect who_may(db => db.courses.remove(each(calculus, harbor_calculus))) == ""
   expect who_may(db => db.courses.remove(genetics)) == "registrar ben"
+}
+
+test "a course that a ruling names never changes without a line in that ruling's history" {
+  expect who_may(db => { _ = recode(edit db, each(calculus, harbor_calculus)) }) == ""
+  expect who_may(db => { _ = recode(edit db, genetics) }) == "registrar ben"
+
+  // Both rulings name this course, and only one is told.
+  expect who_may_sign((db, tx) => {
+    correction = recode(edit db, calculus)
+    add_line(edit db, tx, each("waiting", "approved"), :correction(correction))
+  }) == ""
+
+  expect who_may_sign((db, tx) => {
+    correction = recode(edit db, calculus)
+    db.record_correction(Correction { ..correction, was: correction.now }, tx)
+  }) == ""
+
+  expect who_may(db => correct(edit db, saved_state.fake_tx("nobody", Moment.epoch()), calculus))
+    == ""
+}
+
+test "a history gains only the corrections that were made to its ruling's courses" {
+  expect who_may_sign((db, tx) => {
+    var elsewhere = copy db
+    db.record_correction(recode(edit elsewhere, calculus), tx)
+  }) == ""
+
+  expect who_may_sign((db, tx) => {
+    correction = recode(edit db, genetics)
+    add_line(edit db, tx, "waiting", :correction(correction))
+  }) == ""
+}
+
+test "a correction is no cover for another change to an approved ruling" {
+  expect who_may_sign((db, tx) => {
+    correct(edit db, tx, calculus)
+    match each(0..3) {
+      0 => add_line(edit db, tx, "approved", :step(:approve))
+      1 => _ = db.rulings.update("approved", ruling => { ruling.proposal.rationale = "Better" })
+      else => {
+        _ = db.rulings.update("approved", ruling => { ruling.status = :waiting })
+        db.ranks.remove("approved")
+      }
+    }
+  }) == ""
 }
 
 test "only the department's adviser writes a ruling, which then waits for approval" {
