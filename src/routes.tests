@@ -3,7 +3,7 @@
 import calls { Edit, Seen }
 import json
 import server/scenarios { Reply, TestClient, anonymous, kill, start }
-import ../share/entries { OutsideIds, Proposal, TakenIds }
+import ../share/entries { CourseCode, CourseDetails, OutsideIds, Proposal, ProviderKind, TakenIds }
 import ../share/lifecycle { Status, Step }
 import ./account { joined }
 import ./campus { Campus }
@@ -16,7 +16,14 @@ type Person = mia | registrar | biologist | visitor
 
 data Card { id: Text, proposal: Proposal, status: Status }
 
-type Clerk { cards: List<Card> = [], order: List<Text> = [] }
+data Amendment { ruling_id: Text, course_id: Int, was: CourseDetails, now: CourseDetails }
+
+type Clerk {
+  catalog: Map<Int, CourseDetails>,
+  cards: List<Card> = [],
+  order: List<Text> = [],
+  amendments: List<Amendment> = [],
+}
 
 // Every ruling here is for Mia's department. Returns none if the step has to be refused.
 table status_after(person: Person, step: Step, status: Status) -> Status? {
@@ -35,6 +42,23 @@ fn Clerk.has_twin(self, proposal: Proposal, own_id: Text?) -> Bool {
       and card.proposal.home_id == proposal.home_id
       and card.proposal.outside_ids.sorted() == proposal.outside_ids.sorted()
   )
+}
+
+fn Clerk.cards_naming(self, course_id: Int) -> List<Card> {
+  @cards.filter(it => it.proposal.home_id == course_id or it.proposal.outside_ids.has(course_id))
+}
+
+fn Clerk.details(self, course_id: Int) -> CourseDetails {
+  @catalog.get(course_id) else panic("no course is removed")
+}
+
+fn Clerk.correct(edit self, course_id: Int, now: CourseDetails) {
+  was = copy @details(course_id)
+  if now == was { return }
+  @catalog[course_id] = now
+  for card in @cards_naming(course_id) {
+    @amendments.push(Amendment { ruling_id: card.id, course_id, was, now })
+  }
 }
 
 fn Clerk.place(edit self, id: Text, above: Text?) {
@@ -64,6 +88,8 @@ type Pick = Int where 0 <= it < 60
 
 data Drawn { outside: Pick, home: Pick }
 
+type Slip = nothing | code | title | credits
+
 type Action =
   | propose(Drawn)
   | revise(ruling: Pick, drawn: Drawn)
@@ -72,19 +98,24 @@ type Action =
   | send_back(ruling: Pick)
   | retire(ruling: Pick)
   | move(ruling: Pick, above: Pick)
+  | correct(course: Pick, slip: Slip)
   | restart
 
 type History = List<Action> where it.size <= 14
 
-type Scene { campus: Campus, clients: List<TestClient>, clerk: Clerk = Clerk {} }
+type Scene { campus: Campus, clients: List<TestClient>, clerk: Clerk }
 
 test "the server agrees with a clerk's plain lists" (first: (Drawn, Drawn, Drawn), history: History)
     with scenarios {
   set_time_limit(5m)
   play(() => {
     campus = Campus()
+    listed = [ProviderKind.department, :college].flat_map(
+      kind => anonymous().send(Server.courses.list(kind))
+    )
     var scene = Scene {
       campus,
+      clerk: Clerk { catalog: Map.of(listed, course => (course.id, course.details)) },
       clients: [campus.mia, campus.registrar, campus.add_biologist(), joined("val")],
     }
 
@@ -122,6 +153,7 @@ fn Scene.act(edit self, action: Action) {
       :send_back(ruling) => @take_step(person, :send_back, ruling)
       :retire(ruling) => @take_step(person, :retire, ruling)
       :move(ruling, above) => @move(person, ruling, @neighbor(above))
+      :correct(course, slip) => @correct(person, course, slip)
       :restart => {}
     }
   }
@@ -184,6 +216,27 @@ fn Scene.move(edit self, person: Person, pick: Pick, above: Text?) {
   @clerk.place(card.id, above)
 }
 
+fn Scene.correct(edit self, person: Person, pick: Pick, slip: Slip) {
+  Campus { a, b, c, math_1, math_2, math_3, .. } = @campus
+  id = [a, math_1, b, math_2, c, math_3][pick % 6]
+  was = copy @clerk.details(id)
+  now = match slip {
+    :nothing => was
+    :code => CourseDetails { ..was, code: CourseCode.of("{was.code}X") else was.code }
+    :title => CourseDetails { ..was, title: "{was.title}!" }
+    :credits => CourseDetails { ..was, credits: (was.credits + 7) % 31 }
+  }
+
+  reply = @clients[Int(person)].post_call(Server.courses.correct(id, Edit.of(was, now)))
+  is_theirs = person is :mia or (person is :biologist and [a, b, c].has(id))
+  if person is not :registrar and not (is_theirs and @clerk.cards_naming(id).is_empty()) {
+    return expect_status(reply, 403)
+  }
+
+  expect_status(reply, 200)
+  @clerk.correct(id, now)
+}
+
 fn expect_status(reply: Reply, status: Int) { expect reply.status() == status }
 
 fn Scene.transcripts(self) -> List<TakenIds> {
@@ -197,6 +250,15 @@ fn Scene.compare(self) {
     == @clerk.cards
   expect anonymous().send(Server.book.list()).map(it => it.id) == @clerk.order
   expect @campus.registrar.send(Server.priority.list()).map(it => it.ruling.id) == @clerk.order
+  for card in @clerk.cards {
+    recorded = @campus.mia.send(Server.rulings.detail(card.id)).history.filter_map(line => {
+      :correction(made) = line.act else return none
+      expect line.name == "Registrar"
+      Amendment { ruling_id: card.id, course_id: made.course_id, was: made.was, now: made.now }
+    })
+
+    expect recorded == @clerk.amendments.filter(it => it.ruling_id == card.id)
+  }
 
   lists = @clients[Int(Person.visitor)].send(Server.saved_lists.mine()).reversed()
   for at, taken in @transcripts() {
@@ -204,6 +266,7 @@ fn Scene.compare(self) {
     found = anonymous().send(Server.evaluation.check(taken))
     expect found.awards.map(it => (it.number, it.id))
       == awards.map(((number, card)) => (number, card.id))
+    expect found.credits == awards.sum(((_, card)) => @clerk.details(card.proposal.home_id).credits)
     expect found.unused.map(it => it.course.id) == left
     expect lists[at].received == found.awards.map(it => it.equivalence.home)
     expect lists[at].credits == found.credits
