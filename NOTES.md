@@ -64,6 +64,9 @@ Who may see and do what
 - A correction isn't a step, so a ruling keeps its status, its place and its time under "Last step".
 - A near miss that she has begun says what taking the course would really bring, including any course
   that she'd lose. Those that would earn their home course come first, with the largest gain at the top.
+- A near miss's sentence always names the missing course's college. Wherever a ruling that mixes colleges
+  is written on one line, each outside code is followed by its college in brackets. That includes the book's
+  "Taken" column, on the screen and in its download.
 - A visitor can tick up to 100 courses, and save up to 20 lists. Her ticks are in the page's address,
   where only the first 100 count. A list keeps only the ticks, so its result follows the book. A
   removed course drops out of both.

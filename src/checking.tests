@@ -33,7 +33,8 @@ test "a visitor ticks half of a pair, is told what's missing, and then completes
     expect tab.texts(css("#unused .code")) == ["HC A", "HC D"]
     expect tab.texts(css("#unused .why"))
       == ["It counts only together with other courses.", "No approved ruling covers it."]
-    expect tab.texts(css(".outlook span")) == ["Take HC B to receive MATH 2.", "+5 credits"]
+    expect tab.texts(css(".outlook span"))
+      == ["Take HC B at Harbor College to receive MATH 2.", "+5 credits"]
     expect tab.texts(css(".missing .code")) == ["HC B"]
     tab.click("Rulings for a single course that you haven't taken (1)")
     expect tab.texts(css("details .formula")) == ["HC C → MATH 3"]
@@ -75,9 +76,9 @@ test "a near miss promises only what taking the course would really bring" {
     campus.enact([campus.a], campus.math_2)
     campus.enact([campus.a, campus.c], campus.math_3)
     expect open_tab("/?taken={campus.a}").texts(css(".outlook span")) == [
-      "Take HC B to receive MATH 1. You would no longer receive MATH 2.",
+      "Take HC B at Harbor College to receive MATH 1. You would no longer receive MATH 2.",
       "−2 credits",
-      "Even with HC C, a higher ruling would spend one of these courses first.",
+      "Even with HC C at Harbor College, a higher ruling would spend one of these courses first.",
       "Same total",
     ]
   })

@@ -27,7 +27,7 @@ fn Row.new(ruling: Numbered) -> Row {
   Row {
     number: ruling.number,
     college: words.colleges(ruling.equivalence),
-    outside_codes: words.codes(outside, " + "),
+    outside_codes: words.outside_codes(ruling.equivalence),
     outside_titles: outside.map(course => "{course.details.title}").join(" + "),
     home_code: home.details.code,
     home_title: home.details.title,

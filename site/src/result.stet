@@ -108,7 +108,8 @@ view OneCourseAway(misses: NearMisses) {
 }
 
 fn outlook(miss: NearMiss) -> Text {
-  (missing, home) = (miss.missing.details.code, miss.ruling.equivalence.home.details.code)
+  missing = "{miss.missing.details.code} at {miss.missing.provider}"
+  home = miss.ruling.equivalence.home.details.code
   loss = if miss.would_lose.is_empty() {
     ""
   } else {

@@ -44,9 +44,16 @@ pub fn codes(courses: [Course], separator: Str) -> Text {
   courses.map(course => "{course.details.code}").join(separator)
 }
 
+// Colleges can share a code, so if a ruling mixes them, each code is followed by its own.
+pub fn outside_codes(equivalence: Equivalence) -> Text {
+  outside = equivalence.outside
+  if Set.of(outside.map(course => course.provider_id)).size <= 1 { return codes(outside, " + ") }
+  outside.map(course => "{course.details.code} ({course.provider})").join(" + ")
+}
+
 // As in "MAT 140 + MAT 141 → MATH 101".
 pub fn formula(equivalence: Equivalence) -> Text {
-  "{codes(equivalence.outside, " + ")} → {equivalence.home.details.code}"
+  "{outside_codes(equivalence)} → {equivalence.home.details.code}"
 }
 
 pub fn colleges(equivalence: Equivalence) -> Text {
