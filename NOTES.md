@@ -1,18 +1,9 @@
 # Notes
 
 ## Open questions
-- **Is a one-course ruling "missed by just one course" when she hasn't taken that course?** Strictly
-  it is, but that would list most of the book. So the result leads with the rulings that she has
-  begun, and folds away the one-course rulings, keeping to the colleges that she has ticked from.
-- **Should each of those one-course rulings say what it would really bring?** Today the list only
-  warns that a higher ruling may spend the course, and she ticks it to find out. Working out each one
-  would apply the whole book again for each, which can be thousands of times for one stranger's call.
-- **Is a ruling a near miss if she already receives its home course?** We take it that it isn't.
-- **Should priority win even when another order would give her more credit?** We take it that it
-  does. The registrar is warned when a ruling is outranked for someone who has just its courses.
-- **May the registrar propose a ruling?** We take it that they may not, as they have no department.
-- **May the public know when an approved ruling was proposed?** Its id is public, and gives that to the
-  millisecond. The book could use other ids.
+- **Should raising an invitee's role make the invitation yours?** Today it stays with whoever last sent it.
+  So if Rae invites an address as a visitor and Ann makes that invitee a registrar, disabling Ann leaves
+  the link working, and it makes a registrar. People shows the role, and a registrar can withdraw it.
 
 ## Rules that must always hold
 Results
@@ -51,17 +42,24 @@ Who may see and do what
 ## Other rules
 - A ruling has one to four outside courses, which may be from different colleges, and one home course.
 - Credits are whole numbers from 0 to 30. A result's total counts the home courses' credits.
+- Priority wins, even when another order would give her more credit. The registrar is warned when a ruling
+  is outranked for someone who has just its courses.
 - A newly approved ruling goes last, unless the registrar puts it above one that would outrank it.
   The box for that starts ticked, unless that ruling came to outrank it while their screen was open.
 - A ruling that's dragged in a narrowed list passes as few of the hidden rulings as it can.
 - Sending back or retiring a ruling takes a reason. A withdrawn or retired ruling is closed for good,
   but the same courses can be proposed again.
+- The registrar doesn't propose rulings.
+- An approved ruling's id is public, and may tell when it was proposed.
 - Any of a department's current advisers can revise or withdraw its proposals, whoever wrote them.
 - A registrar's correction to a course shows at once in every ruling that names it, approved or not.
   If it changes the code, title or credits, each of those rulings gains one line, "Course corrected", with
   who, when, the course and each old and new value. The line names the course and its college or department
   as they were then. Renaming a college or department adds none.
 - A correction isn't a step, so a ruling keeps its status, its place and its time under "Last step".
+- A near miss is an approved ruling that she lacks just one course of, unless she already receives its home
+  course. The result leads with those that she has begun. One-course rulings are folded away and kept to the
+  colleges that she has ticked from, with a warning that a higher ruling may spend the course, and no forecast.
 - A near miss that she has begun says what taking the course would really bring, including any course
   that she'd lose. Those that would earn their home course come first, with the largest gain at the top.
 - A near miss's sentence always names the missing course's college. Wherever a ruling that mixes colleges
