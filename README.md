@@ -92,7 +92,8 @@ from an outdated screen, and what happens in races, lost replies and crashes.
   that was ever mailed.
 - src/spelling.tests tries each character of Unicode's first plane in a code and a name. The proofs know
   a course by its id, so they wouldn't notice one that's in the catalog twice.
-- test/large_book.py checks 100 ticked courses against 1,500 rulings on the built server.
+- test/large_book.py checks 100 ticked courses against 1,500 rulings on the built server. It also corrects a
+  course that 500 rulings name, and disables a registrar who has 500 open invitations.
 
 ## The code
 

@@ -1,5 +1,8 @@
 #!/usr/bin/env python3
-"""Fills the built server with a large book, and checks the longest transcript against it."""
+"""Fills the built server with a large book, and checks the longest transcript against it.
+
+Then it corrects a course that many rulings name, and disables a registrar with many invitations.
+"""
 import http.client
 import json
 import os
@@ -10,6 +13,7 @@ import time
 import uuid
 
 RULINGS, COLLEGES, COURSES_EACH, TICKED = 1500, 6, 300, 100
+NAMING_ONE_COURSE, INVITATIONS = 500, 500
 PASSWORD = "a-long-test-password"
 
 
@@ -48,12 +52,20 @@ def signed_in(email):
     return client
 
 
-def invite_adviser(registrar, department):
-    appointment = {"role": "adviser", "department_id": department}
-    registrar.call("people/invite", name="Mia", email="mia@example.com", appointment=appointment)
-    code = eventually(lambda: re.findall(r"/reset#([\w.-]+)", open("server.log").read())[0])
-    Client().call("reset/set_password", code=code, password=PASSWORD)
-    return signed_in("mia@example.com")
+def invite(registrar, name, role, department=None):
+    appointment = {"role": role, "department_id": department}
+    registrar.call("people/invite", name=name, email=f"{name}@example.com", appointment=appointment)
+
+
+def mailed_codes():
+    return re.findall(r"/reset#([\w.-]+)", open("server.log").read())
+
+
+def invited(registrar, name, role, department=None):
+    mailed = len(mailed_codes())
+    invite(registrar, name, role, department)
+    Client().call("reset/set_password", code=eventually(lambda: mailed_codes()[mailed]), password=PASSWORD)
+    return signed_in(f"{name}@example.com")
 
 
 def add_courses(registrar, provider):
@@ -66,7 +78,7 @@ def add_courses(registrar, provider):
 def fill_book(registrar):
     """Returns the rulings in order, and one college's courses."""
     department = registrar.call("providers/add", kind="department", name="Everything")
-    adviser, homes = invite_adviser(registrar, department), add_courses(registrar, department)
+    adviser, homes = invited(registrar, "mia", "adviser", department), add_courses(registrar, department)
     colleges = [
         add_courses(registrar, registrar.call("providers/add", kind="college", name=f"College {n}"))
         for n in range(COLLEGES)
@@ -98,8 +110,7 @@ def timed(client, route, **arguments):
     return result
 
 
-def check():
-    registrar = signed_in("registrar@example.com")
+def check_book(registrar):
     book, courses = fill_book(registrar)
     assert len(timed(registrar, "rulings/list")) == len(book)
 
@@ -114,12 +125,40 @@ def check():
     assert homes and homes == expected_homes(book, taken)
 
 
+def check_correction(registrar):
+    department = registrar.call("providers/add", kind="department", name="Electives")
+    adviser = invited(registrar, "eli", "adviser", department)
+    was = {"code": "E 1", "title": "x" * 120, "credits": 3}
+    home = adviser.call("courses/add", provider_id=department, details=was)
+    ids = [
+        adviser.call("proposals/propose", proposal={
+            "outside_ids": [course["id"]], "home_id": home, "rationale": "x" * 1000,
+        })
+        for course in adviser.call("courses/list", kind="college")[:NAMING_ONE_COURSE]
+    ]
+    now = {"code": "E 2", "title": "y" * 120, "credits": 30}
+    timed(registrar, "courses/correct", id=home, change={"was": was, "now": now})
+    lengths = [len(adviser.call("rulings/detail", id=id)["history"]) for id in ids]
+    assert lengths == [2] * NAMING_ONE_COURSE
+
+
+def check_invitations(registrar):
+    ann = invited(registrar, "ann", "registrar")
+    ids = {person["name"]: person["id"] for person in registrar.call("people/list")}
+    for number in range(INVITATIONS):
+        invite(ann, f"guest{number}", "visitor")
+    timed(registrar, "people/set_disabled", id=ids["ann"], is_disabled=True)
+    assert {person["name"] for person in registrar.call("people/list")} == set(ids)
+
+
 random.seed(1)
 settings = {"ADMIN_EMAIL": "registrar@example.com", "ADMIN_PASSWORD": PASSWORD, "SMTP": "log"}
 with open("server.log", "w") as log:
     server = subprocess.Popen(os.environ["PROGRAM"], env=os.environ | settings, stdout=log, stderr=log)
     try:
-        check()
+        first_registrar = signed_in("registrar@example.com")
+        for check in check_book, check_correction, check_invitations:
+            check(first_registrar)
     finally:
         server.terminate()
         server.wait()
