@@ -59,7 +59,8 @@ apart from a move, that the right people can act is only tested.
 - A course that a ruling names stays in the catalog, and only a registrar can correct it.
 - Whenever such a course changes, each ruling that names it gains a line with the old and new values, the user
   and the time. No history gains a correction that wasn't made. Correcting a course adds just one line to each,
-  or none if nothing changed, and leaves every ruling's courses, status and place alone.
+  or none if nothing changed, and leaves every ruling's courses, status and place alone. How staff are shown
+  those lines is only tested.
 - Only its owner saves or deletes a list, and only one function can read a list, for its owner.
 
 **What a visitor can learn,** with an account or without (src/privacy.stet).
@@ -79,7 +80,8 @@ public, and tells when it was proposed.
 The store refuses a change that would give two waiting or approved rulings the same courses, two departments
 or colleges one name, or two of a provider's courses one code. Stet's accounts refuse a change of role from
 anyone but a registrar. src/rules.stet refuses to let a registrar be disabled or demoted while an invitation
-of theirs is left open. These are tested, and aren't proved.
+of theirs is left open. These are tested, and aren't proved. That an invitation's sender is saved at all is only
+tested.
 
 ## What's only tested
 

@@ -75,11 +75,10 @@ export mutation correct(
   id: Int,
   change: Edit<CourseDetails>,
 ) -> CourseDetails {
-  // Each ruling that names the course gains one line if it changed, and nothing else about them
-  // does.
+  // If the course changes, each ruling that names it gains one line. Nothing else happens to any.
   claim identical(db.ranks, (old db).ranks)
   claim if succeeds {
-    is_changed = (old db).courses.row(id)?.details != result
+    is_changed = db.courses.row(id)?.details != (old db).courses.row(id)?.details
     every ruling_id: Text {
       match ((old db).rulings.row(ruling_id), db.rulings.row(ruling_id)) {
         (some(earlier), some(later)) => later.proposal == earlier.proposal

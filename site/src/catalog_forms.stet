@@ -67,7 +67,9 @@ pub view CorrectCourseDialog(course: Course, on.close) {
       }
     >
       <h2>"Correct {course.details.code}"</h2>
-      <p class="muted">"The correction will show in every ruling that names this course, and in its history."</p>
+      <p class="muted">
+        "The correction will show in every ruling that names this course, and in its history."
+      </p>
       <CourseFields draft={edit @draft}/>
       <FormButtons accept="Save" on.cancel={on.close()}/>
     </form>
