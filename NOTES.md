@@ -1,30 +1,31 @@
 # Notes
 
 ## Open questions
-- **Should raising an invitee's role make the invitation yours?** Today it stays with whoever last sent it.
-  So if Rae invites an address as a visitor and Ann makes that invitee a registrar, disabling Ann leaves
-  the link working, and it makes a registrar. People shows the role, and a registrar can withdraw it.
+None.
 
 ## Rules that must always hold
 Results
 - An outside course is spent on at most one ruling.
 - No home course is awarded twice.
 - A visitor's result uses approved rulings alone, in the registrar's order.
-- A ruling applies just when she has taken all of its courses, and no ruling that applied before it
-  has spent one of them or awarded its home course.
+- A ruling applies just when she has taken all of its courses, it accepts each of them, and no ruling that
+  applied before it has spent one of them or awarded its home course.
+- No award spends a course with a grade or a year that its ruling doesn't accept.
+- A visitor who took all her courses in or before a ruling's new last year receives the same after it's
+  ended as before.
 - Each outside course that she ticks is either spent or listed as unused.
 
 Rulings
 - Only an adviser of the home course's department can propose, revise or withdraw a ruling.
-- Only a registrar can approve a ruling, send it back, retire it or change the order.
+- Only a registrar can approve a ruling, send it back, end it, retire it or change the order.
 - What's approved is exactly what was proposed, and what the registrar was looking at.
-- An approved ruling is never edited. It can only be retired.
+- An approved ruling can only be ended or retired. Ending it changes nothing but its last year.
 - No ruling names an outside course twice.
-- No two rulings that are waiting or approved have the same courses.
+- No two rulings that are waiting or approved have the same courses and a year in common.
 - No ruling is ever deleted, and its history only grows.
 - A course that a ruling names never changes without a line in that ruling's history.
 - The order has just the approved rulings, and no two share a rank.
-- Approving, moving or retiring a ruling leaves the others in the order that they had.
+- Approving, moving, ending or retiring a ruling leaves the others in the order that they had.
 
 Who may see and do what
 - **Anyone,** with no account, can check their courses, and read the catalog and the approved
@@ -41,14 +42,30 @@ Who may see and do what
 
 ## Other rules
 - A ruling has one to four outside courses, which may be from different colleges, and one home course.
+- Grades run from A+ down to D−, and there are also P and F. Years run from 1950 to 2100.
+- A ruling's conditions are a minimum grade (not P or F), a first year and a last year. Each is optional,
+  and the first year can't be after the last. They're revised and approved with the rest, and shown wherever
+  the ruling is. The book's download has them in its last column.
+- A ruling accepts a course whose grade reaches its minimum and whose year is within its years, ends
+  included. P is accepted only where there's no minimum, and F never. A ruling that doesn't accept all of its
+  courses isn't listed as passed over.
+- A visitor may give one grade and one year for each ticked course. A blank meets any condition, and the
+  award then says which it assumed, course by course, with the college if the ruling mixes them.
+- An unused course gets the first reason that fits: she failed it, no ruling names it, no ruling accepts it,
+  its ruling was passed over, or it counts only together with others. The third gives the number and
+  conditions of each ruling that names it.
 - Credits are whole numbers from 0 to 30. A result's total counts the home courses' credits.
 - Priority wins, even when another order would give her more credit. The registrar is warned when a ruling
-  is outranked for someone who has just its courses.
+  is outranked for someone who has just its courses. The warning ignores a higher ruling whose years don't
+  overlap, or that has the same outside courses and a higher minimum. Any minimum is higher than none.
 - A newly approved ruling goes last, unless the registrar puts it above one that would outrank it.
   The box for that starts ticked, unless that ruling came to outrank it while their screen was open.
 - A ruling that's dragged in a narrowed list passes as few of the hidden rulings as it can.
 - Sending back or retiring a ruling takes a reason. A withdrawn or retired ruling is closed for good,
   but the same courses can be proposed again.
+- A registrar ends an approved ruling by giving it a last year, or an earlier one than it has, with a reason.
+  That year can't be before its first. It stays approved and keeps its place, and its history gains a step,
+  "Ended", with the year and the reason.
 - The registrar doesn't propose rulings.
 - An approved ruling's id is public, and may tell when it was proposed.
 - Any of a department's current advisers can revise or withdraw its proposals, whoever wrote them.
@@ -58,21 +75,26 @@ Who may see and do what
   as they were then. Renaming a college or department adds none.
 - A correction isn't a step, so a ruling keeps its status, its place and its time under "Last step".
 - A near miss is an approved ruling that she lacks just one course of, unless she already receives its home
-  course. The result leads with those that she has begun. One-course rulings are folded away and kept to the
-  colleges that she has ticked from, with a warning that a higher ruling may spend the course, and no forecast.
+  course or its last year has passed. This year is the server's, in UTC. She also lacks a ticked course that
+  the ruling doesn't accept, and is then told to "Retake" it.
+- The result leads with the near misses that she has begun, by ticking any of their courses. The others need
+  one course. They're folded away and kept to the colleges that she has ticked from, with a warning that a
+  higher ruling may spend the course, and no forecast.
 - A near miss that she has begun says what taking the course would really bring, including any course
-  that she'd lose. Those that would earn their home course come first, with the largest gain at the top.
-- A near miss's sentence always names the missing course's college. Wherever a ruling that mixes colleges
-  is written on one line, each outside code is followed by its college in brackets. That includes the book's
-  "Taken" column, on the screen and in its download.
-- A visitor can tick up to 100 courses, and save up to 20 lists. Her ticks are in the page's address,
-  where only the first 100 count. A list keeps only the ticks, so its result follows the book. A
-  removed course drops out of both.
+  that she'd lose. The forecast takes the course afresh, with a blank grade, in the first year from this one
+  that the ruling allows. Those that would earn their home course come first, with the largest gain at the top.
+- A near miss's sentence always names the missing course's college, and gives any conditions of the ruling.
+- Wherever a ruling that mixes colleges is written on one line, each outside code is followed by its college
+  in brackets. That includes the book's "Taken" column, on the screen and in its download.
+- A visitor can tick up to 100 courses, and save up to 20 lists. Her ticks, grades and years are in the page's
+  address, where only the first 100 ticks count, and a grade or a year that isn't valid counts as blank. A list
+  keeps only those three, so its result follows the book. A removed course drops out of both. Unticking a
+  course forgets its grade and year.
 - No two departments or colleges share a name, and each uses a course code once. A code is saved in
   capitals, and its spaces and dashes don't make it a different one. Nor do invisible characters, in
   a code or a name.
 - Up to 500 courses can be pasted at a time, and if one row is wrong, none is added.
 - A department or college can't be removed while it has courses or advisers.
-- An invitation belongs to the registrar who last sent it. When they're disabled or given another role,
-  each that nobody has accepted is withdrawn for good, whatever role it offers. The invitee leaves People,
-  and the address is free. Those who have accepted stay as they are.
+- An invitation belongs to the registrar who last sent it, even if another changes the invitee's role. When
+  its sender is disabled or given another role, each that nobody has accepted is withdrawn for good, whatever
+  role it offers. The invitee leaves People, and the address is free. Those who have accepted stay as they are.
