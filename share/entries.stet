@@ -1,6 +1,7 @@
 // What people enter in forms. A form shows the message that follows each `where`, and the server
 // tests it again.
 import fields
+import ./conditions { Conditions }
 
 pub type Name = Text
   where not it.is_blank() and it.char_count() <= 100, "Enter a name of up to 100 characters."
@@ -31,7 +32,12 @@ pub type Remark = Text where it.char_count() <= 1_000, "Keep this to 1,000 chara
 pub type Reason = Text
   where not it.is_blank() and it.char_count() <= 1_000, "Give a reason, in up to 1,000 characters."
 
-pub data Proposal { outside_ids: OutsideIds, home_id: Int, rationale: Remark = "" }
+pub data Proposal {
+  outside_ids: OutsideIds,
+  home_id: Int,
+  rationale: Remark = "",
+  conditions: Conditions = Conditions {},
+}
 
 // No transcript is this long, and it limits the work that a stranger's call can ask for.
 pub const max_taken = 100

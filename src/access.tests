@@ -3,6 +3,7 @@ import json
 import server/access_test { Customer }
 import server/scenarios { Reply, TestClient, anonymous }
 import server/two_worlds
+import ../share/conditions { Conditions }
 import ../share/entries { Proposal, Reason, Remark }
 import ./account { joined, signed_in }
 import ./campus { Campus, add_course }
@@ -188,8 +189,10 @@ fn take_each_step(registrar: TestClient, adviser: TestClient, department: Int, c
   _ = adviser.send(Server.courses.add_pasted(college, "A,a,3\nB,b,3\nC,c,3\nD,d,3\nE,e,3\nF,f,3"))
   outside = adviser.send(Server.courses.offering(college)).courses.map(listed => listed.course)
   adviser.send(Server.courses.remove(Seen.of(outside[0])))
+  conditions = Conditions { minimum: :c, first_year: 2018, last_year: 2030 }
   seen = outside[1..].map(course => {
-    id = adviser.send(Server.proposals.propose(Proposal { outside_ids: [course.id], home_id }))
+    proposal = Proposal { outside_ids: [course.id], home_id, conditions }
+    id = adviser.send(Server.proposals.propose(proposal))
     Seen.of(adviser.send(Server.rulings.detail(id)).ruling)
   })
 

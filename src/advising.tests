@@ -45,7 +45,7 @@ test "the form offers only the department's own courses, and explains a mistake"
     _ = add_course(campus.registrar, art, "ART 1", "Drawing", 3)
     campus.enact([campus.a], campus.math_1)
     tab = campus.mia.open_tab("/propose")
-    expect tab.texts(css("select option"))
+    expect tab.texts(css("select[required] option"))
       == ["Choose one", "MATH 1 Precalculus", "MATH 2 Calculus", "MATH 3 Statistics"]
 
     tab.type("Home course", "MATH 1 Precalculus")

@@ -17,6 +17,6 @@ test "anyone can read, search and download the approved rulings" with scenarios,
     tab.type("Search", "derivatives")
     tab.click("Download as CSV")
     expect tab.downloads()[0].text().replace("\"", "").lines()[1..]
-      == ["2,Harbor College,HC A + HC B,Limits + Derivatives,MATH 2,Calculus,Mathematics,5"]
+      == ["2,Harbor College,HC A + HC B,Limits + Derivatives,MATH 2,Calculus,Mathematics,5,"]
   })
 }

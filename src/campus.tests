@@ -1,6 +1,7 @@
 // A small university for scenes to start from.
 import calls { Seen }
 import server/scenarios { TestClient, anonymous }
+import ../share/conditions { Conditions }
 import ../share/entries { CourseCode, CourseDetails, CourseTitle, Credits, OutsideIds, Proposal }
 import ./account { signed_in }
 import ./book
@@ -60,15 +61,25 @@ pub fn Campus.add_biologist(self) -> TestClient {
 }
 
 // Has Mia propose a ruling, and returns its id.
-pub fn Campus.propose(self, outside_ids: OutsideIds, home_id: Int) -> ignorable Text {
-  @mia.send(Server.proposals.propose(Proposal { outside_ids, home_id }))
+pub fn Campus.propose(
+  self,
+  outside_ids: OutsideIds,
+  home_id: Int,
+  conditions: Conditions = Conditions {},
+) -> ignorable Text {
+  @mia.send(Server.proposals.propose(Proposal { outside_ids, home_id, conditions }))
 }
 
 pub fn Campus.ruling(self, id: Str) -> Ruling { @registrar.send(Server.rulings.detail(id)).ruling }
 
 // Puts a ruling last in the book, and returns its id.
-pub fn Campus.enact(self, outside_ids: OutsideIds, home_id: Int) -> ignorable Text {
-  id = @propose(outside_ids, home_id)
+pub fn Campus.enact(
+  self,
+  outside_ids: OutsideIds,
+  home_id: Int,
+  conditions: Conditions = Conditions {},
+) -> ignorable Text {
+  id = @propose(outside_ids, home_id, conditions)
   @registrar.send(Server.decisions.approve(Seen.of(@ruling(id)), none))
   id
 }

@@ -2,9 +2,10 @@
 //
 // A book is a list of rulings' terms with the highest priority first, and a ruling is known here by
 // its position in that list. Courses are known by their ids.
+import ../share/conditions { Conditions }
 
-// The outside courses, taken together, count as the home course.
-pub data Terms { outside: List<Int>, home: Int }
+// The outside courses, taken together, count as the home course if each meets the conditions.
+pub data Terms { outside: List<Int>, home: Int, conditions: Conditions }
 
 pub fn Terms.is_met_by(self, taken: Set<Int>) -> Bool {
   // `apply` and its claims both call this, so only this claim would notice a mistake in it.

@@ -1,4 +1,4 @@
-fn rule(outside: [Int], home: Int) -> Terms { Terms { outside, home } }
+fn rule(outside: [Int], home: Int) -> Terms { Terms { outside, home, conditions: Conditions {} } }
 
 test "two courses together count as one, and neither does alone" {
   book = [rule([1, 2], 100)]

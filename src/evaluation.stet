@@ -211,5 +211,6 @@ fn terms_of(award: Numbered) -> Terms {
   Terms {
     outside: award.equivalence.outside.map(course => course.id),
     home: award.equivalence.home.id,
+    conditions: award.equivalence.conditions,
   }
 }

@@ -4,6 +4,7 @@
 // takes the State and not `Staff`.
 import calls { Edit, Seen }
 import server/backend { Tx, User }
+import ../share/conditions { Conditions }
 import ../share/entries { CourseDetails, Name, Proposal, ProviderKind, Reason, TakenIds }
 import ./account
 import ./book
@@ -21,8 +22,9 @@ import ./access { BookEntry }
 
 // ## What she may know
 
-// The public may know the catalog, the order and each approved ruling's courses. So the two states
-// may differ in every other ruling, in each ruling's reasons, remarks and history, and in names.
+// The public may know the catalog, the order and each approved ruling's courses and conditions. So
+// the two states may differ in every other ruling, in each ruling's reasons, remarks and history,
+// and in names.
 pub spec fn look_the_same(one: State, other: State) -> Bool {
   identical(one.providers, other.providers)
     and identical(one.courses, other.courses)
@@ -30,10 +32,10 @@ pub spec fn look_the_same(one: State, other: State) -> Bool {
     and every id: Text { public_terms(one, id) == public_terms(other, id) }
 }
 
-spec fn public_terms(db: State, ruling_id: Text) -> (List<Int>, Int)? {
+spec fn public_terms(db: State, ruling_id: Text) -> (List<Int>, Int, Conditions)? {
   saved = try db.rulings.row(ruling_id)
   if saved.status is not :approved { return none }
-  (saved.proposal.outside_ids, saved.proposal.home_id)
+  (saved.proposal.outside_ids, saved.proposal.home_id, saved.proposal.conditions)
 }
 
 // With an account, she may also know her own rows. That others' lists are kept from her is for

@@ -22,11 +22,12 @@ pub spec fn approved(db: State, ruling_id: Text) -> Proposal? {
   if saved.status is :approved { saved.proposal } else { none }
 }
 
-// It's an approved ruling, with just the courses that were saved in it.
+// It's an approved ruling, with just the courses and conditions that were saved in it.
 pub spec fn shows_ruling(db: State, shown: Numbered) -> Bool {
   approved(db, shown.id) is some(saved)
     and shown.equivalence.outside.map(course => course.id) == saved.outside_ids
     and shown.equivalence.home.id == saved.home_id
+    and shown.equivalence.conditions == saved.conditions
     and shows_course(db, shown.equivalence.home)
     and every course in shown.equivalence.outside { shows_course(db, course) }
 }

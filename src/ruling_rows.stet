@@ -18,7 +18,11 @@ pub EventV1 is store.Row
 pub data Ruling { proposal: Proposal, status: Status, history: List<Event> }
 
 pub fn Ruling.terms(self) -> Terms {
-  Terms { outside: @proposal.outside_ids, home: @proposal.home_id }
+  Terms {
+    outside: @proposal.outside_ids,
+    home: @proposal.home_id,
+    conditions: @proposal.conditions,
+  }
 }
 
 pub fn Ruling.names(self, course_id: Int) -> Bool {

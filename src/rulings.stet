@@ -1,6 +1,7 @@
 // The record of rulings, as advisers and the registrar see it.
 import calls { Seen }
 import server/backend { Tx, User }
+import ../share/conditions { Conditions }
 import ../share/entries { Proposal }
 import ../share/lifecycle { Act, Status, Step }
 import ./access
@@ -9,8 +10,8 @@ import ./courses { Course }
 import ./credit { Terms }
 import ./state { State }
 
-// The outside courses, taken together, count as the home course.
-pub data Equivalence { outside: List<Course>, home: Course }
+// The outside courses, taken together, count as the home course if each meets the conditions.
+pub data Equivalence { outside: List<Course>, home: Course, conditions: Conditions }
 
 // All that a decision depends on. The page passes this back, and the decision is refused if any of
 // it has changed. `revision` goes up with each line of history, so it notices a change that was
@@ -90,5 +91,6 @@ pub fn equivalence(db: State, terms: Terms) -> Equivalence {
   Equivalence {
     outside: terms.outside.map(id => courses.shown(db, id)),
     home: courses.shown(db, terms.home),
+    conditions: terms.conditions,
   }
 }

@@ -5,6 +5,7 @@ import fields
 import icons { Icon }
 import extra/data_table { DataTable }
 import ../../src/book { Numbered }
+import ./equivalence { ConditionsLine }
 import ./layout { Shell }
 import ./words
 
@@ -17,6 +18,7 @@ data Row {
   home_title: Text,
   department: Text,
   credits: Int,
+  conditions: Text,
 }
 
 Row is fields.Fields
@@ -33,6 +35,7 @@ fn Row.new(ruling: Numbered) -> Row {
     home_title: home.details.title,
     department: home.provider,
     credits: home.details.credits,
+    conditions: words.conditions(ruling.equivalence.conditions),
   }
 }
 
@@ -41,7 +44,9 @@ view BookScreen() at "/book" in Shell {
   live rows = @approved.map(ruling => Row(ruling))
   live columns = [
     data_table.column("number", "No.", searchable: false),
-    data_table.column("outside_codes", "Taken", cell_class: "wrap", also_shows: ["outside_titles"]),
+    data_table.column("outside_codes", "Taken", cell_class: "wrap", also_shows: [
+      "outside_titles", "conditions",
+    ]),
     data_table.column("college", "College", filter: true, cell_class: "wrap"),
     data_table.column("home_code", "Counts as", cell_class: "wrap", also_shows: ["home_title"]),
     data_table.column("department", "Department", filter: true),
@@ -63,7 +68,11 @@ view BookScreen() at "/book" in Shell {
   <DataTable table={@table} label="Approved rulings" empty="No ruling has been approved yet.">
     view cell(row, field) {
       match field {
-        "outside_codes" => <CodeAndTitle code={row.outside_codes} title={row.outside_titles}/>
+        "outside_codes" => <CodeAndTitle
+          code={row.outside_codes}
+          title={row.outside_titles}
+          conditions={row.conditions}
+        />
         "home_code" => <CodeAndTitle code={row.home_code} title={row.home_title}/>
         else => "{@table.cell_text(row, field)}"
       }
@@ -71,8 +80,12 @@ view BookScreen() at "/book" in Shell {
   </DataTable>
 }
 
-view CodeAndTitle(code: Str, title: Str) {
-  <div class="two-lines"><b class="code">{code}</b><small>{title}</small></div>
+view CodeAndTitle(code: Str, title: Str, conditions: Str = "") {
+  <div class="two-lines">
+    <b class="code">{code}</b>
+    <small>{title}</small>
+    <ConditionsLine text={conditions}/>
+  </div>
 }
 
 fn download(rows: [Row]) {

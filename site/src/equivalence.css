@@ -47,6 +47,7 @@ small { color: var(--muted-foreground) }
 .home .code { color: var(--primary-text) }
 .missing { border: 1px dashed var(--muted-foreground); background: none; color: var(--muted-foreground) }
 .formula { font-weight: 600 }
+.conditions { grid-column: 1 / -1; color: var(--primary-text); font-size: 0.85rem; font-weight: 500 }
 
 @media (max-width: 34rem) {
   .equivalence { grid-template-columns: minmax(0, 1fr); gap: 0.2rem }

@@ -1,4 +1,5 @@
-// How a ruling is drawn on every screen: its outside courses, an arrow, and its home course.
+// How a ruling is drawn on every screen: its outside courses, an arrow, its home course and any
+// conditions.
 import icons { Icon }
 import ../../src/courses { Course }
 import ../../src/rulings { Equivalence }
@@ -21,6 +22,7 @@ pub view EquivalenceCards(equivalence: Equivalence, missing_id: Int? = none) {
       note={words.credits(equivalence.home.details.credits)}
       is_home={true}
     />
+    <ConditionsLine text={words.conditions(equivalence.conditions)}/>
   </div>
 }
 
@@ -32,10 +34,15 @@ view CourseCard(course: Course, note: Str, is_home: Bool = false, is_missing: Bo
   </div>
 }
 
-// The same on two lines, for a list.
+// The same in brief, for a list.
 pub view EquivalenceLine(equivalence: Equivalence) {
   <div class="two-lines">
     <b class="formula">{words.formula(equivalence)}</b>
     <small>"{words.colleges(equivalence)} · {equivalence.home.details.title}"</small>
+    <ConditionsLine text={words.conditions(equivalence.conditions)}/>
   </div>
+}
+
+pub view ConditionsLine(text: Str) {
+  if not text.is_empty() { <span class="conditions">{text}</span> }
 }

@@ -53,7 +53,7 @@ view PriorityScreen(edit search: Text = "", edit outranked: Bool = false) at "/p
     class="order"
     items={@shown}
     id={it => it.ruling.id}
-    name={it => words.formula(it.ruling.equivalence)}
+    name={it => words.ruling(it.ruling.equivalence)}
     label="Rulings in order"
     on.move={drop(value)}
   >
@@ -70,13 +70,13 @@ view PriorityScreen(edit search: Text = "", edit outranked: Bool = false) at "/p
 
 view RankedRow(ranked: Ranked, first_id: Text?) {
   live ruling = ranked.ruling
-  live formula = words.formula(@ruling.equivalence)
+  live name = words.ruling(@ruling.equivalence)
 
   <div class="ranked">
     <span class="rank">"{@ruling.number}"</span>
     <EquivalenceLine equivalence={@ruling.equivalence}/>
     <span class="muted wide-only">{@ruling.equivalence.home.provider}</span>
-    <menus.Menu class="ghost icon small more" aria-label="More for {@formula}">
+    <menus.Menu class="ghost icon small more" aria-label="More for {@name}">
       view label() { <Icon name={icons.ellipsis}/> }
       if first_id != @ruling.id {
         <menus.MenuItem on.click={Server.priority.move(@ruling.id, first_id)}>

@@ -2,6 +2,7 @@
 import editing { Draft }
 import router
 import widgets/combobox { MultiSelect, Option }
+import ../../share/conditions { Conditions, Grade, Minimum }
 import ../../share/entries { max_outside_courses, Proposal }
 import ../../src/account
 import ../../src/courses { Course }
@@ -101,9 +102,12 @@ view ProposalFields(edit draft: Draft<Proposal>, choices: Choices) {
       </select>
     </label>
   </div>
-  if with_id(choices.home, @draft.home_id.value()) is some(home) and @is_whole {
+  <ConditionFields draft={edit @draft.conditions}/>
+  if with_id(choices.home, @draft.home_id.value()) is some(home)
+      and @is_whole
+      and @draft.conditions.value() is some(conditions) {
     <div class="preview">
-      <EquivalenceCards equivalence={Equivalence { outside: @outside, home }}/>
+      <EquivalenceCards equivalence={Equivalence { outside: @outside, home, conditions }}/>
     </div>
   }
   <div>
@@ -114,6 +118,33 @@ view ProposalFields(edit draft: Draft<Proposal>, choices: Choices) {
         placeholder="What did you compare? Only staff can read this."
       ></textarea>
     </label>
+  </div>
+}
+
+view ConditionFields(edit draft: Draft<Conditions>) {
+  <div class="field" form-part={edit @draft}>
+    <div class="condition-fields">
+      <div>
+        <label>
+          "Minimum grade"
+          <select value={edit @draft.minimum}>
+            <option value="">"None"</option>
+            for grade in Grade.all if Minimum.of(grade) is not none {
+              <option value={grade.name}>{grade.label}</option>
+            }
+          </select>
+        </label>
+      </div>
+      <div>
+        <label>"First year" <input inputmode="numeric" value={edit @draft.first_year}/></label>
+      </div>
+      <div>
+        <label>"Last year" <input inputmode="numeric" value={edit @draft.last_year}/></label>
+      </div>
+    </div>
+    <small class="muted">
+      "These are optional, and hold for each outside course. With a minimum, a P doesn't count."
+    </small>
   </div>
 }
 

@@ -18,7 +18,7 @@ view RulingScreen(id: Text) at "/rulings/{id}" in Shell {
   live home = @ruling.equivalence.home
   live outside_credits = @ruling.equivalence.outside.sum(course => course.details.credits)
 
-  <title>{words.formula(@ruling.equivalence)}</title>
+  <title>{words.ruling(@ruling.equivalence)}</title>
   <header>
     <hgroup>
       <h1>{words.formula(@ruling.equivalence)}</h1>

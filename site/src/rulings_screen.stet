@@ -7,6 +7,7 @@ import widgets/tabs
 import ../../share/lifecycle { Status }
 import ../../src/account
 import ../../src/rulings { Summary }
+import ./equivalence { ConditionsLine }
 import ./layout { Shell }
 import ./words
 
@@ -14,6 +15,7 @@ data Row {
   id: Text,
   formula: Text,
   title: Text,
+  conditions: Text,
   college: Text,
   department: Text,
   proposer: Text,
@@ -28,6 +30,7 @@ fn Row.new(summary: Summary) -> Row {
     id: summary.ruling.id,
     formula: words.formula(equivalence),
     title: equivalence.home.details.title,
+    conditions: words.conditions(equivalence.conditions),
     college: words.colleges(equivalence),
     department: equivalence.home.provider,
     proposer: summary.proposer,
@@ -40,7 +43,7 @@ view RulingsScreen(edit status: Status = :waiting) at "/rulings" in Shell {
   live summaries = await Server.rulings.list()
   live rows = @summaries.filter(it => it.ruling.status == @status).map(it => Row(it))
   live columns = [
-    data_table.column("formula", "Ruling", cell_class: "wrap", also_shows: ["title"]),
+    data_table.column("formula", "Ruling", cell_class: "wrap", also_shows: ["title", "conditions"]),
     data_table.column("college", "From", cell_class: "wrap"),
     data_table.column("department", "Department", filter: true),
     data_table.column("proposer", "Proposed by"),
@@ -86,5 +89,6 @@ view RulingLink(row: Row) {
   <div class="two-lines">
     <a class="row-link code" href="/rulings/{row.id}">{row.formula}</a>
     <small>{row.title}</small>
+    <ConditionsLine text={row.conditions}/>
   </div>
 }

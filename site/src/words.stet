@@ -1,4 +1,5 @@
 // The words that the page shows for the server's values.
+import ../../share/conditions { Conditions }
 import ../../share/lifecycle { Act, Correction, Status }
 import ../../src/courses { Course }
 import ../../src/roles { Role }
@@ -58,4 +59,28 @@ pub fn formula(equivalence: Equivalence) -> Text {
 
 pub fn colleges(equivalence: Equivalence) -> Text {
   Set.of(equivalence.outside.map(course => course.provider)).keys().join(" and ")
+}
+
+// As in "C or better, 2018 to 2023". It's empty if there are none.
+pub fn conditions(of: Conditions) -> Text {
+  var parts = List<Text>()
+  if of.minimum is some(minimum) { parts.push("{minimum.label} or better") }
+  match (of.first_year, of.last_year) {
+    (some(first), some(last)) => parts.push("{first} to {last}")
+    (some(first), none) => parts.push("from {first}")
+    (none, some(last)) => parts.push("until {last}")
+    (none, none) => {}
+  }
+
+  parts.join(", ")
+}
+
+// Follows the text with the conditions in brackets, if there are any.
+pub fn with_conditions(text: Str, of: Conditions) -> Text {
+  if of == Conditions {} { text } else { "{text} ({conditions(of)})" }
+}
+
+// Rulings for different years can have one formula, so this is for where that would stand alone.
+pub fn ruling(equivalence: Equivalence) -> Text {
+  with_conditions(formula(equivalence), equivalence.conditions)
 }
