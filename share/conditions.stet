@@ -38,6 +38,8 @@ pub fn Conditions.earliest(self) -> Year { @first_year else min_year }
 
 pub fn Conditions.latest(self) -> Year { @last_year else max_year }
 
+pub fn Conditions.has_years(self) -> Bool { @first_year is not none or @last_year is not none }
+
 // A blank meets any condition.
 pub fn Conditions.accepts(self, mark: Mark) -> Bool {
   if mark.year is some(year) and not (@earliest() <= year <= @latest()) { return false }
@@ -47,4 +49,9 @@ pub fn Conditions.accepts(self, mark: Mark) -> Bool {
 
 pub fn Conditions.shares_a_year_with(self, other: Conditions) -> Bool {
   @earliest() <= other.latest() and other.earliest() <= @latest()
+}
+
+pub fn Conditions.has_higher_minimum_than(self, other: Conditions) -> Bool {
+  own = @minimum else return false
+  not (other.minimum else return true).reaches(own)
 }

@@ -84,5 +84,13 @@ pub fn Terms.only_missing(self, taken: Set<Int>) -> Int? {
 // its courses. That usually means that the order is wrong, as when a pair is below one of its
 // halves.
 pub fn Terms.outranked_by(self, higher: [Terms]) -> Size? {
-  higher.find_where(other => other.outside.all(id => @outside.has(id)))
+  higher.find_where(other => other.outranks(self))
+}
+
+// A ruling that asks for a better grade in the same courses is meant to come first.
+fn Terms.outranks(self, lower: Terms) -> Bool {
+  if not @outside.all(id => lower.outside.has(id)) { return false }
+  has_same_courses = lower.outside.all(id => @outside.has(id))
+  @conditions.shares_a_year_with(lower.conditions)
+    and not (has_same_courses and @conditions.has_higher_minimum_than(lower.conditions))
 }

@@ -69,3 +69,19 @@ test "a ruling is outranked just when its own courses don't earn it" (drawn: Lis
     }
   }
 }
+
+fn is_outranked(lower: Conditions, by: Conditions, higher_courses: [Int] = [2, 1]) -> Bool {
+  higher = Terms { outside: higher_courses, home: 101, conditions: by }
+  Terms { outside: [1, 2], home: 100, conditions: lower }.outranked_by([higher]) is not none
+}
+
+test "the warning ignores other years, and a higher minimum for the same courses" {
+  (any_grade, b, c) = (Conditions {}, Conditions { minimum: :b }, Conditions { minimum: :c })
+  expect not is_outranked(c, b) and not is_outranked(any_grade, Conditions { minimum: :d_minus })
+  expect is_outranked(b, b) and is_outranked(b, c) and is_outranked(b, any_grade)
+  expect is_outranked(c, b, higher_courses: [1])
+
+  until_2023 = Conditions { last_year: 2023 }
+  expect not is_outranked(Conditions { first_year: 2024 }, until_2023, higher_courses: [1])
+  expect is_outranked(Conditions { first_year: 2023 }, until_2023)
+}

@@ -60,9 +60,10 @@ fn check_courses(db: State, ruling_id: Str, proposal: Proposal) {
     fail calls.invalid("A ruling can name each outside course only once.")
   }
 
-  if db.rulings.find(it => it.standing, state.courses_key(proposal)) is some((id, twin))
-      and id != ruling_id {
-    if twin.status is :approved { fail calls.invalid("That ruling is already in the book.") }
-    fail calls.invalid("That ruling is already waiting for the registrar.")
+  if db.twin_of(ruling_id, proposal) is some(twin) {
+    place = if twin.status is :approved { "in the book" } else { "waiting for the registrar" }
+    has_years = proposal.conditions.has_years() or twin.proposal.conditions.has_years()
+    years = if has_years { " for some of those years" } else { "" }
+    fail calls.invalid("That ruling is already {place}{years}.")
   }
 }

@@ -1,5 +1,6 @@
 import tasks
 import server/scenarios { anonymous }
+import ../share/conditions { Conditions }
 import ./account { joined }
 import ./campus { Campus, add_course }
 import ./main { play }
@@ -82,6 +83,47 @@ test "when two advisers propose the same ruling at once, one is saved" {
     })
 
     expect campus.mia.send(Server.rulings.list()).size == 1
+  })
+}
+
+test "the same courses can be in several rulings, if their years don't overlap" {
+  play(() => {
+    campus = Campus()
+    campus.enact([campus.a], campus.math_1, Conditions { last_year: 2019 })
+    campus.propose([campus.a], campus.math_1, Conditions { first_year: 2024 })
+    between = campus.ruling(campus.propose([campus.a], campus.math_1, Conditions {
+      first_year: 2020,
+      last_year: 2023,
+    }))
+
+    for (conditions, place) in [
+      (Conditions { minimum: :a, first_year: 2019, last_year: 2019 }, "in the book"),
+      (Conditions { first_year: 2024, last_year: 2024 }, "waiting for the registrar"),
+    ] {
+      refusal = "That ruling is already {place} for some of those years."
+      expect campus.propose([campus.a], campus.math_1, conditions) fails e and e.message == refusal
+      revision = Edit.of(between.proposal, Proposal { ..between.proposal, conditions })
+      expect campus.mia.send(Server.proposals.revise(between.id, revision)) fails e
+        and e.message == refusal
+    }
+  })
+}
+
+test "when three rulings are proposed at once, no two that are saved share a year" {
+  play(() => {
+    campus = Campus()
+    crossing = [
+      Conditions { last_year: 2020 },
+      Conditions { first_year: 2020, last_year: 2024 },
+      Conditions { first_year: 2024 },
+    ].map(conditions => Proposal { outside_ids: [campus.a], home_id: campus.math_1, conditions })
+    simulate(only: [], () => {
+      statuses = tasks.map_index(
+        3,
+        i => campus.mia.post_call(Server.proposals.propose(crossing[i])).status(),
+      )
+      expect statuses == [200, 400, 200] or statuses == [400, 200, 400]
+    })
   })
 }
 

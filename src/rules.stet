@@ -170,6 +170,11 @@ pub State is saved_state.Stored {
     proved require kept_apart
 
     checks.guard_rule(
+      "no two waiting or approved rulings have the same courses and a year in common",
+      has_no_new_twins(before, after),
+    )
+
+    checks.guard_rule(
       "the order has just the approved rulings",
       rulings.all_changes(before.rulings, (id, _, _) => is_ranked_if_approved(after, id))
         and ranks.all_changes(before.ranks, (id, _, _) => is_ranked_if_approved(after, id)),
@@ -298,6 +303,13 @@ fn has_no_repeats(ids: [Int]) -> Bool {
   claim result == ids.all_distinct(id => id)
 
   Set.of(ids).size == ids.size
+}
+
+fn has_no_new_twins(before: State, after: State) -> Bool {
+  after.rulings.all_changes(before.rulings, (id, _, now) => {
+    later = now else return true
+    not later.is_standing() or after.twin_of(id, later.proposal) is none
+  })
 }
 
 fn is_ranked_if_approved(db: State, id: Text) -> Bool {

@@ -29,6 +29,8 @@ pub fn Ruling.names(self, course_id: Int) -> Bool {
   @proposal.home_id == course_id or @proposal.outside_ids.has(course_id)
 }
 
+fn Ruling.is_standing(self) -> Bool { @status is :waiting | :approved }
+
 pub fn Ruling.record(edit self, step: Step, tx: saved_state.Tx, remark: Str = "") {
   @status = step.leads_to()
   @history.push(Event { act: :step(step), user_id: tx.user_id, at: tx.now, remark })
@@ -70,13 +72,26 @@ pub RulingIndexes is store.Indexes<Text, Ruling> {
 
     @course.add(ruling.proposal.home_id)
     for id in ruling.proposal.outside_ids { @course.add(id) }
-    if ruling.status is :waiting | :approved { @standing.add_unique(courses_key(ruling.proposal)) }
+    if ruling.is_standing() { @standing.add(courses_key(ruling.proposal)) }
   }
 }
 
 // Two proposals have the same key if they name the same courses, in any order.
 pub fn courses_key(proposal: Proposal) -> Text {
   "{proposal.outside_ids.sorted().map(id => "{id}").join("+")}={proposal.home_id}"
+}
+
+// Returns another waiting or approved ruling that has the same courses and a year in common.
+pub fn State.twin_of(self, ruling_id: Str, proposal: Proposal) -> Ruling? {
+  for id in @rulings.all_with_key(it => it.standing, courses_key(proposal)).keys() {
+    if id != ruling_id
+        and @rulings.get(id) is some(other)
+        and other.proposal.conditions.shares_a_year_with(proposal.conditions) {
+      return other
+    }
+  }
+
+  none
 }
 
 pub fn State.is_in_a_ruling(self, course_id: Int) -> Bool {

@@ -1,5 +1,6 @@
 // These tests break each rule in rules.stet on purpose. The mutations never do, so nothing else
 // would notice if a rule were weakened or removed.
+import ../share/conditions
 
 const math = 1
 const biology = 2
@@ -252,6 +253,23 @@ test "a ruling's outside courses are a college's" {
 test "a ruling names each outside course once" {
   twice = proposed([harbor_calculus, harbor_algebra, harbor_calculus], genetics)
   expect who_may(db => db.rulings.put("new", twice)) == ""
+}
+
+test "no two waiting or approved rulings have the same courses and a year in common" {
+  expect who_may(
+    db => db.rulings.put("new", proposed([each(harbor_calculus, harbor_algebra)], calculus))
+  ) == ""
+
+  first_year: conditions.Year = each(2023, 2024)
+  allowed = who_may(db => {
+    var earlier = proposed([harbor_calculus], genetics), later = copy earlier
+    earlier.proposal.conditions = conditions.Conditions { last_year: 2023 }
+    later.proposal.conditions = conditions.Conditions { minimum: :b, first_year }
+    db.rulings.put("earlier", earlier)
+    db.rulings.put("later", later)
+  })
+
+  expect allowed == if first_year == 2024 { "ben" } else { "" }
 }
 
 test "only a registrar decides on a ruling, and an approved one can only be retired" {
