@@ -47,6 +47,12 @@ pub fn Conditions.accepts(self, mark: Mark) -> Bool {
   if @minimum is some(minimum) { grade.reaches(minimum) } else { grade is not :f }
 }
 
+// Returns the first year from this one that's allowed, or none if the last has passed.
+pub fn Conditions.next_year(self, this_year: Int) -> Year? {
+  if this_year > @latest() { return none }
+  max(this_year, @earliest())
+}
+
 pub fn Conditions.shares_a_year_with(self, other: Conditions) -> Bool {
   @earliest() <= other.latest() and other.earliest() <= @latest()
 }

@@ -1,7 +1,7 @@
 // What people enter in forms. A form shows the message that follows each `where`, and the server
 // tests it again.
 import fields
-import ./conditions { Conditions }
+import ./conditions { Conditions, Mark }
 
 pub type Name = Text
   where not it.is_blank() and it.char_count() <= 100, "Enter a name of up to 100 characters."
@@ -43,3 +43,6 @@ pub data Proposal {
 pub const max_taken = 100
 
 pub type TakenIds = List<Int> where it.size <= max_taken, "You can tick up to 100 courses."
+
+// Her grades and years, by course id. A ticked course that isn't here has both blank.
+pub type Marks = Map<Int, Mark> where it.size <= max_taken, "You can tick up to 100 courses."

@@ -2,16 +2,24 @@
 //
 // A book is a list of rulings' terms with the highest priority first, and a ruling is known here by
 // its position in that list. Courses are known by their ids.
-import ../share/conditions { Conditions }
+import ../share/conditions { Conditions, Mark }
 
 // The outside courses, taken together, count as the home course if each meets the conditions.
 pub data Terms { outside: List<Int>, home: Int, conditions: Conditions }
 
-pub fn Terms.is_met_by(self, taken: Set<Int>) -> Bool {
-  // `apply` and its claims both call this, so only this claim would notice a mistake in it.
-  claim result == every id in @outside { taken.has(id) }
+// The courses that she has ticked, each with her grade and year.
+pub type Transcript = Map<Int, Mark>
 
-  @outside.all(id => taken.has(id))
+// Whether she has taken the course, with a grade and a year that meet the conditions.
+pub fn Terms.accepts(self, taken: Transcript, course_id: Int) -> Bool {
+  taken.get(course_id) is some(mark) and @conditions.accepts(mark)
+}
+
+pub fn Terms.is_met_by(self, taken: Transcript) -> Bool {
+  // `apply` and its claims both call this, so only this claim would notice a mistake in it.
+  claim result == every id in @outside { @accepts(taken, id) }
+
+  @outside.all(id => @accepts(taken, id))
 }
 
 // Of two rulings that compete, at most one can apply.
@@ -22,22 +30,24 @@ pub fn Terms.competes_with(self, other: Terms) -> Bool {
 }
 
 // Returns the positions of the rulings that apply, in the book's order.
-pub fn apply(book: [Terms], taken: Set<Int>) -> List<Size> {
+pub fn apply(book: [Terms], taken: Transcript) -> List<Size> {
   claim every at in result { at < book.size }
   claim every later in 0..result.size {
     every earlier in 0..later { result[earlier] < result[later] }
   }
 
-  // A ruling applies just when she has its courses, and none that applies before it competes.
+  // A ruling applies just when it accepts its courses, and none that applies before it competes.
   claim every at in 0..book.size {
     result.has(at)
       == (book[at].is_met_by(taken)
         and every winner in result { winner >= at or not book[winner].competes_with(book[at]) })
   }
 
-  // Nothing is awarded for a course that she hasn't taken.
+  // Nothing is awarded for a course that she hasn't taken, or that its ruling doesn't accept.
   claim every at in result {
-    every id in book[at].outside { taken.has(id) }
+    every id in book[at].outside {
+      taken.get(id) is some(mark) and book[at].conditions.accepts(mark)
+    }
   }
 
   // No outside course is spent twice, and no home course is awarded twice.
@@ -67,17 +77,18 @@ pub fn unused(applied: [Terms], taken: [Int]) -> List<Int> {
   taken.filter(id => not applied.any(terms => terms.outside.has(id)))
 }
 
-// Returns the course that she lacks for this ruling, if she lacks exactly one.
-pub fn Terms.only_missing(self, taken: Set<Int>) -> Int? {
+// Returns the course that she lacks for this ruling, if she lacks exactly one. She also lacks one
+// that it doesn't accept.
+pub fn Terms.only_missing(self, taken: Transcript) -> Int? {
   claim every missing: Int {
     (result == missing)
       == (@outside.has(missing)
-        and not taken.has(missing)
-        and every id in @outside { id == missing or taken.has(id) })
+        and not @accepts(taken, missing)
+        and every id in @outside { id == missing or @accepts(taken, id) })
   }
 
-  first = try @outside.first_where(id => not taken.has(id))
-  if @outside.all(id => id == first or taken.has(id)) { first } else { none }
+  first = try @outside.first_where(id => not @accepts(taken, id))
+  if @outside.all(id => id == first or @accepts(taken, id)) { first } else { none }
 }
 
 // Returns the position of the higher ruling that keeps this one from someone who has taken exactly

@@ -1,32 +1,42 @@
 fn rule(outside: [Int], home: Int) -> Terms { Terms { outside, home, conditions: Conditions {} } }
 
+fn ticks(ids: [Int]) -> Transcript { Map.of(ids, id => (id, Mark {})) }
+
 test "two courses together count as one, and neither does alone" {
   book = [rule([1, 2], 100)]
-  expect apply(book, Set.of([2, 1])) == [0]
-  expect apply(book, Set.of([each(1, 2)])).is_empty()
+  expect apply(book, ticks([2, 1])) == [0]
+  expect apply(book, ticks([each(1, 2)])).is_empty()
 }
 
 test "the higher of two rulings gets the course that both need" {
   (pair, single) = (rule([1, 2], 100), rule([1], 101))
-  expect apply([pair, single], Set.of([1, 2])) == [0]
-  expect apply([single, pair], Set.of([1, 2])) == [0]
-  expect apply([pair, single], Set.of([1])) == [1]
+  expect apply([pair, single], ticks([1, 2])) == [0]
+  expect apply([single, pair], ticks([1, 2])) == [0]
+  expect apply([pair, single], ticks([1])) == [1]
 }
 
 test "a ruling that's passed over spends nothing" {
   book = [rule([1], 100), rule([2], 100), rule([2], 101)]
-  expect apply(book, Set.of([1, 2])) == [0, 2]
+  expect apply(book, ticks([1, 2])) == [0, 2]
+}
+
+test "a ruling that doesn't accept one of its courses spends nothing" {
+  strict = Terms { outside: [1, 2], home: 100, conditions: Conditions { minimum: :b } }
+  var taken = ticks([1, 2])
+  taken[2] = Mark { grade: :b_minus }
+  expect apply([strict, rule([1], 101), rule([2], 102)], taken) == [1, 2]
+  expect strict.only_missing(taken) == 2
 }
 
 test "an empty book or transcript earns nothing" {
-  expect apply([], Set.of([1])).is_empty()
-  expect apply([rule([1], 100)], Set<Int>()).is_empty()
+  expect apply([], ticks([1])).is_empty()
+  expect apply([rule([1], 100)], ticks([])).is_empty()
 }
 
 expect unused([rule([1, 2], 100)], [3, 2, 1, 4]) == [3, 4]
-expect rule([1, 2, 3], 100).only_missing(Set.of([1, 3])) == 2
-expect rule([1, 2, 3], 100).only_missing(Set.of([1])) is none
-expect rule([1], 100).only_missing(Set.of([1])) is none
+expect rule([1, 2, 3], 100).only_missing(ticks([1, 3])) == 2
+expect rule([1, 2, 3], 100).only_missing(ticks([1])) is none
+expect rule([1], 100).only_missing(ticks([1])) is none
 
 // There are so few courses that most generated rulings compete.
 type FewCourses = Int where 0 <= it < 6
@@ -55,14 +65,14 @@ test "it agrees with a clerk who crosses courses off a transcript" (
     expected.push(at)
   }
 
-  expect apply(book, Set.of(taken)) == expected
+  expect apply(book, ticks(taken)) == expected
   expect unused(expected.map(at => book[at]), taken) == transcript
 }
 
 test "a ruling is outranked just when its own courses don't earn it" (drawn: List<Drawn>) {
   book = book_of(drawn)
   for at, terms in book {
-    applied = apply(book, Set.of(terms.outside))
+    applied = apply(book, ticks(terms.outside))
     match terms.outranked_by(book[..at]) {
       some(winner) => { expect applied.has(winner) and not applied.has(at) }
       none => { expect applied.has(at) }

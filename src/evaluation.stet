@@ -1,15 +1,19 @@
 // What a visitor would receive for the courses that she has ticked.
+import time
 import extra/text_order
-import ../share/entries { TakenIds }
+import server/backend { Now }
+import ../share/conditions { Mark }
+import ../share/entries { Marks, TakenIds }
 import ./access { BookEntry }
 import ./book { Numbered }
 import ./courses { Course }
-import ./credit { Terms }
+import ./credit { Terms, Transcript }
 import ./near_misses { NearMisses }
 import ./promises
 import ./state { State }
 
-pub type WhyUnused = no_ruling | needs_partner | passed_over
+// The first that fits is given. `not_accepted` has each ruling that names the course.
+pub type WhyUnused = failed | no_ruling | not_accepted(List<Numbered>) | passed_over | needs_partner
 
 pub data Unused { course: Course, why: WhyUnused }
 
@@ -25,14 +29,20 @@ pub data Evaluation {
   near_misses: NearMisses,
 }
 
-export query check(db: State, taken_ids: TakenIds) -> Evaluation by anyone {
+export query check(
+  db: State,
+  now: Now,
+  taken_ids: TakenIds,
+  marks: Marks = Map(),
+) -> Evaluation by anyone {
   // These are about the reply itself, so they cover the code on both sides of credit.apply.
   claim succeeds and are_all_apart(result.awards)
-  claim succeeds and every award in result.awards { is_earned(db, award, taken_ids) }
+  claim succeeds and every award in result.awards { is_earned(db, award, taken_ids, marks) }
   claim succeeds and every award in result.awards { promises.shows_ruling(db, award) }
   claim succeeds and result.credits == promises.total(db, result.awards)
 
-  spec ticked = outside_courses(db, taken_ids)
+  spec ticked = transcript(db, taken_ids, marks)
+  spec year = time.date(now).year
   claim succeeds and result.taken_count == ticked.size
   claim succeeds and promises.are_unused(db, ticked, result.awards, result.unused)
   claim succeeds and promises.are_best_first(result.near_misses.begun)
@@ -41,14 +51,14 @@ export query check(db: State, taken_ids: TakenIds) -> Evaluation by anyone {
   claim succeeds
     and if db.has_sound_order() {
       promises.are_awards(db, ticked, result.awards)
-        and promises.wastes_no_credit(db, result.awards, result.unused)
+        and promises.wastes_no_credit(db, ticked, result.awards, result.unused)
         and every left in result.unused { promises.is_reason(db, ticked, left.course.id, left.why) }
         and promises.are_passed_over(db, ticked, result.awards, result.passed_over)
-        and promises.are_begun_misses(db, ticked, result.awards, result.near_misses.begun)
-        and promises.are_single_misses(db, ticked, result.awards, result.near_misses.single)
+        and promises.are_begun_misses(db, ticked, year, result.awards, result.near_misses.begun)
+        and promises.are_single_misses(db, ticked, year, result.awards, result.near_misses.single)
     }
 
-  taken = outside_courses(db, taken_ids)
+  taken = transcript(db, taken_ids, marks)
   entries = access.book(db)
   awarded = awards(db, entries, taken)
   left_over = unused(db, entries, taken, awarded)
@@ -59,13 +69,13 @@ export query check(db: State, taken_ids: TakenIds) -> Evaluation by anyone {
     credits: total_credits(awarded),
     unused: left_over,
     passed_over: passed_over(db, entries, taken, awarded),
-    near_misses: near_misses.find(db, entries, taken, awarded),
+    near_misses: near_misses.find(db, entries, taken, time.date(now).year, awarded),
   }
 }
 
 // An old link or a saved list may have a course that has since been removed.
-pub fn outside_courses(db: State, ids: [Int]) -> Set<Int> {
-  // The claims on `check` call this too, so only this claim would notice a mistake in it.
+pub fn transcript(db: State, ids: [Int], marks: Marks) -> Transcript {
+  // The claims on `check` call this too, so only these claims would notice a mistake in it.
   claim every id: Int {
     result.has(id)
       == (ids.has(id)
@@ -73,10 +83,12 @@ pub fn outside_courses(db: State, ids: [Int]) -> Set<Int> {
         and db.providers.row(course.provider_id)?.kind == :college)
   }
 
-  Set.of(ids.filter(id => db.is_outside_course(id)))
+  claim every id, mark in result { mark == (marks.get(id) else Mark {}) }
+
+  Map.of(ids.filter(id => db.is_outside_course(id)), id => (id, marks.get(id) else Mark {}))
 }
 
-pub fn awards(db: State, entries: [BookEntry], taken: Set<Int>) -> List<Numbered> {
+pub fn awards(db: State, entries: [BookEntry], taken: Transcript) -> List<Numbered> {
   proved require access.is_book(db, entries)
 
   claim are_all_apart(result)
@@ -99,11 +111,13 @@ spec fn are_apart(one: Numbered, other: Numbered) -> Bool {
   }
 }
 
-spec fn is_earned(db: State, award: Numbered, taken_ids: [Int]) -> Bool {
+spec fn is_earned(db: State, award: Numbered, taken_ids: [Int], marks: Marks) -> Bool {
   db.rulings.row(award.id) is some(saved)
     and saved.status is :approved
     and saved.proposal.home_id == award.equivalence.home.id
-    and every id in saved.proposal.outside_ids { taken_ids.has(id) }
+    and every id in saved.proposal.outside_ids {
+      taken_ids.has(id) and promises.allows(saved.proposal.conditions, marks.get(id) else Mark {})
+    }
 }
 
 pub fn total_credits(awarded: [Numbered]) -> Int {
@@ -116,7 +130,7 @@ pub proof fn shown_credits_add_up(db: State, awarded: [Numbered]) {
   claim awarded.sum(award => award.equivalence.home.details.credits) == promises.total(db, awarded)
 }
 
-fn unused(db: State, entries: [BookEntry], taken: Set<Int>, awarded: [Numbered]) -> List<Unused> {
+fn unused(db: State, entries: [BookEntry], taken: Transcript, awarded: [Numbered]) -> List<Unused> {
   proved require access.is_book(db, entries)
   proved require every award in awarded { promises.shows_ruling(db, award) }
 
@@ -133,7 +147,7 @@ fn unused(db: State, entries: [BookEntry], taken: Set<Int>, awarded: [Numbered])
   }
 
   found =
-    ids.map(id => Unused { course: courses.shown(db, id), why: why_unused(entries, taken, id) })
+    ids.map(id => Unused { course: courses.shown(db, id), why: why_unused(db, entries, taken, id) })
   prove promises.are_unused(db, taken, awarded, found)
   prove if db.has_sound_order() {
     every left in found { promises.is_reason(db, taken, left.course.id, left.why) }
@@ -149,21 +163,34 @@ fn sorted_by_code(take found: List<Unused>) -> List<Unused> {
   found
 }
 
-fn why_unused(entries: [BookEntry], taken: Set<Int>, course_id: Int) -> WhyUnused {
-  claim (result is :no_ruling) == every entry in entries { not entry.terms.outside.has(course_id) }
-  claim (result is :passed_over) == any entry in entries {
-    entry.terms.outside.has(course_id) and entry.terms.is_met_by(taken)
+fn why_unused(db: State, entries: [BookEntry], taken: Transcript, course_id: Int) -> WhyUnused {
+  proved require access.is_book(db, entries)
+
+  claim if db.has_sound_order() { promises.is_reason(db, taken, course_id, result) }
+
+  if taken.get(course_id)?.grade == :f { return :failed }
+  naming = positions_naming(entries, course_id)
+  if naming.is_empty() { return :no_ruling }
+  if not naming.any(at => entries[at].terms.accepts(taken, course_id)) {
+    return :not_accepted(naming.map(at => book.numbered(db, entries, at)))
   }
 
-  naming = entries.filter(entry => entry.terms.outside.has(course_id))
-  if naming.is_empty() { return :no_ruling }
-  if naming.any(entry => entry.terms.is_met_by(taken)) { :passed_over } else { :needs_partner }
+  if naming.any(at => entries[at].terms.is_met_by(taken)) { :passed_over } else { :needs_partner }
+}
+
+fn positions_naming(entries: [BookEntry], course_id: Int) -> List<Size> {
+  var found = List<Size>()
+  for at, entry in entries {
+    if entry.terms.outside.has(course_id) { found.push(at) }
+  }
+
+  found
 }
 
 fn passed_over(
   db: State,
   entries: [BookEntry],
-  taken: Set<Int>,
+  taken: Transcript,
   awarded: [Numbered],
 ) -> List<PassedOver> {
   proved require access.is_book(db, entries)

@@ -1,5 +1,6 @@
 import calls { Seen }
-import server/scenarios { anonymous }
+import server/scenarios { anonymous, day, move_clock }
+import ../share/conditions { Conditions }
 import ./campus { Campus, add_course }
 import ./main { play }
 import ./priority
@@ -11,6 +12,11 @@ with scenarios
 
 fn result_for(taken_ids: TakenIds) -> Evaluation {
   anonymous().send(Server.evaluation.check(taken_ids))
+}
+
+fn result_with(marked: [(Int, Mark)]) -> Evaluation {
+  marks = Map.of_pairs(marked)
+  anonymous().send(Server.evaluation.check(marks.keys(), marks: marks))
 }
 
 test "the order decides which ruling gets a course" {
@@ -85,5 +91,57 @@ test "a near miss lacks just one course, for a home course that she doesn't rece
     expect misses.begun[0].would_lose.map(course => course.id) == [campus.math_1]
     expect misses.begun[0].would_earn_home and misses.begun[0].credit_change == 2
     expect result_for([]).near_misses == NearMisses {}
+  })
+}
+
+test "an unused course gets the first reason that fits" {
+  play(() => {
+    campus = Campus()
+    Campus { a, b, c, .. } = campus
+    expect result_with([(a, Mark { grade: :f }), (b, Mark { grade: :d })]).unused.map(it => it.why)
+      == [:failed, :no_ruling]
+
+    campus.enact([c], campus.math_1)
+    strict = campus.enact([a], campus.math_2, Conditions { minimum: :b })
+    pair = campus.enact([a, b], campus.math_3, Conditions { minimum: :c })
+    campus.enact([a], campus.math_1, Conditions { minimum: :a, last_year: 2000 })
+    last = campus.enact([a], campus.math_1, Conditions { first_year: 2020 })
+    why = result_with([(a, Mark { grade: :d, year: 2010 })]).unused[0].why
+    :not_accepted(naming) = why else panic("no ruling accepts it")
+    expect naming.map(it => it.number) == [2, 3, 4, 5]
+    expect [naming[0].id, naming[1].id, naming[3].id] == [strict, pair, last]
+
+    expect result_with([(a, Mark { grade: :c, year: 2010 })]).unused[0].why is :needs_partner
+    passed = result_with([(a, Mark { grade: :c, year: 2020 }), (c, Mark {})])
+    expect passed.unused[0].why is :passed_over
+    expect passed.passed_over.map(it => it.ruling.id) == [last]
+  })
+}
+
+test "a forecast takes the course afresh, in the first year that its ruling allows" {
+  play(() => {
+    campus = Campus()
+    campus.enact([campus.a], campus.math_1, Conditions { last_year: 2029 })
+    later = campus.enact([campus.a], campus.math_2, Conditions { first_year: 2030 })
+    sooner = campus.enact([campus.a], campus.math_3, Conditions { minimum: :a })
+    misses = result_with([(campus.a, Mark { grade: :c, year: 2020 })]).near_misses.begun
+    expect misses.map(it => (it.ruling.id, it.is_retake, it.would_earn_home, it.credit_change))
+      == [(later, true, true, 2), (sooner, true, false, 0)]
+    expect misses[0].would_lose.map(course => course.id) == [campus.math_1]
+  })
+}
+
+test "a ruling stops being a near miss when its last year ends in UTC" {
+  play(() => {
+    campus = Campus()
+    campus.enact([campus.a, campus.b], campus.math_2, Conditions { last_year: 2027 })
+    campus.enact([campus.c], campus.math_3, Conditions { last_year: 2027 })
+
+    // A scene starts just after 09:00 on March 1.
+    move_clock(day * 305 + 14h + 50m)
+    misses = result_for([campus.a]).near_misses
+    expect misses.begun.size == 1 and misses.single.size == 1
+    move_clock(10m)
+    expect result_for([campus.a]).near_misses == NearMisses {}
   })
 }

@@ -3,9 +3,9 @@
 // and claims that she gets the same reply or the same refusal. Add a case for each new export that
 // takes the State and not `Staff`.
 import calls { Edit, Seen }
-import server/backend { Tx, User }
+import server/backend { Now, Tx, User }
 import ../share/conditions { Conditions }
-import ../share/entries { CourseDetails, Name, Proposal, ProviderKind, Reason, TakenIds }
+import ../share/entries { CourseDetails, Marks, Name, Proposal, ProviderKind, Reason, TakenIds }
 import ./account
 import ./book
 import ./courses
@@ -61,13 +61,13 @@ fn agree<T, E>(one: State, other: State, ask: fn(State) -> T fails E) -> ProofOn
 
 // ## Queries
 
-pub fn result_keeps_secrets(one: State, other: State, taken_ids: TakenIds) -> ProofOnly<Bool>
+pub fn result_keeps_secrets(one: State, other: State, now: Now, taken_ids: TakenIds, marks: Marks) -> ProofOnly<Bool>
     fails nothing {
   proved require look_the_same(one, other) and one.has_sound_order()
   claim result
 
   proof books_agree(one, other)
-  agree(one, other, db => evaluation.check(db, taken_ids))
+  agree(one, other, db => evaluation.check(db, now, taken_ids, marks))
 }
 
 pub fn book_keeps_secrets(one: State, other: State) -> ProofOnly<Bool> fails nothing {

@@ -1,9 +1,11 @@
 // What a visitor's reply has to say, in terms of the saved rows. The claims in book.stet,
 // evaluation.stet and near_misses.stet hold the code to it. None of this is ever run, and it calls
 // none of the code that it judges, so that one slip can't change both.
+import ../share/conditions { Conditions, Grade, Mark }
 import ../share/entries { Proposal }
 import ./book { Numbered }
 import ./courses { Course }
+import ./credit { Transcript }
 import ./evaluation { PassedOver, Unused, WhyUnused }
 import ./near_misses { NearMiss }
 import ./state { State }
@@ -43,10 +45,39 @@ pub spec fn lists(shown: [Numbered], ruling_id: Text) -> Bool {
   any ruling in shown { ruling.id == ruling_id }
 }
 
+// ## Grades and years
+
+// In tenths of a grade point. P and F have none.
+spec fn points(grade: Grade) -> Int? {
+  match grade {
+    :a_plus => 43; :a => 40; :a_minus => 37
+    :b_plus => 33; :b => 30; :b_minus => 27
+    :c_plus => 23; :c => 20; :c_minus => 17
+    :d_plus => 13; :d => 10; :d_minus => 7
+    :p | :f => none
+  }
+}
+
+pub spec fn allows(asked: Conditions, mark: Mark) -> Bool {
+  mark.grade != :f
+    and if mark.grade is some(grade) and asked.minimum is some(minimum) {
+      points(grade) is some(earned) and points(minimum) is some(needed) and earned >= needed
+    }
+    and if mark.year is some(year) and asked.first_year is some(first) { year >= first }
+    and if mark.year is some(year) and asked.last_year is some(last) { year <= last }
+}
+
+// She has ticked the course, with a grade and a year that the ruling allows.
+pub spec fn accepts(db: State, taken: Transcript, ruling_id: Text, course_id: Int) -> Bool {
+  approved(db, ruling_id) is some(saved)
+    and taken.get(course_id) is some(mark)
+    and allows(saved.conditions, mark)
+}
+
 // ## Awards
 
-pub spec fn is_complete(db: State, taken: Set<Int>, ruling_id: Text) -> Bool {
-  approved(db, ruling_id) is some(saved) and every id in saved.outside_ids { taken.has(id) }
+pub spec fn is_complete(db: State, taken: Transcript, ruling_id: Text) -> Bool {
+  approved(db, ruling_id) is some(saved) and every id in saved.outside_ids { accepts(db, taken, ruling_id, id) }
 }
 
 pub spec fn share_a_course(db: State, one_id: Text, other_id: Text) -> Bool {
@@ -59,9 +90,9 @@ pub spec fn blocks(db: State, winner_id: Text, loser_id: Text) -> Bool {
   db.is_above(winner_id, loser_id) and share_a_course(db, winner_id, loser_id)
 }
 
-// A ruling is awarded just when she has all of its courses, and no award above it has spent one of
-// them or given its home course.
-pub spec fn are_awards(db: State, taken: Set<Int>, awards: [Numbered]) -> Bool {
+// A ruling is awarded just when it accepts all of its courses, and no award above it has spent one
+// of them or given its home course.
+pub spec fn are_awards(db: State, taken: Transcript, awards: [Numbered]) -> Bool {
   are_in_order(db, awards)
     and every award in awards { shows_ruling(db, award) }
     and every id: Text {
@@ -86,7 +117,7 @@ pub spec fn names(db: State, ruling_id: Text, course_id: Int) -> Bool {
 }
 
 // They're just the courses that she has taken and no award spends, once each.
-pub spec fn are_unused(db: State, taken: Set<Int>, awards: [Numbered], unused: [Unused]) -> Bool {
+pub spec fn are_unused(db: State, taken: Transcript, awards: [Numbered], unused: [Unused]) -> Bool {
   unused.all_distinct(left => left.course.id)
     and every left in unused { shows_course(db, left.course) }
     and every id: Int {
@@ -95,38 +126,48 @@ pub spec fn are_unused(db: State, taken: Set<Int>, awards: [Numbered], unused: [
     }
 }
 
-pub spec fn is_reason(db: State, taken: Set<Int>, course_id: Int, why: WhyUnused) -> Bool {
+pub spec fn is_reason(db: State, taken: Transcript, course_id: Int, why: WhyUnused) -> Bool {
   is_named = any id: Text { names(db, id, course_id) }
+  is_accepted = any id: Text { names(db, id, course_id) and accepts(db, taken, id, course_id) }
   completes_one = any id: Text { names(db, id, course_id) and is_complete(db, taken, id) }
+  is_failed = taken.get(course_id)?.grade == :f
   match why {
-    :no_ruling => not is_named
-    :needs_partner => is_named and not completes_one
+    :failed => is_failed
+    :no_ruling => not is_failed and not is_named
+    :not_accepted(naming) => not is_failed and is_named and not is_accepted and are_naming(db, course_id, naming)
     :passed_over => completes_one
+    :needs_partner => is_accepted and not completes_one
   }
 }
 
+pub spec fn are_naming(db: State, course_id: Int, naming: [Numbered]) -> Bool {
+  are_in_order(db, naming)
+    and every ruling in naming { shows_ruling(db, ruling) }
+    and every id: Text { lists(naming, id) == names(db, id, course_id) }
+}
+
 // Her unused courses wouldn't earn her any home course that she isn't given.
-pub spec fn wastes_no_credit(db: State, awards: [Numbered], unused: [Unused]) -> Bool {
+pub spec fn wastes_no_credit(db: State, taken: Transcript, awards: [Numbered], unused: [Unused]) -> Bool {
   every id: Text {
-    if is_left_over(db, unused, id) and approved(db, id) is some(saved) {
+    if is_left_over(db, taken, unused, id) and approved(db, id) is some(saved) {
       gives(awards, saved.home_id)
     }
   }
 }
 
-spec fn is_left_over(db: State, unused: [Unused], ruling_id: Text) -> Bool {
+spec fn is_left_over(db: State, taken: Transcript, unused: [Unused], ruling_id: Text) -> Bool {
   approved(db, ruling_id) is some(saved)
-    and every id in saved.outside_ids { lists_unused(unused, id) }
+    and every id in saved.outside_ids { lists_unused(unused, id) and accepts(db, taken, ruling_id, id) }
 }
 
 spec fn lists_unused(unused: [Unused], course_id: Int) -> Bool {
   any left in unused { left.course.id == course_id }
 }
 
-pub proof fn no_credit_is_wasted(db: State, taken: Set<Int>, awards: [Numbered], unused: [Unused]) {
+pub proof fn no_credit_is_wasted(db: State, taken: Transcript, awards: [Numbered], unused: [Unused]) {
   require are_unused(db, taken, awards, unused)
 
-  claim if are_awards(db, taken, awards) { wastes_no_credit(db, awards, unused) }
+  claim if are_awards(db, taken, awards) { wastes_no_credit(db, taken, awards, unused) }
 }
 
 pub spec fn gives(awards: [Numbered], home_id: Int) -> Bool {
@@ -139,7 +180,7 @@ pub spec fn gives(awards: [Numbered], home_id: Int) -> Bool {
 // award that blocked it.
 pub spec fn are_passed_over(
   db: State,
-  taken: Set<Int>,
+  taken: Transcript,
   awards: [Numbered],
   passed: [PassedOver],
 ) -> Bool {
@@ -152,7 +193,7 @@ pub spec fn are_passed_over(
 
 pub spec fn is_passed_over(
   db: State,
-  taken: Set<Int>,
+  taken: Transcript,
   awards: [Numbered],
   ruling_id: Text,
 ) -> Bool {
@@ -167,87 +208,100 @@ pub spec fn is_explained(db: State, awards: [Numbered], passed: PassedOver) -> B
 
 // ## Near misses
 
-// This course is all that she lacks for the ruling, and she isn't given its home course.
+// This course is all that she lacks for the ruling, its last year hasn't passed, and she isn't given
+// its home course.
 pub spec fn misses_by(
   db: State,
-  taken: Set<Int>,
+  taken: Transcript,
+  this_year: Int,
   awards: [Numbered],
   ruling_id: Text,
   course_id: Int,
 ) -> Bool {
   approved(db, ruling_id) is some(saved)
+    and this_year <= (saved.conditions.last_year else 2100)
     and not gives(awards, saved.home_id)
     and saved.outside_ids.has(course_id)
-    and every id in saved.outside_ids { taken.has(id) == (id != course_id) }
+    and every id in saved.outside_ids { accepts(db, taken, ruling_id, id) == (id != course_id) }
 }
 
-pub spec fn needs_several(db: State, ruling_id: Text) -> Bool {
-  approved(db, ruling_id) is some(saved) and saved.outside_ids.size > 1
+pub spec fn is_begun(db: State, taken: Transcript, ruling_id: Text) -> Bool {
+  approved(db, ruling_id) is some(saved) and any id in saved.outside_ids { taken.has(id) }
 }
 
-pub spec fn is_begun_miss(db: State, taken: Set<Int>, awards: [Numbered], ruling_id: Text) -> Bool {
-  needs_several(db, ruling_id) and any id: Int { misses_by(db, taken, awards, ruling_id, id) }
+pub spec fn is_begun_miss(db: State, taken: Transcript, this_year: Int, awards: [Numbered], ruling_id: Text) -> Bool {
+  is_begun(db, taken, ruling_id) and any id: Int { misses_by(db, taken, this_year, awards, ruling_id, id) }
 }
 
 pub spec fn is_single_miss(
   db: State,
-  taken: Set<Int>,
+  taken: Transcript,
+  this_year: Int,
   awards: [Numbered],
   ruling_id: Text,
 ) -> Bool {
-  not needs_several(db, ruling_id) and any id: Int {
-    misses_by(db, taken, awards, ruling_id, id) and is_at_her_college(db, taken, id)
+  not is_begun(db, taken, ruling_id) and any id: Int {
+    misses_by(db, taken, this_year, awards, ruling_id, id) and is_at_her_college(db, taken, id)
   }
 }
 
-pub spec fn is_at_her_college(db: State, taken: Set<Int>, course_id: Int) -> Bool {
-  any id in taken {
+pub spec fn is_at_her_college(db: State, taken: Transcript, course_id: Int) -> Bool {
+  any id, _ in taken {
     db.courses.row(id)?.provider_id == db.courses.row(course_id)?.provider_id
   }
 }
 
 pub spec fn are_single_misses(
   db: State,
-  taken: Set<Int>,
+  taken: Transcript,
+  this_year: Int,
   awards: [Numbered],
   single: [Numbered],
 ) -> Bool {
   are_in_order(db, single)
     and every ruling in single { shows_ruling(db, ruling) }
-    and every id: Text { lists(single, id) == is_single_miss(db, taken, awards, id) }
+    and every id: Text { lists(single, id) == is_single_miss(db, taken, this_year, awards, id) }
 }
 
 pub spec fn are_begun_misses(
   db: State,
-  taken: Set<Int>,
+  taken: Transcript,
+  this_year: Int,
   awards: [Numbered],
   begun: [NearMiss],
 ) -> Bool {
   begun.all_distinct(miss => miss.ruling.id)
-    and every miss in begun { shows_miss(db, taken, awards, miss) }
+    and every miss in begun { shows_miss(db, taken, this_year, awards, miss) }
     and every id: Text {
-      (any miss in begun { miss.ruling.id == id }) == is_begun_miss(db, taken, awards, id)
+      (any miss in begun { miss.ruling.id == id }) == is_begun_miss(db, taken, this_year, awards, id)
     }
 }
 
-// It names the course that she lacks, and says what she'd really be awarded if she took that too.
-pub spec fn shows_miss(db: State, taken: Set<Int>, awards: [Numbered], miss: NearMiss) -> Bool {
+// It names the course that she lacks, and says what she'd really be awarded if she took that now.
+pub spec fn shows_miss(db: State, taken: Transcript, this_year: Int, awards: [Numbered], miss: NearMiss) -> Bool {
   opaque
 
   shows_ruling(db, miss.ruling)
     and shows_course(db, miss.missing)
-    and misses_by(db, taken, awards, miss.ruling.id, miss.missing.id)
+    and misses_by(db, taken, this_year, awards, miss.ruling.id, miss.missing.id)
+    and miss.is_retake == taken.has(miss.missing.id)
     and any later: Prospect {
-      follows(db, taken, miss.missing.id, later) and foretells(db, awards, miss, later.awards)
+      follows(db, taken, this_year, miss, later) and foretells(db, awards, miss, later.awards)
     }
 }
 
 // What she'd have taken and been awarded, after one more course.
-pub data Prospect { taken: Set<Int>, awards: List<Numbered> }
+pub data Prospect { taken: Transcript, awards: List<Numbered> }
 
-pub spec fn follows(db: State, taken: Set<Int>, added_id: Int, later: Prospect) -> Bool {
+// She takes the course afresh, with no grade, in the first year from this one that the ruling allows.
+pub spec fn follows(db: State, taken: Transcript, this_year: Int, miss: NearMiss, later: Prospect) -> Bool {
+  first_year = miss.ruling.equivalence.conditions.first_year else 1950
   are_awards(db, later.taken, later.awards)
-    and every id: Int { later.taken.has(id) == (id == added_id or taken.has(id)) }
+    and later.taken.get(miss.missing.id) is some(afresh)
+    and afresh.grade is none
+    and afresh.year is some(year)
+    and year == max(this_year, first_year)
+    and every id: Int { id == miss.missing.id or later.taken.get(id) == taken.get(id) }
 }
 
 pub spec fn foretells(db: State, awards: [Numbered], miss: NearMiss, later: [Numbered]) -> Bool {

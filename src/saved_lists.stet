@@ -31,7 +31,7 @@ fn with_results(
   proved require access.is_book(db, entries)
 
   lists.map(((id, saved)) => {
-    taken = evaluation.outside_courses(db, saved.taken_ids)
+    taken = evaluation.transcript(db, saved.taken_ids, Map())
     awarded = evaluation.awards(db, entries, taken)
     SavedList {
       id,

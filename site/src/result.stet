@@ -63,10 +63,18 @@ view UnusedCourses(unused: List<Unused>) {
   </section>
 }
 
-table why_unused(why: WhyUnused) -> Str {
-  :no_ruling     => "No approved ruling covers it."
-  :needs_partner => "It counts only together with other courses."
-  :passed_over   => "Its ruling was passed over for a higher one."
+fn why_unused(why: WhyUnused) -> Text {
+  match why {
+    :failed => "A failed course earns no credit."
+    :no_ruling => "No approved ruling covers it."
+    :not_accepted(rulings) => rulings.map(requirement).join(" ")
+    :passed_over => "Its ruling was passed over for a higher one."
+    :needs_partner => "It counts only together with other courses."
+  }
+}
+
+fn requirement(ruling: Numbered) -> Text {
+  "Ruling {ruling.number} requires: {words.conditions(ruling.equivalence.conditions)}."
 }
 
 view OneCourseAway(misses: NearMisses) {
@@ -108,7 +116,9 @@ view OneCourseAway(misses: NearMisses) {
 }
 
 fn outlook(miss: NearMiss) -> Text {
-  missing = "{miss.missing.details.code} at {miss.missing.provider}"
+  course = "{miss.missing.details.code} at {miss.missing.provider}"
+  missing = words.with_conditions(course, miss.ruling.equivalence.conditions)
+  verb = if miss.is_retake { "Retake" } else { "Take" }
   home = miss.ruling.equivalence.home.details.code
   loss = if miss.would_lose.is_empty() {
     ""
@@ -116,7 +126,7 @@ fn outlook(miss: NearMiss) -> Text {
     " You would no longer receive {words.codes(miss.would_lose, " or ")}."
   }
 
-  if miss.would_earn_home { return "Take {missing} to receive {home}.{loss}" }
+  if miss.would_earn_home { return "{verb} {missing} to receive {home}.{loss}" }
   "Even with {missing}, a higher ruling would spend one of these courses first.{loss}"
 }
 
