@@ -6,13 +6,12 @@ import ../share/conditions { Conditions }
 import ../share/entries { Proposal }
 import ./campus { Campus, book_ids }
 import ./decisions
+import ./grading { c_from_2018_to_2023 }
 import ./main { play }
 import ./proposals
 import ./rulings
 
 with scenarios, test_tabs
-
-const c_from_2018_to_2023 = Conditions { minimum: :c, first_year: 2018, last_year: 2023 }
 
 test "an adviser proposes conditions, is told of a mistake, and later revises them" {
   play(() => {

@@ -24,12 +24,21 @@ pub data NearMiss {
 // worked out for those, so a higher ruling may block one.
 pub data NearMisses { begun: List<NearMiss> = [], single: List<Numbered> = [] }
 
-pub fn find(db: State, entries: [BookEntry], taken: Transcript, this_year: Int, awarded: [Numbered]) -> NearMisses {
+pub fn find(
+  db: State,
+  entries: [BookEntry],
+  taken: Transcript,
+  this_year: Int,
+  awarded: [Numbered],
+) -> NearMisses {
   proved require access.is_book(db, entries)
   proved require every award in awarded { promises.shows_ruling(db, award) }
 
   claim promises.are_best_first(result.begun)
-  claim if db.has_sound_order() { promises.are_begun_misses(db, taken, this_year, awarded, result.begun) }
+  claim if db.has_sound_order() {
+    promises.are_begun_misses(db, taken, this_year, awarded, result.begun)
+  }
+
   claim if db.has_sound_order() {
     promises.are_single_misses(db, taken, this_year, awarded, result.single)
   }
@@ -49,7 +58,9 @@ fn begun_misses(
   proved require access.is_book(db, entries)
   proved require every award in awarded { promises.shows_ruling(db, award) }
 
-  claim if db.has_sound_order() { promises.are_begun_misses(db, taken, this_year, awarded, result) }
+  claim if db.has_sound_order() {
+    promises.are_begun_misses(db, taken, this_year, awarded, result)
+  }
 
   var found = List<NearMiss>()
   for at, entry in entries {
@@ -57,7 +68,10 @@ fn begun_misses(
       0 < miss.ruling.number <= at and miss.ruling.id == entries[miss.ruling.number - 1].id
     }
 
-    invariant every miss in found { promises.is_begun_miss(db, taken, this_year, awarded, miss.ruling.id) }
+    invariant every miss in found {
+      promises.is_begun_miss(db, taken, this_year, awarded, miss.ruling.id)
+    }
+
     invariant if db.has_sound_order() {
       every miss in found { promises.shows_miss(db, taken, this_year, awarded, miss) }
     }
@@ -72,7 +86,15 @@ fn begun_misses(
     if is_begun(entry, taken)
         and lacked_course(db, entry, taken, this_year, awarded) is some(missing_id) {
       found.push(
-        try_taking(db, entries, taken, this_year, awarded, book.numbered(db, entries, at), missing_id)
+        try_taking(
+          db,
+          entries,
+          taken,
+          this_year,
+          awarded,
+          book.numbered(db, entries, at),
+          missing_id,
+        )
       )
     }
   }
@@ -89,7 +111,9 @@ fn single_misses(
 ) -> List<Numbered> {
   proved require access.is_book(db, entries)
 
-  claim if db.has_sound_order() { promises.are_single_misses(db, taken, this_year, awarded, result) }
+  claim if db.has_sound_order() {
+    promises.are_single_misses(db, taken, this_year, awarded, result)
+  }
 
   colleges = colleges_of(db, taken)
   var found = List<Numbered>()
@@ -99,7 +123,8 @@ fn single_misses(
     }
 
     invariant every ruling in found {
-      promises.shows_ruling(db, ruling) and promises.is_single_miss(db, taken, this_year, awarded, ruling.id)
+      promises.shows_ruling(db, ruling)
+        and promises.is_single_miss(db, taken, this_year, awarded, ruling.id)
     }
 
     invariant if db.has_sound_order() { promises.are_in_order(db, found) }
@@ -132,7 +157,13 @@ fn colleges_of(db: State, taken: Transcript) -> Set<Int> {
 }
 
 // Returns the course that she lacks, if this ruling is a near miss.
-fn lacked_course(db: State, entry: BookEntry, taken: Transcript, this_year: Int, awarded: [Numbered]) -> Int? {
+fn lacked_course(
+  db: State,
+  entry: BookEntry,
+  taken: Transcript,
+  this_year: Int,
+  awarded: [Numbered],
+) -> Int? {
   proved require access.is_as_saved(db, entry)
 
   claim every id: Int {

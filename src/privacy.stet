@@ -61,8 +61,13 @@ fn agree<T, E>(one: State, other: State, ask: fn(State) -> T fails E) -> ProofOn
 
 // ## Queries
 
-pub fn result_keeps_secrets(one: State, other: State, now: Now, taken_ids: TakenIds, marks: Marks) -> ProofOnly<Bool>
-    fails nothing {
+pub fn result_keeps_secrets(
+  one: State,
+  other: State,
+  now: Now,
+  taken_ids: TakenIds,
+  marks: Marks,
+) -> ProofOnly<Bool> fails nothing {
   proved require look_the_same(one, other) and one.has_sound_order()
   claim result
 

@@ -50,10 +50,18 @@ pub spec fn lists(shown: [Numbered], ruling_id: Text) -> Bool {
 // In tenths of a grade point. P and F have none.
 spec fn points(grade: Grade) -> Int? {
   match grade {
-    :a_plus => 43; :a => 40; :a_minus => 37
-    :b_plus => 33; :b => 30; :b_minus => 27
-    :c_plus => 23; :c => 20; :c_minus => 17
-    :d_plus => 13; :d => 10; :d_minus => 7
+    :a_plus => 43
+    :a => 40
+    :a_minus => 37
+    :b_plus => 33
+    :b => 30
+    :b_minus => 27
+    :c_plus => 23
+    :c => 20
+    :c_minus => 17
+    :d_plus => 13
+    :d => 10
+    :d_minus => 7
     :p | :f => none
   }
 }
@@ -77,7 +85,8 @@ pub spec fn accepts(db: State, taken: Transcript, ruling_id: Text, course_id: In
 // ## Awards
 
 pub spec fn is_complete(db: State, taken: Transcript, ruling_id: Text) -> Bool {
-  approved(db, ruling_id) is some(saved) and every id in saved.outside_ids { accepts(db, taken, ruling_id, id) }
+  approved(db, ruling_id) is some(saved)
+    and every id in saved.outside_ids { accepts(db, taken, ruling_id, id) }
 }
 
 pub spec fn share_a_course(db: State, one_id: Text, other_id: Text) -> Bool {
@@ -128,13 +137,17 @@ pub spec fn are_unused(db: State, taken: Transcript, awards: [Numbered], unused:
 
 pub spec fn is_reason(db: State, taken: Transcript, course_id: Int, why: WhyUnused) -> Bool {
   is_named = any id: Text { names(db, id, course_id) }
-  is_accepted = any id: Text { names(db, id, course_id) and accepts(db, taken, id, course_id) }
+  is_accepted = any id: Text {
+    names(db, id, course_id) and accepts(db, taken, id, course_id)
+  }
+
   completes_one = any id: Text { names(db, id, course_id) and is_complete(db, taken, id) }
   is_failed = taken.get(course_id)?.grade == :f
   match why {
     :failed => is_failed
     :no_ruling => not is_failed and not is_named
-    :not_accepted(naming) => not is_failed and is_named and not is_accepted and are_naming(db, course_id, naming)
+    :not_accepted(naming) =>
+      not is_failed and is_named and not is_accepted and are_naming(db, course_id, naming)
     :passed_over => completes_one
     :needs_partner => is_accepted and not completes_one
   }
@@ -147,7 +160,12 @@ pub spec fn are_naming(db: State, course_id: Int, naming: [Numbered]) -> Bool {
 }
 
 // Her unused courses wouldn't earn her any home course that she isn't given.
-pub spec fn wastes_no_credit(db: State, taken: Transcript, awards: [Numbered], unused: [Unused]) -> Bool {
+pub spec fn wastes_no_credit(
+  db: State,
+  taken: Transcript,
+  awards: [Numbered],
+  unused: [Unused],
+) -> Bool {
   every id: Text {
     if is_left_over(db, taken, unused, id) and approved(db, id) is some(saved) {
       gives(awards, saved.home_id)
@@ -156,15 +174,21 @@ pub spec fn wastes_no_credit(db: State, taken: Transcript, awards: [Numbered], u
 }
 
 spec fn is_left_over(db: State, taken: Transcript, unused: [Unused], ruling_id: Text) -> Bool {
-  approved(db, ruling_id) is some(saved)
-    and every id in saved.outside_ids { lists_unused(unused, id) and accepts(db, taken, ruling_id, id) }
+  approved(db, ruling_id) is some(saved) and every id in saved.outside_ids {
+    lists_unused(unused, id) and accepts(db, taken, ruling_id, id)
+  }
 }
 
 spec fn lists_unused(unused: [Unused], course_id: Int) -> Bool {
   any left in unused { left.course.id == course_id }
 }
 
-pub proof fn no_credit_is_wasted(db: State, taken: Transcript, awards: [Numbered], unused: [Unused]) {
+pub proof fn no_credit_is_wasted(
+  db: State,
+  taken: Transcript,
+  awards: [Numbered],
+  unused: [Unused],
+) {
   require are_unused(db, taken, awards, unused)
 
   claim if are_awards(db, taken, awards) { wastes_no_credit(db, taken, awards, unused) }
@@ -208,8 +232,8 @@ pub spec fn is_explained(db: State, awards: [Numbered], passed: PassedOver) -> B
 
 // ## Near misses
 
-// This course is all that she lacks for the ruling, its last year hasn't passed, and she isn't given
-// its home course.
+// This course is all that she lacks for the ruling, its last year hasn't passed, and she isn't
+// given its home course.
 pub spec fn misses_by(
   db: State,
   taken: Transcript,
@@ -229,8 +253,15 @@ pub spec fn is_begun(db: State, taken: Transcript, ruling_id: Text) -> Bool {
   approved(db, ruling_id) is some(saved) and any id in saved.outside_ids { taken.has(id) }
 }
 
-pub spec fn is_begun_miss(db: State, taken: Transcript, this_year: Int, awards: [Numbered], ruling_id: Text) -> Bool {
-  is_begun(db, taken, ruling_id) and any id: Int { misses_by(db, taken, this_year, awards, ruling_id, id) }
+pub spec fn is_begun_miss(
+  db: State,
+  taken: Transcript,
+  this_year: Int,
+  awards: [Numbered],
+  ruling_id: Text,
+) -> Bool {
+  is_begun(db, taken, ruling_id)
+    and any id: Int { misses_by(db, taken, this_year, awards, ruling_id, id) }
 }
 
 pub spec fn is_single_miss(
@@ -260,7 +291,9 @@ pub spec fn are_single_misses(
 ) -> Bool {
   are_in_order(db, single)
     and every ruling in single { shows_ruling(db, ruling) }
-    and every id: Text { lists(single, id) == is_single_miss(db, taken, this_year, awards, id) }
+    and every id: Text {
+      lists(single, id) == is_single_miss(db, taken, this_year, awards, id)
+    }
 }
 
 pub spec fn are_begun_misses(
@@ -273,12 +306,19 @@ pub spec fn are_begun_misses(
   begun.all_distinct(miss => miss.ruling.id)
     and every miss in begun { shows_miss(db, taken, this_year, awards, miss) }
     and every id: Text {
-      (any miss in begun { miss.ruling.id == id }) == is_begun_miss(db, taken, this_year, awards, id)
+      (any miss in begun { miss.ruling.id == id })
+        == is_begun_miss(db, taken, this_year, awards, id)
     }
 }
 
 // It names the course that she lacks, and says what she'd really be awarded if she took that now.
-pub spec fn shows_miss(db: State, taken: Transcript, this_year: Int, awards: [Numbered], miss: NearMiss) -> Bool {
+pub spec fn shows_miss(
+  db: State,
+  taken: Transcript,
+  this_year: Int,
+  awards: [Numbered],
+  miss: NearMiss,
+) -> Bool {
   opaque
 
   shows_ruling(db, miss.ruling)
@@ -293,15 +333,24 @@ pub spec fn shows_miss(db: State, taken: Transcript, this_year: Int, awards: [Nu
 // What she'd have taken and been awarded, after one more course.
 pub data Prospect { taken: Transcript, awards: List<Numbered> }
 
-// She takes the course afresh, with no grade, in the first year from this one that the ruling allows.
-pub spec fn follows(db: State, taken: Transcript, this_year: Int, miss: NearMiss, later: Prospect) -> Bool {
+// She takes the course afresh, with no grade, in the first year from this one that the ruling
+// allows.
+pub spec fn follows(
+  db: State,
+  taken: Transcript,
+  this_year: Int,
+  miss: NearMiss,
+  later: Prospect,
+) -> Bool {
   first_year = miss.ruling.equivalence.conditions.first_year else 1950
   are_awards(db, later.taken, later.awards)
     and later.taken.get(miss.missing.id) is some(afresh)
     and afresh.grade is none
     and afresh.year is some(year)
     and year == max(this_year, first_year)
-    and every id: Int { id == miss.missing.id or later.taken.get(id) == taken.get(id) }
+    and every id: Int {
+      id == miss.missing.id or later.taken.get(id) == taken.get(id)
+    }
 }
 
 pub spec fn foretells(db: State, awards: [Numbered], miss: NearMiss, later: [Numbered]) -> Bool {

@@ -6,17 +6,26 @@ import ../../share/entries { TakenIds }
 import ../../src/account
 import ../../src/courses
 import ../../src/evaluation
+import ./address
 import ./course_picker { CoursePicker, within_limit }
 import ./guides { HowItWorks, OpeningTheBook }
 import ./layout { Shell }
 import ./result { Result }
 import ./saved_screen { SaveDialog }
 
-// The ticks are in the address, so they last through a reload and can be sent to an adviser.
-view CheckScreen(edit taken: List<Int> = []) at "/" in Shell {
+// The ticks, grades and years are in the address, so they last through a reload and can be sent to
+// an adviser.
+view CheckScreen(
+  edit taken: List<Int> = [],
+  edit grade: List<Text> = [],
+  edit year: List<Text> = [],
+) at "/" in Shell {
   live me = await Server.account.me()
   live catalog = await Server.courses.list(:college)
-  live found = await Server.evaluation.check(within_limit(@taken))
+  live found = await Server.evaluation.check(
+    within_limit(@taken),
+    marks: address.marks(within_limit(@taken), @grade, @year),
+  )
 
   <title>"Check your transfer credit"</title>
   <header>
@@ -36,7 +45,7 @@ view CheckScreen(edit taken: List<Int> = []) at "/" in Shell {
     </p>
   } else {
     <div class="checker">
-      <CoursePicker catalog={@catalog} taken={edit @taken}/>
+      <CoursePicker catalog={@catalog} taken={edit @taken} grades={edit @grade} years={edit @year}/>
       if @found.taken_count == 0 { <HowItWorks/> } else { <Result found={@found}/> }
     </div>
   }

@@ -27,7 +27,9 @@ label {
 label input { flex: none }
 label .code { flex: 0 0 5.2rem }
 label:hover { background: var(--accent) }
-label:has(:checked) { background: color-mix(in oklab, var(--primary) 8%, var(--card)) }
+label:has(:checked), .mark { background: color-mix(in oklab, var(--primary) 8%, var(--card)) }
+.mark { display: flex; flex-wrap: wrap; gap: 0.3rem 0.6rem; padding: 0 0.8rem 0.6rem 2.4rem }
+.mark select, .mark input { width: 6.5rem }
 
 @media (min-width: 56rem) {
   .picker { position: sticky; top: 4.5rem }

@@ -1,22 +1,39 @@
-// The outside courses, by college, each with a box to tick.
+// The outside courses, by college, each with a box to tick, and then a grade and a year to give.
 import text_search
+import ../../share/conditions { Grade, Mark, Year }
 import ../../share/entries { max_taken, TakenIds }
 import ../../src/courses { Course }
+import ./address
 
 // A catalog may have thousands of courses, so they're drawn this many at a time.
 const batch_size = 200
 
-pub view CoursePicker(catalog: List<Course>, edit taken: List<Int>) {
+pub view CoursePicker(
+  catalog: List<Course>,
+  edit taken: List<Int>,
+  edit grades: List<Text>,
+  edit years: List<Text>,
+) {
   var search = ""
   var is_showing_ticked = false
   var drawn_count = batch_size
   live counted = within_limit(@taken)
+  live marks = address.marks(@counted, @grades, @years)
   live ticked = catalog.filter(course => @counted.has(course.id))
   live shown = matching(if @is_showing_ticked { @ticked } else { catalog }, @search)
 
   fn set_ticked(id: Int, is_ticked: Bool) {
     @taken = @ticked.map(course => course.id).filter(other => other != id)
     if is_ticked { @taken.push(id) }
+    set_mark(id, Mark {})
+  }
+
+  // This also drops whatever the address has for a course that isn't ticked.
+  fn set_mark(id: Int, mark: Mark) {
+    var changed: Map<Int, Mark> = copy @marks
+    changed[id] = mark
+    @grades = address.grade_entries(changed)
+    @years = address.year_entries(changed)
   }
 
   <div class="picker screen-only">
@@ -47,6 +64,8 @@ pub view CoursePicker(catalog: List<Course>, edit taken: List<Int>) {
             class="ghost small end"
             on.click={
               @taken = []
+              @grades = []
+              @years = []
               @is_showing_ticked = false
             }
           >
@@ -77,6 +96,13 @@ pub view CoursePicker(catalog: List<Course>, edit taken: List<Int>) {
               <b class="code">"{course.details.code} "</b>
               <span>{course.details.title}</span>
             </label>
+            if is_ticked {
+              <MarkFields
+                course={course}
+                mark={@marks.get(course.id) else Mark {}}
+                on.give={set_mark(course.id, value)}
+              />
+            }
           }
         </div>
       }
@@ -84,6 +110,38 @@ pub view CoursePicker(catalog: List<Course>, edit taken: List<Int>) {
         <p><button on.click={@drawn_count += batch_size}>"Show more"</button></p>
       }
     </div>
+  </div>
+}
+
+// The address keeps these, so the page mustn't also put back what was typed.
+view MarkFields(course: Course, mark: Mark, on.give: Mark) {
+  live name = "{course.details.code} at {course.provider}"
+
+  // A half-typed year counts as blank, and stays in the field only if that's tied to a var.
+  var year = mark.year
+  task follow_address {
+    restart on mark.year
+
+    @year = mark.year
+  }
+
+  <div class="mark" data-never-store="">
+    <select
+      aria-label="Grade in {@name}"
+      value={mark.grade}
+      on.change={on.give(Mark { ..mark, grade: value })}
+    >
+      <option value="">"Grade"</option>
+      for grade in Grade.all { <option value={grade.name}>{grade.label}</option> }
+    </select>
+    <input
+      aria-label="Year of {@name}"
+      placeholder="Year"
+      inputmode="numeric"
+      autocomplete="off"
+      value={edit @year}
+      on.input={on.give(Mark { ..mark, year: @year })}
+    />
   </div>
 }
 
