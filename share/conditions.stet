@@ -47,6 +47,12 @@ pub fn Conditions.accepts(self, mark: Mark) -> Bool {
   if @minimum is some(minimum) { grade.reaches(minimum) } else { grade is not :f }
 }
 
+// Returns the conditions that a mark meets only because it leaves something blank.
+pub fn Conditions.assumed_of(self, mark: Mark) -> Conditions {
+  minimum = if mark.grade is none { @minimum } else { none }
+  if mark.year is none { Conditions { ..self, minimum } } else { Conditions { minimum } }
+}
+
 // Returns the first year from this one that's allowed, or none if the last has passed.
 pub fn Conditions.next_year(self, this_year: Int) -> Year? {
   if this_year > @latest() { return none }

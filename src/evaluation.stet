@@ -2,7 +2,7 @@
 import time
 import extra/text_order
 import server/backend { Now }
-import ../share/conditions { Mark }
+import ../share/conditions { Conditions, Mark }
 import ../share/entries { Marks, TakenIds }
 import ./access { BookEntry }
 import ./book { Numbered }
@@ -11,6 +11,9 @@ import ./credit { Terms, Transcript }
 import ./near_misses { NearMisses }
 import ./promises
 import ./state { State }
+
+// An award spends this course, and she hasn't said whether it meets these conditions.
+pub data Assumption { course_id: Int, conditions: Conditions }
 
 // The first that fits is given. `not_accepted` has each ruling that names the course.
 pub type WhyUnused = failed | no_ruling | not_accepted(List<Numbered>) | passed_over | needs_partner
@@ -23,6 +26,7 @@ pub data PassedOver { ruling: Numbered, winner: Numbered }
 pub data Evaluation {
   taken_count: Int,
   awards: List<Numbered>,
+  assumptions: List<Assumption>,
   credits: Int,
   unused: List<Unused>,
   passed_over: List<PassedOver>,
@@ -44,6 +48,7 @@ export query check(
   spec ticked = transcript(db, taken_ids, marks)
   spec year = time.date(now).year
   claim succeeds and result.taken_count == ticked.size
+  claim succeeds and promises.are_assumptions(marks, result.awards, result.assumptions)
   claim succeeds and promises.are_unused(db, ticked, result.awards, result.unused)
   claim succeeds and promises.are_best_first(result.near_misses.begun)
 
@@ -66,6 +71,7 @@ export query check(
   Evaluation {
     taken_count: taken.size,
     awards: awarded,
+    assumptions: assumptions(marks, awarded),
     credits: total_credits(awarded),
     unused: left_over,
     passed_over: passed_over(db, entries, taken, awarded),
@@ -118,6 +124,15 @@ spec fn is_earned(db: State, award: Numbered, taken_ids: [Int], marks: Marks) ->
     and every id in saved.proposal.outside_ids {
       taken_ids.has(id) and promises.allows(saved.proposal.conditions, marks.get(id) else Mark {})
     }
+}
+
+fn assumptions(marks: Marks, awarded: [Numbered]) -> List<Assumption> {
+  claim promises.are_assumptions(marks, awarded, result)
+
+  awarded.flat_map(award => award.equivalence.outside.filter_map(course => {
+    conditions = award.equivalence.conditions.assumed_of(marks.get(course.id) else Mark {})
+    if conditions == Conditions {} { none } else { Assumption { course_id: course.id, conditions } }
+  }))
 }
 
 pub fn total_credits(awarded: [Numbered]) -> Int {

@@ -47,6 +47,8 @@ pub fn received(tab: BrowserTab) -> List<Text> { tab.texts(css("#awards .home .c
 
 pub fn why_unused(tab: BrowserTab) -> List<Text> { tab.texts(css("#unused .why")) }
 
+pub fn assumed(tab: BrowserTab) -> List<Text> { tab.texts(css(".assumed")) }
+
 fn near_misses(tab: BrowserTab) -> List<Text> { tab.texts(css(".outlook span")) }
 
 fn has_none(tab: BrowserTab, selector: Str) -> Bool { tab.count(css(selector)) == 0 }
@@ -59,7 +61,16 @@ test "a ruling accepts only its grades and years" {
     tab.click("MAT 140 One")
     for (grade, year) in [("C", "2018"), ("A", "2023")] {
       give(tab, "MAT 140", grade, year)
-      expect received(tab) == ["MATH 101"]
+      expect received(tab) == ["MATH 101"] and assumed(tab).is_empty()
+    }
+
+    for (grade, year, conditions) in [
+      ("", "", "C or better, 2018 to 2023"),
+      ("B", "", "2018 to 2023"),
+      ("", "2020", "C or better"),
+    ] {
+      give(tab, "MAT 140", grade, year)
+      expect received(tab) == ["MATH 101"] and assumed(tab) == ["Assumes MAT 140: {conditions}."]
     }
 
     for (grade, year) in [("C−", "2020"), ("P", "2020"), ("A", "2017"), ("A", "2024")] {
@@ -77,7 +88,7 @@ test "with no conditions, every grade but F earns credit" {
     tab = open_tab("/?taken={hill.mat_140}")
     for grade in ["D−", "P", ""] {
       give(tab, "MAT 140", grade, "")
-      expect received(tab) == ["MATH 100"]
+      expect received(tab) == ["MATH 100"] and assumed(tab).is_empty()
     }
 
     give(tab, "MAT 140", "F", "")
@@ -128,6 +139,23 @@ test "each course of a pair has to meet the conditions" {
 
     give(tab, "MAT 140", "A", "2019")
     expect why_unused(tab) == [required, required] and has_none(tab, "#near-misses")
+  })
+}
+
+test "an award says what it assumed of each course, and whose if it mixes colleges" {
+  play(() => {
+    hill = Hill()
+    ids = [hill.mat_140, hill.mat_141, hill.campus.a, hill.campus.b]
+    hill.campus.enact([ids[0], ids[1], ids[2]], hill.math_102, c_from_2018_to_2023)
+    hill.campus.enact([ids[3]], hill.math_100, Conditions { last_year: 2023 })
+    tab = open_tab("/?{ids.map(id => "taken={id}").join("&")}")
+    give(tab, "MAT 140", "A", "")
+    give(tab, "MAT 141", "A", "2020")
+    expect tab.texts(css("#awards li:first-child .assumed")) == [
+      "Assumes MAT 140 (Hill College): 2018 to 2023.",
+      "Assumes HC A (Harbor College): C or better, 2018 to 2023.",
+    ]
+    expect tab.texts(css("#awards li:last-child .assumed")) == ["Assumes HC B: until 2023."]
   })
 }
 

@@ -2,11 +2,11 @@
 // evaluation.stet and near_misses.stet hold the code to it. None of this is ever run, and it calls
 // none of the code that it judges, so that one slip can't change both.
 import ../share/conditions { Conditions, Grade, Mark }
-import ../share/entries { Proposal }
+import ../share/entries { Marks, Proposal }
 import ./book { Numbered }
 import ./courses { Course }
 import ./credit { Transcript }
-import ./evaluation { PassedOver, Unused, WhyUnused }
+import ./evaluation { Assumption, PassedOver, Unused, WhyUnused }
 import ./near_misses { NearMiss }
 import ./state { State }
 
@@ -117,6 +117,26 @@ pub spec fn home_credits(db: State, ruling_id: Text) -> Int {
 
 pub spec fn total(db: State, awards: [Numbered]) -> Int {
   awards.sum(award => home_credits(db, award.id))
+}
+
+// ## What's assumed
+
+// Each spent course has just those of its ruling's conditions for which she left a blank.
+pub spec fn are_assumptions(marks: Marks, awards: [Numbered], assumptions: [Assumption]) -> Bool {
+  every it: Assumption {
+    assumptions.has(it) == any award in awards { is_assumed_by(marks, award, it) }
+  }
+}
+
+pub spec fn is_assumed_by(marks: Marks, award: Numbered, assumption: Assumption) -> Bool {
+  (asked, assumed) = (award.equivalence.conditions, assumption.conditions)
+  has_grade = marks.get(assumption.course_id)?.grade is not none
+  has_year = marks.get(assumption.course_id)?.year is not none
+  award.equivalence.outside.any(course => course.id == assumption.course_id)
+    and assumed != Conditions {}
+    and assumed.minimum == (if has_grade { none } else { asked.minimum })
+    and assumed.first_year == (if has_year { none } else { asked.first_year })
+    and assumed.last_year == (if has_year { none } else { asked.last_year })
 }
 
 // ## Unused courses

@@ -20,7 +20,8 @@ h2 { margin: 0 }
 .rulings > li { display: grid; gap: 0.35rem; margin: 0; break-inside: avoid }
 .outlook { display: flex; align-items: baseline; justify-content: space-between; gap: 1rem; max-width: none; margin: 0 }
 .outlook .badge { flex: none }
-.why { color: var(--muted-foreground) }
+.assumed { margin: 0 }
+.why, .assumed { color: var(--muted-foreground) }
 
 @media (max-width: 34rem) {
   .list > li { display: grid; gap: 0.15rem }

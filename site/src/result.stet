@@ -1,6 +1,6 @@
 // A visitor's result. The server has worked all of it out, and this only puts it into words.
 import ../../src/book { Numbered }
-import ../../src/evaluation { Evaluation, PassedOver, Unused, WhyUnused }
+import ../../src/evaluation { Assumption, Evaluation, PassedOver, Unused, WhyUnused }
 import ../../src/near_misses { NearMiss, NearMisses }
 import ./equivalence { EquivalenceCards, EquivalenceLine }
 import ./words
@@ -15,7 +15,7 @@ pub view Result(found: Evaluation) {
         <dd>"{found.taken_count - found.unused.size} of {found.taken_count}"</dd>
       </div>
     </dl>
-    <Awards awards={found.awards}/>
+    <Awards awards={found.awards} assumptions={found.assumptions}/>
     if not found.unused.is_empty() { <UnusedCourses unused={found.unused}/> }
     if not (found.near_misses.begun.is_empty() and found.near_misses.single.is_empty()) {
       <OneCourseAway misses={found.near_misses}/>
@@ -27,7 +27,7 @@ pub view Result(found: Evaluation) {
   </div>
 }
 
-view Awards(awards: List<Numbered>) {
+view Awards(awards: List<Numbered>, assumptions: List<Assumption>) {
   <section id="awards">
     <h2>"You would receive"</h2>
     if awards.is_empty() {
@@ -38,6 +38,12 @@ view Awards(awards: List<Numbered>) {
         <li>
           <small class="muted">"Ruling {award.number} · {award.equivalence.home.provider}"</small>
           <EquivalenceCards equivalence={award.equivalence}/>
+          for course in award.equivalence.outside {
+            assumed = assumptions.first_where(it => it.course_id == course.id) else continue
+            <p class="assumed">
+              "Assumes {words.outside_code(award.equivalence, course)}: {words.conditions(assumed.conditions)}."
+            </p>
+          }
         </li>
       }
     </ul>

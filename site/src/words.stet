@@ -46,10 +46,13 @@ pub fn codes(courses: [Course], separator: Str) -> Text {
 }
 
 // Colleges can share a code, so if a ruling mixes them, each code is followed by its own.
+pub fn outside_code(equivalence: Equivalence, course: Course) -> Text {
+  is_mixed = equivalence.outside.any(other => other.provider_id != course.provider_id)
+  if is_mixed { "{course.details.code} ({course.provider})" } else { "{course.details.code}" }
+}
+
 pub fn outside_codes(equivalence: Equivalence) -> Text {
-  outside = equivalence.outside
-  if Set.of(outside.map(course => course.provider_id)).size <= 1 { return codes(outside, " + ") }
-  outside.map(course => "{course.details.code} ({course.provider})").join(" + ")
+  equivalence.outside.map(course => outside_code(equivalence, course)).join(" + ")
 }
 
 // As in "MAT 140 + MAT 141 → MATH 101".
