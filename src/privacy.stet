@@ -256,11 +256,11 @@ pub fn catalog_refusals_keep_secrets(
 
 // ## Mutations of her lists
 
-pub type ListChange = save(taken_ids: TakenIds, name: Name) | delete(id: Text)
+pub type ListChange = save(taken_ids: TakenIds, name: Name, marks: Marks) | delete(id: Text)
 
 fn change_list(user: User, edit db: State, edit tx: Tx, sent: ListChange) {
   match sent {
-    :save(taken_ids, name) => saved_lists.save(user, edit db, edit tx, taken_ids, name)
+    :save(taken_ids, name, marks) => saved_lists.save(user, edit db, edit tx, taken_ids, name, marks)
     :delete(id) => saved_lists.delete(user, edit db, id)
   }
 }

@@ -1,9 +1,10 @@
-// The lists of courses that a visitor keeps under her account. Only the ticks are saved, so a
-// list's result always goes by today's book.
+// The lists of courses that a visitor keeps under her account. Only the ticks, grades and years
+// are saved, so a list's result always goes by today's book.
 import calls
 import server/backend { Tx, User }
 import server/private_rows { Private }
-import ../share/entries { Name, TakenIds }
+import ../share/conditions { Mark }
+import ../share/entries { Marks, Name, TakenIds }
 import ./access { BookEntry }
 import ./courses { Course }
 import ./evaluation
@@ -15,6 +16,7 @@ pub data SavedList {
   key id: Text,
   name: Text,
   taken_ids: List<Int>,
+  marks: Map<Int, Mark>,
   received: List<Course>,
   credits: Int,
 }
@@ -31,19 +33,27 @@ fn with_results(
   proved require access.is_book(db, entries)
 
   lists.map(((id, saved)) => {
-    taken = evaluation.transcript(db, saved.taken_ids, Map())
+    taken = evaluation.transcript(db, saved.taken_ids, saved.marks)
     awarded = evaluation.awards(db, entries, taken)
     SavedList {
       id,
       name: saved.name,
       taken_ids: taken.keys(),
+      marks: taken,
       received: awarded.map(award => award.equivalence.home),
       credits: evaluation.total_credits(awarded),
     }
   })
 }
 
-export mutation save(user: User, edit db: State, edit tx: Tx, taken_ids: TakenIds, name: Name) {
+export mutation save(
+  user: User,
+  edit db: State,
+  edit tx: Tx,
+  taken_ids: TakenIds,
+  name: Name,
+  marks: Marks = Map(),
+) {
   if db.saved_lists.count_under(user.id) >= max_lists {
     fail calls.invalid("You can keep up to {max_lists} lists. Delete one to make room.")
   }
@@ -51,6 +61,7 @@ export mutation save(user: User, edit db: State, edit tx: Tx, taken_ids: TakenId
   db.saved_lists.insert((user.id, tx.new_id()), Private(user.id, state.SavedList {
     name,
     taken_ids,
+    marks,
   }))
 }
 

@@ -1,7 +1,8 @@
 import test_tabs { css, open_tab }
-import server/scenarios
+import server/scenarios { kill, start }
 import ./account { join_by_form, joined }
 import ./campus { Campus }
+import ./grading { Hill, c_from_2018_to_2023, give, given, received }
 import ./main { play }
 
 test "a visitor joins to save her ticks, and her list follows the book" with scenarios, test_tabs {
@@ -27,6 +28,34 @@ test "a visitor joins to save her ticks, and her list follows the book" with sce
     tab.click("Delete So far")
     tab.click("Delete it")
     expect tab.has_text(css("main"), "You haven't saved a list yet.")
+  })
+}
+
+test "a grade and a year go with a copied link and a saved list, through a restart"
+    with scenarios, test_tabs {
+  play(() => {
+    hill = Hill()
+    hill.campus.enact([hill.mat_140], hill.math_101, c_from_2018_to_2023)
+    tab = open_tab("/")
+    tab.click("MAT 140 One")
+    give(tab, "MAT 140", "C−", "2020")
+    tab.click("Copy link")
+    link = (tab.copied() else "").cut_last('/').1 else ""
+    tab.click("Save")
+    join_by_form(tab, "val")
+    tab.click("Save")
+    tab.type("Name of the list", "So far")
+    tab.click("Save it")
+    give(tab, "MAT 140", "A", "2021")
+    kill()
+    start([])
+
+    tab.click("Saved")
+    expect tab.is_visible("0 credits from 1 ticked course")
+    tab.click("Open So far")
+    for opened in [tab, open_tab("/{link}", browser: "phone")] {
+      expect given(opened) == ["c_minus", "2020"] and received(opened).is_empty()
+    }
   })
 }
 

@@ -7,7 +7,7 @@ import server/members
 import server/private_rows { Private }
 import server/saved_state
 import server/store
-import ../share/entries { CourseDetails, Name, Proposal, ProviderKind, TakenIds }
+import ../share/entries { CourseDetails, Marks, Name, Proposal, ProviderKind, TakenIds }
 import ../share/lifecycle { Act, Correction, Status, Step }
 import ./credit { Terms }
 import ./roles { Post, Role }
@@ -34,7 +34,7 @@ pub CourseIndexes is store.Indexes<Int, Course> {
   }
 }
 
-pub data SavedList { name: Name, taken_ids: TakenIds }
+pub data SavedList { name: Name, taken_ids: TakenIds, marks: Marks = Map() }
 
 pub type State {
   // By user id. Show these to others, and not email addresses.

@@ -2,7 +2,7 @@
 import browser { window }
 import icons { Icon }
 import widgets/toasts
-import ../../share/entries { TakenIds }
+import ../../share/entries { Marks, TakenIds }
 import ../../src/account
 import ../../src/courses
 import ../../src/evaluation
@@ -35,7 +35,7 @@ view CheckScreen(
         "Tick what you've taken elsewhere. We apply the registrar's approved rulings, in order."
       </p>
     </hgroup>
-    <ResultButtons taken_ids={within_limit(@taken)} is_signed_in={@me is not none}/>
+    <ResultButtons taken_ids={within_limit(@taken)} marks={address.marks(within_limit(@taken), @grade, @year)} is_signed_in={@me is not none}/>
   </header>
   if @catalog.is_empty() and @me?.role == :registrar {
     <OpeningTheBook/>
@@ -52,7 +52,7 @@ view CheckScreen(
 }
 
 // These are there from the start, or on a phone the first tick would push the list down.
-view ResultButtons(taken_ids: TakenIds, is_signed_in: Bool) {
+view ResultButtons(taken_ids: TakenIds, marks: Marks, is_signed_in: Bool) {
   var is_saving = false
 
   action copy_link() {
@@ -77,6 +77,6 @@ view ResultButtons(taken_ids: TakenIds, is_signed_in: Bool) {
     </button>
   </div>
   if @is_saving {
-    <SaveDialog taken_ids={taken_ids} is_signed_in={is_signed_in} on.close={@is_saving = false}/>
+    <SaveDialog taken_ids={taken_ids} marks={marks} is_signed_in={is_signed_in} on.close={@is_saving = false}/>
   }
 }

@@ -2,8 +2,9 @@
 import web
 import widgets/dialog { Dialog }
 import widgets/toasts
-import ../../share/entries { TakenIds }
+import ../../share/entries { Marks, TakenIds }
 import ../../src/saved_lists { SavedList }
+import ./address
 import ./layout { Field, FormButtons, Shell }
 import ./sign_in { SignInForm }
 import ./words
@@ -42,25 +43,27 @@ view ListCard(list: SavedList) {
       for course in list.received { <span class="badge primary">{course.details.code}</span> }
     </div>
     <footer class="row">
-      <a class="button" href={result_link(list.taken_ids)} aria-label="Open {list.name}">"Open"</a>
+      <a class="button" href={result_link(list)} aria-label="Open {list.name}">"Open"</a>
       <button class="ghost" aria-label="Delete {list.name}" on.click={delete()}>"Delete"</button>
     </footer>
   </article>
 }
 
-fn result_link(taken_ids: [Int]) -> Href {
+fn result_link(list: SavedList) -> Href {
   var link: Href = "/"
-  for id in taken_ids { link = web.add_query_param(link, "taken", "{id}") }
+  for id in list.taken_ids { link = web.add_query_param(link, "taken", "{id}") }
+  for entry in address.grade_entries(list.marks) { link = web.add_query_param(link, "grade", entry) }
+  for entry in address.year_entries(list.marks) { link = web.add_query_param(link, "year", entry) }
   link
 }
 
 // Signing in reloads the page at the same address, so her ticks are still there afterward.
-pub view SaveDialog(taken_ids: TakenIds, is_signed_in: Bool, on.close) {
+pub view SaveDialog(taken_ids: TakenIds, marks: Marks, is_signed_in: Bool, on.close) {
   <Dialog aria-label="Save this list" on.close={on.close()}>
     if is_signed_in {
       <form
         on.submit={
-          await Server.saved_lists.save(taken_ids, form)
+          await Server.saved_lists.save(taken_ids, form, marks: marks)
           toasts.show("It's now among your saved lists.", kind: :success)
           on.close()
         }
