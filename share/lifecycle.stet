@@ -1,15 +1,16 @@
 // The life of a ruling. An adviser proposes it, and may revise or withdraw it until it's approved.
-// The registrar approves it or sends it back, and may later retire it.
+// The registrar approves it or sends it back, and may later end it or retire it. One that's
+// ended stays approved, for the years up to its last.
 import ./entries { CourseDetails }
 
 pub type Status = waiting | sent_back | approved | withdrawn | retired
 
-pub type Step = propose | revise | withdraw | approve | send_back | retire
+pub type Step = propose | revise | withdraw | approve | send_back | retire | end
 
 pub table Step.leads_to(self) -> Status {
   :propose or :revise => :waiting
   :withdraw           => :withdrawn
-  :approve            => :approved
+  :approve or :end    => :approved
   :send_back          => :sent_back
   :retire             => :retired
 }
@@ -17,7 +18,7 @@ pub table Step.leads_to(self) -> Status {
 pub table Step.can_follow(self, status: Status) -> Bool {
   :revise or :withdraw   | :waiting or :sent_back => true
   :approve or :send_back | :waiting               => true
-  :retire                | :approved              => true
+  :retire or :end        | :approved              => true
   _                      | _                      => false
 }
 

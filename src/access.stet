@@ -99,7 +99,7 @@ pub fn check_may_propose(db: State, user: User, proposal: Proposal) {
 }
 
 pub fn step_refusal(db: State, by: Post, saved: Ruling, step: Step) -> Str? {
-  if step is :approve | :send_back | :retire {
+  if step is :approve | :send_back | :retire | :end {
     if by is not :registrar { return "Only the registrar can decide on a ruling." }
   } else if not (by is :adviser(own_id) and db.department_of(saved.proposal) == own_id) {
     return not_their_department

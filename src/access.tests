@@ -123,6 +123,7 @@ fn pry(outsiders: [TestClient], ruling: rulings.Ruling) {
   outside = anonymous().send(Server.courses.list(:college))
   for outsider in outsiders {
     _ = outsider.post_call(Server.decisions.send_back(Seen.of(ruling), "No"))
+    _ = outsider.post_call(Server.decisions.end(Seen.of(ruling), 2023, "No"))
     _ = outsider.post_call(Server.decisions.retire(Seen.of(ruling), "No"))
     _ = outsider.post_call(Server.proposals.withdraw(Seen.of(ruling)))
     for course in outside {
@@ -201,6 +202,8 @@ fn take_each_step(registrar: TestClient, adviser: TestClient, department: Int, c
   registrar.send(Server.decisions.approve(seen[3], none))
   registrar.send(Server.decisions.approve(seen[4], seen[3].value.id))
   registrar.send(Server.priority.move(seen[3].value.id, seen[4].value.id))
+  ended = registrar.send(Server.rulings.detail(seen[3].value.id)).ruling
+  registrar.send(Server.decisions.end(Seen.of(ended), 2023, "Changed"))
   approved = registrar.send(Server.rulings.detail(seen[4].value.id)).ruling
   registrar.send(Server.decisions.retire(Seen.of(approved), "Outdated"))
 }

@@ -2,6 +2,7 @@
 // since they saw it.
 import calls { Seen }
 import server/backend { Tx, User }
+import ../share/conditions { Year }
 import ../share/entries { Reason }
 import ./priority
 import ./rulings { Ruling }
@@ -30,6 +31,35 @@ export mutation send_back(
   reason: Reason,
 ) {
   rulings.take_step(user, edit db, tx, seen, :send_back, reason)
+}
+
+// The ruling stays in the book, for those who took its courses in or before this year.
+export mutation end(
+  user: User,
+  edit db: State,
+  edit tx: Tx,
+  seen: Seen<Ruling>,
+  last_year: Year,
+  reason: Reason,
+) {
+  claim identical(db.ranks, (old db).ranks)
+  claim if succeeds {
+    db.rulings.row(seen.value.id) is some(saved)
+      and saved.status is :approved
+      and saved.proposal.conditions.last_year == last_year
+  }
+
+  var saved = rulings.as_seen(user, db, seen, :end)
+  if saved.proposal.conditions.first_year is some(first) and last_year < first {
+    fail calls.invalid("It can't end before its first year, {first}.", field: "last_year")
+  }
+
+  if saved.proposal.conditions.last_year is some(last) and last_year >= last {
+    fail calls.invalid("It already ends with {last}, so give an earlier year.", field: "last_year")
+  }
+
+  saved.end(last_year, tx, reason)
+  db.rulings.put(seen.value.id, saved)
 }
 
 export mutation retire(

@@ -36,7 +36,7 @@ test "a ruling isn't approved if it was revised after the registrar read it" {
   })
 }
 
-test "an approved ruling can only be retired" {
+test "an approved ruling can't be revised, withdrawn or decided again, but can be retired" {
   play(() => {
     campus = Campus()
     ruling = campus.ruling(campus.enact([campus.a], campus.math_1))

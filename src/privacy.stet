@@ -4,7 +4,7 @@
 // takes the State and not `Staff`.
 import calls { Edit, Seen }
 import server/backend { Now, Tx, User }
-import ../share/conditions { Conditions }
+import ../share/conditions { Conditions, Year }
 import ../share/entries { CourseDetails, Marks, Name, Proposal, ProviderKind, Reason, TakenIds }
 import ./account
 import ./book
@@ -153,6 +153,7 @@ pub type RulingChange =
   | withdraw(Seen<rulings.Ruling>)
   | approve(seen: Seen<rulings.Ruling>, above: Text?)
   | send_back(seen: Seen<rulings.Ruling>, reason: Reason)
+  | end(seen: Seen<rulings.Ruling>, last_year: Year, reason: Reason)
   | retire(seen: Seen<rulings.Ruling>, reason: Reason)
   | move(id: Text, above: Text?)
 
@@ -163,6 +164,7 @@ fn change_ruling(user: User, edit db: State, edit tx: Tx, sent: RulingChange) {
     :withdraw(seen) => proposals.withdraw(user, edit db, edit tx, seen)
     :approve(seen, above) => decisions.approve(user, edit db, edit tx, seen, above)
     :send_back(seen, reason) => decisions.send_back(user, edit db, edit tx, seen, reason)
+    :end(seen, year, reason) => decisions.end(user, edit db, edit tx, seen, year, reason)
     :retire(seen, reason) => decisions.retire(user, edit db, edit tx, seen, reason)
     :move(id, above) => priority.move(user, edit db, id, above)
   }
@@ -213,6 +215,24 @@ pub fn reason_for_retiring_leaves_no_trace(
 
   _ = outcome(() => decisions.retire(user, edit one, edit tx, seen, reasons.0))
   _ = outcome(() => decisions.retire(user, edit other, edit tx, seen, reasons.1))
+  proof_only(look_the_same(one, other))
+}
+
+// Nor can they tell why one was ended.
+pub fn reason_for_ending_leaves_no_trace(
+  edit one: State,
+  edit other: State,
+  edit tx: Tx,
+  user: User,
+  seen: Seen<rulings.Ruling>,
+  last_year: Year,
+  reasons: (Reason, Reason),
+) -> ProofOnly<Bool> fails nothing {
+  proved require identical(one, other)
+  claim result
+
+  _ = outcome(() => decisions.end(user, edit one, edit tx, seen, last_year, reasons.0))
+  _ = outcome(() => decisions.end(user, edit other, edit tx, seen, last_year, reasons.1))
   proof_only(look_the_same(one, other))
 }
 

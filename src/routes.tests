@@ -196,6 +196,7 @@ fn Scene.take_step(
     :approve => client.post_call(Server.decisions.approve(seen, above))
     :send_back => client.post_call(Server.decisions.send_back(seen, "No"))
     :retire => client.post_call(Server.decisions.retire(seen, "Outdated"))
+    :end => panic("no history ends a ruling")
     :propose => panic("a proposal has no card yet")
   }
 

@@ -100,7 +100,7 @@ pub State is saved_state.Stored {
     proved require kept_record
 
     kept_statuses = tx.keeps_rule(
-      "only a registrar decides on a ruling, and an approved one can only be retired",
+      "only a registrar decides on a ruling, and an approved one can only be ended or retired",
       may_change_statuses(before, after, post),
     )
     proved require kept_statuses
@@ -261,6 +261,7 @@ fn may_write_proposals(before: State, after: State, post: Post) -> Bool {
     later = now else return true
     if was is some(earlier) {
       if earlier.proposal == later.proposal { return true }
+      if is_only_ended(earlier, later) { return post is :registrar }
       if not advises_on(after, post, earlier.proposal) { return false }
     }
 
@@ -287,6 +288,7 @@ fn may_change_statuses(before: State, after: State, post: Post) -> Bool {
     if is_only_corrected(earlier, later) { return true }
     match (earlier.status, later.status) {
       (:waiting, :approved | :sent_back) | (:approved, :retired) => post is :registrar
+      (:approved, :approved) => post is :registrar and is_only_ended(earlier, later)
       (:waiting | :sent_back, :waiting | :withdrawn) => advises_on(after, post, earlier.proposal)
       else => false
     }
@@ -297,6 +299,22 @@ fn is_only_corrected(earlier: Ruling, later: Ruling) -> Bool {
   later.status == earlier.status
     and later.proposal == earlier.proposal
     and new_lines(earlier, later).all(line => line.act is :correction(_))
+}
+
+// It has gained a last year or an earlier one, and a line with that year and a reason.
+fn is_only_ended(earlier: Ruling, later: Ruling) -> Bool {
+  (was, now) = (earlier.proposal.conditions, later.proposal.conditions)
+  year = now.last_year else return false
+  if was.last_year is some(last) and year >= last { return false }
+  [line] = new_lines(earlier, later) else return false
+  earlier.status is :approved
+    and later.status is :approved
+    and later.proposal == Proposal { ..earlier.proposal, conditions: now }
+    and now.minimum == was.minimum
+    and now.first_year == was.first_year
+    and line.act is :step(:end)
+    and line.last_year == year
+    and not line.remark.is_blank()
 }
 
 fn has_no_repeats(ids: [Int]) -> Bool {

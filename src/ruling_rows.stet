@@ -1,7 +1,8 @@
 // A ruling as it's saved.
 part of state
 
-pub data Event { act: Act, user_id: Text, at: Moment, remark: Text = "" }
+// `last_year` is the year at which the step `end` ended the ruling.
+pub data Event { act: Act, user_id: Text, at: Moment, remark: Text = "", last_year: Year? = none }
 
 pub Event is store.Row {
   version = 2
@@ -34,6 +35,17 @@ fn Ruling.is_standing(self) -> Bool { @status is :waiting | :approved }
 pub fn Ruling.record(edit self, step: Step, tx: saved_state.Tx, remark: Str = "") {
   @status = step.leads_to()
   @history.push(Event { act: :step(step), user_id: tx.user_id, at: tx.now, remark })
+}
+
+pub fn Ruling.end(edit self, last_year: Year, tx: saved_state.Tx, reason: Str) {
+  @proposal.conditions.last_year = last_year
+  @history.push(Event {
+    act: :step(:end),
+    user_id: tx.user_id,
+    at: tx.now,
+    remark: reason,
+    last_year,
+  })
 }
 
 // Adds a line to the history of each ruling that names the course, whatever its status.

@@ -1,7 +1,7 @@
 // The record of rulings, as advisers and the registrar see it.
 import calls { Seen }
 import server/backend { Tx, User }
-import ../share/conditions { Conditions }
+import ../share/conditions { Conditions, Year }
 import ../share/entries { Proposal }
 import ../share/lifecycle { Act, Status, Step }
 import ./access
@@ -24,7 +24,7 @@ pub data Ruling {
   equivalence: Equivalence,
 }
 
-pub data Event { act: Act, name: Text, at: Moment, remark: Text }
+pub data Event { act: Act, name: Text, at: Moment, remark: Text, last_year: Year? }
 
 // `updated` is the time of the last step.
 pub data Summary { ruling: Ruling, proposer: Text, updated: Moment }
@@ -54,6 +54,7 @@ export query detail(user: User, db: State, id: Text) -> Detail {
       name: account.name_of(db, event.user_id),
       at: event.at,
       remark: event.remark,
+      last_year: event.last_year,
     }),
     steps: Step.all.filter(
       step => access.step_refusal(db, access.post(db, user), saved, step) is none
@@ -70,11 +71,16 @@ pub fn take_step(
   step: Step,
   remark: Str = "",
 ) {
-  id = seen.value.id
-  var saved = access.ruling_for_step(db, user, id, step)
-  seen.check_unchanged(shown(db, id, saved))
+  var saved = as_seen(user, db, seen, step)
   saved.record(step, tx, remark)
-  db.rulings.put(id, saved)
+  db.rulings.put(seen.value.id, saved)
+}
+
+// Returns the saved ruling, unless the user may not take this step or it has changed.
+pub fn as_seen(user: User, db: State, seen: Seen<Ruling>, step: Step) -> state.Ruling {
+  saved = access.ruling_for_step(db, user, seen.value.id, step)
+  seen.check_unchanged(shown(db, seen.value.id, saved))
+  saved
 }
 
 pub fn shown(db: State, id: Str, saved: state.Ruling) -> Ruling {

@@ -7,6 +7,7 @@ import server/members
 import server/private_rows { Private }
 import server/saved_state
 import server/store
+import ../share/conditions { Year }
 import ../share/entries { CourseDetails, Marks, Name, Proposal, ProviderKind, TakenIds }
 import ../share/lifecycle { Act, Correction, Status, Step }
 import ./credit { Terms }

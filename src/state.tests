@@ -1,6 +1,6 @@
 // These tests break each rule in rules.stet on purpose. The mutations never do, so nothing else
 // would notice if a rule were weakened or removed.
-import ../share/conditions
+import ../share/conditions { Conditions }
 
 const math = 1
 const biology = 2
@@ -260,11 +260,11 @@ test "no two waiting or approved rulings have the same courses and a year in com
     db => db.rulings.put("new", proposed([each(harbor_calculus, harbor_algebra)], calculus))
   ) == ""
 
-  first_year: conditions.Year = each(2023, 2024)
+  first_year: Year = each(2023, 2024)
   allowed = who_may(db => {
     var earlier = proposed([harbor_calculus], genetics), later = copy earlier
-    earlier.proposal.conditions = conditions.Conditions { last_year: 2023 }
-    later.proposal.conditions = conditions.Conditions { minimum: :b, first_year }
+    earlier.proposal.conditions = Conditions { last_year: 2023 }
+    later.proposal.conditions = Conditions { minimum: :b, first_year }
     db.rulings.put("earlier", earlier)
     db.rulings.put("later", later)
   })
@@ -272,11 +272,51 @@ test "no two waiting or approved rulings have the same courses and a year in com
   expect allowed == if first_year == 2024 { "ben" } else { "" }
 }
 
-test "only a registrar decides on a ruling, and an approved one can only be retired" {
+test "only a registrar decides on a ruling, and an approved one can only be ended or retired" {
   expect who_may(db => force(edit db, "waiting", each(:approve, :send_back))) == "registrar"
   expect who_may(db => force(edit db, "waiting", :withdraw)) == "mia"
   expect who_may(db => force(edit db, "approved", :retire)) == "registrar"
   expect who_may(db => force(edit db, "approved", each(:revise, :withdraw, :send_back))) == ""
+}
+
+fn end(edit db: State, tx: saved_state.Tx, id: Str, year: Year, reason: Str = "Changed") {
+  _ = db.rulings.update(id, ruling => ruling.end(year, tx, reason))
+}
+
+test "only a registrar ends a ruling, which has to be approved, and for a reason" {
+  expect who_may_sign((db, tx) => end(edit db, tx, "approved", 2023)) == "registrar"
+  expect who_may_sign((db, tx) => end(edit db, tx, "approved", 2023, reason: " ")) == ""
+  expect who_may_sign((db, tx) => {
+    force(edit db, "waiting", :approve)
+    end(edit db, tx, "waiting", 2023)
+  }) == ""
+
+  expect who_may(db => force(edit db, "approved", :end)) == ""
+}
+
+test "ending is no cover for another change to an approved ruling" {
+  expect who_may_sign((db, tx) => {
+    end(edit db, tx, "approved", 2023)
+    _ = db.rulings.update("approved", ruling => match each(0..6) {
+      0 => ruling.proposal.conditions.minimum = :a
+      1 => ruling.proposal.conditions.first_year = 2020
+      2 => ruling.proposal.conditions.last_year = 2022
+      3 => ruling.proposal.outside_ids = [harbor_algebra, harbor_calculus]
+      4 => ruling.proposal.rationale = "Better"
+      else => ruling.history[2].act = :step(:approve)
+    })
+  }) == ""
+}
+
+test "an ended ruling can only be ended earlier" {
+  var tx = saved_state.fake_tx("registrar", Moment.epoch(), Role.registrar.rank())
+  var before = sample_state()
+  end(edit before, tx, "approved", 2023)
+  var after = copy before
+  year: Year = each(2022, 2023, 2024)
+  end(edit after, tx, "approved", year)
+  saved_state.run_rules(before, after, edit tx)
+  expect (tx.broken_rule is none) == (year == 2022)
 }
 
 test "only a registrar changes the order, which has just the approved rulings" {

@@ -10,7 +10,7 @@ import ../../src/decisions
 import ../../src/priority { Placement }
 import ../../src/rulings { Detail }
 import ./equivalence { EquivalenceLine }
-import ./layout { FormButtons }
+import ./layout { Field, FormButtons }
 import ./words
 
 pub view DecisionButtons(detail: Detail, placement: Placement) {
@@ -30,6 +30,9 @@ pub view DecisionButtons(detail: Detail, placement: Placement) {
 
   if detail.steps.has(:send_back) {
     <button on.click={@asking_about = :send_back}>"Send back"</button>
+  }
+  if detail.steps.has(:end) {
+    <button on.click={@asking_about = :end}>"End"</button>
   }
   if detail.steps.has(:retire) {
     <button on.click={@asking_about = :retire}>"Retire"</button>
@@ -58,6 +61,22 @@ pub view DecisionButtons(detail: Detail, placement: Placement) {
       }
       on.close={@asking_about = none}
     />
+  }
+  if @asking_about == :end {
+    <Dialog aria-label="End this ruling" on.close={@asking_about = none}>
+      <form
+        on.submit={
+          await Server.decisions.end(@decision.seen, form)
+          finish("The ruling has been ended.")
+        }
+      >
+        <h2>"End this ruling"</h2>
+        <p>"It stays in the book, for courses taken in or before its last year. This can't be undone."</p>
+        <Field label="Last year" name="last_year" inputmode="numeric" required autocomplete="off"/>
+        <ReasonField/>
+        <FormButtons accept="End it" on.cancel={@asking_about = none}/>
+      </form>
+    </Dialog>
   }
   if @asking_about == :retire {
     <ReasonDialog
@@ -88,10 +107,14 @@ view ReasonDialog(heading: Str, accept: Str, on.give: Reason, on.close) {
   <Dialog aria-label={heading} on.close={on.close()}>
     <form on.submit={give(form)}>
       <h2>{heading}</h2>
-      <div><label>"Your reason" <textarea name="reason" required></textarea></label></div>
+      <ReasonField/>
       <FormButtons accept={accept} on.cancel={on.close()}/>
     </form>
   </Dialog>
+}
+
+view ReasonField() {
+  <div><label>"Your reason" <textarea name="reason" required></textarea></label></div>
 }
 
 pub view Rivals(placement: Placement) {

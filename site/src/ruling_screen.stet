@@ -89,6 +89,7 @@ view History(events: List<Event>) {
         <li class.correction={entry.act is :correction(_)}>
           <b>"{words.act(entry.act)} by {entry.name}"</b>
           <small class="muted">{locale.date_time(entry.at)}</small>
+          if entry.last_year is some(year) { <p class="remark">"Last year: {year}"</p> }
           if not entry.remark.is_empty() { <p class="remark">{entry.remark}</p> }
           if entry.act is :correction(correction) {
             <p class="remark code">"{correction.was.code} ({correction.provider})"</p>

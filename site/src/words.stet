@@ -25,6 +25,7 @@ pub table act(of: Act) -> Str {
   :step(:withdraw)  => "Withdrawn"
   :step(:approve)   => "Approved"
   :step(:send_back) => "Sent back"
+  :step(:end)       => "Ended"
   :step(:retire)    => "Retired"
   :correction(_)    => "Course corrected"
 }
