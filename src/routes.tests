@@ -3,7 +3,8 @@
 import calls { Edit, Seen }
 import json
 import server/scenarios { Reply, TestClient, anonymous, kill, start }
-import ../share/entries { CourseCode, CourseDetails, OutsideIds, Proposal, ProviderKind, TakenIds }
+import ../share/conditions { Conditions, Grade, Mark, Year }
+import ../share/entries { CourseCode, CourseDetails, Marks, OutsideIds, Proposal, ProviderKind }
 import ../share/lifecycle { Status, Step }
 import ./account { joined }
 import ./campus { Campus }
@@ -32,7 +33,30 @@ table status_after(person: Person, step: Step, status: Status) -> Status? {
   :registrar | :approve   | :waiting               => :approved
   :registrar | :send_back | :waiting               => :sent_back
   :registrar | :retire    | :approved              => :retired
+  :registrar | :end       | :approved              => :approved
   _          | _          | _                      => none
+}
+
+const worst_first: List<Grade> = [
+  :d_minus, :d, :d_plus, :c_minus, :c, :c_plus, :b_minus, :b, :b_plus, :a_minus, :a, :a_plus,
+]
+
+fn years(conditions: Conditions) -> List<Int> {
+  every_year = List.filled_by(151, at => 1950 + at)
+  every_year.filter(
+    year => year >= (conditions.first_year else year) and year <= (conditions.last_year else year)
+  )
+}
+
+fn Card.accepts(self, mark: Mark?) -> Bool {
+  Mark { grade, year } = mark else return false
+  if year is some(given) and not years(@proposal.conditions).has(given) { return false }
+  match (grade, @proposal.conditions.minimum) {
+    (some(:f), _) | (some(:p), some(_)) => false
+    (some(given), some(minimum)) =>
+      (worst_first.find(given) else 0) >= (worst_first.find(minimum) else 0)
+    else => true
+  }
 }
 
 fn Clerk.has_twin(self, proposal: Proposal, own_id: Text?) -> Bool {
@@ -41,6 +65,7 @@ fn Clerk.has_twin(self, proposal: Proposal, own_id: Text?) -> Bool {
       and card.status is :waiting | :approved
       and card.proposal.home_id == proposal.home_id
       and card.proposal.outside_ids.sorted() == proposal.outside_ids.sorted()
+      and years(card.proposal.conditions).any(year => years(proposal.conditions).has(year))
   )
 }
 
@@ -66,14 +91,20 @@ fn Clerk.place(edit self, id: Text, above: Text?) {
   @order.insert(@order.find_where(other => other == above) else @order.size, id)
 }
 
+fn Clerk.book(self) -> List<Card> {
+  @order.map(id => @cards.first_where(it => it.id == id) else panic("each id has a card"))
+}
+
 // Returns the number and the card of each ruling that's awarded, and the courses that are left.
-fn Clerk.cross_off(self, taken: [Int]) -> (List<(Int, Card)>, List<Int>) {
-  var awards = List<(Int, Card)>(), left: List<Int> = taken
-  for at, id in @order {
-    card = @cards.first_where(it => it.id == id) else panic("each id in the order has a card")
+fn Clerk.cross_off(self, taken: Map<Int, Mark>) -> (List<(Int, Card)>, List<Int>) {
+  var awards = List<(Int, Card)>(), left = taken.keys()
+  for at, card in @book() {
     Proposal { outside_ids, home_id, .. } = card.proposal
     if awards.any(((_, given)) => given.proposal.home_id == home_id) { continue }
-    if not outside_ids.all(course => left.has(course)) { continue }
+    if not outside_ids.all(course => left.has(course) and card.accepts(taken.get(course))) {
+      continue
+    }
+
     left.retain(course => not outside_ids.has(course))
     awards.push((at + 1, card))
   }
@@ -81,12 +112,40 @@ fn Clerk.cross_off(self, taken: [Int]) -> (List<(Int, Card)>, List<Int>) {
   (awards, left)
 }
 
+// Returns the id of each near miss that she has begun, and the credits that she'd gain by it.
+fn Clerk.forecasts(self, taken: Map<Int, Mark>) -> List<(Text, Int)> {
+  awards = @cross_off(taken).0
+  @book().filter_map(card => {
+    Proposal { outside_ids, home_id, conditions, .. } = card.proposal
+    if awards.any(((_, given)) => given.proposal.home_id == home_id) { return none }
+    if not outside_ids.any(course => taken.has(course)) { return none }
+    [lacked] = outside_ids.filter(course => not card.accepts(taken.get(course))) else return none
+    var afresh = copy taken
+    afresh[lacked] = Mark { year: Year.of(try years(conditions).first_where(year => year >= 2027)) }
+    (card.id, @credits(@cross_off(afresh).0) - @credits(awards))
+  })
+}
+
+fn Clerk.credits(self, awards: [(Int, Card)]) -> Int {
+  awards.sum(((_, card)) => @details(card.proposal.home_id).credits)
+}
+
 // ## Histories
 
 // It picks one of a few things, by its remainder.
 type Pick = Int where 0 <= it < 60
 
-data Drawn { outside: Pick, home: Pick }
+data Drawn { outside: Pick, home: Pick, conditions: Pick }
+
+const some_conditions: List<Conditions> = [
+  Conditions {},
+  Conditions { minimum: :b },
+  Conditions { last_year: 2023 },
+  Conditions { minimum: :c, first_year: 2023, last_year: 2027 },
+  Conditions { first_year: 2028 },
+]
+
+const endings: List<Year> = [2023, 2022, 2026, 2027]
 
 type Slip = nothing | code | title | credits
 
@@ -96,6 +155,7 @@ type Action =
   | withdraw(ruling: Pick)
   | approve(ruling: Pick, above: Pick)
   | send_back(ruling: Pick)
+  | end(ruling: Pick, year: Pick)
   | retire(ruling: Pick)
   | move(ruling: Pick, above: Pick)
   | correct(course: Pick, slip: Slip)
@@ -120,7 +180,9 @@ test "the server agrees with a clerk's plain lists" (first: (Drawn, Drawn, Drawn
     }
 
     for taken in scene.transcripts() {
-      scene.clients[Int(Person.visitor)].send(Server.saved_lists.save(taken, "Mine"))
+      scene.clients[Int(Person.visitor)].send(
+        Server.saved_lists.save(taken.keys(), "Mine", marks: taken)
+      )
     }
 
     opening: List<Action> = [
@@ -151,6 +213,8 @@ fn Scene.act(edit self, action: Action) {
       :withdraw(ruling) => @take_step(person, :withdraw, ruling)
       :approve(ruling, above) => @take_step(person, :approve, ruling, above: @neighbor(above))
       :send_back(ruling) => @take_step(person, :send_back, ruling)
+      :end(ruling, year) =>
+        @take_step(person, :end, ruling, last_year: endings[year % endings.size])
       :retire(ruling) => @take_step(person, :retire, ruling)
       :move(ruling, above) => @move(person, ruling, @neighbor(above))
       :correct(course, slip) => @correct(person, course, slip)
@@ -165,6 +229,7 @@ fn Scene.proposal(self, drawn: Drawn) -> Proposal {
   Proposal {
     outside_ids: choices[drawn.outside % choices.size],
     home_id: [math_1, math_2, math_3][drawn.home % 3],
+    conditions: some_conditions[drawn.conditions % some_conditions.size],
   }
 }
 
@@ -185,10 +250,12 @@ fn Scene.take_step(
   pick: Pick,
   revised: Proposal? = none,
   above: Text? = none,
+  last_year: Year = 2100,
 ) {
   at = pick % @clerk.cards.size
   card = copy @clerk.cards[at]
-  (seen, proposal) = (Seen.of(@campus.ruling(card.id)), revised else card.proposal)
+  seen = Seen.of(@campus.ruling(card.id))
+  var proposal = revised else card.proposal
   client = @clients[Int(person)]
   reply = match step {
     :revise => client.post_call(Server.proposals.revise(card.id, Edit.of(card.proposal, proposal)))
@@ -196,12 +263,21 @@ fn Scene.take_step(
     :approve => client.post_call(Server.decisions.approve(seen, above))
     :send_back => client.post_call(Server.decisions.send_back(seen, "No"))
     :retire => client.post_call(Server.decisions.retire(seen, "Outdated"))
-    :end => panic("no history ends a ruling")
+    :end => client.post_call(Server.decisions.end(seen, last_year, "Changed"))
     :propose => panic("a proposal has no card yet")
   }
 
   status = status_after(person, step, card.status) else return expect_status(reply, 403)
   if step is :revise and @clerk.has_twin(proposal, card.id) { return expect_status(reply, 400) }
+  if step is :end {
+    allowed = years(proposal.conditions)
+    if not (allowed.has(last_year) and allowed.has(last_year + 1)) {
+      return expect_status(reply, 400)
+    }
+
+    proposal.conditions.last_year = last_year
+  }
+
   expect_status(reply, 200)
   @clerk.cards[at] = Card { id: card.id, proposal, status }
   if step is :approve { @clerk.place(card.id, above) }
@@ -240,9 +316,22 @@ fn Scene.correct(edit self, person: Person, pick: Pick, slip: Slip) {
 
 fn expect_status(reply: Reply, status: Int) { expect reply.status() == status }
 
-fn Scene.transcripts(self) -> List<TakenIds> {
+fn Scene.transcripts(self) -> List<Marks> {
   Campus { a, b, c, .. } = @campus
-  [[a], [a, b], [b, c], [a, b, c]]
+  blank = Mark {}
+  lists: List<List<(Int, Mark)>> = [
+    [(a, blank)],
+    [(a, blank), (b, blank)],
+    [(b, blank), (c, blank)],
+    [(a, blank), (b, blank), (c, blank)],
+    [
+      (a, Mark { grade: :b, year: 2023 }),
+      (b, Mark { grade: :c, year: 2024 }),
+      (c, Mark { grade: :f }),
+    ],
+    [(a, Mark { grade: :p, year: 2022 }), (b, Mark { year: 2028 }), (c, Mark { grade: :b_minus })],
+  ]
+  lists.map(pairs => Map.of_pairs(pairs))
 }
 
 fn Scene.compare(self) {
@@ -264,11 +353,13 @@ fn Scene.compare(self) {
   lists = @clients[Int(Person.visitor)].send(Server.saved_lists.mine()).reversed()
   for at, taken in @transcripts() {
     (awards, left) = @clerk.cross_off(taken)
-    found = anonymous().send(Server.evaluation.check(taken))
+    found = anonymous().send(Server.evaluation.check(taken.keys(), marks: taken))
     expect found.awards.map(it => (it.number, it.id))
       == awards.map(((number, card)) => (number, card.id))
-    expect found.credits == awards.sum(((_, card)) => @clerk.details(card.proposal.home_id).credits)
+    expect found.credits == @clerk.credits(awards)
     expect found.unused.map(it => it.course.id) == left
+    expect found.near_misses.begun.map(it => (it.ruling.id, it.credit_change)).sorted()
+      == @clerk.forecasts(taken).sorted()
     expect lists[at].received == found.awards.map(it => it.equivalence.home)
     expect lists[at].credits == found.credits
   }
