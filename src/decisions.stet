@@ -4,6 +4,7 @@ import calls { Seen }
 import server/backend { Tx, User }
 import ../share/conditions { Year }
 import ../share/entries { Reason }
+import ./ending
 import ./priority
 import ./rulings { Ruling }
 import ./state { State }
@@ -42,12 +43,7 @@ export mutation end(
   last_year: Year,
   reason: Reason,
 ) {
-  claim identical(db.ranks, (old db).ranks)
-  claim if succeeds {
-    db.rulings.row(seen.value.id) is some(saved)
-      and saved.status is :approved
-      and saved.proposal.conditions.last_year == last_year
-  }
+  claim if succeeds { ending.is_ended(old db, db, seen.value.id, last_year) }
 
   var saved = rulings.as_seen(user, db, seen, :end)
   if saved.proposal.conditions.first_year is some(first) and last_year < first {

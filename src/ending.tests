@@ -1,15 +1,12 @@
 // Ending an approved ruling at a last year.
-import calls { Seen }
 import tasks
 import test_tabs { css, open_tab }
 import server/scenarios { wait }
-import ../share/conditions { Conditions, Year }
+import ../share/conditions { Conditions }
 import ./account { joined }
 import ./campus { Campus, book_ids }
-import ./decisions
 import ./grading { Hill, assumed, c_from_2018_to_2023, give, received, why_unused }
 import ./main { play }
-import ./rulings
 
 with scenarios, test_tabs
 

@@ -194,6 +194,18 @@ fn why_unused(db: State, entries: [BookEntry], taken: Transcript, course_id: Int
 }
 
 fn positions_naming(entries: [BookEntry], course_id: Int) -> List<Size> {
+  claim every at in result {
+    at < entries.size and entries[at].terms.outside.has(course_id)
+  }
+
+  claim every at, entry in entries {
+    if entry.terms.outside.has(course_id) { result.has(at) }
+  }
+
+  claim every later in 0..result.size {
+    every earlier in 0..later { result[earlier] < result[later] }
+  }
+
   var found = List<Size>()
   for at, entry in entries {
     if entry.terms.outside.has(course_id) { found.push(at) }

@@ -280,7 +280,8 @@ pub type ListChange = save(taken_ids: TakenIds, name: Name, marks: Marks) | dele
 
 fn change_list(user: User, edit db: State, edit tx: Tx, sent: ListChange) {
   match sent {
-    :save(taken_ids, name, marks) => saved_lists.save(user, edit db, edit tx, taken_ids, name, marks)
+    :save(taken_ids, name, marks) =>
+      saved_lists.save(user, edit db, edit tx, taken_ids, name, marks)
     :delete(id) => saved_lists.delete(user, edit db, id)
   }
 }

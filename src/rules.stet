@@ -150,10 +150,9 @@ pub State is saved_state.Stored {
       "a ruling's courses exist, and its outside ones are a college's",
       rulings.all_new_values(
         before.rulings,
-        ruling => ruling.proposal,
-        proposal => {
-          courses.has(proposal.home_id)
-            and proposal.outside_ids.all(id => after.is_outside_course(id))
+        ruling => (ruling.proposal.home_id, ruling.proposal.outside_ids),
+        ((home_id, outside_ids)) => {
+          courses.has(home_id) and outside_ids.all(id => after.is_outside_course(id))
         },
       ),
     )
@@ -163,15 +162,16 @@ pub State is saved_state.Stored {
       "a ruling names each outside course once",
       rulings.all_new_values(
         before.rulings,
-        ruling => ruling.proposal,
-        proposal => has_no_repeats(proposal.outside_ids),
+        ruling => ruling.proposal.outside_ids,
+        ids => has_no_repeats(ids),
       ),
     )
     proved require kept_apart
 
     checks.guard_rule(
       "no two waiting or approved rulings have the same courses and a year in common",
-      has_no_new_twins(before, after),
+      rulings.all_changes(before.rulings, (id, _, _) => is_without_twin(after, id))
+        and (before.rulings.size() > 0 or are_all_without_twins(after)),
     )
 
     checks.guard_rule(
@@ -184,6 +184,7 @@ pub State is saved_state.Stored {
     checks.guard_rule("no two rulings share a rank", gives_no_rank or are_ranks_distinct(after))
 
     // These also cover a start, on rows that another release or a backup has left.
+    proved require if before.has_no_twins() and checks.have_passed() { after.has_no_twins() }
     proved require if before.has_sound_order() and checks.have_passed() { after.has_no_ties() }
     proved require if before.has_sound_order() and checks.have_passed() {
       after.ranks_just_the_approved()
@@ -323,11 +324,27 @@ fn has_no_repeats(ids: [Int]) -> Bool {
   Set.of(ids).size == ids.size
 }
 
-fn has_no_new_twins(before: State, after: State) -> Bool {
-  after.rulings.all_changes(before.rulings, (id, _, now) => {
-    later = now else return true
-    not later.is_standing() or after.twin_of(id, later.proposal) is none
-  })
+fn is_without_twin(db: State, id: Text) -> Bool {
+  claim if result and db.standing_proposal(id) is some(proposal) { db.has_no_twin_of(id, proposal) }
+
+  saved = db.rulings.get(id) else return true
+  not saved.is_standing() or db.twin_of(id, saved.proposal) is none
+}
+
+// The proof about a start, where every row is new, needs this walk.
+fn are_all_without_twins(db: State) -> Bool {
+  claim if result { db.has_no_twins() }
+
+  ids = db.rulings.all().keys()
+  for done, id in ids {
+    invariant every at in 0..done {
+      if db.standing_proposal(ids[at]) is some(proposal) { db.has_no_twin_of(ids[at], proposal) }
+    }
+
+    if not is_without_twin(db, id) { return false }
+  }
+
+  true
 }
 
 fn is_ranked_if_approved(db: State, id: Text) -> Bool {

@@ -82,6 +82,12 @@ pub RulingIndexes is store.Indexes<Text, Ruling> {
       @course.has(id) == ((old @course).has(id) or ruling.names(id))
     }
 
+    claim every key: Text {
+      @standing.has(key)
+        == ((old @standing).has(key)
+          or (ruling.is_standing() and key == courses_key(ruling.proposal)))
+    }
+
     @course.add(ruling.proposal.home_id)
     for id in ruling.proposal.outside_ids { @course.add(id) }
     if ruling.is_standing() { @standing.add(courses_key(ruling.proposal)) }
@@ -95,15 +101,44 @@ pub fn courses_key(proposal: Proposal) -> Text {
 
 // Returns another waiting or approved ruling that has the same courses and a year in common.
 pub fn State.twin_of(self, ruling_id: Str, proposal: Proposal) -> Ruling? {
-  for id in @rulings.all_with_key(it => it.standing, courses_key(proposal)).keys() {
-    if id != ruling_id
-        and @rulings.get(id) is some(other)
-        and other.proposal.conditions.shares_a_year_with(proposal.conditions) {
-      return other
-    }
-  }
+  claim if result is none { @has_no_twin_of(ruling_id, proposal) }
 
-  none
+  same_courses = @rulings.all_with_key(it => it.standing, courses_key(proposal)).to_list()
+  (_, twin) = try same_courses.first_where(
+    ((id, other)) => id != ruling_id
+      and other.proposal.conditions.shares_a_year_with(proposal.conditions)
+  )
+  twin
+}
+
+// rules.stet proves that this is true of every state that the server saves or starts on.
+spec fn State.has_no_twins(self) -> Bool {
+  every id: Text {
+    if @standing_proposal(id) is some(proposal) { @has_no_twin_of(id, proposal) }
+  }
+}
+
+spec fn State.has_no_twin_of(self, ruling_id: Str, proposal: Proposal) -> Bool {
+  every id: Text {
+    if id != ruling_id and @standing_proposal(id) is some(other) { not are_twins(proposal, other) }
+  }
+}
+
+pub proof fn empty_state_has_no_twins() { claim State {}.has_no_twins() }
+
+spec fn State.standing_proposal(self, id: Str) -> Proposal? {
+  saved = try @rulings.row(id)
+  if saved.status is :waiting | :approved { saved.proposal } else { none }
+}
+
+spec fn are_twins(one: Proposal, other: Proposal) -> Bool {
+  one.home_id == other.home_id
+    and one.outside_ids.sorted() == other.outside_ids.sorted()
+    and any year: Year { holds_in(one, year) and holds_in(other, year) }
+}
+
+spec fn holds_in(proposal: Proposal, year: Year) -> Bool {
+  (proposal.conditions.first_year else year) <= year <= (proposal.conditions.last_year else year)
 }
 
 pub fn State.is_in_a_ruling(self, course_id: Int) -> Bool {

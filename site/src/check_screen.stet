@@ -35,7 +35,11 @@ view CheckScreen(
         "Tick what you've taken elsewhere. We apply the registrar's approved rulings, in order."
       </p>
     </hgroup>
-    <ResultButtons taken_ids={within_limit(@taken)} marks={address.marks(within_limit(@taken), @grade, @year)} is_signed_in={@me is not none}/>
+    <ResultButtons
+      taken_ids={within_limit(@taken)}
+      marks={address.marks(within_limit(@taken), @grade, @year)}
+      is_signed_in={@me is not none}
+    />
   </header>
   if @catalog.is_empty() and @me?.role == :registrar {
     <OpeningTheBook/>
@@ -77,6 +81,11 @@ view ResultButtons(taken_ids: TakenIds, marks: Marks, is_signed_in: Bool) {
     </button>
   </div>
   if @is_saving {
-    <SaveDialog taken_ids={taken_ids} marks={marks} is_signed_in={is_signed_in} on.close={@is_saving = false}/>
+    <SaveDialog
+      taken_ids={taken_ids}
+      marks={marks}
+      is_signed_in={is_signed_in}
+      on.close={@is_saving = false}
+    />
   }
 }

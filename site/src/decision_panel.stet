@@ -71,7 +71,9 @@ pub view DecisionButtons(detail: Detail, placement: Placement) {
         }
       >
         <h2>"End this ruling"</h2>
-        <p>"It stays in the book, for courses taken in or before its last year. This can't be undone."</p>
+        <p>
+          "It stays in the book, for courses taken in or before its last year. This can't be undone."
+        </p>
         <Field label="Last year" name="last_year" inputmode="numeric" required autocomplete="off"/>
         <ReasonField/>
         <FormButtons accept="End it" on.cancel={@asking_about = none}/>

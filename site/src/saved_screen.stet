@@ -52,7 +52,10 @@ view ListCard(list: SavedList) {
 fn result_link(list: SavedList) -> Href {
   var link: Href = "/"
   for id in list.taken_ids { link = web.add_query_param(link, "taken", "{id}") }
-  for entry in address.grade_entries(list.marks) { link = web.add_query_param(link, "grade", entry) }
+  for entry in address.grade_entries(list.marks) {
+    link = web.add_query_param(link, "grade", entry)
+  }
+
   for entry in address.year_entries(list.marks) { link = web.add_query_param(link, "year", entry) }
   link
 }
