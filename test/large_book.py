@@ -1,7 +1,8 @@
 #!/usr/bin/env python3
 """Fills the built server with a large book, and checks the longest transcript against it.
 
-Then it corrects a course that many rulings name, and disables a registrar with many invitations.
+Then it corrects a course that many rulings name, gives a course a ruling for every year, and disables
+a registrar with many invitations.
 """
 import http.client
 import json
@@ -13,7 +14,7 @@ import time
 import uuid
 
 RULINGS, COLLEGES, COURSES_EACH, TICKED = 1500, 6, 300, 100
-NAMING_ONE_COURSE, INVITATIONS = 500, 500
+NAMING_ONE_COURSE, INVITATIONS, LISTS = 500, 500, 20
 PASSWORD = "a-long-test-password"
 
 
@@ -124,6 +125,17 @@ def check_book(registrar):
     homes = [award["equivalence"]["home"]["id"] for award in awards]
     assert homes and homes == expected_homes(book, taken)
 
+    # Each failed course makes near misses of the rulings that it alone keeps from her.
+    marks = [[id, {"grade": grade, "year": 2020}] for id, grade in zip(taken, ["f", "d"] * TICKED)]
+    awards = timed(Client(), "evaluation/check", taken_ids=taken, marks=marks)["awards"]
+    homes = [award["equivalence"]["home"]["id"] for award in awards]
+    assert homes and homes == expected_homes(book, taken[1::2])
+
+    for _ in range(LISTS):
+        registrar.call("saved_lists/save", taken_ids=taken, name="A list", marks=marks)
+    lists = timed(registrar, "saved_lists/mine")
+    assert [[course["id"] for course in saved["received"]] for saved in lists] == [homes] * LISTS
+
 
 def check_correction(registrar):
     department = registrar.call("providers/add", kind="department", name="Electives")
@@ -142,6 +154,29 @@ def check_correction(registrar):
     assert lengths == [2] * NAMING_ONE_COURSE
 
 
+def check_every_year(registrar):
+    """Ends each ruling at its first year, to make room for the next."""
+    department = registrar.call("providers/add", kind="department", name="Annals")
+    adviser = invited(registrar, "ada", "adviser", department)
+    college = registrar.call("providers/add", kind="college", name="Old College")
+    details = {"code": "A 1", "title": "Annals", "credits": 3}
+    home, course = (adviser.call("courses/add", provider_id=id, details=details) for id in (department, college))
+    ids = {}
+    for year in range(1950, 2101):
+        proposal = {"outside_ids": [course], "home_id": home, "conditions": {"minimum": "c", "first_year": year}}
+        id = ids[year] = adviser.call("proposals/propose", proposal=proposal)
+        registrar.call("decisions/approve", seen=registrar.call("rulings/detail", id=id)["ruling"], above=None)
+        seen = registrar.call("rulings/detail", id=id)["ruling"]
+        registrar.call("decisions/end", seen=seen, last_year=year, reason="x" * 1000)
+
+    def check(**mark):
+        return timed(Client(), "evaluation/check", taken_ids=[course], marks=[[course, mark]])
+
+    assert [award["id"] for award in check(year=1999)["awards"]] == [ids[1999]]
+    misses = check(grade="d")["near_misses"]["begun"]
+    assert [miss["ruling"]["id"] for miss in misses] == [ids[year] for year in range(time.gmtime().tm_year, 2101)]
+
+
 def check_invitations(registrar):
     ann = invited(registrar, "ann", "registrar")
     ids = {person["name"]: person["id"] for person in registrar.call("people/list")}
@@ -157,7 +192,7 @@ with open("server.log", "w") as log:
     server = subprocess.Popen(os.environ["PROGRAM"], env=os.environ | settings, stdout=log, stderr=log)
     try:
         first_registrar = signed_in("registrar@example.com")
-        for check in check_book, check_correction, check_invitations:
+        for check in check_book, check_correction, check_every_year, check_invitations:
             check(first_registrar)
     finally:
         server.terminate()
