@@ -20,6 +20,14 @@ test "a new server says that its book is empty" {
   })
 }
 
+test "the bar's link leads back to the first screen" {
+  play(() => {
+    tab = open_tab("/book")
+    tab.click("Check")
+    expect tab.address() == "/"
+  })
+}
+
 test "a visitor ticks half of a pair, is told what's missing, and then completes it" {
   play(() => {
     campus = Campus()

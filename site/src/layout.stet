@@ -62,7 +62,7 @@ pub view Shell(children: view()) in Layout {
 view NavLink(to: Str, label: Str, icon: icons.Drawing, children: view()) {
   live is_current = (router.segments().first() else "") == to
 
-  <a href="/{to}" aria-current={if @is_current { "page" }}>
+  <a href={if to.is_empty() { "/" } else { "/{to}" }} aria-current={if @is_current { "page" }}>
     <Icon name={icon}/>{label} children()
   </a>
 }
