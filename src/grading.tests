@@ -3,6 +3,7 @@ import test_tabs { BrowserTab, css, open_tab }
 import server/scenarios
 import ../share/conditions { Conditions }
 import ./campus { Campus, add_course }
+import ./courses
 import ./main { play }
 import ./providers
 
@@ -204,6 +205,36 @@ test "a grade and a year last through a reload, follow the address, and go with 
     expect tab.address() == "/"
     tab.click("MAT 140 One")
     expect given(tab) == ["", ""]
+  })
+}
+
+test "a year is typed a key at a time on a phone, and comes back with Back" {
+  play(() => {
+    hill = Hill()
+    hill.campus.enact([hill.mat_140], hill.math_101, c_from_2018_to_2023)
+    tab = open_tab("/?taken={hill.mat_140}")
+    tab.resize(390, 800)
+    tab.click("Year of MAT 140 at Hill College")
+    for digit in ["2", "0", "2", "4"] { tab.press(digit) }
+    expect received(tab).is_empty()
+    tab.click(each("Check", "The book"))
+    tab.back()
+    expect given(tab) == ["", "2024"] and received(tab).is_empty()
+  })
+}
+
+test "a hundred courses' grades and years fit in an address" {
+  set_time_limit(2m)
+  play(() => {
+    campus = Campus()
+    pasted = List.filled_by(100, number => "Z {number},Extra,1").join("\n")
+    _ = campus.mia.send(Server.courses.add_pasted(campus.harbor, pasted))
+    ids = campus.mia.send(Server.courses.list(:college))[3..].map(course => course.id)
+    campus.enact([ids[99]], campus.math_1, Conditions { minimum: :c })
+    tab = open_tab("/?{ids.map(id => "taken={id}&grade={id}.c_minus&year={id}.2020").join("&")}")
+    expect tab.texts(css(".totals dd")) == ["0", "0", "0 of 100"]
+    tab.type("Grade in Z 99 at Harbor College", "C")
+    expect tab.texts(css(".totals dd")) == ["3", "1", "1 of 100"]
   })
 }
 

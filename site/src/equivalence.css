@@ -52,4 +52,7 @@ small { color: var(--muted-foreground) }
 @media (max-width: 34rem) {
   .equivalence { grid-template-columns: minmax(0, 1fr); gap: 0.2rem }
   .arrow { justify-self: center; rotate: 90deg }
+
+  /* They're about the outside courses, so they stay next to those. */
+  .equivalence .conditions { grid-row: 2 }
 }
