@@ -4,6 +4,7 @@
 Then it corrects a course that many rulings name, gives a course a ruling for every year, and disables
 a registrar with many invitations.
 """
+import contextlib
 import http.client
 import json
 import os
@@ -186,14 +187,21 @@ def check_invitations(registrar):
     assert {person["name"] for person in registrar.call("people/list")} == set(ids)
 
 
-random.seed(1)
-settings = {"ADMIN_EMAIL": "registrar@example.com", "ADMIN_PASSWORD": PASSWORD, "SMTP": "log"}
-with open("server.log", "w") as log:
-    server = subprocess.Popen(os.environ["PROGRAM"], env=os.environ | settings, stdout=log, stderr=log)
-    try:
-        first_registrar = signed_in("registrar@example.com")
+@contextlib.contextmanager
+def serving():
+    """Runs the built server, and gives its first registrar."""
+    settings = {"ADMIN_EMAIL": "registrar@example.com", "ADMIN_PASSWORD": PASSWORD, "SMTP": "log"}
+    with open("server.log", "w") as log:
+        server = subprocess.Popen(os.environ["PROGRAM"], env=os.environ | settings, stdout=log, stderr=log)
+        try:
+            yield signed_in("registrar@example.com")
+        finally:
+            server.terminate()
+            server.wait()
+
+
+if __name__ == "__main__":
+    random.seed(1)
+    with serving() as first_registrar:
         for check in check_book, check_correction, check_every_year, check_invitations:
             check(first_registrar)
-    finally:
-        server.terminate()
-        server.wait()
