@@ -75,8 +75,8 @@ Who may see and do what
   as they were then. Renaming a college or department adds none.
 - A correction isn't a step, so a ruling keeps its status, its place and its time under "Last step".
 - A near miss is an approved ruling that she lacks just one course of, unless she already receives its home
-  course or its last year has passed. This year is the server's, in UTC. She also lacks a ticked course that
-  the ruling doesn't accept, and is then told to "Retake" it.
+  course or its last year has passed. This year is the server's, in UTC, and a ruling with no last year
+  lasts through 2100. She also lacks a ticked course that the ruling doesn't accept, and is told to "Retake" it.
 - The result leads with the near misses that she has begun, by ticking any of their courses. The others need
   one course. They're folded away and kept to the colleges that she has ticked from, with a warning that a
   higher ruling may spend the course, and no forecast.

@@ -3,10 +3,12 @@
 A university's shared record of which outside courses count as its own, including several that count
 only together.
 
-- **Visitors** tick what they've taken, with no account. They see what they'd receive, what's unused
-  and why, and what one more course would bring. With an account they can save their lists.
-- **Advisers** propose rulings for their department, and revise those that are sent back.
-- **The registrar** approves, sends back or retires rulings, and drags them into order, with a
+- **Visitors** tick what they've taken, with no account, and may give each course's grade and year. They
+  see what they'd receive, what's unused and why, and what one more course would bring. With an account they
+  can save their lists.
+- **Advisers** propose rulings for their department, with any minimum grade and years, and revise those that
+  are sent back.
+- **The registrar** approves, sends back, ends or retires rulings, and drags them into order, with a
   warning wherever a higher ruling takes a lower one's courses.
 
 ## Starting it
@@ -28,18 +30,28 @@ the page, and they say nothing of a call that panics.
 
 **A visitor's result,** as the server sends it. src/promises.stet says these in terms of the saved rows.
 - No outside course is spent twice, and no home course is awarded twice.
-- Each ruling in it is approved, and shows just the courses that were saved in it, as the catalog has them.
-- A ruling is awarded just when she has ticked all of its courses, and no award above it in the registrar's
-  order has spent one of them or given its home course. The total is those home courses' credits.
+- No award spends a course with a grade or a year that its ruling doesn't accept.
+- Each ruling in it is approved, and shows just the courses and conditions that were saved in it, with the
+  courses as the catalog has them.
+- A ruling is awarded just when she has ticked all of its courses, it accepts each of them, and no award above
+  it in the registrar's order has spent one of them or given its home course. The total is those home courses'
+  credits.
+- What's assumed of a spent course is just those of its ruling's conditions for which she left a blank.
 - The unused courses are just the ticked outside ones that no award spends, each with the right reason. No
   approved ruling would turn them into a home course that she isn't given.
 - Each ruling that she has completed and isn't awarded is listed once, with a higher award that blocked it.
 - The near misses are just those that NOTES.md describes, with the best first. Each that she has begun
-  names the course that she lacks, and says what she'd really gain and lose by taking it.
+  names the course that she lacks, and says what she'd really gain and lose by taking it afresh.
 - The public book has every approved ruling once, in the registrar's order, numbered from 1.
 
-The rulings' numbers in a result, the order of the unused courses and of the rulings passed over, and the
-summary beside a saved list are only tested.
+The rulings' numbers in a result, the order of the unused courses and of the rulings passed over, the
+summary beside a saved list, and that a link or a list keeps her grades and years are only tested.
+
+**Ending a ruling** (src/ending.stet).
+- It gives an approved ruling a last year, or an earlier one. Its courses, its other conditions, the other
+  rulings and the order stay as they were.
+- A visitor whose years are all blank, or no later than that one, is then awarded the same courses by the same
+  rulings.
 
 **The order** (src/priority.stet, src/decisions.stet and src/rules.stet).
 - It has just the approved rulings, and no two share a rank. No mutation can break that, and saved rows
@@ -52,9 +64,10 @@ summary beside a saved list are only tested.
 **Every change to the saved data** (src/rules.stet). These would also hold if every change were refused, so
 apart from a move, that the right people can act is only tested.
 - Only an adviser of the home course's department proposes, revises or withdraws a ruling.
-- Only a registrar approves, sends back or retires one, changes the order, assigns departments, or names
+- Only a registrar approves, sends back, ends or retires one, changes the order, assigns departments, or names
   someone else. Only a registrar is saved as an invitation's sender, and only by their own change.
-- An approved ruling can only be retired. No ruling is deleted, and its history only grows.
+- An approved ruling can only be ended or retired, and an ending adds a line with the year and a reason. No
+  ruling is deleted, and its history only grows.
 - No ruling names an outside course twice.
 - A course that a ruling names stays in the catalog, and only a registrar can correct it.
 - Whenever such a course changes, each ruling that names it gains a line with the old and new values, the user
@@ -68,7 +81,7 @@ apart from a move, that the right people can act is only tested.
   reasons, remarks and history, or anyone else's name.
 - She's refused every change to the rulings and the catalog.
 - Proposing, revising, withdrawing or sending back a ruling changes nothing in the public book or catalog,
-  and nor does the reason that's given for retiring one.
+  and nor does the reason that's given for ending or retiring one.
 
 That covers the exports that the file lists, which today are all but joining, signing in and out, passwords,
 and the registrar's managing of accounts. Those, and any new export until it's listed, are only tested, by
@@ -77,11 +90,14 @@ public, and tells when it was proposed.
 
 ## What's checked at run time
 
-The store refuses a change that would give two waiting or approved rulings the same courses, two departments
-or colleges one name, or two of a provider's courses one code. Stet's accounts refuse a change of role from
-anyone but a registrar. src/rules.stet refuses to let a registrar be disabled or demoted while an invitation
-of theirs is left open. These are tested, and aren't proved. That an invitation's sender is saved at all is only
-tested.
+The store refuses a change that would give two waiting or approved rulings the same courses and a year in
+common, and won't start on such rows. It's proved that this check misses no such pair. That rulings for
+different years are let through is only tested.
+
+The store also refuses to give two departments or colleges one name, or two of a provider's courses one code.
+Stet's accounts refuse a change of role from anyone but a registrar. src/rules.stet refuses to let a registrar
+be disabled or demoted while an invitation of theirs is left open. These are tested, and aren't proved. That an
+invitation's sender is saved at all is only tested.
 
 ## What's only tested
 
@@ -95,13 +111,15 @@ from an outdated screen, and what happens in races, lost replies and crashes.
 - src/spelling.tests tries each character of Unicode's first plane in a code and a name. The proofs know
   a course by its id, so they wouldn't notice one that's in the catalog twice.
 - test/large_book.py checks 100 ticked courses against 1,500 rulings on the built server. It also corrects a
-  course that 500 rulings name, and disables a registrar who has 500 open invitations.
+  course that 500 rulings name, gives a course a ruling for every year, and disables a registrar who has 500
+  open invitations.
+- test/old_data.py starts the built server on data that was saved before rulings had conditions.
 
 ## The code
 
-Start with src/credit.stet, which applies the rulings. src/state.stet has the data, src/rules.stet says
-how it may change, and src/access.stet says who may do what. The page is in site/, and share/ has what
-both sides use. NOTES.md has the rules and the open questions.
+Start with src/credit.stet, which applies the rulings, and share/conditions.stet, which says what they accept.
+src/state.stet has the data, src/rules.stet says how it may change, and src/access.stet says who may do what.
+The page is in site/, and share/ has what both sides use. NOTES.md has the rules and the open questions.
 
 The page uses Stet's look, data_table, sortable, MultiSelect, dialog, menus, tabs and toasts. The
 visitor's picker is plain checkboxes and not MultiSelect, so that she can browse a college's courses
@@ -122,3 +140,5 @@ If a new release won't start because two saved codes or names are the same but f
 An invitation that was sent before the app began to save senders has no known sender, so it stays as it is, whoever is disabled or demoted. To end one, withdraw it under People. Inviting that address again gives it a sender.
 
 Back up the data before the first start of the release that saves senders and corrections. It opens older data, but an earlier release won't open what it has written. Corrections that were made before it have no line in any history.
+
+Back up again before the first start of the release that has grades and years. Older rulings then have no conditions, and older links and lists give the results that they did. Don't count on going back without that backup, since an earlier release won't open data that has a condition, an ending or a saved grade or year.

@@ -3,7 +3,7 @@ import json
 import server/access_test { Customer }
 import server/scenarios { Reply, TestClient, anonymous }
 import server/two_worlds
-import ../share/conditions { Conditions, Mark }
+import ../share/conditions { Conditions, Grade, Mark }
 import ../share/entries { Proposal, Reason, Remark }
 import ./account { joined, signed_in }
 import ./campus { Campus, add_course }
@@ -157,7 +157,7 @@ const not_for_advisers = """
 fn set_up_users(name: Str) -> Customer {
   (visitor, signed_out, registrar) = (joined(name), joined("old-{name}"), signed_in("registrar"))
   expect signed_out.post("/_calls/sign_out", "").status() == 204
-  marks = Map.of([1, 2], id => (id, Mark { grade: :b, year: 2020 }))
+  marks = Map.of(Grade.all, grade => (Int(grade), Mark { grade, year: 2020 }))
   visitor.send(Server.saved_lists.save(marks.keys(), "{name}'s courses", marks: marks))
   (leaver, leaver_id) = invited("left-{name}", :registrar)
 
