@@ -12,8 +12,8 @@ import ./promises
 import ./rulings { Ruling }
 import ./state { State }
 
-// The ruling has this last year, which is earlier than any that it had. It's still approved, and
-// nothing else about it, the other rulings, the order or the catalog has changed.
+// The ruling has this last year, which is earlier than any that it had. It's still approved, with
+// the same courses and other conditions. No other ruling has changed, nor the order or the catalog.
 pub spec fn is_ended(before: State, after: State, ruling_id: Text, last_year: Year) -> Bool {
   promises.approved(before, ruling_id) is some(was)
     and promises.approved(after, ruling_id) is some(now)
@@ -58,14 +58,15 @@ pub fn earlier_courses_earn_the_same(
   prove promises.are_awards(db, taken, second)
   proof same_awards(before, db, taken, first, second, first.size + second.size)
   prove first.size == second.size
-  proof_only(
-    first.size == second.size and every at,
-    award in first {
-      award.id == second[at].id
-        and award.equivalence.home.id == second[at].equivalence.home.id
-        and award.equivalence.home.details == second[at].equivalence.home.details
-    },
-  )
+  proof_only(are_the_same(first, second))
+}
+
+spec fn are_the_same(first: [Numbered], second: [Numbered]) -> Bool {
+  first.size == second.size and every at, award in first {
+    award.id == second[at].id
+      and award.equivalence.home.id == second[at].equivalence.home.id
+      and award.equivalence.home.details == second[at].equivalence.home.details
+  }
 }
 
 // She completes the same rulings in both states, and they block each other alike.
