@@ -1,15 +1,20 @@
 # Notes
 
 ## Open questions
-None.
+- What if a higher ruling has already given her a ruling's lab? The ticket on labs says that a lab comes with
+  its home course, but no course may be awarded twice. For now the ruling still applies and gives its home
+  course, and the lab counts once. The other way would be to pass the whole ruling over, which would cost her
+  the lecture because she has the lab.
 
 ## Rules that must always hold
 Results
 - An outside course is spent on at most one ruling.
-- No home course is awarded twice.
+- No home course is awarded twice, whether as a ruling's home course or as its lab.
+- A visitor's credits are the sum of those of the courses that she's shown to receive.
 - A visitor's result uses approved rulings alone, in the registrar's order.
 - A ruling applies just when she has taken all of its courses, it accepts each of them, and no ruling that
-  applied before it has spent one of them or awarded its home course.
+  applied before it has spent one of them or awarded its home course, even as a lab.
+- A book with no labs gives the results that it did before there were any.
 - No award spends a course with a grade or a year that its ruling doesn't accept.
 - A visitor who took all her courses in or before a ruling's new last year receives the same after it's
   ended as before.
@@ -21,7 +26,9 @@ Rulings
 - What's approved is exactly what was proposed, and what the registrar was looking at.
 - An approved ruling can only be ended or retired. Ending it changes nothing but its last year.
 - No ruling names an outside course twice.
-- No two rulings that are waiting or approved have the same courses and a year in common.
+- A ruling's lab is another course of its home course's department.
+- No two rulings that are waiting or approved have the same outside courses, the same home course and a year
+  in common, whatever their labs.
 - No ruling is ever deleted, and its history only grows.
 - A course that a ruling names never changes without a line in that ruling's history.
 - The order has just the approved rulings, and no two share a rank.
@@ -42,6 +49,14 @@ Who may see and do what
 
 ## Other rules
 - A ruling has one to four outside courses, which may be from different colleges, and one home course.
+- It may also have a lab, whatever that course's code. The lab is revised and approved with the rest, and the
+  ruling names it as it does its other courses.
+- The lab comes with the home course, under the same conditions, and spends no further outside course. It
+  counts in her credits, in "Courses received", in a saved list's summary and in a forecast. If a higher ruling
+  has already given it, the award says which, and doesn't show it as received again.
+- The lab is shown wherever the ruling is, and on one line as "CHM 151 → CHEM 101 + CHEM 101L". The book and its
+  download join the two codes and the two titles with " + ", and add up the credits. Searches find a ruling by
+  its lab's code or title.
 - Grades run from A+ down to D−, and there are also P and F. Years run from 1950 to 2100.
 - A ruling's conditions are a minimum grade (not P or F), a first year and a last year. Each is optional,
   and the first year can't be after the last. They're revised and approved with the rest, and shown wherever
@@ -54,10 +69,12 @@ Who may see and do what
 - An unused course gets the first reason that fits: she failed it, no ruling names it, no ruling accepts it,
   its ruling was passed over, or it counts only together with others. The third gives the number and
   conditions of each ruling that names it.
-- Credits are whole numbers from 0 to 30. A result's total counts the home courses' credits.
+- Credits are whole numbers from 0 to 30. A result's total counts the home courses' and labs' credits.
 - Priority wins, even when another order would give her more credit. The registrar is warned when a ruling
   is outranked for someone who has just its courses. The warning ignores a higher ruling whose years don't
   overlap, or that has the same outside courses and a higher minimum. Any minimum is higher than none.
+  Labs don't decide whether it appears, but it names the higher ruling's.
+- A ruling's "Competing rulings" are those in the book that name any of its courses, labs included.
 - A newly approved ruling goes last, unless the registrar puts it above one that would outrank it.
   The box for that starts ticked, unless that ruling came to outrank it while their screen was open.
 - A ruling that's dragged in a narrowed list passes as few of the hidden rulings as it can.
@@ -75,8 +92,9 @@ Who may see and do what
   as they were then. Renaming a college or department adds none.
 - A correction isn't a step, so a ruling keeps its status, its place and its time under "Last step".
 - A near miss is an approved ruling that she lacks just one course of, unless she already receives its home
-  course or its last year has passed. This year is the server's, in UTC, and a ruling with no last year
-  lasts through 2100. She also lacks a ticked course that the ruling doesn't accept, and is told to "Retake" it.
+  course, even as a lab, or its last year has passed. This year is the server's, in UTC, and a ruling with no
+  last year lasts through 2100. She also lacks a ticked course that the ruling doesn't accept, and is told to
+  "Retake" it.
 - The result leads with the near misses that she has begun, by ticking any of their courses. The others need
   one course. They're folded away and kept to the colleges that she has ticked from, with a warning that a
   higher ruling may spend the course, and no forecast.
@@ -84,6 +102,7 @@ Who may see and do what
   that she'd lose. The forecast takes the course afresh, with a blank grade, in the first year from this one
   that the ruling allows. Those that would earn their home course come first, with the largest gain at the top.
 - A near miss's sentence always names the missing course's college, and gives any conditions of the ruling.
+  It names the lab after the home course, unless she already receives that lab or wouldn't get it.
 - Wherever a ruling that mixes colleges is written on one line, each outside code is followed by its college
   in brackets. That includes the book's "Taken" column, on the screen and in its download.
 - A visitor can tick up to 100 courses, and save up to 20 lists. Her ticks, grades and years are in the page's
