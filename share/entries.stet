@@ -32,12 +32,14 @@ pub type Remark = Text where it.char_count() <= 1_000, "Keep this to 1,000 chara
 pub type Reason = Text
   where not it.is_blank() and it.char_count() <= 1_000, "Give a reason, in up to 1,000 characters."
 
+// The lab is one more course of the home course's department, which comes with it.
 pub data Proposal {
   outside_ids: OutsideIds,
   home_id: Int,
   rationale: Remark = "",
   conditions: Conditions = Conditions {},
-}
+  lab_id: Int? = none,
+} where lab_id != home_id, "The lab can't be the home course itself."
 
 // No transcript is this long, and it limits the work that a stranger's call can ask for.
 pub const max_taken = 100

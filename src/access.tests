@@ -126,6 +126,9 @@ fn pry(outsiders: [TestClient], ruling: rulings.Ruling) {
     _ = outsider.post_call(Server.decisions.end(Seen.of(ruling), 2023, "No"))
     _ = outsider.post_call(Server.decisions.retire(Seen.of(ruling), "No"))
     _ = outsider.post_call(Server.proposals.withdraw(Seen.of(ruling)))
+    _ = outsider.post_call(
+      Server.proposals.revise(ruling.id, Edit.of(ruling.proposal, ruling.proposal))
+    )
     for course in outside {
       _ = outsider.post_call(
         Server.courses.correct(course.id, Edit.of(course.details, course.details))
@@ -188,12 +191,13 @@ fn set_up_users(name: Str) -> Customer {
 // Sends the calls that the test can't make up by itself, so that it can copy them.
 fn take_each_step(registrar: TestClient, adviser: TestClient, department: Int, college: Int) {
   home_id = add_course(adviser, department, "H 1", "Home", 3)
+  lab_id = add_course(adviser, department, "H 1L", "Lab", 1)
   _ = adviser.send(Server.courses.add_pasted(college, "A,a,3\nB,b,3\nC,c,3\nD,d,3\nE,e,3\nF,f,3"))
   outside = adviser.send(Server.courses.offering(college)).courses.map(listed => listed.course)
   adviser.send(Server.courses.remove(Seen.of(outside[0])))
   conditions = Conditions { minimum: :c, first_year: 2018, last_year: 2030 }
   seen = outside[1..].map(course => {
-    proposal = Proposal { outside_ids: [course.id], home_id, conditions }
+    proposal = Proposal { outside_ids: [course.id], home_id, conditions, lab_id }
     id = adviser.send(Server.proposals.propose(proposal))
     Seen.of(adviser.send(Server.rulings.detail(id)).ruling)
   })

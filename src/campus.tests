@@ -66,8 +66,9 @@ pub fn Campus.propose(
   outside_ids: OutsideIds,
   home_id: Int,
   conditions: Conditions = Conditions {},
+  lab_id: Int? = none,
 ) -> ignorable Text {
-  @mia.send(Server.proposals.propose(Proposal { outside_ids, home_id, conditions }))
+  @mia.send(Server.proposals.propose(Proposal { outside_ids, home_id, conditions, lab_id }))
 }
 
 pub fn Campus.ruling(self, id: Str) -> Ruling { @registrar.send(Server.rulings.detail(id)).ruling }
@@ -78,8 +79,9 @@ pub fn Campus.enact(
   outside_ids: OutsideIds,
   home_id: Int,
   conditions: Conditions = Conditions {},
+  lab_id: Int? = none,
 ) -> ignorable Text {
-  id = @propose(outside_ids, home_id, conditions)
+  id = @propose(outside_ids, home_id, conditions, lab_id)
   @registrar.send(Server.decisions.approve(Seen.of(@ruling(id)), none))
   id
 }

@@ -60,6 +60,13 @@ fn check_courses(db: State, ruling_id: Str, proposal: Proposal) {
     fail calls.invalid("A ruling can name each outside course only once.")
   }
 
+  if proposal.lab_id is some(lab_id)
+      and db.courses.get(lab_id)?.provider_id != db.department_of(proposal) {
+    fail calls.invalid(
+      "The lab has to be one of the department's courses. It may have been removed."
+    )
+  }
+
   if db.twin_of(ruling_id, proposal) is some(twin) {
     place = if twin.status is :approved { "in the book" } else { "waiting for the registrar" }
     has_years = proposal.conditions.has_years() or twin.proposal.conditions.has_years()

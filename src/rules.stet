@@ -158,6 +158,19 @@ pub State is saved_state.Stored {
     )
     proved require kept_courses
 
+    kept_labs = checks.keeps_rule(
+      "a ruling's lab is a course of its home course's department",
+      rulings.all_new_values(
+        before.rulings,
+        ruling => (ruling.proposal.lab_id, ruling.proposal.home_id),
+        ((lab_id, home_id)) => {
+          lab = courses.get(lab_id else return true) else return false
+          courses.get(home_id)?.provider_id == lab.provider_id
+        },
+      ),
+    )
+    proved require kept_labs
+
     kept_apart = checks.keeps_rule(
       "a ruling names each outside course once",
       rulings.all_new_values(

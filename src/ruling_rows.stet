@@ -27,7 +27,9 @@ pub fn Ruling.terms(self) -> Terms {
 }
 
 pub fn Ruling.names(self, course_id: Int) -> Bool {
-  @proposal.home_id == course_id or @proposal.outside_ids.has(course_id)
+  @proposal.home_id == course_id
+    or @proposal.lab_id == course_id
+    or @proposal.outside_ids.has(course_id)
 }
 
 fn Ruling.is_standing(self) -> Bool { @status is :waiting | :approved }
@@ -89,12 +91,13 @@ pub RulingIndexes is store.Indexes<Text, Ruling> {
     }
 
     @course.add(ruling.proposal.home_id)
+    if ruling.proposal.lab_id is some(id) { @course.add(id) }
     for id in ruling.proposal.outside_ids { @course.add(id) }
     if ruling.is_standing() { @standing.add(courses_key(ruling.proposal)) }
   }
 }
 
-// Two proposals have the same key if they name the same courses, in any order.
+// Two proposals have the same key if they name the same courses, in any order, whatever their labs.
 pub fn courses_key(proposal: Proposal) -> Text {
   "{proposal.outside_ids.sorted().map(id => "{id}").join("+")}={proposal.home_id}"
 }

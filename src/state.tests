@@ -7,6 +7,7 @@ const biology = 2
 const harbor = 3
 const calculus = 10
 const genetics = 11
+const calculus_lab = 12
 const harbor_calculus = 20
 const harbor_algebra = 21
 
@@ -24,7 +25,8 @@ fn sample_state() -> State {
   sample.courses.insert(harbor_calculus, course(harbor, "MAT 1"))
   sample.courses.insert(genetics, course(biology, "BIOL 1"))
   sample.courses.insert(harbor_algebra, course(harbor, "MAT 2"))
-  sample.rulings.insert("waiting", proposed([harbor_calculus], calculus))
+  sample.courses.insert(calculus_lab, course(math, "MATH 1L"))
+  sample.rulings.insert("waiting", proposed([harbor_calculus], calculus, lab_id: calculus_lab))
   sample.rulings.insert("approved", proposed([harbor_algebra], calculus))
   force(edit sample, "approved", :approve)
   sample.saved_lists.insert(("val", "1"), list_of("val"))
@@ -35,9 +37,9 @@ fn list_of(owner: Str) -> Private<SavedList> {
   Private(owner, SavedList { name: "Mine", taken_ids: [] })
 }
 
-fn proposed(outside_ids: entries.OutsideIds, home_id: Int) -> Ruling {
+fn proposed(outside_ids: entries.OutsideIds, home_id: Int, lab_id: Int? = none) -> Ruling {
   first = Event { act: :step(:propose), user_id: "mia", at: Moment.epoch() }
-  Ruling { proposal: Proposal { outside_ids, home_id }, status: :waiting, history: [first] }
+  Ruling { proposal: Proposal { outside_ids, home_id, lab_id }, status: :waiting, history: [first] }
 }
 
 // Takes a step without any of a mutation's checks.
@@ -177,12 +179,16 @@ fn add_line(edit db: State, tx: saved_state.Tx, ruling_id: Str, act: Act) {
 test "a course that a ruling names stays, and only a registrar corrects it" {
   expect who_may_sign((db, tx) => correct(edit db, tx, calculus)) == "registrar"
   expect who_may_sign((db, tx) => correct(edit db, tx, harbor_calculus)) == "registrar"
-  expect who_may(db => db.courses.remove(each(calculus, harbor_calculus))) == ""
+  expect who_may_sign((db, tx) => correct(edit db, tx, calculus_lab)) == "registrar"
+  expect who_may(db => db.courses.remove(each(calculus, calculus_lab, harbor_calculus))) == ""
   expect who_may(db => db.courses.remove(genetics)) == "registrar ben"
 }
 
 test "a course that a ruling names never changes without a line in that ruling's history" {
-  expect who_may(db => { _ = recode(edit db, each(calculus, harbor_calculus)) }) == ""
+  expect who_may(db => {
+    _ = recode(edit db, each(calculus, calculus_lab, harbor_calculus))
+  }) == ""
+
   expect who_may(db => { _ = recode(edit db, genetics) }) == "registrar ben"
 
   // Both rulings name this course, and only one is told.
@@ -250,6 +256,13 @@ test "a ruling's outside courses are a college's" {
   expect who_may(db => db.rulings.put("new", proposed([each(99, calculus)], genetics))) == ""
 }
 
+test "a ruling's lab is a course of its home course's department" {
+  lab_id = each(calculus_lab, genetics, harbor_algebra, 99)
+  pair = proposed([harbor_calculus, harbor_algebra], calculus, lab_id)
+  expect who_may(db => db.rulings.put("new", pair))
+    == if lab_id == calculus_lab { "mia" } else { "" }
+}
+
 test "a ruling names each outside course once" {
   twice = proposed([harbor_calculus, harbor_algebra, harbor_calculus], genetics)
   expect who_may(db => db.rulings.put("new", twice)) == ""
@@ -297,12 +310,13 @@ test "only a registrar ends a ruling, which has to be approved, and for a reason
 test "ending is no cover for another change to an approved ruling" {
   expect who_may_sign((db, tx) => {
     end(edit db, tx, "approved", 2023)
-    _ = db.rulings.update("approved", ruling => match each(0..6) {
+    _ = db.rulings.update("approved", ruling => match each(0..7) {
       0 => ruling.proposal.conditions.minimum = :a
       1 => ruling.proposal.conditions.first_year = 2020
       2 => ruling.proposal.conditions.last_year = 2022
       3 => ruling.proposal.outside_ids = [harbor_algebra, harbor_calculus]
       4 => ruling.proposal.rationale = "Better"
+      5 => ruling.proposal.lab_id = calculus_lab
       else => ruling.history[2].act = :step(:approve)
     })
   }) == ""

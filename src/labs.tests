@@ -1,0 +1,136 @@
+// How a ruling's lab is proposed, approved and shown.
+import calls { Edit, Seen }
+import test_tabs { css }
+import server/scenarios { wait }
+import ../share/conditions { Conditions }
+import ../share/entries { CourseDetails, OutsideIds, Proposal }
+import ./campus { Campus, add_course, book_ids }
+import ./courses
+import ./decisions
+import ./main { play }
+import ./people { invited }
+import ./proposals
+import ./providers
+import ./rulings
+
+with scenarios, test_tabs
+
+// Here `campus.mia` is Chemistry's adviser.
+pub data Chemistry {
+  campus: Campus,
+  department: Int,
+  chem_101: Int,
+  chem_101l: Int,
+  chem_110: Int,
+  chm_151: Int,
+  chm_152: Int,
+}
+
+pub fn Chemistry.new() -> Chemistry {
+  campus = Campus()
+  department = campus.registrar.send(Server.providers.add(:department, "Chemistry"))
+  hill = campus.registrar.send(Server.providers.add(:college, "Hill College"))
+  (adviser, _) = invited("cho", :adviser, department)
+  Chemistry {
+    campus: Campus { ..campus, mia: adviser },
+    department,
+    chem_101: add_course(adviser, department, "CHEM 101", "General Chemistry", 3),
+    chem_101l: add_course(adviser, department, "CHEM 101L", "Bench Work", 1),
+    chem_110: add_course(adviser, department, "CHEM 110", "Honors Chemistry", 5),
+    chm_151: add_course(adviser, hill, "CHM 151", "One", 4),
+    chm_152: add_course(adviser, hill, "CHM 152", "Two", 4),
+  }
+}
+
+// Puts a ruling for CHEM 101 and its lab last in the book, and returns its id.
+pub fn Chemistry.enact_with_lab(
+  self,
+  outside_ids: OutsideIds,
+  conditions: Conditions = Conditions {},
+) -> ignorable Text {
+  @campus.enact(outside_ids, @chem_101, conditions, lab_id: @chem_101l)
+}
+
+fn Chemistry.lab(self) -> courses.Course {
+  @campus.mia.send(Server.courses.offering(@department)).courses[1].course
+}
+
+test "a lab is any other course of the home course's department" {
+  play(() => {
+    Chemistry { campus, chem_101, chem_101l, chem_110, chm_151, chm_152, .. } = Chemistry()
+    biology = campus.registrar.send(Server.providers.add(:department, "Biology"))
+    biol_101l = add_course(campus.registrar, biology, "BIOL 101L", "Dissection", 1)
+    read = campus.ruling(campus.propose([chm_152], chem_101l, lab_id: chem_110))
+    refusal = "The lab has to be one of the department's courses. It may have been removed."
+    for lab_id in [biol_101l, chm_152, 999] {
+      expect campus.propose([chm_151], chem_101, lab_id: lab_id) fails e and e.message == refusal
+      revision = Edit.of(read.proposal, Proposal { ..read.proposal, lab_id })
+      expect campus.mia.send(Server.proposals.revise(read.id, revision)) fails e
+        and e.message == refusal
+    }
+
+    courses = "\"outside_ids\":[{chm_151}],\"home_id\":{chem_101},\"lab_id\":{chem_101}"
+    mia = campus.mia.with_header("idempotency-key", "its-own-lab")
+    reply = mia.post("/_calls/proposals/propose", "\{\"proposal\":\{{courses}}}")
+    expect reply.status() == 400 and reply.body.contains("The lab can't be the home course itself.")
+    expect campus.mia.send(Server.rulings.list()).map(it => it.ruling) == [read]
+  })
+}
+
+test "a ruling isn't approved from a screen that showed no lab" {
+  play(() => {
+    Chemistry { campus, chem_101, chem_101l, chm_151, .. } = Chemistry()
+    read = campus.ruling(campus.propose([chm_151], chem_101))
+    tab = campus.registrar.open_tab("/rulings/{read.id}")
+    with_lab = Proposal { ..read.proposal, lab_id: chem_101l }
+    _ = campus.mia.send(Server.proposals.revise(read.id, Edit.of(read.proposal, with_lab)))
+    expect campus.registrar.send(Server.decisions.approve(Seen.of(read), none)) fails e
+      and e.message.contains("changed since you saw it")
+
+    wait(each(0s, 3s))
+    tab.click("Approve")
+    expect tab.has_text(css("body"), "has changed since") and book_ids().is_empty()
+  })
+}
+
+test "a lab doesn't make a ruling's courses different from another's" {
+  play(() => {
+    chemistry = Chemistry()
+    Chemistry { campus, chem_101, chem_110, chm_151, .. } = chemistry
+    first = campus.enact([chm_151], chem_101, lab_id: each(none, some(chem_110)))
+    from_2024 = Conditions { first_year: 2024 }
+    expect chemistry.enact_with_lab([chm_151], from_2024) fails e
+      and e.message == "That ruling is already in the book for some of those years."
+
+    campus.registrar.send(Server.decisions.end(Seen.of(campus.ruling(first)), 2023, "Changed"))
+    second = chemistry.enact_with_lab([chm_151], from_2024)
+    expect book_ids() == [first, second]
+  })
+}
+
+test "a ruling's lab stays in the catalog, and a correction to it goes in the history" {
+  play(() => {
+    chemistry = Chemistry()
+    campus = chemistry.campus
+    id = chemistry.enact_with_lab([chemistry.chm_151])
+    lab = chemistry.lab()
+    correcting = Server.courses.correct(lab.id, Edit.of(lab.details, CourseDetails {
+      ..lab.details,
+      credits: 2,
+    }))
+
+    expect campus.registrar.send(Server.courses.remove(Seen.of(lab))) fails e
+      and e.message == "A ruling names this course, so it has to stay in the catalog."
+    expect campus.mia.send(Server.courses.remove(Seen.of(lab))) fails e and e.kind is :forbidden
+    expect campus.mia.send(correcting) fails e and e.kind is :forbidden
+
+    _ = campus.registrar.send(correcting)
+    expect campus.mia.open_tab("/rulings/{id}").texts(css(".history :is(b, p)")) == [
+      "Proposed by cho",
+      "Approved by Registrar",
+      "Course corrected by Registrar",
+      "CHEM 101L (Chemistry)",
+      "Credits: from 1 to 2",
+    ]
+  })
+}
