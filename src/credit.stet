@@ -4,8 +4,9 @@
 // its position in that list. Courses are known by their ids.
 import ../share/conditions { Conditions, Mark }
 
-// The outside courses, taken together, count as the home course if each meets the conditions.
-pub data Terms { outside: List<Int>, home: Int, conditions: Conditions }
+// The outside courses, taken together, count as the home course and any lab if each meets the
+// conditions.
+pub data Terms { outside: List<Int>, home: Int, lab: Int? = none, conditions: Conditions }
 
 // The courses that she has ticked, each with her grade and year.
 pub type Transcript = Map<Int, Mark>
@@ -22,11 +23,20 @@ pub fn Terms.is_met_by(self, taken: Transcript) -> Bool {
   @outside.all(id => @accepts(taken, id))
 }
 
-// Of two rulings that compete, at most one can apply.
-pub fn Terms.competes_with(self, other: Terms) -> Bool {
-  claim result == (@home == other.home or any id in @outside { other.outside.has(id) })
+fn Terms.gives(self, course_id: Int) -> Bool { @home == course_id or @lab == course_id }
 
-  @home == other.home or @outside.any(id => other.outside.has(id))
+// Whether this ruling, once it has applied, keeps a lower one from applying. Giving only the lower
+// one's lab doesn't, or she'd lose a lecture by having its lab.
+pub fn Terms.excludes(self, lower: Terms) -> Bool {
+  claim result
+    == (@home == lower.home or @lab == lower.home or any id in @outside { lower.outside.has(id) })
+
+  @gives(lower.home) or @outside.any(id => lower.outside.has(id))
+}
+
+// Whether there's a course that both rulings name.
+pub fn Terms.competes_with(self, other: Terms) -> Bool {
+  @excludes(other) or (other.lab is some(lab) and @gives(lab))
 }
 
 // Returns the positions of the rulings that apply, in the book's order.
@@ -36,11 +46,11 @@ pub fn apply(book: [Terms], taken: Transcript) -> List<Size> {
     every earlier in 0..later { result[earlier] < result[later] }
   }
 
-  // A ruling applies just when it accepts its courses, and none that applies before it competes.
+  // A ruling applies just when it accepts its courses, and none that applies before it excludes it.
   claim every at in 0..book.size {
     result.has(at)
       == (book[at].is_met_by(taken)
-        and every winner in result { winner >= at or not book[winner].competes_with(book[at]) })
+        and every winner in result { winner >= at or not book[winner].excludes(book[at]) })
   }
 
   // Nothing is awarded for a course that she hasn't taken, or that its ruling doesn't accept.
@@ -50,17 +60,18 @@ pub fn apply(book: [Terms], taken: Transcript) -> List<Size> {
     }
   }
 
-  // No outside course is spent twice, and no home course is awarded twice.
+  // No outside course is spent twice, and no ruling applies whose home course is already awarded.
   claim every later in 0..result.size {
     every earlier in 0..later {
       book[result[earlier]].home != book[result[later]].home
+        and book[result[earlier]].lab != book[result[later]].home
         and every id in book[result[earlier]].outside { not book[result[later]].outside.has(id) }
     }
   }
 
   var applied = List<Size>()
   for at, terms in book {
-    if terms.is_met_by(taken) and not applied.any(winner => book[winner].competes_with(terms)) {
+    if terms.is_met_by(taken) and not applied.any(winner => book[winner].excludes(terms)) {
       applied.push(at)
     }
   }

@@ -95,3 +95,22 @@ test "the warning ignores other years, and a higher minimum for the same courses
   expect not is_outranked(Conditions { first_year: 2024 }, until_2023, higher_courses: [1])
   expect is_outranked(Conditions { first_year: 2023 }, until_2023)
 }
+
+fn with_lab(outside: [Int], home: Int, lab: Int) -> Terms { Terms { ..rule(outside, home), lab } }
+
+test "a lab keeps out a lower ruling that has it as its home course, but not as its lab" {
+  expect apply([with_lab([1], 100, 101), rule([2], 101)], ticks([1, 2])) == [0]
+  expect apply([rule([2], 101), with_lab([1], 100, 101)], ticks([1, 2])) == [0, 1]
+  expect apply([with_lab([1], 100, 101), with_lab([2], 102, 101)], ticks([1, 2])) == [0, 1]
+}
+
+test "two rulings compete if either's lab is the other's home course or lab" {
+  one = with_lab([1], 100, 101)
+  for other in [rule([2], 101), with_lab([2], 102, 101), with_lab([2], 102, 100)] {
+    expect one.competes_with(other) and other.competes_with(one)
+    expect other.outranked_by([one]) is none and one.outranked_by([other]) is none
+  }
+
+  expect not one.competes_with(with_lab([2], 102, 103))
+  expect not rule([1], 100).competes_with(rule([2], 102))
+}

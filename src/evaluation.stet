@@ -12,6 +12,9 @@ import ./near_misses { NearMisses }
 import ./promises
 import ./state { State }
 
+// A home course or a lab that she's given, and the first award that gives it.
+pub data Received { course: Course, ruling_number: Int }
+
 // An award spends this course, and she hasn't said whether it meets these conditions.
 pub data Assumption { course_id: Int, conditions: Conditions }
 
@@ -26,6 +29,7 @@ pub data PassedOver { ruling: Numbered, winner: Numbered }
 pub data Evaluation {
   taken_count: Int,
   awards: List<Numbered>,
+  received: List<Received>,
   assumptions: List<Assumption>,
   credits: Int,
   unused: List<Unused>,
@@ -66,13 +70,15 @@ export query check(
   taken = transcript(db, taken_ids, marks)
   entries = access.book(db)
   awarded = awards(db, entries, taken)
+  given = received(awarded)
   left_over = unused(db, entries, taken, awarded)
   proof promises.no_credit_is_wasted(db, taken, awarded, left_over)
   Evaluation {
     taken_count: taken.size,
     awards: awarded,
+    received: given,
     assumptions: assumptions(marks, awarded),
-    credits: total_credits(awarded),
+    credits: total_credits(given),
     unused: left_over,
     passed_over: passed_over(db, entries, taken, awarded),
     near_misses: near_misses.find(db, entries, taken, time.date(now).year, awarded),
@@ -135,9 +141,20 @@ fn assumptions(marks: Marks, awarded: [Numbered]) -> List<Assumption> {
   }))
 }
 
-pub fn total_credits(awarded: [Numbered]) -> Int {
-  awarded.sum(award => award.equivalence.home.details.credits)
+// Returns each award's home course, followed by its lab unless she has that already.
+pub fn received(awarded: [Numbered]) -> List<Received> {
+  var given = List<Received>()
+  for award in awarded {
+    given.push(Received { course: award.equivalence.home, ruling_number: award.number })
+    if award.equivalence.lab is some(lab) and not given.any(it => it.course.id == lab.id) {
+      given.push(Received { course: lab, ruling_number: award.number })
+    }
+  }
+
+  given
 }
+
+pub fn total_credits(given: [Received]) -> Int { given.sum(it => it.course.details.credits) }
 
 pub proof fn shown_credits_add_up(db: State, awarded: [Numbered]) {
   require every award in awarded { promises.shows_ruling(db, award) }
@@ -247,10 +264,10 @@ fn passed_over(
     }
 
     if not entry.terms.is_met_by(taken) or awarded.any(award => award.id == entry.id) { continue }
-    winner = awarded.first_where(award => terms_of(award).competes_with(entry.terms))
+    winner = awarded.first_where(award => terms_of(award).excludes(entry.terms))
       else panic("only a competing ruling keeps one from applying")
     prove every award in awarded {
-      terms_of(award).competes_with(entry.terms) == promises.share_a_course(db, award.id, entry.id)
+      terms_of(award).excludes(entry.terms) == promises.share_a_course(db, award.id, entry.id)
     }
 
     prove promises.is_passed_over(db, taken, awarded, entry.id)
@@ -265,6 +282,7 @@ fn terms_of(award: Numbered) -> Terms {
   Terms {
     outside: award.equivalence.outside.map(course => course.id),
     home: award.equivalence.home.id,
+    lab: award.equivalence.lab?.id,
     conditions: award.equivalence.conditions,
   }
 }

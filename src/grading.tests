@@ -50,7 +50,7 @@ pub fn why_unused(tab: BrowserTab) -> List<Text> { tab.texts(css("#unused .why")
 
 pub fn assumed(tab: BrowserTab) -> List<Text> { tab.texts(css(".assumed")) }
 
-fn near_misses(tab: BrowserTab) -> List<Text> { tab.texts(css(".outlook span")) }
+pub fn near_misses(tab: BrowserTab) -> List<Text> { tab.texts(css(".outlook span")) }
 
 fn has_none(tab: BrowserTab, selector: Str) -> Bool { tab.count(css(selector)) == 0 }
 

@@ -51,7 +51,7 @@ pub fn Chemistry.enact_with_lab(
   @campus.enact(outside_ids, @chem_101, conditions, lab_id: @chem_101l)
 }
 
-fn Chemistry.lab(self) -> courses.Course {
+pub fn Chemistry.lab(self) -> courses.Course {
   @campus.mia.send(Server.courses.offering(@department)).courses[1].course
 }
 

@@ -9,12 +9,14 @@ import ./promises
 import ./state { State }
 
 // Completing a ruling isn't always a gain. A higher one may spend its courses first, or it may take
-// a course from a lower one. So the last three fields say what would really happen.
+// a course from a lower one. So the last four fields say what would really happen.
+// She gains the lab only if she hasn't got it now.
 pub data NearMiss {
   ruling: Numbered,
   missing: Course,
   is_retake: Bool,
   would_earn_home: Bool,
+  would_gain_lab: Bool,
   would_lose: List<Course>,
   credit_change: Int,
 }
@@ -172,7 +174,7 @@ fn lacked_course(
 
   if entry.terms.conditions.next_year(this_year) is none { return none }
   missing_id = try entry.terms.only_missing(taken)
-  if has_home(awarded, entry.terms.home) { none } else { missing_id }
+  if gives(awarded, entry.terms.home) { none } else { missing_id }
 }
 
 // Works out her awards again, as though she took the missing course afresh, as soon as the ruling
@@ -199,14 +201,17 @@ fn try_taking(
   var more = copy taken
   more[missing_id] = Mark { year }
   with_it = evaluation.awards(db, entries, more)
-  homes = awarded.map(award => award.equivalence.home)
+  (before, after) = (evaluation.received(awarded), evaluation.received(with_it))
   miss = NearMiss {
     ruling,
     missing: courses.shown(db, missing_id),
     is_retake: taken.has(missing_id),
-    would_earn_home: has_home(with_it, ruling.equivalence.home.id),
-    would_lose: homes.filter(home => not has_home(with_it, home.id)),
-    credit_change: evaluation.total_credits(with_it) - evaluation.total_credits(awarded),
+    would_earn_home: gives(with_it, ruling.equivalence.home.id),
+    would_gain_lab: ruling.equivalence.lab is some(lab)
+      and gives(with_it, lab.id)
+      and not gives(awarded, lab.id),
+    would_lose: before.filter(it => not gives(with_it, it.course.id)).map(it => it.course),
+    credit_change: evaluation.total_credits(after) - evaluation.total_credits(before),
   }
 
   spec later = promises.Prospect { taken: more, awards: with_it }
@@ -217,6 +222,8 @@ fn try_taking(
   miss
 }
 
-fn has_home(awarded: [Numbered], home_id: Int) -> Bool {
-  awarded.any(award => award.equivalence.home.id == home_id)
+fn gives(awarded: [Numbered], course_id: Int) -> Bool {
+  awarded.any(
+    award => award.equivalence.home.id == course_id or award.equivalence.lab?.id == course_id
+  )
 }

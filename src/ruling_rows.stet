@@ -22,6 +22,7 @@ pub fn Ruling.terms(self) -> Terms {
   Terms {
     outside: @proposal.outside_ids,
     home: @proposal.home_id,
+    lab: @proposal.lab_id,
     conditions: @proposal.conditions,
   }
 }

@@ -10,8 +10,9 @@ import ./courses { Course }
 import ./credit { Terms }
 import ./state { State }
 
-// The outside courses, taken together, count as the home course if each meets the conditions.
-pub data Equivalence { outside: List<Course>, home: Course, conditions: Conditions }
+// The outside courses, taken together, count as the home course and any lab if each meets the
+// conditions.
+pub data Equivalence { outside: List<Course>, home: Course, lab: Course?, conditions: Conditions }
 
 // All that a decision depends on. The page passes this back, and the decision is refused if any of
 // it has changed. `revision` goes up with each line of history, so it notices a change that was
@@ -97,6 +98,7 @@ pub fn equivalence(db: State, terms: Terms) -> Equivalence {
   Equivalence {
     outside: terms.outside.map(id => courses.shown(db, id)),
     home: courses.shown(db, terms.home),
+    lab: terms.lab.map(id => courses.shown(db, id)),
     conditions: terms.conditions,
   }
 }

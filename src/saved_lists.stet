@@ -34,14 +34,14 @@ fn with_results(
 
   lists.map(((id, saved)) => {
     taken = evaluation.transcript(db, saved.taken_ids, saved.marks)
-    awarded = evaluation.awards(db, entries, taken)
+    given = evaluation.received(evaluation.awards(db, entries, taken))
     SavedList {
       id,
       name: saved.name,
       taken_ids: taken.keys(),
       marks: taken,
-      received: awarded.map(award => award.equivalence.home),
-      credits: evaluation.total_credits(awarded),
+      received: given.map(it => it.course),
+      credits: evaluation.total_credits(given),
     }
   })
 }

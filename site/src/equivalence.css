@@ -5,7 +5,7 @@
   gap: 0.6rem;
 }
 
-.outside { display: grid }
+.outside, .homes { display: grid }
 .arrow { display: grid; color: var(--muted-foreground) }
 
 /* The sign sits on the seam between two cards. */

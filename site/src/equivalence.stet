@@ -1,5 +1,5 @@
 // How a ruling is drawn on every screen: its outside courses, an arrow, its home course and any
-// conditions.
+// lab and conditions.
 import icons { Icon }
 import ../../src/courses { Course }
 import ../../src/rulings { Equivalence }
@@ -10,20 +10,23 @@ pub view EquivalenceCards(equivalence: Equivalence, missing_id: Int? = none) {
   <div class="equivalence">
     <div class="outside">
       for at, course in equivalence.outside {
-        if at > 0 {
-          <span class="plus" role="img" aria-label="together with"><Icon name={icons.plus}/></span>
-        }
+        if at > 0 { <Plus/> }
         <CourseCard course={course} note={course.provider} is_missing={course.id == missing_id}/>
       }
     </div>
     <span class="arrow" role="img" aria-label="counts as"><Icon name={icons.arrow_right}/></span>
-    <CourseCard
-      course={equivalence.home}
-      note={words.credits(equivalence.home.details.credits)}
-      is_home={true}
-    />
+    <div class="homes">
+      for at, course in words.home_courses(equivalence) {
+        if at > 0 { <Plus/> }
+        <CourseCard course={course} note={words.credits(course.details.credits)} is_home={true}/>
+      }
+    </div>
     <ConditionsLine text={words.conditions(equivalence.conditions)}/>
   </div>
+}
+
+view Plus() {
+  <span class="plus" role="img" aria-label="together with"><Icon name={icons.plus}/></span>
 }
 
 view CourseCard(course: Course, note: Str, is_home: Bool = false, is_missing: Bool = false) {

@@ -107,7 +107,9 @@ view ProposalFields(edit draft: Draft<Proposal>, choices: Choices) {
       and @is_whole
       and @draft.conditions.value() is some(conditions) {
     <div class="preview">
-      <EquivalenceCards equivalence={Equivalence { outside: @outside, home, conditions }}/>
+      <EquivalenceCards
+        equivalence={Equivalence { outside: @outside, home, lab: none, conditions }}
+      />
     </div>
   }
   <div>

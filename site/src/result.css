@@ -20,7 +20,7 @@ h2 { margin: 0 }
 .rulings > li { display: grid; gap: 0.35rem; margin: 0; break-inside: avoid }
 .outlook { display: flex; align-items: baseline; justify-content: space-between; gap: 1rem; max-width: none; margin: 0 }
 .outlook .badge { flex: none }
-.assumed { margin: 0 }
+.assumed, p.why { margin: 0 }
 .why, .assumed { color: var(--muted-foreground) }
 
 @media (max-width: 34rem) {

@@ -1,7 +1,8 @@
 // A visitor's result. The server has worked all of it out, and this only puts it into words.
 import ../../src/book { Numbered }
-import ../../src/evaluation { Assumption, Evaluation, PassedOver, Unused, WhyUnused }
+import ../../src/evaluation { Assumption, Evaluation, PassedOver, Received, Unused, WhyUnused }
 import ../../src/near_misses { NearMiss, NearMisses }
+import ../../src/rulings { Equivalence }
 import ./equivalence { EquivalenceCards, EquivalenceLine }
 import ./words
 
@@ -9,13 +10,13 @@ pub view Result(found: Evaluation) {
   <div class="result">
     <dl class="totals" aria-live="polite" aria-atomic="true">
       <div><dt>"Credits"</dt><dd>"{found.credits}"</dd></div>
-      <div><dt>"Courses received"</dt><dd>"{found.awards.size}"</dd></div>
+      <div><dt>"Courses received"</dt><dd>"{found.received.size}"</dd></div>
       <div>
         <dt>"Your courses used"</dt>
         <dd>"{found.taken_count - found.unused.size} of {found.taken_count}"</dd>
       </div>
     </dl>
-    <Awards awards={found.awards} assumptions={found.assumptions}/>
+    <Awards awards={found.awards} received={found.received} assumptions={found.assumptions}/>
     if not found.unused.is_empty() { <UnusedCourses unused={found.unused}/> }
     if not (found.near_misses.begun.is_empty() and found.near_misses.single.is_empty()) {
       <OneCourseAway misses={found.near_misses}/>
@@ -27,7 +28,7 @@ pub view Result(found: Evaluation) {
   </div>
 }
 
-view Awards(awards: List<Numbered>, assumptions: List<Assumption>) {
+view Awards(awards: List<Numbered>, received: List<Received>, assumptions: List<Assumption>) {
   <section id="awards">
     <h2>"You would receive"</h2>
     if awards.is_empty() {
@@ -37,7 +38,15 @@ view Awards(awards: List<Numbered>, assumptions: List<Assumption>) {
       for award in awards {
         <li>
           <small class="muted">"Ruling {award.number} · {award.equivalence.home.provider}"</small>
-          <EquivalenceCards equivalence={award.equivalence}/>
+          lab = received.first_where(it => it.course.id == award.equivalence.lab?.id)
+          if lab is some(earlier) and earlier.ruling_number != award.number {
+            <EquivalenceCards equivalence={Equivalence { ..award.equivalence, lab: none }}/>
+            <p class="why">
+              "Ruling {earlier.ruling_number} already gives you the lab, {earlier.course.details.code}, so it counts once."
+            </p>
+          } else {
+            <EquivalenceCards equivalence={award.equivalence}/>
+          }
           for course in award.equivalence.outside {
             assumed = assumptions.first_where(it => it.course_id == course.id) else continue
             <p class="assumed">
@@ -125,14 +134,15 @@ fn outlook(miss: NearMiss) -> Text {
   course = "{miss.missing.details.code} at {miss.missing.provider}"
   missing = words.with_conditions(course, miss.ruling.equivalence.conditions)
   verb = if miss.is_retake { "Retake" } else { "Take" }
-  home = miss.ruling.equivalence.home.details.code
+  homes = words.home_courses(miss.ruling.equivalence)
+  gain = words.codes(if miss.would_gain_lab { homes } else { homes[..1] }, " and ")
   loss = if miss.would_lose.is_empty() {
     ""
   } else {
     " You would no longer receive {words.codes(miss.would_lose, " or ")}."
   }
 
-  if miss.would_earn_home { return "{verb} {missing} to receive {home}.{loss}" }
+  if miss.would_earn_home { return "{verb} {missing} to receive {gain}.{loss}" }
   "Even with {missing}, a higher ruling would spend one of these courses first.{loss}"
 }
 
@@ -159,7 +169,7 @@ fn why_passed_over(passed: PassedOver) -> Text {
   Numbered { number, equivalence: winner, .. } = passed.winner
   spent = passed.ruling.equivalence.outside.filter(course => winner.outside.has(course))
   if spent.is_empty() {
-    return "Ruling {number} already gives you {winner.home.details.code}."
+    return "Ruling {number} already gives you {passed.ruling.equivalence.home.details.code}."
   }
 
   "Ruling {number} already spends {words.codes(spent, " and ")}."

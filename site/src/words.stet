@@ -46,6 +46,11 @@ pub fn codes(courses: [Course], separator: Str) -> Text {
   courses.map(course => "{course.details.code}").join(separator)
 }
 
+// Returns the home course, and then any lab.
+pub fn home_courses(equivalence: Equivalence) -> List<Course> {
+  if equivalence.lab is some(lab) { [equivalence.home, lab] } else { [equivalence.home] }
+}
+
 // Colleges can share a code, so if a ruling mixes them, each code is followed by its own.
 pub fn outside_code(equivalence: Equivalence, course: Course) -> Text {
   is_mixed = equivalence.outside.any(other => other.provider_id != course.provider_id)
