@@ -1,6 +1,6 @@
 // How a ruling's lab is proposed, approved and shown.
 import calls { Edit, Seen }
-import test_tabs { css }
+import test_tabs { css, open_tab }
 import server/scenarios { wait }
 import ../share/conditions { Conditions }
 import ../share/entries { CourseDetails, OutsideIds, Proposal }
@@ -132,5 +132,81 @@ test "a ruling's lab stays in the catalog, and a correction to it goes in the hi
       "CHEM 101L (Chemistry)",
       "Credits: from 1 to 2",
     ]
+  })
+}
+
+// ## Where it's shown
+
+const formula = "CHM 151 → CHEM 101 + CHEM 101L"
+
+test "the book and its download have one row for a ruling and its lab" {
+  play(() => {
+    chemistry = Chemistry()
+    chemistry.enact_with_lab([chemistry.chm_151])
+    chemistry.campus.enact([chemistry.chm_152], chemistry.chem_110)
+    tab = open_tab("/book")
+    tab.type("Search", each("101L", "bench"))
+    tab.click("Download as CSV")
+    expect tab.texts(css("tbody .code")) == ["CHM 151", "CHEM 101 + CHEM 101L"]
+    expect tab.texts(css("tbody small")) == ["One", "General Chemistry + Bench Work"]
+    expect tab.texts(css("tbody td:last-child")) == ["4"]
+    rows = tab.downloads()[0].text().replace("\"", "").lines()
+    expect rows[0].ends_with(",outside_titles,home_code,home_title,department,credits,conditions")
+    expect rows[1..] == [
+      "1,Hill College,CHM 151,One,CHEM 101 + CHEM 101L,General Chemistry + Bench Work,Chemistry,4,",
+    ]
+  })
+}
+
+test "the staff's searches find a ruling by its lab" {
+  play(() => {
+    chemistry = Chemistry()
+    chemistry.enact_with_lab([chemistry.chm_151])
+    chemistry.campus.enact([chemistry.chm_152], chemistry.chem_110)
+    typed = each("101L", "bench")
+    tab = chemistry.campus.registrar.open_tab("/priority")
+    tab.type("Find a ruling", typed)
+    expect tab.texts(css(".formula")) == [formula]
+    expect tab.is_visible("Hill College · General Chemistry + Bench Work")
+
+    tab.visit("/rulings?status=approved")
+    tab.type("Search", typed)
+    wait(1s)
+    expect tab.texts(css("tbody a")) == [formula]
+    tab.click(formula)
+    expect tab.texts(css("h1")) == [formula]
+    expect tab.texts(css(".home .code")) == ["CHEM 101", "CHEM 101L"]
+    expect tab.is_visible("That's 4 credits outside for 4 here.")
+  })
+}
+
+test "a result shows the lab of a ruling that's passed over, or that she hasn't begun" {
+  play(() => {
+    chemistry = Chemistry()
+    Chemistry { campus, chem_110, chm_151, chm_152, .. } = chemistry
+    campus.enact([chm_151, chm_152], chem_110)
+    chemistry.enact_with_lab([chm_151])
+    tab = open_tab("/?taken={chm_152}")
+    tab.click("Rulings for a single course that you haven't taken (1)")
+    expect tab.texts(css("details .formula")) == [formula]
+    tab.click("CHM 151 One")
+    expect tab.texts(css("#passed-over .formula")) == [formula]
+  })
+}
+
+test "sharing a lab makes rulings compete, but only their outside courses bring a warning" {
+  play(() => {
+    chemistry = Chemistry()
+    Chemistry { campus, chem_101l, chem_110, chm_151, chm_152, .. } = chemistry
+    chemistry.enact_with_lab([chm_151])
+    sharing = campus.enact([chm_152], chem_110, lab_id: chem_101l)
+    tab = campus.registrar.open_tab("/rulings/{sharing}")
+    expect tab.texts(css("#rivals .formula")) == [formula] and tab.count(css(".alert")) == 0
+
+    tab.visit("/rulings/{campus.enact([chm_151], chem_110)}")
+    expect tab.has_text(css(".alert"), "gets CHEM 101 and CHEM 101L by that ruling instead.")
+    tab.visit("/priority")
+    expect tab.texts(css(".outranked .warning"))
+      == ["Someone with just these courses gets CHEM 101 and CHEM 101L by ruling 1 instead."]
   })
 }

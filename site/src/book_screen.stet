@@ -31,10 +31,10 @@ fn Row.new(ruling: Numbered) -> Row {
     college: words.colleges(ruling.equivalence),
     outside_codes: words.outside_codes(ruling.equivalence),
     outside_titles: outside.map(course => "{course.details.title}").join(" + "),
-    home_code: home.details.code,
-    home_title: home.details.title,
+    home_code: words.home_codes(ruling.equivalence),
+    home_title: words.home_titles(ruling.equivalence),
     department: home.provider,
-    credits: home.details.credits,
+    credits: words.home_credits(ruling.equivalence),
     conditions: words.conditions(ruling.equivalence.conditions),
   }
 }

@@ -123,7 +123,7 @@ pub view Rivals(placement: Placement) {
   <h2>"Competing rulings"</h2>
   if placement.outranked_by is some(winner) {
     <p class="alert warning">
-      "While this is below ruling {winner.number}, someone with just these courses gets {winner.equivalence.home.details.code} by that ruling instead."
+      "While this is below ruling {winner.number}, someone with just these courses gets {words.home_codes(winner.equivalence, " and ")} by that ruling instead."
     </p>
   }
   if placement.rivals.is_empty() {

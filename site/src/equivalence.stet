@@ -41,7 +41,7 @@ view CourseCard(course: Course, note: Str, is_home: Bool = false, is_missing: Bo
 pub view EquivalenceLine(equivalence: Equivalence) {
   <div class="two-lines">
     <b class="formula">{words.formula(equivalence)}</b>
-    <small>"{words.colleges(equivalence)} · {equivalence.home.details.title}"</small>
+    <small>"{words.colleges(equivalence)} · {words.home_titles(equivalence)}"</small>
     <ConditionsLine text={words.conditions(equivalence.conditions)}/>
   </div>
 }

@@ -89,7 +89,7 @@ view RankedRow(ranked: Ranked, first_id: Text?) {
     if ranked.outranked_by is some(winner) {
       <div class="row outranked">
         <span class="warning">
-          "Someone with just these courses gets {winner.equivalence.home.details.code} by ruling {winner.number} instead."
+          "Someone with just these courses gets {words.home_codes(winner.equivalence, " and ")} by ruling {winner.number} instead."
         </span>
         <button class="small" on.click={Server.priority.move(@ruling.id, winner.id)}>
           "Put {@ruling.number} above {winner.number}"
@@ -114,6 +114,6 @@ fn with_moves(saved: [Ranked], moves: [(Text, Text?)]) -> List<Ranked> {
 
 fn is_match(ranked: Ranked, search: Str) -> Bool {
   named = ranked.ruling.equivalence
-  text = "{words.formula(named)} {words.colleges(named)} {named.home.provider} {named.home.details.title}"
+  text = "{words.formula(named)} {words.colleges(named)} {named.home.provider} {words.home_titles(named)}"
   search.words().list().all(word => text_search.contains(text, word))
 }

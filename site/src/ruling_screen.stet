@@ -37,7 +37,7 @@ view RulingScreen(id: Text) at "/rulings/{id}" in Shell {
     <div class="wide stack">
       <EquivalenceCards equivalence={@ruling.equivalence}/>
       <p class="muted">
-        "That's {words.credits(@outside_credits)} outside for {@home.details.credits} here."
+        "That's {words.credits(@outside_credits)} outside for {words.home_credits(@ruling.equivalence)} here."
       </p>
       if not @ruling.proposal.rationale.is_blank() {
         <h2>"The department's reasons"</h2>

@@ -29,7 +29,7 @@ fn Row.new(summary: Summary) -> Row {
   Row {
     id: summary.ruling.id,
     formula: words.formula(equivalence),
-    title: equivalence.home.details.title,
+    title: words.home_titles(equivalence),
     conditions: words.conditions(equivalence.conditions),
     college: words.colleges(equivalence),
     department: equivalence.home.provider,

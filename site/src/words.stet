@@ -51,6 +51,18 @@ pub fn home_courses(equivalence: Equivalence) -> List<Course> {
   if equivalence.lab is some(lab) { [equivalence.home, lab] } else { [equivalence.home] }
 }
 
+pub fn home_codes(equivalence: Equivalence, separator: Str = " + ") -> Text {
+  codes(home_courses(equivalence), separator)
+}
+
+pub fn home_titles(equivalence: Equivalence) -> Text {
+  home_courses(equivalence).map(course => "{course.details.title}").join(" + ")
+}
+
+pub fn home_credits(equivalence: Equivalence) -> Int {
+  home_courses(equivalence).sum(course => course.details.credits)
+}
+
 // Colleges can share a code, so if a ruling mixes them, each code is followed by its own.
 pub fn outside_code(equivalence: Equivalence, course: Course) -> Text {
   is_mixed = equivalence.outside.any(other => other.provider_id != course.provider_id)
@@ -61,9 +73,9 @@ pub fn outside_codes(equivalence: Equivalence) -> Text {
   equivalence.outside.map(course => outside_code(equivalence, course)).join(" + ")
 }
 
-// As in "MAT 140 + MAT 141 → MATH 101".
+// As in "MAT 140 + MAT 141 → MATH 101" or "CHM 151 → CHEM 101 + CHEM 101L".
 pub fn formula(equivalence: Equivalence) -> Text {
-  "{outside_codes(equivalence)} → {equivalence.home.details.code}"
+  "{outside_codes(equivalence)} → {home_codes(equivalence)}"
 }
 
 pub fn colleges(equivalence: Equivalence) -> Text {
