@@ -1,6 +1,6 @@
 // How a ruling's lab is proposed, approved and shown.
 import calls { Edit, Seen }
-import test_tabs { css, open_tab }
+import test_tabs { BrowserTab, css, open_tab }
 import server/scenarios { wait }
 import ../share/conditions { Conditions }
 import ../share/entries { CourseDetails, OutsideIds, Proposal }
@@ -14,6 +14,8 @@ import ./providers
 import ./rulings
 
 with scenarios, test_tabs
+
+const formula = "CHM 151 → CHEM 101 + CHEM 101L"
 
 // Here `campus.mia` is Chemistry's adviser.
 pub data Chemistry {
@@ -53,6 +55,56 @@ pub fn Chemistry.enact_with_lab(
 
 pub fn Chemistry.lab(self) -> courses.Course {
   @campus.mia.send(Server.courses.offering(@department)).courses[1].course
+}
+
+fn Chemistry.fill_in_form(self) -> BrowserTab {
+  tab = @campus.mia.open_tab("/propose")
+  tab.type("Outside courses", "151")
+  tab.click("CHM 151 One (Hill College)")
+  tab.type("Home course", "CHEM 101 General Chemistry")
+  tab.type("Lab", "CHEM 101L Bench Work")
+  tab
+}
+
+test "an adviser proposes a lab, is told of a mistake, and later changes it and takes it out" {
+  play(() => {
+    tab = Chemistry().fill_in_form()
+    expect tab.texts(css(".preview .code")) == ["CHM 151", "CHEM 101", "CHEM 101L"]
+    tab.type("Lab", "CHEM 101 General Chemistry")
+    tab.click("Send to the registrar")
+    expect tab.is_visible("The lab can't be the home course itself.")
+    expect tab.count(css(".preview")) == 0
+
+    tab.type("Lab", "CHEM 101L Bench Work")
+    tab.click("Send to the registrar")
+    expect tab.texts(css("h1")) == [formula]
+    for (lab, homes) in [
+      ("CHEM 110 Honors Chemistry", "CHEM 101 + CHEM 110"),
+      ("None", "CHEM 101"),
+    ] {
+      tab.click("Revise")
+      expect tab.value("Lab") != ""
+      tab.type("Lab", lab)
+      tab.click("Send to the registrar")
+      expect tab.texts(css("h1")) == ["CHM 151 → {homes}"]
+    }
+  })
+}
+
+test "a chosen lab that leaves the catalog stays in the form until the adviser takes it out" {
+  play(() => {
+    chemistry = Chemistry()
+    tab = chemistry.fill_in_form()
+    chemistry.campus.registrar.send(Server.courses.remove(Seen.of(chemistry.lab())))
+    wait(3s)
+    tab.click("Send to the registrar")
+    expect tab.has_text(css("form"), "It may have been removed.")
+    expect tab.value("Lab") == "{chemistry.chem_101l}" and tab.count(css(".preview")) == 0
+
+    tab.type("Lab", "None")
+    tab.click("Send to the registrar")
+    expect tab.texts(css("h1")) == ["CHM 151 → CHEM 101"]
+  })
 }
 
 test "a lab is any other course of the home course's department" {
@@ -137,8 +189,6 @@ test "a ruling's lab stays in the catalog, and a correction to it goes in the hi
 
 // ## Where it's shown
 
-const formula = "CHM 151 → CHEM 101 + CHEM 101L"
-
 test "the book and its download have one row for a ruling and its lab" {
   play(() => {
     chemistry = Chemistry()
@@ -191,6 +241,26 @@ test "a result shows the lab of a ruling that's passed over, or that she hasn't 
     expect tab.texts(css("details .formula")) == [formula]
     tab.click("CHM 151 One")
     expect tab.texts(css("#passed-over .formula")) == [formula]
+  })
+}
+
+test "the lab is shown on a phone too" {
+  set_time_limit(2m)
+  play(() => {
+    chemistry = Chemistry()
+    id = chemistry.enact_with_lab([chemistry.chm_151])
+    tab = chemistry.campus.registrar.open_tab("/")
+    tab.resize(390, 800)
+    for (address, shown) in [
+      ("/?taken={chemistry.chm_151}", "CHEM 101L"),
+      ("/book", "CHEM 101 + CHEM 101L"),
+      ("/priority", formula),
+      ("/rulings?status=approved", formula),
+      ("/rulings/{id}", "CHEM 101L"),
+    ] {
+      tab.visit(address)
+      expect tab.is_visible(shown)
+    }
   })
 }
 

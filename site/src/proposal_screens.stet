@@ -13,6 +13,7 @@ import ./equivalence { EquivalenceCards }
 import ./layout { FormButtons, Shell }
 
 const max_suggestions = 50
+const lost_course = "A course that has left the catalog"
 
 view ProposeScreen() at "/propose" in Shell {
   live me = await Server.account.profile()
@@ -68,6 +69,9 @@ view ProposalFields(edit draft: Draft<Proposal>, choices: Choices) {
   live chosen_ids = @draft.outside_ids.filter_map(part => part.value())
   live outside = @chosen_ids.filter_map(id => with_id(choices.outside, id))
   live is_whole = 0 < @outside.size and @outside.size == @chosen_ids.size
+  live lab_id = @draft.lab_id.value()
+  live lab = with_id(choices.home, @lab_id)
+  live lost_lab_id = if @lab is none { @lab_id } else { none }
   live found = matching(choices.outside, @search)
 
   fn choose(chosen: [Option]) {
@@ -91,24 +95,41 @@ view ProposalFields(edit draft: Draft<Proposal>, choices: Choices) {
       "."
     </small>
   </div>
-  <div>
-    <label>
-      "Home course"
-      <select value={edit @draft.home_id} required>
-        <option value="">"Choose one"</option>
-        for course in choices.home {
-          <option value={course.id}>"{course.details.code} {course.details.title}"</option>
-        }
-      </select>
-    </label>
+  <div class="field">
+    <div class="home-fields">
+      <div>
+        <label>
+          "Home course"
+          <select value={edit @draft.home_id} required>
+            <option value="">"Choose one"</option>
+            <CourseOptions courses={choices.home}/>
+          </select>
+        </label>
+      </div>
+      <div>
+        <label>
+          "Lab"
+          <select value={edit @draft.lab_id}>
+            <option value="">"None"</option>
+            if @lost_lab_id is some(id) { <option value={id}>{lost_course}</option> }
+            <CourseOptions courses={choices.home}/>
+          </select>
+        </label>
+      </div>
+    </div>
+    <small class="muted">
+      "A lab is optional. It's one more course that comes with the home course."
+    </small>
   </div>
   <ConditionFields draft={edit @draft.conditions}/>
   if with_id(choices.home, @draft.home_id.value()) is some(home)
       and @is_whole
+      and @lost_lab_id is none
+      and @lab?.id != home.id
       and @draft.conditions.value() is some(conditions) {
     <div class="preview">
       <EquivalenceCards
-        equivalence={Equivalence { outside: @outside, home, lab: none, conditions }}
+        equivalence={Equivalence { outside: @outside, home, lab: @lab, conditions }}
       />
     </div>
   }
@@ -121,6 +142,12 @@ view ProposalFields(edit draft: Draft<Proposal>, choices: Choices) {
       ></textarea>
     </label>
   </div>
+}
+
+view CourseOptions(courses: List<Course>) {
+  for course in courses {
+    <option value={course.id}>"{course.details.code} {course.details.title}"</option>
+  }
 }
 
 view ConditionFields(edit draft: Draft<Conditions>) {
@@ -156,8 +183,7 @@ fn with_id(catalog: [Course], id: Int?) -> Course? {
 
 // A removed course isn't dropped unasked, since what's left would be an easier ruling.
 fn chosen_option(catalog: [Course], id: Int) -> Option {
-  course = with_id(catalog, id)
-    else return Option { value: "{id}", label: "A course that has left the catalog" }
+  course = with_id(catalog, id) else return Option { value: "{id}", label: lost_course }
   option(course)
 }
 
