@@ -1,5 +1,7 @@
 fn rule(outside: [Int], home: Int) -> Terms { Terms { outside, home, conditions: Conditions {} } }
 
+fn with_lab(outside: [Int], home: Int, lab: Int?) -> Terms { Terms { ..rule(outside, home), lab } }
+
 fn ticks(ids: [Int]) -> Transcript { Map.of(ids, id => (id, Mark {})) }
 
 test "two courses together count as one, and neither does alone" {
@@ -41,12 +43,12 @@ expect rule([1], 100).only_missing(ticks([1])) is none
 // There are so few courses that most generated rulings compete.
 type FewCourses = Int where 0 <= it < 6
 
-type Drawn = (FewCourses, FewCourses?, FewCourses)
+type Drawn = (FewCourses, FewCourses?, FewCourses, FewCourses?)
 
 fn book_of(drawn: [Drawn]) -> List<Terms> {
-  drawn.map(((first, second, home)) => match second {
-    some(other) => rule([first, other], home)
-    none => rule([first], home)
+  drawn.map(((first, second, home, lab)) => match second {
+    some(other) => with_lab([first, other], home, lab)
+    none => with_lab([first], home, lab)
   })
 }
 
@@ -62,6 +64,7 @@ test "it agrees with a clerk who crosses courses off a transcript" (
     if awarded.has(terms.home) or terms.outside.any(id => not transcript.has(id)) { continue }
     transcript.retain(id => not terms.outside.has(id))
     awarded.push(terms.home)
+    if terms.lab is some(lab) { awarded.push(lab) }
     expected.push(at)
   }
 
@@ -95,8 +98,6 @@ test "the warning ignores other years, and a higher minimum for the same courses
   expect not is_outranked(Conditions { first_year: 2024 }, until_2023, higher_courses: [1])
   expect is_outranked(Conditions { first_year: 2023 }, until_2023)
 }
-
-fn with_lab(outside: [Int], home: Int, lab: Int) -> Terms { Terms { ..rule(outside, home), lab } }
 
 test "a lab keeps out a lower ruling that has it as its home course, but not as its lab" {
   expect apply([with_lab([1], 100, 101), rule([2], 101)], ticks([1, 2])) == [0]

@@ -48,6 +48,15 @@ fn years(conditions: Conditions) -> List<Int> {
   )
 }
 
+fn Card.gives(self) -> List<Int> {
+  [some(@proposal.home_id), @proposal.lab_id].filter_map(course => course)
+}
+
+// Returns the courses that these awards give, once each.
+fn received(awards: [(Int, Card)]) -> List<Int> {
+  Set.of(awards.flat_map(((_, card)) => card.gives())).keys()
+}
+
 fn Card.accepts(self, mark: Mark?) -> Bool {
   Mark { grade, year } = mark else return false
   if year is some(given) and not years(@proposal.conditions).has(given) { return false }
@@ -70,7 +79,7 @@ fn Clerk.has_twin(self, proposal: Proposal, own_id: Text?) -> Bool {
 }
 
 fn Clerk.cards_naming(self, course_id: Int) -> List<Card> {
-  @cards.filter(it => it.proposal.home_id == course_id or it.proposal.outside_ids.has(course_id))
+  @cards.filter(it => it.gives().has(course_id) or it.proposal.outside_ids.has(course_id))
 }
 
 fn Clerk.details(self, course_id: Int) -> CourseDetails {
@@ -100,7 +109,7 @@ fn Clerk.cross_off(self, taken: Map<Int, Mark>) -> (List<(Int, Card)>, List<Int>
   var awards = List<(Int, Card)>(), left = taken.keys()
   for at, card in @book() {
     Proposal { outside_ids, home_id, .. } = card.proposal
-    if awards.any(((_, given)) => given.proposal.home_id == home_id) { continue }
+    if received(awards).has(home_id) { continue }
     if not outside_ids.all(course => left.has(course) and card.accepts(taken.get(course))) {
       continue
     }
@@ -117,7 +126,7 @@ fn Clerk.forecasts(self, taken: Map<Int, Mark>) -> List<(Text, Int)> {
   awards = @cross_off(taken).0
   @book().filter_map(card => {
     Proposal { outside_ids, home_id, conditions, .. } = card.proposal
-    if awards.any(((_, given)) => given.proposal.home_id == home_id) { return none }
+    if received(awards).has(home_id) { return none }
     if not outside_ids.any(course => taken.has(course)) { return none }
     [lacked] = outside_ids.filter(course => not card.accepts(taken.get(course))) else return none
     var afresh = copy taken
@@ -127,7 +136,7 @@ fn Clerk.forecasts(self, taken: Map<Int, Mark>) -> List<(Text, Int)> {
 }
 
 fn Clerk.credits(self, awards: [(Int, Card)]) -> Int {
-  awards.sum(((_, card)) => @details(card.proposal.home_id).credits)
+  received(awards).sum(course => @details(course).credits)
 }
 
 // ## Histories
@@ -135,7 +144,7 @@ fn Clerk.credits(self, awards: [(Int, Card)]) -> Int {
 // It picks one of a few things, by its remainder.
 type Pick = Int where 0 <= it < 60
 
-data Drawn { outside: Pick, home: Pick, conditions: Pick }
+data Drawn { outside: Pick, home: Pick, lab: Pick, conditions: Pick }
 
 const some_conditions: List<Conditions> = [
   Conditions {},
@@ -226,9 +235,11 @@ fn Scene.act(edit self, action: Action) {
 fn Scene.proposal(self, drawn: Drawn) -> Proposal {
   Campus { a, b, c, math_1, math_2, math_3, .. } = @campus
   choices: List<OutsideIds> = [[a], [a, b], [b], [b, a], [c], [c, a], [b, c], [a, b, c]]
+  homes = [math_1, math_2, math_3]
   Proposal {
     outside_ids: choices[drawn.outside % choices.size],
-    home_id: [math_1, math_2, math_3][drawn.home % 3],
+    home_id: homes[drawn.home % 3],
+    lab_id: if drawn.lab % 3 == 0 { none } else { homes[(drawn.home + drawn.lab) % 3] },
     conditions: some_conditions[drawn.conditions % some_conditions.size],
   }
 }
@@ -356,11 +367,12 @@ fn Scene.compare(self) {
     found = anonymous().send(Server.evaluation.check(taken.keys(), marks: taken))
     expect found.awards.map(it => (it.number, it.id))
       == awards.map(((number, card)) => (number, card.id))
+    expect found.received.map(it => it.course.id) == received(awards)
     expect found.credits == @clerk.credits(awards)
     expect found.unused.map(it => it.course.id) == left
     expect found.near_misses.begun.map(it => (it.ruling.id, it.credit_change)).sorted()
       == @clerk.forecasts(taken).sorted()
-    expect lists[at].received == found.awards.map(it => it.equivalence.home)
+    expect lists[at].received == found.received.map(it => it.course)
     expect lists[at].credits == found.credits
   }
 }
