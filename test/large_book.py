@@ -78,7 +78,7 @@ def add_courses(registrar, provider):
 
 
 def fill_book(registrar):
-    """Returns the rulings in order, and one college's courses."""
+    """Returns the rulings in order, of which half have a lab, and one college's courses."""
     department = registrar.call("providers/add", kind="department", name="Everything")
     adviser, homes = invited(registrar, "mia", "adviser", department), add_courses(registrar, department)
     colleges = [
@@ -89,20 +89,32 @@ def fill_book(registrar):
         (frozenset(random.sample(random.choice(colleges), random.randint(1, 3))), random.choice(homes))
         for _ in range(RULINGS)
     )
-    for outside, home in book:
-        proposal = {"outside_ids": list(outside), "home_id": home, "rationale": "x" * 500}
+    book = [
+        (outside, home, random.choice([lab for lab in homes[:30] if lab != home]) if at % 2 else None)
+        for at, (outside, home) in enumerate(book)
+    ]
+    for outside, home, lab in book:
+        proposal = {"outside_ids": list(outside), "home_id": home, "lab_id": lab, "rationale": "x" * 500}
         detail = registrar.call("rulings/detail", id=adviser.call("proposals/propose", proposal=proposal))
         registrar.call("decisions/approve", seen=detail["ruling"], above=None)
-    return list(book), colleges[0]
+    return book, colleges[0]
 
 
-def expected_homes(book, taken):
-    left, homes = set(taken), []
-    for outside, home in book:
-        if outside <= left and home not in homes:
+def expected_result(book, taken):
+    """Returns the home courses of the rulings that apply, and all that she receives."""
+    left, homes, received = set(taken), [], []
+    for outside, home, lab in book:
+        if outside <= left and home not in received:
             left -= outside
             homes.append(home)
-    return homes
+            received += [home] if lab is None or lab in received else [home, lab]
+    return homes, received
+
+
+def check_result(found, homes, received):
+    assert homes and [award["equivalence"]["home"]["id"] for award in found["awards"]] == homes
+    assert [given["course"]["id"] for given in found["received"]] == received
+    assert found["credits"] == 3 * len(received)
 
 
 def timed(client, route, **arguments):
@@ -122,20 +134,17 @@ def check_book(registrar):
     book.insert(0, book.pop())
 
     taken = random.sample(courses, TICKED)
-    awards = timed(Client(), "evaluation/check", taken_ids=taken)["awards"]
-    homes = [award["equivalence"]["home"]["id"] for award in awards]
-    assert homes and homes == expected_homes(book, taken)
+    check_result(timed(Client(), "evaluation/check", taken_ids=taken), *expected_result(book, taken))
 
     # Each failed course makes near misses of the rulings that it alone keeps from her.
     marks = [[id, {"grade": grade, "year": 2020}] for id, grade in zip(taken, ["f", "d"] * TICKED)]
-    awards = timed(Client(), "evaluation/check", taken_ids=taken, marks=marks)["awards"]
-    homes = [award["equivalence"]["home"]["id"] for award in awards]
-    assert homes and homes == expected_homes(book, taken[1::2])
+    homes, received = expected_result(book, taken[1::2])
+    check_result(timed(Client(), "evaluation/check", taken_ids=taken, marks=marks), homes, received)
 
     for _ in range(LISTS):
         registrar.call("saved_lists/save", taken_ids=taken, name="A list", marks=marks)
     lists = timed(registrar, "saved_lists/mine")
-    assert [[course["id"] for course in saved["received"]] for saved in lists] == [homes] * LISTS
+    assert [[course["id"] for course in saved["received"]] for saved in lists] == [received] * LISTS
 
 
 def check_correction(registrar):
