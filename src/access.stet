@@ -159,6 +159,7 @@ pub spec fn is_as_saved(db: State, entry: BookEntry) -> Bool {
     and saved.status is :approved
     and entry.terms.outside == saved.proposal.outside_ids
     and entry.terms.home == saved.proposal.home_id
+    and entry.terms.lab == saved.proposal.lab_id
     and entry.terms.conditions == saved.proposal.conditions
     and db.ranks.row(entry.id) == entry.rank
 }

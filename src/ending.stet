@@ -19,6 +19,7 @@ pub spec fn is_ended(before: State, after: State, ruling_id: Text, last_year: Ye
     and promises.approved(after, ruling_id) is some(now)
     and now.outside_ids == was.outside_ids
     and now.home_id == was.home_id
+    and now.lab_id == was.lab_id
     and now.conditions.minimum == was.conditions.minimum
     and now.conditions.first_year == was.conditions.first_year
     and now.conditions.last_year == last_year
@@ -29,7 +30,8 @@ pub spec fn is_ended(before: State, after: State, ruling_id: Text, last_year: Ye
     and identical(after.providers, before.providers)
 }
 
-// She's awarded the same home courses by the same rulings, whichever years she has left blank.
+// She's awarded the same home courses and labs by the same rulings, whichever years she has left
+// blank.
 pub fn earlier_courses_earn_the_same(
   edit db: State,
   edit tx: Tx,
@@ -66,6 +68,8 @@ spec fn are_the_same(first: [Numbered], second: [Numbered]) -> Bool {
     award.id == second[at].id
       and award.equivalence.home.id == second[at].equivalence.home.id
       and award.equivalence.home.details == second[at].equivalence.home.details
+      and award.equivalence.lab?.id == second[at].equivalence.lab?.id
+      and award.equivalence.lab?.details == second[at].equivalence.lab?.details
   }
 }
 
@@ -74,7 +78,7 @@ spec fn are_alike(one: State, other: State, taken: Transcript) -> Bool {
   identical(one.ranks, other.ranks) and every id: Text {
     promises.is_complete(one, taken, id) == promises.is_complete(other, taken, id)
       and every lower: Text {
-        promises.share_a_course(one, id, lower) == promises.share_a_course(other, id, lower)
+        promises.excludes(one, id, lower) == promises.excludes(other, id, lower)
       }
   }
 }

@@ -47,6 +47,9 @@ export query check(
   claim succeeds and are_all_apart(result.awards)
   claim succeeds and every award in result.awards { is_earned(db, award, taken_ids, marks) }
   claim succeeds and every award in result.awards { promises.shows_ruling(db, award) }
+  claim succeeds and result.received == promises.received(result.awards)
+  claim succeeds and promises.are_once_each(db, result.awards, result.received)
+  claim succeeds and result.credits == result.received.sum(it => it.course.details.credits)
   claim succeeds and result.credits == promises.total(db, result.awards)
 
   spec ticked = transcript(db, taken_ids, marks)
@@ -71,6 +74,7 @@ export query check(
   entries = access.book(db)
   awarded = awards(db, entries, taken)
   given = received(awarded)
+  proof nothing_is_received_twice(db, awarded, awarded.size)
   left_over = unused(db, entries, taken, awarded)
   proof promises.no_credit_is_wasted(db, taken, awarded, left_over)
   Evaluation {
@@ -105,12 +109,13 @@ pub fn awards(db: State, entries: [BookEntry], taken: Transcript) -> List<Number
 
   claim are_all_apart(result)
   claim every award in result { promises.shows_ruling(db, award) }
+  claim every award in result { promises.is_complete(db, taken, award.id) }
   claim if db.has_sound_order() { promises.are_awards(db, taken, result) }
 
   credit.apply(entries.map(entry => entry.terms), taken).map(at => book.numbered(db, entries, at))
 }
 
-// No outside course is spent twice, and no home course is awarded twice.
+// No outside course is spent twice, and no award is for a home course that a higher one gives.
 spec fn are_all_apart(awarded: [Numbered]) -> Bool {
   every later in 0..awarded.size {
     every earlier in 0..later { are_apart(awarded[earlier], awarded[later]) }
@@ -118,15 +123,18 @@ spec fn are_all_apart(awarded: [Numbered]) -> Bool {
 }
 
 spec fn are_apart(one: Numbered, other: Numbered) -> Bool {
-  one.equivalence.home.id != other.equivalence.home.id and every spent in one.equivalence.outside {
-    every course in other.equivalence.outside { course.id != spent.id }
-  }
+  one.equivalence.home.id != other.equivalence.home.id
+    and one.equivalence.lab?.id != other.equivalence.home.id
+    and every spent in one.equivalence.outside {
+      every course in other.equivalence.outside { course.id != spent.id }
+    }
 }
 
 spec fn is_earned(db: State, award: Numbered, taken_ids: [Int], marks: Marks) -> Bool {
   db.rulings.row(award.id) is some(saved)
     and saved.status is :approved
     and saved.proposal.home_id == award.equivalence.home.id
+    and saved.proposal.lab_id == award.equivalence.lab?.id
     and every id in saved.proposal.outside_ids {
       taken_ids.has(id) and promises.allows(saved.proposal.conditions, marks.get(id) else Mark {})
     }
@@ -143,10 +151,14 @@ fn assumptions(marks: Marks, awarded: [Numbered]) -> List<Assumption> {
 
 // Returns each award's home course, followed by its lab unless she has that already.
 pub fn received(awarded: [Numbered]) -> List<Received> {
+  claim result == promises.received(awarded)
+
   var given = List<Received>()
-  for award in awarded {
+  for at, award in awarded {
+    invariant given == range_list(0, at).flat_map(done => promises.brought_by(awarded, done))
+
     given.push(Received { course: award.equivalence.home, ruling_number: award.number })
-    if award.equivalence.lab is some(lab) and not given.any(it => it.course.id == lab.id) {
+    if award.equivalence.lab is some(lab) and not gives(awarded[..at], lab.id) {
       given.push(Received { course: lab, ruling_number: award.number })
     }
   }
@@ -154,12 +166,35 @@ pub fn received(awarded: [Numbered]) -> List<Received> {
   given
 }
 
+pub fn gives(awarded: [Numbered], course_id: Int) -> Bool {
+  awarded.any(
+    award => award.equivalence.home.id == course_id or award.equivalence.lab?.id == course_id
+  )
+}
+
 pub fn total_credits(given: [Received]) -> Int { given.sum(it => it.course.details.credits) }
+
+// By induction on the first `count` awards.
+proof fn nothing_is_received_twice(db: State, awarded: [Numbered], count: Int) {
+  require 0 <= count <= awarded.size and are_all_apart(awarded)
+  require every award in awarded { promises.shows_ruling(db, award) }
+
+  spec given = range_list(0, count).flat_map(at => promises.brought_by(awarded, at))
+  claim promises.are_once_each(db, awarded[..count], given)
+
+  if count > 0 {
+    nothing_is_received_twice(db, awarded, count - 1)
+    earlier = range_list(0, count - 1).flat_map(at => promises.brought_by(awarded, at))
+    prove given == earlier + promises.brought_by(awarded, count - 1)
+    prove not promises.gives(awarded[..count - 1], awarded[count - 1].equivalence.home.id)
+  }
+}
 
 pub proof fn shown_credits_add_up(db: State, awarded: [Numbered]) {
   require every award in awarded { promises.shows_ruling(db, award) }
 
-  claim awarded.sum(award => award.equivalence.home.details.credits) == promises.total(db, awarded)
+  claim promises.received(awarded).sum(it => it.course.details.credits)
+    == promises.total(db, awarded)
 }
 
 fn unused(db: State, entries: [BookEntry], taken: Transcript, awarded: [Numbered]) -> List<Unused> {
@@ -267,7 +302,7 @@ fn passed_over(
     winner = awarded.first_where(award => terms_of(award).excludes(entry.terms))
       else panic("only a competing ruling keeps one from applying")
     prove every award in awarded {
-      terms_of(award).excludes(entry.terms) == promises.share_a_course(db, award.id, entry.id)
+      terms_of(award).excludes(entry.terms) == promises.excludes(db, award.id, entry.id)
     }
 
     prove promises.is_passed_over(db, taken, awarded, entry.id)

@@ -174,7 +174,7 @@ fn lacked_course(
 
   if entry.terms.conditions.next_year(this_year) is none { return none }
   missing_id = try entry.terms.only_missing(taken)
-  if gives(awarded, entry.terms.home) { none } else { missing_id }
+  if evaluation.gives(awarded, entry.terms.home) { none } else { missing_id }
 }
 
 // Works out her awards again, as though she took the missing course afresh, as soon as the ruling
@@ -206,11 +206,13 @@ fn try_taking(
     ruling,
     missing: courses.shown(db, missing_id),
     is_retake: taken.has(missing_id),
-    would_earn_home: gives(with_it, ruling.equivalence.home.id),
+    would_earn_home: evaluation.gives(with_it, ruling.equivalence.home.id),
     would_gain_lab: ruling.equivalence.lab is some(lab)
-      and gives(with_it, lab.id)
-      and not gives(awarded, lab.id),
-    would_lose: before.filter(it => not gives(with_it, it.course.id)).map(it => it.course),
+      and evaluation.gives(with_it, lab.id)
+      and not evaluation.gives(awarded, lab.id),
+    would_lose: before
+      .filter(it => not evaluation.gives(with_it, it.course.id))
+      .map(it => it.course),
     credit_change: evaluation.total_credits(after) - evaluation.total_credits(before),
   }
 
@@ -220,10 +222,4 @@ fn try_taking(
   proof evaluation.shown_credits_add_up(db, with_it)
   prove promises.foretells(db, awarded, miss, later.awards)
   miss
-}
-
-fn gives(awarded: [Numbered], course_id: Int) -> Bool {
-  awarded.any(
-    award => award.equivalence.home.id == course_id or award.equivalence.lab?.id == course_id
-  )
 }

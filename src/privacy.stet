@@ -32,10 +32,15 @@ pub spec fn look_the_same(one: State, other: State) -> Bool {
     and every id: Text { public_terms(one, id) == public_terms(other, id) }
 }
 
-spec fn public_terms(db: State, ruling_id: Text) -> (List<Int>, Int, Conditions)? {
+spec fn public_terms(db: State, ruling_id: Text) -> (List<Int>, Int, Int?, Conditions)? {
   saved = try db.rulings.row(ruling_id)
   if saved.status is not :approved { return none }
-  (saved.proposal.outside_ids, saved.proposal.home_id, saved.proposal.conditions)
+  (
+    saved.proposal.outside_ids,
+    saved.proposal.home_id,
+    saved.proposal.lab_id,
+    saved.proposal.conditions,
+  )
 }
 
 // With an account, she may also know her own rows. That others' lists are kept from her is for

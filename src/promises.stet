@@ -6,7 +6,7 @@ import ../share/entries { Marks, Proposal }
 import ./book { Numbered }
 import ./courses { Course }
 import ./credit { Transcript }
-import ./evaluation { Assumption, PassedOver, Unused, WhyUnused }
+import ./evaluation { Assumption, PassedOver, Received, Unused, WhyUnused }
 import ./near_misses { NearMiss }
 import ./state { State }
 
@@ -29,8 +29,10 @@ pub spec fn shows_ruling(db: State, shown: Numbered) -> Bool {
   approved(db, shown.id) is some(saved)
     and shown.equivalence.outside.map(course => course.id) == saved.outside_ids
     and shown.equivalence.home.id == saved.home_id
+    and shown.equivalence.lab?.id == saved.lab_id
     and shown.equivalence.conditions == saved.conditions
     and shows_course(db, shown.equivalence.home)
+    and if shown.equivalence.lab is some(lab) { shows_course(db, lab) }
     and every course in shown.equivalence.outside { shows_course(db, course) }
 }
 
@@ -89,14 +91,17 @@ pub spec fn is_complete(db: State, taken: Transcript, ruling_id: Text) -> Bool {
     and every id in saved.outside_ids { accepts(db, taken, ruling_id, id) }
 }
 
-pub spec fn share_a_course(db: State, one_id: Text, other_id: Text) -> Bool {
+// The one gives the other's home course, perhaps as its lab, or spends one of its outside courses.
+pub spec fn excludes(db: State, one_id: Text, other_id: Text) -> Bool {
   approved(db, one_id) is some(one)
     and approved(db, other_id) is some(other)
-    and (one.home_id == other.home_id or any id in one.outside_ids { other.outside_ids.has(id) })
+    and (one.home_id == other.home_id
+      or one.lab_id == other.home_id
+      or any id in one.outside_ids { other.outside_ids.has(id) })
 }
 
 pub spec fn blocks(db: State, winner_id: Text, loser_id: Text) -> Bool {
-  db.is_above(winner_id, loser_id) and share_a_course(db, winner_id, loser_id)
+  db.is_above(winner_id, loser_id) and excludes(db, winner_id, loser_id)
 }
 
 // A ruling is awarded just when it accepts all of its courses, and no award above it has spent one
@@ -110,13 +115,35 @@ pub spec fn are_awards(db: State, taken: Transcript, awards: [Numbered]) -> Bool
     }
 }
 
-pub spec fn home_credits(db: State, ruling_id: Text) -> Int {
-  saved = approved(db, ruling_id) else return 0
-  db.courses.row(saved.home_id)?.details.credits else 0
+// ## What she receives
+
+pub spec fn gives(awards: [Numbered], course_id: Int) -> Bool {
+  any award in awards {
+    award.equivalence.home.id == course_id or award.equivalence.lab?.id == course_id
+  }
+}
+
+// Each award brings its home course, and then its lab unless a higher award has given that.
+pub spec fn received(awards: [Numbered]) -> List<Received> {
+  range_list(0, awards.size).flat_map(at => brought_by(awards, at))
+}
+
+pub spec fn brought_by(awards: [Numbered], at: Int) -> List<Received> {
+  award = awards.get(at) else return []
+  home = Received { course: award.equivalence.home, ruling_number: award.number }
+  lab = award.equivalence.lab else return [home]
+  if gives(awards[..at], lab.id) { [home] } else { [home, Received { ..home, course: lab }] }
+}
+
+// They're just the awards' home courses and labs, once each, as the catalog has them.
+pub spec fn are_once_each(db: State, awards: [Numbered], given: [Received]) -> Bool {
+  given.all_distinct(it => it.course.id)
+    and every it in given { shows_course(db, it.course) }
+    and every id: Int { given.any(it => it.course.id == id) == gives(awards, id) }
 }
 
 pub spec fn total(db: State, awards: [Numbered]) -> Int {
-  awards.sum(award => home_credits(db, award.id))
+  received(awards).sum(it => db.courses.row(it.course.id)?.details.credits else 0)
 }
 
 // ## What's assumed
@@ -179,7 +206,7 @@ pub spec fn are_naming(db: State, course_id: Int, naming: [Numbered]) -> Bool {
     and every id: Text { lists(naming, id) == names(db, id, course_id) }
 }
 
-// Her unused courses wouldn't earn her any home course that she isn't given.
+// If her unused courses complete a ruling, she's already given its home course.
 pub spec fn wastes_no_credit(
   db: State,
   taken: Transcript,
@@ -212,10 +239,6 @@ pub proof fn no_credit_is_wasted(
   require are_unused(db, taken, awards, unused)
 
   claim if are_awards(db, taken, awards) { wastes_no_credit(db, taken, awards, unused) }
-}
-
-pub spec fn gives(awards: [Numbered], home_id: Int) -> Bool {
-  any award in awards { award.equivalence.home.id == home_id }
 }
 
 // ## Rulings that were passed over
@@ -374,9 +397,13 @@ pub spec fn follows(
 }
 
 pub spec fn foretells(db: State, awards: [Numbered], miss: NearMiss, later: [Numbered]) -> Bool {
-  homes = awards.map(award => award.equivalence.home)
+  lost = received(awards).filter(it => not gives(later, it.course.id))
   miss.would_earn_home == gives(later, miss.ruling.equivalence.home.id)
-    and miss.would_lose == homes.filter(home => not gives(later, home.id))
+    and miss.would_gain_lab
+      == (miss.ruling.equivalence.lab is some(lab)
+        and gives(later, lab.id)
+        and not gives(awards, lab.id))
+    and miss.would_lose == lost.map(it => it.course)
     and miss.credit_change == total(db, later) - total(db, awards)
 }
 
@@ -389,4 +416,29 @@ pub spec fn are_best_first(begun: [NearMiss]) -> Bool {
       begun[at - 1].would_earn_home
     }
   }
+}
+
+// ## A book with no labs
+
+// With no labs, the promises above mean what they did before a ruling could have one.
+pub proof fn no_labs_change_nothing(db: State, awards: [Numbered]) {
+  require every id: Text { approved(db, id)?.lab_id is none }
+  require every award in awards { shows_ruling(db, award) }
+
+  claim every one_id: Text {
+    every other_id: Text {
+      if approved(db, one_id) is some(one) and approved(db, other_id) is some(other) {
+        excludes(db, one_id, other_id)
+          == (one.home_id == other.home_id
+            or any id in one.outside_ids { other.outside_ids.has(id) })
+      }
+    }
+  }
+
+  claim every id: Int {
+    gives(awards, id) == any award in awards { award.equivalence.home.id == id }
+  }
+
+  claim received(awards).map(it => it.course) == awards.map(award => award.equivalence.home)
+  claim total(db, awards) == awards.sum(award => award.equivalence.home.details.credits)
 }
