@@ -56,10 +56,7 @@ pub fn earlier_courses_earn_the_same(
   second = (evaluation.check(db, now, taken_ids, marks) catch _ { return proof_only(false) }).awards
   spec taken = evaluation.transcript(before, taken_ids, marks)
   proof ending_keeps_completions(before, db, taken, seen.value.id, last_year)
-  prove promises.are_awards(before, taken, first)
-  prove promises.are_awards(db, taken, second)
   proof same_awards(before, db, taken, first, second, first.size + second.size)
-  prove first.size == second.size
   proof_only(are_the_same(first, second))
 }
 

@@ -184,8 +184,6 @@ proof fn nothing_is_received_twice(db: State, awarded: [Numbered], count: Int) {
 
   if count > 0 {
     nothing_is_received_twice(db, awarded, count - 1)
-    earlier = range_list(0, count - 1).flat_map(at => promises.brought_by(awarded, at))
-    prove given == earlier + promises.brought_by(awarded, count - 1)
     prove not promises.gives(awarded[..count - 1], awarded[count - 1].equivalence.home.id)
   }
 }
