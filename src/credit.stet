@@ -36,6 +36,13 @@ pub fn Terms.excludes(self, lower: Terms) -> Bool {
 
 // Whether there's a course that both rulings name.
 pub fn Terms.competes_with(self, other: Terms) -> Bool {
+  claim result
+    == (@home == other.home
+      or @lab == other.home
+      or other.lab == @home
+      or (@lab is not none and @lab == other.lab)
+      or any id in @outside { other.outside.has(id) })
+
   @excludes(other) or (other.lab is some(lab) and @gives(lab))
 }
 

@@ -1,5 +1,6 @@
 // How a ruling's lab is proposed, approved and shown.
 import calls { Edit, Seen }
+import tasks
 import test_tabs { BrowserTab, css, open_tab }
 import server/scenarios { wait }
 import ../share/conditions { Conditions }
@@ -184,6 +185,25 @@ test "a ruling's lab stays in the catalog, and a correction to it goes in the hi
       "CHEM 101L (Chemistry)",
       "Credits: from 1 to 2",
     ]
+  })
+}
+
+test "if a lab is proposed and removed at once, just one of those is done" {
+  play(() => {
+    chemistry = Chemistry()
+    Chemistry { campus, chem_101, chem_101l, chm_151, .. } = chemistry
+    proposal = Proposal { outside_ids: [chm_151], home_id: chem_101, lab_id: chem_101l }
+    seen = Seen.of(chemistry.lab())
+    simulate(only: [], () => {
+      statuses = tasks.map_index(2, i => match i {
+        0 => campus.mia.post_call(Server.proposals.propose(proposal)).status()
+        else => campus.registrar.post_call(Server.courses.remove(seen)).status()
+      })
+
+      expect statuses.sorted() == [200, 400]
+      labs = campus.mia.send(Server.rulings.list()).filter_map(it => it.ruling.equivalence.lab)
+      expect labs.map(lab => lab.id).has(chem_101l) == (statuses[0] == 200)
+    })
   })
 }
 
