@@ -6,8 +6,8 @@ only together.
 - **Visitors** tick what they've taken, with no account, and may give each course's grade and year. They
   see what they'd receive, what's unused and why, and what one more course would bring. With an account they
   can save their lists.
-- **Advisers** propose rulings for their department, with any minimum grade and years, and revise those that
-  are sent back.
+- **Advisers** propose rulings for their department, with any lab, minimum grade and years, and revise those
+  that are sent back.
 - **The registrar** approves, sends back, ends or retires rulings, and drags them into order, with a
   warning wherever a higher ruling takes a lower one's courses.
 
@@ -29,19 +29,21 @@ The proofs take the word of Stet's store and sign-in. They end at the server's r
 the page, and they say nothing of a call that panics.
 
 **A visitor's result,** as the server sends it. src/promises.stet says these in terms of the saved rows.
-- No outside course is spent twice, and no home course is awarded twice.
+- No outside course is spent twice, and no home course is awarded twice, even as a lab.
 - No award spends a course with a grade or a year that its ruling doesn't accept.
 - Each ruling in it is approved, and shows just the courses and conditions that were saved in it, with the
   courses as the catalog has them.
 - A ruling is awarded just when she has ticked all of its courses, it accepts each of them, and no award above
-  it in the registrar's order has spent one of them or given its home course. The total is those home courses'
-  credits.
+  it in the registrar's order has spent one of them or given its home course, even as a lab.
+- She receives just the awards' home courses and labs, once each, and her total is the sum of their credits.
 - What's assumed of a spent course is just those of its ruling's conditions for which she left a blank.
-- The unused courses are just the ticked outside ones that no award spends, each with the right reason. No
-  approved ruling would turn them into a home course that she isn't given.
+- The unused courses are just the ticked outside ones that no award spends, each with the right reason. If
+  they complete an approved ruling, she's already given its home course, though perhaps not its lab.
 - Each ruling that she has completed and isn't awarded is listed once, with a higher award that blocked it.
 - The near misses are just those that NOTES.md describes, with the best first. Each that she has begun
   names the course that she lacks, and says what she'd really gain and lose by taking it afresh.
+- In a book with no labs, the same rulings block each other as before there were any, and she receives just the
+  awards' home courses and their credits.
 - The public book has every approved ruling once, in the registrar's order, numbered from 1.
 
 The rulings' numbers in a result, the order of the unused courses and of the rulings passed over, the
@@ -50,8 +52,8 @@ summary beside a saved list, and that a link or a list keeps her grades and year
 **Ending a ruling** (src/ending.stet).
 - It gives an approved ruling a last year, or an earlier one. Its courses, its other conditions, the other
   rulings and the order stay as they were.
-- A visitor whose years are all blank, or no later than that one, is then awarded the same courses by the same
-  rulings.
+- A visitor whose years are all blank, or no later than that one, is then awarded the same courses and labs by
+  the same rulings.
 
 **The order** (src/priority.stet, src/decisions.stet and src/rules.stet).
 - It has just the approved rulings, and no two share a rank. No mutation can break that, and saved rows
@@ -68,8 +70,8 @@ apart from a move, that the right people can act is only tested.
   someone else. Only a registrar is saved as an invitation's sender, and only by their own change.
 - An approved ruling can only be ended or retired, and an ending adds a line with the year and a reason. No
   ruling is deleted, and its history only grows.
-- No ruling names an outside course twice.
-- A course that a ruling names stays in the catalog, and only a registrar can correct it.
+- No ruling names an outside course twice, and a ruling's lab is a course of its home course's department.
+- A course that a ruling names, even as its lab, stays in the catalog, and only a registrar can correct it.
 - Whenever such a course changes, each ruling that names it gains a line with the old and new values, the user
   and the time. No history gains a correction that wasn't made. Correcting a course adds just one line to each,
   or none if nothing changed, and leaves every ruling's courses, status and place alone. How staff are shown
@@ -91,8 +93,9 @@ public, and tells when it was proposed.
 ## What's checked at run time
 
 The store refuses a change that would give two waiting or approved rulings the same courses and a year in
-common, and won't start on such rows. It's proved that this check misses no such pair. That rulings for
-different years are let through is only tested.
+common, whatever their labs, and won't start on such rows. It's proved that this check misses no such pair.
+That rulings for different years are let through is only tested. A proposal whose lab is its home course is
+refused as it's read.
 
 The store also refuses to give two departments or colleges one name, or two of a provider's courses one code.
 Stet's accounts refuse a change of role from anyone but a registrar. src/rules.stet refuses to let a registrar
@@ -110,10 +113,11 @@ from an outdated screen, and what happens in races, lost replies and crashes.
   that was ever mailed.
 - src/spelling.tests tries each character of Unicode's first plane in a code and a name. The proofs know
   a course by its id, so they wouldn't notice one that's in the catalog twice.
-- test/large_book.py checks 100 ticked courses against 1,500 rulings on the built server. It also corrects a
-  course that 500 rulings name, gives a course a ruling for every year, and disables a registrar who has 500
-  open invitations.
-- test/old_data.py starts the built server on data that was saved before rulings had conditions.
+- test/large_book.py checks 100 ticked courses against 1,500 rulings on the built server, half of which have a
+  lab. It also corrects a course that 500 rulings name, gives a course a ruling for every year, and disables a
+  registrar who has 500 open invitations.
+- test/old_data.py starts the built server on data that was saved before rulings had conditions, and before
+  they had labs.
 
 ## The code
 
@@ -142,3 +146,5 @@ An invitation that was sent before the app began to save senders has no known se
 Back up the data before the first start of the release that saves senders and corrections. It opens older data, but an earlier release won't open what it has written. Corrections that were made before it have no line in any history.
 
 Back up again before the first start of the release that has grades and years. Older rulings then have no conditions, and older links and lists give the results that they did. Don't count on going back without that backup, since an earlier release won't open data that has a condition, an ending or a saved grade or year.
+
+Do the same before the first start of the release that has labs. Older rulings then have no lab, and an earlier release won't open data that has one.
