@@ -36,12 +36,13 @@ the page, and they say nothing of a call that panics.
 - A ruling is awarded just when she has ticked all of its courses, it accepts each of them, and no award above
   it in the registrar's order has spent one of them or given its home course, even as a lab.
 - She receives just the awards' home courses and labs, once each, and her total is the sum of their credits.
-- What's assumed of a spent course is just those of its ruling's conditions for which she left a blank.
-- The unused courses are just the ticked outside ones that no award spends, each with the right reason. If
-  they complete an approved ruling, she's already given its home course, though perhaps not its lab.
+- Where she left a spent course's grade or year blank, the result says which conditions it assumed, and no others.
+- The unused courses are just the ticked outside ones that no award spends, each with the right reason. They
+  never complete a ruling whose home course she lacks, though she may go without that ruling's lab.
 - Each ruling that she has completed and isn't awarded is listed once, with a higher award that blocked it.
-- The near misses are just those that NOTES.md describes, with the best first. Each that she has begun
-  names the course that she lacks, and says what she'd really gain and lose by taking it afresh.
+- The near misses are just those that NOTES.md describes. Those that she has begun come best first. Each of them
+  names the course that she lacks, and says what she'd gain and lose by taking it with a grade that meets every
+  minimum. With a lower grade she may get something else, even if that grade is enough for the ruling shown.
 - In a book with no labs, the same rulings block each other as before there were any, and she receives just the
   awards' home courses and their credits.
 - The public book has every approved ruling once, in the registrar's order, numbered from 1.
@@ -56,27 +57,28 @@ summary beside a saved list, and that a link or a list keeps her grades and year
   the same rulings.
 
 **The order** (src/priority.stet, src/decisions.stet and src/rules.stet).
-- It has just the approved rulings, and no two share a rank. No mutation can break that, and saved rows
-  that do, as from a bad backup, don't pass the checks at a start.
+- It has just the approved rulings, and no two share a rank. No change can break that, and the server won't
+  start on data that does, as from a bad backup.
 - A moved or newly approved ruling lands just above the one that was named, or else last, and a retired one
   leaves. No other comes or goes, and the others keep their order.
 - A move is accepted just when a registrar puts an approved ruling last, or above another that's in the order.
-- What's approved is the proposal that the registrar's screen sent back as seen.
+- A ruling is approved with just the courses, lab and conditions that the registrar's page says it showed. That
+  the approval is refused if one of those courses has since been corrected is only tested.
 
-**Every change to the saved data** (src/rules.stet). These would also hold if every change were refused, so
-apart from a move, that the right people can act is only tested.
+**Every change to the saved data** (src/rules.stet). These say what can't happen. That the right people can
+make each change is only tested, apart from a move.
 - Only an adviser of the home course's department proposes, revises or withdraws a ruling.
-- Only a registrar approves, sends back, ends or retires one, changes the order, assigns departments, or names
-  someone else. Only a registrar is saved as an invitation's sender, and only by their own change.
+- Only a registrar approves, sends back, ends or retires one, changes the order, gives an adviser a department,
+  or sets someone else's name. Only a registrar is recorded as an invitation's sender, and can't record another.
 - An approved ruling can only be ended or retired, and an ending adds a line with the year and a reason. No
-  ruling is deleted, and its history only grows.
+  ruling is deleted, and its history only grows. That a step's line has the right person and time isn't proved.
 - No ruling names an outside course twice, and a ruling's lab is a course of its home course's department.
 - A course that a ruling names, even as its lab, stays in the catalog, and only a registrar can correct it.
-- Whenever such a course changes, each ruling that names it gains a line with the old and new values, the user
-  and the time. No history gains a correction that wasn't made. Correcting a course adds just one line to each,
-  or none if nothing changed, and leaves every ruling's courses, status and place alone. How staff are shown
-  those lines is only tested.
-- Only its owner saves or deletes a list, and only one function can read a list, for its owner.
+- When such a course's code, title or credits change, each ruling that names it gains just one line, with the old
+  and new values, the user and the time. No ruling's courses, status or place change, and no history gains a
+  correction that wasn't made. Renaming a college or department adds no line. How staff are shown the lines is
+  only tested.
+- Only its owner can save, read or delete a list. That nobody else can tell that it exists is only tested.
 
 **What a visitor can learn,** with an account or without (src/privacy.stet).
 - Her replies and refusals are the same whatever the unapproved rulings are, and whatever any ruling's
