@@ -87,3 +87,29 @@ pub fn Campus.enact(
 }
 
 pub fn book_ids() -> List<Text> { anonymous().send(Server.book.list()).map(entry => entry.id) }
+
+// The same campus, with more courses, whose codes are numbered like a real catalog's.
+pub data Harbor {
+  campus: Campus,
+  mat_140: Int,
+  mat_141: Int,
+  mat_142: Int,
+  math_101: Int,
+  math_102: Int,
+  math_104: Int,
+  math_202: Int,
+}
+
+pub fn Harbor.new() -> Harbor {
+  campus = Campus()
+  Harbor {
+    campus,
+    mat_140: add_course(campus.mia, campus.harbor, "MAT 140", "Functions", 3),
+    mat_141: add_course(campus.mia, campus.harbor, "MAT 141", "Sequences", 3),
+    mat_142: add_course(campus.mia, campus.harbor, "MAT 142", "Series", 3),
+    math_101: add_course(campus.mia, campus.math, "MATH 101", "Algebra", 3),
+    math_102: add_course(campus.mia, campus.math, "MATH 102", "Geometry", 3),
+    math_104: add_course(campus.mia, campus.math, "MATH 104", "Analysis", 4),
+    math_202: add_course(campus.mia, campus.math, "MATH 202", "Topology", 4),
+  }
+}
