@@ -59,3 +59,76 @@ test "a course that isn't picked stops a revision until its text is cleared" {
     expect tab.texts(css(".history b")) == ["Proposed by mia", "Revised by mia"]
   })
 }
+
+// ## Whatever she does in the field
+
+table Typed   | text: Str {
+  one_course  | "MAT 141"
+  another     | "series"
+  several     | "MAT"
+  chosen      | "MAT 140"
+  no_course   | "MAT 1422"
+  only_a_dash | "-"
+  spaces      | " "
+  cleared     | ""
+}
+
+table Key {
+  enter
+  escape
+  tab
+  backspace
+  arrowdown
+}
+
+type Touch = typing(Typed) | pasting(Typed) | pressing(Key) | removing_a_course | writing_reasons
+
+type Touches = List<Touch> where it.size <= 6
+
+const remove_button = "[aria-label^='Remove: ']"
+
+// Returns the courses that are shown as chosen, as a ruling's heading would have them.
+fn chosen(tab: BrowserTab) -> Text { tab.texts(css(".preview .outside .code")).join(" + ") }
+
+test "the form sends all that the field shows, or else sends nothing and keeps it" (
+  is_revising: Bool,
+  touches: Touches,
+) {
+  set_time_limit(5m)
+  play(() => {
+    harbor = Harbor()
+    id = harbor.campus.propose([harbor.mat_140], harbor.math_101)
+    before = harbor.campus.mia.send(Server.rulings.list())
+    tab = harbor.campus.mia.open_tab(if is_revising { "/rulings/{id}/revise" } else { "/propose" })
+    if not is_revising { enter(tab, "MAT 140") }
+    tab.type("Home course", "MATH 104 Analysis")
+
+    var courses = chosen(tab), text = ""
+    for touch in touches {
+      match touch {
+        :typing(typed) => tab.type(field, typed.text)
+        :pasting(typed) => tab.paste(field, typed.text)
+        :pressing(key) => tab.press_in(field, key.name)
+        :removing_a_course => if tab.count(css(remove_button)) == 1 {
+          tab.click(css(remove_button))
+        }
+        :writing_reasons => tab.type("Reasons", "Alike")
+      }
+
+      if not tab.is_visible(send) { break }  // Enter has sent it.
+      is_edit = touch is :typing(_) | :pasting(_) | :pressing(:backspace)
+      is_pick = chosen(tab).size > courses.size
+      if not (is_edit or is_pick) { expect tab.value(field) == text }
+      (courses, text) = (chosen(tab), tab.value(field))
+    }
+
+    if tab.is_visible(send) { tab.click(send) }
+    if text.is_blank() and not courses.is_empty() {
+      expect tab.texts(css("h1")) == ["{courses} → MATH 104"]
+    } else {
+      expect harbor.campus.mia.send(Server.rulings.list()) == before
+      expect (chosen(tab), tab.value(field)) == (courses, text)
+      expect tab.is_visible(message) == not text.is_blank()
+    }
+  })
+}
