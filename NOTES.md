@@ -25,6 +25,7 @@ Rulings
 - Only a registrar can approve a ruling, send it back, end it, retire it or change the order.
 - What's approved is exactly what was proposed, and what the registrar was looking at.
 - An approved ruling can only be ended or retired. Ending it changes nothing but its last year.
+- A proposal keeps every course that the adviser entered, or is refused.
 - No ruling names an outside course twice.
 - A ruling's lab is another course of its home course's department.
 - No two rulings that are waiting or approved have the same outside courses, the same home course and a year
@@ -51,6 +52,8 @@ Who may see and do what
 - A ruling has one to four outside courses, which may be from different colleges, and one home course.
 - It may also have a lab, whatever that course's code. The lab is revised and approved with the rest, and the
   ruling names it as it does its other courses.
+- While "Outside courses" holds text other than spaces, a proposal or a revision isn't sent. The form keeps
+  everything, and the field says "Pick this course from the list, or clear the text."
 - The lab comes with the home course, under the same conditions, and spends no further outside course. It
   counts in her credits, in "Courses received", in a saved list's summary and in a forecast. If a higher ruling
   has already given it, the award says which, and doesn't show it as received again.

@@ -14,6 +14,7 @@ import ./layout { FormButtons, Shell }
 
 const max_suggestions = 50
 const lost_course = "A course that has left the catalog"
+const pick_or_clear = "Pick this course from the list, or clear the text."
 
 view ProposeScreen() at "/propose" in Shell {
   live me = await Server.account.profile()
@@ -79,13 +80,16 @@ view ProposalFields(edit draft: Draft<Proposal>, choices: Choices) {
     for id in chosen.filter_map(it => it.value.to_int()) { @draft.outside_ids.push(Draft.of(id)) }
   }
 
-  <div class="field" form-part={edit @draft.outside_ids}>
+  <div class="field">
     <label for="outside">"Outside courses"</label>
+    // This input has no name, so the form only heeds its `form-problem` if it has `form-part` too.
     <MultiSelect
       id="outside"
       placeholder="Type a college, code or title"
       chosen={@chosen_ids.map(id => chosen_option(choices.outside, id))}
       options={@found[..min(@found.size, max_suggestions)].map(option)}
+      form-part={edit @draft.outside_ids}
+      form-problem={if not @search.is_blank() { pick_or_clear }}
       on.search={@search = value}
       on.change={choose(value)}
     />
