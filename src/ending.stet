@@ -71,7 +71,7 @@ spec fn are_the_same(first: [Numbered], second: [Numbered]) -> Bool {
 }
 
 // She completes the same rulings in both states, and they block each other alike.
-spec fn are_alike(one: State, other: State, taken: Transcript) -> Bool {
+pub spec fn are_alike(one: State, other: State, taken: Transcript) -> Bool {
   identical(one.ranks, other.ranks) and every id: Text {
     promises.is_complete(one, taken, id) == promises.is_complete(other, taken, id)
       and every lower: Text {
@@ -95,7 +95,7 @@ proof fn ending_keeps_completions(
   claim are_alike(before, after, taken) and after.has_sound_order()
 }
 
-proof fn same_awards(
+pub proof fn same_awards(
   one: State,
   other: State,
   taken: Transcript,

@@ -19,6 +19,7 @@ pub data NearMiss {
   would_gain_lab: Bool,
   would_lose: List<Course>,
   credit_change: Int,
+  depends_on_grade: Bool,
 }
 
 // `begun` are the rulings of which she has ticked any course. `single` are those that need only
@@ -214,6 +215,7 @@ fn try_taking(
       .filter(it => not evaluation.gives(with_it, it.course.id))
       .map(it => it.course),
     credit_change: evaluation.total_credits(after) - evaluation.total_credits(before),
+    depends_on_grade: false,
   }
 
   spec later = promises.Prospect { taken: more, awards: with_it }

@@ -368,16 +368,34 @@ pub spec fn shows_miss(
     and shows_course(db, miss.missing)
     and misses_by(db, taken, this_year, awards, miss.ruling.id, miss.missing.id)
     and miss.is_retake == taken.has(miss.missing.id)
-    and any later: Prospect {
-      follows(db, taken, this_year, miss, later) and foretells(db, awards, miss, later.awards)
-    }
+    and any later: Prospect { is_forecast(db, taken, this_year, awards, miss, later) }
 }
 
 // What she'd have taken and been awarded, after one more course.
 pub data Prospect { taken: Transcript, awards: List<Numbered> }
 
-// She takes the course afresh, with no grade, in the first year from this one that the ruling
-// allows.
+// It says what the lowest grade that its ruling accepts would bring, and warns just when a better
+// one would complete another ruling.
+pub spec fn is_forecast(
+  db: State,
+  taken: Transcript,
+  this_year: Int,
+  awards: [Numbered],
+  miss: NearMiss,
+  later: Prospect,
+) -> Bool {
+  minimum = miss.ruling.equivalence.conditions.minimum
+  follows(db, taken, this_year, miss, later)
+    and later.taken.get(miss.missing.id) is some(afresh)
+    and afresh.grade is some(grade)
+    and (if minimum is some(lowest) { grade == lowest } else { grade is :p })
+    and foretells(db, awards, miss, later.awards)
+    and miss.depends_on_grade
+      == any id: Text { needs_better_grade(db, later.taken, id, miss.missing.id) }
+}
+
+// She takes the course afresh, in the first year from this one that the ruling allows, and earns a
+// grade that it accepts.
 pub spec fn follows(
   db: State,
   taken: Transcript,
@@ -388,12 +406,27 @@ pub spec fn follows(
   first_year = miss.ruling.equivalence.conditions.first_year else 1950
   are_awards(db, later.taken, later.awards)
     and later.taken.get(miss.missing.id) is some(afresh)
-    and afresh.grade is none
+    and afresh.grade is not none
+    and allows(miss.ruling.equivalence.conditions, afresh)
     and afresh.year is some(year)
     and year == max(this_year, first_year)
     and every id: Int {
       id == miss.missing.id or later.taken.get(id) == taken.get(id)
     }
+}
+
+// The ruling accepts all of its courses but this one, and would accept that too with another grade.
+pub spec fn needs_better_grade(
+  db: State,
+  taken: Transcript,
+  ruling_id: Text,
+  course_id: Int,
+) -> Bool {
+  approved(db, ruling_id) is some(saved)
+    and saved.outside_ids.has(course_id)
+    and every id in saved.outside_ids { accepts(db, taken, ruling_id, id) == (id != course_id) }
+    and taken.get(course_id) is some(mark)
+    and any grade: Grade { allows(saved.conditions, Mark { ..mark, grade }) }
 }
 
 pub spec fn foretells(db: State, awards: [Numbered], miss: NearMiss, later: [Numbered]) -> Bool {

@@ -121,18 +121,32 @@ fn Clerk.cross_off(self, taken: Map<Int, Mark>) -> (List<(Int, Card)>, List<Int>
   (awards, left)
 }
 
-// Returns the id of each near miss that she has begun, and the credits that she'd gain by it.
-fn Clerk.forecasts(self, taken: Map<Int, Mark>) -> List<(Text, Int)> {
+// Returns the id of each near miss that she has begun, the credits that she'd gain by it with the
+// lowest grade that it accepts, and whether a better grade would complete another ruling.
+fn Clerk.forecasts(self, taken: Map<Int, Mark>) -> List<(Text, Int, Bool)> {
   awards = @cross_off(taken).0
   @book().filter_map(card => {
     Proposal { outside_ids, home_id, conditions, .. } = card.proposal
     if received(awards).has(home_id) { return none }
     if not outside_ids.any(course => taken.has(course)) { return none }
     [lacked] = outside_ids.filter(course => not card.accepts(taken.get(course))) else return none
-    var afresh = copy taken
-    afresh[lacked] = Mark { year: Year.of(try years(conditions).first_where(year => year >= 2027)) }
-    (card.id, @credits(@cross_off(afresh).0) - @credits(awards))
+    soonest = Year.of(try years(conditions).first_where(year => year >= 2027))
+    futures = ([Grade.p] + worst_first)
+      .map(grade => Mark { grade, year: soonest })
+      .filter(mark => card.accepts(mark))
+      .map(mark => {
+        var afresh = copy taken
+        afresh[lacked] = mark
+        afresh
+      })
+
+    is_unsure = futures.any(future => @completed(future) != @completed(futures[0]))
+    (card.id, @credits(@cross_off(futures[0]).0) - @credits(awards), is_unsure)
   })
+}
+
+fn Clerk.completed(self, taken: Map<Int, Mark>) -> List<Card> {
+  @book().filter(card => card.proposal.outside_ids.all(course => card.accepts(taken.get(course))))
 }
 
 fn Clerk.credits(self, awards: [(Int, Card)]) -> Int {
@@ -370,7 +384,9 @@ fn Scene.compare(self) {
     expect found.received.map(it => it.course.id) == received(awards)
     expect found.credits == @clerk.credits(awards)
     expect found.unused.map(it => it.course.id) == left
-    expect found.near_misses.begun.map(it => (it.ruling.id, it.credit_change)).sorted()
+    expect found.near_misses.begun
+        .map(it => (it.ruling.id, it.credit_change, it.depends_on_grade))
+        .sorted()
       == @clerk.forecasts(taken).sorted()
     expect lists[at].received == found.received.map(it => it.course)
     expect lists[at].credits == found.credits
