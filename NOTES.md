@@ -18,6 +18,7 @@ Results
 - No award spends a course with a grade or a year that its ruling doesn't accept.
 - A visitor who took all her courses in or before a ruling's new last year receives the same after it's
   ended as before.
+- A forecast that has no note about her grade is true for every grade that its ruling accepts.
 - Each outside course that she ticks is either spent or listed as unused.
 
 Rulings
@@ -102,8 +103,12 @@ Who may see and do what
   one course. They're folded away and kept to the colleges that she has ticked from, with a warning that a
   higher ruling may spend the course, and no forecast.
 - A near miss that she has begun says what taking the course would really bring, including any course
-  that she'd lose. The forecast takes the course afresh, with a blank grade, in the first year from this one
-  that the ruling allows. Those that would earn their home course come first, with the largest gain at the top.
+  that she'd lose. The forecast takes the course afresh, in the first year from this one that the ruling
+  allows, and with the lowest grade that it accepts: its minimum, or P where there's none. Those that would
+  earn their home course come first, with the largest gain at the top.
+- If a better grade in that course and year would complete another approved ruling, which the lowest doesn't, the
+  near miss adds "This assumes the lowest grade that the ruling accepts. A better one may give a different
+  result." It does so even if that ruling would then be passed over.
 - A near miss's sentence always names the missing course's college, and gives any conditions of the ruling.
   It names the lab after the home course, unless she already receives that lab or wouldn't get it.
 - Wherever a ruling that mixes colleges is written on one line, each outside code is followed by its college

@@ -41,8 +41,11 @@ the page, and they say nothing of a call that panics.
   never complete a ruling whose home course she lacks, though she may go without that ruling's lab.
 - Each ruling that she has completed and isn't awarded is listed once, with a higher award that blocked it.
 - The near misses are just those that NOTES.md describes. Those that she has begun come best first. Each of them
-  names the course that she lacks, and says what she'd gain and lose by taking it with a grade that meets every
-  minimum. With a lower grade she may get something else, even if that grade is enough for the ruling shown.
+  names the course that she lacks, and says what she'd gain and lose by taking it in the first year, from this one,
+  that its ruling allows, with the lowest grade that it accepts. That's its minimum, or P where there's none.
+- A forecast is marked as depending on her grade just when a better one, in that course and year, would complete
+  another approved ruling. One that isn't marked holds for every grade that its ruling accepts
+  (src/forecasts.stet). It says nothing of any other year.
 - In a book with no labs, the same rulings block each other as before there were any, and she receives just the
   awards' home courses and their credits.
 - The public book has every approved ruling once, in the registrar's order, numbered from 1.

@@ -53,6 +53,8 @@ pub fn Conditions.assumed_of(self, mark: Mark) -> Conditions {
   if mark.year is none { Conditions { ..self, minimum } } else { Conditions { minimum } }
 }
 
+pub fn Conditions.lowest_grade(self) -> Grade { @minimum else Grade.p }
+
 // Returns the first year from this one that's allowed, or none if the last has passed.
 pub fn Conditions.next_year(self, this_year: Int) -> Year? {
   if this_year > @latest() { return none }

@@ -109,6 +109,13 @@ pub fn Terms.only_missing(self, taken: Transcript) -> Int? {
   if @outside.all(id => id == first or @accepts(taken, id)) { first } else { none }
 }
 
+// Whether a better grade in this course, in the same year, is all that she needs for this ruling.
+pub fn Terms.lacks_only_a_grade(self, taken: Transcript, course_id: Int) -> Bool {
+  @only_missing(taken) == course_id
+    and taken.get(course_id) is some(mark)
+    and @conditions.accepts(Mark { ..mark, grade: :a_plus })
+}
+
 // Returns the position of the higher ruling that keeps this one from someone who has taken exactly
 // its courses. That usually means that the order is wrong, as when a pair is below one of its
 // halves.

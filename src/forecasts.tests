@@ -1,7 +1,7 @@
 // What a near miss says that one more course would bring, when its grade isn't known yet.
 import test_tabs { BrowserTab, css, open_tab }
 import server/scenarios
-import ../share/conditions { Conditions }
+import ../share/conditions { Conditions, Year }
 import ./campus { Harbor }
 import ./main { play }
 
@@ -48,5 +48,17 @@ test "a ruling with no minimum isn't promised what only a top grade would bring"
       "+3 credits",
       note,
     ]
+  })
+}
+
+test "any letter grade is better than a P, but it counts only in the forecast's year" {
+  play(() => {
+    Harbor { campus, mat_141, mat_142, .. } = Harbor()
+    first_year = Year(each(2027, 2028))
+    campus.enact([mat_142], campus.math_1, Conditions { minimum: :d_minus, first_year })
+    campus.enact([mat_141, mat_142], campus.math_2)
+    found = forecasts(open_tab("/?taken={mat_141}"))
+    expect found[..2] == ["Take MAT 142 at Harbor College to receive MATH 2.", "+5 credits"]
+    expect found[2..] == if first_year == 2027 { [note] } else { [] }
   })
 }

@@ -175,11 +175,12 @@ test "a near miss gives its conditions, whether or not a higher ruling blocks it
   play(() => {
     hill = Hill()
     hill.campus.enact([hill.mat_140, hill.mat_141], hill.math_100, Conditions { minimum: :b })
-    hill.campus.enact([hill.mat_140, hill.mat_141], hill.math_102, Conditions { first_year: 2030 })
+    b_from_2030 = Conditions { minimum: :b, first_year: 2030 }
+    hill.campus.enact([hill.mat_140, hill.mat_141], hill.math_102, b_from_2030)
     expect near_misses(open_tab("/?taken={hill.mat_140}")) == [
       "Take MAT 141 at Hill College (B or better) to receive MATH 100.",
       "+3 credits",
-      "Even with MAT 141 at Hill College (from 2030), a higher ruling would spend one of these courses first.",
+      "Even with MAT 141 at Hill College (B or better, from 2030), a higher ruling would spend one of these courses first.",
       "+3 credits",
     ]
   })

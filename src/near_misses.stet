@@ -9,8 +9,9 @@ import ./promises
 import ./state { State }
 
 // Completing a ruling isn't always a gain. A higher one may spend its courses first, or it may take
-// a course from a lower one. So the last four fields say what would really happen.
-// She gains the lab only if she hasn't got it now.
+// a course from a lower one. So the fields from `would_earn_home` on say what would really happen,
+// with the lowest grade that the ruling accepts. She gains the lab only if she hasn't got it now.
+// `depends_on_grade` warns that a better grade would complete another ruling.
 pub data NearMiss {
   ruling: Numbered,
   missing: Course,
@@ -179,7 +180,7 @@ fn lacked_course(
 }
 
 // Works out her awards again, as though she took the missing course afresh, as soon as the ruling
-// allows.
+// allows and with the lowest grade that it accepts.
 fn try_taking(
   db: State,
   entries: [BookEntry],
@@ -200,7 +201,7 @@ fn try_taking(
   year = ruling.equivalence.conditions.next_year(this_year)
     else panic("a near miss's last year hasn't passed")
   var more = copy taken
-  more[missing_id] = Mark { year }
+  more[missing_id] = Mark { grade: ruling.equivalence.conditions.lowest_grade(), year }
   with_it = evaluation.awards(db, entries, more)
   (before, after) = (evaluation.received(awarded), evaluation.received(with_it))
   miss = NearMiss {
@@ -215,7 +216,7 @@ fn try_taking(
       .filter(it => not evaluation.gives(with_it, it.course.id))
       .map(it => it.course),
     credit_change: evaluation.total_credits(after) - evaluation.total_credits(before),
-    depends_on_grade: false,
+    depends_on_grade: better_grade_completes_one(db, entries, more, missing_id),
   }
 
   spec later = promises.Prospect { taken: more, awards: with_it }
@@ -223,5 +224,28 @@ fn try_taking(
   proof evaluation.shown_credits_add_up(db, awarded)
   proof evaluation.shown_credits_add_up(db, with_it)
   prove promises.foretells(db, awarded, miss, later.awards)
+  prove if db.has_sound_order() {
+    miss.depends_on_grade == any id: Text { promises.needs_better_grade(db, more, id, missing_id) }
+  }
+
+  prove if db.has_sound_order() {
+    promises.is_forecast(db, taken, this_year, awarded, miss, later)
+  }
+
   miss
+}
+
+fn better_grade_completes_one(
+  db: State,
+  entries: [BookEntry],
+  taken: Transcript,
+  course_id: Int,
+) -> Bool {
+  proved require access.is_book(db, entries)
+
+  claim if db.has_sound_order() {
+    result == any id: Text { promises.needs_better_grade(db, taken, id, course_id) }
+  }
+
+  entries.any(entry => entry.terms.lacks_only_a_grade(taken, course_id))
 }

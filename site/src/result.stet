@@ -108,6 +108,11 @@ view OneCourseAway(misses: NearMisses) {
               {credit_change(miss.credit_change)}
             </span>
           </p>
+          if miss.depends_on_grade {
+            <p class="why">
+              "This assumes the lowest grade that the ruling accepts. A better one may give a different result."
+            </p>
+          }
           <EquivalenceCards equivalence={miss.ruling.equivalence} missing_id={miss.missing.id}/>
         </li>
       }
