@@ -76,6 +76,9 @@ test "an adviser pastes a college's courses, and either all are added or none" {
     tab.type("Rows to add", "HC D\tPottery\t2\nhc-a\tAgain\t3")
     tab.click("Add them")
     expect tab.is_visible("HC A is already listed, as Limits.")
+    tab.type("Rows to add", "BIO 101\tBiology\t3\nBIO 101L\t\"\t1\nBIO 102\t\"\t4")
+    tab.click("Add them")
+    expect tab.is_visible("Row 2 has a quotation mark that isn't closed.")
     tab.type("Rows to add", "HC D\tPottery\t2\nHC E\tGlazing\t1")
     tab.click("Add them")
     expect tab.is_visible("Added 2 courses.")

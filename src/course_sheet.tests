@@ -33,6 +33,17 @@ test "spaces round a cell and blank rows at the end don't spoil a paste" {
   expect parse("A 1\tSets\t3\n".repeat(500) + "\t\t\n").size == 500
 }
 
+fn unclosed(row: Int) -> Text { "Row {row} has a quotation mark that isn't closed." }
+
+test "a quotation has to close on its own line, so that two rows never become one" {
+  dittos = "BIO 101\tBiology\t3\nBIO 101L\t\"\t1\nBIO 102\t\"\t4"
+  expect parse(each(dittos, dittos.replace("\t", ","))) fails e and e.message == unclosed(2)
+  expect parse("A 1\t\"Hamlet\t3\nA 2\tPipe 2\"\t3") fails e and e.message == unclosed(1)
+  expect parse("A 1,\"Sets\nand Logic\",3") fails e and e.message == unclosed(1)
+  expect parse("A 1\t\"Hamlet\" and After\t3\nA 2\tPipe 2\"\t3").map(it => "{it.title}")
+    == ["\"Hamlet\" and After", "Pipe 2\""]
+}
+
 // ## Generated sheets
 
 type Title = plain | with_comma | with_quotation | quotation_first | with_inches
