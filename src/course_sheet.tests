@@ -56,7 +56,28 @@ table Title.text(self) -> CourseTitle {
   :with_inches     => "Welding 2\" Pipe"
 }
 
-type Line = blank | empty_cells | course(Title, Credits) | lacks_credits(Title)
+// Each of these opens a quotation that doesn't close.
+table Opening | text: Str {
+  ditto       | "\""
+  word        | "\"Hamlet"
+  doubled     | "\"Pipe 2\"\""
+}
+
+type Column = Int where 0 <= it < 3
+
+type Line =
+  | blank
+  | empty_cells
+  | course(Title, Credits)
+  | lacks_credits(Title)
+  | left_open(Column, Opening)
+
+table Ending | text: Str {
+  unix       | "\n"
+  windows    | "\r\n"
+  old_mac    | "\r"
+  doubled    | "\r\r\n"
+}
 
 // A spreadsheet copies cells with tabs and no quoting, and saves them with commas and quoting.
 type Source = copied | saved | typed
@@ -73,6 +94,7 @@ fn written(cells: [Text], source: Source) -> Text {
 test "a sheet gives just its courses, or else names its first wrong row" (
   lines: List<Line>,
   source: Source,
+  ending: Ending,
 ) {
   pasted = lines
     .map(line => match line {
@@ -80,19 +102,47 @@ test "a sheet gives just its courses, or else names its first wrong row" (
       :empty_cells => written(["", "", ""], source)
       :course(title, credits) => written(["A 1", title.text(), "{credits}"], source)
       :lacks_credits(title) => written(["A 1", title.text()], source)
+      :left_open(column, opening) =>
+        written(["A 1", "Sets", "3"], source).replace(["A 1", "Sets", "3"][column], opening.text)
     })
-    .join("\r\n")
+    .join(ending.text)
 
   courses = lines.filter_map(line => {
     :course(title, credits) = line else return none
     some(CourseDetails { code: "A 1", title: title.text(), credits })
   })
 
-  if lines.find_where(line => line is :lacks_credits(_)) is some(at) {
-    expect parse(pasted) fails e and e.message.starts_with("Row {at + 1} needs")
+  if lines.find_where(line => line is :lacks_credits(_) | :left_open(_, _)) is some(at) {
+    start = if lines[at] is :lacks_credits(_) { "Row {at + 1} needs" } else { unclosed(at + 1) }
+    expect parse(pasted) fails e and e.message.starts_with(start)
   } else if courses.is_empty() {
     expect parse(pasted) fails e and e.message == "Paste at least one row."
   } else {
     expect parse(pasted) == courses
   }
+}
+
+table Scrap | text: Str {
+  letter    | "x"
+  quote     | "\""
+  space     | " "
+  comma     | ","
+  tab       | "\t"
+}
+
+type Scraps = List<Scrap> where 1 <= it.size <= 4
+
+test "whatever its titles hold, a paste keeps each line's code and credits, or is refused" (
+  titles: (Scraps, Scraps),
+  has_tabs: Bool,
+  ending: Ending,
+) {
+  var pasted = ""
+  for at, scraps in [titles.0, titles.1] {
+    cells = ["A {at}", scraps.map(scrap => "{scrap.text}").join(""), "{at}"]
+    pasted.add(cells.join(if has_tabs { "\t" } else { "," }) + ending.text)
+  }
+
+  courses = parse(pasted) catch _ { return }
+  expect courses.map(it => "{it.code}: {it.credits}") == ["A 0: 0", "A 1: 1"]
 }
