@@ -26,7 +26,7 @@ Rulings
 - Only a registrar can approve a ruling, send it back, end it, retire it or change the order.
 - What's approved is exactly what was proposed, and what the registrar was looking at.
 - An approved ruling can only be ended or retired. Ending it changes nothing but its last year.
-- A proposal keeps every course that the adviser entered, or is refused.
+- A proposal or a paste keeps every course that was entered, or is refused.
 - No ruling names an outside course twice.
 - A ruling's lab is another course of its home course's department.
 - No two rulings that are waiting or approved have the same outside courses, the same home course and a year
@@ -120,7 +120,9 @@ Who may see and do what
 - No two departments or colleges share a name, and each uses a course code once. A code is saved in
   capitals, and its spaces and dashes don't make it a different one. Nor do invisible characters, in
   a code or a name.
-- Up to 500 courses can be pasted at a time, and if one row is wrong, none is added.
+- Up to 500 courses can be pasted at a time, and if one row is wrong, none is added. Each line is one row. If a
+  cell opens a quotation that doesn't close on its line, the message is "Row 2 has a quotation mark that isn't
+  closed." The first row that can't be read is the one named, and only then is any code looked up in the catalog.
 - A department or college can't be removed while it has courses or advisers.
 - An invitation belongs to the registrar who last sent it, even if another changes the invitee's role. When
   its sender is disabled or given another role, each that nobody has accepted is withdrawn for good, whatever

@@ -11,6 +11,9 @@ only together.
 - **The registrar** approves, sends back, ends or retires rulings, and drags them into order, with a
   warning wherever a higher ruling takes a lower one's courses.
 
+Staff can paste courses from a spreadsheet, up to 500 at a time. Each line is one course, so a title that runs over
+two lines is refused, even in quotation marks.
+
 ## Starting it
 
     ADMIN_EMAIL=you@example.edu ADMIN_PASSWORD=a-long-password stet run --watch
@@ -116,6 +119,8 @@ from an outdated screen, and what happens in races, lost replies and crashes.
   plain model.
 - src/invitations.tests does the same for inviting, accepting, demoting and disabling, and tries every link
   that was ever mailed.
+- src/unpicked_text.tests draws what an adviser does in "Outside courses", and src/course_sheet.tests draws pastes,
+  to check that each course that's entered is kept, or else that nothing is saved.
 - src/spelling.tests tries each character of Unicode's first plane in a code and a name. The proofs know
   a course by its id, so they wouldn't notice one that's in the catalog twice.
 - test/large_book.py checks 100 ticked courses against 1,500 rulings on the built server, half of which have a

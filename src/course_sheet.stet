@@ -1,5 +1,5 @@
-// Reads courses that were pasted from a spreadsheet or a CSV file. Each row has a code, a title and
-// a number of credits.
+// Reads courses that were pasted from a spreadsheet or a CSV file. Each line is one row, with a
+// code, a title and a number of credits.
 import calls
 import csv
 import unicode
@@ -18,22 +18,34 @@ pub fn parse(pasted: Str) -> List<CourseDetails> {
   too_long = calls.invalid("Paste up to {max_rows} rows at a time.")
   if pasted.size > max_bytes { fail too_long }
   separator: csv.Separator = if pasted.has('\t') { '\t' } else { ',' }
-  repaired = csv.repair(pasted, separator, as_people_write)
-  var reader = csv.reader(repaired, separator), courses = List<CourseDetails>()
-  while has_next_row(edit reader) {
-    if reader.row.all(cell => cell.is_blank()) { continue }
+  var courses = List<CourseDetails>()
+  for at, line in with_plain_breaks(pasted).lines() {
+    cells = cells_of(line, separator, at + 1)
+    if cells.all(cell => cell.is_blank()) { continue }
     if courses.size == max_rows { fail too_long }
-    courses.push(parse_row(reader.row, reader.row_number))
+    courses.push(parse_row(cells, at + 1))
   }
 
   if courses.is_empty() { fail calls.invalid("Paste at least one row.") }
   courses
 }
 
-fn has_next_row(edit reader: csv.Reader) -> Bool {
-  reader.next() catch _ {
+fn with_plain_breaks(text: Str) -> Text {
+  text.replace("\r\r\n", "\n").replace("\r\n", "\n").replace("\r", "\n")
+}
+
+// CSV lets a quotation run over several lines, so two ditto marks would join their rows. To rule
+// that out, the reader is given one line at a time.
+fn cells_of(line: Str, separator: csv.Separator, number: Int) -> List<Text> {
+  rows = csv.rows(csv.repair(line, separator, as_people_write), separator) catch e {
+    if e.kind is :unclosed_quote {
+      fail calls.invalid("Row {number} has a quotation mark that isn't closed.")
+    }
+
     fail calls.invalid("That couldn't be read. Look for a quotation mark that's out of place.")
   }
+
+  rows.first() else []
 }
 
 fn parse_row(cells: [Text], number: Int) -> CourseDetails {
