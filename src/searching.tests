@@ -1,6 +1,7 @@
 // Scenes in which someone searches for a course or a ruling.
 import test_tabs { BrowserTab, css }
 import server/scenarios
+import ../share/entries { CourseCode }
 import ./campus { Campus, Harbor, add_course }
 import ./main { play }
 
@@ -76,5 +77,71 @@ test "a code that was saved with an en dash is found as it's typed" {
     tab = place.open(campus)
     for typed in ["BIO200", "BIO 200", "BIO-200"] { place.expect_just(tab, typed, "BIO–200") }
     if place is :first_screen | :book { place.expect_just(tab, "harbor bio200", "BIO–200") }
+  })
+}
+
+// ## Any two spellings of a code
+
+table Gap        | text: Str {
+  nothing        | ""
+  space          | " "
+  hyphen         | "-"
+  spaced_hyphen  | " - "
+  no_break_space | "\u{a0}"
+  wide_space     | "\u{3000}"
+  em_dash        | "\u{2014}"
+  minus_sign     | "\u{2212}"
+  soft_hyphen    | "\u{ad}"
+  zero_width     | "\u{200b}"
+  direction_mark | "\u{200e}"
+}
+
+// These follow a code's first letter. A PDF often has one character for "fi".
+table Letters | usual: Str | other: Str {
+  plain       | "IO"       | "io"
+  accented    | "É"        | "e\u{301}"
+  ligature    | "FI"       | "\u{fb01}"
+  sharp_s     | "SS"       | "ß"
+}
+
+data Spelling { is_usual: Bool, first: Gap, middle: Gap, last: Gap }
+
+fn Spelling.of(self, letters: Letters) -> CourseCode {
+  rest = if @is_usual { letters.usual } else { letters.other }
+  "Z{@first.text}{rest}{@middle.text}77{@last.text}"
+}
+
+type Use = outside | home | lab
+
+test "each search finds a course by any spelling that the catalog takes for its code" (
+  letters: Letters,
+  saved: Spelling,
+  typed: Spelling,
+  use: Use,
+) {
+  set_time_limit(5m)
+  play(() => {
+    campus = Campus()
+    provider = if use is :outside { campus.harbor } else { campus.math }
+    id = add_course(campus.mia, provider, saved.of(letters), "Sought", 3)
+    expect add_course(campus.mia, provider, typed.of(letters), "Again", 3) fails e
+      and e.message.contains("is already listed")
+
+    campus.enact([campus.a], campus.math_1)
+    match use {
+      :outside => campus.enact([campus.b, id], campus.math_2)
+      :home => campus.enact([campus.b], id)
+      :lab => campus.enact([campus.b], campus.math_2, lab_id: id)
+    }
+
+    for place in Place.all {
+      if place is :first_screen | :proposal and use is not :outside { continue }
+      tab = place.open(campus)
+      if place is :catalog { tab.visit("/catalog/{provider}") }
+      tab.paste(place.field, typed.of(letters))
+      expect tab.texts(css(place.found)) is [only]
+        and only.starts_with(if place is :book | :rulings | :priority { "HC B" } else { "Z" })
+      tab.close()
+    }
   })
 }
