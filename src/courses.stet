@@ -5,10 +5,10 @@ import extra/text_order
 import server/backend { Tx, User }
 import ../share/entries { CourseCode, CourseDetails, CourseTitle, ProviderKind }
 import ../share/lifecycle { Correction }
+import ../share/spelling
 import ./access
 import ./course_sheet
 import ./providers
-import ./spelling
 import ./state { State }
 
 pub data Course { key id: Int, provider_id: Int, provider: Text, details: CourseDetails }

@@ -3,8 +3,8 @@ import calls { Edit, Seen }
 import extra/text_order
 import server/backend { User }
 import ../share/entries { Name, ProviderKind }
+import ../share/spelling
 import ./access
-import ./spelling
 import ./state { State }
 
 pub data Provider { key id: Int, kind: ProviderKind, name: Name }

@@ -10,9 +10,9 @@ import server/store
 import ../share/conditions { Year }
 import ../share/entries { CourseDetails, Marks, Name, Proposal, ProviderKind, TakenIds }
 import ../share/lifecycle { Act, Correction, Status, Step }
+import ../share/spelling
 import ./credit { Terms }
 import ./roles { Post, Role }
-import ./spelling
 
 pub data Provider { kind: ProviderKind, name: Name }
 
