@@ -120,6 +120,9 @@ Who may see and do what
 - No two departments or colleges share a name, and each uses a course code once. A code is saved in
   capitals, and its spaces and dashes don't make it a different one. Nor do invisible characters, in
   a code or a name.
+- A search finds a course, or a ruling that names it, by every spelling that the catalog takes for its code, or
+  by part of one. That holds on the first screen, in "Outside courses", in the book, on Rulings and Priority, and
+  in a college's or department's catalog.
 - Up to 500 courses can be pasted at a time, and if one row is wrong, none is added. Each line is one row. If a
   cell opens a quotation that doesn't close on its line, the message is "Row 2 has a quotation mark that isn't
   closed." The first row that can't be read is the one named, and only then is any code looked up in the catalog.

@@ -3,8 +3,9 @@ import browser
 import csv
 import fields
 import icons { Icon }
-import extra/data_table { DataTable }
+import extra/data_table { DataTable, Query }
 import ../../src/book { Numbered }
+import ./code_search
 import ./equivalence { ConditionsLine }
 import ./layout { Shell }
 import ./words
@@ -39,20 +40,40 @@ fn Row.new(ruling: Numbered) -> Row {
   }
 }
 
+// The spellings are kept apart from the row, which is what's downloaded.
+data Listed { row: Row, spellings: Text }
+
+Listed is fields.Fields
+
 view BookScreen() at "/book" in Shell {
   live approved = await Server.book.list()
-  live rows = @approved.map(ruling => Row(ruling))
+  var query = Query {}
+  live respelled = code_search.respelled_words(@query.search)
+  live rows = @approved.map(ruling => Listed {
+    row: Row(ruling),
+    spellings: code_search.spellings(words.all_courses(ruling.equivalence), @respelled),
+  })
+
   live columns = [
-    data_table.column("number", "No.", searchable: false),
-    data_table.column("outside_codes", "Taken", cell_class: "wrap", also_shows: [
-      "outside_titles", "conditions",
+    data_table.column("row.number", "No.", searchable: false),
+    data_table.column("row.outside_codes", "Taken", cell_class: "wrap", also_shows: [
+      "row.outside_titles", "row.conditions", "spellings",
     ]),
-    data_table.column("college", "College", filter: true, cell_class: "wrap"),
-    data_table.column("home_code", "Counts as", cell_class: "wrap", also_shows: ["home_title"]),
-    data_table.column("department", "Department", filter: true),
-    data_table.column("credits", "Credits", searchable: false),
+    data_table.column("row.college", "College", filter: true, cell_class: "wrap"),
+    data_table.column("row.home_code", "Counts as", cell_class: "wrap", also_shows: [
+      "row.home_title",
+    ]),
+    data_table.column("row.department", "Department", filter: true),
+    data_table.column("row.credits", "Credits", searchable: false),
   ]
-  live table = data_table.table(@rows, row => "{row.number}", @columns, default_sort: "number")
+  live table = data_table.table(
+    @rows,
+    it => "{it.row.number}",
+    @columns,
+    @query,
+    default_sort: "row.number",
+    on.query: @query = value,
+  )
 
   <title>"The book"</title>
   <header>
@@ -60,21 +81,22 @@ view BookScreen() at "/book" in Shell {
       <h1>"The book"</h1>
       <p>"Every approved ruling. Where two need the same course, the lower number comes first."</p>
     </hgroup>
-    <button class="ghost screen-only" on.click={download(@table.matching_rows())}>
+    <button class="ghost screen-only" on.click={download(@table.matching_rows().map(it => it.row))}>
       <Icon name={icons.download}/>
       "Download as CSV"
     </button>
   </header>
   <DataTable table={@table} label="Approved rulings" empty="No ruling has been approved yet.">
-    view cell(row, field) {
+    view cell(listed, field) {
+      row = listed.row
       match field {
-        "outside_codes" => <CodeAndTitle
+        "row.outside_codes" => <CodeAndTitle
           code={row.outside_codes}
           title={row.outside_titles}
           conditions={row.conditions}
         />
-        "home_code" => <CodeAndTitle code={row.home_code} title={row.home_title}/>
-        else => "{@table.cell_text(row, field)}"
+        "row.home_code" => <CodeAndTitle code={row.home_code} title={row.home_title}/>
+        else => "{@table.cell_text(listed, field)}"
       }
     }
   </DataTable>

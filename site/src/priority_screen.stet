@@ -1,10 +1,10 @@
 // Where the registrar puts the book in order.
 import icons { Icon }
-import text_search
 import extra/sortable { Move, Sortable }
 import widgets/menus
 import ../../share/ordering
 import ../../src/priority { Ranked }
+import ./code_search { Entry }
 import ./equivalence { EquivalenceLine }
 import ./layout { Shell }
 import ./words
@@ -16,8 +16,14 @@ view PriorityScreen(edit search: Text = "", edit outranked: Bool = false) at "/p
   live saved = await Server.priority.list()
   live moves = Server.priority.move.pending.map(call => (call.args.id, call.args.above))
   live order = with_moves(@saved, @moves)
-  live matching =
-    @order.filter(it => is_match(it, @search) and not (@outranked and it.outranked_by is none))
+  live entries = @order.map(search_entry)
+  live found = if @search.is_empty() {
+    @order
+  } else {
+    code_search.filter(@order, @entries, @search)
+  }
+
+  live matching = @found.filter(it => not (@outranked and it.outranked_by is none))
   live shown: List<Ranked> = @matching[..min(@matching.size, max_rows)]
 
   fn drop(move: Move<Text>) {
@@ -112,8 +118,8 @@ fn with_moves(saved: [Ranked], moves: [(Text, Text?)]) -> List<Ranked> {
   order.filter_map(id => by_id.get(id))
 }
 
-fn is_match(ranked: Ranked, search: Str) -> Bool {
+fn search_entry(ranked: Ranked) -> Entry {
   named = ranked.ruling.equivalence
   text = "{words.formula(named)} {words.colleges(named)} {named.home.provider} {words.home_titles(named)}"
-  search.words().list().all(word => text_search.contains(text, word))
+  Entry(text, words.all_courses(named))
 }

@@ -87,7 +87,7 @@ view ProposalFields(edit draft: Draft<Proposal>, choices: Choices) {
       id="outside"
       placeholder="Type a college, code or title"
       chosen={@chosen_ids.map(id => chosen_option(choices.outside, id))}
-      options={@found[..min(@found.size, max_suggestions)].map(option)}
+      options={@found.courses[..min(@found.courses.size, max_suggestions)].map(option)}
       form-part={edit @draft.outside_ids}
       form-problem={if not @search.is_blank() { pick_or_clear }}
       on.search={@search = value}

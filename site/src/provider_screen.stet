@@ -1,27 +1,46 @@
 // One department's or college's courses.
 import calls
+import fields
 import icons { Icon }
 import router
-import extra/data_table { DataTable }
+import extra/data_table { DataTable, Query }
 import widgets/dialog
 import widgets/menus
 import ../../src/courses { ListedCourse }
 import ../../src/providers { Provider }
 import ./catalog_forms { CorrectCourseDialog, NewCourseDialog, PasteDialog, RenameDialog }
+import ./code_search
 import ./layout { Shell }
 
 type OpenDialog = closed | adding | pasting | correcting(course_id: Int)
 
+data Row { listed: ListedCourse, spellings: Text }
+
+Row is fields.Fields
+
 view ProviderScreen(id: Int) at "/catalog/{id}" in Shell {
   live offering = await Server.courses.offering(id)
   live provider = @offering.provider
+  var query = Query {}
+  live respelled = code_search.respelled_words(@query.search)
+  live rows = @offering.courses.map(listed => Row {
+    listed,
+    spellings: code_search.spellings([listed.course], @respelled),
+  })
+
   live columns = [
-    data_table.column("course.details.code", "Code", width: 160),
-    data_table.column("course.details.title", "Title", cell_class: "wrap"),
-    data_table.column("course.details.credits", "Credits", width: 110),
+    data_table.column("listed.course.details.code", "Code", width: 160, also_shows: ["spellings"]),
+    data_table.column("listed.course.details.title", "Title", cell_class: "wrap"),
+    data_table.column("listed.course.details.credits", "Credits", width: 110),
     data_table.actions_column("Actions"),
   ]
-  live table = data_table.table(@offering.courses, listed => "{listed.course.id}", @columns)
+  live table = data_table.table(
+    @rows,
+    row => "{row.listed.course.id}",
+    @columns,
+    @query,
+    on.query: @query = value,
+  )
   var open = OpenDialog.closed
 
   <title>{@provider.name}</title>
@@ -43,13 +62,14 @@ view ProviderScreen(id: Int) at "/catalog/{id}" in Shell {
     </div>
   </header>
   <DataTable table={@table} label="Courses" empty="No courses have been listed yet.">
-    view cell(listed, field) {
+    view cell(row, field) {
+      listed = row.listed
       match field {
-        "course.details.code" => <b class="code">{listed.course.details.code}</b>
+        "listed.course.details.code" => <b class="code">{listed.course.details.code}</b>
         "actions" => if listed.may_change {
           <CourseMenu listed={listed} on.correct={@open = :correcting(listed.course.id)}/>
         }
-        else => "{@table.cell_text(listed, field)}"
+        else => "{@table.cell_text(row, field)}"
       }
     }
   </DataTable>

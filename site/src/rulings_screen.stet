@@ -1,12 +1,13 @@
 // The staff's list of every ruling, with a tab for each stage.
 import fields
 import icons { Icon }
-import extra/data_table { DataTable }
+import extra/data_table { DataTable, Query }
 import widgets/relative_time { RelativeTime }
 import widgets/tabs
 import ../../share/lifecycle { Status }
 import ../../src/account
 import ../../src/rulings { Summary }
+import ./code_search { Word }
 import ./equivalence { ConditionsLine }
 import ./layout { Shell }
 import ./words
@@ -20,11 +21,12 @@ data Row {
   department: Text,
   proposer: Text,
   updated: Moment,
+  spellings: Text,
 }
 
 Row is fields.Fields
 
-fn Row.new(summary: Summary) -> Row {
+fn Row.new(summary: Summary, respelled: [Word]) -> Row {
   equivalence = summary.ruling.equivalence
   Row {
     id: summary.ruling.id,
@@ -35,21 +37,33 @@ fn Row.new(summary: Summary) -> Row {
     department: equivalence.home.provider,
     proposer: summary.proposer,
     updated: summary.updated,
+    spellings: code_search.spellings(words.all_courses(equivalence), respelled),
   }
 }
 
 view RulingsScreen(edit status: Status = :waiting) at "/rulings" in Shell {
   live me = await Server.account.profile()
   live summaries = await Server.rulings.list()
-  live rows = @summaries.filter(it => it.ruling.status == @status).map(it => Row(it))
+  var query = Query {}
+  live respelled = code_search.respelled_words(@query.search)
+  live rows = @summaries.filter(it => it.ruling.status == @status).map(it => Row(it, @respelled))
   live columns = [
-    data_table.column("formula", "Ruling", cell_class: "wrap", also_shows: ["title", "conditions"]),
+    data_table.column("formula", "Ruling", cell_class: "wrap", also_shows: [
+      "title", "conditions", "spellings",
+    ]),
     data_table.column("college", "From", cell_class: "wrap"),
     data_table.column("department", "Department", filter: true),
     data_table.column("proposer", "Proposed by"),
     data_table.column("updated", "Last step"),
   ]
-  live table = data_table.table(@rows, row => row.id, @columns, default_sort: "-updated")
+  live table = data_table.table(
+    @rows,
+    row => row.id,
+    @columns,
+    @query,
+    default_sort: "-updated",
+    on.query: @query = value,
+  )
 
   <title>"Rulings"</title>
   <header>

@@ -51,6 +51,10 @@ pub fn home_courses(equivalence: Equivalence) -> List<Course> {
   if equivalence.lab is some(lab) { [equivalence.home, lab] } else { [equivalence.home] }
 }
 
+pub fn all_courses(equivalence: Equivalence) -> List<Course> {
+  equivalence.outside + home_courses(equivalence)
+}
+
 pub fn home_codes(equivalence: Equivalence, separator: Str = " + ") -> Text {
   codes(home_courses(equivalence), separator)
 }
