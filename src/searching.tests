@@ -1,6 +1,6 @@
 // Scenes in which someone searches for a course or a ruling.
 import test_tabs { BrowserTab, css }
-import server/scenarios
+import server/scenarios { wait }
 import ../share/entries { CourseCode }
 import ./campus { Campus, Harbor, add_course }
 import ./main { play }
@@ -77,6 +77,24 @@ test "a code that was saved with an en dash is found as it's typed" {
     tab = place.open(campus)
     for typed in ["BIO200", "BIO 200", "BIO-200"] { place.expect_just(tab, typed, "BIO–200") }
     if place is :first_screen | :book { place.expect_just(tab, "harbor bio200", "BIO–200") }
+  })
+}
+
+test "Rulings doesn't search the dates of the last steps, but still sorts by them" {
+  play(() => {
+    Harbor { campus, mat_140, mat_141, mat_142, math_101, math_102, math_202, .. } = Harbor()
+    for (outside, home) in [(mat_141, math_102), (mat_140, math_101), (mat_142, math_202)] {
+      campus.enact([outside], home)
+      wait(1m)
+    }
+
+    tab = Place.rulings.open(campus)
+    expect Place.rulings.search(tab, "MATH 202") == ["MAT 142 → MATH 202"]
+    expect Place.rulings.search(tab, "2027").is_empty()
+    newest_first: List<Text> = ["MAT 142 → MATH 202", "MAT 140 → MATH 101", "MAT 141 → MATH 102"]
+    expect Place.rulings.search(tab, "") == newest_first
+    tab.click(css("th button", text: "Last step"))
+    expect tab.texts(css(Place.rulings.found)) == newest_first.reversed()
   })
 }
 
