@@ -98,6 +98,28 @@ test "Rulings doesn't search the dates of the last steps, but still sorts by the
   })
 }
 
+// A date, an id or any other field that's searched but isn't shown would have one of these.
+test "whichever letter or digit is searched for, each row that's listed shows it" {
+  play(() => {
+    campus = Campus()
+    campus.enact([campus.a], campus.math_1)
+    campus.enact([campus.b, campus.c], campus.math_2, lab_id: campus.math_3)
+    (address, field, rows) = each(
+      ("/book", "Search", "tbody tr:has(.code)"),
+      ("/rulings?status=approved", "Search", "tbody tr:has(.code)"),
+      ("/catalog/{campus.harbor}", "Search", "tbody tr:has(.code)"),
+      ("/people", "Search", "tbody tr:has(td + td)"),
+      ("/priority", "Find a ruling", ".ranked"),
+    )
+    tab = campus.registrar.open_tab(address)
+    expect tab.count(css(rows)) >= 2
+    for typed in "0123456789abcdefghijklmnopqrstuvwxyz".chars {
+      tab.type(field, "{typed}")
+      for row in tab.texts(css(rows)) { expect row.lower_ascii().contains("{typed}") }
+    }
+  })
+}
+
 // ## Any two spellings of a code
 
 table Gap        | text: Str {
