@@ -123,6 +123,7 @@ Who may see and do what
 - A search finds a course, or a ruling that names it, by every spelling that the catalog takes for its code, or
   by part of one. That holds on the first screen, in "Outside courses", in the book, on Rulings and Priority, and
   in a college's or department's catalog.
+- The search on Rulings leaves out the dates under "Last step".
 - Up to 500 courses can be pasted at a time, and if one row is wrong, none is added. Each line is one row. If a
   cell opens a quotation that doesn't close on its line, the message is "Row 2 has a quotation mark that isn't
   closed." The first row that can't be read is the one named, and only then is any code looked up in the catalog.

@@ -121,7 +121,8 @@ from an outdated screen, and what happens in races, lost replies and crashes.
   that was ever mailed.
 - src/unpicked_text.tests draws what an adviser does in "Outside courses", and src/course_sheet.tests draws pastes,
   to check that each course that's entered is kept, or else that nothing is saved.
-- src/searching.tests draws two spellings of a code, and has each search find one by the other.
+- src/searching.tests draws two spellings of a code, and has each search find one by the other. It also checks
+  that a list's search for a letter or a digit finds only rows that show it.
 - share/spelling.tests tries each character of Unicode's first plane in a code and a name. The proofs know
   a course by its id, so they wouldn't notice one that's in the catalog twice.
 - test/large_book.py checks 100 ticked courses against 1,500 rulings on the built server, half of which have a

@@ -54,7 +54,7 @@ view RulingsScreen(edit status: Status = :waiting) at "/rulings" in Shell {
     data_table.column("college", "From", cell_class: "wrap"),
     data_table.column("department", "Department", filter: true),
     data_table.column("proposer", "Proposed by"),
-    data_table.column("updated", "Last step"),
+    data_table.column("updated", "Last step", searchable: false),
   ]
   live table = data_table.table(
     @rows,
