@@ -1,10 +1,7 @@
 # Notes
 
 ## Open questions
-- What if a higher ruling has already given her a ruling's lab? The ticket on labs says that a lab comes with
-  its home course, but no course may be awarded twice. For now the ruling still applies and gives its home
-  course, and the lab counts once. The other way would be to pass the whole ruling over, which would cost her
-  the lecture because she has the lab.
+None.
 
 ## Rules that must always hold
 Results
@@ -57,7 +54,8 @@ Who may see and do what
   everything, and the field says "Pick this course from the list, or clear the text."
 - The lab comes with the home course, under the same conditions, and spends no further outside course. It
   counts in her credits, in "Courses received", in a saved list's summary and in a forecast. If a higher ruling
-  has already given it, the award says which, and doesn't show it as received again.
+  has already given it, the ruling still applies and the lab counts once. The award says which gave it, and doesn't
+  show it as received again. A ruling whose home course she already has is passed over, lab and all.
 - The lab is shown wherever the ruling is, and on one line as "CHM 151 → CHEM 101 + CHEM 101L". The book and its
   download join the two codes and the two titles with " + ", and add up the credits. Searches find a ruling by
   its lab's code or title.
