@@ -126,8 +126,8 @@ from an outdated screen, and what happens in races, lost replies and crashes.
 - share/spelling.tests tries each character of Unicode's first plane in a code and a name. The proofs know
   a course by its id, so they wouldn't notice one that's in the catalog twice.
 - test/large_book.py checks 100 ticked courses against 1,500 rulings on the built server, half of which have a
-  lab. It also corrects a course that 500 rulings name, gives a course a ruling for every year, and disables a
-  registrar who has 500 open invitations.
+  lab. It also corrects a course that 500 rulings name, gives a course a ruling for every year, pastes the
+  longest sheet, and disables a registrar who has 500 open invitations.
 - test/old_data.py starts the built server on data that was saved before rulings had conditions, and before
   they had labs.
 

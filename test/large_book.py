@@ -1,8 +1,8 @@
 #!/usr/bin/env python3
 """Fills the built server with a large book, and checks the longest transcript against it.
 
-Then it corrects a course that many rulings name, gives a course a ruling for every year, and disables
-a registrar with many invitations.
+Then it corrects a course that many rulings name, gives a course a ruling for every year, pastes the
+longest sheet, and disables a registrar with many invitations.
 """
 import contextlib
 import http.client
@@ -16,6 +16,7 @@ import uuid
 
 RULINGS, COLLEGES, COURSES_EACH, TICKED = 1500, 6, 300, 100
 NAMING_ONE_COURSE, INVITATIONS, LISTS = 500, 500, 20
+PASTED_ROWS, PASTED_BYTES = 500, 300_000
 PASSWORD = "a-long-test-password"
 
 
@@ -187,6 +188,14 @@ def check_every_year(registrar):
     assert [miss["ruling"]["id"] for miss in misses] == [ids[year] for year in range(time.gmtime().tm_year, 2101)]
 
 
+def check_paste(registrar):
+    """Pads the most rows with blank lines, each of which is read by itself."""
+    college = registrar.call("providers/add", kind="college", name="Pasted College")
+    rows = "".join(f'P {number},"{"x" * 120}",3\n' for number in range(PASTED_ROWS))
+    pasted = rows.rjust(PASTED_BYTES, "\n")
+    assert timed(registrar, "courses/add_pasted", provider_id=college, pasted=pasted) == PASTED_ROWS
+
+
 def check_invitations(registrar):
     ann = invited(registrar, "ann", "registrar")
     ids = {person["name"]: person["id"] for person in registrar.call("people/list")}
@@ -212,5 +221,5 @@ def serving():
 if __name__ == "__main__":
     random.seed(1)
     with serving() as first_registrar:
-        for check in check_book, check_correction, check_every_year, check_invitations:
+        for check in check_book, check_correction, check_every_year, check_paste, check_invitations:
             check(first_registrar)
