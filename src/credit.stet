@@ -111,7 +111,9 @@ pub fn Terms.only_missing(self, taken: Transcript) -> Int? {
 
 // Whether a better grade in this course, in the same year, is all that she needs for this ruling.
 pub fn Terms.lacks_only_a_grade(self, taken: Transcript, course_id: Int) -> Bool {
-  @only_missing(taken) == course_id
+  // Each forecast asks this of the whole book, so the cheapest test comes first.
+  @outside.has(course_id)
+    and @only_missing(taken) == course_id
     and taken.get(course_id) is some(mark)
     and @conditions.accepts(Mark { ..mark, grade: :a_plus })
 }
