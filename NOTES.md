@@ -48,10 +48,10 @@ Who may see and do what
 
 ## Other rules
 - A ruling has one to four outside courses, which may be from different colleges, and one home course.
-- It may also have a lab, whatever that course's code. The lab is revised and approved with the rest, and the
-  ruling names it as it does its other courses.
 - While "Outside courses" holds text other than spaces, a proposal or a revision isn't sent. The form keeps
   everything, and the field says "Pick this course from the list, or clear the text."
+- A ruling may also have a lab, whatever that course's code. The lab is revised and approved with the rest, and
+  the ruling names it as it does its other courses.
 - The lab comes with the home course, under the same conditions, and spends no further outside course. It
   counts in her credits, in "Courses received", in a saved list's summary and in a forecast. If a higher ruling
   has already given it, the ruling still applies and the lab counts once. The award says which gave it, and doesn't

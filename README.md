@@ -48,7 +48,7 @@ the page, and they say nothing of a call that panics.
   that its ruling allows, with the lowest grade that it accepts. That's its minimum, or P where there's none.
 - A forecast is marked as depending on her grade just when a better one, in that course and year, would complete
   another approved ruling. One that isn't marked holds for every grade that its ruling accepts
-  (src/forecasts.stet). It says nothing of any other year.
+  (src/forecasts.stet). No forecast covers any other year.
 - In a book with no labs, the same rulings block each other as before there were any, and she receives just the
   awards' home courses and their credits.
 - The public book has every approved ruling once, in the registrar's order, numbered from 1.

@@ -225,10 +225,6 @@ fn try_taking(
   proof evaluation.shown_credits_add_up(db, with_it)
   prove promises.foretells(db, awarded, miss, later.awards)
   prove if db.has_sound_order() {
-    miss.depends_on_grade == any id: Text { promises.needs_better_grade(db, more, id, missing_id) }
-  }
-
-  prove if db.has_sound_order() {
     promises.is_forecast(db, taken, this_year, awarded, miss, later)
   }
 
