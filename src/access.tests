@@ -4,18 +4,18 @@ import server/access_test { Customer }
 import server/scenarios { Reply, TestClient, anonymous }
 import server/two_worlds
 import ../share/conditions { Conditions, Grade, Mark }
-import ../share/entries { Proposal, Reason, Remark }
-import ./account { joined, signed_in }
-import ./campus { Campus, add_course }
+import ../share/entries { Reason, Remark }
+import ./courses
+import ./decisions
+import ./fixtures/accounts { id_of, invited, joined, promotion, signed_in }
+import ./fixtures/campus { Campus, add_course }
 import ./main { play }
-import ./people { Appointment, id_of, invited, promotion }
-import ./saved_lists
+import ./people { Appointment }
+import ./priority
 import ./proposals
 import ./providers
-import ./courses
 import ./rulings
-import ./decisions
-import ./priority
+import ./saved_lists
 
 // This fails if a user can see or change what's another's, or use what's above their role. It finds
 // each export by itself.

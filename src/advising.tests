@@ -2,13 +2,13 @@
 import calls { Seen }
 import test_tabs { BrowserTab, css, open_tab }
 import server/scenarios { wait }
-import ./account { joined }
-import ./campus { Campus, add_course }
-import ./main { play }
-import ./rulings
-import ./providers
-import ./decisions
 import ./courses
+import ./decisions
+import ./fixtures/accounts { joined }
+import ./fixtures/campus { Campus, add_course }
+import ./main { play }
+import ./providers
+import ./rulings
 
 with scenarios, test_tabs
 

@@ -1,6 +1,6 @@
 import test_tabs { css, open_tab }
 import server/scenarios
-import ./campus { Campus }
+import ./fixtures/campus { Campus }
 import ./main { play }
 
 test "anyone can read, search and download the approved rulings" with scenarios, test_tabs {

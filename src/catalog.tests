@@ -1,10 +1,10 @@
 // Scenes on the catalog's screens.
 import test_tabs { BrowserTab, css, open_tab }
 import server/scenarios
-import ./account { signed_in }
-import ./campus { Campus }
-import ./main { play }
 import ./courses
+import ./fixtures/accounts { signed_in }
+import ./fixtures/campus { Campus }
+import ./main { play }
 
 with scenarios, test_tabs
 

@@ -2,11 +2,11 @@
 import calls { Seen }
 import test_tabs { BrowserTab, css, open_tab }
 import server/scenarios { becomes_true }
-import ./account { signed_in }
-import ./campus { Campus, add_course }
-import ./main { play }
-import ./decisions
 import ./courses
+import ./decisions
+import ./fixtures/accounts { signed_in }
+import ./fixtures/campus { Campus, add_course }
+import ./main { play }
 
 with scenarios, test_tabs
 

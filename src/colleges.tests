@@ -2,7 +2,7 @@
 import test_tabs { css, open_tab }
 import server/scenarios
 import ../share/entries { OutsideIds }
-import ./campus { Campus, add_course }
+import ./fixtures/campus { Campus, add_course }
 import ./main { play }
 import ./providers
 

@@ -4,8 +4,8 @@ import test_tabs { css }
 import server/scenarios { wait }
 import ../share/conditions { Conditions }
 import ../share/entries { Proposal }
-import ./campus { Campus, book_ids }
 import ./decisions
+import ./fixtures/campus { Campus, book_ids }
 import ./grading { c_from_2018_to_2023 }
 import ./main { play }
 import ./proposals

@@ -5,11 +5,11 @@ import test_tabs { css, open_tab }
 import server/scenarios { kill, start, wait }
 import ../share/entries { CourseDetails, Credits, Proposal }
 import ../share/lifecycle { Act, Correction }
-import ./campus { Campus, add_course }
 import ./courses
 import ./decisions
+import ./fixtures/accounts { invited }
+import ./fixtures/campus { Campus, add_course }
 import ./main { play }
-import ./people { invited }
 import ./proposals
 import ./providers
 import ./rulings

@@ -1,7 +1,6 @@
 import server/scenarios { TestClient, anonymous }
-import ./account { joined, signed_in }
+import ./fixtures/accounts { invited, joined, signed_in }
 import ./main { play }
-import ./people { invited }
 
 fn details(code: CourseCode) -> CourseDetails {
   CourseDetails { code, title: "A course", credits: 3 }

@@ -2,8 +2,8 @@ import calls { Edit }
 import tasks
 import server/scenarios { kill, start }
 import ../share/entries { Proposal }
-import ./account { joined }
-import ./campus { Campus, book_ids }
+import ./fixtures/accounts { joined }
+import ./fixtures/campus { Campus, book_ids }
 import ./main { play }
 import ./proposals
 

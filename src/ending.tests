@@ -3,8 +3,8 @@ import tasks
 import test_tabs { css, open_tab }
 import server/scenarios { wait }
 import ../share/conditions { Conditions }
-import ./account { joined }
-import ./campus { Campus, book_ids }
+import ./fixtures/accounts { joined }
+import ./fixtures/campus { Campus, book_ids }
 import ./grading { Hill, assumed, c_from_2018_to_2023, give, received, why_unused }
 import ./main { play }
 

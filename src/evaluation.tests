@@ -1,10 +1,9 @@
 import calls { Seen }
 import server/scenarios { anonymous, day, move_clock }
-import ../share/conditions { Conditions }
-import ./campus { Campus, add_course }
+import ./decisions
+import ./fixtures/campus { Campus, add_course }
 import ./main { play }
 import ./priority
-import ./decisions
 import ./proposals
 import ./providers
 

@@ -2,7 +2,7 @@
 import test_tabs { BrowserTab, css, open_tab }
 import server/scenarios
 import ../share/conditions { Conditions, Year }
-import ./campus { Harbor }
+import ./fixtures/campus { Harbor }
 import ./main { play }
 
 with scenarios, test_tabs

@@ -2,8 +2,8 @@
 import test_tabs { BrowserTab, css, open_tab }
 import server/scenarios
 import ../share/conditions { Conditions }
-import ./campus { Campus, add_course }
 import ./courses
+import ./fixtures/campus { Campus, add_course }
 import ./main { play }
 import ./providers
 

@@ -3,9 +3,10 @@ import calls { Edit, Seen }
 import tasks
 import test_tabs { css }
 import server/scenarios { TestClient, anonymous, checkpoint, kill, start, wait }
-import ./account { joined, mailed_code, signed_in }
+import ./account
+import ./fixtures/accounts { id_of, invited, joined, mailed_code, signed_in }
 import ./main { play }
-import ./people { Appointment, id_of, invited }
+import ./people { Appointment }
 import ./providers { Provider }
 import ./reset
 import ./roles { Role }

@@ -4,9 +4,9 @@ import test_tabs { BrowserTab, css, open_tab }
 import server/scenarios { kill, start }
 import ../share/conditions { Conditions }
 import ../share/entries { CourseDetails }
-import ./account { joined }
 import ./courses
 import ./decisions
+import ./fixtures/accounts { joined }
 import ./grading { give, near_misses, received, why_unused }
 import ./labs { Chemistry }
 import ./main { play }

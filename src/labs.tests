@@ -5,11 +5,11 @@ import test_tabs { BrowserTab, css, open_tab }
 import server/scenarios { wait }
 import ../share/conditions { Conditions }
 import ../share/entries { CourseDetails, OutsideIds, Proposal }
-import ./campus { Campus, add_course, book_ids }
 import ./courses
 import ./decisions
+import ./fixtures/accounts { invited }
+import ./fixtures/campus { Campus, add_course, book_ids }
 import ./main { play }
-import ./people { invited }
 import ./proposals
 import ./providers
 import ./rulings

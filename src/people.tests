@@ -1,31 +1,10 @@
 import tasks
 import test_tabs { css }
-import server/scenarios { TestClient, anonymous, checkpoint }
-import ./account { joined, mailed_code, signed_in }
+import server/scenarios { anonymous, checkpoint }
+import ./fixtures/accounts { id_of, invited, joined, mailed_code, promotion, signed_in }
 import ./main { play }
-import ./reset
 import ./providers
-
-// Returns someone whom the registrar has invited, and their account's id.
-pub fn invited(name: Str, role: Role = :visitor, department_id: Int? = none) -> (TestClient, Text) {
-  (registrar, since) = (signed_in("registrar"), checkpoint())
-  registrar.send(Server.people.invite(name, "{name}@example.com", Appointment {
-    role,
-    department_id,
-  }))
-
-  anonymous().send(Server.reset.set_password(mailed_code(name, since), "a-password"))
-  (signed_in(name), id_of(registrar, name))
-}
-
-pub fn id_of(registrar: TestClient, name: Str) -> Text {
-  everyone = registrar.send(Server.people.list())
-  copy (everyone.first_where(it => it.email == "{name}@example.com") else panic("not listed")).id
-}
-
-pub fn promotion(department_id: Int) -> Edit<Appointment> {
-  Edit.of(Appointment { role: :visitor }, Appointment { role: :adviser, department_id })
-}
+import ./reset
 
 fn demotion() -> Edit<Appointment> {
   Edit.of(Appointment { role: :registrar }, Appointment { role: :visitor })

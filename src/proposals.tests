@@ -1,12 +1,11 @@
 import tasks
 import server/scenarios { anonymous }
 import ../share/conditions { Conditions }
-import ./account { joined }
-import ./campus { Campus, add_course }
+import ./fixtures/accounts { id_of, invited, joined }
+import ./fixtures/campus { Campus, add_course }
 import ./main { play }
-import ./people { Appointment, id_of, invited }
+import ./people { Appointment }
 import ./providers
-import ./courses
 
 with scenarios
 

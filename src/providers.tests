@@ -1,7 +1,6 @@
 import server/scenarios { anonymous }
-import ./account { signed_in }
+import ./fixtures/accounts { invited, signed_in }
 import ./main { play }
-import ./people { invited }
 
 test "providers are listed by name, and no name is used twice" with scenarios {
   play(() => {

@@ -3,7 +3,7 @@ import calls { Edit }
 import test_tabs { css, open_tab }
 import server/scenarios { becomes_true, wait }
 import ../share/entries { OutsideIds, Proposal }
-import ./campus { Campus, book_ids }
+import ./fixtures/campus { Campus, book_ids }
 import ./main { play }
 import ./proposals
 

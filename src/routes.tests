@@ -6,8 +6,8 @@ import server/scenarios { Reply, TestClient, anonymous, kill, start }
 import ../share/conditions { Conditions, Grade, Mark, Year }
 import ../share/entries { CourseCode, CourseDetails, Marks, OutsideIds, Proposal, ProviderKind }
 import ../share/lifecycle { Status, Step }
-import ./account { joined }
-import ./campus { Campus }
+import ./fixtures/accounts { joined }
+import ./fixtures/campus { Campus }
 import ./main { play }
 
 // ## The clerk

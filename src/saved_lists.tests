@@ -1,7 +1,7 @@
 import test_tabs { css, open_tab }
 import server/scenarios { kill, start }
-import ./account { join_by_form, joined }
-import ./campus { Campus }
+import ./fixtures/accounts { join_by_form, joined }
+import ./fixtures/campus { Campus }
 import ./grading { Hill, c_from_2018_to_2023, give, given, received }
 import ./main { play }
 

@@ -2,7 +2,7 @@
 import test_tabs { BrowserTab, css }
 import server/scenarios { wait }
 import ../share/entries { CourseCode }
-import ./campus { Campus, Harbor, add_course }
+import ./fixtures/campus { Campus, Harbor, add_course }
 import ./main { play }
 
 with scenarios, test_tabs

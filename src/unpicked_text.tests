@@ -1,7 +1,7 @@
 // Scenes in which an adviser leaves text in "Outside courses" that she hasn't picked from the list.
 import test_tabs { BrowserTab, css }
 import server/scenarios
-import ./campus { Harbor }
+import ./fixtures/campus { Harbor }
 import ./main { play }
 import ./rulings
 

@@ -6,7 +6,7 @@ import pathlib
 import shutil
 import subprocess
 
-from large_book import Client, serving, signed_in
+from built_server import Client, serving, signed_in
 
 
 @contextlib.contextmanager
