@@ -6,6 +6,7 @@ import ./courses
 import ./decisions
 import ./fixtures/accounts { joined }
 import ./fixtures/campus { Campus, add_course }
+import ./fixtures/tabs { has_none }
 import ./main { play }
 import ./providers
 import ./rulings
@@ -69,7 +70,7 @@ test "a chosen course that leaves the catalog stays in the form until the advise
     wait(3s)
     tab.click("Send to the registrar")
     expect tab.has_text(css("form"), "It may have been removed.")
-    expect tab.count(css(".preview")) == 0
+    expect has_none(tab, ".preview")
 
     tab.click("Remove: A course that has left the catalog")
     tab.click("Send to the registrar")
@@ -147,7 +148,7 @@ test "another department's adviser reads the rulings but has no buttons, and a v
     expect tab.texts(css("tbody a")) == ["HC B → MATH 2", "HC A → MATH 1"]
     expect tab.texts(css("tbody td"))[1..4] == ["Harbor College", "Mathematics", "mia"]
     tab.click("HC A → MATH 1")
-    expect tab.count(css("main button, main .button")) == 0
+    expect has_none(tab, "main button, main .button")
 
     expect joined("val")
       .open_tab("/rulings")

@@ -1,6 +1,7 @@
 import test_tabs { css, open_tab }
 import server/scenarios
 import ./fixtures/campus { Campus }
+import ./fixtures/tabs { download_book }
 import ./main { play }
 
 test "anyone can read, search and download the approved rulings" with scenarios, test_tabs {
@@ -15,8 +16,7 @@ test "anyone can read, search and download the approved rulings" with scenarios,
     expect tab.texts(css("tbody td:last-child")) == ["4", "5"]
 
     tab.type("Search", "derivatives")
-    tab.click("Download as CSV")
-    expect tab.downloads()[0].text().replace("\"", "").lines()[1..]
+    expect download_book(tab)[1..]
       == ["2,Harbor College,HC A + HC B,Limits + Derivatives,MATH 2,Calculus,Mathematics,5,"]
   })
 }

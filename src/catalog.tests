@@ -4,6 +4,7 @@ import server/scenarios
 import ./courses
 import ./fixtures/accounts { signed_in }
 import ./fixtures/campus { Campus }
+import ./fixtures/tabs { has_none }
 import ./main { play }
 
 with scenarios, test_tabs
@@ -61,7 +62,7 @@ test "a visitor only reads the catalog, and an adviser can't add a department" {
     tab = open_tab("/catalog")
     expect tab.texts(css("main li a")) == ["Mathematics", "Alder College", "Harbor College"]
     expect tab.texts(css("main li span")) == ["3 courses", "0 courses", "3 courses"]
-    expect tab.count(css("main form")) == 0
+    expect has_none(tab, "main form")
     tab.click("Mathematics")
     expect tab.texts(css("tbody .code")) == ["MATH 1", "MATH 2", "MATH 3"]
     expect not tab.is_visible("Add a course") and not tab.is_visible("Change MATH 1")

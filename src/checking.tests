@@ -6,12 +6,12 @@ import ./courses
 import ./decisions
 import ./fixtures/accounts { signed_in }
 import ./fixtures/campus { Campus, add_course }
+import ./fixtures/tabs {
+  forecasts, link_to, received, ticking, totals, why_passed_over, why_unused,
+}
 import ./main { play }
 
 with scenarios, test_tabs
-
-// Returns the credits, the number of courses received, and how many of hers were used.
-fn totals(tab: BrowserTab) -> List<Text> { tab.texts(css(".totals dd")) }
 
 test "a new server says that its book is empty" {
   play(() => {
@@ -39,10 +39,9 @@ test "a visitor ticks half of a pair, is told what's missing, and then completes
     tab.click("HC A Limits")
     expect totals(tab) == ["0", "0", "0 of 2"]
     expect tab.texts(css("#unused .code")) == ["HC A", "HC D"]
-    expect tab.texts(css("#unused .why"))
+    expect why_unused(tab)
       == ["It counts only together with other courses.", "No approved ruling covers it."]
-    expect tab.texts(css(".outlook span"))
-      == ["Take HC B at Harbor College to receive MATH 2.", "+5 credits"]
+    expect forecasts(tab) == ["Take HC B at Harbor College to receive MATH 2.", "+5 credits"]
     expect tab.texts(css(".missing .code")) == ["HC B"]
     tab.click("Rulings for a single course that you haven't taken (1)")
     expect tab.texts(css("details .formula")) == ["HC C → MATH 3"]
@@ -68,12 +67,12 @@ test "the result says why each ruling was passed over" {
     campus.enact([campus.a], campus.math_1)
     campus.enact([campus.a, campus.b], campus.math_2)
     campus.enact([campus.b], campus.math_1)
-    tab = open_tab("/?taken={campus.a}&taken={campus.b}&taken={campus.c}")
+    tab = ticking([campus.a, campus.b, campus.c])
     expect totals(tab) == ["7", "2", "2 of 3"]
     expect tab.texts(css("#passed-over .formula")) == ["HC A + HC B → MATH 2", "HC B → MATH 1"]
-    expect tab.texts(css("#passed-over .why"))
+    expect why_passed_over(tab)
       == ["Ruling 2 already spends HC A.", "Ruling 2 already gives you MATH 1."]
-    expect tab.texts(css("#unused .why")) == ["Its ruling was passed over for a higher one."]
+    expect why_unused(tab) == ["Its ruling was passed over for a higher one."]
   })
 }
 
@@ -83,7 +82,7 @@ test "a near miss promises only what taking the course would really bring" {
     campus.enact([campus.a, campus.b], campus.math_1)
     campus.enact([campus.a], campus.math_2)
     campus.enact([campus.a, campus.c], campus.math_3)
-    expect open_tab("/?taken={campus.a}").texts(css(".outlook span")) == [
+    expect forecasts(ticking([campus.a])) == [
       "Take HC B at Harbor College to receive MATH 1. You would no longer receive MATH 2.",
       "−2 credits",
       "Even with HC C at Harbor College, a higher ruling would spend one of these courses first.",
@@ -97,12 +96,12 @@ test "a one-course near miss isn't promised, since a higher ruling may spend its
     campus = Campus()
     campus.enact([campus.b], campus.math_1)
     campus.enact([campus.b], campus.math_2)
-    tab = open_tab("/?taken={campus.a}")
+    tab = ticking([campus.a])
     tab.click("Rulings for a single course that you haven't taken (2)")
     expect tab.texts(css("details .formula")) == ["HC B → MATH 1", "HC B → MATH 2"]
     expect tab.has_text(css("details"), "A higher ruling may spend the course first.")
     tab.click("HC B Derivatives")
-    expect tab.texts(css("#awards .home .code")) == ["MATH 1"]
+    expect received(tab) == ["MATH 1"]
   })
 }
 
@@ -111,8 +110,7 @@ test "the near miss that would bring the most credit comes first" {
     campus = Campus()
     campus.enact([campus.a, campus.b], campus.math_1)
     campus.enact([campus.a, campus.c], campus.math_2)
-    expect open_tab("/?taken={campus.a}").texts(css(".outlook .badge"))
-      == ["+5 credits", "+3 credits"]
+    expect ticking([campus.a]).texts(css(".outlook .badge")) == ["+5 credits", "+3 credits"]
   })
 }
 
@@ -131,7 +129,7 @@ test "ticks last through a search and a reload, and go with a copied link" {
 
     tab.click("Copy link")
     link = tab.copied() else ""
-    expect link.starts_with("http") and link.ends_with("/?taken={campus.a}&taken={campus.b}")
+    expect link.starts_with("http") and link.ends_with(link_to([campus.a, campus.b]))
     tab.click("Untick all")
     expect tab.is_visible("Your result will appear here") and not tab.is_checked("HC A Limits")
   })
@@ -153,7 +151,7 @@ test "an open result follows the registrar's decisions" {
   play(() => {
     campus = Campus()
     id = campus.propose([campus.a], campus.math_1)
-    tab = open_tab("/?taken={campus.a}")
+    tab = ticking([campus.a])
     expect totals(tab) == ["0", "0", "0 of 1"]
     campus.registrar.send(Server.decisions.approve(Seen.of(campus.ruling(id)), none))
     expect becomes_true(5s, () => totals(tab) == ["3", "1", "1 of 1"])
@@ -168,7 +166,7 @@ test "a long catalog is drawn in batches, and ticking stops at a hundred courses
     pasted = List.filled_by(210, number => "Z {number},Extra,1").join("\n")
     _ = campus.mia.send(Server.courses.add_pasted(campus.harbor, pasted))
     ticked = campus.mia.send(Server.courses.list(:college))[3..102]
-    tab = open_tab("/?{ticked.map(course => "taken={course.id}").join("&")}")
+    tab = ticking(ticked.map(course => course.id))
     expect tab.count(css(".choices label")) == 200
     tab.click("Show more")
     tab.click("Z 209 Extra")
@@ -181,7 +179,7 @@ test "a course past an address's limit doesn't show as ticked, since it isn't co
   play(() => {
     campus = Campus()
     campus.enact([campus.a], campus.math_1)
-    tab = open_tab("/?{"taken={campus.b}&".repeat(100)}taken={campus.a}")
+    tab = ticking(List.filled(100, campus.b) + [campus.a])
     expect totals(tab) == ["0", "0", "0 of 1"] and not tab.is_checked("HC A Limits")
   })
 }
@@ -193,7 +191,7 @@ test "whatever is in the address, the ticked courses are just those that are spe
     campus.enact([campus.a], campus.math_1)
     filler = [campus.b, campus.math_1, 999][each(0..3)]
     ids = List.filled(each(0, 98, 99, 100), filler) + [campus.a, campus.c]
-    tab = open_tab("/?{ids.map(id => "taken={id}").join("&")}")
+    tab = ticking(ids)
     expect ticked_codes(tab) == counted_codes(tab)
     tab.click("HC B Derivatives")
     expect ticked_codes(tab) == counted_codes(tab)

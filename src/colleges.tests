@@ -1,23 +1,23 @@
 // Two colleges can use one code, so a screen has to say whose course it means.
-import test_tabs { css, open_tab }
+import test_tabs { css }
 import server/scenarios
 import ../share/entries { OutsideIds }
 import ./fixtures/campus { Campus, add_course }
+import ./fixtures/tabs { download_book, forecasts, link_to, ticking }
 import ./main { play }
-import ./providers
 
 with scenarios, test_tabs
 
 test "a near miss and a mixed ruling say which college's course they mean" {
   play(() => {
     campus = Campus()
-    valley = campus.registrar.send(Server.providers.add(:college, "Valley Community College"))
+    valley = campus.add_valley()
     valley_a = add_course(campus.mia, valley, "HC A", "Sampling", 3)
     campus.enact([campus.c, valley_a], campus.math_3)
-    expect open_tab("/?taken={campus.a}&taken={campus.c}").texts(css(".outlook span"))
-      == ["Take HC A at Valley Community College to receive MATH 3.", "+4 credits"]
+    expect forecasts(ticking([campus.a, campus.c]))
+      == ["Take HC A at Valley College to receive MATH 3.", "+4 credits"]
     expect campus.registrar.open_tab("/priority").texts(css(".formula"))
-      == ["HC C (Harbor College) + HC A (Valley Community College) → MATH 3"]
+      == ["HC C (Harbor College) + HC A (Valley College) → MATH 3"]
   })
 }
 
@@ -26,7 +26,7 @@ test "a blocked near miss names the college too, but a ruling from one college d
     campus = Campus()
     campus.enact([campus.a], campus.math_1)
     campus.enact([campus.a, campus.b], campus.math_2)
-    expect open_tab("/?taken={campus.a}").texts(css(".outlook span"))[0]
+    expect forecasts(ticking([campus.a]))[0]
       == "Even with HC B at Harbor College, a higher ruling would spend one of these courses first."
     expect campus.registrar.open_tab("/priority").texts(css(".formula"))
       == ["HC A → MATH 1", "HC A + HC B → MATH 2"]
@@ -48,7 +48,7 @@ test "whichever colleges a ruling draws on, every screen says whose each course 
   set_time_limit(5m)
   play(() => {
     campus = Campus()
-    valley = campus.registrar.send(Server.providers.add(:college, "Valley College"))
+    valley = campus.add_valley()
     listed_ids = [
       campus.a,
       add_course(campus.mia, valley, "HC A", "Sampling", 3),
@@ -65,17 +65,15 @@ test "whichever colleges a ruling draws on, every screen says whose each course 
     taken =
       named.map(it => if is_mixed { "{it.code} ({it.college})" } else { "{it.code}" }).join(" + ")
     line: Text = "{taken} → MATH 3"
-    ticks = outside_ids.map(course_id => "taken={course_id}")
     tab = campus.registrar.open_tab("/book")
     expect tab.texts(css("tbody tr:last-child .code")) == [taken, "MATH 3"]
-    tab.click("Download as CSV")
-    expect tab.downloads()[0].text().replace("\"", "").lines().last()?.contains(",{taken},") == true
+    expect download_book(tab).last()?.contains(",{taken},") == true
     for (address, selector) in [
       ("/priority", ".formula"),
       ("/rulings?status=approved", "tbody a"),
       ("/rulings/{id}", "h1"),
       ("/rulings/{rival}", "#rivals .formula"),
-      ("/?taken={campus.b}&{ticks.join("&")}", "#passed-over .formula"),
+      (link_to([campus.b] + outside_ids), "#passed-over .formula"),
     ] {
       tab.visit(address)
       expect tab.texts(css(selector)).has(line)
@@ -83,8 +81,8 @@ test "whichever colleges a ruling draws on, every screen says whose each course 
 
     if named.size == 1 { return }
     missing = named[named.size - 1]
-    tab.visit("/?{ticks[..ticks.size - 1].join("&")}")
-    expect tab.texts(css(".outlook span"))[0]
+    tab.visit(link_to(outside_ids[..outside_ids.size - 1]))
+    expect forecasts(tab)[0]
       == if is_blocked {
         "Even with {missing.code} at {missing.college}, a higher ruling would spend one of these courses first."
       } else {

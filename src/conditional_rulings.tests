@@ -5,8 +5,8 @@ import server/scenarios { wait }
 import ../share/conditions { Conditions }
 import ../share/entries { Proposal }
 import ./decisions
-import ./fixtures/campus { Campus, book_ids }
-import ./grading { c_from_2018_to_2023 }
+import ./fixtures/campus { Campus, book_ids, c_from_2018_to_2023 }
+import ./fixtures/tabs { download_book, link_to }
 import ./main { play }
 import ./proposals
 import ./rulings
@@ -102,8 +102,7 @@ test "the conditions are shown wherever the ruling is" {
     rival = campus.enact([campus.b], campus.math_1)
     id = campus.enact([campus.a], campus.math_1, conditions)
     tab = campus.registrar.open_tab("/book")
-    tab.click("Download as CSV")
-    rows = tab.downloads()[0].text().replace("\"", "").lines()
+    rows = download_book(tab)
     expect rows[0].ends_with(",credits,conditions") and rows[2].ends_with(",3,{shown}")
 
     for address in [
@@ -112,8 +111,8 @@ test "the conditions are shown wherever the ruling is" {
       "/rulings?status=approved",
       "/rulings/{id}",
       "/rulings/{rival}",
-      "/?taken={campus.a}",
-      "/?taken={campus.a}&taken={campus.b}",
+      link_to([campus.a]),
+      link_to([campus.a, campus.b]),
     ] {
       tab.visit(address)
       expect tab.texts(css(".conditions")) == [shown]

@@ -9,6 +9,7 @@ import ./courses
 import ./decisions
 import ./fixtures/accounts { invited }
 import ./fixtures/campus { Campus, add_course }
+import ./fixtures/tabs { link_to, received, totals }
 import ./main { play }
 import ./proposals
 import ./providers
@@ -51,10 +52,10 @@ test "a correction goes in the history of each ruling that names the course, and
     expect ids.map(id => campus.corrections(id)) == [of_home, of_home, []]
     expect ids.map(id => campus.ruling(id).status) == [:approved, :waiting, :retired]
 
-    visitor = open_tab("/?taken={mat_140}", browser: "visitor")
-    expect visitor.texts(css("#awards .home .code")) == ["MATH 400"]
-    expect visitor.texts(css(".totals dd"))[0] == "12"
-    for address in ["/?taken={mat_140}", "/book", "/rulings/{ids[0]}"] {
+    visitor = open_tab(link_to([mat_140]), browser: "visitor")
+    expect received(visitor) == ["MATH 400"]
+    expect totals(visitor)[0] == "12"
+    for address in [link_to([mat_140]), "/book", "/rulings/{ids[0]}"] {
       visitor.visit(address)
       expect not ["rae", "corrected", "MATH 101"].any(secret => visitor.screen().contains(secret))
     }

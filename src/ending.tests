@@ -4,8 +4,8 @@ import test_tabs { css, open_tab }
 import server/scenarios { wait }
 import ../share/conditions { Conditions }
 import ./fixtures/accounts { joined }
-import ./fixtures/campus { Campus, book_ids }
-import ./grading { Hill, assumed, c_from_2018_to_2023, give, received, why_unused }
+import ./fixtures/campus { Campus, book_ids, c_from_2018_to_2023 }
+import ./fixtures/tabs { assumed, give, has_none, link_to, received, why_unused }
 import ./main { play }
 
 with scenarios, test_tabs
@@ -17,11 +17,11 @@ fn Campus.end(self, id: Str, last_year: Year) {
 test "a ruling is ended, and another takes over its courses from the next year" {
   set_time_limit(2m)
   play(() => {
-    Hill { campus, mat_140, math_101, .. } = Hill()
-    first = campus.enact([mat_140], math_101)
+    campus = Campus()
+    first = campus.enact([campus.a], campus.math_3)
     successor = Conditions { minimum: :b, first_year: 2024 }
     refusal = "That ruling is already in the book for some of those years."
-    expect campus.propose([mat_140], math_101, successor) fails e and e.message == refusal
+    expect campus.propose([campus.a], campus.math_3, successor) fails e and e.message == refusal
 
     tab = campus.registrar.open_tab("/rulings/{first}")
     tab.click("End")
@@ -38,23 +38,23 @@ test "a ruling is ended, and another takes over its courses from the next year" 
     expect not visitor.screen().contains("syllabus")
 
     overlapping = Conditions { ..successor, first_year: 2023 }
-    expect campus.propose([mat_140], math_101, overlapping) fails e and e.message == refusal
-    second = campus.propose([mat_140], math_101, successor)
+    expect campus.propose([campus.a], campus.math_3, overlapping) fails e and e.message == refusal
+    second = campus.propose([campus.a], campus.math_3, successor)
     tab.visit("/rulings/{second}")
-    expect tab.count(css(".alert")) == 0
+    expect has_none(tab, ".alert")
     tab.click("Approve")
     expect book_ids() == [first, second]
 
-    visitor.visit("/?taken={mat_140}")
+    visitor.visit(link_to([campus.a]))
     for (grade, year, number) in [("C", "2023", 1), ("B", "2024", 2), ("", "", 1)] {
-      give(visitor, "MAT 140", grade, year)
-      expect received(visitor) == ["MATH 101"]
+      give(visitor, "HC A", grade, year)
+      expect received(visitor) == ["MATH 3"]
       expect visitor.texts(css("#awards li > small")) == ["Ruling {number} · Mathematics"]
     }
 
-    expect assumed(visitor) == ["Assumes MAT 140: until 2023."]
+    expect assumed(visitor) == ["Assumes HC A: until 2023."]
     expect visitor.texts(css("#passed-over .conditions")) == ["B or better, from 2024"]
-    give(visitor, "MAT 140", "C", "2024")
+    give(visitor, "HC A", "C", "2024")
     expect received(visitor).is_empty()
     expect why_unused(visitor)
       == ["Ruling 1 requires: until 2023. Ruling 2 requires: B or better, from 2024."]

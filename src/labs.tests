@@ -4,11 +4,11 @@ import tasks
 import test_tabs { BrowserTab, css, open_tab }
 import server/scenarios { wait }
 import ../share/conditions { Conditions }
-import ../share/entries { CourseDetails, OutsideIds, Proposal }
+import ../share/entries { CourseDetails, Proposal }
 import ./courses
 import ./decisions
-import ./fixtures/accounts { invited }
 import ./fixtures/campus { Campus, add_course, book_ids }
+import ./fixtures/tabs { download_book, has_none, link_to, ticking }
 import ./main { play }
 import ./proposals
 import ./providers
@@ -16,113 +16,78 @@ import ./rulings
 
 with scenarios, test_tabs
 
-const formula = "CHM 151 → CHEM 101 + CHEM 101L"
+const formula = "HC A → MATH 1 + MATH 1L"
 
-// Here `campus.mia` is Chemistry's adviser.
-pub data Chemistry {
-  campus: Campus,
-  department: Int,
-  chem_101: Int,
-  chem_101l: Int,
-  chem_110: Int,
-  chm_151: Int,
-  chm_152: Int,
-}
-
-pub fn Chemistry.new() -> Chemistry {
-  campus = Campus()
-  department = campus.registrar.send(Server.providers.add(:department, "Chemistry"))
-  hill = campus.registrar.send(Server.providers.add(:college, "Hill College"))
-  (adviser, _) = invited("cho", :adviser, department)
-  Chemistry {
-    campus: Campus { ..campus, mia: adviser },
-    department,
-    chem_101: add_course(adviser, department, "CHEM 101", "General Chemistry", 3),
-    chem_101l: add_course(adviser, department, "CHEM 101L", "Bench Work", 1),
-    chem_110: add_course(adviser, department, "CHEM 110", "Honors Chemistry", 5),
-    chm_151: add_course(adviser, hill, "CHM 151", "One", 4),
-    chm_152: add_course(adviser, hill, "CHM 152", "Two", 4),
-  }
-}
-
-// Puts a ruling for CHEM 101 and its lab last in the book, and returns its id.
-pub fn Chemistry.enact_with_lab(
-  self,
-  outside_ids: OutsideIds,
-  conditions: Conditions = Conditions {},
-) -> ignorable Text {
-  @campus.enact(outside_ids, @chem_101, conditions, lab_id: @chem_101l)
-}
-
-pub fn Chemistry.lab(self) -> courses.Course {
-  @campus.mia.send(Server.courses.offering(@department)).courses[1].course
-}
-
-fn Chemistry.fill_in_form(self) -> BrowserTab {
-  tab = @campus.mia.open_tab("/propose")
-  tab.type("Outside courses", "151")
-  tab.click("CHM 151 One (Hill College)")
-  tab.type("Home course", "CHEM 101 General Chemistry")
-  tab.type("Lab", "CHEM 101L Bench Work")
+fn fill_in_with_lab(campus: Campus) -> BrowserTab {
+  tab = campus.mia.open_tab("/propose")
+  tab.type("Outside courses", "Limits")
+  tab.click("HC A Limits (Harbor College)")
+  tab.type("Home course", "MATH 1 Precalculus")
+  tab.type("Lab", "MATH 1L Workshop")
   tab
 }
 
 test "an adviser proposes a lab, is told of a mistake, and later changes it and takes it out" {
   play(() => {
-    tab = Chemistry().fill_in_form()
-    expect tab.texts(css(".preview .code")) == ["CHM 151", "CHEM 101", "CHEM 101L"]
-    tab.type("Lab", "CHEM 101 General Chemistry")
+    campus = Campus()
+    _ = campus.add_lab()
+    tab = fill_in_with_lab(campus)
+    expect tab.texts(css(".preview .code")) == ["HC A", "MATH 1", "MATH 1L"]
+    tab.type("Lab", "MATH 1 Precalculus")
     tab.click("Send to the registrar")
     expect tab.is_visible("The lab can't be the home course itself.")
-    expect tab.count(css(".preview")) == 0
+    expect has_none(tab, ".preview")
 
-    tab.type("Lab", "CHEM 101L Bench Work")
+    tab.type("Lab", "MATH 1L Workshop")
     tab.click("Send to the registrar")
     expect tab.texts(css("h1")) == [formula]
-    for (lab, homes) in [
-      ("CHEM 110 Honors Chemistry", "CHEM 101 + CHEM 110"),
-      ("None", "CHEM 101"),
+    for (choice, homes) in [
+      ("MATH 2 Calculus", "MATH 1 + MATH 2"),
+      ("None", "MATH 1"),
     ] {
       tab.click("Revise")
       expect tab.value("Lab") != ""
-      tab.type("Lab", lab)
+      tab.type("Lab", choice)
       tab.click("Send to the registrar")
-      expect tab.texts(css("h1")) == ["CHM 151 → {homes}"]
+      expect tab.texts(css("h1")) == ["HC A → {homes}"]
     }
   })
 }
 
 test "a chosen lab that leaves the catalog stays in the form until the adviser takes it out" {
   play(() => {
-    chemistry = Chemistry()
-    tab = chemistry.fill_in_form()
-    chemistry.campus.registrar.send(Server.courses.remove(Seen.of(chemistry.lab())))
+    campus = Campus()
+    lab = campus.add_lab()
+    tab = fill_in_with_lab(campus)
+    campus.registrar.send(Server.courses.remove(Seen.of(campus.course(lab))))
     wait(3s)
     tab.click("Send to the registrar")
     expect tab.has_text(css("form"), "It may have been removed.")
-    expect tab.value("Lab") == "{chemistry.chem_101l}" and tab.count(css(".preview")) == 0
+    expect tab.value("Lab") == "{lab}" and has_none(tab, ".preview")
 
     tab.type("Lab", "None")
     tab.click("Send to the registrar")
-    expect tab.texts(css("h1")) == ["CHM 151 → CHEM 101"]
+    expect tab.texts(css("h1")) == ["HC A → MATH 1"]
   })
 }
 
 test "a lab is any other course of the home course's department" {
   play(() => {
-    Chemistry { campus, chem_101, chem_101l, chem_110, chm_151, chm_152, .. } = Chemistry()
+    campus = Campus()
+    lab = campus.add_lab()
     biology = campus.registrar.send(Server.providers.add(:department, "Biology"))
     biol_101l = add_course(campus.registrar, biology, "BIOL 101L", "Dissection", 1)
-    read = campus.ruling(campus.propose([chm_152], chem_101l, lab_id: chem_110))
+    read = campus.ruling(campus.propose([campus.b], lab, lab_id: campus.math_2))
     refusal = "The lab has to be one of the department's courses. It may have been removed."
-    for lab_id in [biol_101l, chm_152, 999] {
-      expect campus.propose([chm_151], chem_101, lab_id: lab_id) fails e and e.message == refusal
+    for lab_id in [biol_101l, campus.b, 999] {
+      expect campus.propose([campus.a], campus.math_1, lab_id: lab_id) fails e
+        and e.message == refusal
       revision = Edit.of(read.proposal, Proposal { ..read.proposal, lab_id })
       expect campus.mia.send(Server.proposals.revise(read.id, revision)) fails e
         and e.message == refusal
     }
 
-    courses = "\"outside_ids\":[{chm_151}],\"home_id\":{chem_101},\"lab_id\":{chem_101}"
+    courses = "\"outside_ids\":[{campus.a}],\"home_id\":{campus.math_1},\"lab_id\":{campus.math_1}"
     mia = campus.mia.with_header("idempotency-key", "its-own-lab")
     reply = mia.post("/_calls/proposals/propose", "\{\"proposal\":\{{courses}}}")
     expect reply.status() == 400 and reply.body.contains("The lab can't be the home course itself.")
@@ -132,10 +97,11 @@ test "a lab is any other course of the home course's department" {
 
 test "a ruling isn't approved from a screen that showed no lab" {
   play(() => {
-    Chemistry { campus, chem_101, chem_101l, chm_151, .. } = Chemistry()
-    read = campus.ruling(campus.propose([chm_151], chem_101))
+    campus = Campus()
+    lab = campus.add_lab()
+    read = campus.ruling(campus.propose([campus.a], campus.math_1))
     tab = campus.registrar.open_tab("/rulings/{read.id}")
-    with_lab = Proposal { ..read.proposal, lab_id: chem_101l }
+    with_lab = Proposal { ..read.proposal, lab_id: lab }
     _ = campus.mia.send(Server.proposals.revise(read.id, Edit.of(read.proposal, with_lab)))
     expect campus.registrar.send(Server.decisions.approve(Seen.of(read), none)) fails e
       and e.message.contains("changed since you saw it")
@@ -148,41 +114,41 @@ test "a ruling isn't approved from a screen that showed no lab" {
 
 test "a lab doesn't make a ruling's courses different from another's" {
   play(() => {
-    chemistry = Chemistry()
-    Chemistry { campus, chem_101, chem_110, chm_151, .. } = chemistry
-    first = campus.enact([chm_151], chem_101, lab_id: each(none, some(chem_110)))
+    campus = Campus()
+    lab = campus.add_lab()
+    first = campus.enact([campus.a], campus.math_1, lab_id: each(none, some(campus.math_2)))
     from_2024 = Conditions { first_year: 2024 }
-    expect chemistry.enact_with_lab([chm_151], from_2024) fails e
+    expect campus.enact([campus.a], campus.math_1, from_2024, lab_id: lab) fails e
       and e.message == "That ruling is already in the book for some of those years."
 
     campus.registrar.send(Server.decisions.end(Seen.of(campus.ruling(first)), 2023, "Changed"))
-    second = chemistry.enact_with_lab([chm_151], from_2024)
+    second = campus.enact([campus.a], campus.math_1, from_2024, lab_id: lab)
     expect book_ids() == [first, second]
   })
 }
 
 test "a ruling's lab stays in the catalog, and a correction to it goes in the history" {
   play(() => {
-    chemistry = Chemistry()
-    campus = chemistry.campus
-    id = chemistry.enact_with_lab([chemistry.chm_151])
-    lab = chemistry.lab()
-    correcting = Server.courses.correct(lab.id, Edit.of(lab.details, CourseDetails {
-      ..lab.details,
+    campus = Campus()
+    lab = campus.add_lab()
+    id = campus.enact([campus.a], campus.math_1, lab_id: lab)
+    listed = campus.course(lab)
+    correcting = Server.courses.correct(lab, Edit.of(listed.details, CourseDetails {
+      ..listed.details,
       credits: 2,
     }))
 
-    expect campus.registrar.send(Server.courses.remove(Seen.of(lab))) fails e
+    expect campus.registrar.send(Server.courses.remove(Seen.of(listed))) fails e
       and e.message == "A ruling names this course, so it has to stay in the catalog."
-    expect campus.mia.send(Server.courses.remove(Seen.of(lab))) fails e and e.kind is :forbidden
+    expect campus.mia.send(Server.courses.remove(Seen.of(listed))) fails e and e.kind is :forbidden
     expect campus.mia.send(correcting) fails e and e.kind is :forbidden
 
     _ = campus.registrar.send(correcting)
     expect campus.mia.open_tab("/rulings/{id}").texts(css(".history :is(b, p)")) == [
-      "Proposed by cho",
+      "Proposed by mia",
       "Approved by Registrar",
       "Course corrected by Registrar",
-      "CHEM 101L (Chemistry)",
+      "MATH 1L (Mathematics)",
       "Credits: from 1 to 2",
     ]
   })
@@ -190,10 +156,10 @@ test "a ruling's lab stays in the catalog, and a correction to it goes in the hi
 
 test "if a lab is proposed and removed at once, just one of those is done" {
   play(() => {
-    chemistry = Chemistry()
-    Chemistry { campus, chem_101, chem_101l, chm_151, .. } = chemistry
-    proposal = Proposal { outside_ids: [chm_151], home_id: chem_101, lab_id: chem_101l }
-    seen = Seen.of(chemistry.lab())
+    campus = Campus()
+    lab = campus.add_lab()
+    proposal = Proposal { outside_ids: [campus.a], home_id: campus.math_1, lab_id: lab }
+    seen = Seen.of(campus.course(lab))
     simulate(only: [], () => {
       statuses = tasks.map_index(2, i => match i {
         0 => campus.mia.post_call(Server.proposals.propose(proposal)).status()
@@ -202,7 +168,7 @@ test "if a lab is proposed and removed at once, just one of those is done" {
 
       expect statuses.sorted() == [200, 400]
       labs = campus.mia.send(Server.rulings.list()).filter_map(it => it.ruling.equivalence.lab)
-      expect labs.map(lab => lab.id).has(chem_101l) == (statuses[0] == 200)
+      expect labs.map(course => course.id).has(lab) == (statuses[0] == 200)
     })
   })
 }
@@ -211,33 +177,33 @@ test "if a lab is proposed and removed at once, just one of those is done" {
 
 test "the book and its download have one row for a ruling and its lab" {
   play(() => {
-    chemistry = Chemistry()
-    chemistry.enact_with_lab([chemistry.chm_151])
-    chemistry.campus.enact([chemistry.chm_152], chemistry.chem_110)
+    campus = Campus()
+    lab = campus.add_lab()
+    campus.enact([campus.a], campus.math_1, lab_id: lab)
+    campus.enact([campus.b], campus.math_2)
     tab = open_tab("/book")
-    tab.type("Search", each("101L", "bench"))
-    tab.click("Download as CSV")
-    expect tab.texts(css("tbody .code")) == ["CHM 151", "CHEM 101 + CHEM 101L"]
-    expect tab.texts(css("tbody small")) == ["One", "General Chemistry + Bench Work"]
+    tab.type("Search", each("1L", "workshop"))
+    expect tab.texts(css("tbody .code")) == ["HC A", "MATH 1 + MATH 1L"]
+    expect tab.texts(css("tbody small")) == ["Limits", "Precalculus + Workshop"]
     expect tab.texts(css("tbody td:last-child")) == ["4"]
-    rows = tab.downloads()[0].text().replace("\"", "").lines()
+    rows = download_book(tab)
     expect rows[0].ends_with(",outside_titles,home_code,home_title,department,credits,conditions")
-    expect rows[1..] == [
-      "1,Hill College,CHM 151,One,CHEM 101 + CHEM 101L,General Chemistry + Bench Work,Chemistry,4,",
-    ]
+    expect rows[1..]
+      == ["1,Harbor College,HC A,Limits,MATH 1 + MATH 1L,Precalculus + Workshop,Mathematics,4,"]
   })
 }
 
 test "the staff's searches find a ruling by its lab" {
   play(() => {
-    chemistry = Chemistry()
-    chemistry.enact_with_lab([chemistry.chm_151])
-    chemistry.campus.enact([chemistry.chm_152], chemistry.chem_110)
-    typed = each("101L", "bench")
-    tab = chemistry.campus.registrar.open_tab("/priority")
+    campus = Campus()
+    lab = campus.add_lab()
+    campus.enact([campus.a], campus.math_1, lab_id: lab)
+    campus.enact([campus.b], campus.math_2)
+    typed = each("1L", "workshop")
+    tab = campus.registrar.open_tab("/priority")
     tab.type("Find a ruling", typed)
     expect tab.texts(css(".formula")) == [formula]
-    expect tab.is_visible("Hill College · General Chemistry + Bench Work")
+    expect tab.is_visible("Harbor College · Precalculus + Workshop")
 
     tab.visit("/rulings?status=approved")
     tab.type("Search", typed)
@@ -245,21 +211,21 @@ test "the staff's searches find a ruling by its lab" {
     expect tab.texts(css("tbody a")) == [formula]
     tab.click(formula)
     expect tab.texts(css("h1")) == [formula]
-    expect tab.texts(css(".home .code")) == ["CHEM 101", "CHEM 101L"]
-    expect tab.is_visible("That's 4 credits outside for 4 here.")
+    expect tab.texts(css(".home .code")) == ["MATH 1", "MATH 1L"]
+    expect tab.is_visible("That's 10 credits outside for 4 here.")
   })
 }
 
 test "a result shows the lab of a ruling that's passed over, or that she hasn't begun" {
   play(() => {
-    chemistry = Chemistry()
-    Chemistry { campus, chem_110, chm_151, chm_152, .. } = chemistry
-    campus.enact([chm_151, chm_152], chem_110)
-    chemistry.enact_with_lab([chm_151])
-    tab = open_tab("/?taken={chm_152}")
+    campus = Campus()
+    lab = campus.add_lab()
+    campus.enact([campus.a, campus.b], campus.math_2)
+    campus.enact([campus.a], campus.math_1, lab_id: lab)
+    tab = ticking([campus.b])
     tab.click("Rulings for a single course that you haven't taken (1)")
     expect tab.texts(css("details .formula")) == [formula]
-    tab.click("CHM 151 One")
+    tab.click("HC A Limits")
     expect tab.texts(css("#passed-over .formula")) == [formula]
   })
 }
@@ -267,16 +233,17 @@ test "a result shows the lab of a ruling that's passed over, or that she hasn't 
 test "the lab is shown on a phone too" {
   set_time_limit(2m)
   play(() => {
-    chemistry = Chemistry()
-    id = chemistry.enact_with_lab([chemistry.chm_151])
-    tab = chemistry.campus.registrar.open_tab("/")
+    campus = Campus()
+    lab = campus.add_lab()
+    id = campus.enact([campus.a], campus.math_1, lab_id: lab)
+    tab = campus.registrar.open_tab("/")
     tab.resize(390, 800)
     for (address, shown) in [
-      ("/?taken={chemistry.chm_151}", "CHEM 101L"),
-      ("/book", "CHEM 101 + CHEM 101L"),
+      (link_to([campus.a]), "MATH 1L"),
+      ("/book", "MATH 1 + MATH 1L"),
       ("/priority", formula),
       ("/rulings?status=approved", formula),
-      ("/rulings/{id}", "CHEM 101L"),
+      ("/rulings/{id}", "MATH 1L"),
     ] {
       tab.visit(address)
       expect tab.is_visible(shown)
@@ -286,17 +253,17 @@ test "the lab is shown on a phone too" {
 
 test "sharing a lab makes rulings compete, but only their outside courses bring a warning" {
   play(() => {
-    chemistry = Chemistry()
-    Chemistry { campus, chem_101l, chem_110, chm_151, chm_152, .. } = chemistry
-    chemistry.enact_with_lab([chm_151])
-    sharing = campus.enact([chm_152], chem_110, lab_id: chem_101l)
+    campus = Campus()
+    lab = campus.add_lab()
+    campus.enact([campus.a], campus.math_1, lab_id: lab)
+    sharing = campus.enact([campus.b], campus.math_2, lab_id: lab)
     tab = campus.registrar.open_tab("/rulings/{sharing}")
-    expect tab.texts(css("#rivals .formula")) == [formula] and tab.count(css(".alert")) == 0
+    expect tab.texts(css("#rivals .formula")) == [formula] and has_none(tab, ".alert")
 
-    tab.visit("/rulings/{campus.enact([chm_151], chem_110)}")
-    expect tab.has_text(css(".alert"), "gets CHEM 101 and CHEM 101L by that ruling instead.")
+    tab.visit("/rulings/{campus.enact([campus.a], campus.math_2)}")
+    expect tab.has_text(css(".alert"), "gets MATH 1 and MATH 1L by that ruling instead.")
     tab.visit("/priority")
     expect tab.texts(css(".outranked .warning"))
-      == ["Someone with just these courses gets CHEM 101 and CHEM 101L by ruling 1 instead."]
+      == ["Someone with just these courses gets MATH 1 and MATH 1L by ruling 1 instead."]
   })
 }

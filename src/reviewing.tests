@@ -1,9 +1,10 @@
 // Scenes on the registrar's screens.
 import calls { Edit }
-import test_tabs { css, open_tab }
+import test_tabs { css }
 import server/scenarios { becomes_true, wait }
 import ../share/entries { OutsideIds, Proposal }
 import ./fixtures/campus { Campus, book_ids }
+import ./fixtures/tabs { has_none, received, ticking }
 import ./main { play }
 import ./proposals
 
@@ -31,7 +32,7 @@ test "the registrar sees proposals arrive, and approves one and sends another ba
     expect tab.is_visible("Give a reason, in up to 1,000 characters.")
     tab.type("Your reason", "It has no integrals.")
     tab.click("Send it back")
-    expect campus.ruling(bad).status is :sent_back and tab.count(css("nav .count")) == 0
+    expect campus.ruling(bad).status is :sent_back and has_none(tab, "nav .count")
   })
 }
 
@@ -72,7 +73,7 @@ test "a pair can be approved above the ruling that would take one of its halves"
     tab.click("Approve")
     expect book_ids() == [unrelated, pair, half, same_home]
     tab.visit("/rulings/{pair}")
-    expect tab.texts(css("#rivals .rank")) == ["3", "4"] and tab.count(css(".alert")) == 0
+    expect tab.texts(css("#rivals .rank")) == ["3", "4"] and has_none(tab, ".alert")
     expect tab.has_text(css("hgroup"), "Ruling 2 in the book")
   })
 }
@@ -157,8 +158,8 @@ test "the registrar mends an outranked pair, and a visitor's open result follows
     campus.enact([campus.c], campus.math_3)
     campus.enact([campus.a], campus.math_1)
     campus.enact([campus.a, campus.b], campus.math_2)
-    visitor = open_tab("/?taken={campus.a}&taken={campus.b}")
-    expect visitor.texts(css("#awards .home .code")) == ["MATH 1"]
+    visitor = ticking([campus.a, campus.b])
+    expect received(visitor) == ["MATH 1"]
 
     tab = campus.registrar.open_tab("/priority")
     tab.click("Only the outranked (1)")
@@ -167,7 +168,7 @@ test "the registrar mends an outranked pair, and a visitor's open result follows
     tab.click("Only the outranked (0)")
     expect tab.texts(css(".formula")) == ["HC C → MATH 3", "HC A + HC B → MATH 2", "HC A → MATH 1"]
     expect tab.texts(css(".rank")) == ["1", "2", "3"]
-    expect becomes_true(5s, () => visitor.texts(css("#awards .home .code")) == ["MATH 2"])
+    expect becomes_true(5s, () => received(visitor) == ["MATH 2"])
     expect campus.mia.open_tab("/priority").is_visible("Only the registrar can do that.")
   })
 }

@@ -1,15 +1,15 @@
 import test_tabs { css, open_tab }
 import server/scenarios { kill, start }
 import ./fixtures/accounts { join_by_form, joined }
-import ./fixtures/campus { Campus }
-import ./grading { Hill, c_from_2018_to_2023, give, given, received }
+import ./fixtures/campus { Campus, c_from_2018_to_2023 }
+import ./fixtures/tabs { give, given, link_to, received }
 import ./main { play }
 
 test "a visitor joins to save her ticks, and her list follows the book" with scenarios, test_tabs {
   play(() => {
     campus = Campus()
     campus.enact([campus.a, campus.b], campus.math_2)
-    address = "/?taken={campus.a}&taken={campus.b}&taken={campus.c}"
+    address = link_to([campus.a, campus.b, campus.c])
     tab = open_tab(address)
     tab.click("Save")
     join_by_form(tab, "val")
@@ -34,11 +34,11 @@ test "a visitor joins to save her ticks, and her list follows the book" with sce
 test "a grade and a year go with a copied link and a saved list, through a restart"
     with scenarios, test_tabs {
   play(() => {
-    hill = Hill()
-    hill.campus.enact([hill.mat_140], hill.math_101, c_from_2018_to_2023)
+    campus = Campus()
+    campus.enact([campus.a], campus.math_3, c_from_2018_to_2023)
     tab = open_tab("/")
-    tab.click("MAT 140 One")
-    give(tab, "MAT 140", "C−", "2020")
+    tab.click("HC A Limits")
+    give(tab, "HC A", "C−", "2020")
     tab.click("Copy link")
     link = (tab.copied() else "").cut_last('/').1 else ""
     tab.click("Save")
@@ -46,7 +46,7 @@ test "a grade and a year go with a copied link and a saved list, through a resta
     tab.click("Save")
     tab.type("Name of the list", "So far")
     tab.click("Save it")
-    give(tab, "MAT 140", "A", "2021")
+    give(tab, "HC A", "A", "2021")
     kill()
     start([])
 
@@ -54,7 +54,7 @@ test "a grade and a year go with a copied link and a saved list, through a resta
     expect tab.is_visible("0 credits from 1 ticked course")
     tab.click("Open So far")
     for opened in [tab, open_tab("/{link}", browser: "phone")] {
-      expect given(opened) == ["c_minus", "2020"] and received(opened).is_empty()
+      expect given(opened, "HC A") == ["c_minus", "2020"] and received(opened).is_empty()
     }
   })
 }

@@ -3,6 +3,7 @@ import test_tabs { BrowserTab, css }
 import server/scenarios { wait }
 import ../share/entries { CourseCode }
 import ./fixtures/campus { Campus, Harbor, add_course }
+import ./fixtures/tabs { download_book }
 import ./main { play }
 
 with scenarios, test_tabs
@@ -60,8 +61,7 @@ test "the book's download has just the ruling that such a search found" {
     campus.enact([mat_141], math_102)
     tab = Place.book.open(campus)
     tab.type("Search", each("MAT140", "MAT\u{2013}140"))
-    tab.click("Download as CSV")
-    expect tab.downloads()[0].text().replace("\"", "").lines() == [
+    expect download_book(tab) == [
       "number,college,outside_codes,outside_titles,home_code,home_title,department,credits,conditions",
       "1,Harbor College,MAT 140,Functions,MATH 101,Algebra,Mathematics,3,",
     ]
