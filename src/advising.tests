@@ -3,7 +3,6 @@ import calls { Seen }
 import test_tabs { BrowserTab, css, open_tab }
 import server/scenarios { wait }
 import ./courses
-import ./decisions
 import ./fixtures/accounts { joined }
 import ./fixtures/campus { Campus, add_course }
 import ./fixtures/tabs { has_none }
@@ -100,7 +99,7 @@ test "an adviser revises a ruling that was sent back, and then withdraws it" {
   play(() => {
     campus = Campus()
     id = campus.propose([campus.a], campus.math_2)
-    campus.registrar.send(Server.decisions.send_back(Seen.of(campus.ruling(id)), "It's only half."))
+    campus.send_back(id, "It's only half.")
     tab = campus.mia.open_tab("/rulings")
     tab.click("Sent back (1)")
 
@@ -127,7 +126,7 @@ test "a revision is refused if the ruling was approved while it was being typed"
     id = campus.propose([campus.a], campus.math_1)
     tab = campus.mia.open_tab("/rulings/{id}/revise")
     tab.type("Home course", "MATH 2 Calculus")
-    campus.registrar.send(Server.decisions.approve(Seen.of(campus.ruling(id)), none))
+    campus.approve(id)
     wait(2s)
     tab.click("Send to the registrar")
     expect tab.is_visible("This ruling has already been approved.")

@@ -1,9 +1,6 @@
 // Scenes on the first screen. Each figure and list is compared with one worked out by hand.
-import calls { Seen }
 import test_tabs { BrowserTab, css, open_tab }
 import server/scenarios { becomes_true }
-import ./courses
-import ./decisions
 import ./fixtures/accounts { signed_in }
 import ./fixtures/campus { Campus, add_course }
 import ./fixtures/tabs {
@@ -153,9 +150,9 @@ test "an open result follows the registrar's decisions" {
     id = campus.propose([campus.a], campus.math_1)
     tab = ticking([campus.a])
     expect totals(tab) == ["0", "0", "0 of 1"]
-    campus.registrar.send(Server.decisions.approve(Seen.of(campus.ruling(id)), none))
+    campus.approve(id)
     expect becomes_true(5s, () => totals(tab) == ["3", "1", "1 of 1"])
-    campus.registrar.send(Server.decisions.retire(Seen.of(campus.ruling(id)), "Outdated"))
+    campus.retire(id)
     expect becomes_true(5s, () => totals(tab) == ["0", "0", "0 of 1"])
   })
 }
@@ -163,15 +160,12 @@ test "an open result follows the registrar's decisions" {
 test "a long catalog is drawn in batches, and ticking stops at a hundred courses" {
   play(() => {
     campus = Campus()
-    pasted = List.filled_by(210, number => "Z {number},Extra,1").join("\n")
-    _ = campus.mia.send(Server.courses.add_pasted(campus.harbor, pasted))
-    ticked = campus.mia.send(Server.courses.list(:college))[3..102]
-    tab = ticking(ticked.map(course => course.id))
+    tab = ticking(campus.add_extras(210)[..99])
     expect tab.count(css(".choices label")) == 200
     tab.click("Show more")
-    tab.click("Z 209 Extra")
+    tab.click("Z 210 Extra")
     expect totals(tab) == ["0", "0", "0 of 100"]
-    expect tab.is_disabled("HC A Limits") and tab.is_enabled("Z 209 Extra")
+    expect tab.is_disabled("HC A Limits") and tab.is_enabled("Z 210 Extra")
   })
 }
 

@@ -1,5 +1,5 @@
 // How a ruling's minimum grade and years are proposed, approved and shown.
-import calls { Edit, Seen }
+import calls { Seen }
 import test_tabs { css }
 import server/scenarios { wait }
 import ../share/conditions { Conditions }
@@ -8,7 +8,6 @@ import ./decisions
 import ./fixtures/campus { Campus, book_ids, c_from_2018_to_2023 }
 import ./fixtures/tabs { download_book, link_to }
 import ./main { play }
-import ./proposals
 import ./rulings
 
 with scenarios, test_tabs
@@ -78,7 +77,7 @@ test "a ruling isn't approved from a screen that showed another minimum" {
       conditions: Conditions { ..c_from_2018_to_2023, minimum: :d },
     }
 
-    _ = campus.mia.send(Server.proposals.revise(read.id, Edit.of(read.proposal, easier)))
+    campus.revise(read.id, easier)
     expect campus.registrar.send(Server.decisions.approve(Seen.of(read), none)) fails e
       and e.message.contains("changed since you saw it")
 

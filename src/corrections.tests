@@ -11,7 +11,6 @@ import ./fixtures/accounts { invited }
 import ./fixtures/campus { Campus, add_course }
 import ./fixtures/tabs { link_to, received, totals }
 import ./main { play }
-import ./proposals
 import ./providers
 import ./rulings
 
@@ -135,7 +134,7 @@ test "a line still reads the same once its course and college have left the cata
     _ = campus.registrar.send(Server.courses.correct(dropped, recredit(course.details, 4)))
 
     revised = Proposal { ..waiting.proposal, outside_ids: [campus.a] }
-    _ = campus.mia.send(Server.proposals.revise(waiting.id, Edit.of(waiting.proposal, revised)))
+    campus.revise(waiting.id, revised)
     offering = campus.mia.send(Server.courses.offering(pine))
     campus.mia.send(Server.courses.remove(Seen.of(offering.courses[0].course)))
     campus.registrar.send(Server.providers.remove(Seen.of(offering.provider)))

@@ -29,7 +29,7 @@ test "a ruling isn't approved if it was revised after the registrar read it" {
     campus = Campus()
     read = campus.ruling(campus.propose([campus.a, campus.b], campus.math_2))
     easier = Proposal { outside_ids: [campus.a], home_id: campus.math_2 }
-    _ = campus.mia.send(Server.proposals.revise(read.id, Edit.of(read.proposal, easier)))
+    campus.revise(read.id, easier)
     expect campus.registrar.send(Server.decisions.approve(Seen.of(read), none)) fails e
       and e.message.contains("changed since you saw it")
     expect book_ids().is_empty()
@@ -132,7 +132,7 @@ test "a move or an approval is refused if its neighbor has left the book" {
     (kept, gone) =
       (campus.enact([campus.a], campus.math_1), campus.enact([campus.b], campus.math_2))
     waiting = campus.ruling(campus.propose([campus.c], campus.math_3))
-    campus.registrar.send(Server.decisions.retire(Seen.of(campus.ruling(gone)), "Outdated"))
+    campus.retire(gone)
     for call in [
       Server.priority.move(kept, gone),
       Server.priority.move(gone, kept),

@@ -10,10 +10,6 @@ import ./main { play }
 
 with scenarios, test_tabs
 
-fn Campus.end(self, id: Str, last_year: Year) {
-  @registrar.send(Server.decisions.end(Seen.of(@ruling(id)), last_year, "Changed"))
-}
-
 test "a ruling is ended, and another takes over its courses from the next year" {
   set_time_limit(2m)
   play(() => {
@@ -97,7 +93,7 @@ test "only a registrar ends a ruling, and only an approved one" {
     expect each(campus.mia, joined("val")).send(ending) fails e and e.kind is :forbidden
     expect not campus.mia.open_tab("/rulings/{id}").is_visible("End")
 
-    campus.registrar.send(Server.decisions.retire(Seen.of(campus.ruling(id)), "Outdated"))
+    campus.retire(id)
     expect campus.end(id, 2023) fails e and e.message == "This ruling has been retired."
     expect campus.end(campus.propose([campus.a], campus.math_1), 2023) fails e
       and e.message == "This ruling is still waiting for the registrar."

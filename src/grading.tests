@@ -2,7 +2,6 @@
 import test_tabs { css, open_tab }
 import server/scenarios
 import ../share/conditions { Conditions }
-import ./courses
 import ./fixtures/campus { Campus, add_course, c_from_2018_to_2023 }
 import ./fixtures/tabs {
   assumed, forecasts, give, given, has_none, received, ticking, totals, why_unused,
@@ -184,13 +183,11 @@ test "a hundred courses' grades and years fit in an address" {
   set_time_limit(2m)
   play(() => {
     campus = Campus()
-    pasted = List.filled_by(100, number => "Z {number},Extra,1").join("\n")
-    _ = campus.mia.send(Server.courses.add_pasted(campus.harbor, pasted))
-    ids = campus.mia.send(Server.courses.list(:college))[3..].map(course => course.id)
+    ids = campus.add_extras(100)
     campus.enact([ids[99]], campus.math_1, Conditions { minimum: :c })
     tab = open_tab("/?{ids.map(id => "taken={id}&grade={id}.c_minus&year={id}.2020").join("&")}")
     expect totals(tab) == ["0", "0", "0 of 100"]
-    tab.type("Grade in Z 99 at Harbor College", "C")
+    tab.type("Grade in Z 100 at Harbor College", "C")
     expect totals(tab) == ["3", "1", "1 of 100"]
   })
 }

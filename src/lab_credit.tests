@@ -1,11 +1,10 @@
 // What a visitor receives by a ruling that has a lab. Each figure was worked out by hand.
-import calls { Edit, Seen }
+import calls { Edit }
 import test_tabs { css }
 import server/scenarios { kill, start }
 import ../share/conditions { Conditions }
 import ../share/entries { CourseDetails }
 import ./courses
-import ./decisions
 import ./fixtures/accounts { joined }
 import ./fixtures/campus { Campus }
 import ./fixtures/tabs { forecasts, give, received, ticking, totals, why_passed_over, why_unused }
@@ -22,7 +21,7 @@ test "once it's approved, a lab comes with its home course, also in a saved list
     val.send(Server.saved_lists.save([campus.a], "So far"))
     expect totals(ticking([campus.a])) == ["0", "0", "0 of 1"]
 
-    campus.registrar.send(Server.decisions.approve(Seen.of(campus.ruling(id)), none))
+    campus.approve(id)
     if each(false, true) {
       kill()
       start([])
@@ -76,8 +75,8 @@ test "a ruling with a lab takes over from one that was ended" {
   play(() => {
     campus = Campus()
     lab = campus.add_lab()
-    first = campus.ruling(campus.enact([campus.a], campus.math_1))
-    campus.registrar.send(Server.decisions.end(Seen.of(first), 2023, "It now has a lab."))
+    first = campus.enact([campus.a], campus.math_1)
+    campus.end(first, 2023)
     campus.enact([campus.a], campus.math_1, Conditions { first_year: 2024 }, lab_id: lab)
     tab = ticking([campus.a])
     give(tab, "HC A", "", "2023")

@@ -102,7 +102,7 @@ test "a ruling isn't approved from a screen that showed no lab" {
     read = campus.ruling(campus.propose([campus.a], campus.math_1))
     tab = campus.registrar.open_tab("/rulings/{read.id}")
     with_lab = Proposal { ..read.proposal, lab_id: lab }
-    _ = campus.mia.send(Server.proposals.revise(read.id, Edit.of(read.proposal, with_lab)))
+    campus.revise(read.id, with_lab)
     expect campus.registrar.send(Server.decisions.approve(Seen.of(read), none)) fails e
       and e.message.contains("changed since you saw it")
 
@@ -121,7 +121,7 @@ test "a lab doesn't make a ruling's courses different from another's" {
     expect campus.enact([campus.a], campus.math_1, from_2024, lab_id: lab) fails e
       and e.message == "That ruling is already in the book for some of those years."
 
-    campus.registrar.send(Server.decisions.end(Seen.of(campus.ruling(first)), 2023, "Changed"))
+    campus.end(first, 2023)
     second = campus.enact([campus.a], campus.math_1, from_2024, lab_id: lab)
     expect book_ids() == [first, second]
   })

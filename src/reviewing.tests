@@ -1,12 +1,10 @@
 // Scenes on the registrar's screens.
-import calls { Edit }
 import test_tabs { css }
 import server/scenarios { becomes_true, wait }
 import ../share/entries { OutsideIds, Proposal }
 import ./fixtures/campus { Campus, book_ids }
 import ./fixtures/tabs { has_none, received, ticking }
 import ./main { play }
-import ./proposals
 
 with scenarios, test_tabs
 
@@ -99,7 +97,7 @@ test "Approve is stopped once if the ruling changes under the registrar's eyes" 
     ruling = campus.ruling(campus.propose([campus.a, campus.b], campus.math_2))
     tab = campus.registrar.open_tab("/rulings/{ruling.id}")
     easier = Proposal { outside_ids: [campus.a], home_id: campus.math_2 }
-    _ = campus.mia.send(Server.proposals.revise(ruling.id, Edit.of(ruling.proposal, easier)))
+    campus.revise(ruling.id, easier)
     wait(3s)
     tab.click("Approve")
     expect tab.has_text(css("body"), "has changed since") and book_ids().is_empty()
@@ -115,7 +113,7 @@ test "Approve is also stopped if the revision makes the ruling outranked" {
     ruling = campus.ruling(campus.propose([campus.b, campus.c], campus.math_2))
     tab = campus.registrar.open_tab("/rulings/{ruling.id}")
     easier = Proposal { outside_ids: [campus.a], home_id: campus.math_2 }
-    _ = campus.mia.send(Server.proposals.revise(ruling.id, Edit.of(ruling.proposal, easier)))
+    campus.revise(ruling.id, easier)
     wait(3s)
     tab.click(css("main header button.primary"))
     expect book_ids() == [first] and tab.has_text(css("body"), "has changed since")
@@ -135,7 +133,7 @@ test "whatever a ruling is revised to, no button decides on it at the first pres
     read = campus.ruling(campus.propose(choices[each(0..3)], campus.math_2))
     tab = campus.registrar.open_tab("/rulings/{read.id}")
     revised = Proposal { ..read.proposal, outside_ids: choices[each(0..3)] }
-    _ = campus.mia.send(Server.proposals.revise(read.id, Edit.of(read.proposal, revised)))
+    campus.revise(read.id, revised)
     wait(3s)
 
     labels = tab.texts(css("main header button"))

@@ -2,7 +2,7 @@
 import test_tabs { BrowserTab, css }
 import server/scenarios { wait }
 import ../share/entries { CourseCode }
-import ./fixtures/campus { Campus, Harbor, add_course }
+import ./fixtures/campus { Campus, add_course }
 import ./fixtures/tabs { download_book }
 import ./main { play }
 
@@ -41,29 +41,31 @@ fn Place.expect_just(self, tab: BrowserTab, typed: Str, code: Str) {
 
 test "a code is found with no space, a hyphen, or a PDF's space or dash" {
   play(() => {
-    Harbor { campus, mat_140, mat_141, math_101, math_102, .. } = Harbor()
-    campus.enact([mat_140], math_101)
-    campus.enact([mat_141], math_102)
+    campus = Campus()
+    (mat_140, mat_141, _) = campus.add_mat_courses()
+    campus.enact([mat_140], campus.math_1)
+    campus.enact([mat_141], campus.math_2)
     place = each(Place.all)
     tab = place.open(campus)
     for typed in ["MAT140", "mat-140", "MAT\u{a0}140", "MAT\u{2011}140", "MAT\u{2013}140"] {
       place.expect_just(tab, typed, "MAT 140")
     }
 
-    if place is :book | :rulings | :priority { place.expect_just(tab, "MATH101", "MAT 140") }
+    if place is :book | :rulings | :priority { place.expect_just(tab, "MATH1", "MAT 140") }
   })
 }
 
 test "the book's download has just the ruling that such a search found" {
   play(() => {
-    Harbor { campus, mat_140, mat_141, math_101, math_102, .. } = Harbor()
-    campus.enact([mat_140], math_101)
-    campus.enact([mat_141], math_102)
+    campus = Campus()
+    (mat_140, mat_141, _) = campus.add_mat_courses()
+    campus.enact([mat_140], campus.math_1)
+    campus.enact([mat_141], campus.math_2)
     tab = Place.book.open(campus)
     tab.type("Search", each("MAT140", "MAT\u{2013}140"))
     expect download_book(tab) == [
       "number,college,outside_codes,outside_titles,home_code,home_title,department,credits,conditions",
-      "1,Harbor College,MAT 140,Functions,MATH 101,Algebra,Mathematics,3,",
+      "1,Harbor College,MAT 140,Functions,MATH 1,Precalculus,Mathematics,3,",
     ]
   })
 }
@@ -82,8 +84,14 @@ test "a code that was saved with an en dash is found as it's typed" {
 
 test "Rulings doesn't search the dates of the last steps, but still sorts by them" {
   play(() => {
-    Harbor { campus, mat_140, mat_141, mat_142, math_101, math_102, math_202, .. } = Harbor()
-    for (outside, home) in [(mat_141, math_102), (mat_140, math_101), (mat_142, math_202)] {
+    campus = Campus()
+    (mat_140, mat_141, mat_142) = campus.add_mat_courses()
+    math_202 = add_course(campus.mia, campus.math, "MATH 202", "Topology", 4)
+    for (outside, home) in [
+      (mat_141, campus.math_2),
+      (mat_140, campus.math_1),
+      (mat_142, math_202),
+    ] {
       campus.enact([outside], home)
       wait(1m)
     }
@@ -91,7 +99,7 @@ test "Rulings doesn't search the dates of the last steps, but still sorts by the
     tab = Place.rulings.open(campus)
     expect Place.rulings.search(tab, "MATH 202") == ["MAT 142 → MATH 202"]
     expect Place.rulings.search(tab, "2027").is_empty()
-    newest_first: List<Text> = ["MAT 142 → MATH 202", "MAT 140 → MATH 101", "MAT 141 → MATH 102"]
+    newest_first: List<Text> = ["MAT 142 → MATH 202", "MAT 140 → MATH 1", "MAT 141 → MATH 2"]
     expect Place.rulings.search(tab, "") == newest_first
     tab.click(css("th button", text: "Last step"))
     expect tab.texts(css(Place.rulings.found)) == newest_first.reversed()

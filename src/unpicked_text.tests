@@ -1,7 +1,7 @@
 // Scenes in which an adviser leaves text in "Outside courses" that she hasn't picked from the list.
 import test_tabs { BrowserTab, css }
 import server/scenarios
-import ./fixtures/campus { Harbor }
+import ./fixtures/campus { Campus }
 import ./main { play }
 import ./rulings
 
@@ -16,46 +16,48 @@ fn enter(tab: BrowserTab, text: Str) {
   tab.press_in(field, "enter")
 }
 
-fn saved_outside_ids(harbor: Harbor) -> List<List<Int>> {
-  harbor.campus.mia.send(Server.rulings.list())
+fn saved_outside_ids(campus: Campus) -> List<List<Int>> {
+  campus.mia.send(Server.rulings.list())
     .map(it => it.ruling.equivalence.outside.map(course => course.id))
 }
 
 test "a mistyped second course stops a proposal, and the form keeps everything" {
   play(() => {
-    harbor = Harbor()
-    tab = harbor.campus.mia.open_tab("/propose")
-    tab.type("Home course", "MATH 104 Analysis")
+    campus = Campus()
+    (_, mat_141, mat_142) = campus.add_mat_courses()
+    tab = campus.mia.open_tab("/propose")
+    tab.type("Home course", "MATH 2 Calculus")
     enter(tab, "MAT 141")
     enter(tab, "MAT 1422")
-    expect saved_outside_ids(harbor).is_empty() and tab.is_visible(message)
+    expect saved_outside_ids(campus).is_empty() and tab.is_visible(message)
     tab.click(send)
-    expect saved_outside_ids(harbor).is_empty() and tab.is_visible(message)
+    expect saved_outside_ids(campus).is_empty() and tab.is_visible(message)
     expect tab.value(field) == "MAT 1422" and tab.attribute(field, "aria-invalid") == "true"
-    expect tab.texts(css(".preview .code")) == ["MAT 141", "MATH 104"]
+    expect tab.texts(css(".preview .code")) == ["MAT 141", "MATH 2"]
 
     enter(tab, "MAT 142")
     expect not tab.is_visible(message)
     tab.click(send)
-    expect tab.texts(css("h1")) == ["MAT 141 + MAT 142 → MATH 104"] and tab.is_visible("Waiting")
-    expect saved_outside_ids(harbor) == [[harbor.mat_141, harbor.mat_142]]
+    expect tab.texts(css("h1")) == ["MAT 141 + MAT 142 → MATH 2"] and tab.is_visible("Waiting")
+    expect saved_outside_ids(campus) == [[mat_141, mat_142]]
   })
 }
 
 test "a course that isn't picked stops a revision until its text is cleared" {
   play(() => {
-    harbor = Harbor()
-    id = harbor.campus.propose([harbor.mat_141], harbor.math_104)
-    tab = harbor.campus.mia.open_tab("/rulings/{id}/revise")
+    campus = Campus()
+    (_, mat_141, _) = campus.add_mat_courses()
+    id = campus.propose([mat_141], campus.math_2)
+    tab = campus.mia.open_tab("/rulings/{id}/revise")
     tab.type(field, "MAT 142")
     tab.type("Reasons", "It takes both.")
     tab.click(send)
-    expect harbor.campus.mia.send(Server.rulings.detail(id)).history.size == 1
+    expect campus.mia.send(Server.rulings.detail(id)).history.size == 1
     expect tab.is_visible(message) and tab.value(field) == "MAT 142"
 
     tab.type(field, each("", "  ", "\u{a0}"))
     tab.click(send)
-    expect tab.texts(css("h1")) == ["MAT 141 → MATH 104"] and tab.is_visible("It takes both.")
+    expect tab.texts(css("h1")) == ["MAT 141 → MATH 2"] and tab.is_visible("It takes both.")
     expect tab.texts(css(".history b")) == ["Proposed by mia", "Revised by mia"]
   })
 }
@@ -96,12 +98,13 @@ test "the form sends all that the field shows, or else sends nothing and keeps i
 ) {
   set_time_limit(5m)
   play(() => {
-    harbor = Harbor()
-    id = harbor.campus.propose([harbor.mat_140], harbor.math_101)
-    before = harbor.campus.mia.send(Server.rulings.list())
-    tab = harbor.campus.mia.open_tab(if is_revising { "/rulings/{id}/revise" } else { "/propose" })
+    campus = Campus()
+    (mat_140, _, _) = campus.add_mat_courses()
+    id = campus.propose([mat_140], campus.math_1)
+    before = campus.mia.send(Server.rulings.list())
+    tab = campus.mia.open_tab(if is_revising { "/rulings/{id}/revise" } else { "/propose" })
     if not is_revising { enter(tab, "MAT 140") }
-    tab.type("Home course", "MATH 104 Analysis")
+    tab.type("Home course", "MATH 2 Calculus")
 
     var courses = chosen(tab), text = ""
     for touch in touches {
@@ -124,9 +127,9 @@ test "the form sends all that the field shows, or else sends nothing and keeps i
 
     if tab.is_visible(send) { tab.click(send) }
     if text.is_blank() and not courses.is_empty() {
-      expect tab.texts(css("h1")) == ["{courses} → MATH 104"]
+      expect tab.texts(css("h1")) == ["{courses} → MATH 2"]
     } else {
-      expect harbor.campus.mia.send(Server.rulings.list()) == before
+      expect campus.mia.send(Server.rulings.list()) == before
       expect (chosen(tab), tab.value(field)) == (courses, text)
       expect tab.is_visible(message) == not text.is_blank()
     }
