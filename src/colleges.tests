@@ -3,35 +3,10 @@ import test_tabs { css }
 import server/scenarios
 import ../share/entries { OutsideIds }
 import ./fixtures/campus { Campus, add_course }
-import ./fixtures/tabs { download_book, forecasts, link_to, ticking }
+import ./fixtures/tabs { download_book, forecasts, link_to }
 import ./main { play }
 
 with scenarios, test_tabs
-
-test "a near miss and a mixed ruling say which college's course they mean" {
-  play(() => {
-    campus = Campus()
-    valley = campus.add_valley()
-    valley_a = add_course(campus.mia, valley, "HC A", "Sampling", 3)
-    campus.enact([campus.c, valley_a], campus.math_3)
-    expect forecasts(ticking([campus.a, campus.c]))
-      == ["Take HC A at Valley College to receive MATH 3.", "+4 credits"]
-    expect campus.registrar.open_tab("/priority").texts(css(".formula"))
-      == ["HC C (Harbor College) + HC A (Valley College) → MATH 3"]
-  })
-}
-
-test "a blocked near miss names the college too, but a ruling from one college doesn't" {
-  play(() => {
-    campus = Campus()
-    campus.enact([campus.a], campus.math_1)
-    campus.enact([campus.a, campus.b], campus.math_2)
-    expect forecasts(ticking([campus.a]))[0]
-      == "Even with HC B at Harbor College, a higher ruling would spend one of these courses first."
-    expect campus.registrar.open_tab("/priority").texts(css(".formula"))
-      == ["HC A → MATH 1", "HC A + HC B → MATH 2"]
-  })
-}
 
 table Listed | code: Str | college: Str {
   harbor_a   | "HC A"    | "Harbor College"

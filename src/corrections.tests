@@ -9,7 +9,7 @@ import ./courses
 import ./decisions
 import ./fixtures/accounts { invited }
 import ./fixtures/campus { Campus, add_course }
-import ./fixtures/tabs { link_to, received, totals }
+import ./fixtures/tabs { link_to, received, ticking, totals }
 import ./main { play }
 import ./providers
 import ./rulings
@@ -75,6 +75,45 @@ test "a correction goes in the history of each ruling that names the course, and
     kill()
     start([])
     expect ids.map(id => campus.corrections(id)) == [of_home + of_outside, of_home, of_outside]
+  })
+}
+
+test "a ruling's lab stays in the catalog, and a correction to it goes in the history" {
+  play(() => {
+    campus = Campus()
+    lab = campus.add_lab()
+    id = campus.enact([campus.a], campus.math_1, lab_id: lab)
+    listed = campus.course(lab)
+    correcting = Server.courses.correct(lab, Edit.of(listed.details, CourseDetails {
+      ..listed.details,
+      credits: 2,
+    }))
+
+    expect campus.registrar.send(Server.courses.remove(Seen.of(listed))) fails e
+      and e.message == "A ruling names this course, so it has to stay in the catalog."
+    expect campus.mia.send(Server.courses.remove(Seen.of(listed))) fails e and e.kind is :forbidden
+    expect campus.mia.send(correcting) fails e and e.kind is :forbidden
+
+    _ = campus.registrar.send(correcting)
+    expect campus.mia.open_tab("/rulings/{id}").texts(css(".history :is(b, p)")) == [
+      "Proposed by mia",
+      "Approved by Registrar",
+      "Course corrected by Registrar",
+      "MATH 1L (Mathematics)",
+      "Credits: from 1 to 2",
+    ]
+  })
+}
+
+test "a result follows a correction to the lab's credits" {
+  play(() => {
+    campus = Campus()
+    lab = campus.add_lab()
+    campus.enact([campus.a], campus.math_1, lab_id: lab)
+    details = campus.course(lab).details
+    change = Edit.of(details, CourseDetails { ..details, credits: 2 })
+    _ = campus.registrar.send(Server.courses.correct(lab, change))
+    expect totals(ticking([campus.a])) == ["5", "2", "1 of 1"]
   })
 }
 

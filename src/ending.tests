@@ -5,7 +5,7 @@ import server/scenarios { wait }
 import ../share/conditions { Conditions }
 import ./fixtures/accounts { joined }
 import ./fixtures/campus { Campus, book_ids, c_from_2018_to_2023 }
-import ./fixtures/tabs { assumed, give, has_none, link_to, received, why_unused }
+import ./fixtures/tabs { assumed, give, has_none, link_to, received, ticking, totals, why_unused }
 import ./main { play }
 
 with scenarios, test_tabs
@@ -54,6 +54,21 @@ test "a ruling is ended, and another takes over its courses from the next year" 
     expect received(visitor).is_empty()
     expect why_unused(visitor)
       == ["Ruling 1 requires: until 2023. Ruling 2 requires: B or better, from 2024."]
+  })
+}
+
+test "a ruling with a lab takes over from one that was ended" {
+  play(() => {
+    campus = Campus()
+    lab = campus.add_lab()
+    first = campus.enact([campus.a], campus.math_1)
+    campus.end(first, 2023)
+    campus.enact([campus.a], campus.math_1, Conditions { first_year: 2024 }, lab_id: lab)
+    tab = ticking([campus.a])
+    give(tab, "HC A", "", "2023")
+    expect totals(tab) == ["3", "1", "1 of 1"]
+    give(tab, "HC A", "", "2024")
+    expect totals(tab) == ["4", "2", "1 of 1"]
   })
 }
 

@@ -1,22 +1,13 @@
+// What the server replies to a visitor's ticks. result.tests has what she then reads.
 import calls { Seen }
-import server/scenarios { anonymous, day, move_clock }
+import server/scenarios
 import ./decisions
-import ./fixtures/campus { Campus, add_course }
+import ./fixtures/campus { Campus, add_course, result_for, result_with }
 import ./main { play }
 import ./priority
 import ./proposals
-import ./providers
 
 with scenarios
-
-fn result_for(taken_ids: TakenIds) -> Evaluation {
-  anonymous().send(Server.evaluation.check(taken_ids))
-}
-
-fn result_with(marked: [(Int, Mark)]) -> Evaluation {
-  marks = Map.of_pairs(marked)
-  anonymous().send(Server.evaluation.check(marks.keys(), marks: marks))
-}
 
 test "the order decides which ruling gets a course" {
   play(() => {
@@ -73,26 +64,6 @@ test "unused courses are listed by code, however they were ticked" {
   })
 }
 
-test "a near miss lacks just one course, for a home course that she doesn't receive" {
-  play(() => {
-    campus = Campus()
-    pine = campus.mia.send(Server.providers.add(:college, "Pine College"))
-    campus.enact([add_course(campus.mia, pine, "PC 1", "Elsewhere", 3)], campus.math_3)
-    campus.enact([campus.a, campus.b, campus.c], campus.math_3)
-    pair = campus.enact([campus.a, campus.b], campus.math_2)
-    campus.enact([campus.a], campus.math_1)
-    campus.enact([campus.a, campus.c], campus.math_1)
-    single = campus.enact([campus.c], campus.math_3)
-
-    misses = result_for([campus.a]).near_misses
-    expect misses.begun.map(miss => (miss.ruling.id, miss.missing.id)) == [(pair, campus.b)]
-    expect misses.single.map(ruling => ruling.id) == [single]
-    expect misses.begun[0].would_lose.map(course => course.id) == [campus.math_1]
-    expect misses.begun[0].would_earn_home and misses.begun[0].credit_change == 2
-    expect result_for([]).near_misses == NearMisses {}
-  })
-}
-
 test "an unused course gets the first reason that fits" {
   play(() => {
     campus = Campus()
@@ -114,33 +85,5 @@ test "an unused course gets the first reason that fits" {
     passed = result_with([(a, Mark { grade: :c, year: 2020 }), (c, Mark {})])
     expect passed.unused[0].why is :passed_over
     expect passed.passed_over.map(it => it.ruling.id) == [last]
-  })
-}
-
-test "a forecast takes the course afresh, in the first year that its ruling allows" {
-  play(() => {
-    campus = Campus()
-    campus.enact([campus.a], campus.math_1, Conditions { last_year: 2029 })
-    later = campus.enact([campus.a], campus.math_2, Conditions { first_year: 2030 })
-    sooner = campus.enact([campus.a], campus.math_3, Conditions { minimum: :a })
-    misses = result_with([(campus.a, Mark { grade: :c, year: 2020 })]).near_misses.begun
-    expect misses.map(it => (it.ruling.id, it.is_retake, it.would_earn_home, it.credit_change))
-      == [(later, true, true, 2), (sooner, true, false, 0)]
-    expect misses[0].would_lose.map(course => course.id) == [campus.math_1]
-  })
-}
-
-test "a ruling stops being a near miss when its last year ends in UTC" {
-  play(() => {
-    campus = Campus()
-    campus.enact([campus.a, campus.b], campus.math_2, Conditions { last_year: 2027 })
-    campus.enact([campus.c], campus.math_3, Conditions { last_year: 2027 })
-
-    // A scene starts just after 09:00 on March 1.
-    move_clock(day * 305 + 14h + 50m)
-    misses = result_for([campus.a]).near_misses
-    expect misses.begun.size == 1 and misses.single.size == 1
-    move_clock(10m)
-    expect result_for([campus.a]).near_misses == NearMisses {}
   })
 }

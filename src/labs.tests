@@ -4,7 +4,7 @@ import tasks
 import test_tabs { BrowserTab, css, open_tab }
 import server/scenarios { wait }
 import ../share/conditions { Conditions }
-import ../share/entries { CourseDetails, Proposal }
+import ../share/entries { Proposal }
 import ./courses
 import ./decisions
 import ./fixtures/campus { Campus, add_course, book_ids }
@@ -127,33 +127,6 @@ test "a lab doesn't make a ruling's courses different from another's" {
   })
 }
 
-test "a ruling's lab stays in the catalog, and a correction to it goes in the history" {
-  play(() => {
-    campus = Campus()
-    lab = campus.add_lab()
-    id = campus.enact([campus.a], campus.math_1, lab_id: lab)
-    listed = campus.course(lab)
-    correcting = Server.courses.correct(lab, Edit.of(listed.details, CourseDetails {
-      ..listed.details,
-      credits: 2,
-    }))
-
-    expect campus.registrar.send(Server.courses.remove(Seen.of(listed))) fails e
-      and e.message == "A ruling names this course, so it has to stay in the catalog."
-    expect campus.mia.send(Server.courses.remove(Seen.of(listed))) fails e and e.kind is :forbidden
-    expect campus.mia.send(correcting) fails e and e.kind is :forbidden
-
-    _ = campus.registrar.send(correcting)
-    expect campus.mia.open_tab("/rulings/{id}").texts(css(".history :is(b, p)")) == [
-      "Proposed by mia",
-      "Approved by Registrar",
-      "Course corrected by Registrar",
-      "MATH 1L (Mathematics)",
-      "Credits: from 1 to 2",
-    ]
-  })
-}
-
 test "if a lab is proposed and removed at once, just one of those is done" {
   play(() => {
     campus = Campus()
@@ -190,29 +163,6 @@ test "the book and its download have one row for a ruling and its lab" {
     expect rows[0].ends_with(",outside_titles,home_code,home_title,department,credits,conditions")
     expect rows[1..]
       == ["1,Harbor College,HC A,Limits,MATH 1 + MATH 1L,Precalculus + Workshop,Mathematics,4,"]
-  })
-}
-
-test "the staff's searches find a ruling by its lab" {
-  play(() => {
-    campus = Campus()
-    lab = campus.add_lab()
-    campus.enact([campus.a], campus.math_1, lab_id: lab)
-    campus.enact([campus.b], campus.math_2)
-    typed = each("1L", "workshop")
-    tab = campus.registrar.open_tab("/priority")
-    tab.type("Find a ruling", typed)
-    expect tab.texts(css(".formula")) == [formula]
-    expect tab.is_visible("Harbor College · Precalculus + Workshop")
-
-    tab.visit("/rulings?status=approved")
-    tab.type("Search", typed)
-    wait(1s)
-    expect tab.texts(css("tbody a")) == [formula]
-    tab.click(formula)
-    expect tab.texts(css("h1")) == [formula]
-    expect tab.texts(css(".home .code")) == ["MATH 1", "MATH 1L"]
-    expect tab.is_visible("That's 10 credits outside for 4 here.")
   })
 }
 

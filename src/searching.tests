@@ -1,5 +1,5 @@
 // Scenes in which someone searches for a course or a ruling.
-import test_tabs { BrowserTab, css }
+import test_tabs { BrowserTab, css, open_tab }
 import server/scenarios { wait }
 import ../share/entries { CourseCode }
 import ./fixtures/campus { Campus, add_course }
@@ -79,6 +79,41 @@ test "a code that was saved with an en dash is found as it's typed" {
     tab = place.open(campus)
     for typed in ["BIO200", "BIO 200", "BIO-200"] { place.expect_just(tab, typed, "BIO–200") }
     if place is :first_screen | :book { place.expect_just(tab, "harbor bio200", "BIO–200") }
+  })
+}
+
+test "a course is found by its code, however the transcript spaces or hyphenates it" {
+  play(() => {
+    campus = Campus()
+    _ = add_course(campus.mia, campus.harbor, each("MAT 140", "MAT-140", "MAT140"), "Series", 3)
+    tab = open_tab("/")
+    for typed in ["mat 140", "mat-140", "mat140"] {
+      tab.type("Find a course", typed)
+      expect tab.texts(css(".choices label span")) == ["Series"]
+    }
+  })
+}
+
+test "the staff's searches find a ruling by its lab" {
+  play(() => {
+    campus = Campus()
+    lab = campus.add_lab()
+    campus.enact([campus.a], campus.math_1, lab_id: lab)
+    campus.enact([campus.b], campus.math_2)
+    (typed, formula) = (each("1L", "workshop"), "HC A → MATH 1 + MATH 1L")
+    tab = campus.registrar.open_tab("/priority")
+    tab.type("Find a ruling", typed)
+    expect tab.texts(css(".formula")) == [formula]
+    expect tab.is_visible("Harbor College · Precalculus + Workshop")
+
+    tab.visit("/rulings?status=approved")
+    tab.type("Search", typed)
+    wait(1s)
+    expect tab.texts(css("tbody a")) == [formula]
+    tab.click(formula)
+    expect tab.texts(css("h1")) == [formula]
+    expect tab.texts(css(".home .code")) == ["MATH 1", "MATH 1L"]
+    expect tab.is_visible("That's 10 credits outside for 4 here.")
   })
 }
 
