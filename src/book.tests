@@ -1,10 +1,13 @@
+// The public book, and its download.
 import test_tabs { css, open_tab }
 import server/scenarios
 import ./fixtures/campus { Campus }
 import ./fixtures/tabs { download_book }
 import ./main { play }
 
-test "anyone can read, search and download the approved rulings" with scenarios, test_tabs {
+with scenarios, test_tabs
+
+test "anyone can read, search and download the approved rulings" {
   play(() => {
     campus = Campus()
     campus.enact([campus.c], campus.math_3)
@@ -18,5 +21,23 @@ test "anyone can read, search and download the approved rulings" with scenarios,
     tab.type("Search", "derivatives")
     expect download_book(tab)[1..]
       == ["2,Harbor College,HC A + HC B,Limits + Derivatives,MATH 2,Calculus,Mathematics,5,"]
+  })
+}
+
+test "the book and its download have one row for a ruling and its lab" {
+  play(() => {
+    campus = Campus()
+    lab = campus.add_lab()
+    campus.enact([campus.a], campus.math_1, lab_id: lab)
+    campus.enact([campus.b], campus.math_2)
+    tab = open_tab("/book")
+    tab.type("Search", each("1L", "workshop"))
+    expect tab.texts(css("tbody .code")) == ["HC A", "MATH 1 + MATH 1L"]
+    expect tab.texts(css("tbody small")) == ["Limits", "Precalculus + Workshop"]
+    expect tab.texts(css("tbody td:last-child")) == ["4"]
+    rows = download_book(tab)
+    expect rows[0].ends_with(",outside_titles,home_code,home_title,department,credits,conditions")
+    expect rows[1..]
+      == ["1,Harbor College,HC A,Limits,MATH 1 + MATH 1L,Precalculus + Workshop,Mathematics,4,"]
   })
 }

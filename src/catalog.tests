@@ -1,17 +1,12 @@
 // Scenes on the catalog's screens.
-import test_tabs { BrowserTab, css, open_tab }
+import test_tabs { css, open_tab }
 import server/scenarios
-import ./courses
 import ./fixtures/accounts { signed_in }
 import ./fixtures/campus { Campus }
-import ./fixtures/tabs { has_none }
+import ./fixtures/tabs { cells, has_none }
 import ./main { play }
 
 with scenarios, test_tabs
-
-fn cells(tab: BrowserTab) -> List<Text> {
-  tab.texts(css("tbody td")).filter(text => not text.is_empty())
-}
 
 test "the registrar adds, corrects and removes a department and its course" {
   play(() => {
@@ -66,26 +61,5 @@ test "a visitor only reads the catalog, and an adviser can't add a department" {
     tab.click("Mathematics")
     expect tab.texts(css("tbody .code")) == ["MATH 1", "MATH 2", "MATH 3"]
     expect not tab.is_visible("Add a course") and not tab.is_visible("Change MATH 1")
-  })
-}
-
-test "an adviser pastes a college's courses, and either all are added or none" {
-  play(() => {
-    campus = Campus()
-    tab = campus.mia.open_tab("/catalog/{campus.harbor}")
-    tab.click("Paste several")
-    tab.type("Rows to add", "HC D\tPottery\t2\nhc-a\tAgain\t3")
-    tab.click("Add them")
-    expect tab.is_visible("HC A is already listed, as Limits.")
-    tab.type("Rows to add", "BIO 101\tBiology\t3\nBIO 101L\t\"\t1\nBIO 102\t\"\t4")
-    tab.click("Add them")
-    expect tab.is_visible("Row 2 has a quotation mark that isn't closed.")
-    tab.type("Rows to add", "HC D\tPottery\t2\nHC E\tGlazing\t1")
-    tab.click("Add them")
-    expect tab.is_visible("Added 2 courses.")
-    expect cells(tab)[9..] == ["HC D", "Pottery", "2", "HC E", "Glazing", "1"]
-
-    pasting = Server.courses.add_pasted(campus.math, "MATH 9,Knots,3")
-    expect campus.add_biologist().send(pasting) fails e and e.kind is :forbidden
   })
 }

@@ -78,6 +78,21 @@ test "a correction goes in the history of each ruling that names the course, and
   })
 }
 
+test "once a ruling names a course, only the registrar corrects it, and nobody removes it" {
+  play(() => {
+    campus = Campus()
+    named = campus.ruling(campus.propose([campus.a], campus.math_1)).equivalence
+    for course in [named.home, named.outside[0]] {
+      expect not campus.mia.send(Server.courses.offering(course.provider_id)).courses[0].may_change
+      correcting = Server.courses.correct(course.id, Edit.of(course.details, course.details))
+      expect campus.mia.send(correcting) fails e and e.message.contains("only the registrar")
+      _ = campus.registrar.send(correcting)
+      expect campus.registrar.send(Server.courses.remove(Seen.of(course))) fails e
+        and e.message == "A ruling names this course, so it has to stay in the catalog."
+    }
+  })
+}
+
 test "a ruling's lab stays in the catalog, and a correction to it goes in the history" {
   play(() => {
     campus = Campus()

@@ -1,3 +1,11 @@
+// Pasting courses from a spreadsheet.
+import test_tabs
+import server/scenarios
+import ./courses
+import ./fixtures/campus { Campus }
+import ./fixtures/tabs { cells }
+import ./main { play }
+
 test "rows are read with tabs or commas, and blank ones are skipped" {
   pasted = each("A 1\tSets, Logic\t3\r\n\r\nA 2\tLab\t0\r\n", "A 1,\"Sets, Logic\",3\nA 2, Lab, 0")
   expect parse(pasted) == [
@@ -42,6 +50,30 @@ test "a quotation has to close on its own line, so that two rows never become on
   expect parse("A 1,\"Sets\nand Logic\",3") fails e and e.message == unclosed(1)
   expect parse("A 1\t\"Hamlet\" and After\t3\nA 2\tPipe 2\"\t3").map(it => "{it.title}")
     == ["\"Hamlet\" and After", "Pipe 2\""]
+}
+
+// ## In the dialog
+
+test "an adviser pastes a college's courses, and either all are added or none"
+    with scenarios, test_tabs {
+  play(() => {
+    campus = Campus()
+    tab = campus.mia.open_tab("/catalog/{campus.harbor}")
+    tab.click("Paste several")
+    tab.type("Rows to add", "HC D\tPottery\t2\nhc-a\tAgain\t3")
+    tab.click("Add them")
+    expect tab.is_visible("HC A is already listed, as Limits.")
+    tab.type("Rows to add", "BIO 101\tBiology\t3\nBIO 101L\t\"\t1\nBIO 102\t\"\t4")
+    tab.click("Add them")
+    expect tab.is_visible("Row 2 has a quotation mark that isn't closed.")
+    tab.type("Rows to add", "HC D\tPottery\t2\nHC E\tGlazing\t1")
+    tab.click("Add them")
+    expect tab.is_visible("Added 2 courses.")
+    expect cells(tab)[9..] == ["HC D", "Pottery", "2", "HC E", "Glazing", "1"]
+
+    pasting = Server.courses.add_pasted(campus.math, "MATH 9,Knots,3")
+    expect campus.add_biologist().send(pasting) fails e and e.kind is :forbidden
+  })
 }
 
 // ## Generated sheets

@@ -1,13 +1,56 @@
+// Approving, sending back and retiring a ruling. ending.tests has ending one, and priority.tests
+// where an approved one goes.
 import calls { Edit }
 import tasks
-import server/scenarios { kill, start }
-import ../share/entries { Proposal }
+import test_tabs { css }
+import server/scenarios { becomes_true, wait }
+import ../share/entries { OutsideIds, Proposal }
 import ./fixtures/accounts { joined }
-import ./fixtures/campus { Campus, book_ids }
+import ./fixtures/campus { Campus, book_ids, c_from_2018_to_2023 }
+import ./fixtures/tabs { has_none }
 import ./main { play }
 import ./proposals
 
-with scenarios
+with scenarios, test_tabs
+
+test "the registrar sees proposals arrive, and approves one and sends another back" {
+  play(() => {
+    campus = Campus()
+    tab = campus.registrar.open_tab("/rulings")
+    (good, bad) =
+      (campus.propose([campus.a], campus.math_1), campus.propose([campus.b], campus.math_2))
+    expect becomes_true(5s, () => tab.texts(css("nav .count")) == ["2"])
+    wait(1s)
+    tab.click("HC A → MATH 1")
+    expect tab.is_visible("No other ruling in the book names any of these courses.")
+    tab.set_network(each(:ok, :lost_reply(1)))
+    tab.click("Approve")
+    wait(45s)
+    expect book_ids() == [good] and tab.texts(css("nav .count")) == ["1"]
+
+    tab.click("HC B → MATH 2")
+    tab.click("Send back")
+    tab.type("Your reason", " ")
+    tab.click("Send it back")
+    expect tab.is_visible("Give a reason, in up to 1,000 characters.")
+    tab.type("Your reason", "It has no integrals.")
+    tab.click("Send it back")
+    expect campus.ruling(bad).status is :sent_back and has_none(tab, "nav .count")
+  })
+}
+
+test "the registrar retires a ruling, and the reason goes on record" {
+  play(() => {
+    campus = Campus()
+    tab = campus.registrar.open_tab("/rulings/{campus.enact([campus.a], campus.math_1)}")
+    tab.click("Retire")
+    tab.type("Your reason", "The syllabus has changed.")
+    tab.click("Retire it")
+    tab.click("Retired (1)")
+    tab.click("HC A → MATH 1")
+    expect book_ids().is_empty() and tab.is_visible("The syllabus has changed.")
+  })
+}
 
 test "only the registrar decides, or changes the order" {
   play(() => {
@@ -21,18 +64,6 @@ test "only the registrar decides, or changes the order" {
       expect person.send(Server.priority.move(approved.value.id, none)) fails e
         and e.kind is :forbidden
     }
-  })
-}
-
-test "a ruling isn't approved if it was revised after the registrar read it" {
-  play(() => {
-    campus = Campus()
-    read = campus.ruling(campus.propose([campus.a, campus.b], campus.math_2))
-    easier = Proposal { outside_ids: [campus.a], home_id: campus.math_2 }
-    campus.revise(read.id, easier)
-    expect campus.registrar.send(Server.decisions.approve(Seen.of(read), none)) fails e
-      and e.message.contains("changed since you saw it")
-    expect book_ids().is_empty()
   })
 }
 
@@ -75,29 +106,6 @@ test "if an approval and a withdrawal cross, just one of them is made" {
   })
 }
 
-test "if an approval, a move and a retirement cross, the order shows those that were made" {
-  play(() => {
-    campus = Campus()
-    top = campus.enact([campus.a], campus.math_1)
-    middle = campus.enact([campus.b], campus.math_2)
-    moved = campus.enact([campus.c], campus.math_3)
-    added = campus.propose([campus.a, campus.b], campus.math_3)
-    crossing = [
-      Server.decisions.approve(Seen.of(campus.ruling(added)), top),
-      Server.priority.move(moved, middle),
-      Server.decisions.retire(Seen.of(campus.ruling(top)), "Outdated"),
-    ]
-    simulate(only: [], () => {
-      statuses = tasks.map_index(3, i => campus.registrar.post_call(crossing[i]).status())
-      if statuses[0] == 200 {
-        expect statuses == [200, 200, 200] and book_ids() == [added, moved, middle]
-      } else {
-        expect statuses == [400, 200, 200] and book_ids() == [moved, middle]
-      }
-    })
-  })
-}
-
 test "an approval is made once, even if the server crashes or its disk fails" {
   play(() => {
     campus = Campus()
@@ -110,38 +118,93 @@ test "an approval is made once, even if the server crashes or its disk fails" {
   })
 }
 
-test "a ruling goes where it's put, and stays there through a restart" {
+// ## A ruling that has changed since the registrar saw it
+
+test "a ruling isn't approved if it was revised after the registrar read it" {
   play(() => {
     campus = Campus()
-    (first, second) =
-      (campus.enact([campus.a], campus.math_1), campus.enact([campus.b], campus.math_2))
-    third = campus.propose([campus.c], campus.math_3)
-    campus.registrar.send(Server.decisions.approve(Seen.of(campus.ruling(third)), second))
-    expect book_ids() == [first, third, second]
-
-    campus.registrar.send(Server.priority.move(first, none))
-    kill()
-    start([])
-    expect book_ids() == [third, second, first]
+    read = campus.ruling(campus.propose([campus.a, campus.b], campus.math_2))
+    easier = Proposal { outside_ids: [campus.a], home_id: campus.math_2 }
+    campus.revise(read.id, easier)
+    expect campus.registrar.send(Server.decisions.approve(Seen.of(read), none)) fails e
+      and e.message.contains("changed since you saw it")
+    expect book_ids().is_empty()
   })
 }
 
-test "a move or an approval is refused if its neighbor has left the book" {
+test "a ruling isn't approved from a screen that showed another minimum, or no lab" {
   play(() => {
     campus = Campus()
-    (kept, gone) =
-      (campus.enact([campus.a], campus.math_1), campus.enact([campus.b], campus.math_2))
-    waiting = campus.ruling(campus.propose([campus.c], campus.math_3))
-    campus.retire(gone)
-    for call in [
-      Server.priority.move(kept, gone),
-      Server.priority.move(gone, kept),
-      Server.priority.move(waiting.id, kept),
-      Server.decisions.approve(Seen.of(waiting), gone),
-    ] {
-      expect campus.registrar.send(call) fails e and e.message.contains("isn't in the book now.")
+    read = campus.ruling(campus.propose([campus.a], campus.math_1, c_from_2018_to_2023))
+    var revised = copy read.proposal
+    is_lab_added = each(false, true)
+    if is_lab_added { revised.lab_id = campus.add_lab() } else { revised.conditions.minimum = :d }
+    tab = campus.registrar.open_tab("/rulings/{read.id}")
+    campus.revise(read.id, revised)
+    expect campus.registrar.send(Server.decisions.approve(Seen.of(read), none)) fails e
+      and e.message.contains("changed since you saw it")
+
+    wait(each(0s, 3s))
+    tab.click("Approve")
+    expect tab.has_text(css("body"), "has changed since") and book_ids().is_empty()
+    expect tab.texts(css(".conditions"))
+      == ["{if is_lab_added { "C" } else { "D" }} or better, 2018 to 2023"]
+  })
+}
+
+test "Approve is stopped once if the ruling changes under the registrar's eyes" {
+  play(() => {
+    campus = Campus()
+    ruling = campus.ruling(campus.propose([campus.a, campus.b], campus.math_2))
+    tab = campus.registrar.open_tab("/rulings/{ruling.id}")
+    easier = Proposal { outside_ids: [campus.a], home_id: campus.math_2 }
+    campus.revise(ruling.id, easier)
+    wait(3s)
+    tab.click("Approve")
+    expect tab.has_text(css("body"), "has changed since") and book_ids().is_empty()
+    tab.click("Approve")
+    expect book_ids() == [ruling.id]
+  })
+}
+
+test "Approve is also stopped if the revision makes the ruling outranked" {
+  play(() => {
+    campus = Campus()
+    first = campus.enact([campus.a], campus.math_1)
+    ruling = campus.ruling(campus.propose([campus.b, campus.c], campus.math_2))
+    tab = campus.registrar.open_tab("/rulings/{ruling.id}")
+    easier = Proposal { outside_ids: [campus.a], home_id: campus.math_2 }
+    campus.revise(ruling.id, easier)
+    wait(3s)
+    tab.click(css("main header button.primary"))
+    expect book_ids() == [first] and tab.has_text(css("body"), "has changed since")
+  })
+}
+
+// This finds the buttons by itself, so it covers one that's added or renamed later.
+test "whatever a ruling is revised to, no button decides on it at the first press" {
+  set_time_limit(5m)
+  play(() => {
+    campus = Campus()
+    campus.enact([campus.a], campus.math_1)
+    campus.enact([campus.b], campus.math_3)
+
+    // These are outranked by the first ruling, by the second, and by neither.
+    choices: List<OutsideIds> = [[campus.a, campus.c], [campus.b, campus.c], [campus.c]]
+    read = campus.ruling(campus.propose(choices[each(0..3)], campus.math_2))
+    tab = campus.registrar.open_tab("/rulings/{read.id}")
+    revised = Proposal { ..read.proposal, outside_ids: choices[each(0..3)] }
+    campus.revise(read.id, revised)
+    wait(3s)
+
+    labels = tab.texts(css("main header button"))
+    tab.click(labels[each(0..labels.size)])
+    if tab.is_visible("Your reason") {
+      tab.type("Your reason", "No")
+      tab.click(css("dialog button.primary"))
     }
 
-    expect book_ids() == [kept] and campus.ruling(waiting.id) == waiting
+    expect campus.ruling(read.id).status is :waiting
+    expect tab.has_text(css("body"), "has changed since")
   })
 }

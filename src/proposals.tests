@@ -1,8 +1,9 @@
+// Which proposals the server takes, and from whom. proposal_form.tests has the form.
 import tasks
 import server/scenarios { anonymous }
 import ../share/conditions { Conditions }
 import ./fixtures/accounts { id_of, invited, joined }
-import ./fixtures/campus { Campus, add_course }
+import ./fixtures/campus { Campus, add_course, book_ids }
 import ./main { play }
 import ./people { Appointment }
 import ./providers
@@ -68,6 +69,70 @@ test "a proposal names outside courses that exist, once each" {
   })
 }
 
+test "the server refuses years out of order or range, and a minimum of P or F" {
+  play(() => {
+    campus = Campus()
+    for (conditions, status) in [
+      (`{"first_year":2024,"last_year":2023}`, 400),
+      (`{"first_year":1949}`, 400),
+      (`{"last_year":2101}`, 400),
+      (`{"minimum":"p"}`, 400),
+      (`{"minimum":"f"}`, 400),
+      (`{"minimum":"d_minus","first_year":1950,"last_year":2100}`, 200),
+    ] {
+      courses = "\"outside_ids\":[{campus.a}],\"home_id\":{campus.math_1}"
+      body = "\{\"proposal\":\{{courses},\"conditions\":{conditions}}}"
+      mia = campus.mia.with_header("idempotency-key", "call-{conditions.size}-{status}")
+      expect mia.post("/_calls/proposals/propose", body).status() == status
+    }
+  })
+}
+
+test "a lab is any other course of the home course's department" {
+  play(() => {
+    campus = Campus()
+    lab = campus.add_lab()
+    biology = campus.registrar.send(Server.providers.add(:department, "Biology"))
+    biol_101l = add_course(campus.registrar, biology, "BIOL 101L", "Dissection", 1)
+    read = campus.ruling(campus.propose([campus.b], lab, lab_id: campus.math_2))
+    refusal = "The lab has to be one of the department's courses. It may have been removed."
+    for lab_id in [biol_101l, campus.b, 999] {
+      expect campus.propose([campus.a], campus.math_1, lab_id: lab_id) fails e
+        and e.message == refusal
+      revision = Edit.of(read.proposal, Proposal { ..read.proposal, lab_id })
+      expect campus.mia.send(Server.proposals.revise(read.id, revision)) fails e
+        and e.message == refusal
+    }
+
+    courses = "\"outside_ids\":[{campus.a}],\"home_id\":{campus.math_1},\"lab_id\":{campus.math_1}"
+    mia = campus.mia.with_header("idempotency-key", "its-own-lab")
+    reply = mia.post("/_calls/proposals/propose", "\{\"proposal\":\{{courses}}}")
+    expect reply.status() == 400 and reply.body.contains("The lab can't be the home course itself.")
+    expect campus.mia.send(Server.rulings.list()).map(it => it.ruling) == [read]
+  })
+}
+
+test "if a lab is proposed and removed at once, just one of those is done" {
+  play(() => {
+    campus = Campus()
+    lab = campus.add_lab()
+    proposal = Proposal { outside_ids: [campus.a], home_id: campus.math_1, lab_id: lab }
+    seen = Seen.of(campus.course(lab))
+    simulate(only: [], () => {
+      statuses = tasks.map_index(2, i => match i {
+        0 => campus.mia.post_call(Server.proposals.propose(proposal)).status()
+        else => campus.registrar.post_call(Server.courses.remove(seen)).status()
+      })
+
+      expect statuses.sorted() == [200, 400]
+      labs = campus.mia.send(Server.rulings.list()).filter_map(it => it.ruling.equivalence.lab)
+      expect labs.map(course => course.id).has(lab) == (statuses[0] == 200)
+    })
+  })
+}
+
+// ## Proposing the same courses twice
+
 test "when two advisers propose the same ruling at once, one is saved" {
   play(() => {
     campus = Campus()
@@ -108,6 +173,21 @@ test "the same courses can be in several rulings, if their years don't overlap" 
   })
 }
 
+test "a lab doesn't make a ruling's courses different from another's" {
+  play(() => {
+    campus = Campus()
+    lab = campus.add_lab()
+    first = campus.enact([campus.a], campus.math_1, lab_id: each(none, some(campus.math_2)))
+    from_2024 = Conditions { first_year: 2024 }
+    expect campus.enact([campus.a], campus.math_1, from_2024, lab_id: lab) fails e
+      and e.message == "That ruling is already in the book for some of those years."
+
+    campus.end(first, 2023)
+    second = campus.enact([campus.a], campus.math_1, from_2024, lab_id: lab)
+    expect book_ids() == [first, second]
+  })
+}
+
 test "when three rulings are proposed at once, no two that are saved share a year" {
   play(() => {
     campus = Campus()
@@ -137,20 +217,5 @@ test "a withdrawn ruling stays on record, and can be proposed afresh" {
     campus.propose([campus.a], campus.math_1)
     expect campus.mia.send(Server.rulings.list()).map(it => it.ruling.status)
       == [:withdrawn, :waiting]
-  })
-}
-
-test "once a ruling names a course, only the registrar corrects it, and nobody removes it" {
-  play(() => {
-    campus = Campus()
-    named = campus.ruling(campus.propose([campus.a], campus.math_1)).equivalence
-    for course in [named.home, named.outside[0]] {
-      expect not campus.mia.send(Server.courses.offering(course.provider_id)).courses[0].may_change
-      correcting = Server.courses.correct(course.id, Edit.of(course.details, course.details))
-      expect campus.mia.send(correcting) fails e and e.message.contains("only the registrar")
-      _ = campus.registrar.send(correcting)
-      expect campus.registrar.send(Server.courses.remove(Seen.of(course))) fails e
-        and e.message == "A ruling names this course, so it has to stay in the catalog."
-    }
   })
 }

@@ -1,51 +1,75 @@
-// Scenes on the registrar's screens.
+// The registrar's order, and the warning that a ruling is outranked.
+import calls { Seen }
+import tasks
 import test_tabs { css }
-import server/scenarios { becomes_true, wait }
-import ../share/entries { OutsideIds, Proposal }
+import server/scenarios { becomes_true, kill, start, wait }
+import ./decisions
 import ./fixtures/campus { Campus, book_ids }
 import ./fixtures/tabs { has_none, received, ticking }
 import ./main { play }
 
 with scenarios, test_tabs
 
-test "the registrar sees proposals arrive, and approves one and sends another back" {
+test "a ruling goes where it's put, and stays there through a restart" {
   play(() => {
     campus = Campus()
-    tab = campus.registrar.open_tab("/rulings")
-    (good, bad) =
-      (campus.propose([campus.a], campus.math_1), campus.propose([campus.b], campus.math_2))
-    expect becomes_true(5s, () => tab.texts(css("nav .count")) == ["2"])
-    wait(1s)
-    tab.click("HC A → MATH 1")
-    expect tab.is_visible("No other ruling in the book names any of these courses.")
-    tab.set_network(each(:ok, :lost_reply(1)))
-    tab.click("Approve")
-    wait(45s)
-    expect book_ids() == [good] and tab.texts(css("nav .count")) == ["1"]
+    (first, second) =
+      (campus.enact([campus.a], campus.math_1), campus.enact([campus.b], campus.math_2))
+    third = campus.propose([campus.c], campus.math_3)
+    campus.registrar.send(Server.decisions.approve(Seen.of(campus.ruling(third)), second))
+    expect book_ids() == [first, third, second]
 
-    tab.click("HC B → MATH 2")
-    tab.click("Send back")
-    tab.type("Your reason", " ")
-    tab.click("Send it back")
-    expect tab.is_visible("Give a reason, in up to 1,000 characters.")
-    tab.type("Your reason", "It has no integrals.")
-    tab.click("Send it back")
-    expect campus.ruling(bad).status is :sent_back and has_none(tab, "nav .count")
+    campus.registrar.send(Server.priority.move(first, none))
+    kill()
+    start([])
+    expect book_ids() == [third, second, first]
   })
 }
 
-test "the registrar retires a ruling, and the reason goes on record" {
+test "a move or an approval is refused if its neighbor has left the book" {
   play(() => {
     campus = Campus()
-    tab = campus.registrar.open_tab("/rulings/{campus.enact([campus.a], campus.math_1)}")
-    tab.click("Retire")
-    tab.type("Your reason", "The syllabus has changed.")
-    tab.click("Retire it")
-    tab.click("Retired (1)")
-    tab.click("HC A → MATH 1")
-    expect book_ids().is_empty() and tab.is_visible("The syllabus has changed.")
+    (kept, gone) =
+      (campus.enact([campus.a], campus.math_1), campus.enact([campus.b], campus.math_2))
+    waiting = campus.ruling(campus.propose([campus.c], campus.math_3))
+    campus.retire(gone)
+    for call in [
+      Server.priority.move(kept, gone),
+      Server.priority.move(gone, kept),
+      Server.priority.move(waiting.id, kept),
+      Server.decisions.approve(Seen.of(waiting), gone),
+    ] {
+      expect campus.registrar.send(call) fails e and e.message.contains("isn't in the book now.")
+    }
+
+    expect book_ids() == [kept] and campus.ruling(waiting.id) == waiting
   })
 }
+
+test "if an approval, a move and a retirement cross, the order shows those that were made" {
+  play(() => {
+    campus = Campus()
+    top = campus.enact([campus.a], campus.math_1)
+    middle = campus.enact([campus.b], campus.math_2)
+    moved = campus.enact([campus.c], campus.math_3)
+    added = campus.propose([campus.a, campus.b], campus.math_3)
+    crossing = [
+      Server.decisions.approve(Seen.of(campus.ruling(added)), top),
+      Server.priority.move(moved, middle),
+      Server.decisions.retire(Seen.of(campus.ruling(top)), "Outdated"),
+    ]
+    simulate(only: [], () => {
+      statuses = tasks.map_index(3, i => campus.registrar.post_call(crossing[i]).status())
+      if statuses[0] == 200 {
+        expect statuses == [200, 200, 200] and book_ids() == [added, moved, middle]
+      } else {
+        expect statuses == [400, 200, 200] and book_ids() == [moved, middle]
+      }
+    })
+  })
+}
+
+// ## Placing a ruling as it's approved
 
 test "a pair can be approved above the ruling that would take one of its halves" {
   play(() => {
@@ -91,64 +115,25 @@ test "a ruling isn't put above one that came to outrank it while the screen was 
   })
 }
 
-test "Approve is stopped once if the ruling changes under the registrar's eyes" {
+test "sharing a lab makes rulings compete, but only their outside courses bring a warning" {
   play(() => {
     campus = Campus()
-    ruling = campus.ruling(campus.propose([campus.a, campus.b], campus.math_2))
-    tab = campus.registrar.open_tab("/rulings/{ruling.id}")
-    easier = Proposal { outside_ids: [campus.a], home_id: campus.math_2 }
-    campus.revise(ruling.id, easier)
-    wait(3s)
-    tab.click("Approve")
-    expect tab.has_text(css("body"), "has changed since") and book_ids().is_empty()
-    tab.click("Approve")
-    expect book_ids() == [ruling.id]
+    lab = campus.add_lab()
+    campus.enact([campus.a], campus.math_1, lab_id: lab)
+    sharing = campus.enact([campus.b], campus.math_2, lab_id: lab)
+    tab = campus.registrar.open_tab("/rulings/{sharing}")
+    expect tab.texts(css("#rivals .formula")) == ["HC A → MATH 1 + MATH 1L"]
+      and has_none(tab, ".alert")
+
+    tab.visit("/rulings/{campus.enact([campus.a], campus.math_2)}")
+    expect tab.has_text(css(".alert"), "gets MATH 1 and MATH 1L by that ruling instead.")
+    tab.visit("/priority")
+    expect tab.texts(css(".outranked .warning"))
+      == ["Someone with just these courses gets MATH 1 and MATH 1L by ruling 1 instead."]
   })
 }
 
-test "Approve is also stopped if the revision makes the ruling outranked" {
-  play(() => {
-    campus = Campus()
-    first = campus.enact([campus.a], campus.math_1)
-    ruling = campus.ruling(campus.propose([campus.b, campus.c], campus.math_2))
-    tab = campus.registrar.open_tab("/rulings/{ruling.id}")
-    easier = Proposal { outside_ids: [campus.a], home_id: campus.math_2 }
-    campus.revise(ruling.id, easier)
-    wait(3s)
-    tab.click(css("main header button.primary"))
-    expect book_ids() == [first] and tab.has_text(css("body"), "has changed since")
-  })
-}
-
-// This finds the buttons by itself, so it covers one that's added or renamed later.
-test "whatever a ruling is revised to, no button decides on it at the first press" {
-  set_time_limit(5m)
-  play(() => {
-    campus = Campus()
-    campus.enact([campus.a], campus.math_1)
-    campus.enact([campus.b], campus.math_3)
-
-    // These are outranked by the first ruling, by the second, and by neither.
-    choices: List<OutsideIds> = [[campus.a, campus.c], [campus.b, campus.c], [campus.c]]
-    read = campus.ruling(campus.propose(choices[each(0..3)], campus.math_2))
-    tab = campus.registrar.open_tab("/rulings/{read.id}")
-    revised = Proposal { ..read.proposal, outside_ids: choices[each(0..3)] }
-    campus.revise(read.id, revised)
-    wait(3s)
-
-    labels = tab.texts(css("main header button"))
-    tab.click(labels[each(0..labels.size)])
-    if tab.is_visible("Your reason") {
-      tab.type("Your reason", "No")
-      tab.click(css("dialog button.primary"))
-    }
-
-    expect campus.ruling(read.id).status is :waiting
-    expect tab.has_text(css("body"), "has changed since")
-  })
-}
-
-// ## The order
+// ## The Priority screen
 
 test "the registrar mends an outranked pair, and a visitor's open result follows" {
   play(() => {

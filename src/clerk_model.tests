@@ -6,9 +6,17 @@ import server/scenarios { Reply, TestClient, anonymous, kill, start }
 import ../share/conditions { Conditions, Grade, Mark, Year }
 import ../share/entries { CourseCode, CourseDetails, Marks, OutsideIds, Proposal, ProviderKind }
 import ../share/lifecycle { Status, Step }
+import ./book
+import ./courses
+import ./decisions
+import ./evaluation
 import ./fixtures/accounts { joined }
 import ./fixtures/campus { Campus }
 import ./main { play }
+import ./priority
+import ./proposals
+import ./rulings
+import ./saved_lists
 
 // ## The clerk
 // This is written from NOTES.md, and calls none of the server's code.
