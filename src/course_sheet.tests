@@ -76,6 +76,25 @@ test "an adviser pastes a college's courses, and either all are added or none"
   })
 }
 
+test "a row that can't be read is named before any code, and a paste can't repeat its own code"
+    with scenarios, test_tabs {
+  play(() => {
+    campus = Campus()
+    tab = campus.mia.open_tab("/catalog/{campus.harbor}")
+    tab.click("Paste several")
+    for (pasted, refusal) in [
+      ("hc-a,Again,3\nHC D,\"Pottery,2", "Row 2 has a quotation mark that isn't closed."),
+      ("HC D,Pottery,2\nhc-d,Glazing,1", "HC D is already listed, as Pottery."),
+    ] {
+      tab.type("Rows to add", pasted)
+      tab.click("Add them")
+      expect tab.is_visible(refusal)
+      expect campus.mia.send(Server.courses.list(:college)).map(course => course.id)
+        == [campus.a, campus.b, campus.c]
+    }
+  })
+}
+
 // ## Generated sheets
 
 type Title = plain | with_comma | with_quotation | quotation_first | with_inches

@@ -4,7 +4,7 @@ import server/scenarios { day, move_clock }
 import ../share/conditions { Conditions, Year }
 import ./fixtures/campus { Campus, add_course, result_for, result_with }
 import ./fixtures/tabs {
-  forecasts, grade_note, has_none, received, ticking, totals, why_passed_over, why_unused,
+  forecasts, give, grade_note, has_none, received, ticking, totals, why_passed_over, why_unused,
 }
 import ./main { play }
 import ./providers
@@ -96,6 +96,27 @@ test "a near miss promises only what taking the course would really bring" {
       "Even with HC C at Harbor College, a higher ruling would spend one of these courses first.",
       "Same total",
     ]
+  })
+}
+
+test "a blocked near miss says what she'd lose, and that comes true" {
+  play(() => {
+    campus = Campus()
+    campus.enact([campus.a, campus.b], campus.math_1)
+    campus.enact([campus.a], campus.math_2)
+    campus.enact([campus.a, campus.b], campus.math_3)
+    tab = ticking([campus.a])
+    expect totals(tab) == ["5", "1", "1 of 1"]
+    expect forecasts(tab)[2..] == [
+      "Even with HC B at Harbor College, a higher ruling would spend one of these courses first. You would no longer receive MATH 2.",
+      "−2 credits",
+    ]
+
+    tab.click("HC B Derivatives")
+    expect totals(tab) == ["3", "1", "2 of 2"]
+    expect tab.texts(css("#passed-over .formula")) == ["HC A → MATH 2", "HC A + HC B → MATH 3"]
+    expect why_passed_over(tab)
+      == ["Ruling 1 already spends HC A.", "Ruling 1 already spends HC A and HC B."]
   })
 }
 
@@ -203,6 +224,23 @@ test "any letter grade is better than a P, but it counts only in the forecast's 
 }
 
 // ## Labs
+
+test "a retake's forecast counts its lab, and has the note if a better grade would matter" {
+  play(() => {
+    campus = Campus()
+    campus.enact([campus.a], campus.math_2, Conditions { minimum: :a })
+    campus.enact([campus.a], campus.math_1, Conditions { minimum: :c }, lab_id: campus.math_3)
+    tab = ticking([campus.a])
+    give(tab, "HC A", "D", "")
+    expect forecasts(tab) == [
+      "Retake HC A at Harbor College (C or better) to receive MATH 1 and MATH 3.",
+      "+7 credits",
+      grade_note,
+      "Retake HC A at Harbor College (A or better) to receive MATH 2.",
+      "+5 credits",
+    ]
+  })
+}
 
 test "a lab is lost with its home course" {
   play(() => {

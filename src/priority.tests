@@ -203,3 +203,20 @@ test "a move shows at once, and goes back if it can't be saved" {
     expect tab.has_text(css("body"), "The server can't be reached")
   })
 }
+
+test "a ruling past the first 200 is found by a search, and can be put first" {
+  set_time_limit(5m)
+  play(() => {
+    campus = Campus()
+    ids = campus.add_extras(201).map(id => campus.enact([id], campus.math_1))
+    tab = campus.registrar.open_tab("/priority")
+    expect tab.count(css(".ranked")) == 200
+    expect tab.is_visible("These are the first 200 of 201. Search to find the rest.")
+    tab.type("Find a ruling", "Z 201")
+    expect tab.texts(css(".rank, .formula")) == ["201", "Z 201 → MATH 1"]
+    tab.click("More for Z 201 → MATH 1")
+    tab.click("Put first")
+    expect tab.texts(css(".rank, .formula")) == ["1", "Z 201 → MATH 1"]
+    expect book_ids() == [ids[200]] + ids[..200]
+  })
+}

@@ -1,8 +1,9 @@
+import calls { Seen }
 import test_tabs { css, open_tab }
-import server/scenarios { kill, start }
+import server/scenarios { becomes_true, kill, start }
 import ./fixtures/accounts { join_by_form, joined }
 import ./fixtures/campus { Campus, c_from_2018_to_2023 }
-import ./fixtures/tabs { give, given, link_to, received }
+import ./fixtures/tabs { give, given, link_to, received, totals }
 import ./main { play }
 
 test "a visitor joins to save her ticks, and her list follows the book" with scenarios, test_tabs {
@@ -56,6 +57,21 @@ test "a grade and a year go with a copied link and a saved list, through a resta
     for opened in [tab, open_tab("/{link}", browser: "phone")] {
       expect given(opened, "HC A") == ["c_minus", "2020"] and received(opened).is_empty()
     }
+  })
+}
+
+test "a course that leaves the catalog drops out of a saved list" with scenarios, test_tabs {
+  play(() => {
+    (campus, val) = (Campus(), joined("val"))
+    campus.enact([campus.a], campus.math_1)
+    val.send(Server.saved_lists.save([campus.a, campus.c], "So far"))
+    tab = val.open_tab("/saved")
+    expect tab.is_visible("3 credits from 2 ticked courses")
+
+    campus.registrar.send(Server.courses.remove(Seen.of(campus.course(campus.c))))
+    expect becomes_true(5s, () => tab.is_visible("3 credits from 1 ticked course"))
+    tab.click("Open So far")
+    expect totals(tab) == ["3", "1", "1 of 1"]
   })
 }
 

@@ -1,6 +1,7 @@
 // Scenes in which someone searches for a course or a ruling.
 import test_tabs { BrowserTab, css, open_tab }
 import server/scenarios { wait }
+import ../share/conditions { Conditions }
 import ../share/entries { CourseCode }
 import ./fixtures/campus { Campus, add_course }
 import ./fixtures/tabs { download_book }
@@ -38,6 +39,8 @@ fn Place.search(self, tab: BrowserTab, typed: Str) -> List<Text> {
 fn Place.expect_just(self, tab: BrowserTab, typed: Str, code: Str) {
   expect @search(tab, typed) is [only] and only.starts_with(code)
 }
+
+// ## How a code is spelled
 
 test "a code is found with no space, a hyphen, or a PDF's space or dash" {
   play(() => {
@@ -90,6 +93,51 @@ test "a course is found by its code, however the transcript spaces or hyphenates
     for typed in ["mat 140", "mat-140", "mat140"] {
       tab.type("Find a course", typed)
       expect tab.texts(css(".choices label span")) == ["Series"]
+    }
+  })
+}
+
+// ## What each search looks at
+
+test "the book, Rulings and Priority each search their own parts of a ruling" {
+  play(() => {
+    campus = Campus()
+    campus.enact([campus.a], campus.math_1, Conditions { minimum: :c, first_year: 2018 })
+    campus.enact([campus.b], campus.math_2)
+    place = each(Place.book, :rulings, :priority)
+    tab = place.open(campus)
+    (first, both, neither): (List<Text>, List<Text>, List<Text>) = (["HC A"], ["HC A", "HC B"], [])
+    for (typed, expected) in [
+      ("precalculus", first),
+      ("2018", if place is :priority { neither } else { first }),
+      ("limits", if place is :book { first } else { neither }),
+      ("mia", if place is :rulings { both } else { neither }),
+    ] {
+      expect place.search(tab, typed).map(found => Text(found.first_bytes(4))).sorted() == expected
+      expect tab.is_visible("There are no approved rulings to show.")
+        == (place is :priority and expected.is_empty())
+    }
+  })
+}
+
+test "a hyphen stands for a space in a search for a course, but not in one for a ruling" {
+  play(() => {
+    campus = Campus()
+    campus.enact([campus.a], campus.math_1)
+    place = each(Place.first_screen, :proposal, :book, :rulings, :priority)
+    tab = place.open(campus)
+    if place is :first_screen | :proposal {
+      place.expect_just(tab, "harbor-limits", "HC A")
+    } else {
+      place.expect_just(tab, "harbor precalculus", "HC A")
+      expect place.search(tab, "harbor-precalculus").is_empty()
+    }
+
+    if place is :first_screen {
+      expect place.search(tab, "harbor-pottery").is_empty()
+      expect tab.is_visible(
+        "No course matches. If yours isn't listed, ask its department's adviser here to look at it."
+      )
     }
   })
 }
