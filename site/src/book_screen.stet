@@ -3,7 +3,7 @@ import browser
 import csv
 import fields
 import icons { Icon }
-import extra/data_table { DataTable, Query }
+import extra/data_table { DataTable }
 import ../../src/book { Numbered }
 import ./code_search
 import ./equivalence { ConditionsLine }
@@ -40,20 +40,8 @@ fn Row.new(ruling: Numbered) -> Row {
   }
 }
 
-// The spellings are kept apart from the row, which is what's downloaded.
-data Listed { row: Row, spellings: Text }
-
-Listed is fields.Fields
-
 view BookScreen() at "/book" in Shell {
   live approved = await Server.book.list()
-  var query = Query {}
-  live respelled = code_search.respelled_words(@query.search)
-  live rows = @approved.map(ruling => Listed {
-    row: Row(ruling),
-    spellings: code_search.spellings(words.all_courses(ruling.equivalence), @respelled),
-  })
-
   live columns = [
     data_table.column("row.number", "No.", searchable: false),
     data_table.column("row.outside_codes", "Taken", cell_class: "wrap", also_shows: [
@@ -66,13 +54,13 @@ view BookScreen() at "/book" in Shell {
     data_table.column("row.department", "Department", filter: true),
     data_table.column("row.credits", "Credits", searchable: false),
   ]
-  live table = data_table.table(
-    @rows,
-    it => "{it.row.number}",
+  live listing = code_search.table(
+    @approved,
     @columns,
-    @query,
+    row_of: Row.new,
+    courses_of: ruling => words.all_courses(ruling.equivalence),
+    id_of: row => "{row.number}",
     default_sort: "row.number",
-    on.query: @query = value,
   )
 
   <title>"The book"</title>
@@ -81,14 +69,21 @@ view BookScreen() at "/book" in Shell {
       <h1>"The book"</h1>
       <p>"Every approved ruling. Where two need the same course, the lower number comes first."</p>
     </hgroup>
-    <button class="ghost screen-only" on.click={download(@table.matching_rows().map(it => it.row))}>
+    <button
+      class="ghost screen-only"
+      on.click={download(@listing.table.matching_rows().map(it => it.row))}
+    >
       <Icon name={icons.download}/>
       "Download as CSV"
     </button>
   </header>
-  <DataTable table={@table} label="Approved rulings" empty="No ruling has been approved yet.">
-    view cell(listed, field) {
-      row = listed.row
+  <DataTable
+    table={@listing.table}
+    label="Approved rulings"
+    empty="No ruling has been approved yet."
+  >
+    view cell(it, field) {
+      row = it.row
       match field {
         "row.outside_codes" => <CodeAndTitle
           code={row.outside_codes}
@@ -96,7 +91,7 @@ view BookScreen() at "/book" in Shell {
           conditions={row.conditions}
         />
         "row.home_code" => <CodeAndTitle code={row.home_code} title={row.home_title}/>
-        else => "{@table.cell_text(listed, field)}"
+        else => "{@listing.table.cell_text(it, field)}"
       }
     }
   </DataTable>

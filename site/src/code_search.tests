@@ -1,4 +1,3 @@
-import extra/data_table { Query }
 import ../../share/entries { CourseCode, CourseDetails }
 
 fn course(code: CourseCode) -> Course {
@@ -14,7 +13,7 @@ fn course(code: CourseCode) -> Course {
 fn finds(courses: [Course], search: Str) -> (Bool, Bool) {
   searched = text_search.fold(spellings(courses, respelled_words(search)))
   (
-    not filter([1], [Entry("", courses)], search).is_empty(),
+    not filter([1], [Findable("", courses)], search).is_empty(),
     Query { search }.search_words().all(word => searched.contains(word)),
   )
 }

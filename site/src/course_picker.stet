@@ -3,7 +3,7 @@ import ../../share/conditions { Grade, Mark, Year }
 import ../../share/entries { max_taken, TakenIds }
 import ../../src/courses { Course }
 import ./address
-import ./code_search { Entry }
+import ./code_search
 
 // A catalog may have thousands of courses, so they're drawn this many at a time.
 const batch_size = 200
@@ -20,8 +20,9 @@ pub view CoursePicker(
   live counted = within_limit(@taken)
   live marks = address.marks(@counted, @grades, @years)
   live ticked = catalog.filter(course => @counted.has(course.id))
-  live found = matching(if @is_showing_ticked { @ticked } else { catalog }, @search)
-  live shown = @found.courses
+  live searched =
+    code_search.course_list(if @is_showing_ticked { @ticked } else { catalog }, @search)
+  live shown = @searched.found
 
   fn set_ticked(id: Int, is_ticked: Bool) {
     @taken = @ticked.map(course => course.id).filter(other => other != id)
@@ -148,16 +149,6 @@ view MarkFields(course: Course, mark: Mark, on.give: Mark) {
 
 // The picker stops at the limit, but an address can be written by hand.
 pub fn within_limit(ids: [Int]) -> TakenIds { ids[..min(ids.size, max_taken)] }
-
-// The courses that have every word of the search, in which a hyphen counts as a space.
-pub helper matching(catalog: List<Course>, search: Str) {
-  live entries = catalog.map(course => Entry("{course.details.title} {course.provider}", [course]))
-  pub live courses: List<Course> = if search.is_empty() {
-    catalog
-  } else {
-    code_search.filter(catalog, @entries, search.replace("-", " "))
-  }
-}
 
 fn by_college(courses: [Course]) -> Map<Text, List<Course>> {
   var groups = Map<Text, List<Course>>()

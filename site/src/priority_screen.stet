@@ -4,7 +4,7 @@ import extra/sortable { Move, Sortable }
 import widgets/menus
 import ../../share/ordering
 import ../../src/priority { Ranked }
-import ./code_search { Entry }
+import ./code_search
 import ./equivalence { EquivalenceLine }
 import ./layout { Shell }
 import ./words
@@ -16,14 +16,13 @@ view PriorityScreen(edit search: Text = "", edit outranked: Bool = false) at "/p
   live saved = await Server.priority.list()
   live moves = Server.priority.move.pending.map(call => (call.args.id, call.args.above))
   live order = with_moves(@saved, @moves)
-  live entries = @order.map(search_entry)
-  live found = if @search.is_empty() {
-    @order
-  } else {
-    code_search.filter(@order, @entries, @search)
-  }
-
-  live matching = @found.filter(it => not (@outranked and it.outranked_by is none))
+  live searched = code_search.list(
+    @order,
+    @search,
+    text_of: searched_text,
+    courses_of: it => words.all_courses(it.ruling.equivalence),
+  )
+  live matching = @searched.found.filter(it => not (@outranked and it.outranked_by is none))
   live shown: List<Ranked> = @matching[..min(@matching.size, max_rows)]
 
   fn drop(move: Move<Text>) {
@@ -118,8 +117,7 @@ fn with_moves(saved: [Ranked], moves: [(Text, Text?)]) -> List<Ranked> {
   order.filter_map(id => by_id.get(id))
 }
 
-fn search_entry(ranked: Ranked) -> Entry {
+fn searched_text(ranked: Ranked) -> Text {
   named = ranked.ruling.equivalence
-  text = "{words.formula(named)} {words.colleges(named)} {named.home.provider} {words.home_titles(named)}"
-  Entry(text, words.all_courses(named))
+  "{words.formula(named)} {words.colleges(named)} {named.home.provider} {words.home_titles(named)}"
 }

@@ -1,9 +1,8 @@
 // One department's or college's courses.
 import calls
-import fields
 import icons { Icon }
 import router
-import extra/data_table { DataTable, Query }
+import extra/data_table { DataTable }
 import widgets/dialog
 import widgets/menus
 import ../../src/courses { ListedCourse }
@@ -14,32 +13,21 @@ import ./layout { Shell }
 
 type OpenDialog = closed | adding | pasting | correcting(course_id: Int)
 
-data Row { listed: ListedCourse, spellings: Text }
-
-Row is fields.Fields
-
 view ProviderScreen(id: Int) at "/catalog/{id}" in Shell {
   live offering = await Server.courses.offering(id)
   live provider = @offering.provider
-  var query = Query {}
-  live respelled = code_search.respelled_words(@query.search)
-  live rows = @offering.courses.map(listed => Row {
-    listed,
-    spellings: code_search.spellings([listed.course], @respelled),
-  })
-
   live columns = [
-    data_table.column("listed.course.details.code", "Code", width: 160, also_shows: ["spellings"]),
-    data_table.column("listed.course.details.title", "Title", cell_class: "wrap"),
-    data_table.column("listed.course.details.credits", "Credits", width: 110),
+    data_table.column("row.course.details.code", "Code", width: 160, also_shows: ["spellings"]),
+    data_table.column("row.course.details.title", "Title", cell_class: "wrap"),
+    data_table.column("row.course.details.credits", "Credits", width: 110),
     data_table.actions_column("Actions"),
   ]
-  live table = data_table.table(
-    @rows,
-    row => "{row.listed.course.id}",
+  live listing = code_search.table(
+    @offering.courses,
     @columns,
-    @query,
-    on.query: @query = value,
+    row_of: listed => listed,
+    courses_of: listed => [listed.course],
+    id_of: listed => "{listed.course.id}",
   )
   var open = OpenDialog.closed
 
@@ -61,15 +49,15 @@ view ProviderScreen(id: Int) at "/catalog/{id}" in Shell {
       }
     </div>
   </header>
-  <DataTable table={@table} label="Courses" empty="No courses have been listed yet.">
-    view cell(row, field) {
-      listed = row.listed
+  <DataTable table={@listing.table} label="Courses" empty="No courses have been listed yet.">
+    view cell(it, field) {
+      listed = it.row
       match field {
-        "listed.course.details.code" => <b class="code">{listed.course.details.code}</b>
+        "row.course.details.code" => <b class="code">{listed.course.details.code}</b>
         "actions" => if listed.may_change {
           <CourseMenu listed={listed} on.correct={@open = :correcting(listed.course.id)}/>
         }
-        else => "{@table.cell_text(row, field)}"
+        else => "{@listing.table.cell_text(it, field)}"
       }
     }
   </DataTable>

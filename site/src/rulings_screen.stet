@@ -1,13 +1,13 @@
 // The staff's list of every ruling, with a tab for each stage.
 import fields
 import icons { Icon }
-import extra/data_table { DataTable, Query }
+import extra/data_table { DataTable }
 import widgets/relative_time { RelativeTime }
 import widgets/tabs
 import ../../share/lifecycle { Status }
 import ../../src/account
 import ../../src/rulings { Summary }
-import ./code_search { Word }
+import ./code_search
 import ./equivalence { ConditionsLine }
 import ./layout { Shell }
 import ./words
@@ -21,12 +21,11 @@ data Row {
   department: Text,
   proposer: Text,
   updated: Moment,
-  spellings: Text,
 }
 
 Row is fields.Fields
 
-fn Row.new(summary: Summary, respelled: [Word]) -> Row {
+fn Row.new(summary: Summary) -> Row {
   equivalence = summary.ruling.equivalence
   Row {
     id: summary.ruling.id,
@@ -37,32 +36,28 @@ fn Row.new(summary: Summary, respelled: [Word]) -> Row {
     department: equivalence.home.provider,
     proposer: summary.proposer,
     updated: summary.updated,
-    spellings: code_search.spellings(words.all_courses(equivalence), respelled),
   }
 }
 
 view RulingsScreen(edit status: Status = :waiting) at "/rulings" in Shell {
   live me = await Server.account.profile()
   live summaries = await Server.rulings.list()
-  var query = Query {}
-  live respelled = code_search.respelled_words(@query.search)
-  live rows = @summaries.filter(it => it.ruling.status == @status).map(it => Row(it, @respelled))
   live columns = [
-    data_table.column("formula", "Ruling", cell_class: "wrap", also_shows: [
-      "title", "conditions", "spellings",
+    data_table.column("row.formula", "Ruling", cell_class: "wrap", also_shows: [
+      "row.title", "row.conditions", "spellings",
     ]),
-    data_table.column("college", "From", cell_class: "wrap"),
-    data_table.column("department", "Department", filter: true),
-    data_table.column("proposer", "Proposed by"),
-    data_table.column("updated", "Last step", searchable: false),
+    data_table.column("row.college", "From", cell_class: "wrap"),
+    data_table.column("row.department", "Department", filter: true),
+    data_table.column("row.proposer", "Proposed by"),
+    data_table.column("row.updated", "Last step", searchable: false),
   ]
-  live table = data_table.table(
-    @rows,
-    row => row.id,
+  live listing = code_search.table(
+    @summaries.filter(it => it.ruling.status == @status),
     @columns,
-    @query,
-    default_sort: "-updated",
-    on.query: @query = value,
+    row_of: Row.new,
+    courses_of: summary => words.all_courses(summary.ruling.equivalence),
+    id_of: row => row.id,
+    default_sort: "-row.updated",
   )
 
   <title>"Rulings"</title>
@@ -87,12 +82,13 @@ view RulingsScreen(edit status: Status = :waiting) at "/rulings" in Shell {
     }
   </tabs.Tabs>
   <tabs.Panel id="stages">
-    <DataTable table={@table} label="Rulings" empty="No ruling is at this stage.">
-      view cell(row, field) {
+    <DataTable table={@listing.table} label="Rulings" empty="No ruling is at this stage.">
+      view cell(it, field) {
+        row = it.row
         match field {
-          "formula" => <RulingLink row={row}/>
-          "updated" => <RelativeTime at={row.updated} is_past={true}/>
-          else => "{@table.cell_text(row, field)}"
+          "row.formula" => <RulingLink row={row}/>
+          "row.updated" => <RelativeTime at={row.updated} is_past={true}/>
+          else => "{@listing.table.cell_text(it, field)}"
         }
       }
     </DataTable>
