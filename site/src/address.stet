@@ -2,12 +2,16 @@
 // /?taken=7&grade=7.c_minus&year=7.2020. A grade goes by its name, since a "+" that loses its
 // escape would be read as a space.
 import ../../share/conditions { Grade, Mark, Year }
-import ../../share/entries { Marks, TakenIds }
+import ../../share/entries { Marks, max_taken, TakenIds }
 
-// Returns the ticked courses' grades and years. An entry that isn't valid counts as blank.
-pub fn marks(taken_ids: TakenIds, grades: [Text], years: [Text]) -> Marks {
+// Returns the ticks that count. The picker stops at the limit, but an address can be written by
+// hand.
+pub fn taken_ids(taken: [Int]) -> TakenIds { taken[..min(taken.size, max_taken)] }
+
+// Returns those courses' grades and years. An entry that isn't valid counts as blank.
+pub fn marks(taken: [Int], grades: [Text], years: [Text]) -> Marks {
   var found = Map<Int, Mark>()
-  for id in taken_ids {
+  for id in taken_ids(taken) {
     mark = Mark { grade: grade_of(grades, id), year: year_of(years, id) }
     if mark != Mark {} { found[id] = mark }
   }

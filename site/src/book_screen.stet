@@ -6,7 +6,7 @@ import icons { Icon }
 import extra/data_table { DataTable }
 import ../../src/book { Numbered }
 import ./code_search
-import ./equivalence { ConditionsLine }
+import ./equivalence { Captioned }
 import ./layout { Shell }
 import ./words
 
@@ -85,24 +85,16 @@ view BookScreen() at "/book" in Shell {
     view cell(it, field) {
       row = it.row
       match field {
-        "row.outside_codes" => <CodeAndTitle
-          code={row.outside_codes}
-          title={row.outside_titles}
-          conditions={row.conditions}
-        />
-        "row.home_code" => <CodeAndTitle code={row.home_code} title={row.home_title}/>
+        "row.outside_codes" => <Captioned caption={row.outside_titles} conditions={row.conditions}>
+          <b class="code">{row.outside_codes}</b>
+        </Captioned>
+        "row.home_code" => <Captioned caption={row.home_title}>
+          <b class="code">{row.home_code}</b>
+        </Captioned>
         else => "{@listing.table.cell_text(it, field)}"
       }
     }
   </DataTable>
-}
-
-view CodeAndTitle(code: Str, title: Str, conditions: Str = "") {
-  <div class="two-lines">
-    <b class="code">{code}</b>
-    <small>{title}</small>
-    <ConditionsLine text={conditions}/>
-  </div>
 }
 
 fn download(rows: [Row]) {

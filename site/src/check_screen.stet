@@ -2,12 +2,11 @@
 import browser { window }
 import icons { Icon }
 import widgets/toasts
-import ../../share/entries { Marks, TakenIds }
 import ../../src/account
 import ../../src/courses
 import ../../src/evaluation
 import ./address
-import ./course_picker { CoursePicker, within_limit }
+import ./course_picker { CoursePicker }
 import ./guides { HowItWorks, OpeningTheBook }
 import ./layout { Shell }
 import ./result { Result }
@@ -23,8 +22,8 @@ view CheckScreen(
   live me = await Server.account.me()
   live catalog = await Server.courses.list(:college)
   live found = await Server.evaluation.check(
-    within_limit(@taken),
-    marks: address.marks(within_limit(@taken), @grade, @year),
+    address.taken_ids(@taken),
+    marks: address.marks(@taken, @grade, @year),
   )
 
   <title>"Check your transfer credit"</title>
@@ -35,11 +34,7 @@ view CheckScreen(
         "Tick what you've taken elsewhere. We apply the registrar's approved rulings, in order."
       </p>
     </hgroup>
-    <ResultButtons
-      taken_ids={within_limit(@taken)}
-      marks={address.marks(within_limit(@taken), @grade, @year)}
-      is_signed_in={@me is not none}
-    />
+    <ResultButtons taken={@taken} grades={@grade} years={@year} is_signed_in={@me is not none}/>
   </header>
   if @catalog.is_empty() and @me?.role == :registrar {
     <OpeningTheBook/>
@@ -56,7 +51,7 @@ view CheckScreen(
 }
 
 // These are there from the start, or on a phone the first tick would push the list down.
-view ResultButtons(taken_ids: TakenIds, marks: Marks, is_signed_in: Bool) {
+view ResultButtons(taken: List<Int>, grades: List<Text>, years: List<Text>, is_signed_in: Bool) {
   var is_saving = false
 
   action copy_link() {
@@ -70,20 +65,20 @@ view ResultButtons(taken_ids: TakenIds, marks: Marks, is_signed_in: Bool) {
   }
 
   <div class="row screen-only">
-    <button disabled={taken_ids.is_empty()} class="ghost" on.click={copy_link()}>
+    <button disabled={taken.is_empty()} class="ghost" on.click={copy_link()}>
       <Icon name={icons.link}/>"Copy link"
     </button>
-    <button disabled={taken_ids.is_empty()} class="ghost" on.click={Window.print()}>
+    <button disabled={taken.is_empty()} class="ghost" on.click={Window.print()}>
       <Icon name={icons.printer}/>"Print"
     </button>
-    <button disabled={taken_ids.is_empty()} on.click={@is_saving = true}>
+    <button disabled={taken.is_empty()} on.click={@is_saving = true}>
       <Icon name={icons.bookmark}/>"Save"
     </button>
   </div>
   if @is_saving {
     <SaveDialog
-      taken_ids={taken_ids}
-      marks={marks}
+      taken_ids={address.taken_ids(taken)}
+      marks={address.marks(taken, grades, years)}
       is_signed_in={is_signed_in}
       on.close={@is_saving = false}
     />

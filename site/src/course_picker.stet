@@ -1,6 +1,6 @@
 // The outside courses, by college, each with a box to tick, and then a grade and a year to give.
 import ../../share/conditions { Grade, Mark, Year }
-import ../../share/entries { max_taken, TakenIds }
+import ../../share/entries { max_taken }
 import ../../src/courses { Course }
 import ./address
 import ./code_search
@@ -17,7 +17,7 @@ pub view CoursePicker(
   var search = ""
   var is_showing_ticked = false
   var drawn_count = batch_size
-  live counted = within_limit(@taken)
+  live counted = address.taken_ids(@taken)
   live marks = address.marks(@counted, @grades, @years)
   live ticked = catalog.filter(course => @counted.has(course.id))
   live searched =
@@ -146,9 +146,6 @@ view MarkFields(course: Course, mark: Mark, on.give: Mark) {
     />
   </div>
 }
-
-// The picker stops at the limit, but an address can be written by hand.
-pub fn within_limit(ids: [Int]) -> TakenIds { ids[..min(ids.size, max_taken)] }
 
 fn by_college(courses: [Course]) -> Map<Text, List<Course>> {
   var groups = Map<Text, List<Course>>()

@@ -39,13 +39,23 @@ view CourseCard(course: Course, note: Str, is_home: Bool = false, is_missing: Bo
 
 // The same in brief, for a list.
 pub view EquivalenceLine(equivalence: Equivalence) {
-  <div class="two-lines">
+  <Captioned
+    caption="{words.colleges(equivalence)} · {words.home_titles(equivalence)}"
+    conditions={words.conditions(equivalence.conditions)}
+  >
     <b class="formula">{words.formula(equivalence)}</b>
-    <small>"{words.colleges(equivalence)} · {words.home_titles(equivalence)}"</small>
-    <ConditionsLine text={words.conditions(equivalence.conditions)}/>
+  </Captioned>
+}
+
+// Codes in a list or a table, with a caption and any conditions below them.
+pub view Captioned(caption: Str, conditions: Str = "", children: view()) {
+  <div class="two-lines">
+    children()
+    <small>{caption}</small>
+    <ConditionsLine text={conditions}/>
   </div>
 }
 
-pub view ConditionsLine(text: Str) {
+view ConditionsLine(text: Str) {
   if not text.is_empty() { <span class="conditions">{text}</span> }
 }

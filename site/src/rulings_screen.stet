@@ -8,7 +8,7 @@ import ../../share/lifecycle { Status }
 import ../../src/account
 import ../../src/rulings { Summary }
 import ./code_search
-import ./equivalence { ConditionsLine }
+import ./equivalence { Captioned }
 import ./layout { Shell }
 import ./words
 
@@ -86,19 +86,13 @@ view RulingsScreen(edit status: Status = :waiting) at "/rulings" in Shell {
       view cell(it, field) {
         row = it.row
         match field {
-          "row.formula" => <RulingLink row={row}/>
+          "row.formula" => <Captioned caption={row.title} conditions={row.conditions}>
+            <a class="row-link code" href="/rulings/{row.id}">{row.formula}</a>
+          </Captioned>
           "row.updated" => <RelativeTime at={row.updated} is_past={true}/>
           else => "{@listing.table.cell_text(it, field)}"
         }
       }
     </DataTable>
   </tabs.Panel>
-}
-
-view RulingLink(row: Row) {
-  <div class="two-lines">
-    <a class="row-link code" href="/rulings/{row.id}">{row.formula}</a>
-    <small>{row.title}</small>
-    <ConditionsLine text={row.conditions}/>
-  </div>
 }
