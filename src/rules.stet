@@ -1,5 +1,14 @@
-// The rules that every change has to follow, whichever mutation made it. If one is broken, nothing
-// is saved. They're written apart from access.stet, so that a slip in one is caught by the other.
+// The rules that the saved data has to follow, whichever mutation changes it. If one is broken,
+// nothing is saved. They're written apart from access.stet, so that a slip in one is caught by the
+// other, and state.tests breaks each of them on purpose.
+//
+// There's a section for each subject. Its `check_…_changes` says who may change what, and runs at
+// every change. Any `check_…_rows` says how rows fit together. That also runs when a new release
+// starts, so it covers rows that an earlier one or a backup has left.
+//
+// Every rule is checked as the server runs. One that's written with `keeps_rule` and `proved
+// require` is also proved, so no mutation can break it. One that's written with `guard_rule` has a
+// comment that says what's proved of it, and why that isn't more.
 part of state
 
 pub State is saved_state.Stored {
@@ -8,195 +17,39 @@ pub State is saved_state.Stored {
   staff_role = Role.registrar.rank()  // The lowest rank for an export that takes `Staff`.
 
   fn rules(before: State, after: State, edit tx: saved_state.Tx) {
-    // A new table won't compile until it's listed here.
+    // A new table won't compile until it's listed here, as a reminder to give it rules.
     State {
-      names,
-      advisers,
-      inviters,
+      names: _,
+      advisers: _,
+      inviters: _,
       providers: _,
       courses: _,
       rulings: _,
-      ranks,
-      saved_lists,
+      ranks: _,
+      saved_lists: _,
       last_catalog_id: _,
     } = after
 
     post = before.post_of(tx.user_id, tx.role)
+    check_people_changes(before, after, edit tx, post)
+    check_catalog_changes(before, after, edit tx, post)
+    check_ruling_changes(before, after, edit tx, post)
+    check_order_changes(before, after, edit tx, post)
+    check_list_changes(before, after, edit tx)
 
-    only_own_name = names.all_changes(before.names, (id, _, _) => id == tx.user_id)
-    kept_names =
-      tx.keeps_rule("only a registrar names someone else", only_own_name or post is :registrar)
-    proved require kept_names
-
-    kept_appointments = tx.keeps_rule(
-      "only a registrar gives an adviser their department",
-      advisers.all_changes(before.advisers, (_, _, _) => post is :registrar),
-    )
-    proved require kept_appointments
-
-    kept_inviters = tx.keeps_rule(
-      "only a registrar sends or ends an invitation, and sends it as themselves",
-      inviters.all_changes(
-        before.inviters,
-        (_, _, now) => post is :registrar and (now is none or now == tx.user_id),
-      ),
-    )
-    proved require kept_inviters
-
-    tx.guard_rule(
-      "an invitation keeps its sender until it's accepted or withdrawn",
-      inviters.all_changes(
-        before.inviters,
-        (id, _, now) => now is not none or tx.members.get(id)?.invited != true,
-      ),
-    )
-
-    // This reads every row, so it's kept to those who can demote or disable someone.
-    tx.guard_rule(
-      "whoever sent an invitation is still a registrar, and isn't disabled",
-      post is not :registrar or inviters.all().values().all(id => is_active_registrar(tx, id)),
-    )
-
-    kept_providers = tx.keeps_rule(
-      "only a registrar changes a provider, though an adviser may add a college",
-      may_change_providers(before, after, post),
-    )
-    proved require kept_providers
-
-    kept_courses = tx.keeps_rule(
-      "an adviser changes no other department's course, and no course moves",
-      may_change_courses(before, after, post),
-    )
-    proved require kept_courses
-
-    kept_named_courses = tx.keeps_rule(
-      "a course that a ruling names stays, and only a registrar corrects it",
-      keeps_named_courses(before, after, post),
-    )
-    proved require kept_named_courses
-
-    kept_corrections = tx.keeps_rule(
-      "a course that a ruling names never changes without a line in that ruling's history",
-      records_corrections(before, after, tx),
-    )
-    proved require kept_corrections
-
-    kept_true_lines = tx.keeps_rule(
-      "a history gains only the corrections that were made to its ruling's courses",
-      invents_no_corrections(before, after, tx),
-    )
-    proved require kept_true_lines
-
-    kept_proposals = tx.keeps_rule(
-      "only the department's adviser writes a ruling, which then waits for approval",
-      may_write_proposals(before, after, post),
-    )
-    proved require kept_proposals
-
-    kept_record = tx.keeps_rule(
-      "a ruling is never deleted, and its history only grows",
-      keeps_the_record(before, after),
-    )
-    proved require kept_record
-
-    kept_statuses = tx.keeps_rule(
-      "only a registrar decides on a ruling, and an approved one can only be ended or retired",
-      may_change_statuses(before, after, post),
-    )
-    proved require kept_statuses
-
-    kept_order = tx.keeps_rule(
-      "only a registrar changes the order",
-      ranks.all_changes(before.ranks, (_, _, _) => post is :registrar),
-    )
-    proved require kept_order
-
-    kept_lists = tx.keeps_rule(
-      "only its owner saves or deletes a list",
-      saved_lists.all_old_rows(before.saved_lists, list => list.owner == tx.user_id)
-        and saved_lists.all_new_values(
-          before.saved_lists,
-          list => list.owner,
-          id => id == tx.user_id,
-        ),
-    )
-    proved require kept_lists
-
-    // No mutation can trip the two invariants about the order.
+    // No mutation can trip the two guards in `check_order_rows`. This function and the next each
+    // need a `proved require` of their own, or those in the sections aren't passed on to mutations.
     if not tx.skips_proof {
       proved require if before.has_sound_order() { after.has_sound_order() }
     }
   }
 
   fn invariants(before: State, after: State, edit checks: saved_state.Checks) {
-    State { advisers, providers, courses, rulings, ranks, .. } = after
+    check_catalog_rows(before, after, edit checks)
+    check_ruling_rows(before, after, edit checks)
+    check_order_rows(before, after, edit checks)
 
-    kept_providers = checks.keeps_rule(
-      "each course and adviser has a provider that exists",
-      courses.all_new_values(before.courses, course => course.provider_id, id => providers.has(id))
-        and advisers.all_new_values(
-          before.advisers,
-          id => id,
-          id => providers.get(id)?.kind == :department,
-        )
-        and providers.all_changes(
-          before.providers,
-          (id, _, now) => now is not none or not after.is_provider_in_use(id),
-        ),
-    )
-    proved require kept_providers
-
-    kept_courses = checks.keeps_rule(
-      "a ruling's courses exist, and its outside ones are a college's",
-      rulings.all_new_values(
-        before.rulings,
-        ruling => (ruling.proposal.home_id, ruling.proposal.outside_ids),
-        ((home_id, outside_ids)) => {
-          courses.has(home_id) and outside_ids.all(id => after.is_outside_course(id))
-        },
-      ),
-    )
-    proved require kept_courses
-
-    kept_labs = checks.keeps_rule(
-      "a ruling's lab is a course of its home course's department",
-      rulings.all_new_values(
-        before.rulings,
-        ruling => (ruling.proposal.lab_id, ruling.proposal.home_id),
-        ((lab_id, home_id)) => {
-          lab = courses.get(lab_id else return true) else return false
-          courses.get(home_id)?.provider_id == lab.provider_id
-        },
-      ),
-    )
-    proved require kept_labs
-
-    kept_apart = checks.keeps_rule(
-      "a ruling names each outside course once",
-      rulings.all_new_values(
-        before.rulings,
-        ruling => ruling.proposal.outside_ids,
-        ids => has_no_repeats(ids),
-      ),
-    )
-    proved require kept_apart
-
-    checks.guard_rule(
-      "no two waiting or approved rulings have the same courses and a year in common",
-      rulings.all_changes(before.rulings, (id, _, _) => is_without_twin(after, id))
-        and (before.rulings.size() > 0 or are_all_without_twins(after)),
-    )
-
-    checks.guard_rule(
-      "the order has just the approved rulings",
-      rulings.all_changes(before.rulings, (id, _, _) => is_ranked_if_approved(after, id))
-        and ranks.all_changes(before.ranks, (id, _, _) => is_ranked_if_approved(after, id)),
-    )
-
-    gives_no_rank = ranks.all_changes(before.ranks, (_, _, now) => now is none)
-    checks.guard_rule("no two rulings share a rank", gives_no_rank or are_ranks_distinct(after))
-
-    // These also cover a start, on rows that another release or a backup has left.
+    // The guards on twins and on the order miss nothing, at a change or at a start.
     proved require if before.has_no_twins() and checks.have_passed() { after.has_no_twins() }
     proved require if before.has_sound_order() and checks.have_passed() { after.has_no_ties() }
     proved require if before.has_sound_order() and checks.have_passed() {
@@ -205,10 +58,105 @@ pub State is saved_state.Stored {
   }
 }
 
+// ## People
+
+fn check_people_changes(before: State, after: State, edit tx: saved_state.Tx, post: Post) {
+  State { names, advisers, inviters, .. } = after
+
+  only_own_name = names.all_changes(before.names, (id, _, _) => id == tx.user_id)
+  kept_names =
+    tx.keeps_rule("only a registrar names someone else", only_own_name or post is :registrar)
+  proved require kept_names
+
+  kept_appointments = tx.keeps_rule(
+    "only a registrar gives an adviser their department",
+    advisers.all_changes(before.advisers, (_, _, _) => post is :registrar),
+  )
+  proved require kept_appointments
+
+  kept_inviters = tx.keeps_rule(
+    "only a registrar sends or ends an invitation, and sends it as themselves",
+    inviters.all_changes(
+      before.inviters,
+      (_, _, now) => post is :registrar and (now is none or now == tx.user_id),
+    ),
+  )
+  proved require kept_inviters
+
+  // The last two aren't proved, since they're about accounts. Stet's sign-in code changes those,
+  // and the proofs don't follow it.
+  tx.guard_rule(
+    "an invitation keeps its sender until it's accepted or withdrawn",
+    inviters.all_changes(
+      before.inviters,
+      (id, _, now) => now is not none or tx.members.get(id)?.invited != true,
+    ),
+  )
+
+  // This reads every row, so it's kept to those who can demote or disable someone.
+  tx.guard_rule(
+    "whoever sent an invitation is still a registrar, and isn't disabled",
+    post is not :registrar or inviters.all().values().all(id => is_active_registrar(tx, id)),
+  )
+}
+
 fn is_active_registrar(tx: saved_state.Tx, user_id: Str) -> Bool {
   tx.members.get(user_id) is some(member)
     and member.role >= Role.registrar.rank()
     and not member.disabled
+}
+
+// ## The catalog
+
+fn check_catalog_changes(before: State, after: State, edit tx: saved_state.Tx, post: Post) {
+  kept_provider_rights = tx.keeps_rule(
+    "only a registrar changes a provider, though an adviser may add a college",
+    may_change_providers(before, after, post),
+  )
+  proved require kept_provider_rights
+
+  kept_course_rights = tx.keeps_rule(
+    "an adviser changes no other department's course, and no course moves",
+    may_change_courses(before, after, post),
+  )
+  proved require kept_course_rights
+
+  kept_named_courses = tx.keeps_rule(
+    "a course that a ruling names stays, and only a registrar corrects it",
+    keeps_named_courses(before, after, post),
+  )
+  proved require kept_named_courses
+
+  kept_corrections = tx.keeps_rule(
+    "a course that a ruling names never changes without a line in that ruling's history",
+    records_corrections(before, after, tx),
+  )
+  proved require kept_corrections
+
+  kept_true_lines = tx.keeps_rule(
+    "a history gains only the corrections that were made to its ruling's courses",
+    invents_no_corrections(before, after, tx),
+  )
+  proved require kept_true_lines
+}
+
+fn check_catalog_rows(before: State, after: State, edit checks: saved_state.Checks) {
+  State { advisers, providers, courses, .. } = after
+
+  kept_existing_providers = checks.keeps_rule(
+    "each course and adviser has a provider that exists",
+    courses.all_new_values(before.courses, course => course.provider_id, id => providers.has(id))
+      and advisers.all_new_values(
+        before.advisers,
+        id => id,
+        id => providers.get(id)?.kind == :department,
+      )
+      and providers.all_changes(
+        before.providers,
+        (id, _, now) => now is not none or not after.is_provider_in_use(id),
+      ),
+  )
+  proved require kept_existing_providers
 }
 
 fn may_change_providers(before: State, after: State, post: Post) -> Bool {
@@ -266,8 +214,73 @@ fn correction_line(before: State, after: State, tx: saved_state.Tx, course_id: I
   Event { act: :correction(correction), user_id: tx.user_id, at: tx.now }
 }
 
-fn new_lines(was: Ruling?, now: Ruling) -> List<Event> {
-  now.history[min(was?.history.size else 0, now.history.size)..]
+// ## Rulings
+
+fn check_ruling_changes(before: State, after: State, edit tx: saved_state.Tx, post: Post) {
+  kept_proposals = tx.keeps_rule(
+    "only the department's adviser writes a ruling, which then waits for approval",
+    may_write_proposals(before, after, post),
+  )
+  proved require kept_proposals
+
+  kept_record = tx.keeps_rule(
+    "a ruling is never deleted, and its history only grows",
+    keeps_the_record(before, after),
+  )
+  proved require kept_record
+
+  kept_statuses = tx.keeps_rule(
+    "only a registrar decides on a ruling, and an approved one can only be ended or retired",
+    may_change_statuses(before, after, post),
+  )
+  proved require kept_statuses
+}
+
+fn check_ruling_rows(before: State, after: State, edit checks: saved_state.Checks) {
+  State { courses, rulings, .. } = after
+
+  kept_existing_courses = checks.keeps_rule(
+    "a ruling's courses exist, and its outside ones are a college's",
+    rulings.all_new_values(
+      before.rulings,
+      ruling => (ruling.proposal.home_id, ruling.proposal.outside_ids),
+      ((home_id, outside_ids)) => {
+        courses.has(home_id) and outside_ids.all(id => after.is_outside_course(id))
+      },
+    ),
+  )
+  proved require kept_existing_courses
+
+  kept_labs = checks.keeps_rule(
+    "a ruling's lab is a course of its home course's department",
+    rulings.all_new_values(
+      before.rulings,
+      ruling => (ruling.proposal.lab_id, ruling.proposal.home_id),
+      ((lab_id, home_id)) => {
+        lab = courses.get(lab_id else return true) else return false
+        courses.get(home_id)?.provider_id == lab.provider_id
+      },
+    ),
+  )
+  proved require kept_labs
+
+  kept_apart = checks.keeps_rule(
+    "a ruling names each outside course once",
+    rulings.all_new_values(
+      before.rulings,
+      ruling => ruling.proposal.outside_ids,
+      ids => has_no_repeats(ids),
+    ),
+  )
+  proved require kept_apart
+
+  // It isn't proved that no mutation tries this, since that rests on rows which it doesn't change.
+  // `State.invariants` proves that the guard misses no such pair.
+  checks.guard_rule(
+    "no two waiting or approved rulings have the same courses and a year in common",
+    rulings.all_changes(before.rulings, (id, _, _) => is_without_twin(after, id))
+      and (before.rulings.size() > 0 or are_all_without_twins(after)),
+  )
 }
 
 fn may_write_proposals(before: State, after: State, post: Post) -> Bool {
@@ -331,6 +344,10 @@ fn is_only_ended(earlier: Ruling, later: Ruling) -> Bool {
     and not line.remark.is_blank()
 }
 
+fn new_lines(was: Ruling?, now: Ruling) -> List<Event> {
+  now.history[min(was?.history.size else 0, now.history.size)..]
+}
+
 fn has_no_repeats(ids: [Int]) -> Bool {
   claim result == ids.all_distinct(id => id)
 
@@ -360,6 +377,31 @@ fn are_all_without_twins(db: State) -> Bool {
   true
 }
 
+// ## The order
+
+fn check_order_changes(before: State, after: State, edit tx: saved_state.Tx, post: Post) {
+  kept_order = tx.keeps_rule(
+    "only a registrar changes the order",
+    after.ranks.all_changes(before.ranks, (_, _, _) => post is :registrar),
+  )
+  proved require kept_order
+}
+
+fn check_order_rows(before: State, after: State, edit checks: saved_state.Checks) {
+  State { rulings, ranks, .. } = after
+
+  // These are guards, since a mutation only keeps them if the order was sound before it.
+  // `State.rules` proves that much, and `State.invariants` that a start lets nothing else through.
+  checks.guard_rule(
+    "the order has just the approved rulings",
+    rulings.all_changes(before.rulings, (id, _, _) => is_ranked_if_approved(after, id))
+      and ranks.all_changes(before.ranks, (id, _, _) => is_ranked_if_approved(after, id)),
+  )
+
+  gives_no_rank = ranks.all_changes(before.ranks, (_, _, now) => now is none)
+  checks.guard_rule("no two rulings share a rank", gives_no_rank or are_ranks_distinct(after))
+}
+
 fn is_ranked_if_approved(db: State, id: Text) -> Bool {
   db.ranks.has(id) == (db.rulings.get(id)?.status == :approved)
 }
@@ -382,4 +424,19 @@ fn are_ranks_distinct(db: State) -> Bool {
   }
 
   true
+}
+
+// ## Saved lists
+
+fn check_list_changes(before: State, after: State, edit tx: saved_state.Tx) {
+  kept_lists = tx.keeps_rule(
+    "only its owner saves or deletes a list",
+    after.saved_lists.all_old_rows(before.saved_lists, list => list.owner == tx.user_id)
+      and after.saved_lists.all_new_values(
+        before.saved_lists,
+        list => list.owner,
+        id => id == tx.user_id,
+      ),
+  )
+  proved require kept_lists
 }

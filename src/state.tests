@@ -1,5 +1,5 @@
 // These tests break each rule in rules.stet on purpose. The mutations never do, so nothing else
-// would notice if a rule were weakened or removed.
+// would notice if a rule were weakened or removed. They have the same sections as the rules.
 import ../share/conditions { Conditions }
 
 const math = 1
@@ -77,6 +77,8 @@ fn who_may_sign(make_edit: fn(edit State, saved_state.Tx)) -> Text {
   allowed.join(" ")
 }
 
+// ## People
+
 test "only a registrar names someone else, or gives an adviser their department" {
   expect who_may(db => db.names.put("val", "Val")) == "registrar val"
   expect who_may(db => db.advisers.put("ben", math)) == "registrar"
@@ -133,6 +135,8 @@ test "a registrar isn't disabled or demoted unless their invitations are withdra
 
   expect is_allowed == (is_forgotten and is_withdrawn)
 }
+
+// ## The catalog
 
 test "only a registrar changes a provider, though an adviser may add a college" {
   expect who_may(db => db.providers.put(9, Provider { kind: :college, name: "New" }))
@@ -232,6 +236,8 @@ test "a correction is no cover for another change to an approved ruling" {
   }) == ""
 }
 
+// ## Rulings
+
 test "only the department's adviser writes a ruling, which then waits for approval" {
   expect who_may(db => db.rulings.put("new", proposed([harbor_calculus], genetics))) == "ben"
   born_approved = Ruling { ..proposed([harbor_calculus], genetics), status: :approved }
@@ -285,6 +291,29 @@ test "no two waiting or approved rulings have the same courses and a year in com
   expect allowed == if first_year == 2024 { "ben" } else { "" }
 }
 
+// These ids would be mistaken for each other if a key ran them together.
+const lookalikes: List<entries.OutsideIds> = [
+  [1],
+  [12],
+  [1, 2],
+  [2, 1],
+  [1, 12],
+  [11, 2],
+  [2, 1, 11],
+]
+
+test "two proposals have one key just when they name the same courses" {
+  proposals =
+    lookalikes.flat_map(outside_ids => [3, 23].map(home_id => Proposal { outside_ids, home_id }))
+  for one in proposals {
+    for other in proposals {
+      are_twins =
+        one.home_id == other.home_id and Set.of(one.outside_ids) == Set.of(other.outside_ids)
+      expect (courses_key(one) == courses_key(other)) == are_twins
+    }
+  }
+}
+
 test "only a registrar decides on a ruling, and an approved one can only be ended or retired" {
   expect who_may(db => force(edit db, "waiting", each(:approve, :send_back))) == "registrar"
   expect who_may(db => force(edit db, "waiting", :withdraw)) == "mia"
@@ -333,6 +362,8 @@ test "an ended ruling can only be ended earlier" {
   expect (tx.broken_rule is none) == (year == 2022)
 }
 
+// ## The order
+
 test "only a registrar changes the order, which has just the approved rulings" {
   expect who_may(db => db.ranks.put("approved", 7)) == "registrar"
   expect who_may(db => db.ranks.put("waiting", 7)) == ""
@@ -352,30 +383,9 @@ test "no two rulings share a rank, though two can swap theirs" {
   }) == "registrar"
 }
 
+// ## Saved lists
+
 test "only its owner saves or deletes a list" {
   expect who_may(db => db.saved_lists.put(("val", "2"), list_of("val"))) == "val"
   expect who_may(db => db.saved_lists.remove(("val", "1"))) == "val"
-}
-
-// These ids would be mistaken for each other if a key ran them together.
-const lookalikes: List<entries.OutsideIds> = [
-  [1],
-  [12],
-  [1, 2],
-  [2, 1],
-  [1, 12],
-  [11, 2],
-  [2, 1, 11],
-]
-
-test "two proposals have one key just when they name the same courses" {
-  proposals =
-    lookalikes.flat_map(outside_ids => [3, 23].map(home_id => Proposal { outside_ids, home_id }))
-  for one in proposals {
-    for other in proposals {
-      are_twins =
-        one.home_id == other.home_id and Set.of(one.outside_ids) == Set.of(other.outside_ids)
-      expect (courses_key(one) == courses_key(other)) == are_twins
-    }
-  }
 }
