@@ -1,6 +1,6 @@
 // The book is the approved rulings, in the registrar's order. Anyone may read it.
 import ./access { BookEntry }
-import ./promises
+import ./proofs/promises
 import ./rulings { Equivalence }
 import ./state { State }
 

@@ -4,8 +4,8 @@ import calls { Seen }
 import server/backend { Tx, User }
 import ../share/conditions { Year }
 import ../share/entries { Reason }
-import ./ending
 import ./priority
+import ./proofs/promises
 import ./rulings { Ruling }
 import ./state { State }
 
@@ -43,7 +43,7 @@ export mutation end(
   last_year: Year,
   reason: Reason,
 ) {
-  claim if succeeds { ending.is_ended(old db, db, seen.value.id, last_year) }
+  claim if succeeds { is_ended(old db, db, seen.value.id, last_year) }
 
   var saved = rulings.as_seen(user, db, seen, :end)
   if saved.proposal.conditions.first_year is some(first) and last_year < first {
@@ -71,4 +71,22 @@ export mutation retire(
 
   rulings.take_step(user, edit db, tx, seen, :retire, reason)
   db.ranks.remove(seen.value.id)
+}
+
+// The ruling has this last year, which is earlier than any that it had. It's still approved, with
+// the same courses and other conditions. No other ruling has changed, nor the order or the catalog.
+pub spec fn is_ended(before: State, after: State, ruling_id: Text, last_year: Year) -> Bool {
+  promises.approved(before, ruling_id) is some(was)
+    and promises.approved(after, ruling_id) is some(now)
+    and now.outside_ids == was.outside_ids
+    and now.home_id == was.home_id
+    and now.lab_id == was.lab_id
+    and now.conditions.minimum == was.conditions.minimum
+    and now.conditions.first_year == was.conditions.first_year
+    and now.conditions.last_year == last_year
+    and if was.conditions.last_year is some(last) { last_year < last }
+    and after.rulings.differs_only_at(before.rulings, ruling_id)
+    and identical(after.ranks, before.ranks)
+    and identical(after.courses, before.courses)
+    and identical(after.providers, before.providers)
 }

@@ -1,8 +1,10 @@
 // Ending an approved ruling at a last year.
+import calls { Seen }
 import tasks
 import test_tabs { css, open_tab }
 import server/scenarios { wait }
 import ../share/conditions { Conditions }
+import ./decisions
 import ./fixtures/accounts { joined }
 import ./fixtures/campus { Campus, book_ids, c_from_2018_to_2023 }
 import ./fixtures/tabs { assumed, give, has_none, link_to, received, ticking, totals, why_unused }

@@ -9,7 +9,8 @@ import ./book { Numbered }
 import ./courses { Course }
 import ./credit { Terms, Transcript }
 import ./near_misses { NearMisses }
-import ./promises
+import ./proofs/lemmas
+import ./proofs/promises
 import ./state { State }
 
 // A home course or a lab that she's given, and the first award that gives it.
@@ -43,30 +44,42 @@ export query check(
   taken_ids: TakenIds,
   marks: Marks = Map(),
 ) -> Evaluation by anyone {
-  // These are about the reply itself, so they cover the code on both sides of credit.apply.
-  claim succeeds and are_all_apart(result.awards)
-  claim succeeds and every award in result.awards { is_earned(db, award, taken_ids, marks) }
-  claim succeeds and every award in result.awards { promises.shows_ruling(db, award) }
-  claim succeeds and result.received == promises.received(result.awards)
-  claim succeeds and promises.are_once_each(db, result.awards, result.received)
-  claim succeeds and result.credits == result.received.sum(it => it.course.details.credits)
-  claim succeeds and result.credits == promises.total(db, result.awards)
-
+  // These are about the reply itself, so they cover the code on both sides of credit.apply. Some
+  // hold only for a sound order, and rules.stet proves that the order always is.
+  spec is_sound = db.has_sound_order()
   spec ticked = transcript(db, taken_ids, marks)
   spec year = time.date(now).year
-  claim succeeds and result.taken_count == ticked.size
-  claim succeeds and promises.are_assumptions(marks, result.awards, result.assumptions)
-  claim succeeds and promises.are_unused(db, ticked, result.awards, result.unused)
-  claim succeeds and promises.are_best_first(result.near_misses.begun)
 
-  // rules.stet proves that the order is always sound.
+  // The main claims are SPEC.md's. No outside course is spent twice, no home course is awarded
+  // twice, and the awards are just what the approved rulings give her, taken in order.
+  claim succeeds and promises.are_all_apart(result.awards)
+  claim succeeds and promises.are_once_each(db, result.awards, result.received)
   claim succeeds
-    and if db.has_sound_order() {
-      promises.are_awards(db, ticked, result.awards)
-        and promises.wastes_no_credit(db, ticked, result.awards, result.unused)
+    and every award in result.awards { promises.is_earned(db, award, taken_ids, marks) }
+  claim succeeds and if is_sound { promises.are_awards(db, ticked, result.awards) }
+
+  // The rest fill in the reply, starting with how the awards are shown and added up.
+  claim succeeds and every award in result.awards { promises.shows_ruling(db, award) }
+  claim succeeds and promises.are_assumptions(marks, result.awards, result.assumptions)
+  claim succeeds and result.received == promises.received(result.awards)
+  claim succeeds and result.credits == result.received.sum(it => it.course.details.credits)
+  claim succeeds and result.credits == promises.total(db, result.awards)
+  claim succeeds and result.taken_count == ticked.size
+
+  // What's left unused or passed over.
+  claim succeeds and promises.are_unused(db, ticked, result.awards, result.unused)
+  claim succeeds
+    and if is_sound {
+      promises.wastes_no_credit(db, ticked, result.awards, result.unused)
         and every left in result.unused { promises.is_reason(db, ticked, left.course.id, left.why) }
         and promises.are_passed_over(db, ticked, result.awards, result.passed_over)
-        and promises.are_begun_misses(db, ticked, year, result.awards, result.near_misses.begun)
+    }
+
+  // The near misses.
+  claim succeeds and promises.are_best_first(result.near_misses.begun)
+  claim succeeds
+    and if is_sound {
+      promises.are_begun_misses(db, ticked, year, result.awards, result.near_misses.begun)
         and promises.are_single_misses(db, ticked, year, result.awards, result.near_misses.single)
     }
 
@@ -74,9 +87,9 @@ export query check(
   entries = access.book(db)
   awarded = awards(db, entries, taken)
   given = received(awarded)
-  proof nothing_is_received_twice(db, awarded, awarded.size)
+  proof lemmas.nothing_is_received_twice(db, awarded, awarded.size)
   left_over = unused(db, entries, taken, awarded)
-  proof promises.no_credit_is_wasted(db, taken, awarded, left_over)
+  proof lemmas.no_credit_is_wasted(db, taken, awarded, left_over)
   Evaluation {
     taken_count: taken.size,
     awards: awarded,
@@ -107,37 +120,12 @@ pub fn transcript(db: State, ids: [Int], marks: Marks) -> Transcript {
 pub fn awards(db: State, entries: [BookEntry], taken: Transcript) -> List<Numbered> {
   proved require access.is_book(db, entries)
 
-  claim are_all_apart(result)
+  claim promises.are_all_apart(result)
   claim every award in result { promises.shows_ruling(db, award) }
   claim every award in result { promises.is_complete(db, taken, award.id) }
   claim if db.has_sound_order() { promises.are_awards(db, taken, result) }
 
   credit.apply(entries.map(entry => entry.terms), taken).map(at => book.numbered(db, entries, at))
-}
-
-// No outside course is spent twice, and no award is for a home course that a higher one gives.
-spec fn are_all_apart(awarded: [Numbered]) -> Bool {
-  every later in 0..awarded.size {
-    every earlier in 0..later { are_apart(awarded[earlier], awarded[later]) }
-  }
-}
-
-spec fn are_apart(one: Numbered, other: Numbered) -> Bool {
-  one.equivalence.home.id != other.equivalence.home.id
-    and one.equivalence.lab?.id != other.equivalence.home.id
-    and every spent in one.equivalence.outside {
-      every course in other.equivalence.outside { course.id != spent.id }
-    }
-}
-
-spec fn is_earned(db: State, award: Numbered, taken_ids: [Int], marks: Marks) -> Bool {
-  db.rulings.row(award.id) is some(saved)
-    and saved.status is :approved
-    and saved.proposal.home_id == award.equivalence.home.id
-    and saved.proposal.lab_id == award.equivalence.lab?.id
-    and every id in saved.proposal.outside_ids {
-      taken_ids.has(id) and promises.allows(saved.proposal.conditions, marks.get(id) else Mark {})
-    }
 }
 
 fn assumptions(marks: Marks, awarded: [Numbered]) -> List<Assumption> {
@@ -173,27 +161,6 @@ pub fn gives(awarded: [Numbered], course_id: Int) -> Bool {
 }
 
 pub fn total_credits(given: [Received]) -> Int { given.sum(it => it.course.details.credits) }
-
-// By induction on the first `count` awards.
-proof fn nothing_is_received_twice(db: State, awarded: [Numbered], count: Int) {
-  require 0 <= count <= awarded.size and are_all_apart(awarded)
-  require every award in awarded { promises.shows_ruling(db, award) }
-
-  spec given = range_list(0, count).flat_map(at => promises.brought_by(awarded, at))
-  claim promises.are_once_each(db, awarded[..count], given)
-
-  if count > 0 {
-    nothing_is_received_twice(db, awarded, count - 1)
-    prove not promises.gives(awarded[..count - 1], awarded[count - 1].equivalence.home.id)
-  }
-}
-
-pub proof fn shown_credits_add_up(db: State, awarded: [Numbered]) {
-  require every award in awarded { promises.shows_ruling(db, award) }
-
-  claim promises.received(awarded).sum(it => it.course.details.credits)
-    == promises.total(db, awarded)
-}
 
 fn unused(db: State, entries: [BookEntry], taken: Transcript, awarded: [Numbered]) -> List<Unused> {
   proved require access.is_book(db, entries)

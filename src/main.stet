@@ -14,7 +14,11 @@ import server/private_rows
 import server/saved_state
 import ./access
 import ./people
-import ./privacy  // so that its claims are proved
+
+// These three never run, and are imported so that their claims are proved.
+import ./proofs/ending_keeps_awards
+import ./proofs/forecasts_come_true
+import ./proofs/privacy
 import ./routes
 import ./state { database }
 

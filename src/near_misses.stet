@@ -5,7 +5,8 @@ import ./book { Numbered }
 import ./courses { Course }
 import ./credit { Transcript }
 import ./evaluation
-import ./promises
+import ./proofs/lemmas
+import ./proofs/promises
 import ./state { State }
 
 // Completing a ruling isn't always a gain. A higher one may spend its courses first, or it may take
@@ -221,8 +222,8 @@ fn try_taking(
 
   spec later = promises.Prospect { taken: more, awards: with_it }
   prove if db.has_sound_order() { promises.follows(db, taken, this_year, miss, later) }
-  proof evaluation.shown_credits_add_up(db, awarded)
-  proof evaluation.shown_credits_add_up(db, with_it)
+  proof lemmas.shown_credits_add_up(db, awarded)
+  proof lemmas.shown_credits_add_up(db, with_it)
   prove promises.foretells(db, awarded, miss, later.awards)
   prove if db.has_sound_order() {
     promises.is_forecast(db, taken, this_year, awarded, miss, later)

@@ -1,14 +1,14 @@
 // What a visitor's reply has to say, in terms of the saved rows. The claims in book.stet,
 // evaluation.stet and near_misses.stet hold the code to it. None of this is ever run, and it calls
 // none of the code that it judges, so that one slip can't change both.
-import ../share/conditions { Conditions, Grade, Mark }
-import ../share/entries { Marks, Proposal }
-import ./book { Numbered }
-import ./courses { Course }
-import ./credit { Transcript }
-import ./evaluation { Assumption, PassedOver, Received, Unused, WhyUnused }
-import ./near_misses { NearMiss }
-import ./state { State }
+import ../../share/conditions { Conditions, Grade, Mark }
+import ../../share/entries { Marks, Proposal }
+import ../book { Numbered }
+import ../courses { Course }
+import ../credit { Transcript }
+import ../evaluation { Assumption, PassedOver, Received, Unused, WhyUnused }
+import ../near_misses { NearMiss }
+import ../state { State }
 
 // ## What's shown is what's saved
 
@@ -112,6 +112,33 @@ pub spec fn are_awards(db: State, taken: Transcript, awards: [Numbered]) -> Bool
     and every id: Text {
       lists(awards, id)
         == (is_complete(db, taken, id) and every award in awards { not blocks(db, award.id, id) })
+    }
+}
+
+// No outside course is spent twice, and no award is for a home course that a higher one gives.
+pub spec fn are_all_apart(awards: [Numbered]) -> Bool {
+  every later in 0..awards.size {
+    every earlier in 0..later { are_apart(awards[earlier], awards[later]) }
+  }
+}
+
+spec fn are_apart(one: Numbered, other: Numbered) -> Bool {
+  one.equivalence.home.id != other.equivalence.home.id
+    and one.equivalence.lab?.id != other.equivalence.home.id
+    and every spent in one.equivalence.outside {
+      every course in other.equivalence.outside { course.id != spent.id }
+    }
+}
+
+// Its ruling is approved, and she has ticked each of its courses with a grade and a year that it
+// allows.
+pub spec fn is_earned(db: State, award: Numbered, taken_ids: [Int], marks: Marks) -> Bool {
+  db.rulings.row(award.id) is some(saved)
+    and saved.status is :approved
+    and saved.proposal.home_id == award.equivalence.home.id
+    and saved.proposal.lab_id == award.equivalence.lab?.id
+    and every id in saved.proposal.outside_ids {
+      taken_ids.has(id) and allows(saved.proposal.conditions, marks.get(id) else Mark {})
     }
 }
 
@@ -228,17 +255,6 @@ spec fn is_left_over(db: State, taken: Transcript, unused: [Unused], ruling_id: 
 
 spec fn lists_unused(unused: [Unused], course_id: Int) -> Bool {
   any left in unused { left.course.id == course_id }
-}
-
-pub proof fn no_credit_is_wasted(
-  db: State,
-  taken: Transcript,
-  awards: [Numbered],
-  unused: [Unused],
-) {
-  require are_unused(db, taken, awards, unused)
-
-  claim if are_awards(db, taken, awards) { wastes_no_credit(db, taken, awards, unused) }
 }
 
 // ## Rulings that were passed over
@@ -449,29 +465,4 @@ pub spec fn are_best_first(begun: [NearMiss]) -> Bool {
       begun[at - 1].would_earn_home
     }
   }
-}
-
-// ## A book with no labs
-
-// With no labs, the promises above mean what they did before a ruling could have one.
-pub proof fn no_labs_change_nothing(db: State, awards: [Numbered]) {
-  require every id: Text { approved(db, id)?.lab_id is none }
-  require every award in awards { shows_ruling(db, award) }
-
-  claim every one_id: Text {
-    every other_id: Text {
-      if approved(db, one_id) is some(one) and approved(db, other_id) is some(other) {
-        excludes(db, one_id, other_id)
-          == (one.home_id == other.home_id
-            or any id in one.outside_ids { other.outside_ids.has(id) })
-      }
-    }
-  }
-
-  claim every id: Int {
-    gives(awards, id) == any award in awards { award.equivalence.home.id == id }
-  }
-
-  claim received(awards).map(it => it.course) == awards.map(award => award.equivalence.home)
-  claim total(db, awards) == awards.sum(award => award.equivalence.home.details.credits)
 }

@@ -1,10 +1,11 @@
 // A proof that a forecast comes true, whichever grade she earns. None of this is ever run.
-import ./book { Numbered }
-import ./credit { Transcript }
-import ./ending
-import ./near_misses { NearMiss }
+// The forecasts are made in near_misses.stet.
+import ../book { Numbered }
+import ../credit { Transcript }
+import ../near_misses { NearMiss }
+import ../state { State }
+import ./lemmas
 import ./promises { Prospect }
-import ./state { State }
 
 // Unless a near miss says that it depends on her grade, she gains and loses just what it says, with
 // every grade that its ruling accepts. evaluation.check proves `shows_miss` of each that it sends.
@@ -66,7 +67,7 @@ proof fn foretells_the_same(
 
   claim promises.foretells(db, awards, miss, second)
 
-  ending.same_awards(db, db, taken, first, second, first.size + second.size)
+  lemmas.same_awards(db, db, taken, first, second, first.size + second.size)
   same_gain(db, first, second, first.size)
   filter_same(
     promises.received(awards),

@@ -4,21 +4,21 @@
 // takes the State and not `Staff`.
 import calls { Edit, Seen }
 import server/backend { Now, Tx, User }
-import ../share/conditions { Conditions, Year }
-import ../share/entries { CourseDetails, Marks, Name, Proposal, ProviderKind, Reason, TakenIds }
-import ./account
-import ./book
-import ./courses
-import ./decisions
-import ./evaluation
-import ./priority
-import ./proposals
-import ./providers
-import ./roles { Role }
-import ./rulings
-import ./saved_lists
-import ./state { State }
-import ./access { BookEntry }
+import ../../share/conditions { Conditions, Year }
+import ../../share/entries { CourseDetails, Marks, Name, Proposal, ProviderKind, Reason, TakenIds }
+import ../account
+import ../book
+import ../courses
+import ../decisions
+import ../evaluation
+import ../priority
+import ../proposals
+import ../providers
+import ../roles { Role }
+import ../rulings
+import ../saved_lists
+import ../state { State }
+import ../access { BookEntry }
 
 // ## What she may know
 
