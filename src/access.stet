@@ -9,7 +9,7 @@ import ../share/entries { Proposal, ProviderKind }
 import ../share/lifecycle { Status, Step }
 import ./credit { Terms }
 import ./roles { Post }
-import ./state { Course, Ruling, SavedList, State }
+import ./state { CourseRow, RulingRow, SavedListRow, State }
 
 pub fn post(db: State, user: User) -> Post { db.post_of(user.id, user.role) }
 
@@ -53,7 +53,7 @@ pub fn course_refusal(db: State, by: Post, provider_id: Int, course_id: Int) -> 
   new_course_refusal(db, by, provider_id)
 }
 
-pub fn course_to_change(db: State, user: User, id: Int) -> Course {
+pub fn course_to_change(db: State, user: User, id: Int) -> CourseRow {
   saved = db.courses.get(id) else fail calls.not_found("That course is no longer in the catalog.")
   enforce(course_refusal(db, post(db, user), saved.provider_id, id))
   saved
@@ -70,17 +70,17 @@ fn check_is_staff(db: State, user: User) {
 }
 
 // Returns each ruling with its id, oldest first.
-pub fn all_rulings(db: State, user: User) -> List<(Text, Ruling)> {
+pub fn all_rulings(db: State, user: User) -> List<(Text, RulingRow)> {
   check_is_staff(db, user)
   db.rulings.all().to_list()
 }
 
-pub fn ruling(db: State, user: User, id: Str) -> Ruling {
+pub fn ruling(db: State, user: User, id: Str) -> RulingRow {
   check_is_staff(db, user)
   db.rulings.get(id) else fail calls.not_found("There's no such ruling.")
 }
 
-pub fn ruling_for_step(db: State, user: User, id: Str, step: Step) -> Ruling {
+pub fn ruling_for_step(db: State, user: User, id: Str, step: Step) -> RulingRow {
   saved = ruling(db, user, id)
   enforce(step_refusal(db, post(db, user), saved, step))
   saved
@@ -98,7 +98,7 @@ pub fn check_may_propose(db: State, user: User, proposal: Proposal) {
   if post(db, user) != :adviser(department_id) { fail calls.forbidden(not_their_department) }
 }
 
-pub fn step_refusal(db: State, by: Post, saved: Ruling, step: Step) -> Str? {
+pub fn step_refusal(db: State, by: Post, saved: RulingRow, step: Step) -> Str? {
   if step is :approve | :send_back | :retire | :end {
     if by is not :registrar { return "Only the registrar can decide on a ruling." }
   } else if not (by is :adviser(own_id) and db.department_of(saved.proposal) == own_id) {
@@ -184,8 +184,8 @@ spec fn are_by_rank(db: State, entries: [BookEntry]) -> Bool {
 // ## Saved lists
 
 // Returns each of the user's lists with its id, newest first.
-pub fn own_lists(db: State, user: User) -> List<(Text, SavedList)> {
-  var lists = List<(Text, SavedList)>()
+pub fn own_lists(db: State, user: User) -> List<(Text, SavedListRow)> {
+  var lists = List<(Text, SavedListRow)>()
   for row in db.saved_lists.all().under(user.id).reversed() {
     stored = row.value()
     if own(user, stored) is some(list) { lists.push((row.key().1, list)) }

@@ -9,7 +9,7 @@ import ../share/spelling
 import ./access
 import ./course_sheet
 import ./providers
-import ./state { State }
+import ./state { CourseRow, State }
 
 pub data Course { key id: Int, provider_id: Int, provider: Text, details: CourseDetails }
 
@@ -93,7 +93,7 @@ export mutation correct(
   saved = access.course_to_change(db, user, id)
   details = vetted(db, id, saved.provider_id, change.over(saved.details))
   if details == saved.details { return details }
-  db.courses.put(id, state.Course { ..saved, details })
+  db.courses.put(id, CourseRow { ..saved, details })
   provider = db.provider_name(saved.provider_id)
   db.record_correction(Correction { course_id: id, provider, was: saved.details, now: details }, tx)
   details
@@ -112,8 +112,7 @@ export mutation remove(user: User, edit db: State, seen: Seen<Course>) {
 
 // This is for an id that's known to be in the catalog, such as one from a saved row.
 pub fn shown(db: State, id: Int) -> Course {
-  state.Course { provider_id, details } =
-    db.courses.get(id) else panic("the course is in the catalog")
+  CourseRow { provider_id, details } = db.courses.get(id) else panic("the course is in the catalog")
   Course { id, provider_id, provider: db.provider_name(provider_id), details }
 }
 
@@ -136,7 +135,8 @@ fn check_may_add(db: State, user: User, provider_id: Int) {
 
 fn insert(edit db: State, provider_id: Int, details: CourseDetails) -> Int {
   id = db.new_catalog_id()
-  db.courses.insert(id, state.Course { provider_id, details: vetted(db, id, provider_id, details) })
+  db.courses.insert(id, CourseRow { provider_id, details: vetted(db, id, provider_id, details) })
+
   id
 }
 

@@ -4,8 +4,8 @@ import server/backend { Tx, User }
 import ../share/entries { Proposal }
 import ./access
 import ./courses { Course }
-import ./rulings
-import ./state { Ruling, State }
+import ./rulings { Ruling }
+import ./state { RulingRow, State }
 
 // The courses that an adviser's proposal can name.
 pub data Choices { home: List<Course>, outside: List<Course> }
@@ -21,7 +21,7 @@ export mutation propose(user: User, edit db: State, edit tx: Tx, proposal: Propo
   access.check_may_propose(db, user, proposal)
   id = tx.new_id()
   check_courses(db, id, proposal)
-  var ruling = Ruling { proposal, status: :waiting, history: [] }
+  var ruling = RulingRow { proposal, status: :waiting, history: [] }
   ruling.record(:propose, tx)
   db.rulings.insert(id, ruling)
   id
@@ -45,7 +45,7 @@ export mutation revise(
   proposal
 }
 
-export mutation withdraw(user: User, edit db: State, edit tx: Tx, seen: Seen<rulings.Ruling>) {
+export mutation withdraw(user: User, edit db: State, edit tx: Tx, seen: Seen<Ruling>) {
   rulings.take_step(user, edit db, tx, seen, :withdraw)
 }
 

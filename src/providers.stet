@@ -5,7 +5,7 @@ import server/backend { User }
 import ../share/entries { Name, ProviderKind }
 import ../share/spelling
 import ./access
-import ./state { State }
+import ./state { ProviderRow, State }
 
 pub data Provider { key id: Int, kind: ProviderKind, name: Name }
 
@@ -25,7 +25,7 @@ export query directory(user: User?, db: State, kind: ProviderKind) -> Directory 
 export mutation add(user: User, edit db: State, kind: ProviderKind, name: Name) -> Int {
   access.enforce(access.new_provider_refusal(access.post(db, user), kind))
   id = db.new_catalog_id()
-  db.providers.insert(id, state.Provider { kind, name: unused_name(db, id, name) })
+  db.providers.insert(id, ProviderRow { kind, name: unused_name(db, id, name) })
   id
 }
 
@@ -33,7 +33,7 @@ export mutation rename(user: User, edit db: State, id: Int, change: Edit<Name>) 
   access.check_is_registrar(db, user)
   saved = find(db, id)
   name = unused_name(db, id, change.over(saved.name))
-  db.providers.put(id, state.Provider { kind: saved.kind, name })
+  db.providers.put(id, ProviderRow { kind: saved.kind, name })
   name
 }
 
@@ -61,7 +61,7 @@ pub fn find(db: State, id: Int) -> Provider {
   shown(id, saved)
 }
 
-fn shown(id: Int, saved: state.Provider) -> Provider {
+fn shown(id: Int, saved: ProviderRow) -> Provider {
   Provider { id, kind: saved.kind, name: saved.name }
 }
 

@@ -206,12 +206,17 @@ fn invents_no_corrections(before: State, after: State, tx: saved_state.Tx) -> Bo
 }
 
 // Returns the line that says how this change corrected the course, or none if it didn't.
-fn correction_line(before: State, after: State, tx: saved_state.Tx, course_id: Int) -> Event? {
+fn correction_line(
+  before: State,
+  after: State,
+  tx: saved_state.Tx,
+  course_id: Int,
+) -> HistoryLine? {
   (earlier, later) = (try before.courses.get(course_id), try after.courses.get(course_id))
   if earlier.details == later.details { return none }
   provider = before.provider_name(earlier.provider_id)
   correction = Correction { course_id, provider, was: earlier.details, now: later.details }
-  Event { act: :correction(correction), user_id: tx.user_id, at: tx.now }
+  HistoryLine { act: :correction(correction), user_id: tx.user_id, at: tx.now }
 }
 
 // ## Rulings
@@ -322,14 +327,14 @@ fn may_change_statuses(before: State, after: State, post: Post) -> Bool {
   })
 }
 
-fn is_only_corrected(earlier: Ruling, later: Ruling) -> Bool {
+fn is_only_corrected(earlier: RulingRow, later: RulingRow) -> Bool {
   later.status == earlier.status
     and later.proposal == earlier.proposal
     and new_lines(earlier, later).all(line => line.act is :correction(_))
 }
 
 // It has gained a last year or an earlier one, and a line with that year and a reason.
-fn is_only_ended(earlier: Ruling, later: Ruling) -> Bool {
+fn is_only_ended(earlier: RulingRow, later: RulingRow) -> Bool {
   (was, now) = (earlier.proposal.conditions, later.proposal.conditions)
   year = now.last_year else return false
   if was.last_year is some(last) and year >= last { return false }
@@ -344,7 +349,7 @@ fn is_only_ended(earlier: Ruling, later: Ruling) -> Bool {
     and not line.remark.is_blank()
 }
 
-fn new_lines(was: Ruling?, now: Ruling) -> List<Event> {
+fn new_lines(was: RulingRow?, now: RulingRow) -> List<HistoryLine> {
   now.history[min(was?.history.size else 0, now.history.size)..]
 }
 

@@ -2,23 +2,29 @@
 part of state
 
 // `last_year` is the year at which the step `end` ended the ruling.
-pub data Event { act: Act, user_id: Text, at: Moment, remark: Text = "", last_year: Year? = none }
+pub data HistoryLine {
+  act: Act,
+  user_id: Text,
+  at: Moment,
+  remark: Text = "",
+  last_year: Year? = none,
+}
 
-pub Event is store.Row {
+pub HistoryLine is store.Row {
   version = 2
-  fn upgrade(take old: EventV1) -> Event {
-    Event { act: :step(old.step), user_id: old.user_id, at: old.at, remark: old.remark }
+  fn upgrade(take old: HistoryLineV1) -> HistoryLine {
+    HistoryLine { act: :step(old.step), user_id: old.user_id, at: old.at, remark: old.remark }
   }
 }
 
-// An Event as it was saved when a history had only steps.
-data EventV1 { step: Step, user_id: Text, at: Moment, remark: Text = "" }
+// A HistoryLine as it was saved when a history had only steps.
+data HistoryLineV1 { step: Step, user_id: Text, at: Moment, remark: Text = "" }
 
-pub EventV1 is store.Row
+pub HistoryLineV1 is store.Row
 
-pub data Ruling { proposal: Proposal, status: Status, history: List<Event> }
+pub data RulingRow { proposal: Proposal, status: Status, history: List<HistoryLine> }
 
-pub fn Ruling.terms(self) -> Terms {
+pub fn RulingRow.terms(self) -> Terms {
   Terms {
     outside: @proposal.outside_ids,
     home: @proposal.home_id,
@@ -27,22 +33,22 @@ pub fn Ruling.terms(self) -> Terms {
   }
 }
 
-pub fn Ruling.names(self, course_id: Int) -> Bool {
+pub fn RulingRow.names(self, course_id: Int) -> Bool {
   @proposal.home_id == course_id
     or @proposal.lab_id == course_id
     or @proposal.outside_ids.has(course_id)
 }
 
-fn Ruling.is_standing(self) -> Bool { @status is :waiting | :approved }
+fn RulingRow.is_standing(self) -> Bool { @status is :waiting | :approved }
 
-pub fn Ruling.record(edit self, step: Step, tx: saved_state.Tx, remark: Str = "") {
+pub fn RulingRow.record(edit self, step: Step, tx: saved_state.Tx, remark: Str = "") {
   @status = step.leads_to()
-  @history.push(Event { act: :step(step), user_id: tx.user_id, at: tx.now, remark })
+  @history.push(HistoryLine { act: :step(step), user_id: tx.user_id, at: tx.now, remark })
 }
 
-pub fn Ruling.end(edit self, last_year: Year, tx: saved_state.Tx, reason: Str) {
+pub fn RulingRow.end(edit self, last_year: Year, tx: saved_state.Tx, reason: Str) {
   @proposal.conditions.last_year = last_year
-  @history.push(Event {
+  @history.push(HistoryLine {
     act: :step(:end),
     user_id: tx.user_id,
     at: tx.now,
@@ -53,7 +59,7 @@ pub fn Ruling.end(edit self, last_year: Year, tx: saved_state.Tx, reason: Str) {
 
 // Adds a line to the history of each ruling that names the course, whatever its status.
 pub fn State.record_correction(edit self, correction: Correction, tx: saved_state.Tx) {
-  line = Event { act: :correction(correction), user_id: tx.user_id, at: tx.now }
+  line = HistoryLine { act: :correction(correction), user_id: tx.user_id, at: tx.now }
   ids = @rulings.all_with_key(it => it.course, correction.course_id).keys()
   for done, id in ids {
     invariant every other: Text {
@@ -68,7 +74,7 @@ pub fn State.record_correction(edit self, correction: Correction, tx: saved_stat
   }
 }
 
-spec fn has_gained(was: Ruling?, now: Ruling?, line: Event) -> Bool {
+spec fn has_gained(was: RulingRow?, now: RulingRow?, line: HistoryLine) -> Bool {
   was is some(earlier)
     and now is some(later)
     and later.proposal == earlier.proposal
@@ -79,8 +85,8 @@ spec fn has_gained(was: Ruling?, now: Ruling?, line: Event) -> Bool {
 // `standing` has only the rulings that are waiting or approved.
 pub data RulingIndexes { course: store.Index<Int>, standing: store.Index<Text> }
 
-pub RulingIndexes is store.Indexes<Text, Ruling> {
-  fn add_keys(edit self, _id: Text, ruling: Ruling) {
+pub RulingIndexes is store.Indexes<Text, RulingRow> {
+  fn add_keys(edit self, _id: Text, ruling: RulingRow) {
     claim every id: Int {
       @course.has(id) == ((old @course).has(id) or ruling.names(id))
     }
@@ -104,7 +110,7 @@ pub fn courses_key(proposal: Proposal) -> Text {
 }
 
 // Returns another waiting or approved ruling that has the same courses and a year in common.
-pub fn State.twin_of(self, ruling_id: Str, proposal: Proposal) -> Ruling? {
+pub fn State.twin_of(self, ruling_id: Str, proposal: Proposal) -> RulingRow? {
   claim if result is none { @has_no_twin_of(ruling_id, proposal) }
 
   same_courses = @rulings.all_with_key(it => it.standing, courses_key(proposal)).to_list()

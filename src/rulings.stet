@@ -8,7 +8,7 @@ import ./access
 import ./account
 import ./courses { Course }
 import ./credit { Terms }
-import ./state { State }
+import ./state { RulingRow, State }
 
 // The outside courses, taken together, count as the home course and any lab if each meets the
 // conditions.
@@ -78,13 +78,13 @@ pub fn take_step(
 }
 
 // Returns the saved ruling, unless the user may not take this step or it has changed.
-pub fn as_seen(user: User, db: State, seen: Seen<Ruling>, step: Step) -> state.Ruling {
+pub fn as_seen(user: User, db: State, seen: Seen<Ruling>, step: Step) -> RulingRow {
   saved = access.ruling_for_step(db, user, seen.value.id, step)
   seen.check_unchanged(shown(db, seen.value.id, saved))
   saved
 }
 
-pub fn shown(db: State, id: Str, saved: state.Ruling) -> Ruling {
+pub fn shown(db: State, id: Str, saved: RulingRow) -> Ruling {
   Ruling {
     id,
     revision: saved.history.size,

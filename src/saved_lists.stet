@@ -8,7 +8,7 @@ import ../share/entries { Marks, Name, TakenIds }
 import ./access { BookEntry }
 import ./courses { Course }
 import ./evaluation
-import ./state { State }
+import ./state { SavedListRow, State }
 
 const max_lists = 20
 
@@ -25,11 +25,7 @@ export query mine(user: User, db: State) -> List<SavedList> {
   with_results(db, access.book(db), access.own_lists(db, user))
 }
 
-fn with_results(
-  db: State,
-  entries: [BookEntry],
-  lists: [(Text, state.SavedList)],
-) -> List<SavedList> {
+fn with_results(db: State, entries: [BookEntry], lists: [(Text, SavedListRow)]) -> List<SavedList> {
   proved require access.is_book(db, entries)
 
   lists.map(((id, saved)) => {
@@ -58,7 +54,7 @@ export mutation save(
     fail calls.invalid("You can keep up to {max_lists} lists. Delete one to make room.")
   }
 
-  db.saved_lists.insert((user.id, tx.new_id()), Private(user.id, state.SavedList {
+  db.saved_lists.insert((user.id, tx.new_id()), Private(user.id, SavedListRow {
     name,
     taken_ids,
     marks,

@@ -1,5 +1,8 @@
 // What the server saves. Rows are held in memory, and each change is synced to a log on disk before
 // the reply is sent. rules.stet says how they may change.
+//
+// A table's rows have a type whose name ends in Row. The name without that, such as Course or
+// Ruling, is what the page is sent.
 part rules
 part ruling_rows
 
@@ -14,28 +17,28 @@ import ../share/spelling
 import ./credit { Terms }
 import ./roles { Post, Role }
 
-pub data Provider { kind: ProviderKind, name: Name }
+pub data ProviderRow { kind: ProviderKind, name: Name }
 
 pub data ProviderIndexes { name: store.Index<Text> }
 
-pub ProviderIndexes is store.Indexes<Int, Provider> {
-  fn add_keys(edit self, _id: Int, provider: Provider) {
+pub ProviderIndexes is store.Indexes<Int, ProviderRow> {
+  fn add_keys(edit self, _id: Int, provider: ProviderRow) {
     @name.add_unique(spelling.name_key(provider.name))
   }
 }
 
-pub data Course { provider_id: Int, details: CourseDetails }
+pub data CourseRow { provider_id: Int, details: CourseDetails }
 
 pub data CourseIndexes { provider: store.Index<Int>, code: store.Index<(Int, Text)> }
 
-pub CourseIndexes is store.Indexes<Int, Course> {
-  fn add_keys(edit self, _id: Int, course: Course) {
+pub CourseIndexes is store.Indexes<Int, CourseRow> {
+  fn add_keys(edit self, _id: Int, course: CourseRow) {
     @provider.add(course.provider_id)
     @code.add_unique((course.provider_id, spelling.code_key(course.details.code)))
   }
 }
 
-pub data SavedList { name: Name, taken_ids: TakenIds, marks: Marks = Map() }
+pub data SavedListRow { name: Name, taken_ids: TakenIds, marks: Marks = Map() }
 
 pub type State {
   // By user id. Show these to others, and not email addresses.
@@ -43,11 +46,12 @@ pub type State {
   pub advisers: store.Table<Text, Int> = store.Table(),  // each one's department, by user id
   // Who last invited each person, by user id, for as long as that sender stays a registrar.
   pub inviters: store.Table<Text, Text> = store.Table(),
-  pub providers: store.Table<Int, Provider, store.InMemory, ProviderIndexes> = store.Table(),
-  pub courses: store.Table<Int, Course, store.InMemory, CourseIndexes> = store.Table(),
-  pub rulings: store.Table<Text, Ruling, store.InMemory, RulingIndexes> = store.Table(),
+  pub providers: store.Table<Int, ProviderRow, store.InMemory, ProviderIndexes> = store.Table(),
+  pub courses: store.Table<Int, CourseRow, store.InMemory, CourseIndexes> = store.Table(),
+  pub rulings: store.Table<Text, RulingRow, store.InMemory, RulingIndexes> = store.Table(),
   pub ranks: store.Table<Text, Int> = store.Table(),  // of the approved rulings, lowest first
-  pub saved_lists: store.Table<(Text, Text), Private<SavedList>> = store.Table(),  // by user and id
+  // By user and id.
+  pub saved_lists: store.Table<(Text, Text), Private<SavedListRow>> = store.Table(),
   last_catalog_id: Int = 0,
 }
 

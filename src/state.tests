@@ -15,9 +15,9 @@ const harbor_algebra = 21
 // her row was left behind.
 fn sample_state() -> State {
   var sample = State {}
-  sample.providers.insert(math, Provider { kind: :department, name: "Mathematics" })
-  sample.providers.insert(biology, Provider { kind: :department, name: "Biology" })
-  sample.providers.insert(harbor, Provider { kind: :college, name: "Harbor" })
+  sample.providers.insert(math, ProviderRow { kind: :department, name: "Mathematics" })
+  sample.providers.insert(biology, ProviderRow { kind: :department, name: "Biology" })
+  sample.providers.insert(harbor, ProviderRow { kind: :college, name: "Harbor" })
   sample.advisers.insert("mia", math)
   sample.advisers.insert("ben", biology)
   sample.advisers.insert("val", math)
@@ -33,13 +33,17 @@ fn sample_state() -> State {
   sample
 }
 
-fn list_of(owner: Str) -> Private<SavedList> {
-  Private(owner, SavedList { name: "Mine", taken_ids: [] })
+fn list_of(owner: Str) -> Private<SavedListRow> {
+  Private(owner, SavedListRow { name: "Mine", taken_ids: [] })
 }
 
-fn proposed(outside_ids: entries.OutsideIds, home_id: Int, lab_id: Int? = none) -> Ruling {
-  first = Event { act: :step(:propose), user_id: "mia", at: Moment.epoch() }
-  Ruling { proposal: Proposal { outside_ids, home_id, lab_id }, status: :waiting, history: [first] }
+fn proposed(outside_ids: entries.OutsideIds, home_id: Int, lab_id: Int? = none) -> RulingRow {
+  first = HistoryLine { act: :step(:propose), user_id: "mia", at: Moment.epoch() }
+  RulingRow {
+    proposal: Proposal { outside_ids, home_id, lab_id },
+    status: :waiting,
+    history: [first],
+  }
 }
 
 // Takes a step without any of a mutation's checks.
@@ -52,8 +56,8 @@ fn force(edit db: State, id: Str, step: Step, proposal: Proposal? = none) {
   if step is :approve { db.ranks.put(id, db.ranks.size()) } else { db.ranks.remove(id) }
 }
 
-fn course(provider_id: Int, code: entries.CourseCode) -> Course {
-  Course { provider_id, details: CourseDetails { code, title: "A course", credits: 3 } }
+fn course(provider_id: Int, code: entries.CourseCode) -> CourseRow {
+  CourseRow { provider_id, details: CourseDetails { code, title: "A course", credits: 3 } }
 }
 
 const cast: List<(Text, Role)> = [
@@ -139,13 +143,13 @@ test "a registrar isn't disabled or demoted unless their invitations are withdra
 // ## The catalog
 
 test "only a registrar changes a provider, though an adviser may add a college" {
-  expect who_may(db => db.providers.put(9, Provider { kind: :college, name: "New" }))
+  expect who_may(db => db.providers.put(9, ProviderRow { kind: :college, name: "New" }))
     == "registrar mia ben"
-  expect who_may(db => db.providers.put(9, Provider { kind: :department, name: "New" }))
+  expect who_may(db => db.providers.put(9, ProviderRow { kind: :department, name: "New" }))
     == "registrar"
-  expect who_may(db => db.providers.put(harbor, Provider { kind: :college, name: "New" }))
+  expect who_may(db => db.providers.put(harbor, ProviderRow { kind: :college, name: "New" }))
     == "registrar"
-  expect who_may(db => db.providers.put(harbor, Provider { kind: :department, name: "Harbor" }))
+  expect who_may(db => db.providers.put(harbor, ProviderRow { kind: :department, name: "Harbor" }))
     == ""
 }
 
@@ -176,7 +180,7 @@ fn correct(edit db: State, tx: saved_state.Tx, course_id: Int) {
 }
 
 fn add_line(edit db: State, tx: saved_state.Tx, ruling_id: Str, act: Act) {
-  line = Event { act, user_id: tx.user_id, at: tx.now }
+  line = HistoryLine { act, user_id: tx.user_id, at: tx.now }
   _ = db.rulings.update(ruling_id, ruling => ruling.history.push(line))
 }
 
@@ -240,7 +244,7 @@ test "a correction is no cover for another change to an approved ruling" {
 
 test "only the department's adviser writes a ruling, which then waits for approval" {
   expect who_may(db => db.rulings.put("new", proposed([harbor_calculus], genetics))) == "ben"
-  born_approved = Ruling { ..proposed([harbor_calculus], genetics), status: :approved }
+  born_approved = RulingRow { ..proposed([harbor_calculus], genetics), status: :approved }
   expect who_may(db => db.rulings.put("new", born_approved)) == ""
 
   pair = Proposal { outside_ids: [harbor_calculus, harbor_algebra], home_id: calculus }
