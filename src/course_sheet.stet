@@ -30,6 +30,8 @@ pub fn parse(pasted: Str) -> List<CourseDetails> {
   courses
 }
 
+// A file whose Windows line breaks were converted to Windows ones again has "\r\r\n". Counting that
+// as two breaks would put a blank row after each line, and a refusal would name the wrong row.
 fn with_plain_breaks(text: Str) -> Text {
   text.replace("\r\r\n", "\n").replace("\r\n", "\n").replace("\r", "\n")
 }

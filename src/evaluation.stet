@@ -265,7 +265,7 @@ fn passed_over(
 
     if not entry.terms.is_met_by(taken) or awarded.any(award => award.id == entry.id) { continue }
     winner = awarded.first_where(award => terms_of(award).excludes(entry.terms))
-      else panic("only a competing ruling keeps one from applying")
+      else panic("a ruling that she has completed applies, unless an award excludes it")
     prove every award in awarded {
       terms_of(award).excludes(entry.terms) == promises.excludes(db, award.id, entry.id)
     }

@@ -21,7 +21,8 @@ export query list(user: User, db: State) -> List<Ranked> {
 }
 
 // How one ruling stands with the book. If it isn't in there it has no number, and is judged as
-// though it came last. Its rivals share an outside course or the home course with it.
+// though it came last. Its rivals are the book's other rulings that name any of its courses, labs
+// included.
 pub data Placement { number: Int?, rivals: List<Numbered>, outranked_by: Numbered? }
 
 export query placement(user: User, db: State, id: Text) -> Placement {

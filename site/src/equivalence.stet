@@ -5,7 +5,8 @@ import ../../src/courses { Course }
 import ../../src/rulings { Equivalence }
 import ./words
 
-// `missing_id` is a course that the visitor hasn't taken.
+// `missing_id` is the course that the visitor lacks. She has to take it, or else retake it if the
+// ruling doesn't accept her grade or year.
 pub view EquivalenceCards(equivalence: Equivalence, missing_id: Int? = none) {
   <div class="equivalence">
     <div class="outside">
