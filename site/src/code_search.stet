@@ -22,31 +22,30 @@ fn key(code: Str) -> Text { text_search.fold(spelling.code_key(code)) }
 
 // ## In a plain list
 
-// The items that have every word of the search, in their text or in their courses' codes.
-pub helper list<T: Copy + Owned>(
+// Finds items by their text, or by their courses' codes. Don't make the search a parameter, or
+// `findables` is made again at every keystroke.
+pub helper index<T: Copy + Owned>(
   items: List<T>,
-  search: Str,
   text_of: fn(T) -> Text,
   courses_of: fn(T) -> List<Course>,
 ) {
   live findables = items.map(item => Findable(text_of(item), courses_of(item)))
-  pub live found: List<T> = if search.is_empty() {
-    items
-  } else {
-    filter(items, @findables, search)
+
+  // Returns the items that have every word of the search.
+  pub fn matching(search: Str) -> List<T> {
+    if search.is_empty() { items } else { filter(items, @findables, search) }
   }
 }
 
-// The courses that have every word of the search, in which a hyphen counts as a space.
-pub helper course_list(catalog: List<Course>, search: Str) {
-  live searched = list(
+// Finds courses by their code, title or college. In this search a hyphen counts as a space.
+pub helper course_index(catalog: List<Course>) {
+  live courses = index(
     catalog,
-    search.replace("-", " "),
-    course => "{course.details.title} {course.provider}",
-    course => [course],
+    text_of: course => "{course.details.title} {course.provider}",
+    courses_of: course => [course],
   )
 
-  pub live found: List<Course> = @searched.found
+  pub fn matching(search: Str) -> List<Course> { @courses.matching(search.replace("-", " ")) }
 }
 
 // What a search can find something by. It's slow to make, so it's kept between keystrokes.
@@ -91,11 +90,8 @@ pub helper table<T: Copy + Owned, Row: fields.Fields + Copy + Owned>(
   var query = Query {}
   live respelled = respelled_words(@query.search)
 
-  live rows = items.map(item => Spelled {
-    row: row_of(item),
-    spellings: spellings(courses_of(item), @respelled),
-  })
-
+  live keyed = items.map(item => (row_of(item), code_keys(courses_of(item))))
+  live rows = @keyed.map(((row, keys)) => Spelled { row, spellings: spellings(keys, @respelled) })
   pub live table = data_table.table(
     @rows,
     it => id_of(it.row),
@@ -106,9 +102,9 @@ pub helper table<T: Copy + Owned, Row: fields.Fields + Copy + Owned>(
   )
 }
 
-fn spellings(courses: [Course], respelled: [Word]) -> Text {
-  var found = code_keys(courses)
-  for word in respelled.filter(it => found.contains(it.key)) { found.add(" {word.text}") }
+fn spellings(keys: Str, respelled: [Word]) -> Text {
+  var found = Text(keys)
+  for word in respelled.filter(it => keys.contains(it.key)) { found.add(" {word.text}") }
   found
 }
 

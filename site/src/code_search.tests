@@ -11,7 +11,7 @@ fn course(code: CourseCode) -> Course {
 
 // Whether a list and a table each find it.
 fn finds(courses: [Course], search: Str) -> (Bool, Bool) {
-  searched = text_search.fold(spellings(courses, respelled_words(search)))
+  searched = text_search.fold(spellings(code_keys(courses), respelled_words(search)))
   (
     not filter([1], [Findable("", courses)], search).is_empty(),
     Query { search }.search_words().all(word => searched.contains(word)),

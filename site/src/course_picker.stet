@@ -20,9 +20,8 @@ pub view CoursePicker(
   live counted = address.taken_ids(@taken)
   live marks = address.marks(@counted, @grades, @years)
   live ticked = catalog.filter(course => @counted.has(course.id))
-  live searched =
-    code_search.course_list(if @is_showing_ticked { @ticked } else { catalog }, @search)
-  live shown = @searched.found
+  live index = code_search.course_index(if @is_showing_ticked { @ticked } else { catalog })
+  live shown = @index.matching(@search)
 
   fn set_ticked(id: Int, is_ticked: Bool) {
     @taken = @ticked.map(course => course.id).filter(other => other != id)

@@ -16,13 +16,13 @@ view PriorityScreen(edit search: Text = "", edit outranked: Bool = false) at "/p
   live saved = await Server.priority.list()
   live moves = Server.priority.move.pending.map(call => (call.args.id, call.args.above))
   live order = with_moves(@saved, @moves)
-  live searched = code_search.list(
+  live index = code_search.index(
     @order,
-    @search,
     text_of: searched_text,
     courses_of: it => words.all_courses(it.ruling.equivalence),
   )
-  live matching = @searched.found.filter(it => not (@outranked and it.outranked_by is none))
+  live found = @index.matching(@search)
+  live matching = @found.filter(it => not (@outranked and it.outranked_by is none))
   live shown: List<Ranked> = @matching[..min(@matching.size, max_rows)]
 
   fn drop(move: Move<Text>) {

@@ -73,7 +73,8 @@ view ProposalFields(edit draft: Draft<Proposal>, choices: Choices) {
   live lab_id = @draft.lab_id.value()
   live lab = with_id(choices.home, @lab_id)
   live lost_lab_id = if @lab is none { @lab_id } else { none }
-  live searched = code_search.course_list(choices.outside, @search)
+  live index = code_search.course_index(choices.outside)
+  live found = @index.matching(@search)
 
   fn choose(chosen: [Option]) {
     @draft.outside_ids.clear()
@@ -87,7 +88,7 @@ view ProposalFields(edit draft: Draft<Proposal>, choices: Choices) {
       id="outside"
       placeholder="Type a college, code or title"
       chosen={@chosen_ids.map(id => chosen_option(choices.outside, id))}
-      options={@searched.found[..min(@searched.found.size, max_suggestions)].map(option)}
+      options={@found[..min(@found.size, max_suggestions)].map(option)}
       form-part={edit @draft.outside_ids}
       form-problem={if not @search.is_blank() { pick_or_clear }}
       on.search={@search = value}
