@@ -39,7 +39,7 @@ None.
   one of its courses, whoever wrote it. They can read every department's rulings. They can add colleges, outside
   courses and their own department's courses, and can correct or remove such a course until a ruling names it.
 - **A registrar** keeps the whole catalog, and gives people their roles and departments. Only a registrar can
-  approve a ruling, send it back, end it, retire it or change the order.
+  approve a ruling, send it back, end it, retire it or change the order. Registrars can demote or disable each other.
 - **An invitation** belongs to the registrar who last sent it, even if another changes the invitee's role. If its
   sender is disabled or given another role before it's accepted, it's withdrawn for good, whatever role it offers.
   The invitee leaves People, and the address is free.

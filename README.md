@@ -1,141 +1,125 @@
 # The Transfer Credit Book
 
-A university's shared record of which outside courses count as its own, including several that count
-only together.
+This web app is a university's shared record of which courses from other colleges count as its own. Each entry is
+called a ruling. It says that one outside course, or several together, count as one of the university's home courses.
 
-- **Visitors** tick what they've taken, with no account, and may give each course's grade and year. They
-  see what they'd receive, what's unused and why, and what one more course would bring. With an account they
-  can save their lists.
-- **Advisers** propose rulings for their department, with any lab, minimum grade and years, and revise those
-  that are sent back.
-- **The registrar** approves, sends back, ends or retires rulings, and drags them into order, with a
-  warning wherever a higher ruling takes a lower one's courses.
+- **Advisers** propose rulings for their own department. A ruling may add a lab, and may ask for a minimum grade
+  or for certain years.
+- **The registrar** approves rulings or sends them back, and puts the approved ones in order. Where two need the same
+  course, the higher one gets it. A ruling that has become outdated can be ended at a last year, or retired.
+- **Visitors** need no account. A visitor ticks the courses that she has taken, and sees what she would receive,
+  what's left unused and why, and what one more course would bring. With an account she can save her list.
 
-Staff can paste courses from a spreadsheet, up to 500 at a time. Each line is one course, so a title that runs over
-two lines is refused, even in quotation marks.
+NOTES.md has the rules in full.
 
-## Starting it
+## Trying it
 
-    ADMIN_EMAIL=you@example.edu ADMIN_PASSWORD=a-long-password stet run --watch
+You need Stet, and Node 22.15 or later. This starts the server with an empty book, and with you as its registrar:
 
-That needs Node 22.15 or later. Open http://127.0.0.1:8081 and sign in, as the registrar. The first
-screen then leads you to fill the catalog and invite the advisers, whose mail is printed in the
-terminal. With no settings the server still starts, but it has no registrar. Registrars can demote or
-disable each other, which withdraws that person's open invitations.
+    ADMIN_EMAIL=you@example.edu ADMIN_PASSWORD=a-long-password stet run
 
-To check a change, run `stet prove --thorough` and `stet test --thorough --scripts`, which also needs
-Python 3.9 or later.
+These steps then make two courses at Harbor College count as one course in calculus.
+
+1. Once it prints "ready", open http://127.0.0.1:8080. Click **Sign in or join**, and sign in with that address
+   and password.
+2. Click **Catalog**. Add the department `Mathematics` and the college `Harbor College`.
+3. Click **Mathematics** and then **Paste several**. Paste this row, and click **Add them**.
+
+       MATH 2, Calculus, 5
+
+4. Go back to **Catalog**, and add these rows to **Harbor College** in the same way.
+
+       HC A, Limits, 3
+       HC B, Derivatives, 3
+
+5. Only an adviser can propose a ruling, so you need one. Open the menu at the top right, and click **People** and
+   then **Invite someone**. Enter `Mia` and `mia@example.edu`, choose Mathematics as her department, and click **Invite**.
+6. Her mail is printed in the terminal. Open its link in a private window, set a password, and sign in as
+   `mia@example.edu`.
+7. As Mia, click **Rulings** and then **Propose a ruling**. In "Outside courses", type `Limits` and pick it from the
+   list, and do the same for `Derivatives`. Choose MATH 2 as the home course, and click **Send to the registrar**.
+8. Back in the registrar's window, click **Rulings**, open **HC A + HC B → MATH 2**, and click **Approve**.
+9. Sign out from the menu, which makes you a visitor, and tick **HC A**. You have no credits yet, and the page says
+   "Take HC B at Harbor College to receive MATH 2."
+10. Tick **HC B** too. You would now receive MATH 2, and the top of the result reads:
+
+    | Credits | Courses received | Your courses used |
+    |-|-|-|
+    | 5 | 1 | 2 of 2 |
+
+The book is saved in the folder data/, so it's still there when you start the server again.
 
 ## What's proved
 
-The proofs take the word of Stet's store and sign-in. They end at the server's reply, so they don't cover
-the page, and they say nothing of a call that panics.
+Stet's compiler proves the four rules of SPEC.md, for every book and every list of courses.
 
-**A visitor's result,** as the server sends it. src/promises.stet says these in terms of the saved rows.
-- No outside course is spent twice, and no home course is awarded twice, even as a lab.
-- No award spends a course with a grade or a year that its ruling doesn't accept.
-- Each ruling in it is approved, and shows just the courses and conditions that were saved in it, with the
-  courses as the catalog has them.
-- A ruling is awarded just when she has ticked all of its courses, it accepts each of them, and no award above
-  it in the registrar's order has spent one of them or given its home course, even as a lab.
-- She receives just the awards' home courses and labs, once each, and her total is the sum of their credits.
-- Where she left a spent course's grade or year blank, the result says which conditions it assumed, and no others.
-- The unused courses are just the ticked outside ones that no award spends, each with the right reason. They
-  never complete a ruling whose home course she lacks, though she may go without that ruling's lab.
-- Each ruling that she has completed and isn't awarded is listed once, with a higher award that blocked it.
-- The near misses are just those that NOTES.md describes. Those that she has begun come best first. Each of them
-  names the course that she lacks, and says what she'd gain and lose by taking it in the first year, from this one,
-  that its ruling allows, with the lowest grade that it accepts. That's its minimum, or P where there's none.
-- A forecast is marked as depending on her grade just when a better one, in that course and year, would complete
-  another approved ruling. One that isn't marked holds for every grade that its ruling accepts
-  (src/forecasts.stet). No forecast covers any other year.
-- In a book with no labs, the same rulings block each other as before there were any, and she receives just the
-  awards' home courses and their credits.
-- The public book has every approved ruling once, in the registrar's order, numbered from 1.
+1. **An outside course is spent on at most one ruling.**
+2. **No home course is awarded twice,** even as a lab.
+3. **Advisers can propose rulings only for their own department.** The same goes for revising and withdrawing them.
+4. **Visitors' results use approved rulings alone.**
 
-The rulings' numbers in a result, the order of the unused courses and of the rulings passed over, the
-summary beside a saved list, and that a link or a list keeps her grades and years are only tested.
+The proofs take the word of Stet's store and sign-in. They end at the server's reply, so they don't cover the page,
+and they say nothing of a call that panics. Within those limits, they also cover the following.
 
-**Ending a ruling** (src/ending.stet).
-- It gives an approved ruling a last year, or an earlier one. Its courses, its other conditions, the other
-  rulings and the order stay as they were.
-- A visitor whose years are all blank, or no later than that one, is then awarded the same courses and labs by
-  the same rulings.
+**A visitor's result is right** (src/proofs/promises.stet). She's awarded just what the approved rulings give her in
+the registrar's order, with her grades and years, and her credits add up. The result says what it assumed of a blank
+grade or year. Its unused courses and their reasons, the rulings passed over and the near misses are just those that
+NOTES.md describes. A forecast is true for the lowest grade that its ruling accepts, in the first year from this one
+that it allows. Unless it has a note about her grade, it's true for every better grade in that year too
+(src/proofs/forecasts_come_true.stet).
 
-**The order** (src/priority.stet, src/decisions.stet and src/rules.stet).
-- It has just the approved rulings, and no two share a rank. No change can break that, and the server won't
-  start on data that does, as from a bad backup.
-- A moved or newly approved ruling lands just above the one that was named, or else last, and a retired one
-  leaves. No other comes or goes, and the others keep their order.
-- A move is accepted just when a registrar puts an approved ruling last, or above another that's in the order.
-- A ruling is approved with just the courses, lab and conditions that the registrar's page says it showed. That
-  the approval is refused if one of those courses has since been corrected is only tested.
+**The order is the registrar's** (src/book.stet, src/priority.stet and src/decisions.stet). The public book has each
+approved ruling once, in that order, and no two share a rank. A ruling is approved with just the courses, lab and
+conditions that the registrar's page says it showed. One that's approved or moved lands where it was put, one that's
+retired leaves, and the others keep their order. Ending a ruling changes only its last year, so a visitor whose years
+are blank or no later than that is awarded the same courses (src/proofs/ending_keeps_awards.stet).
 
-**Every change to the saved data** (src/rules.stet). These say what can't happen. That the right people can
-make each change is only tested, apart from a move.
-- Only an adviser of the home course's department proposes, revises or withdraws a ruling.
-- Only a registrar approves, sends back, ends or retires one, changes the order, gives an adviser a department,
-  or sets someone else's name. Only a registrar is recorded as an invitation's sender, and can't record another.
-- An approved ruling can only be ended or retired, and an ending adds a line with the year and a reason. No
-  ruling is deleted, and its history only grows. That a step's line has the right person and time isn't proved.
-- No ruling names an outside course twice, and a ruling's lab is a course of its home course's department.
-- A course that a ruling names, even as its lab, stays in the catalog, and only a registrar can correct it.
-- When such a course's code, title or credits change, each ruling that names it gains just one line, with the old
-  and new values, the user and the time. No ruling's courses, status or place change, and no history gains a
-  correction that wasn't made. Renaming a college or department adds no line. How staff are shown the lines is
-  only tested.
-- Only its owner can save, read or delete a list. That nobody else can tell that it exists is only tested.
+**No change breaks the record** (src/rules.stet). Only a registrar decides on a ruling, changes the order, gives an
+adviser a department or sets someone else's name. No ruling names an outside course twice, or a lab from another
+department. An approved ruling can only be ended or retired. No ruling is deleted, and its history only grows. A
+course that a ruling names stays in the catalog. Only a registrar can correct it, and each such ruling's history then
+gains a line with the old and new values. Only its owner can save, read or delete a list.
 
-**What a visitor can learn,** with an account or without (src/privacy.stet).
-- Her replies and refusals are the same whatever the unapproved rulings are, and whatever any ruling's
-  reasons, remarks and history, or anyone else's name.
-- She's refused every change to the rulings and the catalog.
-- Proposing, revising, withdrawing or sending back a ruling changes nothing in the public book or catalog,
-  and nor does the reason that's given for ending or retiring one.
-
-That covers the exports that the file lists, which today are all but joining, signing in and out, passwords,
-and the registrar's managing of accounts. Those, and any new export until it's listed, are only tested, by
-playing a scene with and without a secret. Nothing checks how long a reply takes. An approved ruling's id is
-public, and tells when it was proposed.
-
-## What's checked at run time
-
-The store refuses a change that would give two waiting or approved rulings the same courses and a year in
-common, whatever their labs, and won't start on such rows. It's proved that this check misses no such pair.
-That rulings for different years are let through is only tested. A proposal whose lab is its home course is
-refused as it's read.
-
-The store also refuses to give two departments or colleges one name, or two of a provider's courses one code.
-Stet's accounts refuse a change of role from anyone but a registrar. src/rules.stet refuses to let a registrar
-be disabled or demoted while an invitation of theirs is left open. These are tested, and aren't proved. That an
-invitation's sender is saved at all is only tested.
+**A visitor learns no secret** (src/proofs/privacy.stet). Her replies and refusals are the same whatever the
+unapproved rulings are, and whatever any ruling's reasons, remarks and history, or anyone else's name. She's refused
+every change to the rulings and the catalog. This covers the calls that the file lists, which are all but joining,
+signing in and out, passwords and the registrar's managing of accounts.
 
 ## What's only tested
 
-All that the page shows, the registrar's warnings about outranked rulings, the other refusals of a decision
-from an outdated screen, and what happens in races, lost replies and crashes.
-- src/access.tests has the lower roles try every route that isn't for them.
-- src/routes.tests plays generated histories, in which four people try each step, on the server and on a
-  plain model.
-- src/invitations.tests does the same for inviting, accepting, demoting and disabling, and tries every link
-  that was ever mailed.
-- src/unpicked_text.tests draws what an adviser does in "Outside courses", and src/course_sheet.tests draws pastes,
-  to check that each course that's entered is kept, or else that nothing is saved.
-- src/searching.tests draws two spellings of a code, and has each search find one by the other. It also checks
-  that a list's search for a letter or a digit finds only rows that show it.
-- share/spelling.tests tries each character of Unicode's first plane in a code and a name. The proofs know
-  a course by its id, so they wouldn't notice one that's in the catalog twice.
-- test/large_book.py checks 100 ticked courses against 1,500 rulings on the built server, half of which have a
-  lab. It also corrects a course that 500 rulings name, gives a course a ruling for every year, pastes the
-  longest sheet, and disables a registrar who has 500 open invitations.
-- test/old_data.py starts the built server on data that was saved before rulings had conditions, and before
-  they had labs.
+The server checks a few rules on every change, and refuses one that breaks them. They're tested, but not proved.
+- No two waiting or approved rulings have the same courses and a year in common. It's proved that the check misses
+  no such pair.
+- No two departments or colleges share a name, and none uses a code twice. The proofs know a course by its id, so
+  they wouldn't notice one that's in the catalog twice.
+- A ruling's lab isn't its home course.
+- Only a registrar changes someone's role, and no invitation stays open once its sender is disabled or demoted.
 
-## The code
+These are covered by tests alone.
+- Everything that the page shows is only tested, including the searches, the download, the registrar's warnings,
+  and the grades and years that a link or a saved list keeps. So is the reading of a paste.
+- The proofs about changes say what can't happen. That the right people can make each change is only tested, apart
+  from moving a ruling. src/clerk_model.tests does that by playing generated histories on the server and on a plain model.
+- In a result, the rulings' numbers and the order of the unused courses and of the rulings passed over are only
+  tested, as is the summary beside a saved list.
+- A decision from an outdated screen is refused. That's proved only for approving a proposal that has changed, and
+  is otherwise tested. It's also only tested that a step in a history has the right person and time.
+- It's only tested that the calls about accounts keep secrets, that an invitation's sender is saved, and that nobody
+  else can tell that a list exists. Nothing checks whether the time that a reply takes gives something away.
+- Races, lost replies and crashes are simulated. The scripts in test/ run the built server with a book of 1,500
+  rulings, and on data that earlier releases saved.
+
+## Changing it
 
 Start with src/credit.stet, which applies the rulings, and share/conditions.stet, which says what they accept.
 src/state.stet has the data, src/rules.stet says how it may change, and src/access.stet says who may do what.
-The page is in site/, and share/ has what both sides use. NOTES.md has the rules and the open questions.
+The page is in site/, and share/ has what both sides use. AGENTS.md says where each feature's tests are.
+
+To see each edit at once, run `stet run --watch`, which serves the page at http://127.0.0.1:8081. Set `SMTP=log` and
+`SITE_URL=http://127.0.0.1:8081` too, or the links in its mail lead to a blank page.
+
+To check a change, run `stet prove --thorough` and then `stet test --thorough --scripts`, which also needs
+Python 3.9 or later.
 
 The page uses Stet's look, data_table, sortable, MultiSelect, dialog, menus, tabs and toasts. The
 visitor's picker is plain checkboxes and not MultiSelect, so that she can browse a college's courses
@@ -151,12 +135,10 @@ For a hosting service, run `stet release --verify --target x86_64-linux-gnu` and
 - ADMIN_EMAIL and ADMIN_PASSWORD add a registrar. Use an address that's yours, since its mail can reset the password. If no registrar can sign in, a new address adds another.
 - SMTP is the mail relay's HOST:PORT, and SMTP_LOGIN is user:password@HOST if it needs a login. MAIL_FROM is the sender's address, and SITE_URL is where a mail's links lead.
 
-If a new release won't start because two saved codes or names are the same but for a space, a dash or an invisible character, its log names the rows and nothing is changed. Correct or remove one of each pair in the earlier release.
+## Upgrading
 
-An invitation that was sent before the app began to save senders has no known sender, so it stays as it is, whoever is disabled or demoted. To end one, withdraw it under People. Inviting that address again gives it a sender.
-
-Back up the data before the first start of the release that saves senders and corrections. It opens older data, but an earlier release won't open what it has written. Corrections that were made before it have no line in any history.
-
-Back up again before the first start of the release that has grades and years. Older rulings then have no conditions, and older links and lists give the results that they did. Don't count on going back without that backup, since an earlier release won't open data that has a condition, an ending or a saved grade or year.
-
-Do the same before the first start of the release that has labs. Older rulings then have no lab, and an earlier release won't open data that has one.
+Back up the data before you first start a new release, since an earlier one may not open what it has written. A new
+release opens older data, and leaves blank whatever wasn't recorded then. So if an old invitation has no known sender,
+it outlasts whoever sent it, and you have to withdraw it or send it again under People. If the new release won't start
+because the saved rows break one of its rules, as when two codes or names differ only by a space or a dash, its log
+names the rows and nothing is changed. Correct those in the earlier release, and try again.

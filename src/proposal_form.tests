@@ -4,7 +4,7 @@ import test_tabs { BrowserTab, css }
 import server/scenarios { wait }
 import ./courses
 import ./fixtures/campus { Campus, add_course, c_from_2018_to_2023 }
-import ./fixtures/tabs { has_none }
+import ./fixtures/tabs { choose, has_none }
 import ./main { play }
 import ./providers
 import ./rulings
@@ -14,11 +14,6 @@ with scenarios, test_tabs
 const field = "Outside courses"
 const send = "Send to the registrar"
 const pick_or_clear = "Pick this course from the list, or clear the text."
-
-fn choose(tab: BrowserTab, code: Str, title: Str) {
-  tab.type(field, title)
-  tab.click("{code} {title} (Harbor College)")
-}
 
 test "an adviser proposes two courses for one, and it's saved once whatever the network does" {
   play(() => {
