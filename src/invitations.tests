@@ -4,7 +4,7 @@ import tasks
 import test_tabs { css }
 import server/scenarios { TestClient, anonymous, checkpoint, kill, start, wait }
 import ./account
-import ./fixtures/accounts { id_of, invited, joined, mailed_code, signed_in }
+import ./fixtures/accounts { id_of, invited, joined, mailed_code, reappointment, signed_in }
 import ./main { play }
 import ./people { Appointment }
 import ./providers { Provider }
@@ -41,10 +41,6 @@ fn ask_for_link(name: Str) -> Text? {
 }
 
 fn role_of(name: Str) -> Role { signed_in(name).send(Server.account.profile()).role }
-
-fn reappointment(role: Role, department_id: Int? = none) -> Edit<Appointment> {
-  Edit.of(Appointment { role: :registrar }, Appointment { role, department_id })
-}
 
 test "a registrar who is disabled can't get back in by a spare address" with test_tabs {
   play(() => {

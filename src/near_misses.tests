@@ -3,7 +3,9 @@ import test_tabs { css }
 import server/scenarios { day, move_clock }
 import ../share/conditions { Conditions, Year }
 import ./fixtures/campus { Campus, add_course, result_for, result_with }
-import ./fixtures/tabs { forecasts, give, grade_note, has_none, received, ticking, totals, why_passed_over, why_unused }
+import ./fixtures/tabs {
+  forecasts, give, grade_note, has_none, received, ticking, totals, why_passed_over, why_unused,
+}
 import ./main { play }
 import ./providers
 

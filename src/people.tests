@@ -1,14 +1,12 @@
 import tasks
 import test_tabs { css }
 import server/scenarios { anonymous, checkpoint }
-import ./fixtures/accounts { id_of, invited, joined, mailed_code, promotion, signed_in }
+import ./fixtures/accounts {
+  id_of, invited, joined, mailed_code, promotion, reappointment, signed_in,
+}
 import ./main { play }
 import ./providers
 import ./reset
-
-fn demotion() -> Edit<Appointment> {
-  Edit.of(Appointment { role: :registrar }, Appointment { role: :visitor })
-}
 
 test "the registrar invites an adviser, moves them, demotes them and disables them"
     with scenarios, test_tabs {
@@ -71,7 +69,7 @@ test "only a registrar changes anyone's role, whichever role is asked for" with 
 
     // Dee is still signed in from when she was a registrar.
     (demoted, demoted_id) = invited("dee", :registrar)
-    _ = registrar.send(Server.people.set_role(demoted_id, demotion()))
+    _ = registrar.send(Server.people.set_role(demoted_id, reappointment(:visitor)))
 
     everyone = registrar.send(Server.people.list())
     for person in everyone {
@@ -93,7 +91,7 @@ test "only a registrar changes anyone's role, whichever role is asked for" with 
 test "a registrar can't demote themselves" with scenarios {
   play(() => {
     registrar = signed_in("registrar")
-    resigning = Server.people.set_role(id_of(registrar, "registrar"), demotion())
+    resigning = Server.people.set_role(id_of(registrar, "registrar"), reappointment(:visitor))
     expect registrar.send(resigning) fails e and e.kind is :forbidden
     expect registrar.send(Server.account.profile()).role is :registrar
   })
@@ -105,7 +103,7 @@ test "if two registrars demote each other at once, one is left" with scenarios {
     (registrars, other_ids) = ([ann, first], [id_of(first, "registrar"), ann_id])
     simulate(only: [], () => {
       replies = tasks.map_index(2, i => {
-        registrars[i].post_call(Server.people.set_role(other_ids[i], demotion()))
+        registrars[i].post_call(Server.people.set_role(other_ids[i], reappointment(:visitor)))
       })
 
       expect replies.map(reply => reply.status()).sorted() == [200, 403]

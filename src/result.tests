@@ -5,7 +5,9 @@ import server/scenarios { becomes_true, kill, start }
 import ../share/conditions { Conditions }
 import ./fixtures/accounts { joined }
 import ./fixtures/campus { Campus, add_course, c_from_2018_to_2023 }
-import ./fixtures/tabs { assumed, forecasts, give, has_none, received, ticking, totals, why_passed_over, why_unused }
+import ./fixtures/tabs {
+  assumed, forecasts, give, has_none, received, ticking, totals, why_passed_over, why_unused,
+}
 import ./main { play }
 import ./saved_lists
 
